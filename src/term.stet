@@ -1,0 +1,132 @@
+// A term's sections and students. Only this module can add to a Term, and it lets in no timetable
+// that clashes, so nothing that hands out timetables has to look at the clock.
+import ./meetings { Meeting }
+
+// A vector lane counts places in 16 bits, which have to hold a section's own and those added to it.
+pub const max_places = 32_767
+pub type Places = u16 where it <= max_places
+
+// Each of these is a position in one of a Term's lists.
+pub type GroupId = u32
+pub type CourseId = u32
+pub type SectionId = u32
+pub type StudentId = u32
+
+pub data Section {
+  name: Text,
+  course: CourseId,
+  capacity: Places,
+  extra: Places,  // The size of the twin that could be added, or 0 if none can.
+  meetings: List<Meeting>,
+}
+
+pub data Timetable {
+  rank: Int,  // Its place in the list as the student wrote it, from 1.
+  sections: List<SectionId>,
+}
+
+pub data Student {
+  name: Text,
+  group: GroupId,
+  required: List<CourseId>,
+  timetables: List<Timetable>,  // The best comes first.
+}
+
+// A timetable that was left out, and two of its sections that meet at once.
+pub data Clash { student: Text, rank: Int, sections: (SectionId, SectionId) }
+
+pub type Term {
+  pub readonly groups: List<Text>,  // The highest priority comes first.
+  pub readonly courses: List<Text>,
+  pub readonly sections: List<Section>,
+  pub readonly students: List<Student> = [],
+  pub readonly clashes: List<Clash> = [],
+}
+  claim every student in @students {
+    every timetable in student.timetables { can_attend(@sections, timetable.sections) }
+  }
+
+// The sections exist, none is there twice, and no two meet at once.
+pub spec fn can_attend(sections: [Section], ids: [SectionId]) -> Bool {
+  (every id in ids { id < sections.size }) and every j in 0..ids.size {
+    every i in 0..j {
+      ids[i] != ids[j] and are_apart(sections[ids[i]], sections[ids[j]])
+    }
+  }
+}
+
+pub spec fn are_apart(a: Section, b: Section) -> Bool {
+  every x in a.meetings {
+    every y in b.meetings { x.end <= y.start or y.end <= x.start }
+  }
+}
+
+fn Section.clashes_with(self, other: Section) -> Bool {
+  claim result == not are_apart(self, other)
+
+  @meetings.any(mine => other.meetings.any(theirs => mine.overlaps(theirs)))
+}
+
+fn find_clash(sections: [Section], ids: [SectionId]) -> (SectionId, SectionId)? {
+  require every id in ids { id < sections.size }
+  claim (result is none) == can_attend(sections, ids)
+
+  for j in 0..ids.size {
+    for i in 0..j {
+      if ids[i] == ids[j] or sections[ids[i]].clashes_with(sections[ids[j]]) {
+        return (ids[i], ids[j])
+      }
+    }
+  }
+
+  none
+}
+
+pub fn Term.new(
+  take groups: List<Text>,
+  take courses: List<Text>,
+  take sections: List<Section>,
+) -> Term {
+  Term { groups, courses, sections }
+}
+
+// Adds the student, without the timetables that clash. Those are noted in `clashes`.
+pub fn Term.add_student(edit self, take student: Student) {
+  var kept = List<Timetable>()
+  for timetable in student.timetables {
+    if find_clash(@sections, timetable.sections) is some(sections) {
+      @clashes.push(Clash { student: student.name, rank: timetable.rank, sections })
+    } else {
+      kept.push(timetable)
+    }
+  }
+
+  @students.push(Student { ..student, timetables: kept })
+}
+
+// A position in a student's `timetables`, or none if all of them were closed.
+pub type Choice = Size?
+
+// The sections that the student attends after this choice.
+pub fn Student.sections(self, choice: Choice) -> [SectionId] {
+  if choice is some(position) { @timetables[position].sections } else { [] }
+}
+
+// The required courses that the student goes without after this choice.
+pub fn Term.missing(self, student: Student, choice: Choice) -> List<CourseId> {
+  attended = student.sections(choice)
+  student.required.filter(course => not attended.any(id => @sections[id].course == course))
+}
+
+// Each section's places as the week begins. `added` is a section that has been given a twin.
+pub fn Term.places(self, added: SectionId? = none) -> List<u16> {
+  claim result.size == @sections.size
+  claim every id, section in @sections {
+    result[id]
+      == section.capacity + if added is some(twin) and twin == id { section.extra } else { 0 }
+  }
+
+  var places: List<u16> = @sections.map(section => u16(section.capacity))
+  if added is some(id) { places[id] += @sections[id].extra }
+  places
+}
