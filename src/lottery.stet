@@ -1,0 +1,71 @@
+// The order in which students choose: group by group, and at random within each group.
+import random
+import ./term { StudentId, Term }
+
+// The students of each group, with the highest priority first.
+pub type Pools = List<List<StudentId>>
+
+pub spec fn are_pools_of(term: Term, pools: Pools) -> Bool {
+  (every group, pool in pools {
+    every id in pool { id < term.students.size and term.students[id].group == group }
+  })
+    and every id, student in term.students {
+      student.group < pools.size and pools[student.group].count(each => each == id) == 1
+    }
+}
+
+pub type Lotteries { pub readonly term: read Term, seed: Int, pools: Pools }
+  claim are_pools_of(@term, @pools)
+
+pub fn Lotteries.new(term: Term, seed: Int) -> Lotteries {
+  var pools = List.filled(term.groups.size, List<StudentId>())
+  for at, student in term.students {
+    invariant every group, pool in pools {
+      every id in pool { id < at and term.students[id].group == group }
+    }
+
+    invariant every id, earlier in term.students[..at] {
+      earlier.group < pools.size and pools[earlier.group].count(each => each == id) == 1
+    }
+
+    pools[student.group].push(u32(at))
+  }
+
+  Lotteries { term, seed, pools }
+}
+
+// Returns the student for each turn. A lottery depends only on the seed and its own number, so any
+// one of them can be drawn again by itself.
+pub fn Lotteries.draw(self, number: Int) -> List<StudentId> {
+  claim every id in result { id < @term.students.size }
+  claim every id in 0..@term.students.size { result.count(each => each == id) == 1 }
+  claim every later in 0..result.size {
+    every earlier in 0..later {
+      @term.students[result[earlier]].group <= @term.students[result[later]].group
+    }
+  }
+
+  var rng = random.stream(@seed, number), order = List<StudentId>()
+  order.reserve(@term.students.size)
+  for group, pool in @pools {
+    invariant every id in order {
+      id < @term.students.size and @term.students[id].group < group
+    }
+
+    invariant every id, student in @term.students {
+      order.count(each => each == id) == if student.group < group { 1 } else { 0 }
+    }
+
+    invariant every later in 0..order.size {
+      every earlier in 0..later {
+        @term.students[order[earlier]].group <= @term.students[order[later]].group
+      }
+    }
+
+    var drawn = pool
+    rng.shuffle(edit drawn)
+    order.append(drawn)
+  }
+
+  order
+}
