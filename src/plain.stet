@@ -1,0 +1,95 @@
+// One enrollment week, a student at a time. This is the definition that the vector code must match.
+import ./term { Choice, SectionId, StudentId, Term, Timetable, can_attend }
+
+pub data Turn { student: StudentId, choice: Choice, sections: List<SectionId> }
+
+// How many places in the section these turns took.
+spec fn taken(turns: [Turn], section: Int) -> Int {
+  turns.count(turn => turn.sections.any(id => id == section))
+}
+
+spec fn is_open(timetable: Timetable, places: [u16], earlier: [Turn]) -> Bool {
+  every id in timetable.sections { id < places.size and taken(earlier, id) < places[id] }
+}
+
+// The turn has the first of the timetables that `earlier` left open, or nothing if it left none.
+spec fn is_best(turn: Turn, listed: [Timetable], places: [u16], earlier: [Turn]) -> Bool {
+  if turn.choice is some(position) {
+    position < listed.size
+      and turn.sections == listed[position].sections
+      and is_open(listed[position], places, earlier)
+      and every better in 0..position { not is_open(listed[better], places, earlier) }
+  } else {
+    turn.sections.is_empty()
+      and every timetable in listed { not is_open(timetable, places, earlier) }
+  }
+}
+
+// `places` is what each section has as the week begins.
+pub fn enroll(term: Term, places: [u16], order: [StudentId]) -> List<Turn> {
+  require places.size == term.sections.size
+  require every id in order { id < term.students.size }
+  claim result.size == order.size
+  claim every id, limit in places { taken(result, id) <= limit }
+  claim every turn in result { can_attend(term.sections, turn.sections) }
+  claim every at, turn in result {
+    turn.student == order[at]
+      and is_best(turn, term.students[order[at]].timetables, places, result[..at])
+  }
+
+  var left = copy places, turns = List<Turn>()
+  for done, student in order {
+    invariant turns.size == done and left.size == places.size
+    invariant every id, limit in places { left[id] + taken(turns, id) == limit }
+    invariant every turn in turns { can_attend(term.sections, turn.sections) }
+    invariant every at, turn in turns {
+      turn.student == order[at]
+        and is_best(turn, term.students[order[at]].timetables, places, turns[..at])
+    }
+
+    listed = term.students[student].timetables
+    var turn = Turn { student, choice: none, sections: [] }
+    if listed.find_where(timetable => timetable.sections.all(id => left[id] > 0))
+        is some(position) {
+      turn = Turn { student, choice: position, sections: listed[position].sections }
+    }
+
+    prove is_best(turn, listed, places, turns)
+    take_places(edit left, turn.sections)
+    turns.push(turn)
+  }
+
+  turns
+}
+
+fn take_places(edit left: [u16], sections: [SectionId]) {
+  proved require every j in 0..sections.size {
+    every i in 0..j { sections[i] != sections[j] }
+  }
+
+  claim every section in 0..left.size {
+    left[section] + Int(sections.any(id => id == section)) == (old left)[section]
+  }
+
+  for done, id in sections {
+    invariant every section in 0..left.size {
+      left[section] + Int(sections[..done].any(each => each == section)) == (old left)[section]
+    }
+
+    left[id] -= 1
+  }
+}
+
+// For each section, the turn that took its last place, counted from 0.
+pub fn filling_turns(places: [u16], turns: [Turn]) -> List<Size?> {
+  var enrolled = List.filled(places.size, 0)
+  var filled_at: List<Size?> = List.filled(places.size, none)
+  for at, turn in turns {
+    for id in turn.sections {
+      enrolled[id] += 1
+      if enrolled[id] == places[id] { filled_at[id] = at }
+    }
+  }
+
+  filled_at
+}
