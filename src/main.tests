@@ -1,0 +1,76 @@
+import server/scenarios { CommandResult, run_command, write_file }
+
+// Sam always takes one of ART-1's two places. If Ann is next she takes the other, and Bo falls back
+// on BIO-1 alone. If Bo is next, Ann falls back on ART-2.
+const sections = """
+  section,course,capacity,meets
+  ART-1,ART,2,Mon 09:00-10:00
+  ART-2,ART,1,Tue 09:00-10:00
+  BIO-1,BIO,5,Tue 09:30-10:30
+  """
+
+const students = """
+  student,group,required,timetables
+  Ann,Juniors,ART,ART-1 | ART-2
+  Bo,Juniors,ART BIO,ART-1 BIO-1 | BIO-1
+  Sam,Seniors,ART,ART-1
+  """
+
+fn with_term(scene: fn()) {
+  scenarios.run(
+    main,
+    autostart: false,
+    files: [
+      ("t/groups.csv", "group\nSeniors\nJuniors\n"),
+      ("t/sections.csv", sections),
+      ("t/students.csv", students),
+    ],
+    scene,
+  )
+}
+
+fn prints(lines: Str) -> CommandResult { CommandResult { stdout: "{lines}\n" } }
+
+test "one lottery, with and without an added section" with scenarios {
+  with_term(() => {
+    expect run_command("lottery t 1") == prints("""
+      turn,student,group,rank,sections,missing
+      1,Sam,Seniors,1,ART-1,
+      2,Bo,Juniors,1,ART-1 BIO-1,
+      3,Ann,Juniors,2,ART-2,
+      """)
+    expect run_command("lottery t 5") == prints("""
+      turn,student,group,rank,sections,missing
+      1,Sam,Seniors,1,ART-1,
+      2,Ann,Juniors,1,ART-1,
+      3,Bo,Juniors,2,BIO-1,ART
+      """)
+    expect run_command("lottery t 5 --add ART-1").stdout.ends_with("3,Bo,Juniors,1,ART-1 BIO-1,\n")
+  })
+}
+
+test "a timetable that clashes is skipped, with a warning" with scenarios {
+  with_term(() => {
+    write_file("t/students.csv", "student,group,required,timetables\nBo,Juniors,,ART-2 BIO-1|BIO-1")
+    expect run_command("lottery t 1") == CommandResult {
+      stdout: "turn,student,group,rank,sections,missing\n1,Bo,Juniors,2,BIO-1,\n",
+      stderr: "odds: skipping timetable 1 of Bo: ART-2 clashes with BIO-1\n",
+    }
+  })
+}
+
+test "mistakes have a message and an exit code" with scenarios {
+  with_term(() => {
+    expect run_command("lottery t 0").exit_code == 2
+    expect run_command("lottery t 1 --add X")
+      == CommandResult { exit_code: 2, stderr: "odds: there is no section \"X\"\n" }
+    expect run_command("lottery u 1")
+      == CommandResult { exit_code: 2, stderr: "odds: \"u/groups.csv\": no such file or folder\n" }
+
+    write_file("t/groups.csv", "group\nJuniors\n")
+    expect run_command("lottery t 1") == CommandResult {
+      exit_code: 1,
+      stderr: "odds: students.csv: line 4: there is no group \"Seniors\"\n",
+    }
+  })
+}

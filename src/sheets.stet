@@ -1,0 +1,23 @@
+// The results that are printed as CSV.
+import csv
+import ./plain { Turn }
+import ./term { Term }
+
+// One lottery's assignments, with a row for each turn.
+pub fn assignments(term: Term, turns: [Turn]) -> Text {
+  var sheet = csv.Writer.for_people(',', line_ending: :lf)
+  sheet.write_row(["turn", "student", "group", "rank", "sections", "missing"])
+  for at, turn in turns {
+    student = term.students[turn.student]
+    sheet.write_row([
+      "{at + 1}",
+      student.name,
+      term.groups[student.group],
+      if turn.choice is some(position) { "{student.timetables[position].rank}" } else { "" },
+      turn.sections.map(id => term.sections[id].name).join(" "),
+      term.missing(student, turn.choice).map(id => term.courses[id]).join(" "),
+    ])
+  }
+
+  sheet.take_text()
+}
