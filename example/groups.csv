@@ -1,0 +1,5 @@
+group
+Seniors
+Juniors
+Sophomores
+First years
