@@ -2,31 +2,32 @@
 import cli
 import io
 import system
+import ./batch
 import ./input
 import ./lottery { Lotteries }
-import ./plain
+import ./options { Options }
 import ./sheets
 import ./term { SectionId, Term }
 
 // Runs enrollment week under many lottery orders. TERM is a folder that holds groups.csv,
 // sections.csv and students.csv.
-data Options {
+data Arguments {
   seed: Int = 1,  // which series of lotteries to draw
   command: Command,
 }
 
 type Command =
   // list one lottery's assignments, as CSV
-  | lottery(term: cli.File, number: Count, LotteryOptions)
+  | lottery(term: cli.File, number: Count, LotteryFlags)
 
-data LotteryOptions {
+data LotteryFlags {
   add: Text?,  // run it with a twin of this section added
 }
 
 type Count = Int where it >= 1, "has to be at least 1"
 
-Options is cli.Cli { command as "COMMAND" }
-LotteryOptions is cli.Cli { add as "--add SECTION" }
+Arguments is cli.Cli { command as "COMMAND" }
+LotteryFlags is cli.Cli { add as "--add SECTION" }
 
 type UnknownSection { name: Text }
 
@@ -51,11 +52,13 @@ fn find_section(term: Term, name: Str) -> SectionId {
 
 fn run(command: Command, seed: Int) -> Text {
   match command {
-    :lottery(folder, number, options) => {
+    :lottery(folder, number, flags) => {
       term = load(folder)
-      added: SectionId? = if options.add is some(name) { find_section(term, name) } else { none }
+      added: SectionId? = if flags.add is some(name) { find_section(term, name) } else { none }
       order = Lotteries.new(term, seed).draw(number)
-      sheets.assignments(term, plain.enroll(term, term.places(added), order))
+      options = Options.new(term)
+      weeks = batch.enroll(options, term.places(added), [order])
+      sheets.assignments(term, weeks[0].turns(term, options))
     }
   }
 }
@@ -65,8 +68,8 @@ fn complain(exit_code: u8, message: Str) -> u8 {
 }
 
 fn main() -> u8 {
-  options = cli.read<Options>("odds") catch e { return cli.report(e) }
-  output = run(options.command, options.seed) catch e {
+  arguments = cli.read<Arguments>("odds") catch e { return cli.report(e) }
+  output = run(arguments.command, arguments.seed) catch e {
     return match e {
       input.InvalidFile(problem) => complain(1, "{problem.file}: {problem.message}")
       io.Error(problem) => complain(2, "{problem}")

@@ -1,0 +1,32 @@
+import ./lottery { Lotteries }
+import ./made_up
+
+type LaneCount = Int where 1 <= it <= lanes
+
+test "every lane matches a plain run of its lottery" (seed: Int, count: LaneCount) {
+  term = made_up.crowded(seed)
+  (options, places, lotteries) = (Options.new(term), term.places(), Lotteries.new(term, seed))
+  weeks = enroll(options, places, List.filled_by(count, k => lotteries.draw(k)))
+
+  expect weeks.size == count
+  for k, week in weeks {
+    turns = plain.enroll(term, places, lotteries.draw(k))
+    expect week.turns(term, options) == turns
+    expect week.filled_at == plain.filling_turns(places, turns)
+  }
+}
+
+test "a place that's taken in one lane is still free in another" {
+  term = made_up.written(["A,ART,1,,", "B,BIO,1,,"], ["ann,Low,,A | B", "bo,Low,,A B"])
+  options = Options.new(term)
+  weeks = enroll(options, term.places(), [[0, 1], [1, 0]])
+  expect weeks[0].turns(term, options).map(turn => turn.sections) == [[0], []]
+  expect weeks[1].turns(term, options).map(turn => turn.sections) == [[0, 1], []]
+}
+
+test "a term in which nobody lists a timetable" {
+  term = made_up.written(["A,ART,1,,"], ["ann,Low,ART,"])
+  options = Options.new(term)
+  weeks = enroll(options, term.places(), [[0]])
+  expect weeks[0].turns(term, options) == [Turn { student: 0, choice: none, sections: [] }]
+}
