@@ -1,0 +1,64 @@
+import ./lottery { Lotteries }
+import ./made_up
+import ./plain
+
+fn in_lanes(term: Term, order: List<StudentId>) -> List<Effect> {
+  options = Options.new(term)
+  effects(term, options, batch.enroll(options, term.places(), [order])[0])
+    .filter(effect => effect.rescued + effect.displaced > 0)
+    .sorted_by(effect => effect.section)
+}
+
+// Runs the whole week plainly for every section, with no shortcuts.
+fn plainly(term: Term, order: [StudentId]) -> List<Effect> {
+  before = who_misses(term, order, none)
+  var found = List<Effect>()
+  for section in 0..u32(term.sections.size) {
+    var effect = Effect { section }
+    for turn, misses in who_misses(term, order, section) {
+      if before[turn] and not misses { effect.rescued += 1 }
+      if misses and not before[turn] { effect.displaced += 1 }
+    }
+
+    if effect.rescued + effect.displaced > 0 { found.push(effect) }
+  }
+
+  found
+}
+
+fn who_misses(term: Term, order: [StudentId], added: SectionId?) -> List<Bool> {
+  plain.enroll(term, term.places(added), order).map(turn => {
+    courses = turn.sections.map(id => term.sections[id].course)
+    term.students[turn.student].required.any(course => not courses.has(course))
+  })
+}
+
+test "the lanes match a plain run with each section added" (seed: Int) {
+  term = made_up.crowded(seed)
+  order = Lotteries.new(term, seed).draw(1)
+  expect in_lanes(term, order) == plainly(term, order)
+}
+
+test "an added section can rescue one student and displace another" {
+  term = made_up.written(["A,ART,0,,1", "B,BIO,1,,0"], ["ann,High,ART,A B", "bo,Low,BIO,B"])
+  expect in_lanes(term, [0, 1]) == [Effect { section: 0, rescued: 1, displaced: 1 }]
+}
+
+test "an added elective can rescue a student who never listed it" {
+  term = made_up.written(["A,ART,0,,1", "B,BIO,1,,0"], ["ann,High,,A | B", "bo,Low,BIO,B"])
+  expect in_lanes(term, [0, 1]) == [Effect { section: 0, rescued: 1 }]
+}
+
+test "one added section can't open a timetable that has two full ones" {
+  term = made_up.written(["A,ART,0,,1", "B,BIO,0,,1"], ["ann,High,ART,A B"])
+  expect in_lanes(term, [0]) == []
+}
+
+test "there may be more candidates than lanes" {
+  count = each(lanes, lanes + 1, 2 * lanes + 5)
+  sections = List.filled_by(count, id => "S{id},ART,1,,{1 + id % 3}")
+  students = List.filled_by(3 * count, id => "p{id},Low,ART,S{id / 3}")
+  term = made_up.written([sections.join("\n")], [students.join("\n")])
+  expect in_lanes(term, Lotteries.new(term, 1).draw(1))
+    == List.filled_by(count, id => Effect { section: u32(id), rescued: min(1 + id % 3, 2) })
+}
