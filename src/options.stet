@@ -44,6 +44,13 @@ pub fn Options.slots_of(self, option: OptionId) -> [SectionId] {
   @slots[start..start + @width]
 }
 
+// Starts loading the two cache lines that hold this option and the next few.
+pub inline fn Options.prefetch(self, option: OptionId) {
+  start = Int(option) * @width
+  @slots.prefetch(start)
+  @slots.prefetch(start + 16)
+}
+
 // `option` has to be one of this student's.
 pub fn Options.choice(self, student: StudentId, option: OptionId) -> Choice {
   if option + 1 == @first[student + 1] { none } else { Int(option - @first[student]) }

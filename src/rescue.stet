@@ -12,6 +12,9 @@ type Row = [u16; lanes]
 type LaneMask = u64
 const all_lanes = u64.max_value()
 
+// Students come in a random order, so their options are fetched this many turns early.
+const look_ahead = 6
+
 pub data Effect {
   section: SectionId,
   rescued: Int = 0,    // Students who miss a required course without the twin, and none with it.
@@ -20,6 +23,9 @@ pub data Effect {
 
 // A section whose twin would change somebody's choice, and the first turn at which it would.
 type Candidate { section: SectionId, turn: Size }
+
+// What the lanes need to know of a turn.
+type Step { best: OptionId, missed_before: Bool }
 
 type Seats {
   left: List<Row>,
@@ -35,6 +41,11 @@ pub fn effects(term: Term, options: Options, week: Week) -> List<Effect> {
     open: List.filled(left.size + 1, all_lanes),
   }
 
+  steps = List.filled_by(week.order.size, turn => Step {
+    best: options.first[week.order[turn]],
+    missed_before: options.misses_required[week.chosen[turn]],
+  })
+
   for chunk in candidates(term, options, week).chunks(lanes) {
     // Until the chunk's first turn, every lane would only repeat the week.
     for option in week.chosen[start..chunk[0].turn] { take_places(options, option, edit left) }
@@ -47,7 +58,7 @@ pub fn effects(term: Term, options: Options, week: Week) -> List<Effect> {
     }
 
     var counts = chunk.map(candidate => Effect { section: candidate.section })
-    finish_week(options, week.order[start..], week.chosen[start..], edit seats, edit counts)
+    finish_week(options, steps[start..], edit seats, edit counts)
     found.append(counts)
   }
 
@@ -98,22 +109,16 @@ simd fn Seats.reset(edit self, places: [u16]) {
   }
 }
 
-// `before` has what each student got with no section added. A spare lane has no twin, so it never
-// differs from that, and needs no count.
-simd fn finish_week(
-  options: Options,
-  order: [StudentId],
-  before: [OptionId],
-  edit seats: Seats,
-  edit counts: [Effect],
-) {
-  for turn, student in order {
-    missing = seats.serve(options, options.first[student])
-    missed_before = options.misses_required[before[turn]]
-    var changed = if missed_before { ~missing } else { missing }
+// A spare lane has no twin, so it changes nothing for anybody, and needs no count.
+simd fn finish_week(options: Options, steps: [Step], edit seats: Seats, edit counts: [Effect]) {
+  for turn, step in steps {
+    if steps.get(turn + look_ahead) is some(coming) { options.prefetch(coming.best) }
+
+    missing = seats.serve(options, step.best)
+    var changed = if step.missed_before { ~missing } else { missing }
     while changed != 0 {
       edit count = counts[masks.first_set_bit(changed)]
-      if missed_before { count.rescued += 1 } else { count.displaced += 1 }
+      if step.missed_before { count.rescued += 1 } else { count.displaced += 1 }
       changed = masks.clear_first_set_bit(changed)
     }
   }
