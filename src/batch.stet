@@ -35,6 +35,12 @@ fn Seats.new(places: [u16]) -> Seats {
   Seats { left, full, filled_at: List.filled(lanes, List<Size?>.filled(places.size, none)) }
 }
 
+// The lotteries in batch `index`, when those numbered 1 to `count` are shared out among batches.
+pub fn numbers(index: Int, count: Int) -> List<Int> {
+  done = index * lanes
+  List.filled_by(min(lanes, count - done), k => done + k + 1)
+}
+
 // Returns a week for each order. `places` is what each section has as the week begins.
 pub fn enroll(options: Options, places: [u16], take orders: List<List<StudentId>>) -> List<Week> {
   require 1 <= orders.size <= lanes

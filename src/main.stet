@@ -3,10 +3,12 @@ import cli
 import io
 import system
 import ./batch
+import ./chances
 import ./input
 import ./lottery { Lotteries }
 import ./options { Options }
 import ./sheets
+import ./tally
 import ./term { SectionId, Term }
 
 // Runs enrollment week under many lottery orders. TERM is a folder that holds groups.csv,
@@ -17,8 +19,14 @@ data Arguments {
 }
 
 type Command =
+  // list every student's chances, as CSV
+  | students(term: cli.File, Series)
   // list one lottery's assignments, as CSV
   | lottery(term: cli.File, number: Count, LotteryFlags)
+
+data Series {
+  lotteries: Count = 2000,  // how many lotteries to run
+}
 
 data LotteryFlags {
   add: Text?,  // run it with a twin of this section added
@@ -27,6 +35,7 @@ data LotteryFlags {
 type Count = Int where it >= 1, "has to be at least 1"
 
 Arguments is cli.Cli { command as "COMMAND" }
+Series is cli.Cli { lotteries as "-n --lotteries" }
 LotteryFlags is cli.Cli { add as "--add SECTION" }
 
 type UnknownSection { name: Text }
@@ -50,16 +59,23 @@ fn find_section(term: Term, name: Str) -> SectionId {
   u32(term.sections.find_where(section => section.name == name) else fail UnknownSection { name })
 }
 
+fn list_students(term: Term, seed: Int, series: Series) -> Text {
+  options = Options.new(term)
+  counts = tally.run(Lotteries.new(term, seed), options, series.lotteries)
+  sheets.students(term, chances.count(term, options, counts).students)
+}
+
+fn list_lottery(term: Term, seed: Int, number: Count, flags: LotteryFlags) -> Text {
+  added: SectionId? = if flags.add is some(name) { find_section(term, name) } else { none }
+  options = Options.new(term)
+  weeks = batch.enroll(options, term.places(added), [Lotteries.new(term, seed).draw(number)])
+  sheets.assignments(term, weeks[0].turns(term, options))
+}
+
 fn run(command: Command, seed: Int) -> Text {
   match command {
-    :lottery(folder, number, flags) => {
-      term = load(folder)
-      added: SectionId? = if flags.add is some(name) { find_section(term, name) } else { none }
-      order = Lotteries.new(term, seed).draw(number)
-      options = Options.new(term)
-      weeks = batch.enroll(options, term.places(added), [order])
-      sheets.assignments(term, weeks[0].turns(term, options))
-    }
+    :students(folder, series) => list_students(load(folder), seed, series)
+    :lottery(folder, number, flags) => list_lottery(load(folder), seed, number, flags)
   }
 }
 

@@ -74,3 +74,16 @@ test "mistakes have a message and an exit code" with scenarios {
     }
   })
 }
+
+// Ann goes before Bo in just one of the first five lotteries.
+test "every student's chances" with scenarios {
+  with_term(() => {
+    expect run_command("students t -n 5") == prints("""
+      student,group,first_choice,no_timetable,misses_required
+      Ann,Juniors,0.2000,0.0000,0.0000
+      Bo,Juniors,0.8000,0.0000,0.2000
+      Sam,Seniors,1.0000,0.0000,0.0000
+      """)
+    expect run_command("students t -n 0").exit_code == 2
+  })
+}

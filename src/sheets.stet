@@ -1,5 +1,6 @@
 // The results that are printed as CSV.
 import csv
+import ./chances { Outcomes }
 import ./plain { Turn }
 import ./term { Term }
 
@@ -21,3 +22,23 @@ pub fn assignments(term: Term, turns: [Turn]) -> Text {
 
   sheet.take_text()
 }
+
+// Every student's chances, each from 0 to 1.
+pub fn students(term: Term, outcomes: [Outcomes]) -> Text {
+  var sheet = csv.Writer.for_people(',', line_ending: :lf)
+  sheet.write_row(["student", "group", "first_choice", "no_timetable", "misses_required"])
+  for id, student in term.students {
+    theirs = outcomes[id]
+    sheet.write_row([
+      student.name,
+      term.groups[student.group],
+      fraction(theirs.first_choice, theirs.turns),
+      fraction(theirs.no_timetable, theirs.turns),
+      fraction(theirs.missed_required, theirs.turns),
+    ])
+  }
+
+  sheet.take_text()
+}
+
+fn fraction(part: Int, whole: Int) -> Text { (F64(part) / F64(whole)).to_fixed(4) }

@@ -1,0 +1,61 @@
+import ./chances { Outcomes }
+import ./made_up
+import ./plain
+
+// Up to two whole batches and part of a third.
+type LotteryCount = Int where 1 <= it <= 35
+
+test "the totals are those of plain runs, one after another" (seed: Int, count: LotteryCount) {
+  term = made_up.crowded(seed)
+  (options, lotteries) = (Options.new(term), Lotteries.new(term, seed))
+  var students = List.filled(term.students.size, Outcomes {})
+  var sections = List.filled(term.sections.size, SectionTally {})
+  var times_missed = List.filled(term.courses.size, 0)
+  for number in 1..=count {
+    var left = term.places()
+    for at, turn in plain.enroll(term, term.places(), lotteries.draw(number)) {
+      student = term.students[turn.student]
+      courses = turn.sections.map(id => term.sections[id].course)
+      missing = student.required.filter(course => not courses.has(course))
+      for course in missing { times_missed[course] += 1 }
+
+      edit outcomes = students[turn.student]
+      outcomes.turns += 1
+      if turn.choice == 0 and student.timetables[0].rank == 1 { outcomes.first_choice += 1 }
+      if turn.sections.is_empty() { outcomes.no_timetable += 1 }
+      if not missing.is_empty() { outcomes.missed_required += 1 }
+
+      for id in turn.sections {
+        left[id] -= 1
+        if left[id] == 0 {
+          sections[id].times_filled += 1
+          sections[id].turns_to_fill += at + 1
+        }
+      }
+    }
+  }
+
+  tally = run(lotteries, options, count)
+  found = chances.count(term, options, tally)
+  expect tally.lotteries == count and tally.sections == sections
+  expect found.students == students and found.times_missed == times_missed
+}
+
+test "five students who want two places each miss out three times in five" {
+  term = made_up.written(
+    ["A,ART,3,,"],
+    [
+      "a,Low,ART,A", "b,Low,ART,A", "c,Low,ART,A", "d,Low,ART,A", "e,Low,ART,A",
+      "senior,High,ART,A",
+    ],
+  )
+  options = Options.new(term)
+  found = chances.count(term, options, run(Lotteries.new(term, 1), options, 5000))
+
+  // Four standard deviations either side of 3,000.
+  expect found.students[..5].all(student => 2860 < student.missed_required < 3140)
+  expect found.groups == [
+    Outcomes { turns: 5000, first_choice: 5000 },
+    Outcomes { turns: 25_000, first_choice: 10_000, no_timetable: 15_000, missed_required: 15_000 },
+  ]
+}
