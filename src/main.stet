@@ -7,6 +7,7 @@ import ./chances
 import ./input
 import ./lottery { Lotteries }
 import ./options { Options }
+import ./report
 import ./sheets
 import ./tally
 import ./term { SectionId, Term }
@@ -19,13 +20,22 @@ data Arguments {
 }
 
 type Command =
+  // show who is likely to miss required courses, and why
+  | report(term: cli.File, ReportFlags)
   // list every student's chances, as CSV
   | students(term: cli.File, Series)
   // list one lottery's assignments, as CSV
   | lottery(term: cli.File, number: Count, LotteryFlags)
 
+const default_lotteries = 2000
+
+data ReportFlags {
+  lotteries: Count = default_lotteries,  // how many lotteries to run
+  top: Count = 10,                       // how many rows each ranking shows
+}
+
 data Series {
-  lotteries: Count = 2000,  // how many lotteries to run
+  lotteries: Count = default_lotteries,  // how many lotteries to run
 }
 
 data LotteryFlags {
@@ -35,6 +45,7 @@ data LotteryFlags {
 type Count = Int where it >= 1, "has to be at least 1"
 
 Arguments is cli.Cli { command as "COMMAND" }
+ReportFlags is cli.Cli { lotteries as "-n --lotteries" }
 Series is cli.Cli { lotteries as "-n --lotteries" }
 LotteryFlags is cli.Cli { add as "--add SECTION" }
 
@@ -59,6 +70,12 @@ fn find_section(term: Term, name: Str) -> SectionId {
   u32(term.sections.find_where(section => section.name == name) else fail UnknownSection { name })
 }
 
+fn write_report(term: Term, seed: Int, flags: ReportFlags) -> Text {
+  options = Options.new(term)
+  counts = tally.run(Lotteries.new(term, seed), options, flags.lotteries)
+  report.write(term, options, counts, flags.top)
+}
+
 fn list_students(term: Term, seed: Int, series: Series) -> Text {
   options = Options.new(term)
   counts = tally.run(Lotteries.new(term, seed), options, series.lotteries)
@@ -74,6 +91,7 @@ fn list_lottery(term: Term, seed: Int, number: Count, flags: LotteryFlags) -> Te
 
 fn run(command: Command, seed: Int) -> Text {
   match command {
+    :report(folder, flags) => write_report(load(folder), seed, flags)
     :students(folder, series) => list_students(load(folder), seed, series)
     :lottery(folder, number, flags) => list_lottery(load(folder), seed, number, flags)
   }

@@ -87,3 +87,32 @@ test "every student's chances" with scenarios {
     expect run_command("students t -n 0").exit_code == 2
   })
 }
+
+test "the report" with scenarios {
+  with_term(() => {
+    expect run_command("report t -n 5") == prints("""
+      3 students, 3 sections, 5 lotteries
+      Students who miss a required course, on average: 0.20
+      Each chance is good to about 43.8 points, 19 times in 20.
+
+      Each group's chances:
+      Group    Students  First choice  No timetable  Miss required
+      Seniors         1          100%            0%             0%
+      Juniors         2         50.0%            0%          10.0%
+
+      Students most at risk:
+      Student  Group    Miss required
+      Bo       Juniors          20.0%
+
+      Required courses missed most:
+      Course  Students left out
+      ART                  0.20
+
+      Sections that fill first:
+      Section  Places  Fills  Around turn
+      ART-1         2   100%            2
+      ART-2         1  80.0%            3
+      """)
+    expect run_command("report t --seed 2").stdout != run_command("report t").stdout
+  })
+}

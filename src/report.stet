@@ -1,0 +1,120 @@
+// The report for the registrar.
+import unicode { Align }
+import ./chances { Chances }
+import ./options { Options }
+import ./tally { SectionTally, Tally }
+import ./term { Term }
+
+// An estimate is within this many standard errors of the truth 19 times in 20.
+const z_95 = 1.96
+
+type Report { term: read Term, tally: read Tally, chances: Chances, top: Int }
+type Rows = List<List<Text>>
+
+// Each ranking shows at most `top` rows.
+pub fn write(term: Term, options: Options, tally: Tally, top: Int) -> Text {
+  report = Report { term, tally, chances: chances.count(term, options, tally), top }
+  [
+    report.summary(),
+    report.groups(),
+    report.students_at_risk(),
+    report.courses_missed(),
+    report.first_to_fill(),
+  ].join("\n")
+}
+
+fn Report.summary(self) -> Text {
+  students = @term.students.size.with_noun("student", "students")
+  sections = @term.sections.size.with_noun("section", "sections")
+  lotteries = @tally.lotteries.with_noun("lottery", "lotteries")
+  missing = @average(@chances.groups.sum(group => group.missed_required))
+
+  // This is the margin of an even chance, which is the widest.
+  margin = (100.0 * z_95 * 0.5 / F64(@tally.lotteries).sqrt()).to_fixed(1)
+  "{students}, {sections}, {lotteries}\n"
+    + "Students who miss a required course, on average: {missing}\n"
+    + "Each chance is good to about {margin} points, 19 times in 20.\n"
+}
+
+fn Report.groups(self) -> Text {
+  var rows = Rows()
+  for id, group in @chances.groups {
+    if group.turns == 0 { continue }
+    rows.push([
+      @term.groups[id],
+      (group.turns / @tally.lotteries).with_commas(),
+      percent(group.first_choice, group.turns),
+      percent(group.no_timetable, group.turns),
+      percent(group.missed_required, group.turns),
+    ])
+  }
+
+  figures: List<Text> = ["Students", "First choice", "No timetable", "Miss required"]
+  titled("Each group's chances", ["Group"], figures, rows)
+}
+
+fn Report.students_at_risk(self) -> Text {
+  var rows = Rows()
+  for id in @highest(@chances.students.map(student => student.missed_required)) {
+    student = @term.students[id]
+    chance = percent(@chances.students[id].missed_required, @tally.lotteries)
+    rows.push([student.name, @term.groups[student.group], chance])
+  }
+
+  titled("Students most at risk", ["Student", "Group"], ["Miss required"], rows)
+}
+
+fn Report.courses_missed(self) -> Text {
+  var rows = Rows()
+  for id in @highest(@chances.times_missed) {
+    rows.push([@term.courses[id], @average(@chances.times_missed[id])])
+  }
+
+  titled("Required courses missed most", ["Course"], ["Students left out"], rows)
+}
+
+fn Report.first_to_fill(self) -> Text {
+  var rows = Rows()
+  for id in @highest(@tally.sections.map(counts => @turns_spent_full(counts))) {
+    counts = @tally.sections[id]
+    rows.push([
+      @term.sections[id].name,
+      "{@term.sections[id].capacity}",
+      percent(counts.times_filled, @tally.lotteries),
+      ((counts.turns_to_fill + counts.times_filled / 2) / counts.times_filled).with_commas(),
+    ])
+  }
+
+  titled("Sections that fill first", ["Section"], ["Places", "Fills", "Around turn"], rows)
+}
+
+// Counts the turn that fills it. By this measure, a section that fills early in a few lotteries
+// doesn't come before one that always fills a little later.
+fn Report.turns_spent_full(self, counts: SectionTally) -> Int {
+  counts.times_filled * (@term.students.size + 1) - counts.turns_to_fill
+}
+
+// The positions of the highest scores above 0. Ties stay in the order of the registrar's file.
+fn Report.highest(self, scores: [Int]) -> List<Int> {
+  var ids = List.filled_by(scores.size, id => id).filter(id => scores[id] > 0)
+  ids.sort_by(id => -scores[id])
+  ids.truncate(min(@top, ids.size))
+  ids
+}
+
+fn Report.average(self, total: Int) -> Text { (F64(total) / F64(@tally.lotteries)).to_fixed(2) }
+
+// Shows 0% only for what never happened, and 100% only for what always did.
+fn percent(part: Int, whole: Int) -> Text {
+  if part == 0 { return "0%" }
+  if part == whole { return "100%" }
+  share = 100.0 * F64(part) / F64(whole)
+  if share < 0.1 { "<0.1%" } else if share > 99.9 { ">99.9%" } else { "{share.to_fixed(1)}%" }
+}
+
+// A table whose columns are `names`, aligned left, and then `figures`, aligned right.
+fn titled(title: Str, names: List<Text>, figures: List<Text>, rows: Rows) -> Text {
+  if rows.is_empty() { return "{title}: none\n" }
+  alignments = List.filled(names.size, Align.left) + List.filled(figures.size, Align.right)
+  "{title}:\n" + unicode.format_table([names + figures] + rows, alignments)
+}
