@@ -20,7 +20,7 @@ data Arguments {
 }
 
 type Command =
-  // show who is likely to miss required courses, and why
+  // show who is likely to miss required courses, and which added section would help most
   | report(term: cli.File, ReportFlags)
   // list every student's chances, as CSV
   | students(term: cli.File, Series)
@@ -72,7 +72,7 @@ fn find_section(term: Term, name: Str) -> SectionId {
 
 fn write_report(term: Term, seed: Int, flags: ReportFlags) -> Text {
   options = Options.new(term)
-  counts = tally.run(Lotteries.new(term, seed), options, flags.lotteries)
+  counts = tally.run(Lotteries.new(term, seed), options, flags.lotteries, try_twins: true)
   report.write(term, options, counts, flags.top)
 }
 

@@ -2,7 +2,7 @@
 import unicode { Align }
 import ./chances { Chances }
 import ./options { Options }
-import ./tally { SectionTally, Tally }
+import ./tally { SectionTally, Tally, TwinTally }
 import ./term { Term }
 
 // An estimate is within this many standard errors of the truth 19 times in 20.
@@ -20,6 +20,7 @@ pub fn write(term: Term, options: Options, tally: Tally, top: Int) -> Text {
     report.students_at_risk(),
     report.courses_missed(),
     report.first_to_fill(),
+    report.best_to_add(),
   ].join("\n")
 }
 
@@ -92,6 +93,31 @@ fn Report.first_to_fill(self) -> Text {
 // doesn't come before one that always fills a little later.
 fn Report.turns_spent_full(self, counts: SectionTally) -> Int {
   counts.times_filled * (@term.students.size + 1) - counts.turns_to_fill
+}
+
+fn Report.best_to_add(self) -> Text {
+  var rows = Rows()
+  for id in @highest(@tally.twins.map(twin => twin.gain())) {
+    twin = @tally.twins[id]
+    rows.push([
+      @term.sections[id].name,
+      "+{@term.sections[id].extra}",
+      @average(twin.rescued),
+      @average(twin.displaced),
+      @average(twin.gain()),
+      margin_of_gain(twin, @tally.lotteries),
+    ])
+  }
+
+  figures: List<Text> = ["Places", "Rescued", "Displaced", "Net gain", "Margin"]
+  titled("Added sections that would rescue the most students", ["Twin of"], figures, rows)
+}
+
+fn margin_of_gain(twin: TwinTally, lotteries: Int) -> Text {
+  if lotteries == 1 { return "unknown" }
+  spread = i128(lotteries) * i128(twin.gain_squares) - i128(twin.gain()) * i128(twin.gain())
+  standard_error = (F64(spread) / F64(lotteries - 1)).sqrt() / F64(lotteries)
+  "±{(z_95 * standard_error).to_fixed(2)}"
 }
 
 // The positions of the highest scores above 0. Ties stay in the order of the registrar's file.

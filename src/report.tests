@@ -3,7 +3,7 @@ import ./made_up
 
 fn report_on(term: Term, top: Int = 10) -> Text {
   options = Options.new(term)
-  write(term, options, tally.run(Lotteries.new(term, 1), options, 100), top)
+  write(term, options, tally.run(Lotteries.new(term, 1), options, 100, try_twins: true), top)
 }
 
 expect [0, 1, 5000, 9999, 10_000].map(part => percent(part, 10_000))
@@ -14,6 +14,7 @@ test "a term with room for everybody has nothing to rank" {
   expect text.contains("Students most at risk: none\n")
   expect text.contains("Required courses missed most: none\n")
   expect text.contains("Sections that fill first: none\n")
+  expect text.contains("Added sections that would rescue the most students: none\n")
   expect not text.contains("High")
 }
 
@@ -30,3 +31,23 @@ test "the sections that fill earliest come first, up to the limit" {
     """)
   expect not text.contains("LATE")
 }
+
+test "added sections are ranked by those rescued less those displaced" {
+  // A's twin rescues three students, but they then take B from two others.
+  term = made_up.written(
+    ["A,ART,0,,3", "B,BIO,3,,0", "C,CS,0,,2"],
+    [
+      "a,High,ART,A B", "b,High,ART,A B", "c,High,ART,A B", "d,Low,BIO,B", "e,Low,BIO,B",
+      "f,Low,CS,C", "g,Low,CS,C",
+    ],
+  )
+  expect report_on(term).contains("""
+    Twin of  Places  Rescued  Displaced  Net gain  Margin
+    C            +2     2.00       0.00      2.00   ±0.00
+    A            +3     3.00       2.00      1.00   ±0.00
+    """)
+}
+
+// Gains of 1 and 3 have a standard error of 1.
+expect margin_of_gain(TwinTally { rescued: 4, gain_squares: 10 }, 2) == "±1.96"
+expect margin_of_gain(TwinTally { rescued: 3, gain_squares: 9 }, 1) == "unknown"

@@ -1,6 +1,7 @@
 import ./chances { Outcomes }
 import ./made_up
 import ./plain
+import ./term { StudentId, Term }
 
 // Up to two whole batches and part of a third.
 type LotteryCount = Int where 1 <= it <= 35
@@ -58,4 +59,27 @@ test "five students who want two places each miss out three times in five" {
     Outcomes { turns: 5000, first_choice: 5000 },
     Outcomes { turns: 25_000, first_choice: 10_000, no_timetable: 15_000, missed_required: 15_000 },
   ]
+}
+
+test "a twin's gain is the drop in students who miss a required course" {
+  term = made_up.written(
+    ["A,ART,1,,1", "B,BIO,2,,2"],
+    ["a,Low,ART,A B", "b,Low,ART,A B | A", "c,Low,BIO,B", "d,Low,BIO,A B | B", "e,Low,ART,A"],
+  )
+  (options, lotteries) = (Options.new(term), Lotteries.new(term, 1))
+  count = parts * batch.lanes + 7  // So one part has more than one batch.
+  for id, twin in run(lotteries, options, count, try_twins: true).twins {
+    gains = List.filled_by(count, done => {
+      order = lotteries.draw(done + 1)
+      count_missing(term, term.places(), order) - count_missing(term, term.places(u32(id)), order)
+    })
+
+    expect twin.gain() > 0 and twin.gain() == gains.sum()
+    expect twin.gain_squares == gains.sum(gain => gain * gain)
+  }
+}
+
+fn count_missing(term: Term, places: [u16], order: [StudentId]) -> Int {
+  plain.enroll(term, places, order)
+    .count(turn => not term.missing(term.students[turn.student], turn.choice).is_empty())
 }
