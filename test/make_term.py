@@ -37,13 +37,16 @@ def make_sections(rng, demand):
 
 
 def make_timetables(rng, sections_of, required, electives, count):
-    """The later choices give up electives. No timetable clashes."""
+    """The later choices give up electives, and the last two a required course. None clashes."""
     timetables = []
     for _ in range(20 * count):
-        courses = required + electives[: 2 - 3 * len(timetables) // (count + 1)]
+        courses = required + electives[: 2 - 3 * len(timetables) // count]
+        if len(timetables) >= count - 2:
+            courses.remove(rng.choice(required))
         picked = [rng.choice(sections_of[course]) for course in courses]
         slots = sorted(HOURS.index(hours) for _, hours in picked)
-        clashes = any(b == a or (b == a + 1 and "Tue" in HOURS[a]) for a, b in zip(slots, slots[1:]))
+        # A Tuesday class runs into the next hour.
+        clashes = any(b - a <= ("Tue" in HOURS[a]) for a, b in zip(slots, slots[1:]))
         names = " ".join(name for name, _ in picked)
         if not clashes and names not in timetables:
             timetables.append(names)
@@ -70,7 +73,7 @@ def main(folder, count):
 
     rows = [
         (name, group, " ".join(required),
-         make_timetables(rng, sections_of, required, electives, rng.randint(4, 8)))
+         make_timetables(rng, sections_of, required, electives, rng.randint(5, 9)))
         for name, group, required, electives in students
     ]
     folder.mkdir(exist_ok=True)
