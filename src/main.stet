@@ -11,6 +11,7 @@ import ./report
 import ./sheets
 import ./tally
 import ./term { SectionId, Term }
+import ./verify
 
 // Runs enrollment week under many lottery orders. TERM is a folder that holds groups.csv,
 // sections.csv and students.csv.
@@ -20,12 +21,14 @@ data Arguments {
 }
 
 type Command =
-  // show who is likely to miss required courses, and which added section would help most
+  // show who is at risk, and which section to add
   | report(term: cli.File, ReportFlags)
   // list every student's chances, as CSV
   | students(term: cli.File, Series)
   // list one lottery's assignments, as CSV
   | lottery(term: cli.File, number: Count, LotteryFlags)
+  // check every lottery against a plain run
+  | verify(term: cli.File, Series)
 
 const default_lotteries = 2000
 
@@ -89,11 +92,17 @@ fn list_lottery(term: Term, seed: Int, number: Count, flags: LotteryFlags) -> Te
   sheets.assignments(term, weeks[0].turns(term, options))
 }
 
+fn check_lanes(term: Term, seed: Int, series: Series) -> Text {
+  verify.run(Lotteries.new(term, seed), Options.new(term), series.lotteries)
+  "The lanes matched a plain run in {series.lotteries.with_noun("lottery", "lotteries")}.\n"
+}
+
 fn run(command: Command, seed: Int) -> Text {
   match command {
     :report(folder, flags) => write_report(load(folder), seed, flags)
     :students(folder, series) => list_students(load(folder), seed, series)
     :lottery(folder, number, flags) => list_lottery(load(folder), seed, number, flags)
+    :verify(folder, series) => check_lanes(load(folder), seed, series)
   }
 }
 
@@ -108,6 +117,7 @@ fn main() -> u8 {
       input.InvalidFile(problem) => complain(1, "{problem.file}: {problem.message}")
       io.Error(problem) => complain(2, "{problem}")
       UnknownSection(section) => complain(2, "there is no section \"{section.name}\"")
+      verify.Mismatch(found) => complain(4, "lottery {found.lottery} differs from a plain run")
     }
   }
 

@@ -120,3 +120,9 @@ test "the report" with scenarios {
     expect run_command("report t --seed 2").stdout != run_command("report t").stdout
   })
 }
+
+test "the lanes are checked against plain runs" with scenarios {
+  with_term(() => {
+    expect run_command("verify t -n 40") == prints("The lanes matched a plain run in 40 lotteries.")
+  })
+}
