@@ -1,0 +1,83 @@
+#!/usr/bin/env python3
+"""Runs the built program on a large university, and checks its answers against the files alone."""
+import csv
+import os
+import pathlib
+import subprocess
+import sys
+
+STUDENTS = 30_000
+
+
+def odds(*arguments, **settings):
+    command = [os.environ["PROGRAM"], *arguments]
+    done = subprocess.run(command, check=True, capture_output=True, encoding="utf-8", **settings)
+    assert done.stderr == "", done.stderr
+    return done.stdout
+
+
+def read(name, key):
+    with open(f"term/{name}.csv") as file:
+        return {row[key]: row for row in csv.DictReader(file)}
+
+
+def meetings(section):
+    *days, hours = sections[section]["meets"].split()
+    return [(day, *hours.split("-")) for day in days]
+
+
+def check_lottery(number, added=None):
+    """Replays one lottery by the spec's rules, and returns who missed a required course."""
+    output = odds("lottery", "term", str(number), *(["--add", added] if added else []))
+    turns = list(csv.DictReader(output.splitlines()))
+    assert sorted(turn["student"] for turn in turns) == sorted(students)
+    priorities = [groups.index(students[turn["student"]]["group"]) for turn in turns]
+    assert priorities == sorted(priorities)
+
+    left = {name: int(section["capacity"]) for name, section in sections.items()}
+    if added:
+        left[added] *= 2
+    missed = set()
+    for turn in turns:
+        student = students[turn["student"]]
+        listed = [timetable.split() for timetable in student["timetables"].split("|")]
+        best = next((each for each in listed if all(left[name] > 0 for name in each)), [])
+        assert turn["sections"].split() == best, turn
+        for name in best:
+            left[name] -= 1
+
+        week = sorted(meeting for name in best for meeting in meetings(name))
+        assert all(a[0] != b[0] or a[2] <= b[1] for a, b in zip(week, week[1:])), turn
+        missing = set(student["required"].split()) - {sections[name]["course"] for name in best}
+        assert set(turn["missing"].split()) == missing, turn
+        if missing:
+            missed.add(turn["student"])
+    return missed
+
+
+def check_added_sections():
+    before = check_lottery(1)
+    for row in odds("report", "term", "-n", "1", "--top", "3").splitlines()[-3:]:
+        section, _, rescued, displaced, *_ = row.split()
+        after = check_lottery(1, added=section)
+        assert float(rescued) == len(before - after), row
+        assert float(displaced) == len(after - before), row
+
+
+def use_one_core():
+    os.sched_setaffinity(0, [min(os.sched_getaffinity(0))])
+
+
+maker = pathlib.Path(__file__).with_name("make_term.py")
+subprocess.run([sys.executable, maker, "term", str(STUDENTS)], check=True)
+groups = list(read("groups", "group"))
+sections = read("sections", "section")
+students = read("students", "student")
+
+check_lottery(2000)
+check_added_sections()
+assert odds("verify", "term", "-n", "200") == "The lanes matched a plain run in 200 lotteries.\n"
+assert len(odds("students", "term").splitlines()) == STUDENTS + 1
+if hasattr(os, "sched_setaffinity"):
+    report = ["report", "term", "-n", "100"]
+    assert odds(*report) == odds(*report, preexec_fn=use_one_core)
