@@ -92,8 +92,13 @@ pub fn Term.new(
 
 // Adds the student, without the timetables that clash. Those are noted in `clashes`.
 pub fn Term.add_student(edit self, take student: Student) {
+  claim @students.last() is some(added)
+    and added.timetables == student.timetables.filter(each => can_attend(@sections, each.sections))
+
   var kept = List<Timetable>()
-  for timetable in student.timetables {
+  for at, timetable in student.timetables {
+    invariant kept == student.timetables[..at].filter(each => can_attend(@sections, each.sections))
+
     if find_clash(@sections, timetable.sections) is some(sections) {
       @clashes.push(Clash { student: student.name, rank: timetable.rank, sections })
     } else {
