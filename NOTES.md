@@ -18,3 +18,17 @@
 5. In any lottery, the vector lanes assign exactly what a plain run does.
 6. The rescues reported for an added section are those that running each lottery again with it gives.
 7. The same files, seed and number of lotteries give the same report, on any number of cores.
+
+## Other rules
+- A timetable is taken whole or not at all. A student with none open gets no classes, and so misses
+  every required course. Any section of a course meets a requirement for it.
+- A timetable that clashes is skipped with a warning on standard error, and the others keep their
+  ranks. If it was the first, that student never counts as getting a first choice.
+- One class may start in the minute that another ends. A meeting can't run past midnight.
+- A timetable may have two sections of one course, but naming a section twice is a mistake in the
+  file. So are an unknown or repeated name, a required course with no section, and a file with no rows.
+- "Sections that fill first" are ranked by how many turns they spend full, over all the lotteries.
+  "Around turn" is the average over the lotteries in which it filled. One with no places isn't listed.
+- A twin with no net gain isn't listed. Ties in a ranking stay in the order of the files.
+- The seed is 1 unless it's given. Lottery N has the same order however many lotteries are run.
+- In CSV output, a name that a spreadsheet would run as a formula gets a ' in front.
