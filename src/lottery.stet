@@ -19,17 +19,7 @@ pub type Lotteries { pub readonly term: read Term, seed: Int, pools: Pools }
 
 pub fn Lotteries.new(term: Term, seed: Int) -> Lotteries {
   var pools = List.filled(term.groups.size, List<StudentId>())
-  for at, student in term.students {
-    invariant every group, pool in pools {
-      every id in pool { id < at and term.students[id].group == group }
-    }
-
-    invariant every id, earlier in term.students[..at] {
-      earlier.group < pools.size and pools[earlier.group].count(each => each == id) == 1
-    }
-
-    pools[student.group].push(u32(at))
-  }
+  for at, student in term.students { pools[student.group].push(u32(at)) }
 
   Lotteries { term, seed, pools }
 }
@@ -48,18 +38,8 @@ pub fn Lotteries.draw(self, number: Int) -> List<StudentId> {
   var rng = random.stream(@seed, number), order = List<StudentId>()
   order.reserve(@term.students.size)
   for group, pool in @pools {
-    invariant every id in order {
-      id < @term.students.size and @term.students[id].group < group
-    }
-
     invariant every id, student in @term.students {
       order.count(each => each == id) == if student.group < group { 1 } else { 0 }
-    }
-
-    invariant every later in 0..order.size {
-      every earlier in 0..later {
-        @term.students[order[earlier]].group <= @term.students[order[later]].group
-      }
     }
 
     var drawn = pool

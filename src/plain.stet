@@ -41,7 +41,6 @@ pub fn enroll(term: Term, places: [u16], order: [StudentId]) -> List<Turn> {
   for done, student in order {
     invariant turns.size == done and left.size == places.size
     invariant every id, limit in places { left[id] + taken(turns, id) == limit }
-    invariant every turn in turns { can_attend(term.sections, turn.sections) }
     invariant every at, turn in turns {
       turn.student == order[at]
         and is_best(turn, term.students[order[at]].timetables, places, turns[..at])
@@ -54,7 +53,6 @@ pub fn enroll(term: Term, places: [u16], order: [StudentId]) -> List<Turn> {
       turn = Turn { student, choice: position, sections: listed[position].sections }
     }
 
-    prove is_best(turn, listed, places, turns)
     take_places(edit left, turn.sections)
     turns.push(turn)
   }
@@ -71,13 +69,7 @@ fn take_places(edit left: [u16], sections: [SectionId]) {
     left[section] + Int(sections.any(id => id == section)) == (old left)[section]
   }
 
-  for done, id in sections {
-    invariant every section in 0..left.size {
-      left[section] + Int(sections[..done].any(each => each == section)) == (old left)[section]
-    }
-
-    left[id] -= 1
-  }
+  for id in sections { left[id] -= 1 }
 }
 
 // For each section, the turn that took its last place, counted from 0.

@@ -96,9 +96,7 @@ pub fn Term.add_student(edit self, take student: Student) {
     and added.timetables == student.timetables.filter(each => can_attend(@sections, each.sections))
 
   var kept = List<Timetable>()
-  for at, timetable in student.timetables {
-    invariant kept == student.timetables[..at].filter(each => can_attend(@sections, each.sections))
-
+  for timetable in student.timetables {
     if find_clash(@sections, timetable.sections) is some(sections) {
       @clashes.push(Clash { student: student.name, rank: timetable.rank, sections })
     } else {
