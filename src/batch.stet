@@ -46,9 +46,11 @@ pub fn enroll(options: Options, places: [u16], take orders: List<List<StudentId>
   require 1 <= orders.size <= lanes
 
   // Spare lanes repeat the last lottery.
-  var turns = List.filled(options.first.size - 1, [u32(0); lanes])
+  var turns = List.filled(options.students.size, [u32(0); lanes])
   for k in 0..lanes {
-    for turn, student in orders[min(k, orders.size - 1)] { turns[turn][k] = options.first[student] }
+    for turn, student in orders[min(k, orders.size - 1)] {
+      turns[turn][k] = options.favorites[student]
+    }
   }
 
   var seats = Seats.new(places)
@@ -66,38 +68,42 @@ pub fn enroll(options: Options, places: [u16], take orders: List<List<StudentId>
 simd fn take_turns(options: Options, edit seats: Seats, edit turns: [Row]) {
   simd.enable_gathers()
   for turn in 0..turns.size {
-    turns[turn] = first_open(options, seats.full, turns[turn])
+    turns[turn] = match options.layout.fixed_width() {
+      5 => first_open<5>(options, seats.full, turns[turn])
+      7 => first_open<7>(options, seats.full, turns[turn])
+      else => first_open<0>(options, seats.full, turns[turn])
+    }
 
     // The lanes write to different sections, so this part goes a lane at a time.
     for k, option in turns[turn][..] {
-      for section in options.slots_of(option) {
+      options.each_section(option, section => {
         seats.left[section][k] -= 1
         if seats.left[section][k] == 0 {
           seats.full[section] |= u32(1) << k
           seats.filled_at[k][section] = turn
         }
-      }
+      })
     }
   }
 }
 
 // Moves each lane down its student's list until it's at an option with no full section.
-inline fn first_open(options: Options, full: [u32], best: Row) -> Row {
-  slots = options.slots[..]
-  width = u32(options.width)
+inline fn first_open<n>(options: Options, full: [u32], best: Row) -> Row {
+  (layout, words) = (options.layout, options.words[..])
   var option = best
   loop {
     var closed = [u32(0); lanes]
-    for slot in 0..width {
-      // A u32 can number all the slots, so nothing wraps. A guard here would cost the gathers.
-      var section = [u32(0); lanes]
-      for k in 0..lanes { section[k] = slots[option[k] *% width +% slot] }
-      for k in 0..lanes { closed[k] |= full[section[k]] }
+    for slot in 0..layout.slots<n>() {
+      for k in 0..lanes {
+        closed[k] |= full[layout.section<n>(layout.row<n>(words, option[k]), slot)]
+      }
     }
 
     for k in 0..lanes { closed[k] = (closed[k] >> k) & 1 }
     if masks.bitmask_x16(k => closed[k] != 0) == 0 { return option }
-    for k in 0..lanes { option[k] += closed[k] }
+    for k in 0..lanes {
+      if closed[k] != 0 { option[k] = options.after(option[k]) }
+    }
   }
 }
 

@@ -22,7 +22,8 @@ pub fn count(term: Term, options: Options, tally: Tally) -> Chances {
   var groups = List.filled(term.groups.size, Outcomes {})
   var times_missed = List.filled(term.courses.size, 0)
   for id, student in term.students {
-    for option in options.first[id]..options.first[id + 1] {
+    for position in 0..=student.timetables.size {
+      option = options.listed(u32(id), position)
       times = tally.times_chosen[option]
       choice = options.choice(u32(id), option)
       missing = term.missing(student, choice)

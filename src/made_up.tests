@@ -18,8 +18,9 @@ pub fn written(sections: [Str], students: [Str]) -> Term {
 pub fn crowded(seed: Int) -> Term {
   var rng = random.new(seed)
   section_count = rng.between(1, if rng.chance(0.5) { 8 } else { 150 })
+  half_hours = [40, 300][rng.below(2)]
   sections = List.filled_by(section_count, id => {
-    start = 30 * rng.below(40)
+    start = 30 * rng.below(half_hours)
     Section {
       name: "S{id}",
       course: u32(rng.below(3)),
@@ -31,13 +32,31 @@ pub fn crowded(seed: Int) -> Term {
 
   var term = Term.new(["G0", "G1", "G2"], ["C0", "C1", "C2"], sections)
   section_ids = List.filled_by(section_count, id => u32(id))
+  widest = [5, 5, 7, 12][rng.below(4)]
   for id in 0..rng.between(1, section_count + 12) {
     timetables = List.filled_by(rng.below(6), i => {
-      Timetable { rank: i + 1, sections: rng.sample(section_ids, rng.between(1, 5)) }
+      Timetable { rank: i + 1, sections: rng.sample(section_ids, rng.between(1, widest)) }
     })
 
     required = rng.sample([u32(0), 1, 2], rng.below(3))
     term.add_student(Student { name: "P{id}", group: u32(rng.below(3)), required, timetables })
+  }
+
+  term
+}
+
+// A term whose students compete for the first and the last few of its sections.
+pub fn with_many_sections(count: Int) -> Term {
+  sections = List.filled_by(count, id => {
+    Section { name: "S{id}", course: u32(id % 2), capacity: 2, extra: 1, meetings: [] }
+  })
+
+  var term = Term.new(["G0"], ["C0", "C1"], sections), rng = random.new(count)
+  wanted = List.filled_by(12, i => u32(if i < 6 { i } else { count - 12 + i }))
+  for id in 0..20 {
+    timetables =
+      List.filled_by(3, i => Timetable { rank: i + 1, sections: rng.sample(wanted, 3 - i) })
+    term.add_student(Student { name: "P{id}", group: 0, required: [0], timetables })
   }
 
   term

@@ -1,57 +1,158 @@
-// Every student's timetables in one flat table, which is how the vector code reads them.
+// Every student's timetables in one packed table, which is how the vector code reads them.
 //
 // An option is a timetable, or the empty one that ends each student's list. That one is always
 // open, so a search for the first open option needs no test for the end.
+//
+// A student's best option is their favorite, and the others are their fallbacks. Most turns only
+// read a favorite, so those come first in the table, group by group. The vector code knows a
+// student by their favorite.
 import ./term { Choice, SectionId, StudentId, Term }
 
 pub type OptionId = u32
 
+// An option's row has a slot for each section, then padding up to the table's width, and then a
+// slot for these flags.
+const misses_required_flag = 1
+const empty_flag = 2
+
 pub type Options {
-  pub readonly first: List<OptionId>,  // Each student's best option, and then the count of options.
-  pub readonly width: Size,
-  pub readonly slots: List<SectionId>,  // `width` for each option: its sections, and then padding.
-  pub readonly padding: SectionId,  // The id after the last section's.
-  pub readonly misses_required: List<Bool>,  // For each option.
-} where slots.size < u32.max_value()
+  pub readonly favorites: List<OptionId>,  // For each student.
+  pub readonly students: List<StudentId>,  // For each favorite.
+  pub readonly fallbacks: List<OptionId>,  // The first after each favorite, and then the end.
+  pub readonly group_starts: List<Size>,   // Each group's first favorite, and then the end.
+  pub readonly layout: Layout,
+  pub readonly words: List<u32>,
+}
+
+pub data Layout {
+  width: Size,
+  padding: SectionId,  // The id after the last section's.
+  is_paired: Bool,     // Two slots share a word, if 16 bits can number the sections.
+}
+
+// The hot loops are generic in a width `n`. They are compiled for 5 and for 7, which unrolls them
+// and about doubles their speed, and for 0, which stands for any other layout.
+pub fn Layout.fixed_width(self) -> Size {
+  if @is_paired and @width <= 7 { @width } else { 0 }
+}
+
+fn Layout.new(most_sections: Size, padding: SectionId) -> Layout {
+  Layout { width: max(most_sections, 5) | 1, padding, is_paired: padding <= u16.max_value() }
+}
+
+pub inline fn Layout.slots<n>(self) -> Size {
+  if n > 0 { n } else { @width }
+}
+
+pub inline fn Layout.row_words<n>(self) -> Size { @word_of<n>(@slots<n>()) + 1 }
+
+// Which of a row's words has this slot.
+pub inline fn Layout.word_of<n>(self, slot: Size) -> Size {
+  if n > 0 or @is_paired { slot >> 1 } else { slot }
+}
+
+pub inline fn Layout.unpack<n>(self, word: u32, slot: Size) -> u32 {
+  if n == 0 and not @is_paired {
+    word
+  } else if (slot & 1) == 0 {
+    word & 0xffff
+  } else {
+    word >> 16
+  }
+}
+
+pub inline fn Layout.row<n>(self, words: [u32], option: OptionId) -> [u32] {
+  start = Int(option) * @row_words<n>()
+  words[start..start + @row_words<n>()]
+}
+
+pub inline fn Layout.section<n>(self, row: [u32], slot: Size) -> SectionId {
+  @unpack<n>(row[@word_of<n>(slot)], slot)
+}
+
+pub inline fn Layout.misses_required<n>(self, row: [u32]) -> Bool {
+  (@section<n>(row, @slots<n>()) & misses_required_flag) != 0
+}
+
+// The row has to start as zeros.
+fn Layout.pack(self, edit row: [u32], sections: [SectionId], misses_required: Bool) {
+  flags = u32(Int(misses_required) * misses_required_flag + Int(sections.is_empty()) * empty_flag)
+  for slot in 0..=@width {
+    value = if slot == @width { flags } else { sections.get(slot) else @padding }
+    row[@word_of<0>(slot)] |= if @is_paired and slot % 2 == 1 { value << 16 } else { value }
+  }
+}
 
 pub fn Options.new(term: Term) -> Options {
-  var width: Size = 0
+  var most_sections: Size = 0
   for student in term.students {
-    for timetable in student.timetables { width = max(width, timetable.sections.size) }
+    for timetable in student.timetables {
+      most_sections = max(most_sections, timetable.sections.size)
+    }
   }
 
-  padding = u32(term.sections.size)
-  var first: List<OptionId> = [0], slots = List<SectionId>(), misses_required = List<Bool>()
-  for student in term.students {
+  var students = List.filled_by(term.students.size, id => u32(id))
+  students.sort_by_int(id => term.students[id].group)
+  group_starts = List.filled_by(term.groups.size + 1, group => {
+    Size(students.partition_point(id => term.students[id].group < group))
+  })
+
+  var favorites = List.filled(students.size, u32(0))
+  var fallbacks: List<OptionId> = [u32(students.size)]
+  for favorite, id in students {
+    favorites[id] = u32(favorite)
+    fallbacks.push(fallbacks[favorite] + u32(term.students[id].timetables.size))
+  }
+
+  layout = Layout.new(most_sections, u32(term.sections.size))
+  words = List.filled(Int(fallbacks[students.size]) * layout.row_words<0>(), u32(0))
+  var options = Options { favorites, students, fallbacks, group_starts, layout, words }
+  for id, student in term.students {
     for position in 0..=student.timetables.size {
       choice: Choice = if position < student.timetables.size { position } else { none }
-      sections = student.sections(choice)
-      slots.extend(sections)
-      slots.grow_by(width - sections.size, padding)
-      misses_required.push(not term.missing(student, choice).is_empty())
+      option = options.listed(u32(id), position)
+      layout.pack(
+        edit options.words.chunk(option, layout.row_words<0>()),
+        student.sections(choice),
+        not term.missing(student, choice).is_empty(),
+      )
     }
-
-    first.push(u32(misses_required.size))
   }
 
-  Options { first, width, slots, padding, misses_required }
+  options
 }
 
-pub fn Options.count(self) -> Size { @misses_required.size }
+pub fn Options.count(self) -> Size { @fallbacks[@students.size] }
 
-pub fn Options.slots_of(self, option: OptionId) -> [SectionId] {
-  start = Int(option) * @width
-  @slots[start..start + @width]
+pub fn Options.timetable_count(self, student: StudentId) -> Size {
+  favorite = @favorites[student]
+  @fallbacks[favorite + 1] - @fallbacks[favorite]
 }
 
-// Starts loading the two cache lines that hold this option and the next few.
-pub inline fn Options.prefetch(self, option: OptionId) {
-  start = Int(option) * @width
-  @slots.prefetch(start)
-  @slots.prefetch(start + 16)
+// The option at this position in the student's list. After their timetables comes the empty one.
+pub fn Options.listed(self, student: StudentId, position: Size) -> OptionId {
+  favorite = @favorites[student]
+  if position == 0 { favorite } else { @fallbacks[favorite] + u32(position - 1) }
+}
+
+// What a student tries if this option is closed.
+pub fn Options.after(self, option: OptionId) -> OptionId {
+  if option < @students.size { @fallbacks[option] } else { option + 1 }
 }
 
 // `option` has to be one of this student's.
 pub fn Options.choice(self, student: StudentId, option: OptionId) -> Choice {
-  if option + 1 == @first[student + 1] { none } else { Int(option - @first[student]) }
+  favorite = @favorites[student]
+  position: Size = if option == favorite { 0 } else { option - @fallbacks[favorite] + 1 }
+  if position == @timetable_count(student) { none } else { position }
+}
+
+// Calls `visit` with each of the option's sections.
+pub inline fn Options.each_section(self, option: OptionId, visit: fn(SectionId)) {
+  row = @layout.row<0>(@words, option)
+  for slot in 0..@layout.width {
+    section = @layout.section<0>(row, slot)
+    if section == @layout.padding { break }
+    visit(section)
+  }
 }

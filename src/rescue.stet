@@ -42,8 +42,10 @@ pub fn effects(term: Term, options: Options, week: Week) -> List<Effect> {
   }
 
   steps = List.filled_by(week.order.size, turn => Step {
-    best: options.first[week.order[turn]],
-    missed_before: options.misses_required[week.chosen[turn]],
+    best: options.favorites[week.order[turn]],
+    missed_before: options.layout.misses_required<0>(
+      options.layout.row<0>(options.words, week.chosen[turn])
+    ),
   })
 
   for chunk in candidates(term, options, week).chunks(lanes) {
@@ -71,11 +73,14 @@ fn candidates(term: Term, options: Options, week: Week) -> List<Candidate> {
   var found = List<Candidate>(), left = term.places()
   var can_add = term.sections.map(section => section.extra > 0)
   for turn, student in week.order {
-    for passed_over in options.first[student]..week.chosen[turn] {
+    var passed_over = options.favorites[student]
+    while passed_over != week.chosen[turn] {
       if only_full_section(options, passed_over, left) is some(section) and can_add[section] {
         found.push(Candidate { section, turn })
         can_add[section] = false
       }
+
+      passed_over = options.after(passed_over)
     }
 
     take_places(options, week.chosen[turn], edit left)
@@ -85,20 +90,16 @@ fn candidates(term: Term, options: Options, week: Week) -> List<Candidate> {
 }
 
 fn only_full_section(options: Options, option: OptionId, left: [u16]) -> SectionId? {
-  var full: SectionId? = none
-  for section in options.slots_of(option) {
-    if section == options.padding or left[section] > 0 { continue }
-    if full is not none { return none }
-    full = section
-  }
+  var full: SectionId? = none, count = 0
+  options.each_section(option, section => {
+    if left[section] == 0 { (full, count) = (section, count + 1) }
+  })
 
-  full
+  if count == 1 { full } else { none }
 }
 
 fn take_places(options: Options, option: OptionId, edit left: [u16]) {
-  for section in options.slots_of(option) {
-    if section != options.padding { left[section] -= 1 }
-  }
+  options.each_section(option, section => { left[section] -= 1 })
 }
 
 // Gives every lane the same places.
@@ -112,9 +113,16 @@ simd fn Seats.reset(edit self, places: [u16]) {
 // A spare lane has no twin, so it changes nothing for anybody, and needs no count.
 simd fn finish_week(options: Options, steps: [Step], edit seats: Seats, edit counts: [Effect]) {
   for turn, step in steps {
-    if steps.get(turn + look_ahead) is some(coming) { options.prefetch(coming.best) }
+    if steps.get(turn + look_ahead) is some(coming) {
+      options.words.prefetch(Int(coming.best) * options.layout.row_words<0>())
+    }
 
-    missing = seats.serve(options, step.best)
+    missing = match options.layout.fixed_width() {
+      5 => seats.serve<5>(options, step.best)
+      7 => seats.serve<7>(options, step.best)
+      else => seats.serve<0>(options, step.best)
+    }
+
     var changed = if step.missed_before { ~missing } else { missing }
     while changed != 0 {
       edit count = counts[masks.first_set_bit(changed)]
@@ -126,23 +134,25 @@ simd fn finish_week(options: Options, steps: [Step], edit seats: Seats, edit cou
 
 // Gives a student their first open option in each lane. Returns the lanes in which they miss a
 // required course.
-inline fn Seats.serve(edit self, options: Options, best: OptionId) -> LaneMask {
+inline fn Seats.serve<n>(edit self, options: Options, best: OptionId) -> LaneMask {
+  layout = options.layout
   var option = best, waiting = all_lanes, missing: LaneMask = 0
   while waiting != 0 {
-    sections = options.slots_of(option)
+    row = layout.row<n>(options.words, option)
     var taking = waiting
-    for section in sections { taking &= @open[section] }
+    for slot in 0..layout.slots<n>() { taking &= @open[layout.section<n>(row, slot)] }
 
     if taking != 0 {
-      for section in sections {
-        if section != options.padding { @take_place(section, taking) }
+      for slot in 0..layout.slots<n>() {
+        section = layout.section<n>(row, slot)
+        if section != layout.padding { @take_place(section, taking) }
       }
 
-      if options.misses_required[option] { missing |= taking }
+      if layout.misses_required<n>(row) { missing |= taking }
       waiting &= ~taking
     }
 
-    option += 1
+    option = options.after(option)
   }
 
   missing
