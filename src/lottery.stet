@@ -14,7 +14,7 @@ pub spec fn are_pools_of(term: Term, pools: Pools) -> Bool {
     }
 }
 
-pub type Lotteries { pub readonly term: read Term, seed: Int, pools: Pools }
+pub type Lotteries { pub readonly term: read Term, pub readonly seed: Int, pools: Pools }
   claim are_pools_of(@term, @pools)
 
 pub fn Lotteries.new(term: Term, seed: Int) -> Lotteries {

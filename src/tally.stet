@@ -2,6 +2,7 @@
 // totals don't depend on how the work was shared out.
 import parallel
 import ./batch { Week }
+import ./draws { Draws, Orders }
 import ./lottery { Lotteries }
 import ./options { Options }
 import ./rescue { Effect }
@@ -46,7 +47,10 @@ pub fn run(lotteries: Lotteries, options: Options, count: Int, try_twins: Bool =
     parts,
     empty,
     (edit tally, index) => {
-      orders = batch.numbers(index, count).map(number => lotteries.draw(number))
+      numbers = batch.numbers(index, count)
+      var draws = Draws.new(options, lotteries.seed, numbers), drawn = Orders()
+      draws.next_groups(lotteries.term.groups.size, edit drawn)
+      orders = drawn[..numbers.size].map(order => order.map(favorite => options.students[favorite]))
       for week in batch.enroll(options, places, orders) {
         tally.add_week(week)
         if try_twins {
