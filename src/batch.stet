@@ -1,38 +1,281 @@
-// Runs sixteen lotteries side by side, one in each vector lane.
+// Runs sixteen lotteries side by side, one in each vector lane. Each lane has its own remaining
+// places, and each section has a mask of the lanes in which it is full.
 //
-// At each turn every lane has a different student, so the lanes gather their own students'
-// sections. A section has a count of places for each lane, and a mask of the lanes in which it is
-// full.
+// Turns are taken a block at a time, in two stages. First the lanes use the masks to find each
+// student's first open option. No turn waits for another in that stage, since it goes by the masks
+// as the block began. Then each lane takes its places in order. A full section never opens again,
+// so all that can have changed is that a few students have to move further down their lists.
+import hint
 import masks
+import cpu/filters
 import cpu/simd
-import ./options { OptionId, Options }
+import ./draws { Orders, lanes }
+import ./options { Layout, OptionId, Options }
 import ./plain { Turn }
-import ./term { StudentId, Term }
+import ./term { SectionId, StudentId, Term }
 
-pub const lanes = 16
 type Row = [u32; lanes]
 
-// What one lottery came to.
-pub data Week {
-  order: List<StudentId>,
-  chosen: List<OptionId>,  // For each turn.
-  filled_at: List<Size?>,  // For each section, the turn that took its last place.
+const block_turns = 128
+const block_size = lanes * block_turns
+const queue_size = block_size + lanes  // A whole row is written at a time.
+type TurnCount = Int where 0 <= it <= block_turns
+
+// While fewer than one student in this many falls back, testing favorites first costs more than it
+// saves.
+const quiet_ratio = 20
+
+// An option for each turn of a block, with the first lane's turns first.
+type Block = [OptionId; block_size]
+
+// The turn that took a section's last place.
+pub data Fill { turn: u32, section: SectionId }
+
+pub type Batch {
+  left: List<List<u16>>,  // The places that each lane has left in each section.
+  full: List<u32>,  // Bit k is set if the section has no places left in lane k.
+  pub readonly fills: List<List<Fill>>,  // For each lane, in order.
+  turns_taken: u32 = 0,
+  is_quiet: Bool = false,  // Nearly everybody in the last block got their favorite.
 }
 
-type Seats {
-  left: List<Row>,
-  full: List<u32>,               // Bit k is set if the section has no places left in lane k.
-  filled_at: List<List<Size?>>,  // For each lane, as in a Week.
+// Some of a block's turns, with the option that each has reached.
+type Queue {
+  positions: [u32; queue_size] = [0; queue_size],
+  options: [OptionId; queue_size] = [0; queue_size],
 }
 
-fn Seats.new(places: [u16]) -> Seats {
-  var left = places.map(count => [u32(count); lanes])
-  var full = places.map(count => if count == 0 { u32.max_value() } else { 0 })
+// Adds the selected lanes after the first `size` entries, and returns the new size.
+inline fn Queue.add(edit self, size: Size, positions: Row, options: Row, selected: u64) -> Size {
+  _ = filters.append_selected_u32(positions, selected, edit @positions, size)
+  filters.append_selected_u32(options, selected, edit @options, size)
+}
 
-  // The padding acts as one more section. It can't fill, since a u32 can number all the slots.
-  left.push([u32.max_value(); lanes])
-  full.push(0)
-  Seats { left, full, filled_at: List.filled(lanes, List<Size?>.filled(places.size, none)) }
+// `places` is what each section has as the week begins.
+pub fn Batch.new(places: [u16]) -> Batch {
+  // The padding acts as one more section, which is topped up whenever it runs out.
+  left = places.list() + [u16.max_value()]
+  full = places.map(count => if count == 0 { u32.max_value() } else { 0 }) + [0]
+  Batch { left: List.filled(lanes, left), full, fills: List.filled(lanes, List<Fill>()) }
+}
+
+// Takes each lane's next turns. Calls `record(lane, turn, option)` for each student who doesn't get
+// their favorite.
+pub fn Batch.take_turns(
+  edit self,
+  options: Options,
+  orders: Orders,
+  record: fn(Size, Size, OptionId),
+) {
+  var block: Block = [0; block_size], searching = Queue {}, found = Queue {}
+
+  // A longer block spreads its fixed costs over more turns, but its masks grow staler.
+  length = options.students.size.isqrt().clamp(1, block_turns)
+  for start in 0..orders[0].size by length {
+    turns = min(length, orders[0].size - start)
+    for k in 0..lanes {
+      block[k * block_turns..][..turns].copy_from(orders[k][start..start + turns])
+    }
+
+    count = match options.layout.fixed_width() {
+      5 => @take_block<5>(options, turns, edit block, edit searching, edit found)
+      7 => @take_block<7>(options, turns, edit block, edit searching, edit found)
+      else => @take_block<0>(options, turns, edit block, edit searching, edit found)
+    }
+
+    for at in found.positions[..count] {
+      record(at / block_turns, @turns_taken + at % block_turns, block[at])
+    }
+
+    @turns_taken += u32(turns)
+  }
+}
+
+// The block starts as its students' favorites, and ends as the options that they got. The turns
+// that changed are left in `found`, and the result is how many there are.
+fn Batch.take_block<n>(
+  edit self,
+  options: Options,
+  turns: TurnCount,
+  edit block: Block,
+  edit searching: Queue,
+  edit found: Queue,
+) -> Size {
+  var count: Size = 0
+  if not @is_quiet {
+    count = test_favorites<n>(options, @full, block, turns, edit searching)
+  }
+
+  search_fallbacks<n>(options, @full, count, edit searching, edit found)
+  for i in 0..count { block[found.positions[i]] = found.options[i] }
+
+  for k in 0..lanes {
+    edit chosen = block[k * block_turns..][..turns]
+    var first: Size = 0
+    filled_before = @fills[k].size
+    while take_places<n>(options, @turns_taken, chosen, first, edit @left[k], edit @fills[k])
+        is some(turn) {
+      if options.is_favorite(chosen[turn]) {
+        found.positions[count] = u32(k * block_turns + turn)
+        count += 1
+      }
+
+      chosen[turn] = next_open<n>(options, chosen[turn], @left[k])
+      first = turn
+    }
+
+    for fill in @fills[k][filled_before..] { @full[fill.section] |= u32(1) << k }
+  }
+
+  @is_quiet = count * quiet_ratio < turns * lanes
+  count
+}
+
+// The first option after `closed` that has a place in each section.
+inline fn next_open<n>(options: Options, closed: OptionId, left: [u16]) -> OptionId {
+  layout = options.layout
+  var option = options.after(closed)
+  loop {
+    row = layout.row<n>(options.words, option)
+    var least = u16.max_value()
+    for slot in 0..layout.slots<n>() { least = min(least, left[layout.section<n>(row, slot)]) }
+    if least > 0 { return option }
+    option += 1
+  }
+}
+
+// For each of these options, the mask of the lanes in which it has a full section.
+inline fn closed_lanes<n>(layout: Layout, words: [u32], full: [u32], option: Row) -> Row {
+  var closed = [u32(0); lanes], word = [u32(0); lanes]
+  row_words = u32(layout.row_words<n>())
+  for slot in 0..layout.slots<n>() {
+    // A u32 can number all the words, so nothing wraps. A guard here would cost the gathers.
+    if slot == 0 or layout.word_of<n>(slot) > layout.word_of<n>(slot - 1) {
+      offset = u32(layout.word_of<n>(slot))
+      for k in 0..lanes { word[k] = words[option[k] *% row_words +% offset] }
+    }
+
+    for k in 0..lanes { closed[k] |= full[layout.unpack<n>(word[k], slot)] }
+  }
+
+  closed
+}
+
+// Queues the turns whose favorite is closed, each at its first fallback, and returns how many.
+simd fn test_favorites<n>(
+  options: Options,
+  full: [u32],
+  block: Block,
+  turns: TurnCount,
+  edit searching: Queue,
+) -> Size {
+  require full.size > options.layout.padding
+
+  simd.enable_gathers()
+  (layout, words, fallbacks) = (options.layout, options.words[..], options.fallbacks[..])
+  var count: Size = 0
+  for turn in 0..turns {
+    var position = [u32(0); lanes], favorite = [u32(0); lanes]
+    for k in 0..lanes { position[k] = u32(k * block_turns) + u32(turn) }
+    for k in 0..lanes { favorite[k] = block[position[k]] }
+    closed = closed_lanes<n>(layout, words, full, favorite)
+    count =
+      searching.add(count, position, favorite, masks.bitmask_x16(k => ((closed[k] >> k) & 1) != 0))
+  }
+
+  for edit option in searching.options[..count] {
+    option = fallbacks[option]
+    words.prefetch(Int(option) * layout.row_words<n>())
+    words.prefetch(Int(option) * layout.row_words<n>() + 16)
+  }
+
+  count
+}
+
+// Moves each queued turn down its list until its option is open, and then to `found`. The turns
+// that are still searching are packed together after each step, so that no lane sits idle.
+simd fn search_fallbacks<n>(
+  options: Options,
+  full: [u32],
+  count: Size,
+  edit searching: Queue,
+  edit found: Queue,
+) {
+  require full.size > options.layout.padding
+
+  simd.enable_gathers()
+  (layout, words) = (options.layout, options.words[..])
+  var remaining = count, found_size: Size = 0
+  while remaining > 0 {
+    var kept: Size = 0
+    for at in 0..remaining by lanes {
+      (positions, reached) =
+        (searching.positions[at..at + lanes], searching.options[at..at + lanes])
+      var position = [u32(0); lanes], option = [u32(0); lanes]
+      used = u32(min(remaining - at, lanes))
+      for k in 0..lanes { position[k] = positions[k] }
+      for k in 0..lanes { option[k] = reached[k] }
+      for k in 0..lanes {
+        option[k] = if u32(k) < used { option[k] } else { 0 }
+      }
+
+      closed = closed_lanes<n>(layout, words, full, option)
+      is_closed =
+        u64(masks.bitmask_x16(k => ((closed[k] >> (position[k] / block_turns % lanes)) & 1) != 0))
+      is_used = (u64(1) << used) - 1
+      found_size = found.add(found_size, position, option, is_used & ~is_closed)
+      for k in 0..lanes { option[k] += 1 }
+      kept = searching.add(kept, position, option, is_used & is_closed)
+    }
+
+    remaining = kept
+  }
+}
+
+// Takes the places for one lane's turns in a block, from `first` on. Stops at the first turn whose
+// option has closed since the block began, and returns it.
+fn take_places<n>(
+  options: Options,
+  turns_before: u32,
+  chosen: [OptionId],
+  first: Size,
+  edit left: [u16],
+  edit fills: List<Fill>,
+) -> Size? {
+  require left.size > options.layout.padding, chosen.size <= block_turns
+
+  hint.no_inline()
+  (layout, words) = (options.layout, options.words[..])
+  for turn in first..chosen.size {
+    row = layout.row<n>(words, chosen[turn])
+    for slot in 0..layout.slots<n>() {
+      section = layout.section<n>(row, slot)
+      count = left[section]
+      if count > 1 {
+        left[section] = count - 1
+      } else if section == layout.padding {
+        left[section] = u16.max_value()
+      } else if count == 1 {
+        left[section] = 0
+        fills.push(Fill { turn: turns_before + u32(turn), section })
+      } else {
+        give_back(layout, row, slot, edit left, edit fills)
+        return turn
+      }
+    }
+  }
+
+  none
+}
+
+// Returns the places that were just taken for a row's first slots.
+fn give_back(layout: Layout, row: [u32], slots: Size, edit left: [u16], edit fills: List<Fill>) {
+  hint.no_inline()
+  for slot in 0..slots {
+    section = layout.section<0>(row, slot)
+    if left[section] == 0 { _ = fills.pop() }
+    left[section] += 1
+  }
 }
 
 // The lotteries in batch `index`, when those numbered 1 to `count` are shared out among batches.
@@ -41,70 +284,31 @@ pub fn numbers(index: Int, count: Int) -> List<Int> {
   List.filled_by(min(lanes, count - done), k => done + k + 1)
 }
 
+// What one lottery came to, in full.
+pub data Week {
+  order: List<StudentId>,
+  chosen: List<OptionId>,  // For each turn.
+  filled_at: List<Size?>,  // For each section, the turn that took its last place.
+}
+
 // Returns a week for each order. `places` is what each section has as the week begins.
 pub fn enroll(options: Options, places: [u16], take orders: List<List<StudentId>>) -> List<Week> {
   require 1 <= orders.size <= lanes
 
   // Spare lanes repeat the last lottery.
-  var turns = List.filled(options.students.size, [u32(0); lanes])
-  for k in 0..lanes {
-    for turn, student in orders[min(k, orders.size - 1)] {
-      turns[turn][k] = options.favorites[student]
-    }
-  }
-
-  var seats = Seats.new(places)
-  take_turns(options, edit seats, edit turns)
+  favorites =
+    List.filled_by(lanes, k => orders[min(k, orders.size - 1)].map(id => options.favorites[id]))
+  var batch = Batch.new(places), chosen = copy favorites
+  batch.take_turns(options, favorites, (k, turn, option) => { chosen[k][turn] = option })
 
   var weeks = List<Week>()
   for k, order in take orders {
-    weeks.push(Week { order, chosen: turns.map(row => row[k]), filled_at: seats.filled_at[k] })
+    var filled_at = List<Size?>.filled(places.size, none)
+    for fill in batch.fills[k] { filled_at[fill.section] = Size(fill.turn) }
+    weeks.push(Week { order, chosen: replace(edit chosen[k], []), filled_at })
   }
 
   weeks
-}
-
-// Each row of `turns` starts as its students' best options, and ends as the ones that they got.
-simd fn take_turns(options: Options, edit seats: Seats, edit turns: [Row]) {
-  simd.enable_gathers()
-  for turn in 0..turns.size {
-    turns[turn] = match options.layout.fixed_width() {
-      5 => first_open<5>(options, seats.full, turns[turn])
-      7 => first_open<7>(options, seats.full, turns[turn])
-      else => first_open<0>(options, seats.full, turns[turn])
-    }
-
-    // The lanes write to different sections, so this part goes a lane at a time.
-    for k, option in turns[turn][..] {
-      options.each_section(option, section => {
-        seats.left[section][k] -= 1
-        if seats.left[section][k] == 0 {
-          seats.full[section] |= u32(1) << k
-          seats.filled_at[k][section] = turn
-        }
-      })
-    }
-  }
-}
-
-// Moves each lane down its student's list until it's at an option with no full section.
-inline fn first_open<n>(options: Options, full: [u32], best: Row) -> Row {
-  (layout, words) = (options.layout, options.words[..])
-  var option = best
-  loop {
-    var closed = [u32(0); lanes]
-    for slot in 0..layout.slots<n>() {
-      for k in 0..lanes {
-        closed[k] |= full[layout.section<n>(layout.row<n>(words, option[k]), slot)]
-      }
-    }
-
-    for k in 0..lanes { closed[k] = (closed[k] >> k) & 1 }
-    if masks.bitmask_x16(k => closed[k] != 0) == 0 { return option }
-    for k in 0..lanes {
-      if closed[k] != 0 { option[k] = options.after(option[k]) }
-    }
-  }
 }
 
 // The week in the form that a plain run gives.

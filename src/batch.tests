@@ -3,8 +3,7 @@ import ./made_up
 
 type LaneCount = Int where 1 <= it <= lanes
 
-test "every lane matches a plain run of its lottery" (seed: Int, count: LaneCount) {
-  term = made_up.crowded(seed)
+fn expect_plain_weeks(term: Term, seed: Int, count: LaneCount) {
   (options, places, lotteries) = (Options.new(term), term.places(), Lotteries.new(term, seed))
   weeks = enroll(options, places, List.filled_by(count, k => lotteries.draw(k)))
 
@@ -14,6 +13,19 @@ test "every lane matches a plain run of its lottery" (seed: Int, count: LaneCoun
     expect week.turns(term, options) == turns
     expect week.filled_at == plain.filling_turns(places, turns)
   }
+}
+
+test "every lane matches a plain run of its lottery" (seed: Int, count: LaneCount) {
+  expect_plain_weeks(made_up.crowded(seed), seed, count)
+}
+
+test "there may be more sections than 16 bits can number" {
+  expect_plain_weeks(made_up.with_many_sections(each(65_535, 65_540)), 1, 2)
+}
+
+test "the padding never runs out" {
+  rows = List.filled_by(17_000, id => "s{id},Low,,A | B")
+  expect_plain_weeks(made_up.written(["A,ART,9000,,", "B,BIO,7900,,"], [rows.join("\n")]), 1, 1)
 }
 
 test "a place that's taken in one lane is still free in another" {

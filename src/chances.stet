@@ -22,9 +22,11 @@ pub fn count(term: Term, options: Options, tally: Tally) -> Chances {
   var groups = List.filled(term.groups.size, Outcomes {})
   var times_missed = List.filled(term.courses.size, 0)
   for id, student in term.students {
-    for position in 0..=student.timetables.size {
+    var unaccounted = tally.lotteries
+    for position in reverse 0..=student.timetables.size {
       option = options.listed(u32(id), position)
-      times = tally.times_chosen[option]
+      times = if position == 0 { unaccounted } else { tally.times_chosen[option] }
+      unaccounted -= times
       choice = options.choice(u32(id), option)
       missing = term.missing(student, choice)
       outcomes = Outcomes {

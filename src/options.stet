@@ -11,10 +11,7 @@ import ./term { Choice, SectionId, StudentId, Term }
 pub type OptionId = u32
 
 // An option's row has a slot for each section, then padding up to the table's width, and then a
-// slot for these flags.
-const misses_required_flag = 1
-const empty_flag = 2
-
+// slot that is 1 if the option lacks a required course.
 pub type Options {
   pub readonly favorites: List<OptionId>,  // For each student.
   pub readonly students: List<StudentId>,  // For each favorite.
@@ -23,6 +20,10 @@ pub type Options {
   pub readonly layout: Layout,
   pub readonly words: List<u32>,
 }
+  // This lets the compiler drop the guards where a paired slot is used as an index.
+  where words.size <= u32.max_value() and every word in words {
+    (word & 0xffff) <= layout.padding and (word >> 16) <= layout.padding
+  }
 
 pub data Layout {
   width: Size,
@@ -71,14 +72,18 @@ pub inline fn Layout.section<n>(self, row: [u32], slot: Size) -> SectionId {
 }
 
 pub inline fn Layout.misses_required<n>(self, row: [u32]) -> Bool {
-  (@section<n>(row, @slots<n>()) & misses_required_flag) != 0
+  @section<n>(row, @slots<n>()) != 0
 }
 
 // The row has to start as zeros.
 fn Layout.pack(self, edit row: [u32], sections: [SectionId], misses_required: Bool) {
-  flags = u32(Int(misses_required) * misses_required_flag + Int(sections.is_empty()) * empty_flag)
   for slot in 0..=@width {
-    value = if slot == @width { flags } else { sections.get(slot) else @padding }
+    value = if slot == @width {
+      u32(Int(misses_required))
+    } else {
+      sections.get(slot) else @padding
+    }
+
     row[@word_of<0>(slot)] |= if @is_paired and slot % 2 == 1 { value << 16 } else { value }
   }
 }
@@ -105,21 +110,25 @@ pub fn Options.new(term: Term) -> Options {
   }
 
   layout = Layout.new(most_sections, u32(term.sections.size))
-  words = List.filled(Int(fallbacks[students.size]) * layout.row_words<0>(), u32(0))
-  var options = Options { favorites, students, fallbacks, group_starts, layout, words }
+  var words = List.filled(Int(fallbacks[students.size]) * layout.row_words<0>(), u32(0))
   for id, student in term.students {
     for position in 0..=student.timetables.size {
       choice: Choice = if position < student.timetables.size { position } else { none }
-      option = options.listed(u32(id), position)
+      option = if position == 0 {
+        Int(favorites[id])
+      } else {
+        fallbacks[favorites[id]] + position - 1
+      }
+
       layout.pack(
-        edit options.words.chunk(option, layout.row_words<0>()),
+        edit words.chunk(option, layout.row_words<0>()),
         student.sections(choice),
         not term.missing(student, choice).is_empty(),
       )
     }
   }
 
-  options
+  Options { favorites, students, fallbacks, group_starts, layout, words }
 }
 
 pub fn Options.count(self) -> Size { @fallbacks[@students.size] }
@@ -135,9 +144,11 @@ pub fn Options.listed(self, student: StudentId, position: Size) -> OptionId {
   if position == 0 { favorite } else { @fallbacks[favorite] + u32(position - 1) }
 }
 
+pub fn Options.is_favorite(self, option: OptionId) -> Bool { option < @students.size }
+
 // What a student tries if this option is closed.
 pub fn Options.after(self, option: OptionId) -> OptionId {
-  if option < @students.size { @fallbacks[option] } else { option + 1 }
+  if @is_favorite(option) { @fallbacks[option] } else { option + 1 }
 }
 
 // `option` has to be one of this student's.

@@ -1,8 +1,8 @@
 // Runs many lotteries on all cores, and counts what happened. Every count is a whole number, so the
 // totals don't depend on how the work was shared out.
 import parallel
-import ./batch { Week }
-import ./draws { Draws, Orders }
+import ./batch { Batch }
+import ./draws { Draws, Orders, lanes }
 import ./lottery { Lotteries }
 import ./options { Options }
 import ./rescue { Effect }
@@ -27,7 +27,7 @@ pub fn TwinTally.gain(self) -> Int { @rescued - @displaced }
 
 pub data Tally {
   lotteries: Int,
-  times_chosen: List<Int>,  // For each option.
+  times_chosen: List<Int>,  // For each option. A favorite's stays at 0.
   sections: List<SectionTally>,
   twins: List<TwinTally>,  // For each section. These stay at 0 unless twins are tried.
 }
@@ -43,32 +43,42 @@ pub fn run(lotteries: Lotteries, options: Options, count: Int, try_twins: Bool =
   }
 
   parallel.fold(
-    count.ceil_div(batch.lanes),
+    count.ceil_div(lanes),
     parts,
     empty,
     (edit tally, index) => {
       numbers = batch.numbers(index, count)
       var draws = Draws.new(options, lotteries.seed, numbers), drawn = Orders()
-      draws.next_groups(lotteries.term.groups.size, edit drawn)
-      orders = drawn[..numbers.size].map(order => order.map(favorite => options.students[favorite]))
-      for week in batch.enroll(options, places, orders) {
-        tally.add_week(week)
-        if try_twins {
+      if try_twins {
+        draws.next_groups(lotteries.term.groups.size, edit drawn)
+        orders =
+          drawn[..numbers.size].map(order => order.map(favorite => options.students[favorite]))
+        for week in batch.enroll(options, places, orders) {
           tally.add_effects(rescue.effects(lotteries.term, options, week))
         }
       }
+
+      tally.add_batch(options, places, lotteries.seed, numbers)
     },
     (edit tally, take part) => tally.add(part),
   )
 }
 
-fn Tally.add_week(edit self, week: Week) {
-  @lotteries += 1
-  for option in week.chosen { @times_chosen[option] += 1 }
-  for id, filled_at in week.filled_at {
-    turn = filled_at else continue
-    @sections[id].times_filled += 1
-    @sections[id].turns_to_fill += turn + 1
+fn Tally.add_batch(edit self, options: Options, places: [u16], seed: Int, numbers: [Int]) {
+  var draws = Draws.new(options, seed, numbers), orders = Orders(), weeks = Batch.new(places)
+  for _ in 1..options.group_starts.size {
+    draws.next_groups(1, edit orders)
+    weeks.take_turns(options, orders, (k, _, option) => {
+      if k < numbers.size { @times_chosen[option] += 1 }
+    })
+  }
+
+  @lotteries += numbers.size
+  for fills in weeks.fills[..numbers.size] {
+    for fill in fills {
+      @sections[fill.section].times_filled += 1
+      @sections[fill.section].turns_to_fill += fill.turn + 1
+    }
   }
 }
 

@@ -67,7 +67,7 @@ test "a twin's gain is the drop in students who miss a required course" {
     ["a,Low,ART,A B", "b,Low,ART,A B | A", "c,Low,BIO,B", "d,Low,BIO,A B | B", "e,Low,ART,A"],
   )
   (options, lotteries) = (Options.new(term), Lotteries.new(term, 1))
-  count = parts * batch.lanes + 7  // So one part has more than one batch.
+  count = parts * lanes + 7  // So one part has more than one batch.
   for id, twin in run(lotteries, options, count, try_twins: true).twins {
     gains = List.filled_by(count, done => {
       order = lotteries.draw(done + 1)
