@@ -2,7 +2,9 @@
 //
 // A counter is bit-sliced: one mask has bit 0 of every lane's count, the next has bit 1, and so on.
 // So changing the count in any set of lanes takes two vector operations for each bit.
+import hint
 import masks
+import cpu/simd512
 
 pub const lanes = 512
 const words = lanes / 32
@@ -30,7 +32,12 @@ pub inline fn differing(a: Mask, b: Mask) -> Mask {
   mask
 }
 
-pub inline fn all_if(condition: Bool) -> Mask { [u32.wrap(-Int(condition)); words] }
+pub inline fn all_if(condition: Bool) -> Mask {
+  var mask = no_lanes
+  for i in 0..words { mask[i] = u32.wrap(-Int(condition)) }
+  mask
+}
+
 pub inline fn has_any(mask: Mask) -> Bool { masks.bitmask_x16(i => mask[i] != 0) != 0 }
 pub inline fn has(mask: Mask, lane: Lane) -> Bool { ((mask[lane / 32] >> (lane % 32)) & 1) != 0 }
 pub inline fn include(edit mask: Mask, lane: Lane) { mask[lane / 32] |= u32(1) << (lane % 32) }
@@ -63,17 +70,42 @@ pub inline fn increment(edit counter: [Digit], selected: Mask) {
   }
 }
 
+// Subtracts 1 in the lanes of `borrow`, which becomes the lanes that borrow from the next digit.
+// Returns all the lanes in which this digit is then above 0.
+pub inline fn decrement_digit(edit digit: Digit, edit borrow: Mask) -> Mask {
+  var above_zero = no_lanes
+  for bit in 0..digit_bits {
+    after = differing(digit[bit], borrow)
+    digit[bit] = after
+    borrow = both(borrow, after)
+    above_zero = either(above_zero, after)
+  }
+
+  above_zero
+}
+
 // Subtracts 1 in these lanes, which have to be above 0. Returns all the lanes that are still
 // above 0.
 pub inline fn decrement(edit counter: [Digit], selected: Mask) -> Mask {
-  var borrow = selected, above_zero = no_lanes
+  var borrow = copy selected, above_zero = no_lanes
   for edit digit in counter {
-    for bit in 0..digit_bits {
-      after = differing(digit[bit], borrow)
-      digit[bit] = after
-      borrow = both(borrow, after)
-      above_zero = either(above_zero, after)
-    }
+    above_zero = either(above_zero, decrement_digit(edit digit, edit borrow))
+  }
+
+  above_zero
+}
+
+// Sets the digit to how many of the listed masks lack each lane, which has to be less than 64.
+// Returns the lanes in which that's above 0.
+pub inline fn count_absences(edit digit: Digit, all: [Mask], listed: [u32]) -> Mask {
+  var total = [[u32(0); words]; digit_bits], above_zero = no_lanes
+  for at in listed {
+    _ = increment_digit(edit total, differing(all[at], all_lanes))
+  }
+
+  for bit in 0..digit_bits {
+    for i in 0..words { digit[bit][i] = total[bit][i] }
+    above_zero = either(above_zero, total[bit])
   }
 
   above_zero
@@ -87,7 +119,7 @@ pub fn start_lane(edit counter: [Digit], lane: Lane, count: u16) {
 }
 
 // Every lane's count. Each has to fit in 32 bits.
-pub simd fn counts(counter: [Digit]) -> [u32; lanes] {
+simd fn counts(counter: [Digit]) -> [u32; lanes] {
   var totals = [u32(0); lanes]
   for at, digit in counter {
     for bit in 0..digit_bits {
@@ -103,4 +135,38 @@ pub simd fn counts(counter: [Digit]) -> [u32; lanes] {
   }
 
   totals
+}
+
+// Counts how many masks have each lane, when most of them have none. The others are set aside
+// without a branch, and added up later.
+pub type Total {
+  counter: List<Digit>,
+  waiting: [Mask; 16] = [no_lanes; 16],
+  waiting_count: Int where 0 <= it < 16 = 0,
+}
+
+pub fn Total.new(most_masks: Size) -> Total {
+  Total { counter: List.filled(digits_for(most_masks), zero) }
+}
+
+pub inline fn Total.add(edit self, mask: Mask) {
+  @waiting[@waiting_count] = mask
+  count = @waiting_count + Int(has_any(mask))
+  if count < @waiting.size { @waiting_count = count } else { @add_waiting(count) }
+}
+
+simd fn Total.add_waiting(edit self, count: Size) {
+  simd512.enable()
+  hint.no_inline()
+  for mask in @waiting[..count] {
+    carry = increment_digit(edit @counter[0], mask)
+    increment(edit @counter[1..], carry)
+  }
+
+  @waiting_count = 0
+}
+
+pub fn Total.finish(edit self) -> [u32; lanes] {
+  @add_waiting(@waiting_count)
+  counts(@counter)
 }

@@ -30,3 +30,19 @@ test "each lane counts up and down by itself, across digits" (seed: Int) {
     expect counts(counter) == model
   }
 }
+
+test "masks are counted lane by lane" (seed: Int) {
+  var rng = random.new(seed), total = Total.new(200)
+  kinds = [no_lanes, all_lanes, mask_where(_ => rng.chance(0.1)), mask_where(_ => rng.chance(0.9))]
+  listed = List.filled_by(rng.below(200), _ => u32(rng.below(kinds.size)))
+  for at in listed { total.add(kinds[at]) }
+
+  var absences = [[all_lanes; digit_bits]]
+  ever_absent = count_absences(edit absences[0], kinds, listed.first_items(63))
+  (present, absent) = (total.finish(), counts(absences))
+  for lane in 0..lanes by 7 {
+    expect present[lane] == listed.count(at => has(kinds[at], lane))
+    expect absent[lane] == listed.first_items(63).count(at => not has(kinds[at], lane))
+    expect has(ever_absent, lane) == (absent[lane] > 0)
+  }
+}

@@ -52,11 +52,45 @@ pub fn with_many_sections(count: Int) -> Term {
   })
 
   var term = Term.new(["G0"], ["C0", "C1"], sections), rng = random.new(count)
-  wanted = List.filled_by(12, i => u32(if i < 6 { i } else { count - 12 + i }))
+  wanted = outer_sections(count)
   for id in 0..20 {
     timetables =
       List.filled_by(3, i => Timetable { rank: i + 1, sections: rng.sample(wanted, 3 - i) })
     term.add_student(Student { name: "P{id}", group: 0, required: [0], timetables })
+  }
+
+  term
+}
+
+pub fn outer_sections(count: Int) -> List<u32> {
+  List.filled_by(12, i => u32(if i < 6 { i } else { count - 12 + i }))
+}
+
+// A term with a few sections of up to 130 places, and enough students to fill them.
+pub fn with_lectures(seed: Int) -> Term {
+  var rng = random.new(seed)
+  sizes = [0, 3, 30, 63, 64, 65, 130]
+  sections = List.filled_by(8, id => Section {
+    name: "S{id}",
+    course: u32(id % 3),
+    capacity: Places(sizes[rng.below(sizes.size)]),
+    extra: Places(sizes[rng.below(sizes.size)]),
+    meetings: [],
+  })
+
+  var term = Term.new(["G0", "G1"], ["C0", "C1", "C2"], sections)
+  section_ids = List.filled_by(sections.size, id => u32(id))
+  for id in 0..rng.between(100, 300) {
+    timetables = List.filled_by(rng.below(8), i => {
+      Timetable { rank: i + 1, sections: rng.sample(section_ids, rng.between(1, 3)) }
+    })
+
+    term.add_student(Student {
+      name: "P{id}",
+      group: u32(rng.below(2)),
+      required: [u32(rng.below(3))],
+      timetables,
+    })
   }
 
   term

@@ -151,6 +151,19 @@ pub fn Options.after(self, option: OptionId) -> OptionId {
   if @is_favorite(option) { @fallbacks[option] } else { option + 1 }
 }
 
+pub inline fn Options.prefetch_fallbacks<n>(self, favorite: OptionId) {
+  start = Int(@fallbacks[favorite]) * @layout.row_words<n>()
+  @words.prefetch(start)
+  @words.prefetch(start + 16)
+}
+
+// The most options that any student has.
+pub fn Options.longest_list(self) -> Size {
+  var longest: Size = 1
+  for student in @students { longest = max(longest, @timetable_count(student) + 1) }
+  longest
+}
+
 // `option` has to be one of this student's.
 pub fn Options.choice(self, student: StudentId, option: OptionId) -> Choice {
   favorite = @favorites[student]

@@ -1,19 +1,14 @@
-// Runs one lottery again with each section that could be added, 64 at a time.
+// Runs one lottery again with each section that could be added, 511 at a time.
 //
-// Every lane has the same order and its own added section. So all the lanes serve the same student
-// at each turn, and one AND of masks says in which of them a timetable is open.
-import masks
-import ./batch { Week }
+// Every lane has the same order and its own added section, but for lane 0, which has none. So all
+// the lanes serve the same student at each turn, and one AND of masks says in which of them a
+// timetable is open.
+import cpu/simd512
+import ./batch { Fill }
+import ./counters { Total, all_if, differing, lanes }
+import ./ledger { Ledger }
 import ./options { OptionId, Options }
-import ./term { SectionId, StudentId, Term }
-
-const lanes = 64
-type Row = [u16; lanes]
-type LaneMask = u64
-const all_lanes = u64.max_value()
-
-// Students come in a random order, so their options are fetched this many turns early.
-const look_ahead = 6
+import ./term { Section, SectionId }
 
 pub data Effect {
   section: SectionId,
@@ -21,150 +16,101 @@ pub data Effect {
   displaced: Int = 0,  // The reverse.
 }
 
-// A section whose twin would change somebody's choice, and the first turn at which it would.
-type Candidate { section: SectionId, turn: Size }
+// A twin changes nothing while its section has places. `turn` is the first at which that's full.
+type Twin { section: SectionId, places: u16, turn: Size }
 
-// What the lanes need to know of a turn.
-type Step { best: OptionId, missed_before: Bool }
-
-type Seats {
-  left: List<Row>,
-  open: List<LaneMask>,  // The lanes in which a section has a place. The padding always has one.
+// The scratch space for one thread's reruns.
+pub type Reruns {
+  places: List<u16>,
+  extras: List<u16>,
+  full_from_start: List<Twin>,
+  ledger: Ledger,
 }
 
-// Returns the effect of each twin that would change any choice in this week, which has to have been
-// run with no section added.
-pub fn effects(term: Term, options: Options, week: Week) -> List<Effect> {
-  var found = List<Effect>(), left = term.places(), start: Size = 0
-  var seats = Seats {
-    left: List.filled(left.size, [u16(0); lanes]),
-    open: List.filled(left.size + 1, all_lanes),
+pub fn Reruns.new(sections: [Section], options: Options) -> Reruns {
+  var full_from_start = List<Twin>()
+  for id, section in sections {
+    if section.capacity == 0 {
+      full_from_start.push(Twin { section: u32(id), places: section.extra, turn: 0 })
+    }
   }
 
-  steps = List.filled_by(week.order.size, turn => Step {
-    best: options.favorites[week.order[turn]],
-    missed_before: options.layout.misses_required<0>(
-      options.layout.row<0>(options.words, week.chosen[turn])
-    ),
+  Reruns {
+    places: sections.map(section => u16(section.capacity)),
+    extras: sections.map(section => u16(section.extra)),
+    full_from_start,
+    ledger: Ledger.new(sections, options),
+  }
+}
+
+// Returns the effect of each twin whose section is ever full. `order` has each turn's favorite, and
+// `fills` are from a run of it with no section added.
+pub fn Reruns.effects(
+  edit self,
+  options: Options,
+  order: [OptionId],
+  fills: [Fill],
+) -> List<Effect> {
+  var twins = @full_from_start + fills.map(fill => Twin {
+    section: fill.section,
+    places: @extras[fill.section],
+    turn: Int(fill.turn) + 1,
   })
 
-  for chunk in candidates(term, options, week).chunks(lanes) {
-    // Until the chunk's first turn, every lane would only repeat the week.
-    for option in week.chosen[start..chunk[0].turn] { take_places(options, option, edit left) }
-    start = chunk[0].turn
+  twins.retain(twin => twin.places > 0)
 
-    seats.reset(left)
-    for k, candidate in chunk {
-      seats.left[candidate.section][k] += term.sections[candidate.section].extra
-      seats.open[candidate.section] |= u64(1) << k
-    }
-
-    var counts = chunk.map(candidate => Effect { section: candidate.section })
-    finish_week(options, steps[start..], edit seats, edit counts)
-    found.append(counts)
+  var found = List<Effect>(), start = Checkpoint { turn: 0, places: @places }
+  for first in 0..twins.size by lanes - 1 {
+    chunk = twins[first..].first_items(lanes - 1)
+    found.append(match options.layout.fixed_width() {
+      5 => rerun<5>(options, order, chunk, edit start, edit @ledger)
+      7 => rerun<7>(options, order, chunk, edit start, edit @ledger)
+      else => rerun<0>(options, order, chunk, edit start, edit @ledger)
+    })
   }
 
   found
 }
 
-// A twin changes nothing until its section is the only full one in a timetable that a student had
-// to pass over. The result is in order of turn.
-fn candidates(term: Term, options: Options, week: Week) -> List<Candidate> {
-  var found = List<Candidate>(), left = term.places()
-  var can_add = term.sections.map(section => section.extra > 0)
-  for turn, student in week.order {
-    var passed_over = options.favorites[student]
-    while passed_over != week.chosen[turn] {
-      if only_full_section(options, passed_over, left) is some(section) and can_add[section] {
-        found.push(Candidate { section, turn })
-        can_add[section] = false
-      }
+// The places that are left before a turn, with no section added.
+type Checkpoint { turn: Size, places: List<u16> }
 
-      passed_over = options.after(passed_over)
+// Runs the rest of the week from `start`, and moves that up to the last twin's turn.
+simd fn rerun<n>(
+  options: Options,
+  order: [OptionId],
+  twins: [Twin],
+  edit start: Checkpoint,
+  edit ledger: Ledger,
+) -> List<Effect> {
+  simd512.enable()
+  var changes = [Total.new(order.size), Total.new(order.size)]  // The displaced, and the rescued.
+  var turn = start.turn
+  ledger.reset(start.places)
+  for added in 0..=twins.size {
+    end = if added < twins.size { twins[added].turn } else { order.size }
+    if added == twins.size {
+      start = Checkpoint { turn, places: ledger.places_in_lane_0() }
     }
 
-    take_places(options, week.chosen[turn], edit left)
+    loop {
+      turn = ledger.serve_alike<n>(options, order, turn, end)
+      if turn == end { break }
+
+      if turn + 3 < order.size { options.prefetch_fallbacks<n>(order[turn + 3]) }
+      missing = ledger.serve<n>(options, order[turn])
+      missed_before = counters.has(missing, 0)
+      changes[Int(missed_before)].add(differing(missing, all_if(missed_before)))
+      turn += 1
+    }
+
+    if twins.get(added) is some(twin) { ledger.reopen(twin.section, added + 1, twin.places) }
   }
 
-  found
-}
-
-fn only_full_section(options: Options, option: OptionId, left: [u16]) -> SectionId? {
-  var full: SectionId? = none, count = 0
-  options.each_section(option, section => {
-    if left[section] == 0 { (full, count) = (section, count + 1) }
+  (displaced, rescued) = (changes[0].finish(), changes[1].finish())
+  List.filled_by(twins.size, i => Effect {
+    section: twins[i].section,
+    rescued: rescued[i + 1],
+    displaced: displaced[i + 1],
   })
-
-  if count == 1 { full } else { none }
-}
-
-fn take_places(options: Options, option: OptionId, edit left: [u16]) {
-  options.each_section(option, section => { left[section] -= 1 })
-}
-
-// Gives every lane the same places.
-simd fn Seats.reset(edit self, places: [u16]) {
-  for section, count in places {
-    @left[section] = [count; lanes]
-    @open[section] = if count > 0 { all_lanes } else { 0 }
-  }
-}
-
-// A spare lane has no twin, so it changes nothing for anybody, and needs no count.
-simd fn finish_week(options: Options, steps: [Step], edit seats: Seats, edit counts: [Effect]) {
-  for turn, step in steps {
-    if steps.get(turn + look_ahead) is some(coming) {
-      options.words.prefetch(Int(coming.best) * options.layout.row_words<0>())
-    }
-
-    missing = match options.layout.fixed_width() {
-      5 => seats.serve<5>(options, step.best)
-      7 => seats.serve<7>(options, step.best)
-      else => seats.serve<0>(options, step.best)
-    }
-
-    var changed = if step.missed_before { ~missing } else { missing }
-    while changed != 0 {
-      edit count = counts[masks.first_set_bit(changed)]
-      if step.missed_before { count.rescued += 1 } else { count.displaced += 1 }
-      changed = masks.clear_first_set_bit(changed)
-    }
-  }
-}
-
-// Gives a student their first open option in each lane. Returns the lanes in which they miss a
-// required course.
-inline fn Seats.serve<n>(edit self, options: Options, best: OptionId) -> LaneMask {
-  layout = options.layout
-  var option = best, waiting = all_lanes, missing: LaneMask = 0
-  while waiting != 0 {
-    row = layout.row<n>(options.words, option)
-    var taking = waiting
-    for slot in 0..layout.slots<n>() { taking &= @open[layout.section<n>(row, slot)] }
-
-    if taking != 0 {
-      for slot in 0..layout.slots<n>() {
-        section = layout.section<n>(row, slot)
-        if section != layout.padding { @take_place(section, taking) }
-      }
-
-      if layout.misses_required<n>(row) { missing |= taking }
-      waiting &= ~taking
-    }
-
-    option = options.after(option)
-  }
-
-  missing
-}
-
-// The section has to be open in all of those lanes.
-inline fn Seats.take_place(edit self, section: SectionId, taking: LaneMask) {
-  var left = @left[section]
-  for k in 0..lanes {
-    left[k] = if ((taking >> k) & 1) != 0 { left[k] -% 1 } else { left[k] }
-  }
-
-  @left[section] = left
-  @open[section] = masks.bitmask_x64(k => left[k] != 0)
 }

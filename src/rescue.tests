@@ -1,19 +1,28 @@
+import ./draws
 import ./lottery { Lotteries }
 import ./made_up
 import ./plain
+import ./term { StudentId, Term }
 
 fn in_lanes(term: Term, order: List<StudentId>) -> List<Effect> {
   options = Options.new(term)
-  effects(term, options, batch.enroll(options, term.places(), [order])[0])
+  favorites = order.map(id => options.favorites[id])
+  var weeks = batch.Batch.new(term.places()), reruns = Reruns.new(term.sections, options)
+  weeks.take_turns(options, List.filled(draws.lanes, favorites), (_, _, _) => {})
+  reruns.effects(options, favorites, weeks.fills[0])
     .filter(effect => effect.rescued + effect.displaced > 0)
     .sorted_by(effect => effect.section)
 }
 
 // Runs the whole week plainly for every section, with no shortcuts.
 fn plainly(term: Term, order: [StudentId]) -> List<Effect> {
+  plainly_for(term, order, List.filled_by(term.sections.size, id => u32(id)))
+}
+
+fn plainly_for(term: Term, order: [StudentId], sections: [SectionId]) -> List<Effect> {
   before = who_misses(term, order, none)
   var found = List<Effect>()
-  for section in 0..u32(term.sections.size) {
+  for section in sections {
     var effect = Effect { section }
     for turn, misses in who_misses(term, order, section) {
       if before[turn] and not misses { effect.rescued += 1 }
@@ -39,6 +48,25 @@ test "the lanes match a plain run with each section added" (seed: Int) {
   expect in_lanes(term, order) == plainly(term, order)
 }
 
+test "the same, with classes whose counts take several digits" (seed: Int) {
+  term = made_up.with_lectures(seed)
+  order = Lotteries.new(term, seed).draw(1)
+  expect in_lanes(term, order) == plainly(term, order)
+}
+
+test "there may be more sections than 16 bits can number" {
+  count = 65_540
+  term = made_up.with_many_sections(count)
+  order = Lotteries.new(term, 1).draw(1)
+  expect in_lanes(term, order) == plainly_for(term, order, made_up.outer_sections(count))
+}
+
+test "a twin may rescue thousands, after a long stretch in which nothing is full" {
+  rows = List.filled_by(15_000, id => "s{id},Low,ART,A")
+  term = made_up.written(["A,ART,10000,,4500"], [rows.join("\n")])
+  expect in_lanes(term, Lotteries.new(term, 1).draw(1)) == [Effect { section: 0, rescued: 4500 }]
+}
+
 test "an added section can rescue one student and displace another" {
   term = made_up.written(["A,ART,0,,1", "B,BIO,1,,0"], ["ann,High,ART,A B", "bo,Low,BIO,B"])
   expect in_lanes(term, [0, 1]) == [Effect { section: 0, rescued: 1, displaced: 1 }]
@@ -55,7 +83,7 @@ test "one added section can't open a timetable that has two full ones" {
 }
 
 test "there may be more candidates than lanes" {
-  count = each(lanes, lanes + 1, 2 * lanes + 5)
+  count = each(lanes - 1, lanes, lanes + 1, 2 * lanes + 5)
   sections = List.filled_by(count, id => "S{id},ART,1,,{1 + id % 3}")
   students = List.filled_by(3 * count, id => "p{id},Low,ART,S{id / 3}")
   term = made_up.written([sections.join("\n")], [students.join("\n")])

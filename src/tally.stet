@@ -51,10 +51,10 @@ pub fn run(lotteries: Lotteries, options: Options, count: Int, try_twins: Bool =
       var draws = Draws.new(options, lotteries.seed, numbers), drawn = Orders()
       if try_twins {
         draws.next_groups(lotteries.term.groups.size, edit drawn)
-        orders =
-          drawn[..numbers.size].map(order => order.map(favorite => options.students[favorite]))
-        for week in batch.enroll(options, places, orders) {
-          tally.add_effects(rescue.effects(lotteries.term, options, week))
+        var weeks = Batch.new(places), reruns = rescue.Reruns.new(lotteries.term.sections, options)
+        weeks.take_turns(options, drawn, (_, _, _) => {})
+        for k in 0..numbers.size {
+          tally.add_effects(reruns.effects(options, drawn[k], weeks.fills[k]))
         }
       }
 
