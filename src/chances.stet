@@ -1,6 +1,5 @@
 // Turns a tally of options into what they meant for each student, group and required course.
 import ./options { Options }
-import ./tally { Tally }
 import ./term { Term }
 
 // How the turns of a student, or of a whole group, came out over all the lotteries.
@@ -17,15 +16,21 @@ pub data Chances {
   times_missed: List<Int>,  // For each course, by the students who require it.
 }
 
-pub fn count(term: Term, options: Options, tally: Tally) -> Chances {
-  var students = List.filled(term.students.size, Outcomes {})
-  var groups = List.filled(term.groups.size, Outcomes {})
-  var times_missed = List.filled(term.courses.size, 0)
+pub fn Chances.new(term: Term) -> Chances {
+  Chances {
+    students: List.filled(term.students.size, Outcomes {}),
+    groups: List.filled(term.groups.size, Outcomes {}),
+    times_missed: List.filled(term.courses.size, 0),
+  }
+}
+
+// Adds some lotteries, given how often each fallback was chosen in them.
+pub fn Chances.add(edit self, term: Term, options: Options, lotteries: Int, times_chosen: [u16]) {
   for id, student in term.students {
-    var unaccounted = tally.lotteries
+    var unaccounted = lotteries
     for position in reverse 0..=student.timetables.size {
       option = options.listed(u32(id), position)
-      times = if position == 0 { unaccounted } else { tally.times_chosen[option] }
+      times = if position == 0 { unaccounted } else { times_chosen[option] }
       unaccounted -= times
       choice = options.choice(u32(id), option)
       missing = term.missing(student, choice)
@@ -36,13 +41,11 @@ pub fn count(term: Term, options: Options, tally: Tally) -> Chances {
         missed_required: times * Int(not missing.is_empty()),
       }
 
-      students[id].add(outcomes)
-      groups[student.group].add(outcomes)
-      for course in missing { times_missed[course] += times }
+      @students[id].add(outcomes)
+      @groups[student.group].add(outcomes)
+      for course in missing { @times_missed[course] += times }
     }
   }
-
-  Chances { students, groups, times_missed }
 }
 
 fn Outcomes.add(edit self, other: Outcomes) {

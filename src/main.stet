@@ -1,9 +1,9 @@
 // The command line. Only this module reads files or prints.
 import cli
+import cores
 import io
 import system
 import ./batch
-import ./chances
 import ./input
 import ./lottery { Lotteries }
 import ./options { Options }
@@ -75,14 +75,21 @@ fn find_section(term: Term, name: Str) -> SectionId {
 
 fn write_report(term: Term, seed: Int, flags: ReportFlags) -> Text {
   options = Options.new(term)
-  counts = tally.run(Lotteries.new(term, seed), options, flags.lotteries, try_twins: true)
-  report.write(term, options, counts, flags.top)
+  counts = tally.run(term, options, tally.Plan {
+    seed,
+    count: flags.lotteries,
+    threads: cores.count(),
+    try_twins: true,
+  })
+
+  report.write(term, counts, flags.top)
 }
 
 fn list_students(term: Term, seed: Int, series: Series) -> Text {
   options = Options.new(term)
-  counts = tally.run(Lotteries.new(term, seed), options, series.lotteries)
-  sheets.students(term, chances.count(term, options, counts).students)
+  counts =
+    tally.run(term, options, tally.Plan { seed, count: series.lotteries, threads: cores.count() })
+  sheets.students(term, counts.chances.students)
 }
 
 fn list_lottery(term: Term, seed: Int, number: Count, flags: LotteryFlags) -> Text {

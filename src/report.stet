@@ -1,19 +1,17 @@
 // The report for the registrar.
 import unicode { Align }
-import ./chances { Chances }
-import ./options { Options }
 import ./tally { SectionTally, Tally, TwinTally }
 import ./term { Term }
 
 // An estimate is within this many standard errors of the truth 19 times in 20.
 const z_95 = 1.96
 
-type Report { term: read Term, tally: read Tally, chances: Chances, top: Int }
+type Report { term: read Term, tally: read Tally, top: Int }
 type Rows = List<List<Text>>
 
 // Each ranking shows at most `top` rows.
-pub fn write(term: Term, options: Options, tally: Tally, top: Int) -> Text {
-  report = Report { term, tally, chances: chances.count(term, options, tally), top }
+pub fn write(term: Term, tally: Tally, top: Int) -> Text {
+  report = Report { term, tally, top }
   [
     report.summary(),
     report.groups(),
@@ -28,7 +26,7 @@ fn Report.summary(self) -> Text {
   students = @term.students.size.with_noun("student", "students")
   sections = @term.sections.size.with_noun("section", "sections")
   lotteries = @tally.lotteries.with_noun("lottery", "lotteries")
-  missing = @average(@chances.groups.sum(group => group.missed_required))
+  missing = @average(@tally.chances.groups.sum(group => group.missed_required))
 
   // This is the margin of an even chance, which is the widest.
   margin = (100.0 * z_95 * 0.5 / F64(@tally.lotteries).sqrt()).to_fixed(1)
@@ -39,7 +37,7 @@ fn Report.summary(self) -> Text {
 
 fn Report.groups(self) -> Text {
   var rows = Rows()
-  for id, group in @chances.groups {
+  for id, group in @tally.chances.groups {
     if group.turns == 0 { continue }
     rows.push([
       @term.groups[id],
@@ -56,9 +54,9 @@ fn Report.groups(self) -> Text {
 
 fn Report.students_at_risk(self) -> Text {
   var rows = Rows()
-  for id in @highest(@chances.students.map(student => student.missed_required)) {
+  for id in @highest(@tally.chances.students.map(student => student.missed_required)) {
     student = @term.students[id]
-    chance = percent(@chances.students[id].missed_required, @tally.lotteries)
+    chance = percent(@tally.chances.students[id].missed_required, @tally.lotteries)
     rows.push([student.name, @term.groups[student.group], chance])
   }
 
@@ -67,8 +65,8 @@ fn Report.students_at_risk(self) -> Text {
 
 fn Report.courses_missed(self) -> Text {
   var rows = Rows()
-  for id in @highest(@chances.times_missed) {
-    rows.push([@term.courses[id], @average(@chances.times_missed[id])])
+  for id in @highest(@tally.chances.times_missed) {
+    rows.push([@term.courses[id], @average(@tally.chances.times_missed[id])])
   }
 
   titled("Required courses missed most", ["Course"], ["Students left out"], rows)

@@ -59,7 +59,7 @@ pub fn Reruns.effects(
 
   twins.retain(twin => twin.places > 0)
 
-  var found = List<Effect>(), start = Checkpoint { turn: 0, places: @places }
+  var found = List<Effect>(), start = Checkpoint { turn: 0, places: copy @places }
   for first in 0..twins.size by lanes - 1 {
     chunk = twins[first..].first_items(lanes - 1)
     found.append(match options.layout.fixed_width() {

@@ -2,13 +2,23 @@
 // totals don't depend on how the work was shared out.
 import parallel
 import ./batch { Batch }
+import ./chances { Chances }
 import ./draws { Draws, Orders, lanes }
-import ./lottery { Lotteries }
 import ./options { Options }
-import ./rescue { Effect }
+import ./rescue { Effect, Reruns }
+import ./term { Term }
 
-// Each part of the work has a Tally of its own.
-const parts = 32
+// A thread counts choices in 16 bits, so the threads' counts are added up after this many batches.
+const most_batches = 65_535 / lanes
+
+// The lotteries numbered 1 to `count`.
+pub data Plan {
+  seed: Int,
+  count: Int,
+  try_twins: Bool = false,  // This takes several times as long as the rest.
+  threads: Int where it >= 1 = 1,
+  round_batches: Int where 1 <= it <= most_batches = most_batches,
+}
 
 // Totals over all the lotteries.
 pub data SectionTally {
@@ -27,80 +37,121 @@ pub fn TwinTally.gain(self) -> Int { @rescued - @displaced }
 
 pub data Tally {
   lotteries: Int,
-  times_chosen: List<Int>,  // For each option. A favorite's stays at 0.
+  chances: Chances,
   sections: List<SectionTally>,
-  twins: List<TwinTally>,  // For each section. These stay at 0 unless twins are tried.
+  twins: List<TwinTally>,  // For each section, if twins are tried.
 }
 
-// Runs the lotteries numbered 1 to `count`. Trying twins takes about ten times as long as the rest.
-pub fn run(lotteries: Lotteries, options: Options, count: Int, try_twins: Bool = false) -> Tally {
-  places = lotteries.term.places()
-  empty = Tally {
-    lotteries: 0,
-    times_chosen: List.filled(options.count(), 0),
-    sections: List.filled(places.size, SectionTally {}),
-    twins: List.filled(places.size, TwinTally {}),
+// One thread's counts and scratch space.
+type Worker {
+  times_chosen: List<u16>,  // For each option. A favorite's stays at 0.
+  sections: List<SectionTally>,
+  twins: List<TwinTally>,
+  reruns: Reruns?,
+  orders: Orders = [],
+}
+
+// The batches that are still to start, and the workers that aren't running one.
+type Agenda { next: Int, end: Int, idle: List<Worker> = [] }
+type Job { index: Int, worker: Worker? }
+
+pub fn run(term: Term, options: Options, plan: Plan) -> Tally {
+  var tally = Tally { lotteries: plan.count, chances: Chances.new(term), sections: [], twins: [] }
+  batches = plan.count.ceil_div(lanes)
+  for first in 0..batches by plan.round_batches {
+    end = min(first + plan.round_batches, batches)
+    var workers = run_round(term, options, plan, Agenda { next: first, end })
+    for worker in workers { tally.add(worker) }
+
+    var times_chosen = (workers.pop() else panic("a round has a batch")).times_chosen
+    for worker in take workers {
+      for option, times in worker.times_chosen { times_chosen[option] += times }
+    }
+
+    tally.chances.add(
+      term,
+      options,
+      min((end - first) * lanes, plan.count - first * lanes),
+      times_chosen,
+    )
   }
 
-  parallel.fold(
-    count.ceil_div(lanes),
-    parts,
-    empty,
-    (edit tally, index) => {
-      numbers = batch.numbers(index, count)
-      var draws = Draws.new(options, lotteries.seed, numbers), drawn = Orders()
-      if try_twins {
-        draws.next_groups(lotteries.term.groups.size, edit drawn)
-        var weeks = Batch.new(places), reruns = rescue.Reruns.new(lotteries.term.sections, options)
-        weeks.take_turns(options, drawn, (_, _, _) => {})
-        for k in 0..numbers.size {
-          tally.add_effects(reruns.effects(options, drawn[k], weeks.fills[k]))
-        }
-      }
-
-      tally.add_batch(options, places, lotteries.seed, numbers)
-    },
-    (edit tally, take part) => tally.add(part),
-  )
+  tally
 }
 
-fn Tally.add_batch(edit self, options: Options, places: [u16], seed: Int, numbers: [Int]) {
-  var draws = Draws.new(options, seed, numbers), orders = Orders(), weeks = Batch.new(places)
-  for _ in 1..options.group_starts.size {
-    draws.next_groups(1, edit orders)
-    weeks.take_turns(options, orders, (k, _, option) => {
-      if k < numbers.size { @times_chosen[option] += 1 }
+// A thread takes the next batch whenever it's free, along with an idle worker if there is one.
+fn run_round(term: Term, options: Options, plan: Plan, take agenda: Agenda) -> List<Worker> {
+  parallel.work_through(
+    agenda,
+    at_once: plan.threads,
+    next: (edit rest) => {
+      if rest.next == rest.end { return none }
+      rest.next += 1
+      Job { index: rest.next - 1, worker: rest.idle.pop() }
+    },
+    run: (take job: Job) => {
+      Job { index, worker: idle } = take job
+      var worker = idle else Worker.new(term, options, plan.try_twins)
+      worker.run_batch(term, options, plan.seed, batch.numbers(index, plan.count))
+      worker
+    },
+    finish: (edit rest, take worker) => rest.idle.push(worker),
+  ).idle
+}
+
+fn Worker.new(term: Term, options: Options, try_twins: Bool) -> Worker {
+  Worker {
+    times_chosen: List.filled(options.count(), u16(0)),
+    sections: List.filled(term.sections.size, SectionTally {}),
+    twins: List.filled(if try_twins { term.sections.size } else { 0 }, TwinTally {}),
+    reruns: if try_twins { Reruns.new(term.sections, options) } else { none },
+  }
+}
+
+fn Worker.run_batch(edit self, term: Term, options: Options, seed: Int, numbers: [Int]) {
+  var draws = Draws.new(options, seed, numbers), weeks = Batch.new(term.places())
+
+  // Only the reruns need a whole week's order at once.
+  groups = if @reruns is none { 1 } else { term.groups.size }
+  for _ in 0..term.groups.size by groups {
+    draws.next_groups(groups, edit @orders)
+    edit times_chosen = @times_chosen[..]
+    weeks.take_turns(options, @orders, (k, _, option) => {
+      if k < numbers.size { times_chosen[option] += 1 }
     })
   }
 
-  @lotteries += numbers.size
-  for fills in weeks.fills[..numbers.size] {
+  for k, fills in weeks.fills[..numbers.size] {
     for fill in fills {
       @sections[fill.section].times_filled += 1
       @sections[fill.section].turns_to_fill += fill.turn + 1
     }
+
+    if edit @reruns is some(reruns) {
+      for effect in reruns.effects(options, @orders[k], fills) {
+        @twins[effect.section].add(effect)
+      }
+    }
   }
 }
 
-fn Tally.add_effects(edit self, effects: [Effect]) {
-  for effect in effects {
-    edit twin = @twins[effect.section]
-    twin.rescued += effect.rescued
-    twin.displaced += effect.displaced
-    twin.gain_squares += (effect.rescued - effect.displaced).pow(2)
-  }
+fn TwinTally.add(edit self, effect: Effect) {
+  gain = effect.rescued - effect.displaced
+  @rescued += effect.rescued
+  @displaced += effect.displaced
+  @gain_squares += gain * gain
 }
 
-fn Tally.add(edit self, other: Tally) {
-  @lotteries += other.lotteries
-  for option, count in other.times_chosen { @times_chosen[option] += count }
-  for id, theirs in other.sections {
+fn Tally.add(edit self, worker: Worker) {
+  @sections.grow_to(worker.sections.size, SectionTally {})
+  for id, theirs in worker.sections {
     edit ours = @sections[id]
     ours.times_filled += theirs.times_filled
     ours.turns_to_fill += theirs.turns_to_fill
   }
 
-  for id, theirs in other.twins {
+  @twins.grow_to(worker.twins.size, TwinTally {})
+  for id, theirs in worker.twins {
     edit ours = @twins[id]
     ours.rescued += theirs.rescued
     ours.displaced += theirs.displaced

@@ -1,7 +1,8 @@
 import ./chances { Outcomes }
+import ./lottery { Lotteries }
 import ./made_up
 import ./plain
-import ./term { StudentId, Term }
+import ./term { StudentId }
 
 // Up to two whole batches and part of a third.
 type LotteryCount = Int where 1 <= it <= 35
@@ -36,8 +37,8 @@ test "the totals are those of plain runs, one after another" (seed: Int, count: 
     }
   }
 
-  tally = run(lotteries, options, count)
-  found = chances.count(term, options, tally)
+  tally = run(term, options, Plan { seed, count, round_batches: 2 })
+  found = tally.chances
   expect tally.lotteries == count and tally.sections == sections
   expect found.students == students and found.times_missed == times_missed
 }
@@ -51,7 +52,7 @@ test "five students who want two places each miss out three times in five" {
     ],
   )
   options = Options.new(term)
-  found = chances.count(term, options, run(Lotteries.new(term, 1), options, 5000))
+  found = run(term, options, Plan { seed: 1, count: 5000 }).chances
 
   // Four standard deviations either side of 3,000.
   expect found.students[..5].all(student => 2860 < student.missed_required < 3140)
@@ -67,8 +68,9 @@ test "a twin's gain is the drop in students who miss a required course" {
     ["a,Low,ART,A B", "b,Low,ART,A B | A", "c,Low,BIO,B", "d,Low,BIO,A B | B", "e,Low,ART,A"],
   )
   (options, lotteries) = (Options.new(term), Lotteries.new(term, 1))
-  count = parts * lanes + 7  // So one part has more than one batch.
-  for id, twin in run(lotteries, options, count, try_twins: true).twins {
+  count = 32 * lanes + 7
+  plan = Plan { seed: 1, count, try_twins: true, round_batches: 20 }
+  for id, twin in run(term, options, plan).twins {
     gains = List.filled_by(count, done => {
       order = lotteries.draw(done + 1)
       count_missing(term, term.places(), order) - count_missing(term, term.places(u32(id)), order)
