@@ -4,7 +4,8 @@ import ./made_up
 type LaneCount = Int where 1 <= it <= lanes
 
 fn expect_plain_weeks(term: Term, seed: Int, count: LaneCount) {
-  (options, places, lotteries) = (Options.new(term), term.places(), Lotteries.new(term, seed))
+  (options, places, lotteries) =
+    (made_up.packed(term).options, term.places(), Lotteries.new(term, seed))
   weeks = enroll(options, places, List.filled_by(count, k => lotteries.draw(k)))
 
   expect weeks.size == count
@@ -30,7 +31,7 @@ test "the padding never runs out" {
 
 test "a place that's taken in one lane is still free in another" {
   term = made_up.written(["A,ART,1,,", "B,BIO,1,,"], ["ann,Low,,A | B", "bo,Low,,A B"])
-  options = Options.new(term)
+  options = made_up.packed(term).options
   weeks = enroll(options, term.places(), [[0, 1], [1, 0]])
   expect weeks[0].turns(term, options).map(turn => turn.sections) == [[0], []]
   expect weeks[1].turns(term, options).map(turn => turn.sections) == [[0, 1], []]
@@ -38,7 +39,7 @@ test "a place that's taken in one lane is still free in another" {
 
 test "a term in which nobody lists a timetable" {
   term = made_up.written(["A,ART,1,,"], ["ann,Low,ART,"])
-  options = Options.new(term)
+  options = made_up.packed(term).options
   weeks = enroll(options, term.places(), [[0]])
   expect weeks[0].turns(term, options) == [Turn { student: 0, choice: none, sections: [] }]
 }

@@ -1,6 +1,5 @@
 // Turns a tally of options into what they meant for each student, group and required course.
-import ./options { Options }
-import ./term { Term }
+import ./roster { Roster }
 
 // How the turns of a student, or of a whole group, came out over all the lotteries.
 pub data Outcomes {
@@ -16,35 +15,38 @@ pub data Chances {
   times_missed: List<Int>,  // For each course, by the students who require it.
 }
 
-pub fn Chances.new(term: Term) -> Chances {
+pub fn Chances.new(roster: Roster) -> Chances {
   Chances {
-    students: List.filled(term.students.size, Outcomes {}),
-    groups: List.filled(term.groups.size, Outcomes {}),
-    times_missed: List.filled(term.courses.size, 0),
+    students: List.filled(roster.students.count(), Outcomes {}),
+    groups: List.filled(roster.groups.size, Outcomes {}),
+    times_missed: List.filled(roster.courses.size, 0),
   }
 }
 
 // Adds some lotteries, given how often each fallback was chosen in them.
-pub fn Chances.add(edit self, term: Term, options: Options, lotteries: Int, times_chosen: [u16]) {
-  for id, student in term.students {
-    var unaccounted = lotteries
-    for position in reverse 0..=student.timetables.size {
-      option = options.listed(u32(id), position)
+pub fn Chances.add(edit self, roster: Roster, lotteries: Int, times_chosen: [u16]) {
+  options = roster.options
+  for id in 0..u32(roster.students.count()) {
+    var outcomes = Outcomes { turns: lotteries }, unaccounted = lotteries
+    timetables = options.timetable_count(id)
+    for position in reverse 0..=timetables {
+      option = options.listed(id, position)
       times = if position == 0 { unaccounted } else { times_chosen[option] }
       unaccounted -= times
-      choice = options.choice(u32(id), option)
-      missing = term.missing(student, choice)
-      outcomes = Outcomes {
-        turns: times,
-        first_choice: times * Int(choice is some(at) and student.timetables[at].rank == 1),
-        no_timetable: times * Int(choice is none),
-        missed_required: times * Int(not missing.is_empty()),
+      if position == timetables {
+        outcomes.no_timetable = times
+      } else if position == 0 and roster.students.rank(id, 0) == 1 {
+        outcomes.first_choice = times
       }
 
-      @students[id].add(outcomes)
-      @groups[student.group].add(outcomes)
-      for course in missing { @times_missed[course] += times }
+      if times > 0 and options.misses_required(option) {
+        outcomes.missed_required += times
+        roster.each_missing(id, option, course => { @times_missed[course] += times })
+      }
     }
+
+    @students[id].add(outcomes)
+    @groups[roster.students.groups[id]].add(outcomes)
   }
 }
 

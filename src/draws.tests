@@ -4,7 +4,7 @@ import ./term { Term }
 
 // Draws the lotteries `step` groups at a time.
 fn expect_plain_orders(term: Term, seed: Int, numbers: [Int], step: Size) {
-  options = Options.new(term)
+  options = made_up.packed(term).options
   var draws = Draws.new(options, seed, numbers), orders = Orders()
   var drawn = List.filled(lanes, List<OptionId>())
   for _ in 0..term.groups.size / step {

@@ -1,7 +1,8 @@
-// Turns the registrar's three CSV files into a Term.
+// Turns the registrar's three CSV files into a Roster.
 import csv
 import ./meetings
-import ./term { CourseId, Places, Section, Student, Term, Timetable, max_places }
+import ./roster { Roster, Students }
+import ./term { CourseId, Places, Section, Student, Timetable, max_places }
 
 pub data Files { groups: Text, sections: Text, students: Text }
 pub data InvalidFile { file: Text, message: Text }
@@ -52,7 +53,7 @@ fn Names.id_list(self, names: Str) -> List<u32> {
   ids
 }
 
-pub fn parse(files: Files) -> Term {
+pub fn parse(files: Files) -> Roster {
   var groups = Names { kind: "group" }
   each_row("groups.csv", files.groups, (row: GroupRow) => groups.define(row.group))
 
@@ -63,11 +64,11 @@ pub fn parse(files: Files) -> Term {
     sections.push(parse_section(row, courses.id_or_new(row.course)))
   })
 
-  var term = Term.new(groups.ids.keys(), courses.ids.keys(), sections)
+  var students = Students.new()
   var student_names = Names { kind: "student" }
   each_row("students.csv", files.students, (row: StudentRow) => {
     student_names.define(row.student)
-    term.add_student(Student {
+    students.add(sections, Student {
       name: row.student,
       group: groups.id(row.group),
       required: courses.id_list(row.required),
@@ -75,7 +76,7 @@ pub fn parse(files: Files) -> Term {
     })
   })
 
-  term
+  Roster.new(groups.ids.keys(), courses.ids.keys(), sections, students)
 }
 
 fn each_row<Row: csv.Csv + Owned>(file: Str, text: Str, handle: fn(Row) fails InvalidRow) {

@@ -5,7 +5,7 @@ const valid = Files {
 }
 
 test "names become positions" {
-  term = parse(valid)
+  term = parse(valid).unpack()
   expect term.groups == ["Seniors", "First years"] and term.courses == ["ART", "BIO"]
   expect term.sections.map(each => (each.course, each.capacity, each.extra))
     == [(0, 2, 2), (0, 0, 5), (1, 1, 0)]
@@ -24,7 +24,7 @@ test "the extra column, a student's requirements and their timetables are option
     ..valid,
     sections: "section,course,capacity,meets\nA1,ART,32767,\n",
     students: "student,group,required,timetables\nBo,Seniors,,\n",
-  })
+  }).unpack()
 
   expect term.sections[0].extra == 32_767
   expect term.students == [Student { name: "Bo", group: 0, required: [], timetables: [] }]

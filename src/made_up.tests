@@ -2,6 +2,7 @@
 import random
 import ./input
 import ./meetings { Meeting }
+import ./roster { Roster, Students }
 import ./term { Places, Section, Student, Term, Timetable }
 
 // A term with the groups High and Low, from the rows of sections.csv and students.csv.
@@ -10,7 +11,23 @@ pub fn written(sections: [Str], students: [Str]) -> Term {
     groups: "group\nHigh\nLow\n",
     sections: "section,course,capacity,meets,extra\n" + sections.join("\n"),
     students: "student,group,required,timetables\n" + students.join("\n"),
-  })
+  }).unpack()
+}
+
+// The term in packed form. Each gap in a student's ranks is filled with a timetable that clashes.
+pub fn packed(term: Term) -> Roster {
+  var students = Students.new()
+  for student in term.students {
+    var timetables = List.filled_by(student.timetables.last()?.rank else 0, i => Timetable {
+      rank: i + 1,
+      sections: [0, 0],
+    })
+
+    for timetable in student.timetables { timetables[timetable.rank - 1] = timetable }
+    students.add(term.sections, Student { ..student, timetables })
+  }
+
+  Roster.new(term.groups, term.courses, term.sections, students)
 }
 
 // A crowded term. It may have empty groups, sections with no places, timetables that clash and

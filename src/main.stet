@@ -6,8 +6,8 @@ import system
 import ./batch
 import ./input
 import ./lottery { Lotteries }
-import ./options { Options }
 import ./report
+import ./roster { Roster }
 import ./sheets
 import ./tally
 import ./term { SectionId, Term }
@@ -54,53 +54,45 @@ LotteryFlags is cli.Cli { add as "--add SECTION" }
 
 type UnknownSection { name: Text }
 
-fn load(folder: cli.File) -> Term {
-  term = input.parse(input.Files {
+fn load(folder: cli.File) -> Roster {
+  roster = input.parse(input.Files {
     groups: io.read_text("{folder.path()}/groups.csv"),
     sections: io.read_text("{folder.path()}/sections.csv"),
     students: io.read_text("{folder.path()}/students.csv"),
   })
 
-  for clash in term.clashes {
-    (a, b) = (term.sections[clash.sections.0].name, term.sections[clash.sections.1].name)
+  for (_, clash) in roster.students.clashes {
+    (a, b) = (roster.sections[clash.sections.0].name, roster.sections[clash.sections.1].name)
     io.print_error("odds: skipping timetable {clash.rank} of {clash.student}: {a} clashes with {b}")
   }
 
-  term
+  roster
 }
 
 fn find_section(term: Term, name: Str) -> SectionId {
   u32(term.sections.find_where(section => section.name == name) else fail UnknownSection { name })
 }
 
-fn write_report(term: Term, seed: Int, flags: ReportFlags) -> Text {
-  options = Options.new(term)
-  counts = tally.run(term, options, tally.Plan {
-    seed,
-    count: flags.lotteries,
-    threads: cores.count(),
-    try_twins: true,
-  })
-
-  report.write(term, counts, flags.top)
+fn write_report(roster: Roster, seed: Int, flags: ReportFlags) -> Text {
+  plan = tally.Plan { seed, count: flags.lotteries, try_twins: true, threads: cores.count() }
+  report.write(roster, tally.run(roster, plan), flags.top)
 }
 
-fn list_students(term: Term, seed: Int, series: Series) -> Text {
-  options = Options.new(term)
-  counts =
-    tally.run(term, options, tally.Plan { seed, count: series.lotteries, threads: cores.count() })
-  sheets.students(term, counts.chances.students)
+fn list_students(roster: Roster, seed: Int, series: Series) -> Text {
+  plan = tally.Plan { seed, count: series.lotteries, threads: cores.count() }
+  sheets.students(roster, tally.run(roster, plan).chances.students)
 }
 
-fn list_lottery(term: Term, seed: Int, number: Count, flags: LotteryFlags) -> Text {
+fn list_lottery(roster: Roster, seed: Int, number: Count, flags: LotteryFlags) -> Text {
+  term = roster.unpack()
   added: SectionId? = if flags.add is some(name) { find_section(term, name) } else { none }
-  options = Options.new(term)
-  weeks = batch.enroll(options, term.places(added), [Lotteries.new(term, seed).draw(number)])
-  sheets.assignments(term, weeks[0].turns(term, options))
+  weeks = batch.enroll(roster.options, term.places(added), [Lotteries.new(term, seed).draw(number)])
+  sheets.assignments(term, weeks[0].turns(term, roster.options))
 }
 
-fn check_lanes(term: Term, seed: Int, series: Series) -> Text {
-  verify.run(Lotteries.new(term, seed), Options.new(term), series.lotteries)
+fn check_lanes(roster: Roster, seed: Int, series: Series) -> Text {
+  term = roster.unpack()
+  verify.run(Lotteries.new(term, seed), roster.options, series.lotteries)
   "The lanes matched a plain run in {series.lotteries.with_noun("lottery", "lotteries")}.\n"
 }
 

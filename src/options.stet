@@ -6,7 +6,7 @@
 // A student's best option is their favorite, and the others are their fallbacks. Most turns only
 // read a favorite, so those come first in the table, group by group. The vector code knows a
 // student by their favorite.
-import ./term { Choice, SectionId, StudentId, Term }
+import ./term { Choice, CourseId, GroupId, Section, SectionId, StudentId, Timetable }
 
 pub type OptionId = u32
 
@@ -75,60 +75,87 @@ pub inline fn Layout.misses_required<n>(self, row: [u32]) -> Bool {
   @section<n>(row, @slots<n>()) != 0
 }
 
-// The row has to start as zeros.
 fn Layout.pack(self, edit row: [u32], sections: [SectionId], misses_required: Bool) {
-  for slot in 0..=@width {
-    value = if slot == @width {
-      u32(Int(misses_required))
-    } else {
-      sections.get(slot) else @padding
-    }
+  flag = u32(Int(misses_required))
+  if not @is_paired {
+    row.fill(@padding)
+    row[..sections.size].copy_from(sections)
+    row[@width] = flag
+    return
+  }
 
-    row[@word_of<0>(slot)] |= if @is_paired and slot % 2 == 1 { value << 16 } else { value }
+  for at, edit word in row {
+    high = if 2 * at + 1 == @width { flag } else { sections.get(2 * at + 1) else @padding }
+    word = (sections.get(2 * at) else @padding) | (high << 16)
   }
 }
 
-pub fn Options.new(term: Term) -> Options {
-  var most_sections: Size = 0
-  for student in term.students {
-    for timetable in student.timetables {
-      most_sections = max(most_sections, timetable.sections.size)
-    }
+// Some students' options, one after another. They wait here until the table's width is known.
+pub type Listings {
+  timetable_counts: List<u32> = [],  // For each student.
+  sizes: List<u32> = [],             // For each option.
+  misses_required: List<Bool> = [],  // For each option.
+  sections: List<SectionId> = [],
+}
+
+pub fn Listings.new() -> Listings { Listings {} }
+
+pub fn Listings.add(edit self, sections: [Section], required: [CourseId], timetables: [Timetable]) {
+  @timetable_counts.push(u32(timetables.size))
+  for timetable in timetables {
+    @sizes.push(u32(timetable.sections.size))
+    @sections.extend(timetable.sections)
+    @misses_required.push(
+      required.any(course => not timetable.sections.any(id => sections[id].course == course))
+    )
   }
 
-  var students = List.filled_by(term.students.size, id => u32(id))
-  students.sort_by_int(id => term.students[id].group)
-  group_starts = List.filled_by(term.groups.size + 1, group => {
-    Size(students.partition_point(id => term.students[id].group < group))
+  @sizes.push(0)
+  @misses_required.push(not required.is_empty())
+}
+
+// `groups` has each student's.
+pub fn Options.new(
+  listings: Listings,
+  groups: [GroupId],
+  group_count: Size,
+  section_count: Size,
+) -> Options {
+  var students = List.filled_by(groups.size, id => u32(id))
+  students.sort_by_int(id => groups[id])
+  group_starts = List.filled_by(group_count + 1, group => {
+    Size(students.partition_point(id => groups[id] < group))
   })
 
   var favorites = List.filled(students.size, u32(0))
   var fallbacks: List<OptionId> = [u32(students.size)]
   for favorite, id in students {
     favorites[id] = u32(favorite)
-    fallbacks.push(fallbacks[favorite] + u32(term.students[id].timetables.size))
+    fallbacks.push(fallbacks[favorite] + listings.timetable_counts[id])
   }
 
-  layout = Layout.new(most_sections, u32(term.sections.size))
-  var words = List.filled(Int(fallbacks[students.size]) * layout.row_words<0>(), u32(0))
-  for id, student in term.students {
-    for position in 0..=student.timetables.size {
-      choice: Choice = if position < student.timetables.size { position } else { none }
-      option = if position == 0 {
-        Int(favorites[id])
-      } else {
-        fallbacks[favorites[id]] + position - 1
-      }
-
+  layout = Layout.new(listings.sizes.max() else 0, u32(section_count))
+  row_words = layout.row_words<0>()
+  var words = List.filled(fallbacks[students.size] * row_words, u32(0))
+  var listed: Size = 0, rest = listings.sections[..]
+  for id, favorite in favorites {
+    for position in 0..=listings.timetable_counts[id] {
+      option = if position == 0 { favorite } else { fallbacks[favorite] + position - 1 }
+      size = listings.sizes[listed]
       layout.pack(
-        edit words.chunk(option, layout.row_words<0>()),
-        student.sections(choice),
-        not term.missing(student, choice).is_empty(),
+        edit words.chunk(option, row_words),
+        rest[..size],
+        listings.misses_required[listed],
       )
+      (listed, rest) = (listed + 1, rest[size..])
     }
   }
 
   Options { favorites, students, fallbacks, group_starts, layout, words }
+}
+
+pub fn Options.misses_required(self, option: OptionId) -> Bool {
+  @layout.misses_required<0>(@layout.row<0>(@words, option))
 }
 
 pub fn Options.count(self) -> Size { @fallbacks[@students.size] }

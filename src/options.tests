@@ -1,7 +1,8 @@
 import ./made_up
+import ./term { Term }
 
 fn expect_holds(term: Term) {
-  options = Options.new(term)
+  options = made_up.packed(term).options
   for id, student in term.students {
     var option = options.favorites[id]
     expect options.students[option] == id
@@ -15,8 +16,7 @@ fn expect_holds(term: Term) {
       var sections = List<SectionId>()
       options.each_section(option, section => sections.push(section))
       expect sections == student.sections(choice)
-      expect options.layout.misses_required<0>(options.layout.row<0>(options.words, option))
-        == not term.missing(student, choice).is_empty()
+      expect options.misses_required(option) == not term.missing(student, choice).is_empty()
       option = options.after(option)
     }
   }

@@ -1,17 +1,17 @@
 // The report for the registrar.
 import unicode { Align }
+import ./roster { Roster }
 import ./tally { SectionTally, Tally, TwinTally }
-import ./term { Term }
 
 // An estimate is within this many standard errors of the truth 19 times in 20.
 const z_95 = 1.96
 
-type Report { term: read Term, tally: read Tally, top: Int }
+type Report { roster: read Roster, tally: read Tally, top: Int }
 type Rows = List<List<Text>>
 
 // Each ranking shows at most `top` rows.
-pub fn write(term: Term, tally: Tally, top: Int) -> Text {
-  report = Report { term, tally, top }
+pub fn write(roster: Roster, tally: Tally, top: Int) -> Text {
+  report = Report { roster, tally, top }
   [
     report.summary(),
     report.groups(),
@@ -23,8 +23,8 @@ pub fn write(term: Term, tally: Tally, top: Int) -> Text {
 }
 
 fn Report.summary(self) -> Text {
-  students = @term.students.size.with_noun("student", "students")
-  sections = @term.sections.size.with_noun("section", "sections")
+  students = @roster.students.count().with_noun("student", "students")
+  sections = @roster.sections.size.with_noun("section", "sections")
   lotteries = @tally.lotteries.with_noun("lottery", "lotteries")
   missing = @average(@tally.chances.groups.sum(group => group.missed_required))
 
@@ -40,7 +40,7 @@ fn Report.groups(self) -> Text {
   for id, group in @tally.chances.groups {
     if group.turns == 0 { continue }
     rows.push([
-      @term.groups[id],
+      @roster.groups[id],
       (group.turns / @tally.lotteries).with_commas(),
       percent(group.first_choice, group.turns),
       percent(group.no_timetable, group.turns),
@@ -55,9 +55,8 @@ fn Report.groups(self) -> Text {
 fn Report.students_at_risk(self) -> Text {
   var rows = Rows()
   for id in @highest(@tally.chances.students.map(student => student.missed_required)) {
-    student = @term.students[id]
     chance = percent(@tally.chances.students[id].missed_required, @tally.lotteries)
-    rows.push([student.name, @term.groups[student.group], chance])
+    rows.push([@roster.students.name(id), @roster.groups[@roster.students.groups[id]], chance])
   }
 
   titled("Students most at risk", ["Student", "Group"], ["Miss required"], rows)
@@ -66,7 +65,7 @@ fn Report.students_at_risk(self) -> Text {
 fn Report.courses_missed(self) -> Text {
   var rows = Rows()
   for id in @highest(@tally.chances.times_missed) {
-    rows.push([@term.courses[id], @average(@tally.chances.times_missed[id])])
+    rows.push([@roster.courses[id], @average(@tally.chances.times_missed[id])])
   }
 
   titled("Required courses missed most", ["Course"], ["Students left out"], rows)
@@ -77,8 +76,8 @@ fn Report.first_to_fill(self) -> Text {
   for id in @highest(@tally.sections.map(counts => @turns_spent_full(counts))) {
     counts = @tally.sections[id]
     rows.push([
-      @term.sections[id].name,
-      "{@term.sections[id].capacity}",
+      @roster.sections[id].name,
+      "{@roster.sections[id].capacity}",
       percent(counts.times_filled, @tally.lotteries),
       ((counts.turns_to_fill + counts.times_filled / 2) / counts.times_filled).with_commas(),
     ])
@@ -90,7 +89,7 @@ fn Report.first_to_fill(self) -> Text {
 // Counts the turn that fills it. By this measure, a section that fills early in a few lotteries
 // doesn't come before one that always fills a little later.
 fn Report.turns_spent_full(self, counts: SectionTally) -> Int {
-  counts.times_filled * (@term.students.size + 1) - counts.turns_to_fill
+  counts.times_filled * (@roster.students.count() + 1) - counts.turns_to_fill
 }
 
 fn Report.best_to_add(self) -> Text {
@@ -98,8 +97,8 @@ fn Report.best_to_add(self) -> Text {
   for id in @highest(@tally.twins.map(twin => twin.gain())) {
     twin = @tally.twins[id]
     rows.push([
-      @term.sections[id].name,
-      "+{@term.sections[id].extra}",
+      @roster.sections[id].name,
+      "+{@roster.sections[id].extra}",
       @average(twin.rescued),
       @average(twin.displaced),
       @average(twin.gain()),

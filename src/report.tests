@@ -1,9 +1,9 @@
 import ./made_up
-import ./options { Options }
+import ./term { Term }
 
 fn report_on(term: Term, top: Int = 10) -> Text {
-  options = Options.new(term)
-  write(term, tally.run(term, options, tally.Plan { seed: 1, count: 100, try_twins: true }), top)
+  roster = made_up.packed(term)
+  write(roster, tally.run(roster, tally.Plan { seed: 1, count: 100, try_twins: true }), top)
 }
 
 expect [0, 1, 5000, 9999, 10_000].map(part => percent(part, 10_000))

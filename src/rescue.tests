@@ -5,7 +5,7 @@ import ./plain
 import ./term { StudentId, Term }
 
 fn in_lanes(term: Term, order: List<StudentId>) -> List<Effect> {
-  options = Options.new(term)
+  options = made_up.packed(term).options
   favorites = order.map(id => options.favorites[id])
   var weeks = batch.Batch.new(term.places()), reruns = Reruns.new(term.sections, options)
   weeks.take_turns(options, List.filled(draws.lanes, favorites), (_, _, _) => {})

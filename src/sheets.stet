@@ -2,6 +2,7 @@
 import csv
 import ./chances { Outcomes }
 import ./plain { Turn }
+import ./roster { Roster }
 import ./term { Term }
 
 // One lottery's assignments, with a row for each turn.
@@ -24,14 +25,13 @@ pub fn assignments(term: Term, turns: [Turn]) -> Text {
 }
 
 // Every student's chances, each from 0 to 1.
-pub fn students(term: Term, outcomes: [Outcomes]) -> Text {
+pub fn students(roster: Roster, outcomes: [Outcomes]) -> Text {
   var sheet = csv.Writer.for_people(',', line_ending: :lf)
   sheet.write_row(["student", "group", "first_choice", "no_timetable", "misses_required"])
-  for id, student in term.students {
-    theirs = outcomes[id]
+  for id, theirs in outcomes {
     sheet.write_row([
-      student.name,
-      term.groups[student.group],
+      roster.students.name(id),
+      roster.groups[roster.students.groups[id]],
       fraction(theirs.first_choice, theirs.turns),
       fraction(theirs.no_timetable, theirs.turns),
       fraction(theirs.missed_required, theirs.turns),

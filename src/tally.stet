@@ -4,9 +4,8 @@ import parallel
 import ./batch { Batch }
 import ./chances { Chances }
 import ./draws { Draws, Orders, lanes }
-import ./options { Options }
 import ./rescue { Effect, Reruns }
-import ./term { Term }
+import ./roster { Roster }
 
 // A thread counts choices in 16 bits, so the threads' counts are added up after this many batches.
 const most_batches = 65_535 / lanes
@@ -55,12 +54,12 @@ type Worker {
 type Agenda { next: Int, end: Int, idle: List<Worker> = [] }
 type Job { index: Int, worker: Worker? }
 
-pub fn run(term: Term, options: Options, plan: Plan) -> Tally {
-  var tally = Tally { lotteries: plan.count, chances: Chances.new(term), sections: [], twins: [] }
+pub fn run(roster: Roster, plan: Plan) -> Tally {
+  var tally = Tally { lotteries: plan.count, chances: Chances.new(roster), sections: [], twins: [] }
   batches = plan.count.ceil_div(lanes)
   for first in 0..batches by plan.round_batches {
     end = min(first + plan.round_batches, batches)
-    var workers = run_round(term, options, plan, Agenda { next: first, end })
+    var workers = run_round(roster, plan, Agenda { next: first, end })
     for worker in workers { tally.add(worker) }
 
     var times_chosen = (workers.pop() else panic("a round has a batch")).times_chosen
@@ -68,19 +67,14 @@ pub fn run(term: Term, options: Options, plan: Plan) -> Tally {
       for option, times in worker.times_chosen { times_chosen[option] += times }
     }
 
-    tally.chances.add(
-      term,
-      options,
-      min((end - first) * lanes, plan.count - first * lanes),
-      times_chosen,
-    )
+    tally.chances.add(roster, min((end - first) * lanes, plan.count - first * lanes), times_chosen)
   }
 
   tally
 }
 
 // A thread takes the next batch whenever it's free, along with an idle worker if there is one.
-fn run_round(term: Term, options: Options, plan: Plan, take agenda: Agenda) -> List<Worker> {
+fn run_round(roster: Roster, plan: Plan, take agenda: Agenda) -> List<Worker> {
   parallel.work_through(
     agenda,
     at_once: plan.threads,
@@ -91,32 +85,32 @@ fn run_round(term: Term, options: Options, plan: Plan, take agenda: Agenda) -> L
     },
     run: (take job: Job) => {
       Job { index, worker: idle } = take job
-      var worker = idle else Worker.new(term, options, plan.try_twins)
-      worker.run_batch(term, options, plan.seed, batch.numbers(index, plan.count))
+      var worker = idle else Worker.new(roster, plan.try_twins)
+      worker.run_batch(roster, plan.seed, batch.numbers(index, plan.count))
       worker
     },
     finish: (edit rest, take worker) => rest.idle.push(worker),
   ).idle
 }
 
-fn Worker.new(term: Term, options: Options, try_twins: Bool) -> Worker {
+fn Worker.new(roster: Roster, try_twins: Bool) -> Worker {
   Worker {
-    times_chosen: List.filled(options.count(), u16(0)),
-    sections: List.filled(term.sections.size, SectionTally {}),
-    twins: List.filled(if try_twins { term.sections.size } else { 0 }, TwinTally {}),
-    reruns: if try_twins { Reruns.new(term.sections, options) } else { none },
+    times_chosen: List.filled(roster.options.count(), u16(0)),
+    sections: List.filled(roster.sections.size, SectionTally {}),
+    twins: List.filled(if try_twins { roster.sections.size } else { 0 }, TwinTally {}),
+    reruns: if try_twins { Reruns.new(roster.sections, roster.options) } else { none },
   }
 }
 
-fn Worker.run_batch(edit self, term: Term, options: Options, seed: Int, numbers: [Int]) {
-  var draws = Draws.new(options, seed, numbers), weeks = Batch.new(term.places())
+fn Worker.run_batch(edit self, roster: Roster, seed: Int, numbers: [Int]) {
+  var draws = Draws.new(roster.options, seed, numbers), weeks = Batch.new(roster.places())
 
   // Only the reruns need a whole week's order at once.
-  groups = if @reruns is none { 1 } else { term.groups.size }
-  for _ in 0..term.groups.size by groups {
+  groups = if @reruns is none { 1 } else { roster.groups.size }
+  for _ in 0..roster.groups.size by groups {
     draws.next_groups(groups, edit @orders)
     edit times_chosen = @times_chosen[..]
-    weeks.take_turns(options, @orders, (k, _, option) => {
+    weeks.take_turns(roster.options, @orders, (k, _, option) => {
       if k < numbers.size { times_chosen[option] += 1 }
     })
   }
@@ -128,7 +122,7 @@ fn Worker.run_batch(edit self, term: Term, options: Options, seed: Int, numbers:
     }
 
     if edit @reruns is some(reruns) {
-      for effect in reruns.effects(options, @orders[k], fills) {
+      for effect in reruns.effects(roster.options, @orders[k], fills) {
         @twins[effect.section].add(effect)
       }
     }

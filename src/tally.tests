@@ -2,14 +2,14 @@ import ./chances { Outcomes }
 import ./lottery { Lotteries }
 import ./made_up
 import ./plain
-import ./term { StudentId }
+import ./term { StudentId, Term }
 
 // Up to two whole batches and part of a third.
 type LotteryCount = Int where 1 <= it <= 35
 
 test "the totals are those of plain runs, one after another" (seed: Int, count: LotteryCount) {
   term = made_up.crowded(seed)
-  (options, lotteries) = (Options.new(term), Lotteries.new(term, seed))
+  (roster, lotteries) = (made_up.packed(term), Lotteries.new(term, seed))
   var students = List.filled(term.students.size, Outcomes {})
   var sections = List.filled(term.sections.size, SectionTally {})
   var times_missed = List.filled(term.courses.size, 0)
@@ -37,7 +37,7 @@ test "the totals are those of plain runs, one after another" (seed: Int, count: 
     }
   }
 
-  tally = run(term, options, Plan { seed, count, round_batches: 2 })
+  tally = run(roster, Plan { seed, count, round_batches: 2 })
   found = tally.chances
   expect tally.lotteries == count and tally.sections == sections
   expect found.students == students and found.times_missed == times_missed
@@ -51,8 +51,8 @@ test "five students who want two places each miss out three times in five" {
       "senior,High,ART,A",
     ],
   )
-  options = Options.new(term)
-  found = run(term, options, Plan { seed: 1, count: 5000 }).chances
+  roster = made_up.packed(term)
+  found = run(roster, Plan { seed: 1, count: 5000 }).chances
 
   // Four standard deviations either side of 3,000.
   expect found.students[..5].all(student => 2860 < student.missed_required < 3140)
@@ -67,10 +67,10 @@ test "a twin's gain is the drop in students who miss a required course" {
     ["A,ART,1,,1", "B,BIO,2,,2"],
     ["a,Low,ART,A B", "b,Low,ART,A B | A", "c,Low,BIO,B", "d,Low,BIO,A B | B", "e,Low,ART,A"],
   )
-  (options, lotteries) = (Options.new(term), Lotteries.new(term, 1))
+  (roster, lotteries) = (made_up.packed(term), Lotteries.new(term, 1))
   count = 32 * lanes + 7
   plan = Plan { seed: 1, count, try_twins: true, round_batches: 20 }
-  for id, twin in run(term, options, plan).twins {
+  for id, twin in run(roster, plan).twins {
     gains = List.filled_by(count, done => {
       order = lotteries.draw(done + 1)
       count_missing(term, term.places(), order) - count_missing(term, term.places(u32(id)), order)

@@ -40,7 +40,6 @@ pub type Term {
   pub readonly courses: List<Text>,
   pub readonly sections: List<Section>,
   pub readonly students: List<Student> = [],
-  pub readonly clashes: List<Clash> = [],
 }
   claim every student in @students {
     every timetable in student.timetables { can_attend(@sections, timetable.sections) }
@@ -90,20 +89,28 @@ pub fn Term.new(
   Term { groups, courses, sections }
 }
 
-// Adds the student, without the timetables that clash. Those are noted in `clashes`.
-pub fn Term.add_student(edit self, take student: Student) {
-  claim @students.last() is some(added)
-    and added.timetables == student.timetables.filter(each => can_attend(@sections, each.sections))
+// Returns the student's timetables that can be attended, and a clash for each of the others.
+pub fn sort_out_clashes(sections: [Section], student: Student) -> (List<Timetable>, List<Clash>) {
+  claim result.0 == student.timetables.filter(each => can_attend(sections, each.sections))
 
-  var kept = List<Timetable>()
+  var kept = List<Timetable>(), clashes = List<Clash>()
   for timetable in student.timetables {
-    if find_clash(@sections, timetable.sections) is some(sections) {
-      @clashes.push(Clash { student: student.name, rank: timetable.rank, sections })
+    if find_clash(sections, timetable.sections) is some(pair) {
+      clashes.push(Clash { student: student.name, rank: timetable.rank, sections: pair })
     } else {
       kept.push(timetable)
     }
   }
 
+  (kept, clashes)
+}
+
+// Adds the student, without the timetables that clash.
+pub fn Term.add_student(edit self, take student: Student) {
+  claim @students.last() is some(added)
+    and added.timetables == student.timetables.filter(each => can_attend(@sections, each.sections))
+
+  (kept, _) = sort_out_clashes(@sections, student)
   @students.push(Student { ..student, timetables: kept })
 }
 

@@ -28,9 +28,10 @@ fn student(lists: [List<SectionId>]) -> Student {
 
 test "a timetable that clashes is left out, and the others keep their ranks" {
   var term = small_term()
-  term.add_student(student([[0, 1, 2], [0, 1, 3], [3, 3], [1, 2]]))
+  ann = student([[0, 1, 2], [0, 1, 3], [3, 3], [1, 2]])
+  term.add_student(ann)
   expect term.students[0].timetables.map(timetable => timetable.rank) == [2, 4]
-  expect term.clashes == [
+  expect sort_out_clashes(term.sections, ann).1 == [
     Clash { student: "Ann", rank: 1, sections: (0, 2) },
     Clash { student: "Ann", rank: 3, sections: (3, 3) },
   ]

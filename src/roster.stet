@@ -1,0 +1,102 @@
+// A term in the packed form that the commands run on. A Term, with a list for every timetable,
+// takes five times the memory, and is only made for the plain runs.
+import ./options { Listings, OptionId, Options }
+import ./term { Clash, CourseId, GroupId, Section, SectionId, Student, StudentId, Term, Timetable }
+
+// Some students, in the order of their file, with a list for each field.
+pub type Students {
+  names: Text = "",
+  name_starts: List<Size> = [0],
+  required: List<CourseId> = [],
+  required_starts: List<u32> = [0],
+  pub readonly groups: List<GroupId> = [],
+  pub readonly clashes: List<(StudentId, Clash)> = [],
+  listings: Listings = Listings.new(),  // Until they're packed in a Roster's options.
+}
+
+pub fn Students.new() -> Students { Students {} }
+pub fn Students.count(self) -> Size { @groups.size }
+pub fn Students.name(self, id: Size) -> Str { @names[@name_starts[id]..@name_starts[id + 1]] }
+
+fn Students.required_of(self, id: Size) -> [CourseId] {
+  @required[@required_starts[id]..@required_starts[id + 1]]
+}
+
+// Adds the student, without the timetables that clash. Those are noted in `clashes`.
+pub fn Students.add(edit self, sections: [Section], student: Student) {
+  (kept, clashes) = term.sort_out_clashes(sections, student)
+  for clash in take clashes { @clashes.push((u32(@count()), clash)) }
+  @listings.add(sections, student.required, kept)
+  @add_details(student.name, student.group, student.required)
+}
+
+fn Students.add_details(edit self, name: Str, group: GroupId, required: [CourseId]) {
+  @names.add(name)
+  @name_starts.push(@names.size)
+  @required.extend(required)
+  @required_starts.push(u32(@required.size))
+  @groups.push(group)
+}
+
+// The place in the student's own list, from 1, of the timetable that's at `position` once those
+// that clash are left out.
+pub fn Students.rank(self, id: StudentId, position: Size) -> Int {
+  var rank = position + 1
+  for (owner, clash) in @clashes[@clashes.partition_point(each => each.0 < id)..] {
+    if owner > id or clash.rank > rank { break }
+    rank += 1
+  }
+
+  rank
+}
+
+pub type Roster {
+  pub readonly groups: List<Text>,  // The highest priority comes first.
+  pub readonly courses: List<Text>,
+  pub readonly sections: List<Section>,
+  pub readonly students: Students,
+  pub readonly options: Options,
+}
+
+pub fn Roster.new(
+  take groups: List<Text>,
+  take courses: List<Text>,
+  take sections: List<Section>,
+  take students: Students,
+) -> Roster {
+  listings = replace(edit students.listings, Listings.new())
+  options = Options.new(listings, students.groups, groups.size, sections.size)
+  Roster { groups, courses, sections, students, options }
+}
+
+// Each section's places as the week begins.
+pub fn Roster.places(self) -> List<u16> { @sections.map(section => u16(section.capacity)) }
+
+// Calls `visit` with each required course that the student goes without after taking this option.
+pub fn Roster.each_missing(self, student: StudentId, option: OptionId, visit: fn(CourseId)) {
+  for course in @students.required_of(student) {
+    var attends = false
+    @options.each_section(option, id => { attends = attends or @sections[id].course == course })
+    if not attends { visit(course) }
+  }
+}
+
+pub fn Roster.unpack(self) -> Term {
+  var unpacked = Term.new(@groups, @courses, @sections)
+  for id in 0..u32(@students.count()) {
+    timetables = List.filled_by(@options.timetable_count(id), position => {
+      var sections = List<SectionId>()
+      @options.each_section(@options.listed(id, position), section => sections.push(section))
+      Timetable { rank: @students.rank(id, position), sections }
+    })
+
+    unpacked.add_student(Student {
+      name: @students.name(id),
+      group: @students.groups[id],
+      required: @students.required_of(id),
+      timetables,
+    })
+  }
+
+  unpacked
+}
