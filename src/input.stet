@@ -1,10 +1,16 @@
 // Turns the registrar's three CSV files into a Roster.
 import csv
+import parallel
+import csv/split
 import ./meetings
 import ./roster { Roster, Students }
 import ./term { CourseId, Places, Section, Student, Timetable, max_places }
 
-pub data Files { groups: Text, sections: Text, students: Text }
+const students_file = "students.csv"
+const line_breaks = ascii_set("\r\n")
+const pieces_at_once = 16
+type PieceSize = Size where it > 0
+
 pub data InvalidFile { file: Text, message: Text }
 
 data GroupRow { group: Text }
@@ -41,6 +47,7 @@ fn Names.id(self, name: Str) -> u32 {
 // Looks up names that have spaces between them.
 fn Names.id_list(self, names: Str) -> List<u32> {
   var ids = List<u32>()
+  ids.reserve(8)
   for name in names.words() {
     id = @id(name)
     if ids.has(id) {
@@ -53,52 +60,172 @@ fn Names.id_list(self, names: Str) -> List<u32> {
   ids
 }
 
-pub fn parse(files: Files) -> Roster {
+// What the rows of students.csv refer to.
+type Catalog { groups: Names, courses: Names, section_names: Names, sections: List<Section> }
+
+fn Catalog.parse(group_rows: Str, section_rows: Str) -> Catalog {
   var groups = Names { kind: "group" }
-  each_row("groups.csv", files.groups, (row: GroupRow) => groups.define(row.group))
+  each_row("groups.csv", group_rows, (row: GroupRow, _line: Size) => groups.define(row.group))
+  if groups.ids.is_empty() { fail no_rows("groups.csv") }
 
   var courses = Names { kind: "course" }, section_names = Names { kind: "section" }
   var sections = List<Section>()
-  each_row("sections.csv", files.sections, (row: SectionRow) => {
+  each_row("sections.csv", section_rows, (row: SectionRow, _line: Size) => {
     section_names.define(row.section)
     sections.push(parse_section(row, courses.id_or_new(row.course)))
   })
 
-  var students = Students.new()
-  var student_names = Names { kind: "student" }
-  each_row("students.csv", files.students, (row: StudentRow) => {
-    student_names.define(row.student)
-    students.add(sections, Student {
-      name: row.student,
-      group: groups.id(row.group),
-      required: courses.id_list(row.required),
-      timetables: parse_timetables(row.timetables, section_names),
-    })
-  })
-
-  Roster.new(groups.ids.keys(), courses.ids.keys(), sections, students)
+  if sections.is_empty() { fail no_rows("sections.csv") }
+  Catalog { groups, courses, section_names, sections }
 }
 
-fn each_row<Row: csv.Csv + Owned>(file: Str, text: Str, handle: fn(Row) fails InvalidRow) {
-  var line = 0
+fn Catalog.parse_student(self, row: StudentRow) -> Student {
+  Student {
+    name: row.student,
+    group: @groups.id(row.group),
+    required: @courses.id_list(row.required),
+    timetables: parse_timetables(row.timetables, @section_names),
+  }
+}
+
+// students.csv is by far the largest file, so it's never held whole. `next_students` returns it a
+// part at a time, and then none. It's cut between rows into pieces, which are parsed on all cores.
+pub fn parse<E>(
+  groups: Str,
+  sections: Str,
+  piece_size: PieceSize = 32_768,
+  next_students: fn() -> Text? fails E,
+) -> Roster {
+  catalog = Catalog.parse(groups, sections)
+  var unparsed = "", has_more = true
+  while has_more and header_size(unparsed) is none {
+    has_more = read_more(edit unparsed, piece_size, next_students)
+  }
+
+  var parsed = header_size(unparsed) else unparsed.size
+  var intake = Intake { header: copy unparsed[..parsed] }
+  loop {
+    unparsed = copy unparsed[parsed..]
+    has_more = has_more and read_more(edit unparsed, pieces_at_once * piece_size, next_students)
+    var cuts: List<Size> = [0] + split.split_offsets(unparsed, piece_size)
+    if not has_more { cuts.push(unparsed.size) }
+    intake.add(catalog, List.filled_by(cuts.size - 1, i => unparsed[cuts[i]..cuts[i + 1]]))
+    if not has_more { break }
+    parsed = cuts[cuts.size - 1]
+  }
+
+  if intake.students.count() == 0 { fail no_rows(students_file) }
+  Roster.new(
+    catalog.groups.ids.keys(),
+    catalog.courses.ids.keys(),
+    catalog.sections,
+    intake.students,
+  )
+}
+
+// Reads until the text has `size` bytes, and has at least doubled, so that a very long row isn't
+// searched too often. Returns false if the file ended first.
+fn read_more<E>(edit text: Text, size: Size, next: fn() -> Text? fails E) -> Bool {
+  wanted = max(size, 2 * text.size)
+  while text.size < wanted { text.add(next() else return false) }
+  true
+}
+
+// The part of students.csv that has been parsed.
+type Intake {
+  header: Text,
+  lines: Size = 0,  // After the header.
+  names: Names = Names { kind: "student" },
+  students: Students = Students.new(),
+}
+
+fn Intake.add(edit self, catalog: Catalog, texts: [Str]) {
+  pieces = parallel.map(texts, text => Piece.parse(catalog, @header, text, 0))
+  for i, piece in take pieces {
+    for (name, line) in piece.names {
+      @names.define(name) catch e { fail invalid_row(students_file, @lines + line, e) }
+    }
+
+    // A piece can't know its lines' numbers until those before it are done, so it's parsed again.
+    if piece.problem is not none {
+      fail Piece.parse(catalog, @header, texts[i], @lines).problem else panic("it failed before")
+    }
+
+    @lines += piece.lines
+    @students.append(piece.students)
+  }
+}
+
+// The length of the first row, with any byte-order mark and blank lines before it, or none if the
+// text ends first.
+fn header_size(text: Str) -> Size? {
+  start = text.size - text.trim_prefix("\u{feff}").trim_start_chars(line_breaks).size
+  var is_quoted = false
+  for at in start..text.size {
+    if text[at] == '"' { is_quoted = not is_quoted }
+    if text[at] == '\n' and not is_quoted { return at + 1 }
+  }
+
+  none
+}
+
+// Some rows of students.csv, as far as the first problem in them.
+type Piece {
+  students: Students = Students.new(),
+  names: List<(Text, Size)> = [],  // With their lines. Whether they're new isn't known yet.
+  lines: Size,
+  problem: InvalidFile? = none,
+}
+
+fn Piece.parse(catalog: Catalog, header: Str, rows: Str, lines_skipped: Size) -> Piece {
+  var piece = Piece { lines: rows.bytes.count(byte => byte == '\n') }
+  each_row(students_file, header + rows, lines_skipped, (row: StudentRow, line: Size) => {
+    piece.names.push((row.student, line))
+    piece.students.add(catalog.sections, catalog.parse_student(row))
+  }) catch e {
+    piece.problem = e
+  }
+
+  piece
+}
+
+// Passes `handle` each row and its line. The file has `lines_skipped` more lines before those rows.
+fn each_row<Row: csv.Csv + Owned>(
+  file: Str,
+  text: Str,
+  lines_skipped: Size = 0,
+  handle: fn(Row, Size) fails InvalidRow,
+) {
+  var line: Size = 0
   {
     var reader = csv.named_reader(text, ',')
     while reader.next() {
-      line = reader.line
-      handle(reader.decode<Row>(csv.RecordOptions { allow_missing: ["extra"], trim_cells: true }))
+      line = lines_skipped + reader.line
+      handle(
+        reader.decode<Row>(csv.RecordOptions { allow_missing: ["extra"], trim_cells: true }),
+        line,
+      )
     }
   } catch e {
-    message = match e {
-      InvalidRow(problem) => "line {line}: {problem.message}"
-      csv.ParseError(problem) => "{problem}"
-      csv.RecordError(problem) => "{problem}"
+    fail match e {
+      InvalidRow(problem) => invalid_row(file, line, problem)
+      csv.ParseError(problem) => {
+        moved = csv.ParseError { ..problem, line: lines_skipped + problem.line }
+        InvalidFile { file, message: "{moved}" }
+      }
+      csv.RecordError(problem) => {
+        moved = csv.RecordError { ..problem, line: lines_skipped + problem.line }
+        InvalidFile { file, message: "{moved}" }
+      }
     }
-
-    fail InvalidFile { file, message }
   }
-
-  if line == 0 { fail InvalidFile { file, message: "there are no rows" } }
 }
+
+fn invalid_row(file: Str, line: Size, problem: InvalidRow) -> InvalidFile {
+  InvalidFile { file, message: "line {line}: {problem.message}" }
+}
+
+fn no_rows(file: Str) -> InvalidFile { InvalidFile { file, message: "there are no rows" } }
 
 fn parse_section(row: SectionRow, course: CourseId) -> Section {
   for name in [row.section, row.course] {

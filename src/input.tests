@@ -1,3 +1,26 @@
+import random
+
+data Files { groups: Text, sections: Text, students: Text }
+
+// students.csv arrives a character at a time.
+fn in_pieces(files: Files, piece_size: PieceSize = 1) -> Roster {
+  var rest = files.students.char_list().reversed()
+  parse(files.groups, files.sections, piece_size, () => rest.pop().map(next => "{next}"))
+}
+
+// The plain way, which reads the whole file in order.
+fn whole(files: Files) -> Roster {
+  catalog = Catalog.parse(files.groups, files.sections)
+  var students = Students.new(), names = Names { kind: "student" }
+  each_row(students_file, files.students, (row: StudentRow, _line: Size) => {
+    names.define(row.student)
+    students.add(catalog.sections, catalog.parse_student(row))
+  })
+
+  if students.count() == 0 { fail no_rows(students_file) }
+  Roster.new(catalog.groups.ids.keys(), catalog.courses.ids.keys(), catalog.sections, students)
+}
+
 const valid = Files {
   groups: "group\nSeniors\nFirst years\n",
   sections: "section,course,capacity,meets,extra\nA1,ART,2,Mon 09:00-10:00,\nA2,ART,0,,5\nB1,BIO,1,,0\n",
@@ -5,7 +28,7 @@ const valid = Files {
 }
 
 test "names become positions" {
-  term = parse(valid).unpack()
+  term = in_pieces(valid).unpack()
   expect term.groups == ["Seniors", "First years"] and term.courses == ["ART", "BIO"]
   expect term.sections.map(each => (each.course, each.capacity, each.extra))
     == [(0, 2, 2), (0, 0, 5), (1, 1, 0)]
@@ -20,7 +43,7 @@ test "names become positions" {
 }
 
 test "the extra column, a student's requirements and their timetables are optional" {
-  term = parse(Files {
+  term = in_pieces(Files {
     ..valid,
     sections: "section,course,capacity,meets\nA1,ART,32767,\n",
     students: "student,group,required,timetables\nBo,Seniors,,\n",
@@ -31,7 +54,7 @@ test "the extra column, a student's requirements and their timetables are option
 }
 
 fn refusal(files: Files) -> Text {
-  _ = parse(files) catch e { return "{e.file}: {e.message}" }
+  _ = in_pieces(files) catch e { return "{e.file}: {e.message}" }
   "accepted"
 }
 
@@ -69,4 +92,40 @@ test "a file that isn't the right table is refused" {
     == "groups.csv: group: there's no column with this name (no field matches 'name'), on line 2"
   expect refusal(Files { ..valid, groups: "group\n\"Seniors\n" })
     == "groups.csv: a quote isn't closed, on line 2"
+}
+
+fn odd_students(seed: Int) -> Text {
+  var rng = random.new(seed)
+  starts: List<Text> = ["", "", "\u{feff}", "\n\r\n", "\u{feff}\n"]
+  ends: List<Text> = ["\n", "\r\n", "\n\n"]
+  names: List<Text> = ["s#", "é#", "\u{feff}#", "\"a\n#\"", "\"#, \"\"Jr\"\"\""]
+  lists: List<Text> = ["A1 B1 | A2", "", "\"A1\nB1\"", "A1 C1 | C1"]
+  var text = starts[rng.below(starts.size)] + "student,group,required,timetables,\"a\nnote\""
+  for _ in 0..rng.below(12) {
+    name = names[rng.below(names.size)].replace("#", "{rng.below(30)}")
+    text += "{ends[rng.below(ends.size)]}{name},Seniors,ART,{lists[rng.below(lists.size)]},"
+  }
+
+  damage: List<Text> = ["\"", "\n", "\r", ",", "|", "x", " "]
+  for _ in 0..rng.below(3) {
+    text.insert(text.first_bytes(rng.below(text.size + 20)).size, damage[rng.below(damage.size)])
+  }
+
+  text
+}
+
+fn outcome(parsing: fn() -> Roster fails InvalidFile) -> Text {
+  roster = parsing() catch e { return "{e}" }
+  "{roster.unpack().students} {roster.students.clashes}"
+}
+
+test "pieces give the same students or the same message as the whole file" (seed: Int) {
+  files = Files {
+    ..valid,
+    sections: valid.sections + "C1,CS,1,Mon 09:30-11:00,",
+    students: odd_students(seed),
+  }
+
+  size = each(1, 7, 60, 1000)
+  expect outcome(() => in_pieces(files, size)) == outcome(() => whole(files))
 }

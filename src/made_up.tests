@@ -7,11 +7,9 @@ import ./term { Places, Section, Student, Term, Timetable }
 
 // A term with the groups High and Low, from the rows of sections.csv and students.csv.
 pub fn written(sections: [Str], students: [Str]) -> Term {
-  input.parse(input.Files {
-    groups: "group\nHigh\nLow\n",
-    sections: "section,course,capacity,meets,extra\n" + sections.join("\n"),
-    students: "student,group,required,timetables\n" + students.join("\n"),
-  }).unpack()
+  var rows: Text? = "student,group,required,timetables\n" + students.join("\n")
+  section_rows = "section,course,capacity,meets,extra\n" + sections.join("\n")
+  input.parse("group\nHigh\nLow\n", section_rows, () => rows.take()).unpack()
 }
 
 // The term in packed form. Each gap in a student's ranks is filled with a timetable that clashes.

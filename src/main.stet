@@ -54,12 +54,29 @@ LotteryFlags is cli.Cli { add as "--add SECTION" }
 
 type UnknownSection { name: Text }
 
+type TextFile { file: io.File, at: Size = 0, cut_char: List<u8> = [] }
+
+// Returns the next part of the text, or none at its end.
+fn TextFile.next(edit self) -> Text? {
+  var bytes = @file.next_at(edit @at) else {
+    if not @cut_char.is_empty() { fail @file.error(:not_utf8) }
+    return none
+  }
+
+  if not @cut_char.is_empty() { bytes = @cut_char + bytes }
+  @cut_char = bytes.split_off(bytes.trim_partial_char().size)
+  bytes.into_text() else fail @file.error(:not_utf8)
+}
+
 fn load(folder: cli.File) -> Roster {
-  roster = input.parse(input.Files {
-    groups: io.read_text("{folder.path()}/groups.csv"),
-    sections: io.read_text("{folder.path()}/sections.csv"),
-    students: io.read_text("{folder.path()}/students.csv"),
-  })
+  groups = io.read_text("{folder.path()}/groups.csv")
+  sections = io.read_text("{folder.path()}/sections.csv")
+  var students = TextFile { file: io.open("{folder.path()}/students.csv") }
+  roster = input.parse(groups, sections, () => students.next()) catch input.InvalidFile(problem) {
+    // A file that can't be read is reported before any mistake in one.
+    while students.next() is not none {}
+    fail problem
+  }
 
   for (_, clash) in roster.students.clashes {
     (a, b) = (roster.sections[clash.sections.0].name, roster.sections[clash.sections.1].name)

@@ -75,6 +75,20 @@ test "mistakes have a message and an exit code" with scenarios {
   })
 }
 
+test "a long file may be cut inside a character, but has to be UTF-8 to its end" with scenarios {
+  with_term(() => {
+    name = "€".repeat(70_000)
+    rows = "student,group,required,timetables\n{name},Juniors,,BIO-1\n"
+    write_file("t/students.csv", rows)
+    expect run_command("lottery t 1").stdout.ends_with("\n1,{name},Juniors,1,BIO-1,\n")
+
+    write_file("t/students.csv", concat([rows, [u8(0xe2)]]))
+    write_file("t/groups.csv", each("group\nJuniors\n", ""))
+    refused = run_command("lottery t 1")
+    expect refused.exit_code == 2 and refused.stderr.contains("UTF-8")
+  })
+}
+
 // Ann goes before Bo in just one of the first five lotteries.
 test "every student's chances" with scenarios {
   with_term(() => {

@@ -116,7 +116,7 @@ pub fn Listings.add(edit self, sections: [Section], required: [CourseId], timeta
 
 // `groups` has each student's.
 pub fn Options.new(
-  listings: Listings,
+  listings: [Listings],
   groups: [GroupId],
   group_count: Size,
   section_count: Size,
@@ -127,27 +127,30 @@ pub fn Options.new(
     Size(students.partition_point(id => groups[id] < group))
   })
 
+  timetable_counts = listings.flat_map(part => part.timetable_counts)
   var favorites = List.filled(students.size, u32(0))
   var fallbacks: List<OptionId> = [u32(students.size)]
   for favorite, id in students {
     favorites[id] = u32(favorite)
-    fallbacks.push(fallbacks[favorite] + listings.timetable_counts[id])
+    fallbacks.push(fallbacks[favorite] + timetable_counts[id])
   }
 
-  layout = Layout.new(listings.sizes.max() else 0, u32(section_count))
+  layout =
+    Layout.new(listings.filter_map(part => part.sizes.max()).max() else 0, u32(section_count))
   row_words = layout.row_words<0>()
   var words = List.filled(fallbacks[students.size] * row_words, u32(0))
-  var listed: Size = 0, rest = listings.sections[..]
-  for id, favorite in favorites {
-    for position in 0..=listings.timetable_counts[id] {
-      option = if position == 0 { favorite } else { fallbacks[favorite] + position - 1 }
-      size = listings.sizes[listed]
-      layout.pack(
-        edit words.chunk(option, row_words),
-        rest[..size],
-        listings.misses_required[listed],
-      )
-      (listed, rest) = (listed + 1, rest[size..])
+  var id: Size = 0
+  for part in listings {
+    var listed: Size = 0, rest = part.sections[..]
+    for count in part.timetable_counts {
+      for position in 0..=count {
+        option = if position == 0 { favorites[id] } else { fallbacks[favorites[id]] + position - 1 }
+        size = part.sizes[listed]
+        layout.pack(edit words.chunk(option, row_words), rest[..size], part.misses_required[listed])
+        (listed, rest) = (listed + 1, rest[size..])
+      }
+
+      id += 1
     }
   }
 

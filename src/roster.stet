@@ -11,7 +11,7 @@ pub type Students {
   required_starts: List<u32> = [0],
   pub readonly groups: List<GroupId> = [],
   pub readonly clashes: List<(StudentId, Clash)> = [],
-  listings: Listings = Listings.new(),  // Until they're packed in a Roster's options.
+  listings: List<Listings> = [Listings.new()],  // Until they're packed in a Roster's options.
 }
 
 pub fn Students.new() -> Students { Students {} }
@@ -26,8 +26,14 @@ fn Students.required_of(self, id: Size) -> [CourseId] {
 pub fn Students.add(edit self, sections: [Section], student: Student) {
   (kept, clashes) = term.sort_out_clashes(sections, student)
   for clash in take clashes { @clashes.push((u32(@count()), clash)) }
-  @listings.add(sections, student.required, kept)
+  @listings[@listings.size - 1].add(sections, student.required, kept)
   @add_details(student.name, student.group, student.required)
+}
+
+pub fn Students.append(edit self, take later: Students) {
+  for (id, clash) in later.clashes { @clashes.push((u32(@count() + id), clash)) }
+  for id, group in later.groups { @add_details(later.name(id), group, later.required_of(id)) }
+  @listings.append(take later.listings)
 }
 
 fn Students.add_details(edit self, name: Str, group: GroupId, required: [CourseId]) {
@@ -64,7 +70,7 @@ pub fn Roster.new(
   take sections: List<Section>,
   take students: Students,
 ) -> Roster {
-  listings = replace(edit students.listings, Listings.new())
+  listings = replace(edit students.listings, [])
   options = Options.new(listings, students.groups, groups.size, sections.size)
   Roster { groups, courses, sections, students, options }
 }
