@@ -52,10 +52,20 @@ fn split_mix(seed: Int, step: u64) -> u64 {
 pub fn Draws.next_groups(edit self, count: Size, edit orders: Orders) {
   (from, to) = (@groups_drawn, @groups_drawn + count)
   first_turn = @group_starts[from]
-  orders.grow_to(lanes, [])
+  turns = @group_starts[to] - first_turn
+  if orders.is_empty() {
+    // With room for the largest group, a list doesn't double its memory for a few more turns.
+    var room = turns
+    for group in 1..@group_starts.size {
+      room = max(room, @group_starts[group] - @group_starts[group - 1])
+    }
+
+    orders = List.filled_by(lanes, _ => List.filled(room, u32(0)))
+  }
+
   for edit order in orders {
-    order.truncate(@group_starts[to] - first_turn)
-    order.grow_to(@group_starts[to] - first_turn, 0)
+    order.truncate(turns)
+    order.grow_to(turns, 0)
   }
 
   var pool = List<OptionId>()

@@ -28,15 +28,18 @@ inline fn new_entry(places: u16, position: u32) -> Entry {
 
 inline fn position_in(entry: Entry) -> Size { entry & 0xffff_ffff }
 
+// Students come in a random order, so their favorites are fetched this many turns early.
+const look_ahead = 8
+
 pub type Ledger {
   log_starts: List<u32>,   // For each section, and the padding.
   digit_counts: List<u8>,  // For each section.
   entries: List<Entry>,    // For each section, and the padding.
   open: List<Mask>,        // The lanes in which a section has a place. The padding always has one.
   logs: List<u32>,         // Positions in `takers`. A place that every lane took isn't logged.
-  takers: List<Mask> = [],
+  takers: List<Mask>,
   takers_used: u32 = 0,
-  digits: List<Digit> = [],
+  digits: List<Digit>,
   digits_used: u32 = 0,
   padding_entry: Entry,  // What the padding is topped up to before each turn.
   taken: List<OptionId>,  // The options that this turn's student takes in any lane.
@@ -59,7 +62,14 @@ pub fn Ledger.new(sections: [Section], options: Options) -> Ledger {
   }
 
   most_slots = most_taken * options.layout.width
+
+  // These get room that they seldom fill, since growing would leave their old copies behind.
+  var takers = List<Mask>(), digits = List<Digit>()
+  takers.reserve(options.students.size)
+  digits.reserve(log_starts[0])
   Ledger {
+    takers,
+    digits,
     digit_counts,
     entries: List.filled(sections.size + 1, 0),
     open: List.filled(sections.size + 1, all_lanes),
@@ -109,7 +119,7 @@ pub inline fn Ledger.serve_alike<n>(
   (layout, words) = (options.layout, options.words[..])
   edit entries = @entries[..Int(layout.padding) + 1]
   for turn in first..end {
-    if turn + 8 < order.size { words.prefetch(Int(order[turn + 8]) * layout.row_words<n>()) }
+    if turn + look_ahead < order.size { options.prefetch_favorite<n>(order[turn + look_ahead]) }
     row = layout.row<n>(words, order[turn])
     var signs = 0
     for slot in 0..layout.slots<n>() { signs |= entries[layout.section<n>(row, slot)] }

@@ -6,6 +6,7 @@
 // A student's best option is their favorite, and the others are their fallbacks. Most turns only
 // read a favorite, so those come first in the table, group by group. The vector code knows a
 // student by their favorite.
+import leb128
 import ./term { Choice, CourseId, GroupId, Section, SectionId, StudentId, Timetable }
 
 pub type OptionId = u32
@@ -93,25 +94,40 @@ fn Layout.pack(self, edit row: [u32], sections: [SectionId], misses_required: Bo
 // Some students' options, one after another. They wait here until the table's width is known.
 pub type Listings {
   timetable_counts: List<u32> = [],  // For each student.
-  sizes: List<u32> = [],             // For each option.
-  misses_required: List<Bool> = [],  // For each option.
-  sections: List<SectionId> = [],
+  most_sections: Size = 0,
+
+  // Each option is twice its size, plus 1 if it misses a required course, and then its sections.
+  varints: List<u8> = [],
 }
 
 pub fn Listings.new() -> Listings { Listings {} }
 
 pub fn Listings.add(edit self, sections: [Section], required: [CourseId], timetables: [Timetable]) {
   @timetable_counts.push(u32(timetables.size))
-  for timetable in timetables {
-    @sizes.push(u32(timetable.sections.size))
-    @sections.extend(timetable.sections)
-    @misses_required.push(
-      required.any(course => not timetable.sections.any(id => sections[id].course == course))
-    )
-  }
+  for position in 0..=timetables.size {
+    ids: [SectionId] = if timetables.get(position) is some(timetable) {
+      timetable.sections
+    } else {
+      []
+    }
 
-  @sizes.push(0)
-  @misses_required.push(not required.is_empty())
+    misses_required = required.any(course => not ids.any(id => sections[id].course == course))
+    @most_sections = max(@most_sections, ids.size)
+    leb128.put(edit @varints, u64(2 * ids.size + Int(misses_required)))
+    for id in ids { leb128.put(edit @varints, id) }
+  }
+}
+
+// Reads the option at `at` into `sections`, and returns whether it misses a required course.
+fn Listings.read_option(self, edit at: Int, edit sections: List<SectionId>) -> Bool {
+  header = @read_number(edit at)
+  sections.clear()
+  for _ in 0..header / 2 { sections.push(@read_number(edit at)) }
+  header % 2 == 1
+}
+
+inline fn Listings.read_number(self, edit at: Int) -> u32 {
+  u32(leb128.read(@varints, edit at) else panic("every option was written whole"))
 }
 
 // `groups` has each student's.
@@ -135,19 +151,17 @@ pub fn Options.new(
     fallbacks.push(fallbacks[favorite] + timetable_counts[id])
   }
 
-  layout =
-    Layout.new(listings.filter_map(part => part.sizes.max()).max() else 0, u32(section_count))
+  layout = Layout.new(listings.map(part => part.most_sections).max() else 0, u32(section_count))
   row_words = layout.row_words<0>()
   var words = List.filled(fallbacks[students.size] * row_words, u32(0))
   var id: Size = 0
   for part in listings {
-    var listed: Size = 0, rest = part.sections[..]
+    var at = 0, sections = List<SectionId>()
     for count in part.timetable_counts {
       for position in 0..=count {
         option = if position == 0 { favorites[id] } else { fallbacks[favorites[id]] + position - 1 }
-        size = part.sizes[listed]
-        layout.pack(edit words.chunk(option, row_words), rest[..size], part.misses_required[listed])
-        (listed, rest) = (listed + 1, rest[size..])
+        misses_required = part.read_option(edit at, edit sections)
+        layout.pack(edit words.chunk(option, row_words), sections, misses_required)
       }
 
       id += 1
@@ -181,6 +195,12 @@ pub fn Options.after(self, option: OptionId) -> OptionId {
   if @is_favorite(option) { @fallbacks[option] } else { option + 1 }
 }
 
+pub inline fn Options.prefetch_favorite<n>(self, favorite: OptionId) {
+  @words.prefetch(Int(favorite) * @layout.row_words<n>())
+  @fallbacks.prefetch(favorite)
+}
+
+// Starts loading the two cache lines that hold a student's first few fallbacks.
 pub inline fn Options.prefetch_fallbacks<n>(self, favorite: OptionId) {
   start = Int(@fallbacks[favorite]) * @layout.row_words<n>()
   @words.prefetch(start)

@@ -10,6 +10,9 @@ import ./ledger { Ledger }
 import ./options { OptionId, Options }
 import ./term { Section, SectionId }
 
+// Turns that need fallbacks come in runs, so each fetches those of the student this far ahead.
+const look_ahead = 3
+
 pub data Effect {
   section: SectionId,
   rescued: Int = 0,    // Students who miss a required course without the twin, and none with it.
@@ -97,7 +100,7 @@ simd fn rerun<n>(
       turn = ledger.serve_alike<n>(options, order, turn, end)
       if turn == end { break }
 
-      if turn + 3 < order.size { options.prefetch_fallbacks<n>(order[turn + 3]) }
+      if turn + look_ahead < order.size { options.prefetch_fallbacks<n>(order[turn + look_ahead]) }
       missing = ledger.serve<n>(options, order[turn])
       missed_before = counters.has(missing, 0)
       changes[Int(missed_before)].add(differing(missing, all_if(missed_before)))

@@ -30,10 +30,10 @@ pub fn Students.add(edit self, sections: [Section], student: Student) {
   @add_details(student.name, student.group, student.required)
 }
 
-pub fn Students.append(edit self, take later: Students) {
+pub fn Students.append(edit self, later: Students) {
   for (id, clash) in later.clashes { @clashes.push((u32(@count() + id), clash)) }
   for id, group in later.groups { @add_details(later.name(id), group, later.required_of(id)) }
-  @listings.append(take later.listings)
+  @listings.extend(later.listings)  // A copy has no spare capacity.
 }
 
 fn Students.add_details(edit self, name: Str, group: GroupId, required: [CourseId]) {
