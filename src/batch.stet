@@ -70,7 +70,7 @@ pub fn Batch.take_turns(
   var block: Block = [0; block_size], searching = Queue {}, found = Queue {}
 
   // A longer block spreads its fixed costs over more turns, but its masks grow staler.
-  length = options.students.size.isqrt().clamp(1, block_turns)
+  length = min(options.students.size.isqrt() / 2 + 1, block_turns)
   for start in 0..orders[0].size by length {
     turns = min(length, orders[0].size - start)
     for k in 0..lanes {
@@ -146,16 +146,26 @@ inline fn next_open<n>(options: Options, closed: OptionId, left: [u16]) -> Optio
 
 // For each of these options, the mask of the lanes in which it has a full section.
 inline fn closed_lanes<n>(layout: Layout, words: [u32], full: [u32], option: Row) -> Row {
-  var closed = [u32(0); lanes], word = [u32(0); lanes]
+  // A u32 can number all the words, so nothing wraps. A guard here would cost the gathers.
   row_words = u32(layout.row_words<n>())
-  for slot in 0..layout.slots<n>() {
-    // A u32 can number all the words, so nothing wraps. A guard here would cost the gathers.
-    if slot == 0 or layout.word_of<n>(slot) > layout.word_of<n>(slot - 1) {
-      offset = u32(layout.word_of<n>(slot))
-      for k in 0..lanes { word[k] = words[option[k] *% row_words +% offset] }
+  var closed = [u32(0); lanes], loaded = [[u32(0); lanes]; 4]
+  if n > 0 {
+    // With the whole row asked for first, the gathers overlap more.
+    for i in 0..(n + 1) / 2 {
+      for k in 0..lanes { loaded[i][k] = words[option[k] *% row_words +% u32(i)] }
     }
 
-    for k in 0..lanes { closed[k] |= full[layout.unpack<n>(word[k], slot)] }
+    for slot in 0..n {
+      for k in 0..lanes {
+        closed[k] |= full[layout.unpack<n>(loaded[slot / 2][k], slot)]
+      }
+    }
+  } else {
+    for slot in 0..layout.width {
+      offset = u32(layout.word_of<n>(slot))
+      for k in 0..lanes { loaded[0][k] = words[option[k] *% row_words +% offset] }
+      for k in 0..lanes { closed[k] |= full[layout.unpack<n>(loaded[0][k], slot)] }
+    }
   }
 
   closed

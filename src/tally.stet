@@ -105,10 +105,11 @@ fn Worker.new(roster: Roster, try_twins: Bool) -> Worker {
 fn Worker.run_batch(edit self, roster: Roster, seed: Int, numbers: [Int]) {
   var draws = Draws.new(roster.options, seed, numbers), weeks = Batch.new(roster.places())
 
-  // Only the reruns need a whole week's order at once.
-  groups = if @reruns is none { 1 } else { roster.groups.size }
-  for _ in 0..roster.groups.size by groups {
-    draws.next_groups(groups, edit @orders)
+  // Only the reruns need a whole week's order at once. Otherwise it's drawn in up to 16 parts.
+  groups = roster.groups.size
+  step = if @reruns is none { groups.ceil_div(16) } else { groups }
+  for drawn in 0..groups by step {
+    draws.next_groups(min(step, groups - drawn), edit @orders)
     edit times_chosen = @times_chosen[..]
     weeks.take_turns(roster.options, @orders, (k, _, option) => {
       if k < numbers.size { times_chosen[option] += 1 }

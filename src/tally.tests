@@ -2,7 +2,7 @@ import ./chances { Outcomes }
 import ./lottery { Lotteries }
 import ./made_up
 import ./plain
-import ./term { StudentId, Term }
+import ./term { Student, StudentId, Term, Timetable }
 
 // Up to two whole batches and part of a third.
 type LotteryCount = Int where 1 <= it <= 35
@@ -41,6 +41,20 @@ test "the totals are those of plain runs, one after another" (seed: Int, count: 
   found = tally.chances
   expect tally.lotteries == count and tally.sections == sections
   expect found.students == students and found.times_missed == times_missed
+}
+
+test "there may be many groups, and more lotteries than 16 bits can count" {
+  (groups, count) = each((37, 3), (2, 66_000))
+  sections = made_up.written(["A,ART,1,,"], ["a,Low,,"]).sections
+  var term = Term.new(List.filled_by(groups, id => "G{id}"), ["ART"], sections)
+  for id in 0..groups {
+    timetables: List<Timetable> = [Timetable { rank: 1, sections: [0] }]
+    term.add_student(Student { name: "P{id}", group: u32(id), required: [], timetables })
+  }
+
+  students = run(made_up.packed(term), Plan { seed: 1, count, threads: 3 }).chances.students
+  expect students[0] == Outcomes { turns: count, first_choice: count }
+  expect students[1..].all(theirs => theirs == Outcomes { turns: count, no_timetable: count })
 }
 
 test "five students who want two places each miss out three times in five" {
