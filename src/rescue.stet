@@ -28,6 +28,7 @@ pub type Reruns {
   extras: List<u16>,
   full_from_start: List<Twin>,
   ledger: Ledger,
+  twins_at_once: Int where 1 <= it < lanes = lanes - 1,  // Tests lower this, to get many passes.
 }
 
 pub fn Reruns.new(sections: [Section], options: Options) -> Reruns {
@@ -63,8 +64,8 @@ pub fn Reruns.effects(
   twins.retain(twin => twin.places > 0)
 
   var found = List<Effect>(), start = Checkpoint { turn: 0, places: copy @places }
-  for first in 0..twins.size by lanes - 1 {
-    chunk = twins[first..].first_items(lanes - 1)
+  for first in 0..twins.size by @twins_at_once {
+    chunk = twins[first..].first_items(@twins_at_once)
     found.append(match options.layout.fixed_width() {
       5 => rerun<5>(options, order, chunk, edit start, edit @ledger)
       7 => rerun<7>(options, order, chunk, edit start, edit @ledger)

@@ -4,11 +4,12 @@ import ./made_up
 import ./plain
 import ./term { StudentId, Term }
 
-fn in_lanes(term: Term, order: List<StudentId>) -> List<Effect> {
+fn in_lanes(term: Term, order: List<StudentId>, twins_at_once: Int = lanes - 1) -> List<Effect> {
   options = made_up.packed(term).options
   favorites = order.map(id => options.favorites[id])
   var weeks = batch.Batch.new(term.places()), reruns = Reruns.new(term.sections, options)
   weeks.take_turns(options, List.filled(draws.lanes, favorites), (_, _, _) => {})
+  reruns.twins_at_once = twins_at_once
   reruns.effects(options, favorites, weeks.fills[0])
     .filter(effect => effect.rescued + effect.displaced > 0)
     .sorted_by(effect => effect.section)
@@ -45,13 +46,17 @@ fn who_misses(term: Term, order: [StudentId], added: SectionId?) -> List<Bool> {
 test "the lanes match a plain run with each section added" (seed: Int) {
   term = made_up.crowded(seed)
   order = Lotteries.new(term, seed).draw(1)
-  expect in_lanes(term, order) == plainly(term, order)
+  expected = plainly(term, order)
+  expect in_lanes(term, order) == expected
+  expect in_lanes(term, order, twins_at_once: 3) == expected
 }
 
 test "the same, with classes whose counts take several digits" (seed: Int) {
   term = made_up.with_lectures(seed)
   order = Lotteries.new(term, seed).draw(1)
-  expect in_lanes(term, order) == plainly(term, order)
+  expected = plainly(term, order)
+  expect in_lanes(term, order) == expected
+  expect in_lanes(term, order, twins_at_once: 3) == expected
 }
 
 test "there may be more sections than 16 bits can number" {

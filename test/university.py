@@ -57,7 +57,10 @@ def check_lottery(number, added=None):
 
 def check_added_sections():
     before = check_lottery(1)
-    for row in odds("report", "term", "-n", "1", "--top", "3").splitlines()[-3:]:
+    report = odds("report", "term", "-n", "1", "--top", str(len(sections)))
+    rows = report.partition("Twin of")[2].splitlines()[1:]
+    assert len(rows) > 600  # More than one pass's lanes.
+    for row in rows[:3] + rows[3 :: len(rows) // 6]:
         section, _, rescued, displaced, *_ = row.split()
         after = check_lottery(1, added=section)
         assert float(rescued) == len(before - after), row
