@@ -4,8 +4,8 @@
 // Turns are taken a block at a time, in two stages. First the lanes use the masks to find each
 // student's first open option. No turn waits for another in that stage, since it goes by the masks
 // as the block began. Then each lane takes its places in order. A full section never opens again,
-// so all that can have changed is that a few students have to move further down their lists.
-import hint
+// so all that can have changed is that a few students have to move further down their lists. The
+// first stage is skipped while it would find hardly anybody to move.
 import masks
 import cpu/filters
 import cpu/simd
@@ -16,7 +16,7 @@ import ./term { SectionId, StudentId, Term }
 
 type Row = [u32; lanes]
 
-const block_turns = 128
+const block_turns = 128  // The most that a block has, in each lane.
 const block_size = lanes * block_turns
 const queue_size = block_size + lanes  // A whole row is written at a time.
 type TurnCount = Int where 0 <= it <= block_turns
@@ -254,7 +254,6 @@ fn take_places<n>(
 ) -> Size? {
   require left.size > options.layout.padding, chosen.size <= block_turns
 
-  hint.no_inline()
   (layout, words) = (options.layout, options.words[..])
   for turn in first..chosen.size {
     row = layout.row<n>(words, chosen[turn])
@@ -280,7 +279,6 @@ fn take_places<n>(
 
 // Returns the places that were just taken for a row's first slots.
 fn give_back(layout: Layout, row: [u32], slots: Size, edit left: [u16], edit fills: List<Fill>) {
-  hint.no_inline()
   for slot in 0..slots {
     section = layout.section<0>(row, slot)
     if left[section] == 0 { _ = fills.pop() }

@@ -2,7 +2,6 @@
 //
 // A counter is bit-sliced: one mask has bit 0 of every lane's count, the next has bit 1, and so on.
 // So changing the count in any set of lanes takes two vector operations for each bit.
-import hint
 import masks
 import cpu/simd512
 
@@ -42,7 +41,7 @@ pub inline fn has_any(mask: Mask) -> Bool { masks.bitmask_x16(i => mask[i] != 0)
 pub inline fn has(mask: Mask, lane: Lane) -> Bool { ((mask[lane / 32] >> (lane % 32)) & 1) != 0 }
 pub inline fn include(edit mask: Mask, lane: Lane) { mask[lane / 32] |= u32(1) << (lane % 32) }
 
-// A counter is a list of digits, lowest first. One is enough for a class of ordinary size.
+// A counter is a list of digits in base 64, lowest first. One is enough for most classes.
 const digit_bits = 6
 pub type Digit = [Mask; digit_bits]
 pub const zero: Digit = [no_lanes; digit_bits]
@@ -157,7 +156,6 @@ pub inline fn Total.add(edit self, mask: Mask) {
 
 simd fn Total.add_waiting(edit self, count: Size) {
   simd512.enable()
-  hint.no_inline()
   for mask in @waiting[..count] {
     carry = increment_digit(edit @counter[0], mask)
     increment(edit @counter[1..], carry)

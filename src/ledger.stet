@@ -4,7 +4,6 @@
 // a section starts *shared*: it has one count, which drops whenever any lane takes a place, and a
 // log of the masks that took those places. When that reaches 0, the section is *split*. Each lane
 // gets its own counter, which starts at the number of logged places that it didn't take.
-import hint
 import cpu/simd512
 import ./counters {
   Digit, Lane, Mask, all_if, all_lanes, both, differing, either, has_any, lanes, no_lanes,
@@ -37,9 +36,9 @@ pub type Ledger {
   entries: List<Entry>,    // For each section, and the padding.
   open: List<Mask>,        // The lanes in which a section has a place. The padding always has one.
   logs: List<u32>,         // Positions in `takers`. A place that every lane took isn't logged.
-  takers: List<Mask>,
+  takers: List<Mask>,      // Each has the lanes that took one option at one turn.
   takers_used: u32 = 0,
-  digits: List<Digit>,
+  digits: List<Digit>,  // The split sections' counters.
   digits_used: u32 = 0,
   padding_entry: Entry,  // What the padding is topped up to before each turn.
   taken: List<OptionId>,  // The options that this turn's student takes in any lane.
@@ -96,6 +95,7 @@ pub fn Ledger.places_in_lane_0(self) -> List<u16> {
 
 // Gives more places to a lane in which the section is full. That can't be lane 0.
 pub inline fn Ledger.reopen(edit self, section: SectionId, lane: Lane, places: u16) {
+  // If it was already full at the reset, it hasn't been split.
   if position_in(@entries[section]) >= @log_starts[0] {
     @entries[section] = -one_shared + @digits_used
     @split(section, @log_starts[section])
@@ -216,12 +216,11 @@ inline fn Ledger.take_split(edit self, section: SectionId, at: u32, is_logged: I
   }
 
   @entries[section] = entry + one_shared - is_logged
-  start = position - is_logged
+  start = position - is_logged  // Logging this take moved the position past the counter's start.
   var taking = copy @takers[at]
   if @digit_counts[section] == 1 {
     @open[section] = counters.decrement_digit(edit @digits[start], edit taking)
   } else {
-    hint.cold_path()
     @open[section] = counters.decrement(edit @digits[start..start + @digit_counts[section]], taking)
   }
 }
@@ -235,7 +234,6 @@ inline fn Ledger.split(edit self, section: SectionId, log_end: Int) {
     return
   }
 
-  hint.cold_path()
   edit counter = @digits[start..@digits_used]
   counter.fill(counters.zero)
   @open[section] = no_lanes

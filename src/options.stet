@@ -33,7 +33,7 @@ pub data Layout {
 }
 
 // The hot loops are generic in a width `n`. They are compiled for 5 and for 7, which unrolls them
-// and about doubles their speed, and for 0, which stands for any other layout.
+// and makes them far faster, and for 0, which stands for any other layout.
 pub fn Layout.fixed_width(self) -> Size {
   if @is_paired and @width <= 7 { @width } else { 0 }
 }

@@ -1,5 +1,5 @@
-// A term's sections and students. Only this module can add to a Term, and it lets in no timetable
-// that clashes, so nothing that hands out timetables has to look at the clock.
+// A term's sections and students, in plain form. Only this module can add to a Term, and it lets in
+// no timetable that clashes, so nothing that hands out timetables has to look at the clock.
 import ./meetings { Meeting }
 
 // A vector lane counts places in 16 bits, which have to hold a section's own and those added to it.
