@@ -76,26 +76,40 @@ timetables of the students who would want it.
 
 ## How it works, and how fast
 - src/plain.stet runs one lottery, a student at a time. It defines the right answer.
-- src/batch.stet runs 16 different lotteries at once, one in each SIMD lane. Each lane has its own
-  remaining places, and each section has a bit mask of the lanes in which it is full.
-- src/rescue.stet runs one lottery again in 64 lanes, each with a different twin, starting at the
-  first turn that any of them changes.
+- src/draws.stet and src/batch.stet draw and run 16 different lotteries at once, one in each SIMD
+  lane. Each lane has its own remaining places, and each section has a bit mask of the lanes in which
+  it is full.
+- src/rescue.stet runs one lottery again in 512 one-bit lanes, all but one with a different twin.
+  src/ledger.stet only counts a section's places lane by lane once it might be full in one of them.
+- src/input.stet parses students.csv on all cores, into the packed table of src/options.stet.
 
-On four cores with AVX-512, 2,000 lotteries of 30,000 students and 5,739 sections take about a second
-for `students`. They take about 9 seconds and 130 MB for `report`, which runs each lottery again with
-well over a thousand twins. `python3 test/make_term.py tmp/large 30000` makes that term.
+These times are for four cores with AVX-512. With only AVX2 they are 10 to 20% longer.
+`python3 test/make_term.py tmp/large 30000` makes the larger term.
+
+| Command | Students | Sections | Lotteries | Time | Memory |
+|-|-|-|-|-|-|
+| `students` | 30,000 | 5,739 | 10,000 | 1.8 s | 21 MB |
+| `report` | 30,000 | 5,739 | 2,000 | 3.3 s | 40 MB |
+| `report` | 5,000 | 979 | 20,000 | 2.7 s | 11 MB |
+
+Most of a report's time goes to the twins, about 1,800 in each lottery of the larger term. Runs are
+slower if any timetable has more than five sections, and again if one has more than seven.
 
 ## What is proved, and what is tested
-**Proved,** for every term and every run that finishes:
+**Proved,** for every term and every plain run that finishes:
 - Every student has exactly one turn, and none comes before a student of a higher group.
 - No timetable that can be handed out has two classes at once, and only those that clash are skipped.
-- In a plain run, no section is overfilled, and each student gets their best timetable that is still
-  open, or nothing if none is.
+  The lanes' timetables pass through the same proved check before they are packed.
+- No section is overfilled, and each student gets their best timetable that is still open, or nothing
+  if none is.
 
 **Only tested:**
-- That the lanes assign exactly what a plain run does. All the results come from the lanes, so the
-  last proof above reaches them only through this comparison. It's made on generated terms and on one
-  of 30,000 students, which a separate Python script also replays. `verify` makes it on your own.
+- That the lanes draw the same order as a plain run, and assign exactly what it does. All the results
+  come from the lanes, so the proofs above reach them only through this comparison. It's made on
+  generated terms and on one of 30,000 students, which a separate Python script also replays from its
+  files. `verify` makes it on your own.
 - That the rescues are those of plain runs with each twin added. `verify` doesn't cover these.
-- Reading the files, that orders within a group are equally likely, the totals and margins, and that
-  the report is the same on one core as on several.
+- Reading the files and packing the timetables. `verify` doesn't cover these either, since its plain
+  runs start from the packed timetables.
+- That orders within a group are equally likely, the totals and margins, and that the report is the
+  same on one core as on several.
