@@ -109,7 +109,7 @@ slower if any timetable has more than five sections, and again if one has more t
   generated terms and on one of 30,000 students, which a separate Python script also replays from its
   files. `verify` makes it on your own.
 - That the rescues are those of plain runs with each twin added. `verify` doesn't cover these.
-- Reading the files and packing the timetables. `verify` doesn't cover these either, since its plain
-  runs start from the packed timetables.
+- Reading the files and packing the timetables. `verify` reads the files again without packing them,
+  and compares every timetable.
 - That orders within a group are equally likely, the totals and margins, and that the report is the
   same on one core as on several.

@@ -1,10 +1,10 @@
-// Turns the registrar's three CSV files into a Roster.
+// Turns the registrar's three CSV files into a Roster, or into a plain Term.
 import csv
 import parallel
 import csv/split
 import ./meetings
 import ./roster { Roster, Students }
-import ./term { CourseId, Places, Section, Student, Timetable, max_places }
+import ./term { CourseId, Places, Section, Student, Term, Timetable, max_places }
 
 const students_file = "students.csv"
 const line_breaks = ascii_set("\r\n")
@@ -86,6 +86,20 @@ fn Catalog.parse_student(self, row: StudentRow) -> Student {
     required: @courses.id_list(row.required),
     timetables: parse_timetables(row.timetables, @section_names),
   }
+}
+
+// Reads the rows in order, and packs nothing, so that `verify` has something to check `parse` by.
+pub fn parse_plainly(groups: Str, sections: Str, students: Str) -> Term {
+  catalog = Catalog.parse(groups, sections)
+  var parsed = Term.new(catalog.groups.ids.keys(), catalog.courses.ids.keys(), catalog.sections)
+  var names = Names { kind: "student" }
+  each_row(students_file, students, (row: StudentRow, _line: Size) => {
+    names.define(row.student)
+    parsed.add_student(catalog.parse_student(row))
+  })
+
+  if parsed.students.is_empty() { fail no_rows(students_file) }
+  parsed
 }
 
 // students.csv is by far the largest file, so it's never held whole. `next_students` returns it a

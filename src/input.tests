@@ -119,13 +119,26 @@ fn outcome(parsing: fn() -> Roster fails InvalidFile) -> Text {
   "{roster.unpack().students} {roster.students.clashes}"
 }
 
-test "pieces give the same students or the same message as the whole file" (seed: Int) {
-  files = Files {
+fn odd_files(seed: Int) -> Files {
+  Files {
     ..valid,
     sections: valid.sections + "C1,CS,1,Mon 09:30-11:00,",
     students: odd_students(seed),
   }
+}
 
+test "pieces give the same students or the same message as the whole file" (seed: Int) {
+  files = odd_files(seed)
   size = each(1, 7, 60, 1000)
   expect outcome(() => in_pieces(files, size)) == outcome(() => whole(files))
+}
+
+test "the plain reader accepts the same files, and finds the same students" (seed: Int) {
+  files = odd_files(seed)
+  term = parse_plainly(files.groups, files.sections, files.students) catch e {
+    expect refusal(files) == "{e.file}: {e.message}"
+    return
+  }
+
+  expect in_pieces(files, 60).unpack().students == term.students
 }

@@ -7,9 +7,11 @@ import ./term { Places, Section, Student, Term, Timetable }
 
 // A term with the groups High and Low, from the rows of sections.csv and students.csv.
 pub fn written(sections: [Str], students: [Str]) -> Term {
-  var rows: Text? = "student,group,required,timetables\n" + students.join("\n")
-  section_rows = "section,course,capacity,meets,extra\n" + sections.join("\n")
-  input.parse("group\nHigh\nLow\n", section_rows, () => rows.take()).unpack()
+  input.parse_plainly(
+    "group\nHigh\nLow\n",
+    "section,course,capacity,meets,extra\n" + sections.join("\n"),
+    "student,group,required,timetables\n" + students.join("\n"),
+  )
 }
 
 // The term in packed form. Each gap in a student's ranks is filled with a timetable that clashes.

@@ -86,6 +86,14 @@ fn load(folder: cli.File) -> Roster {
   roster
 }
 
+fn load_plainly(folder: cli.File) -> Term {
+  input.parse_plainly(
+    io.read_text("{folder.path()}/groups.csv"),
+    io.read_text("{folder.path()}/sections.csv"),
+    io.read_text("{folder.path()}/students.csv"),
+  )
+}
+
 fn find_section(term: Term, name: Str) -> SectionId {
   u32(term.sections.find_where(section => section.name == name) else fail UnknownSection { name })
 }
@@ -107,9 +115,10 @@ fn list_lottery(roster: Roster, seed: Int, number: Count, flags: LotteryFlags) -
   sheets.assignments(term, weeks[0].turns(term, roster.options))
 }
 
-fn check_lanes(roster: Roster, seed: Int, series: Series) -> Text {
-  term = roster.unpack()
-  verify.run(Lotteries.new(term, seed), roster.options, series.lotteries)
+// The files are read twice. If the plain runs unpacked the roster, they'd share its mistakes.
+fn check_lanes(folder: cli.File, seed: Int, series: Series) -> Text {
+  (roster, term) = (load(folder), load_plainly(folder))
+  verify.run(Lotteries.new(term, seed), roster, series.lotteries)
   "The lanes matched a plain run in {series.lotteries.with_noun("lottery", "lotteries")}.\n"
 }
 
@@ -118,7 +127,7 @@ fn run(command: Command, seed: Int) -> Text {
     :report(folder, flags) => write_report(load(folder), seed, flags)
     :students(folder, series) => list_students(load(folder), seed, series)
     :lottery(folder, number, flags) => list_lottery(load(folder), seed, number, flags)
-    :verify(folder, series) => check_lanes(load(folder), seed, series)
+    :verify(folder, series) => check_lanes(folder, seed, series)
   }
 }
 
@@ -133,7 +142,7 @@ fn main() -> u8 {
       input.InvalidFile(problem) => complain(1, "{problem.file}: {problem.message}")
       io.Error(problem) => complain(2, "{problem}")
       UnknownSection(section) => complain(2, "there is no section \"{section.name}\"")
-      verify.Mismatch(found) => complain(4, "lottery {found.lottery} differs from a plain run")
+      verify.Mismatch(found) => complain(4, found.message())
     }
   }
 

@@ -1,5 +1,5 @@
 // A term in the packed form that the commands run on. A Term, with a list for every timetable,
-// takes five times the memory, and is only made for the plain runs.
+// takes five times the memory, and is only made to list or verify lotteries.
 import ./options { Listings, OptionId, Options }
 import ./term { Clash, CourseId, GroupId, Section, SectionId, Student, StudentId, Term, Timetable }
 
