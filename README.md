@@ -108,7 +108,8 @@ slower if any timetable has more than five sections, and again if one has more t
   come from the lanes, so the proofs above reach them only through this comparison. It's made on
   generated terms and on one of 30,000 students, which a separate Python script also replays from its
   files. `verify` makes it on your own.
-- That the rescues are those of plain runs with each twin added. `verify` doesn't cover these.
+- That the rescues are those of plain runs with each twin added. `verify` checks two twins in one
+  lottery out of eight.
 - Reading the files and packing the timetables. `verify` reads the files again without packing them,
   and compares every timetable.
 - That orders within a group are equally likely, the totals and margins, and that the report is the

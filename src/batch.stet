@@ -296,7 +296,7 @@ pub fn numbers(index: Int, count: Int) -> List<Int> {
 pub data Week {
   order: List<StudentId>,
   chosen: List<OptionId>,  // For each turn.
-  filled_at: List<Size?>,  // For each section, the turn that took its last place.
+  fills: List<Fill>,
 }
 
 // Returns a week for each order. `places` is what each section has as the week begins.
@@ -311,9 +311,7 @@ pub fn enroll(options: Options, places: [u16], take orders: List<List<StudentId>
 
   var weeks = List<Week>()
   for k, order in take orders {
-    var filled_at = List<Size?>.filled(places.size, none)
-    for fill in batch.fills[k] { filled_at[fill.section] = Size(fill.turn) }
-    weeks.push(Week { order, chosen: replace(edit chosen[k], []), filled_at })
+    weeks.push(Week { order, chosen: replace(edit chosen[k], []), fills: batch.fills[k] })
   }
 
   weeks
@@ -326,4 +324,11 @@ pub fn Week.turns(self, term: Term, options: Options) -> List<Turn> {
     choice = options.choice(student, @chosen[at])
     Turn { student, choice, sections: term.students[student].sections(choice) }
   })
+}
+
+// For each section, the turn that took its last place.
+pub fn Week.filling_turns(self, section_count: Size) -> List<Size?> {
+  var filled_at = List<Size?>.filled(section_count, none)
+  for fill in @fills { filled_at[fill.section] = Size(fill.turn) }
+  filled_at
 }

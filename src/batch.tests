@@ -12,7 +12,7 @@ fn expect_plain_weeks(term: Term, seed: Int, count: LaneCount) {
   for k, week in weeks {
     turns = plain.enroll(term, places, lotteries.draw(k))
     expect week.turns(term, options) == turns
-    expect week.filled_at == plain.filling_turns(places, turns)
+    expect week.filling_turns(places.size) == plain.filling_turns(places, turns)
   }
 }
 

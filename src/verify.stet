@@ -4,17 +4,23 @@ import ./batch { Week }
 import ./draws { Draws, Orders, lanes }
 import ./lottery { Lotteries }
 import ./options { Options }
-import ./plain
+import ./plain { Turn }
+import ./rescue { Effect, Reruns }
 import ./roster { Roster }
 import ./term { Choice, CourseId, SectionId, StudentId, Term }
 
-pub type Mismatch = catalog | student(Text) | lottery(Int)
+// Checking a twin takes a plain run of its own, so only this many lotteries in each batch have
+// their twins checked. The second one finds the scratch space as the first left it.
+const reruns_per_batch = 2
+
+pub type Mismatch = catalog | student(Text) | lottery(Int) | twin(section: Text, lottery: Int)
 
 pub fn Mismatch.message(self) -> Text {
   match self {
     :catalog => "the packed term differs from the files"
     :student(name) => "student \"{name}\" was packed wrongly"
     :lottery(number) => "lottery {number} differs from a plain run"
+    :twin(name, number) => "lottery {number} with a twin of {name} differs from a plain run"
   }
 }
 
@@ -73,16 +79,48 @@ fn check_lotteries(lotteries: Lotteries, roster: Roster, count: Int) {
     var draws = Draws.new(options, lotteries.seed, numbers), drawn = Orders()
     draws.next_groups(term.groups.size, edit drawn)
     orders = drawn[..numbers.size].map(order => order.map(favorite => options.students[favorite]))
+    var reruns = Reruns.new(roster.sections, options)
     for k, week in batch.enroll(options, roster.places(), orders) {
-      if not matches_plain_run(term, options, lotteries.draw(numbers[k]), week) {
-        fail Mismatch.lottery(numbers[k])
+      turns = plain.enroll(term, term.places(), lotteries.draw(numbers[k]))
+      if not matches_plain_run(term, options, turns, week) { fail Mismatch.lottery(numbers[k]) }
+      if k < reruns_per_batch {
+        effects = reruns.effects(options, drawn[k], week.fills)
+        for section in twins_to_check(term, effects, index * reruns_per_batch + k) {
+          check_twin(term, turns, effects, section, numbers[k])
+        }
       }
     }
   })
 }
 
-fn matches_plain_run(term: Term, options: Options, order: [StudentId], week: Week) -> Bool {
-  places = term.places()
-  turns = plain.enroll(term, places, order)
-  week.turns(term, options) == turns and week.filled_at == plain.filling_turns(places, turns)
+fn matches_plain_run(term: Term, options: Options, turns: [Turn], week: Week) -> Bool {
+  week.turns(term, options) == turns
+    and week.filling_turns(term.sections.size) == plain.filling_turns(term.places(), turns)
+}
+
+// Each section comes up in rotation, whether or not the reruns tried its twin. The twin with the
+// greatest gain is always checked.
+fn twins_to_check(term: Term, effects: [Effect], earlier_checks: Int) -> List<SectionId> {
+  var sections: List<SectionId> = [u32(earlier_checks % term.sections.size)]
+  if effects.max_by(effect => effect.rescued - effect.displaced) is some(best) {
+    sections.push_unique(best.section)
+  }
+
+  sections
+}
+
+// `turns` are from a plain run of the lottery with no section added.
+fn check_twin(term: Term, turns: [Turn], effects: [Effect], section: SectionId, lottery: Int) {
+  var expected = Effect { section }
+  for at, turn in plain.enroll(term, term.places(section), turns.map(each => each.student)) {
+    if turn.choice == turns[at].choice { continue }
+    student = term.students[turn.student]
+    missed = not term.missing(student, turns[at].choice).is_empty()
+    misses = not term.missing(student, turn.choice).is_empty()
+    expected.rescued += Int(missed and not misses)
+    expected.displaced += Int(misses and not missed)
+  }
+
+  found = effects.first_where(effect => effect.section == section) else Effect { section }
+  if found != expected { fail Mismatch.twin(term.sections[section].name, lottery) }
 }

@@ -4,10 +4,11 @@ test "a wrong choice or filling turn is noticed" {
   term = made_up.written(["A,ART,1,,", "B,BIO,9,,"], ["ann,High,,A", "bo,Low,,A | B"])
   options = made_up.packed(term).options
   var week = copy batch.enroll(options, term.places(), [[0, 1]])[0]
-  expect matches_plain_run(term, options, [0, 1], week)
+  turns = plain.enroll(term, term.places(), [0, 1])
+  expect matches_plain_run(term, options, turns, week)
 
-  if each(true, false) { week.chosen[1] += 1 } else { week.filled_at[0] = 1 }
-  expect not matches_plain_run(term, options, [0, 1], week)
+  if each(true, false) { week.chosen[1] += 1 } else { week.fills[0].turn = 1 }
+  expect not matches_plain_run(term, options, turns, week)
 }
 
 fn with_bo(row: Str) -> Term {
@@ -47,4 +48,25 @@ test "the plain runs don't go by the packed table" {
 test "a term that's packed rightly passes" (seed: Int) {
   term = made_up.crowded(seed)
   expect run(Lotteries.new(term, seed), made_up.packed(term), 3) succeeds
+}
+
+test "a wrong or a missing effect is noticed" {
+  term = made_up.written(["A,ART,0,,1", "B,BIO,1,,0"], ["ann,High,ART,A B", "bo,Low,BIO,B"])
+  turns = plain.enroll(term, term.places(), [0, 1])
+  right = Effect { section: 0, rescued: 1, displaced: 1 }
+  expect check_twin(term, turns, [right], 0, 7) succeeds
+
+  wrong = each(
+    Effect { ..right, rescued: 2 },
+    Effect { ..right, displaced: 0 },
+    Effect { ..right, section: 1 },
+  )
+  expect check_twin(term, turns, [wrong], 0, 7) fails :twin("A", 7)
+}
+
+test "a twin that the reruns leave out comes up in its turn" {
+  students: [Str] = ["ann,Low,CS,C"]
+  term = made_up.written(["A,ART,1,,", "B,BIO,1,,", "C,CS,0,,1"], students)
+  without = made_up.packed(made_up.written(["A,ART,1,,", "B,BIO,1,,", "C,CS,0,,0"], students))
+  expect check_lotteries(Lotteries.new(term, 1), without, 20) fails :twin("C", 17)
 }
