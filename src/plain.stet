@@ -1,4 +1,5 @@
 // One enrollment week, a student at a time. This is the definition that the vector code must match.
+import ./model { Model }
 import ./term { Choice, SectionId, StudentId, Term, Timetable, can_attend }
 
 pub data Turn { student: StudentId, choice: Choice, sections: List<SectionId> }
@@ -25,8 +26,13 @@ spec fn is_best(turn: Turn, listed: [Timetable], places: [u16], earlier: [Turn])
   }
 }
 
+pub spec fn model_of(term: Term, places: [u16], order: [StudentId]) -> Model {
+  Model { places, wishes: order.map(id => term.students.get(id)?.timetables else []) }
+}
+
 // `places` is what each section has as the week begins.
 pub fn enroll(term: Term, places: [u16], order: [StudentId]) -> List<Turn> {
+  spec week = model_of(term, places, order)
   require places.size == term.sections.size
   require every id in order { id < term.students.size }
   claim result.size == order.size
@@ -35,6 +41,10 @@ pub fn enroll(term: Term, places: [u16], order: [StudentId]) -> List<Turn> {
   claim every at, turn in result {
     turn.student == order[at]
       and is_best(turn, term.students[order[at]].timetables, places, result[..at])
+  }
+
+  claim every at, turn in result {
+    turn.sections == week.given(at) and (turn.choice else week.wishes[at].size) == week.choice(at)
   }
 
   var left = copy places, turns = List<Turn>()
@@ -46,6 +56,11 @@ pub fn enroll(term: Term, places: [u16], order: [StudentId]) -> List<Turn> {
         and is_best(turn, term.students[order[at]].timetables, places, turns[..at])
     }
 
+    invariant every id, count in left { count == week.left(done, id) }
+    invariant every at, turn in turns {
+      turn.sections == week.given(at) and (turn.choice else week.wishes[at].size) == week.choice(at)
+    }
+
     listed = term.students[student].timetables
     var turn = Turn { student, choice: none, sections: [] }
     if listed.find_where(timetable => timetable.sections.all(id => left[id] > 0))
@@ -53,6 +68,15 @@ pub fn enroll(term: Term, places: [u16], order: [StudentId]) -> List<Turn> {
       turn = Turn { student, choice: position, sections: listed[position].sections }
     }
 
+    proof model.gets_the_best_that_is_open(week, done)
+    proof model.a_turn_takes_its_places(week, done)
+    prove week.wishes[done] == listed
+    prove every timetable in listed {
+      week.is_open(done, timetable.sections) == timetable.sections.all(id => left[id] > 0)
+    }
+
+    prove (turn.choice else listed.size) == week.choice(done)
+    prove turn.sections == week.given(done)
     take_places(edit left, turn.sections)
     turns.push(turn)
   }
