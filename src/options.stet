@@ -6,7 +6,10 @@
 // A student's best option is their favorite, and the others are their fallbacks. Most turns only
 // read a favorite, so those come first in the table, group by group. The vector code knows a
 // student by their favorite.
+part proofs/options
+
 import leb128
+import ./model { sections_at }
 import ./term { Choice, CourseId, GroupId, Section, SectionId, StudentId, Timetable }
 
 pub type OptionId = u32
@@ -35,11 +38,52 @@ pub data Layout {
 // The hot loops are generic in a width `n`. They are compiled for 5 and for 7, which unrolls them
 // and makes them far faster, and for 0, which stands for any other layout.
 pub fn Layout.fixed_width(self) -> Size {
+  claim @suits(result)
+
   if @is_paired and @width <= 7 { @width } else { 0 }
 }
 
 fn Layout.new(most_sections: Size, padding: SectionId) -> Layout {
+  claim result.is_valid() and result.width >= most_sections and result.padding == padding
+
   Layout { width: max(most_sections, 5) | 1, padding, is_paired: padding <= u16.max_value() }
+}
+
+// Code that's compiled for the width `n` can read this layout.
+pub spec fn Layout.suits(self, n: Int) -> Bool { n == 0 or (@is_paired and @width == n and n <= 7) }
+
+spec fn Layout.is_valid(self) -> Bool {
+  @width % 2 == 1 and if @is_paired { @padding <= u16.max_value() }
+}
+
+pub spec fn Layout.row_size(self) -> Int {
+  if @is_paired { @width / 2 + 1 } else { @width + 1 }
+}
+
+pub spec fn Layout.row_in(self, words: [u32], option: Int) -> [u32] {
+  opaque
+
+  start = option * @row_size()
+  if 0 <= start and start + @row_size() <= words.size {
+    words[start..start + @row_size()]
+  } else {
+    []
+  }
+}
+
+pub spec fn Layout.slot_in(self, row: [u32], slot: Int) -> u32 {
+  opaque
+
+  if not @is_paired { return row.get(slot) else 0 }
+  word = row.get(slot / 2) else 0
+  if slot % 2 == 0 { word & 0xffff } else { word >> 16 }
+}
+
+// The row has just these sections, in order, and then padding and the flag.
+pub spec fn Layout.packs(self, row: [u32], sections: [SectionId], misses_required: Bool) -> Bool {
+  sections.size <= @width
+    and (every slot in 0..@width { @slot_in(row, slot) == (sections.get(slot) else @padding) })
+    and @slot_in(row, @width) == Int(misses_required)
 }
 
 pub inline fn Layout.slots<n>(self) -> Size {
@@ -64,11 +108,15 @@ pub inline fn Layout.unpack<n>(self, word: u32, slot: Size) -> u32 {
 }
 
 pub inline fn Layout.row<n>(self, words: [u32], option: OptionId) -> [u32] {
+  claim if @suits(n) { result == @row_in(words, option) }
+
   start = Int(option) * @row_words<n>()
   words[start..start + @row_words<n>()]
 }
 
 pub inline fn Layout.section<n>(self, row: [u32], slot: Size) -> SectionId {
+  claim if @suits(n) { result == @slot_in(row, slot) }
+
   @unpack<n>(row[@word_of<n>(slot)], slot)
 }
 
@@ -77,6 +125,11 @@ pub inline fn Layout.misses_required<n>(self, row: [u32]) -> Bool {
 }
 
 fn Layout.pack(self, edit row: [u32], sections: [SectionId], misses_required: Bool) {
+  spec fits = sections.size <= @width and every id in sections { id < @padding }
+  claim if @is_valid() and row.size == @row_size() and fits {
+    @packs(row, sections, misses_required)
+  }
+
   flag = u32(Int(misses_required))
   if not @is_paired {
     row.fill(@padding)
@@ -91,6 +144,32 @@ fn Layout.pack(self, edit row: [u32], sections: [SectionId], misses_required: Bo
   }
 }
 
+// A student's options, before they're packed.
+pub spec data Listing {
+  timetables: List<Timetable>,
+  misses_required: List<Bool>,  // For each timetable, and then for having none.
+}
+
+pub spec fn Listing.new(
+  sections: [Section],
+  required: [CourseId],
+  timetables: [Timetable],
+) -> Listing {
+  Listing {
+    timetables,
+    misses_required: range_list(0, timetables.size + 1)
+      .map(position => lacks_any(sections, required, sections_at(timetables, position))),
+  }
+}
+
+pub spec fn lacks_any(sections: [Section], required: [CourseId], ids: [SectionId]) -> Bool {
+  required.any(course => not ids.any(id => id < sections.size and sections[id].course == course))
+}
+
+pub spec fn Listing.misses(self, position: Int) -> Bool {
+  @misses_required.get(position) else false
+}
+
 // Some students' options, one after another. They wait here until the table's width is known.
 pub type Listings {
   timetable_counts: List<u32> = [],  // For each student.
@@ -98,13 +177,33 @@ pub type Listings {
 
   // Each option is twice its size, plus 1 if it misses a required course, and then its sections.
   varints: List<u8> = [],
+  pub readonly added: ProofOnly<List<Listing>> = proof_only([]),
+}
+  claim @timetable_counts.size == @added.size
+  claim every at, listing in @added {
+    @timetable_counts.get(at) is some(count)
+      and count == listing.timetables.size
+      and listing.is_within(@most_sections)
+  }
+  claim @varints == encoded(numbers_from(@added, 0))
+
+pub fn Listings.new() -> Listings {
+  claim result.added.is_empty()
+
+  Listings {}
 }
 
-pub fn Listings.new() -> Listings { Listings {} }
-
 pub fn Listings.add(edit self, sections: [Section], required: [CourseId], timetables: [Timetable]) {
+  spec listing = Listing.new(sections, required, timetables)
+  claim @added == old @added + [listing]
+
   @timetable_counts.push(u32(timetables.size))
-  for position in 0..=timetables.size {
+  for position in 0..timetables.size + 1 {
+    invariant @varints + encoded(listing.numbers(position))
+      == old @varints + encoded(listing.numbers(0))
+    invariant @most_sections >= old @most_sections
+    invariant every done in 0..position { sections_at(timetables, done).size <= @most_sections }
+
     ids: [SectionId] = if timetables.get(position) is some(timetable) {
       timetable.sections
     } else {
@@ -113,21 +212,59 @@ pub fn Listings.add(edit self, sections: [Section], required: [CourseId], timeta
 
     misses_required = required.any(course => not ids.any(id => sections[id].course == course))
     @most_sections = max(@most_sections, ids.size)
-    leb128.put(edit @varints, u64(2 * ids.size + Int(misses_required)))
-    for id in ids { leb128.put(edit @varints, id) }
+    write_option(edit @varints, ids, misses_required)
+    prove misses_required == listing.misses(position)
+    proof encoded_join(option_numbers(ids, misses_required), listing.numbers(position + 1))
+  }
+
+  proof one_more_listing(@added, listing, 0)
+  proof encoded_join(numbers_from(@added, 0), listing.numbers(0))
+  @added = proof_only(@added + [listing])
+}
+
+inline fn write_option(edit varints: List<u8>, sections: [SectionId], misses_required: Bool) {
+  claim varints == old varints + encoded(option_numbers(sections, misses_required))
+
+  spec numbers = option_numbers(sections, misses_required)
+  leb128.put(edit varints, u64(2 * sections.size + Int(misses_required)))
+  for at, id in sections {
+    invariant varints == old varints + encoded(numbers[..at + 1])
+
+    leb128.put(edit varints, id)
   }
 }
 
-// Reads the option at `at` into `sections`, and returns whether it misses a required course.
-fn Listings.read_option(self, edit at: Int, edit sections: List<SectionId>) -> Bool {
-  header = @read_number(edit at)
+// Reads back the options of some Listings.
+type Reader { varints: [u8], at: Int = 0, unread: ProofOnly<List<u64>> }
+  claim 0 <= @at <= @varints.size and @varints[@at..] == encoded(@unread)
+
+// Reads the next option into `sections`, and returns whether it misses a required course.
+fn Reader.read_option(edit self, edit sections: List<SectionId>) -> Bool {
+  claim old @unread == option_numbers(sections, result) + @unread
+
+  header = @read_number()
   sections.clear()
-  for _ in 0..header / 2 { sections.push(@read_number(edit at)) }
+  for done in 0..header / 2 {
+    invariant sections.size == done
+    invariant old @unread == [u64(header)] + sections.map(id => u64(id)) + @unread
+
+    sections.push(@read_number())
+  }
+
   header % 2 == 1
 }
 
-inline fn Listings.read_number(self, edit at: Int) -> u32 {
-  u32(leb128.read(@varints, edit at) else panic("every option was written whole"))
+inline fn Reader.read_number(edit self) -> u32 {
+  claim old @unread == [u64(result)] + @unread
+
+  proof if @unread.size > 0 {
+    prove encoded(@unread) == leb128.encoding(Int(@unread[0])) + encoded(@unread[1..])
+    leb128.reads_back(@varints[@at..], @unread[0])
+  }
+
+  number = leb128.read(@varints, edit @at) else panic("every option was written whole")
+  @unread = proof_only(@unread[1..])
+  u32(number)
 }
 
 // `groups` has each student's.
@@ -156,11 +293,12 @@ pub fn Options.new(
   var words = List.filled(fallbacks[students.size] * row_words, u32(0))
   var id: Size = 0
   for part in listings {
-    var at = 0, sections = List<SectionId>()
+    var reader = Reader { varints: part.varints, unread: proof_only(numbers_from(part.added, 0)) }
+    var sections = List<SectionId>()
     for count in part.timetable_counts {
       for position in 0..=count {
         option = if position == 0 { favorites[id] } else { fallbacks[favorites[id]] + position - 1 }
-        misses_required = part.read_option(edit at, edit sections)
+        misses_required = reader.read_option(edit sections)
         layout.pack(edit words.chunk(option, row_words), sections, misses_required)
       }
 
