@@ -119,6 +119,8 @@ pub fn parse<E>(
   var parsed = header_size(unparsed) else unparsed.size
   var intake = Intake { header: copy unparsed[..parsed] }
   loop {
+    invariant intake.students.suit(catalog.sections)
+
     unparsed = copy unparsed[parsed..]
     has_more = has_more and read_more(edit unparsed, pieces_at_once * piece_size, next_students)
     var cuts: List<Size> = [0] + split.split_offsets(unparsed, piece_size)
@@ -154,8 +156,13 @@ type Intake {
 }
 
 fn Intake.add(edit self, catalog: Catalog, texts: [Str]) {
+  proved require @students.suit(catalog.sections)
+  claim @students.suit(catalog.sections)
+
   pieces = parallel.map(texts, text => Piece.parse(catalog, @header, text, 0))
   for i, piece in take pieces {
+    invariant @students.suit(catalog.sections)
+
     for (name, line) in piece.names {
       @names.define(name) catch e { fail invalid_row(students_file, @lines + line, e) }
     }
@@ -192,8 +199,12 @@ type Piece {
 }
 
 fn Piece.parse(catalog: Catalog, header: Str, rows: Str, lines_skipped: Size) -> Piece {
+  claim result.students.suit(catalog.sections)
+
   var piece = Piece { lines: rows.bytes.count(byte => byte == '\n') }
   each_row(students_file, header + rows, lines_skipped, (row: StudentRow, line: Size) => {
+    invariant piece.students.suit(catalog.sections)
+
     piece.names.push((row.student, line))
     piece.students.add(catalog.sections, catalog.parse_student(row))
   }) catch e {

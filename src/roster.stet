@@ -1,7 +1,9 @@
 // A term in the packed form that the commands run on. A Term, with a list for every timetable,
 // takes five times the memory, and is only made to list or verify lotteries.
-import ./options { Listings, OptionId, Options }
-import ./term { Clash, CourseId, GroupId, Section, SectionId, Student, StudentId, Term, Timetable }
+import ./options { Listing, Listings, OptionId, Options }
+import ./term {
+  Clash, CourseId, GroupId, Section, SectionId, Student, StudentId, Term, Timetable, can_attend,
+}
 
 // Some students, in the order of their file, with a list for each field.
 pub type Students {
@@ -14,7 +16,27 @@ pub type Students {
   listings: List<Listings> = [Listings.new()],  // Until they're packed in a Roster's options.
 }
 
-pub fn Students.new() -> Students { Students {} }
+pub spec fn Students.listed(self) -> [Listing] { options.joined(@listings) }
+
+pub spec fn have_no_clash(listings: [Listing], sections: [Section]) -> Bool {
+  every listing in listings {
+    every timetable in listing.timetables { can_attend(sections, timetable.sections) }
+  }
+}
+
+// Every student has a listing, which was checked against these sections.
+pub spec fn Students.suit(self, sections: [Section]) -> Bool {
+  opaque
+
+  @listed().size == @groups.size and have_no_clash(@listed(), sections)
+}
+
+pub fn Students.new() -> Students {
+  claim result.listed().is_empty() and result.groups.is_empty()
+
+  Students {}
+}
+
 pub fn Students.count(self) -> Size { @groups.size }
 pub fn Students.name(self, id: Size) -> Str { @names[@name_starts[id]..@name_starts[id + 1]] }
 
@@ -24,6 +46,11 @@ fn Students.required_of(self, id: Size) -> [CourseId] {
 
 // Adds the student, without the timetables that clash. Those are noted in `clashes`.
 pub fn Students.add(edit self, sections: [Section], student: Student) {
+  spec attendable = student.timetables.filter(each => can_attend(sections, each.sections))
+  claim @listed() == (old self).listed() + [Listing.new(sections, student.required, attendable)]
+  claim @groups == old @groups + [student.group]
+  claim if (old self).suit(sections) { @suit(sections) }
+
   (kept, clashes) = term.sort_out_clashes(sections, student)
   for clash in take clashes { @clashes.push((u32(@count()), clash)) }
   @listings[@listings.size - 1].add(sections, student.required, kept)
@@ -31,6 +58,8 @@ pub fn Students.add(edit self, sections: [Section], student: Student) {
 }
 
 pub fn Students.append(edit self, later: Students) {
+  claim @listed() == (old self).listed() + later.listed() and @groups == old @groups + later.groups
+
   for (id, clash) in later.clashes { @clashes.push((u32(@count() + id), clash)) }
   for id, group in later.groups { @add_details(later.name(id), group, later.required_of(id)) }
   @listings.extend(later.listings)  // A copy has no spare capacity.
@@ -63,6 +92,8 @@ pub type Roster {
   pub readonly students: Students,
   pub readonly options: Options,
 }
+  claim have_no_clash(@options.listings, @sections) and @options.layout.padding == @sections.size
+  claim @options.groups == @students.groups and @options.group_starts.size == @groups.size + 1
 
 pub fn Roster.new(
   take groups: List<Text>,
@@ -70,6 +101,9 @@ pub fn Roster.new(
   take sections: List<Section>,
   take students: Students,
 ) -> Roster {
+  proved require students.suit(sections)
+  claim result.options.listings == students.listed() and result.sections == sections
+
   listings = replace(edit students.listings, [])
   options = Options.new(listings, students.groups, groups.size, sections.size)
   Roster { groups, courses, sections, students, options }

@@ -35,3 +35,206 @@ proof fn one_more_listing(listings: [Listing], next: Listing, first: Int) {
 spec fn Listing.is_within(self, width: Int) -> Bool {
   every position in 0..@timetables.size { sections_at(@timetables, position).size <= width }
 }
+
+proof fn reads_one_way(
+  a: [SectionId],
+  a_misses: Bool,
+  after_a: [u64],
+  b: [SectionId],
+  b_misses: Bool,
+  after_b: [u64],
+) {
+  require a.size <= 1 << 56, b.size <= 1 << 56
+  require option_numbers(a, a_misses) + after_a == option_numbers(b, b_misses) + after_b
+  claim a == b and a_misses == b_misses and after_a == after_b
+
+  spec all = option_numbers(a, a_misses) + after_a
+  prove all[0] == 2 * a.size + Int(a_misses) and all[0] == 2 * b.size + Int(b_misses)
+  prove every i in 0..a.size { all[i + 1] == a[i] and all[i + 1] == b[i] }
+  prove all[a.size + 1..] == after_a and all[a.size + 1..] == after_b
+}
+
+proof fn part_is_joined(parts: [Listings], at: Int) {
+  spec first = joined(parts[..at]).size
+
+  require 0 <= at < parts.size
+
+  claim joined(parts[..at + 1]).size == first + parts[at].added.size
+  claim first + parts[at].added.size <= joined(parts).size
+  claim every i, listing in parts[at].added { joined(parts)[first + i] == listing }
+
+  prove joined(parts) == joined(parts[..at]) + parts[at].added + joined(parts[at + 1..])
+}
+
+proof fn counts_are_joined(parts: [Listings]) {
+  spec counts = parts.flat_map(part => part.timetable_counts)
+  claim counts.size == joined(parts).size
+  claim every id, listing in joined(parts) { counts[id] == listing.timetables.size }
+
+  if parts.size > 0 { counts_are_joined(parts[..parts.size - 1]) }
+}
+
+// It has each number below its size just once.
+spec fn is_reordering(ids: [u32]) -> Bool {
+  (every id in ids { id < ids.size })
+    and (every j in 0..ids.size {
+      every i in 0..j { ids[i] != ids[j] }
+    })
+    and every wanted in 0..ids.size {
+      any id in ids { id == wanted }
+    }
+}
+
+spec fn are_inverses(a: [u32], b: [u32]) -> Bool {
+  opaque
+
+  (every at, value in a { value < b.size and b[value] == at })
+    and every at, value in b { value < a.size and a[value] == at }
+}
+
+spec fn is_by_group(students: [StudentId], groups: [GroupId]) -> Bool {
+  (every id in students { id < groups.size }) and every later in 0..students.size {
+    every earlier in 0..later { groups[students[earlier]] <= groups[students[later]] }
+  }
+}
+
+spec fn is_group_start(students: [StudentId], groups: [GroupId], group: Int, start: Int) -> Bool {
+  start <= students.size
+    and every at, id in students { id < groups.size and (at < start) == (groups[id] < group) }
+}
+
+spec fn are_grouped(students: [StudentId], groups: [GroupId], starts: [Size]) -> Bool {
+  opaque
+
+  starts.size > 0
+    and (every group in groups { group < starts.size - 1 })
+    and every group, start in starts { is_group_start(students, groups, group, start) }
+}
+
+spec fn is_rising(ids: [OptionId]) -> Bool {
+  every j in 0..ids.size {
+    every i in 0..j { ids[i] <= ids[j] }
+  }
+}
+
+// The fallbacks come after the favorites, and each student has as many as they have timetables.
+spec fn are_spaced(fallbacks: [OptionId], students: [StudentId], listings: [Listing]) -> Bool {
+  opaque
+
+  fallbacks.size == students.size + 1
+    and fallbacks[0] == students.size
+    and is_rising(fallbacks)
+    and every favorite, id in students {
+      listings.get(id) is some(listing)
+        and fallbacks[favorite + 1] == fallbacks[favorite] + listing.timetables.size
+    }
+}
+
+// No option belongs to two students.
+spec fn are_apart(fallbacks: [OptionId], favorites: [OptionId], listings: [Listing]) -> Bool {
+  favorites.size == listings.size
+    and (every favorite in favorites {
+      favorite < fallbacks.size and favorite < favorites.size <= fallbacks[favorite]
+    })
+    and every b in 0..favorites.size {
+      every a in 0..b {
+        favorites[a] != favorites[b]
+          and (fallbacks[favorites[a]] + listings[a].timetables.size <= fallbacks[favorites[b]]
+            or fallbacks[favorites[b]] + listings[b].timetables.size <= fallbacks[favorites[a]])
+      }
+    }
+}
+
+proof fn lists_are_apart(
+  fallbacks: [OptionId],
+  students: [StudentId],
+  favorites: [OptionId],
+  listings: [Listing],
+) {
+  require favorites.size == students.size, listings.size == students.size
+  require are_inverses(students, favorites), are_spaced(fallbacks, students, listings)
+  claim are_apart(fallbacks, favorites, listings)
+
+  prove every id, favorite in favorites {
+    favorite < students.size
+      and fallbacks[favorite + 1] == fallbacks[favorite] + listings[id].timetables.size
+  }
+}
+
+spec fn option_at(favorite: Int, first_fallback: Int, position: Int) -> Int {
+  if position == 0 { favorite } else { first_fallback + position - 1 }
+}
+
+// The student's first `count` options have been packed.
+spec fn packs_first(
+  layout: Layout,
+  words: [u32],
+  favorite: Int,
+  first_fallback: Int,
+  listing: Listing,
+  count: Int,
+) -> Bool {
+  every position in 0..count {
+    layout.packs(
+      layout.row_in(words, option_at(favorite, first_fallback, position)),
+      sections_at(listing.timetables, position),
+      listing.misses(position),
+    )
+  }
+}
+
+spec fn has_rows(
+  layout: Layout,
+  words: [u32],
+  fallbacks: [OptionId],
+  favorite: Int,
+  listing: Listing,
+) -> Bool {
+  opaque
+
+  fallbacks.get(favorite) is some(first_fallback)
+    and listing.timetables.size <= u32.max_value()
+    and packs_first(layout, words, favorite, first_fallback, listing, listing.timetables.size + 1)
+}
+
+spec fn keeps_other_rows(
+  layout: Layout,
+  before: [u32],
+  after: [u32],
+  favorite: Int,
+  first_fallback: Int,
+  count: Int,
+) -> Bool {
+  every other: Int {
+    other == favorite
+      or first_fallback <= other < first_fallback + count
+      or layout.row_in(after, other) == layout.row_in(before, other)
+  }
+}
+
+proof fn earlier_rows_are_kept(
+  layout: Layout,
+  before: [u32],
+  after: [u32],
+  fallbacks: [OptionId],
+  favorites: [OptionId],
+  listings: [Listing],
+  id: Int,
+) {
+  require 0 <= id < favorites.size, are_apart(fallbacks, favorites, listings)
+  require keeps_other_rows(
+    layout,
+    before,
+    after,
+    favorites[id],
+    fallbacks[favorites[id]],
+    listings[id].timetables.size,
+  )
+  require every done in 0..id {
+    has_rows(layout, before, fallbacks, favorites[done], listings[done])
+  }
+
+  claim every done in 0..id {
+    has_rows(layout, after, fallbacks, favorites[done], listings[done])
+  }
+}
