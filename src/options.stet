@@ -520,6 +520,11 @@ inline fn Layout.pack_option(
   }
 }
 
+pub spec fn Options.group_of(self, favorite: Int) -> Int {
+  student = @students.get(favorite) else return 0
+  Int(@groups.get(student) else 0)
+}
+
 pub fn Options.misses_required(self, option: OptionId) -> Bool {
   @layout.misses_required<0>(@layout.row<0>(@words, option))
 }

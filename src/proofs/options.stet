@@ -238,3 +238,30 @@ proof fn earlier_rows_are_kept(
     has_rows(layout, after, fallbacks, favorites[done], listings[done])
   }
 }
+
+pub proof fn Options.has_group_start(self, group: Int) {
+  require 0 <= group < @group_starts.size
+  claim @group_starts[group] <= @students.size
+  claim every favorite in 0..@students.size {
+    (favorite < @group_starts[group]) == (@group_of(favorite) < group)
+  }
+}
+
+pub proof fn Options.group_starts_rise(self) {
+  claim @group_starts.first() == 0 and @group_starts.last() == @students.size
+  claim every j in 0..@group_starts.size {
+    every i in 0..j { @group_starts[i] <= @group_starts[j] }
+  }
+
+  @has_group_start(0)
+  prove @group_of(0) >= 0
+  @has_group_start(@group_starts.size - 1)
+  prove @students.is_empty() or @group_of(@students.size - 1) < @group_starts.size - 1
+  prove every j in 0..@group_starts.size {
+    every i in 0..j { @group_starts[i] <= @group_starts[j] }
+  } by {
+    @has_group_start(i)
+    @has_group_start(j)
+    prove @group_starts[j] == @students.size or @group_of(@group_starts[j]) >= j
+  }
+}
