@@ -1,11 +1,12 @@
 // Draws sixteen lotteries at once, one in each vector lane.
 //
 // The orders have to be exactly those of `Lotteries.draw`, so this follows the algorithms that the
-// `random` library documents: SplitMix64 for the seed, xoshiro256**, and a Fisher-Yates shuffle.
+// `random` library documents: xoshiro256**, and a Fisher-Yates shuffle.
 part proofs/draws
 
-import random
+import random { Rng }
 import cpu/simd512
+import ./lottery { Drawn, Lotteries, first_groups, shuffled }
 import ./options { OptionId, Options }
 
 pub const lanes = 16
@@ -56,39 +57,71 @@ pub proof fn higher_groups_choose_first(options: Options, order: [OptionId]) {
   }
 }
 
+spec fn favorites_between(first: Int, end: Int) -> [OptionId] {
+  range_list(first, end).map(favorite => u32.wrap(favorite))
+}
+
+// What the plain draw makes of a lottery's first groups, if it's given favorites to shuffle.
+pub spec fn plain_draw(stream: Rng, group_starts: [Size], groups: Int) -> Drawn {
+  opaque
+
+  pools = range_list(1, group_starts.size)
+    .map(next => favorites_between(group_starts[next - 1], group_starts[next]))
+  first_groups(stream, pools, groups)
+}
+
+// Those favorites belong to the students of the plain order.
+pub proof fn names_the_plain_order(lotteries: Lotteries, options: Options, number: Int) {
+  spec groups = lotteries.term.groups.size
+
+  require options.groups == lotteries.term.students.map(student => student.group)
+  require options.group_starts.size == groups + 1
+
+  claim named(
+    plain_draw(random.stream(lotteries.seed, number), options.group_starts, groups).order,
+    options.students,
+  ) == lotteries.draw(number)
+
+  names_the_first_groups(lotteries, options, random.stream(lotteries.seed, number), groups)
+}
+
 pub type Draws {
   pub readonly group_starts: [Size],
-  seed: Int,
-  numbers: [Int; lanes],
-  state: [WideRow; 4],
-  least_fraction: Row = [u32.max_value(); lanes],  // See `pick_swaps`.
+  pub readonly streams: List<Rng>,  // The library's generator for each lane's lottery.
+  generators: Generators,
   pub readonly groups_drawn: Size = 0,
 }
-  claim @group_starts.first() == 0 and is_rising(@group_starts)
+  claim are_starts(@group_starts) and @groups_drawn < @group_starts.size
+  claim @streams.size == lanes and every k in 0..lanes {
+    @generators.follow(k, plain_draw(@streams[k], @group_starts, @groups_drawn).rng)
+  }
+
+type Generators {
+  state: [WideRow; 4],
+  least_fraction: Row = [u32.max_value(); lanes],  // See `pick_swaps`.
+}
 
 // `numbers` are the lotteries to draw. Spare lanes repeat the last.
 pub fn Draws.new(options: Options, seed: Int, numbers: [Int]) -> Draws {
   from options
   require 1 <= numbers.size <= lanes
   claim result.group_starts == options.group_starts and result.groups_drawn == 0
+  claim every k, number in numbers { result.streams[k] == random.stream(seed, number) }
 
   proof options.group_starts_rise()
-  var by_lane = [0; lanes], state = [[u64(0); lanes]; 4]
+  var streams = List<Rng>(), state = [[u64(0); lanes]; 4]
   for k in 0..lanes {
-    by_lane[k] = numbers[min(k, numbers.size - 1)]
-    for i in 0..4 {
-      state[i][k] = split_mix(seed, u64.wrap(by_lane[k]) *% 4 +% u64(i + 1))
+    invariant streams.size == k and every done, stream in streams {
+      lane_of(state, done) == stream.stand_in()
+        and stream == random.stream(seed, numbers[min(done, numbers.size - 1)])
     }
+
+    number = numbers[min(k, numbers.size - 1)]
+    streams.push(random.stream(seed, number))
+    (state[0][k], state[1][k], state[2][k], state[3][k]) = streams[k].stand_in()
   }
 
-  Draws { group_starts: options.group_starts, seed, numbers: by_lane, state }
-}
-
-fn split_mix(seed: Int, step: u64) -> u64 {
-  var bits = u64.wrap(seed) +% step *% 0x9e37_79b9_7f4a_7c15
-  bits = (bits ^ (bits >> 30)) *% 0xbf58_476d_1ce4_e5b9
-  bits = (bits ^ (bits >> 27)) *% 0x94d0_49bb_1331_11eb
-  bits ^ (bits >> 31)
+  Draws { group_starts: options.group_starts, streams, generators: Generators { state } }
 }
 
 // Replaces `orders` with the turns of the next `count` groups.
@@ -99,6 +132,12 @@ pub fn Draws.next_groups(edit self, count: Size, edit orders: Orders) {
   claim every order in orders {
     order.size == @group_starts[@groups_drawn] - @group_starts[old @groups_drawn]
       and is_fair(order, @group_starts[old @groups_drawn], @group_starts)
+  }
+
+  claim @streams == old @streams
+  claim every k, order in orders {
+    plain_draw(@streams[k], @group_starts, old @groups_drawn).order + order
+      == plain_draw(@streams[k], @group_starts, @groups_drawn).order
   }
 
   (from, to) = (@groups_drawn, @groups_drawn + count)
@@ -122,51 +161,82 @@ pub fn Draws.next_groups(edit self, count: Size, edit orders: Orders) {
   var pool = List<OptionId>()
   for group in from..to {
     invariant orders.size == lanes and first_turn <= @group_starts[group] <= @group_starts[to]
-    invariant every order in orders {
-      order.size == turns
-        and is_fair(order[..@group_starts[group] - first_turn], first_turn, @group_starts)
+    invariant every order in orders { order.size == turns }
+    invariant every k in 0..lanes {
+      @generators.follow(k, plain_draw(@streams[k], @group_starts, group).rng)
+    }
+
+    invariant every k, order in orders {
+      @generators.has_dropped(k)
+        or plain_draw(@streams[k], @group_starts, from).order
+            + order[..@group_starts[group] - first_turn]
+          == plain_draw(@streams[k], @group_starts, group).order
     }
 
     (start, end) = (@group_starts[group] - first_turn, @group_starts[group + 1] - first_turn)
-    @shuffle(u32(first_turn + start), start, end, edit orders, edit pool)
-    prove every order in orders { is_fair(order[..end], first_turn, @group_starts) } by {
-      one_group_is_fair(order[start..end], group, @group_starts)
-      fair_turns_join(order[..start], order[start..end], first_turn, @group_starts)
+    spec plain = plain_generators(@streams, @group_starts, group)
+    @generators.shuffle(
+      u32(first_turn + start),
+      start,
+      end,
+      edit orders,
+      edit pool,
+      proof_only(plain),
+    )
+    prove every k, order in orders {
+      @generators.follow(k, plain_draw(@streams[k], @group_starts, group + 1).rng)
+        and (@generators.has_dropped(k)
+          or plain_draw(@streams[k], @group_starts, from).order + order[..end]
+            == plain_draw(@streams[k], @group_starts, group + 1).order)
+    } by {
+      one_more_group(@streams[k], @group_starts, group)
+      prove order[..end] == order[..start] + order[start..end]
     }
   }
 
   @groups_drawn = to
   for k in 0..lanes {
     invariant orders.size == lanes
-    invariant every order in orders {
-      order.size == turns and is_fair(order, first_turn, @group_starts)
+    invariant every lane, order in orders {
+      order.size == turns
+        and ((lane >= k and @generators.has_dropped(lane))
+          or plain_draw(@streams[lane], @group_starts, from).order + order
+            == plain_draw(@streams[lane], @group_starts, to).order)
     }
 
-    if @least_fraction[k] == 0 {
-      whole = @drawn_singly(k)
-      proof later_groups_are_fair(whole, from, @group_starts)
-      orders[k].copy_from(whole[first_turn..])
-    }
+    invariant every lane in 0..k { is_fair(orders[lane], first_turn, @group_starts) }
+
+    proof plain_draws_are_fair(@streams[k], @group_starts, from, to)
+    if @generators.least_fraction[k] == 0 { orders[k].copy_from(@drawn_singly(k)[first_turn..]) }
+    prove orders[k] == plain_draw(@streams[k], @group_starts, to).order[first_turn..]
   }
 }
 
 // Fills `start..end` in each lane with one group, whose favorites are numbered from `first`.
-inline fn Draws.shuffle(
+// `plain` has the library's generator for each lane.
+fn Generators.shuffle(
   edit self,
   first: OptionId,
   start: Size,
   end: Size,
   edit orders: Orders,
   edit pool: List<OptionId>,
+  plain: ProofOnly<List<Rng>>,
 ) {
+  spec group = favorites_between(first, first + end - start)
   proved require orders.size == lanes and every order in orders { start <= end <= order.size }
+  proved require plain.size == lanes and every k in 0..lanes { @follow(k, plain[k]) }
+  claim every k in 0..lanes {
+    @follow(k, shuffled(plain[k], group).rng) and if (old self).has_dropped(k) { @has_dropped(k) }
+  }
+
   claim orders.size == lanes and every k, order in orders {
     order.size == (old orders)[k].size
       and order[..start] == (old orders)[k][..start]
-      and has_each_once(order[start..end], first)
+      and (@has_dropped(k) or order[start..end] == shuffled(plain[k], group).order)
   }
 
-  @pick_swaps(edit orders, start, u32(end - start))
+  @pick_swaps(edit orders, start, u32(end - start), plain)
   pool.grow_to(end - start, 0)
   spec picked = orders
   for k in 0..lanes {
@@ -174,10 +244,19 @@ inline fn Draws.shuffle(
     invariant every lane in 0..k {
       orders[lane].size == picked[lane].size
         and orders[lane][..start] == picked[lane][..start]
-        and has_each_once(orders[lane][start..end], first)
+        and orders[lane][start..end] == dealt(group, picked[lane][start..end])
     }
 
     deal(first, edit pool[..end - start], edit orders[k][start..end])
+  }
+
+  prove every k in 0..lanes {
+    if not @has_dropped(k) {
+      shuffled(plain[k], group)
+        == Drawn { rng: rng_at(plain[k], group.size, 0), order: orders[k][start..end] }
+    }
+  } by {
+    dealing_is_shuffling(plain[k], group, picked[k][start..end])
   }
 }
 
@@ -186,25 +265,57 @@ inline fn Draws.shuffle(
 //
 // A pick is the whole part of `draw * (i + 1) / 2^64`. The library draws again if the fraction is
 // tiny, which takes its top 32 bits to be 0. A lane that ever meets that is drawn singly instead.
-simd fn Draws.pick_swaps(edit self, edit orders: Orders, start: Size, size: u32) {
+simd fn Generators.pick_swaps(
+  edit self,
+  edit orders: Orders,
+  start: Size,
+  size: u32,
+  plain: ProofOnly<List<Rng>>,
+) {
   proved require orders.size == lanes and every order in orders { start + size <= order.size }
-  claim orders.size == lanes
-    and every k, order in orders { has_picks(order, (old orders)[k], start, 1, size) }
+  proved require plain.size == lanes and every k in 0..lanes { @follow(k, plain[k]) }
+  claim every k in 0..lanes {
+    @follow(k, rng_at(plain[k], size, 0)) and if (old self).has_dropped(k) { @has_dropped(k) }
+  }
+
+  claim orders.size == lanes and every k, order in orders {
+    starts_alike(order, (old orders)[k], start)
+      and (@has_dropped(k) or has_picks(order, start, 1, plain[k], size))
+  }
 
   simd512.enable()
   var state = @state, least_fraction = @least_fraction
   var tile = [u32(0); tile_rows * lanes], end: Int = size
   while end > 1 {
-    invariant end <= size
-    invariant orders.size == lanes
-      and every k, order in orders { has_picks(order, (old orders)[k], start, end, size) }
+    invariant min(size, 1) <= end <= size
+    invariant every k in 0..lanes {
+      least_fraction[k] == 0
+        or (@least_fraction[k] > 0
+          and lane_of(state, k) == rng_at(plain[k], size, end - 1).stand_in())
+    }
+
+    invariant orders.size == lanes and every k, order in orders {
+      starts_alike(order, (old orders)[k], start)
+        and (least_fraction[k] == 0 or has_picks(order, start, end, plain[k], size))
+    }
 
     rows = min(end - 1, tile_rows)
     end -= rows
+    spec least_before = least_fraction
     for row in reverse 0..rows {
-      invariant every at in row * lanes..rows * lanes { tile[at] <= end + at / lanes }
+      invariant every k in 0..lanes {
+        least_fraction[k] == 0
+          or (least_before[k] > 0
+            and lane_of(state, k) == rng_at(plain[k], size, end + row - 1).stand_in())
+      }
+
+      invariant every at in row * lanes..rows * lanes {
+        least_fraction[at % lanes] == 0
+          or tile[at] == pick_at(plain[at % lanes], size, end + at / lanes)
+      }
 
       choices = u32(end + row + 1)
+      spec before = state
       draw = advance(edit state)
       var scaled = [u64(0); lanes]
       for k in 0..lanes { scaled[k] = scale(draw[k], choices) }
@@ -212,16 +323,29 @@ simd fn Draws.pick_swaps(edit self, edit orders: Orders, start: Size, size: u32)
         least_fraction[k] = min(least_fraction[k], u32.wrap(scaled[k]))
       }
 
+      prove every k in 0..lanes {
+        if least_fraction[k] > 0 {
+          lane_of(state, k) == rng_at(plain[k], size, end + row - 1).stand_in()
+            and (scaled[k] >> 32) == pick_at(plain[k], size, end + row)
+        }
+      } by {
+        one_draw_is_enough(plain[k], size, end + row, lane_of(before, k), scaled[k])
+      }
+
       for k in 0..lanes { tile[row * lanes + k] = u32(scaled[k] >> 32) }
     }
 
     for k in 0..lanes {
       invariant orders.size == lanes and every lane, order in orders {
-        has_picks(order, (old orders)[lane], start, if lane < k { end } else { end + rows }, size)
+        starts_alike(order, (old orders)[lane], start)
+          and (least_fraction[lane] == 0
+            or has_picks(order, start, if lane < k { end } else { end + rows }, plain[lane], size))
       }
 
       edit picks = orders[k][start + end..start + end + rows]
       for row in 0..rows { picks[row] = tile[row * lanes + k] }
+      prove least_fraction[k] == 0
+        or every row in 0..rows { picks[row] == pick_at(plain[k], size, end + row) }
     }
   }
 
@@ -230,14 +354,18 @@ simd fn Draws.pick_swaps(edit self, edit orders: Orders, start: Size, size: u32)
 
 // `draw * choices / 2^64`, with 32 bits after the point.
 inline fn scale(draw: u64, choices: u32) -> u64 {
-  claim result == draw * choices / (1 << 32)
-  claim if choices > 0 { (result >> 32) < choices }
+  claim result == scaled_exactly(draw, choices)
 
   (draw >> 32) * u64(choices) + (((draw & 0xffff_ffff) * u64(choices)) >> 32)
 }
 
 // One step of xoshiro256** in each lane.
 inline fn advance(edit state: [WideRow; 4]) -> WideRow {
+  claim every k in 0..lanes {
+    result[k] == output_of(lane_of(old state, k))
+      and lane_of(state, k) == state_after(lane_of(old state, k))
+  }
+
   var draw = [u64(0); lanes]
   for k in 0..lanes {
     (a, b, c, d) = (state[0][k], state[1][k], state[2][k], state[3][k])
@@ -256,19 +384,16 @@ inline fn advance(edit state: [WideRow; 4]) -> WideRow {
 // `first`, and `pool` is scratch space.
 simd fn deal(first: OptionId, edit pool: [OptionId], edit order: [u32]) {
   require pool.size == order.size, first + pool.size <= u32.max_value()
-  proved require every i in 1..order.size { order[i] <= i }
-  claim has_each_once(order, first)
+  claim order == dealt(favorites_between(first, first + order.size), old order)
 
   for i in 0..pool.size { pool[i] = first + u32(i) }
-  proof a_range_has_each_once(pool, first)
+  spec group = pool
+  prove group == favorites_between(first, first + order.size)
   if pool.is_empty() { return }
 
   for i in reverse 1..pool.size {
-    invariant every earlier in 1..i { order[earlier] <= earlier }
-    invariant every favorite: OptionId {
-      pool[..i].count_of(favorite) + order[i..].count_of(favorite)
-        == Int(first <= favorite < first + pool.size)
-    }
+    invariant every earlier in 1..i { order[earlier] == (old order)[earlier] }
+    invariant i >= 1 and dealt_below(pool, old order, i) + order[i..] == dealt(group, old order)
 
     pick = order[i]
     order[i] = pool[pick]
@@ -280,18 +405,17 @@ simd fn deal(first: OptionId, edit pool: [OptionId], edit order: [u32]) {
 
 // The lane's turns so far, from the library's own shuffle.
 fn Draws.drawn_singly(self, lane: Size) -> List<OptionId> {
-  claim @group_starts.get(@groups_drawn) == result.size and is_fair(result, 0, @group_starts)
+  claim result == plain_draw(@streams[lane], @group_starts, @groups_drawn).order
 
-  var rng = random.stream(@seed, @numbers[lane]), order = List<OptionId>()
+  var rng = @streams[lane], order = List<OptionId>()
   for group in 0..@groups_drawn {
-    invariant @group_starts.get(group) == order.size and is_fair(order, 0, @group_starts)
+    invariant Drawn { rng, order } == plain_draw(@streams[lane], @group_starts, group)
 
-    first = @group_starts[group]
-    var drawn = List.filled_by(@group_starts[group + 1] - first, i => u32(first + i))
-    proof a_range_has_each_once(drawn, first)
+    (first, end) = (@group_starts[group], @group_starts[group + 1])
+    var drawn = List.filled_by(end - first, i => u32(first + i))
+    prove drawn == favorites_between(first, end)
+    proof one_more_group(@streams[lane], @group_starts, group)
     rng.shuffle(edit drawn)
-    proof one_group_is_fair(drawn, group, @group_starts)
-    proof fair_turns_join(order, drawn, 0, @group_starts)
     order.append(drawn)
   }
 

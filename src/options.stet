@@ -34,7 +34,7 @@ pub type Options {
   }
   claim @layout.is_valid() and @listings.size == @students.size and @groups.size == @students.size
   claim @favorites.size == @students.size and are_inverses(@students, @favorites)
-  claim are_grouped(@students, @groups, @group_starts)
+  claim are_grouped(@students, @groups, @group_starts) and keeps_file_order(@students, @groups)
   claim @fallbacks.size == @students.size + 1 and are_spaced(@fallbacks, @students, @listings)
   claim @words.size == (@fallbacks.last() else 0) * @layout.row_size()
   // Packing drops nothing, adds nothing and changes nothing.
@@ -331,6 +331,7 @@ pub fn Options.new(
 
 fn by_group(groups: [GroupId]) -> List<StudentId> {
   claim result.size == groups.size and is_reordering(result) and is_by_group(result, groups)
+  claim keeps_file_order(result, groups)
 
   var students = List.filled_by(groups.size, id => u32(id))
   spec unsorted = students

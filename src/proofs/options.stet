@@ -98,6 +98,18 @@ spec fn is_by_group(students: [StudentId], groups: [GroupId]) -> Bool {
   }
 }
 
+// Within a group, the students keep the order of their file.
+pub spec fn keeps_file_order(students: [StudentId], groups: [GroupId]) -> Bool {
+  opaque
+
+  every later in 0..students.size {
+    every earlier in 0..later {
+      groups.get(students[earlier]) != groups.get(students[later])
+        or students[earlier] < students[later]
+    }
+  }
+}
+
 spec fn is_group_start(students: [StudentId], groups: [GroupId], group: Int, start: Int) -> Bool {
   start <= students.size
     and every at, id in students { id < groups.size and (at < start) == (groups[id] < group) }
@@ -249,6 +261,7 @@ pub proof fn Options.has_group_start(self, group: Int) {
 
 pub proof fn Options.group_starts_rise(self) {
   claim @group_starts.first() == 0 and @group_starts.last() == @students.size
+  claim @students.size <= u32.max_value()
   claim every j in 0..@group_starts.size {
     every i in 0..j { @group_starts[i] <= @group_starts[j] }
   }
@@ -264,4 +277,9 @@ pub proof fn Options.group_starts_rise(self) {
     @has_group_start(j)
     prove @group_starts[j] == @students.size or @group_of(@group_starts[j]) >= j
   }
+}
+
+pub proof fn Options.numbers_every_student(self) {
+  claim every favorite, id in @students { id < @favorites.size and @favorites[id] == favorite }
+  claim every id, favorite in @favorites { favorite < @students.size and @students[favorite] == id }
 }
