@@ -67,7 +67,7 @@ fn Layout.new(most_sections: Size, padding: SectionId) -> Layout {
 // Code that's compiled for the width `n` can read this layout.
 pub spec fn Layout.suits(self, n: Int) -> Bool { n == 0 or (@is_paired and @width == n and n <= 7) }
 
-spec fn Layout.is_valid(self) -> Bool {
+pub spec fn Layout.is_valid(self) -> Bool {
   @width % 2 == 1 and if @is_paired { @padding <= u16.max_value() }
 }
 
@@ -94,13 +94,16 @@ pub spec fn Layout.slot_in(self, row: [u32], slot: Int) -> u32 {
   if slot % 2 == 0 { word & 0xffff } else { word >> 16 }
 }
 
-// The row has just these sections, in order, and then padding and the flag.
+// The row has just these sections, in order, and then padding.
+pub spec fn Layout.lists(self, row: [u32], sections: [SectionId]) -> Bool {
+  sections.size <= @width
+    and every slot in 0..@width { @slot_in(row, slot) == (sections.get(slot) else @padding) }
+}
+
 pub spec fn Layout.packs(self, row: [u32], sections: [SectionId], misses_required: Bool) -> Bool {
   opaque
 
-  sections.size <= @width
-    and (every slot in 0..@width { @slot_in(row, slot) == (sections.get(slot) else @padding) })
-    and @slot_in(row, @width) == Int(misses_required)
+  @lists(row, sections) and @slot_in(row, @width) == Int(misses_required)
 }
 
 pub inline fn Layout.slots<n>(self) -> Size {
@@ -524,6 +527,38 @@ inline fn Layout.pack_option(
 pub spec fn Options.group_of(self, favorite: Int) -> Int {
   student = @students.get(favorite) else return 0
   Int(@groups.get(student) else 0)
+}
+
+pub spec fn Options.listing(self, favorite: Int) -> Listing {
+  opaque
+
+  nothing = Listing { timetables: [], misses_required: [] }
+  student = @students.get(favorite) else return nothing
+  @listings.get(student) else nothing
+}
+
+pub spec fn Options.option_of(self, favorite: Int, position: Int) -> Int {
+  option_at(favorite, @fallbacks.get(favorite) else 0, position)
+}
+
+// The inverse of `option_of`.
+pub spec fn Options.position_of(self, favorite: Int, option: Int) -> Int {
+  first_fallback = @fallbacks.get(favorite) else 0
+  if option == favorite {
+    0
+  } else if option >= first_fallback {
+    option - first_fallback + 1
+  } else {
+    -1
+  }
+}
+
+pub spec fn Options.next(self, option: Int) -> Int {
+  if option < @students.size { Int(@fallbacks.get(option) else 0) } else { option + 1 }
+}
+
+pub spec fn Options.slot(self, option: Int, slot: Int) -> u32 {
+  @layout.slot_in(@layout.row_in(@words, option), slot)
 }
 
 pub fn Options.misses_required(self, option: OptionId) -> Bool {

@@ -1,4 +1,3 @@
-import ./draws
 import ./lottery { Lotteries }
 import ./made_up
 import ./plain
@@ -7,10 +6,10 @@ import ./term { StudentId, Term }
 fn in_lanes(term: Term, order: List<StudentId>, twins_at_once: Int = lanes - 1) -> List<Effect> {
   options = made_up.packed(term).options
   favorites = order.map(id => options.favorites[id])
-  var weeks = batch.Batch.new(term.places()), reruns = Reruns.new(term.sections, options)
-  weeks.take_turns(options, List.filled(draws.lanes, favorites), (_, _, _) => {})
+  weeks = batch.enroll(options, term.places(), [order])
+  var reruns = Reruns.new(term.sections, options)
   reruns.twins_at_once = twins_at_once
-  reruns.effects(options, favorites, weeks.fills[0])
+  reruns.effects(options, favorites, weeks[0].fills)
     .filter(effect => effect.rescued + effect.displaced > 0)
     .sorted_by(effect => effect.section)
 }

@@ -1,11 +1,14 @@
 // Runs many lotteries on all cores, and counts what happened. Every count is a whole number, so the
 // totals don't depend on how the work was shared out.
 import parallel
-import ./batch { Batch }
+import random { Rng }
+import ./batch { Batch, Block }
 import ./chances { Chances }
-import ./draws { Draws, Orders, lanes }
+import ./draws { Draws, Orders, lanes, plain_draw }
+import ./options { Options }
 import ./rescue { Effect, Reruns }
 import ./roster { Roster }
+import ./search { Run }
 
 // A thread counts choices in 16 bits, so the threads' counts are added up after this many batches.
 const most_batches = 65_535 / lanes
@@ -102,18 +105,65 @@ fn Worker.new(roster: Roster, try_twins: Bool) -> Worker {
   }
 }
 
+// The week that a lottery's generator draws.
+spec fn run_of(options: Options, places: [u16], stream: Rng) -> Run {
+  opaque
+
+  Run.new(
+    options,
+    places,
+    plain_draw(stream, options.group_starts, options.group_starts.size - 1).order,
+  )
+}
+
+proof fn draws_a_run(options: Options, places: [u16], stream: Rng, groups: Int) {
+  spec run = run_of(options, places, stream)
+  spec starts = options.group_starts
+
+  require places.size == options.layout.padding, 0 <= groups < starts.size
+
+  claim run.is_of(options) and run.model.places == places and draws.is_fair(run.order, 0, starts)
+  claim starts[groups] <= run.order.size and run.order.size == options.students.size
+  claim run.order[..starts[groups]] == plain_draw(stream, starts, groups).order
+
+  options.group_starts_rise()
+  draws.plain_draws_are_fair(stream, starts, 0, starts.size - 1)
+  draws.plain_draws_are_fair(stream, starts, groups, starts.size - 1)
+  draws.higher_groups_choose_first(options, run.order)
+}
+
 fn Worker.run_batch(edit self, roster: Roster, seed: Int, numbers: [Int]) {
-  var draws = Draws.new(roster.options, seed, numbers), weeks = Batch.new(roster.places())
+  (options, places, groups) = (roster.options, roster.places(), roster.groups.size)
+  var draws = Draws.new(options, seed, numbers), weeks = Batch.new(places), block = Block.new()
+  spec streams = draws.streams
+  runs: ProofOnly<List<Run>> = proof_only(streams.map(stream => run_of(options, places, stream)))
+  prove every stream in streams { run_of(options, places, stream).is_of(options) } by {
+    draws_a_run(options, places, stream, 0)
+  }
 
   // Only the reruns need a whole week's order at once. Otherwise it's drawn in up to 16 parts.
-  groups = roster.groups.size
   step = if @reruns is none { groups.ceil_div(16) } else { groups }
-  for drawn in 0..groups by step {
-    draws.next_groups(min(step, groups - drawn), edit @orders)
-    edit times_chosen = @times_chosen[..]
-    weeks.take_turns(roster.options, @orders, (k, _, option) => {
-      if k < numbers.size { times_chosen[option] += 1 }
-    })
+  while draws.groups_drawn < groups {
+    invariant draws.streams == streams and draws.group_starts == options.group_starts
+    invariant weeks.follows(options, runs)
+      and weeks.turns_taken == options.group_starts[draws.groups_drawn]
+
+    spec (drawn, first_turn) = (draws.groups_drawn, weeks.turns_taken)
+    draws.next_groups(min(step, groups - draws.groups_drawn), edit @orders)
+    prove every k, order in @orders { batch.is_part_of(order, runs[k].order, first_turn) } by {
+      draws_a_run(options, places, streams[k], drawn)
+      draws_a_run(options, places, streams[k], draws.groups_drawn)
+    }
+
+    var start: Size = 0
+    while start < @orders[0].size {
+      invariant weeks.follows(options, runs)
+        and weeks.turns_taken == first_turn + start
+        and start <= @orders[0].size
+
+      start = weeks.take_turns(options, @orders, start, edit block, runs)
+      count_fallbacks(block, numbers.size, edit @times_chosen)
+    }
   }
 
   for k, fills in weeks.fills[..numbers.size] {
@@ -127,6 +177,14 @@ fn Worker.run_batch(edit self, roster: Roster, seed: Int, numbers: [Int]) {
         @twins[effect.section].add(effect)
       }
     }
+  }
+}
+
+// The lanes from `lanes_used` on only repeat the last lottery.
+inline fn count_fallbacks(block: Block, lanes_used: Size, edit times_chosen: [u16]) {
+  for i in 0..block.fallback_count {
+    fallback = block.fallback(i)
+    if fallback.lane < lanes_used { times_chosen[fallback.option] += 1 }
   }
 }
 

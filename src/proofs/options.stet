@@ -283,3 +283,23 @@ pub proof fn Options.numbers_every_student(self) {
   claim every favorite, id in @students { id < @favorites.size and @favorites[id] == favorite }
   claim every id, favorite in @favorites { favorite < @students.size and @students[favorite] == id }
 }
+
+pub proof fn Options.holds(self, favorite: Int, position: Int) {
+  spec listing = @listing(favorite)
+  spec sections = sections_at(listing.timetables, position)
+
+  require 0 <= favorite < @students.size, 0 <= position <= listing.timetables.size
+
+  claim @students.size <= @fallbacks[favorite]
+    and @fallbacks[favorite + 1] <= @fallbacks[@students.size]
+  claim @fallbacks[favorite + 1] == @fallbacks[favorite] + listing.timetables.size
+  claim are_distinct_sections(sections, @layout.padding)
+  claim @layout.packs(
+    @layout.row_in(@words, @option_of(favorite, position)),
+    sections,
+    listing.misses(position),
+  )
+
+  prove @favorites[@students[favorite]] == favorite
+  prove has_rows(@layout, @words, @fallbacks, favorite, listing)
+}
