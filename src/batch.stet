@@ -96,6 +96,47 @@ spec fn fills_at(model: Model, turn: Int, taken: [SectionId]) -> [Fill] {
     .map(section => Fill { turn: u32.wrap(turn), section })
 }
 
+// The fills are just the turns that took a last place, in order, so no section is there twice.
+pub proof fn fills_are_the_last_places(week: Model, turn: u32) {
+  spec fills = fills_before(week, turn)
+
+  require every earlier in 0..turn {
+    options.are_distinct_sections(week.given(earlier), week.places.size)
+  }
+
+  claim every fill: Fill {
+    fills.count_of(fill) == Int(
+      fill.turn < turn
+        and week.left(fill.turn, fill.section) == 1
+        and week.left(fill.turn + 1, fill.section) == 0
+    )
+  }
+
+  claim every later in 0..fills.size {
+    every earlier in 0..later { fills[earlier].turn <= fills[later].turn }
+  }
+
+  claim every section: SectionId {
+    if week.left(0, section) > 0 and week.left(turn, section) == 0 {
+      fills.any(fill => fill.section == section)
+    }
+  }
+
+  if turn == 0 { return }
+  fills_are_the_last_places(week, turn - 1)
+  model.a_turn_takes_its_places(week, turn - 1)
+  each_taken_section_fills_once(week, turn - 1, week.given(turn - 1))
+  prove every fill in fills_before(week, turn - 1) {
+    fills_before(week, turn - 1).count_of(fill) > 0
+  }
+
+  prove every section: SectionId {
+    if week.left(turn - 1, section) > 0 and week.left(turn, section) == 0 {
+      fills.has(Fill { turn: turn - 1, section })
+    }
+  }
+}
+
 pub type Batch {
   left: List<List<u16>>,  // The places that each lane has left in each section.
   full: List<u32>,  // Bit k is set if the section has no places left in lane k.
@@ -804,17 +845,21 @@ pub data Week {
   fills: List<Fill>,
 }
 
+pub spec fn Week.follows_the_model(self, options: Options, places: [u16]) -> Bool {
+  run = Run.new(options, places, favorites_of(options, @order))
+  @fills == fills_before(run.model, @order.size)
+    and @chosen.size == @order.size
+    and every turn, option in @chosen { option == run.chosen(options, turn) }
+}
+
 // Returns a week for each order. `places` is what each section has as the week begins.
 pub fn enroll(options: Options, places: [u16], take orders: List<List<StudentId>>) -> List<Week> {
   require 1 <= orders.size <= lanes
   require places.size == options.layout.padding,
     every order in orders { order.size == orders[0].size }
-  claim result.size == orders.size and every k, week in result {
-    run = Run.new(options, places, favorites_of(options, orders[k]))
-    week.order == orders[k]
-      and week.fills == fills_before(run.model, orders[k].size)
-      and week.chosen.size == orders[k].size
-      and every turn, option in week.chosen { option == run.chosen(options, turn) }
+  claim result.size == orders.size
+  claim every k, week in result {
+    week.order == orders[k] and week.follows_the_model(options, places)
   }
 
   // Spare lanes repeat the last lottery.
@@ -916,11 +961,47 @@ fn Batch.take_all_turns(
 
 // The week in the form that a plain run gives.
 pub fn Week.turns(self, term: Term, options: Options) -> List<Turn> {
-  List.filled_by(@order.size, at => {
-    student = @order[at]
+  claim result.size == @order.size
+  claim every at, turn in result {
+    turn.student == @order[at]
+      and @chosen.get(at) is some(option)
+      and stands_for(turn, term, options, option)
+  }
+
+  var turns = List<Turn>()
+  turns.reserve(@order.size)
+  for at, student in @order {
     choice = options.choice(student, @chosen[at])
-    Turn { student, choice, sections: term.students[student].sections(choice) }
-  })
+    proof options.numbers_every_student()
+    proof options.holds(options.favorites[student], 0)
+    turns.push(Turn { student, choice, sections: term.students[student].sections(choice) })
+  }
+
+  turns
+}
+
+// If the table was made from the term's timetables, a week that `enroll` returns is a plain run's.
+pub proof fn Week.matches_a_plain_run(self, term: Term, options: Options, places: [u16]) {
+  require @follows_the_model(options, places), places.size == term.sections.size
+  require options.listings.size == term.students.size
+    and every id, student in term.students { options.listings[id].timetables == student.timetables }
+  require every id in @order { id < term.students.size }
+  claim if @turns(term, options) returns ours {
+    if plain.enroll(term, places, @order) returns theirs { ours == theirs }
+  }
+
+  spec run = Run.new(options, places, favorites_of(options, @order))
+  options.numbers_every_student()
+  prove every id, student in term.students {
+    options.listing(options.favorites[id]).timetables == student.timetables
+  }
+
+  prove run.model == plain.model_of(term, places, @order)
+  prove every at, id in @order {
+    options.position_of(options.favorites[id], run.chosen(options, at)) == run.model.choice(at)
+  } by {
+    options.holds(options.favorites[id], 0)
+  }
 }
 
 // For each section, the turn that took its last place.

@@ -2,7 +2,8 @@
 // that the model gives them. Both kinds of lane rest on this. Nothing here runs.
 import ./model { Model, sections_at }
 import ./options { OptionId, Options, are_distinct_sections }
-import ./term { SectionId }
+import ./roster { Roster }
+import ./term { SectionId, can_attend }
 
 // One lane's week. `order` has each turn's favorite.
 pub spec data Run { model: Model, order: List<OptionId> }
@@ -109,4 +110,18 @@ pub proof fn Run.reaches_its_choice(self, options: Options, turn: Int) {
   claim @reaches(options, turn, @chosen(options, turn))
 
   options.holds(@order[turn], 0)
+}
+
+// The packed row that a lane hands out has just the model's sections, and none of them clash.
+pub proof fn Run.hands_out_no_clash(self, roster: Roster, turn: Int) {
+  spec options = roster.options
+  spec row = options.layout.row_in(options.words, @chosen(options, turn))
+
+  require @is_of(options), 0 <= turn < @order.size
+
+  claim options.layout.lists(row, @model.given(turn))
+  claim can_attend(roster.sections, @model.given(turn))
+
+  model.gets_the_best_that_is_open(@model, turn)
+  options.holds(@order[turn], @model.choice(turn))
 }

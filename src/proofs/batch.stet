@@ -127,6 +127,19 @@ proof fn fills_are_full(week: Model, turn: Int) {
   }
 }
 
+proof fn each_taken_section_fills_once(week: Model, turn: u32, taken: [SectionId]) {
+  require options.are_distinct_sections(taken, week.places.size)
+  claim every fill: Fill {
+    fills_at(week, turn, taken).count_of(fill) == Int(
+      fill.turn == turn and includes(taken, fill.section) and week.left(turn, fill.section) == 1
+    )
+  }
+
+  if taken.is_empty() { return }
+  each_taken_section_fills_once(week, turn, taken[..taken.size - 1])
+  Taking { model: week, turn: Int(turn), sections: taken }.one_more(taken.size - 1)
+}
+
 // One turn's attempt to take some sections.
 spec data Taking { model: Model, turn: Int, sections: List<SectionId> }
 
@@ -461,4 +474,18 @@ proof fn every_turn_is_noted(
     prove noted.count_of(Fallback { lane, turn, option: u32(option) }) == 1
     prove noted.has(Fallback { lane, turn, option: u32(option) })
   }
+}
+
+spec fn stands_for(turn: Turn, term: Term, options: Options, option: OptionId) -> Bool {
+  favorite = options.favorites.get(turn.student) else return false
+  student = term.students.get(turn.student) else return false
+  position = options.position_of(favorite, option)
+  if position < 0 { return true }
+  if position == options.listing(favorite).timetables.size {
+    return turn.choice is none and turn.sections.is_empty()
+  }
+
+  turn.choice is some(choice)
+    and choice == position
+    and turn.sections == model.sections_at(student.timetables, position)
 }
