@@ -37,9 +37,9 @@ test "masks are counted lane by lane" (seed: Int) {
   listed = List.filled_by(rng.below(200), _ => u32(rng.below(kinds.size)))
   for at in listed { total.add(kinds[at]) }
 
-  var absences = [[all_lanes; digit_bits]]
-  ever_absent = count_absences(edit absences[0], kinds, listed.first_items(63))
-  (present, absent) = (total.finish(), counts(absences))
+  var lacking = [[all_lanes; digit_bits]]
+  ever_absent = count_absences(edit lacking[0], kinds, listed.first_items(63))
+  (present, absent) = (total.finish(), counts(lacking))
   for lane in 0..lanes by 7 {
     expect present[lane] == listed.count(at => has(kinds[at], lane))
     expect absent[lane] == listed.first_items(63).count(at => not has(kinds[at], lane))

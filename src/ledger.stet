@@ -235,7 +235,7 @@ inline fn Ledger.split(edit self, section: SectionId, log_end: Int) {
   }
 
   edit counter = @digits[start..@digits_used]
-  counter.fill(counters.zero)
+  counters.clear(edit counter)
   @open[section] = no_lanes
   for at in log {
     spared = differing(@takers[at], all_lanes)
