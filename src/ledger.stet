@@ -4,28 +4,15 @@
 // a section starts *shared*: it has one count, which drops whenever any lane takes a place, and a
 // log of the masks that took those places. When that reaches 0, the section is *split*. Each lane
 // gets its own counter, which starts at the number of logged places that it didn't take.
+// Its entry's position is then that counter's. The start of `logs` is kept free for such positions,
+// so a take is logged without a test.
 import cpu/simd512
 import ./counters {
   Digit, Lane, Mask, all_if, all_lanes, both, differing, either, has_any, lanes, no_lanes,
 }
+import ./entries { Entry, lane_0_in, new_entry, one_in_lane_0, one_shared, position_in, shared_in }
 import ./options { OptionId, Options }
 import ./term { SectionId, Section, max_places }
-
-// Three numbers about a section, packed so that one addition changes them all. From the top:
-// - The shared count, less 2. So an Entry is negative if taking a place needs the lanes' counters.
-// - In 15 bits, the places that lane 0 has left.
-// - In 32 bits, where the section's log ends. Once it's split, this is where its counter starts in
-// `digits`. The start of `logs` is kept free for those, so a take is logged without a test.
-type Entry = Int
-const shared_shift = 47
-const one_shared = 1 << shared_shift
-const one_in_lane_0 = 1 << 32
-
-inline fn new_entry(places: u16, position: u32) -> Entry {
-  (Int(places) - 2) * one_shared + Int(places) * one_in_lane_0 + position
-}
-
-inline fn position_in(entry: Entry) -> Size { entry & 0xffff_ffff }
 
 // Students come in a random order, so their favorites are fetched this many turns early.
 const look_ahead = 8
@@ -75,7 +62,7 @@ pub fn Ledger.new(sections: [Section], options: Options) -> Ledger {
     logs: List.filled(log_starts[sections.size] + most_slots, u32(0)),
     taken: List.filled(most_taken, u32(0)),
     pending: List.filled(most_slots, u64(0)),
-    padding_entry: new_entry(max_places, log_starts[sections.size]),
+    padding_entry: new_entry(max_places, max_places, log_starts[sections.size]),
     log_starts,
   }
 }
@@ -83,14 +70,14 @@ pub fn Ledger.new(sections: [Section], options: Options) -> Ledger {
 // Gives every lane these places.
 pub simd fn Ledger.reset(edit self, places: [u16]) {
   simd512.enable()
-  for id, count in places { @entries[id] = new_entry(count, @log_starts[id]) }
+  for id, count in places { @entries[id] = new_entry(count, count, @log_starts[id]) }
   for id, count in places { @open[id] = all_if(count > 0) }
   @digits_used = 0
   @takers_used = 0
 }
 
 pub fn Ledger.places_in_lane_0(self) -> List<u16> {
-  @entries[..@digit_counts.size].map(entry => u16((entry >> 32) & 0x7fff))
+  @entries[..@digit_counts.size].map(entry => lane_0_in(entry))
 }
 
 // Gives more places to a lane in which the section is full. That can't be lane 0.
@@ -207,7 +194,7 @@ inline fn Ledger.take_shared<n>(edit self, options: Options, count: Size, is_log
 // goes back to a shared count of 1, so that it stays negative.
 inline fn Ledger.take_split(edit self, section: SectionId, at: u32, is_logged: Int) {
   entry = @entries[section]
-  later_takes = -2 - (entry >> shared_shift)  // This turn's other options may have the section too.
+  later_takes = -shared_in(entry)  // This turn's other options may have the section too.
   position = position_in(entry) - later_takes
   if position >= @log_starts[0] {
     @entries[section] = entry + one_shared - position + @digits_used
