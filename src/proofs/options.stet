@@ -303,3 +303,7 @@ pub proof fn Options.holds(self, favorite: Int, position: Int) {
   prove @favorites[@students[favorite]] == favorite
   prove has_rows(@layout, @words, @fallbacks, favorite, listing)
 }
+
+pub proof fn Options.fallbacks_rise(self) {
+  claim @fallbacks[0] == @students.size and is_rising(@fallbacks)
+}
