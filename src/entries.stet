@@ -7,8 +7,8 @@ import ./term { max_places }
 // - In 32 bits, where the section's log ends. Once it's split, this is where its counter starts.
 pub type Entry = Int
 const shared_shift = 47
-pub const one_shared = 1 << shared_shift
-pub const one_in_lane_0 = 1 << 32
+const one_shared = 1 << shared_shift
+const one_in_lane_0 = 1 << 32
 
 pub spec data Fields { shared: Int, in_lane_0: Int, position: Int }
 
@@ -39,7 +39,8 @@ pub spec fn fields_of(entry: Entry) -> Fields {
 
 pub inline fn new_entry(shared: u16, in_lane_0: u16, position: u32) -> Entry {
   spec fields = Fields { shared, in_lane_0, position }
-  claim if fields.fit() { fields_of(result) == fields }
+  proved require fields.fit()
+  claim fields_of(result) == fields
 
   (Int(shared) - 2) * one_shared + Int(in_lane_0) * one_in_lane_0 + position
 }
@@ -60,4 +61,13 @@ pub inline fn position_in(entry: Entry) -> Size {
   claim result == fields_of(entry).position
 
   entry & 0xffff_ffff
+}
+
+// Adds to each field. Every caller has to prove that none of them carries into another.
+pub inline fn changed(entry: Entry, shared: Int, in_lane_0: Int, position: Int) -> Entry {
+  spec fields = fields_of(entry).plus(shared, in_lane_0, position)
+  proved require fields.fit()
+  claim fields_of(result) == fields
+
+  entry + (shared * one_shared + in_lane_0 * one_in_lane_0 + position)
 }

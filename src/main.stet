@@ -68,7 +68,7 @@ fn TextFile.next(edit self) -> Text? {
   bytes.into_text() else fail @file.error(:not_utf8)
 }
 
-fn load(folder: cli.File) -> Roster {
+fn load(folder: cli.File) -> Frozen<Roster> {
   groups = io.read_text("{folder.path()}/groups.csv")
   sections = io.read_text("{folder.path()}/sections.csv")
   var students = TextFile { file: io.open("{folder.path()}/students.csv") }
@@ -83,7 +83,7 @@ fn load(folder: cli.File) -> Roster {
     io.print_error("odds: skipping timetable {clash.rank} of {clash.student}: {a} clashes with {b}")
   }
 
-  roster
+  Frozen.of(roster)
 }
 
 fn load_plainly(folder: cli.File) -> Term {
@@ -98,12 +98,12 @@ fn find_section(term: Term, name: Str) -> SectionId {
   u32(term.sections.find_where(section => section.name == name) else fail UnknownSection { name })
 }
 
-fn write_report(roster: Roster, seed: Int, flags: ReportFlags) -> Text {
+fn write_report(roster: Frozen<Roster>, seed: Int, flags: ReportFlags) -> Text {
   plan = tally.Plan { seed, count: flags.lotteries, try_twins: true, threads: cores.count() }
   report.write(roster, tally.run(roster, plan), flags.top)
 }
 
-fn list_students(roster: Roster, seed: Int, series: Series) -> Text {
+fn list_students(roster: Frozen<Roster>, seed: Int, series: Series) -> Text {
   plan = tally.Plan { seed, count: series.lotteries, threads: cores.count() }
   sheets.students(roster, tally.run(roster, plan).chances.students)
 }

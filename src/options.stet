@@ -599,6 +599,8 @@ pub inline fn Options.prefetch_fallbacks<n>(self, favorite: OptionId) {
 
 // The most options that any student has.
 pub fn Options.longest_list(self) -> Size {
+  claim result >= 1
+
   var longest: Size = 1
   for student in @students { longest = max(longest, @timetable_count(student) + 1) }
   longest

@@ -3,7 +3,11 @@ import ./term { Term }
 
 fn report_on(term: Term, top: Int = 10) -> Text {
   roster = made_up.packed(term)
-  write(roster, tally.run(roster, tally.Plan { seed: 1, count: 100, try_twins: true }), top)
+  write(
+    roster,
+    tally.run(Frozen.of(roster), tally.Plan { seed: 1, count: 100, try_twins: true }),
+    top,
+  )
 }
 
 expect [0, 1, 5000, 9999, 10_000].map(part => percent(part, 10_000))

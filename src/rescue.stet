@@ -3,12 +3,18 @@
 // Every lane has the same order and its own added section, but for lane 0, which has none. So all
 // the lanes serve the same student at each turn, and one AND of masks says in which of them a
 // timetable is open.
+part proofs/rescue
+
 import cpu/simd512
-import ./batch { Fill }
+import ./batch { Fill, fills_before }
 import ./counters { Total, all_if, differing, lanes }
+import ./draws { has_each_once }
 import ./ledger { Ledger }
+import ./model
 import ./options { OptionId, Options }
-import ./term { Section, SectionId }
+import ./proofs/stages { Stage, are_runs_of }
+import ./search { Run }
+import ./term { Section, SectionId, max_places }
 
 // Turns that need fallbacks come in runs, so each fetches those of the student this far ahead.
 const look_ahead = 3
@@ -19,28 +25,77 @@ pub data Effect {
   displaced: Int = 0,  // The reverse.
 }
 
+// How many of the students before `end` miss a required course in the first run, and not the
+// second.
+pub spec fn better_off(options: Options, first: Run, second: Run, end: Int) -> Int {
+  opaque
+
+  range_list(0, end).count(
+    turn => first.misses_required(options, turn) and not second.misses_required(options, turn)
+  )
+}
+
+// This is what running the whole week again gives, with `extra` more places in the section.
+pub spec fn Effect.is_right(self, options: Options, run: Run, extra: u16) -> Bool {
+  opaque
+
+  twinned = run.with_twin(@section, extra)
+  @rescued == better_off(options, run, twinned, run.order.size)
+    and @displaced == better_off(options, twinned, run, run.order.size)
+}
+
+// Each effect is right and comes just once, and a twin that's left out rescues and displaces
+// nobody.
+pub spec fn are_the_effects(effects: [Effect], options: Options, run: Run, extras: [u16]) -> Bool {
+  opaque
+
+  (every effect in effects {
+    extras.get(effect.section) is some(extra) and effect.is_right(options, run, extra)
+  })
+    and (every later in 0..effects.size {
+      every earlier in 0..later { effects[earlier].section != effects[later].section }
+    })
+    and every section: SectionId {
+      section >= extras.size
+        or effects.any(effect => effect.section == section)
+        or Effect { section }.is_right(options, run, extras[section])
+    }
+}
+
 // A twin changes nothing while its section has places. `turn` is the first at which that's full.
 type Twin { section: SectionId, places: u16, turn: Size }
 
 // The scratch space for one thread's reruns.
 pub type Reruns {
-  places: List<u16>,
-  extras: List<u16>,
-  full_from_start: List<Twin>,
+  pub readonly places: List<u16>,
+  pub readonly extras: List<u16>,
+  full_from_start: List<SectionId>,
   ledger: Ledger,
   twins_at_once: Int where 1 <= it < lanes = lanes - 1,  // Tests lower this, to get many passes.
 }
 
+pub spec fn Reruns.is_for(self, options: Options) -> Bool {
+  opaque
+
+  @ledger.is_for(options, @places)
+    and are_places(@places, @extras)
+    and are_the_empty_ones(@full_from_start, @places)
+}
+
 pub fn Reruns.new(sections: [Section], options: Options) -> Reruns {
-  var full_from_start = List<Twin>()
-  for id, section in sections {
-    if section.capacity == 0 {
-      full_from_start.push(Twin { section: u32(id), places: section.extra, turn: 0 })
-    }
+  claim result.is_for(options) and result.places == sections.map(section => u16(section.capacity))
+  claim result.extras == sections.map(section => u16(section.extra))
+
+  places = sections.map(section => u16(section.capacity))
+  var full_from_start = List<SectionId>()
+  for id, count in places {
+    invariant are_the_empty_ones(full_from_start, places[..id])
+
+    if count == 0 { full_from_start.push(u32(id)) }
   }
 
   Reruns {
-    places: sections.map(section => u16(section.capacity)),
+    places,
     extras: sections.map(section => u16(section.extra)),
     full_from_start,
     ledger: Ledger.new(sections, options),
@@ -55,25 +110,69 @@ pub fn Reruns.effects(
   order: [OptionId],
   fills: [Fill],
 ) -> List<Effect> {
-  var twins = @full_from_start + fills.map(fill => Twin {
-    section: fill.section,
-    places: @extras[fill.section],
-    turn: Int(fill.turn) + 1,
-  })
+  spec run = Run.new(options, old @places, order)
+  proved require @is_for(options)
+    and order.size == options.students.size
+    and has_each_once(order, 0)
+  proved require fills == fills_before(run.model, order.size)
+  claim are_the_effects(result, options, run, @extras)
+  claim @is_for(options) and @places == old @places and @extras == old @extras
 
-  twins.retain(twin => twin.places > 0)
-
+  proof a_fair_order_makes_a_run(options, @places, order)
+  twins =
+    find_twins(@full_from_start, fills, @extras, proof_only(Trial { options, run, twins: [] }))
+  spec whole = Trial { options, run, twins }
   var found = List<Effect>(), start = Checkpoint { turn: 0, places: copy @places }
-  for first in 0..twins.size by @twins_at_once {
-    chunk = twins[first..].first_items(@twins_at_once)
+  while found.size < twins.size {
+    invariant @ledger.is_for(options, @places) and start.is_of(run) and found.size <= twins.size
+    invariant found.size == twins.size or start.turn <= twins[found.size].turn
+    invariant every at, effect in found { whole.has_effect(at, effect) }
+
+    chunk = twins[found.size..].first_items(@twins_at_once)
+    trial: ProofOnly<Trial> = proof_only(Trial { options, run, twins: chunk })
     found.append(match options.layout.fixed_width() {
-      5 => rerun<5>(options, order, chunk, edit start, edit @ledger)
-      7 => rerun<7>(options, order, chunk, edit start, edit @ledger)
-      else => rerun<0>(options, order, chunk, edit start, edit @ledger)
+      5 => rerun<5>(options, order, chunk, edit start, edit @ledger, trial)
+      7 => rerun<7>(options, order, chunk, edit start, edit @ledger, trial)
+      else => rerun<0>(options, order, chunk, edit start, edit @ledger, trial)
     })
   }
 
+  proof whole.has_all_the_effects(found, @extras)
   found
+}
+
+// The twins that could change the week, in the order that their sections fill.
+fn find_twins(
+  full_from_start: [SectionId],
+  fills: [Fill],
+  extras: [u16],
+  trial: ProofOnly<Trial>,
+) -> List<Twin> {
+  spec run = trial.run
+  proved require trial.is_valid() and fills == fills_before(run.model, run.order.size)
+  proved require are_places(run.model.places, extras)
+    and are_the_empty_ones(full_from_start, run.model.places)
+  claim Trial { ..trial, twins: result }.is_valid() and are_all_the_twins(result, run, extras)
+
+  var candidates = List<Twin>()
+  candidates.reserve(full_from_start.size + fills.size)
+  for section in full_from_start {
+    candidates.push(Twin { section, places: extras[section], turn: 0 })
+  }
+
+  for fill in fills {
+    candidates.push(Twin {
+      section: fill.section,
+      places: extras[fill.section],
+      turn: Int(fill.turn) + 1,
+    })
+  }
+
+  prove candidates == twins_of(full_from_start, fills, extras)
+  proof trial.finds_every_full_section(full_from_start, extras)
+  proof trial.needs_no_empty_twins(candidates, extras)
+  candidates.retain(twin => twin.places > 0)
+  candidates
 }
 
 // The places that are left before a turn, with no section added.
@@ -86,35 +185,106 @@ simd fn rerun<n>(
   twins: [Twin],
   edit start: Checkpoint,
   edit ledger: Ledger,
+  trial: ProofOnly<Trial>,
 ) -> List<Effect> {
+  proved require options.layout.suits(n) and trial.is_about(options, order) and trial.twins == twins
+  proved require 0 < twins.size < lanes and start.is_of(trial.run) and start.turn <= twins[0].turn
+  proved require ledger.is_for(options, trial.run.model.places)
+  claim result.size == twins.size and every at, effect in result { trial.has_effect(at, effect) }
+  claim start.is_of(trial.run) and start.turn == twins[twins.size - 1].turn
+  claim ledger.is_for(options, trial.run.model.places)
+
   simd512.enable()
   var changes = [Total.new(order.size), Total.new(order.size)]  // The displaced, and the rescued.
   var turn = start.turn
-  ledger.reset(start.places)
-  for added in 0..=twins.size {
-    end = if added < twins.size { twins[added].turn } else { order.size }
+  proof trial.starts_alike(turn, changes)
+  ledger.reset(start.places, proof_only(trial.stage(0, turn)))
+  for added in 0..twins.size + 1 {
+    spec stage = trial.stage(min(added, twins.size), turn)
+
+    invariant ledger.follows(stage) and trial.has_counted(stage, changes)
+    invariant turn <= trial.turn_of(added) and if added > twins.size { turn == order.size }
+    invariant if added == twins.size { turn == twins[twins.size - 1].turn }
+    invariant if added > twins.size {
+      start.is_of(trial.run) and start.turn == twins[twins.size - 1].turn
+    }
+
+    proof trial.turns_rise(added)
     if added == twins.size {
-      start = Checkpoint { turn, places: ledger.places_in_lane_0() }
+      start = Checkpoint {
+        turn,
+        places: ledger.places_in_lane_0(proof_only(trial.stage(added, turn))),
+      }
     }
 
-    loop {
-      turn = ledger.serve_alike<n>(options, order, turn, end)
-      if turn == end { break }
-
-      if turn + look_ahead < order.size { options.prefetch_fallbacks<n>(order[turn + look_ahead]) }
-      missing = ledger.serve<n>(options, order[turn])
-      missed_before = counters.has(missing, 0)
-      changes[Int(missed_before)].add(differing(missing, all_if(missed_before)))
-      turn += 1
+    end = if added < twins.size { twins[added].turn } else { order.size }
+    serve_turns<n>(
+      options,
+      order,
+      turn,
+      end,
+      edit ledger,
+      edit changes,
+      trial,
+      proof_only(trial.stage(added, turn)),
+    )
+    turn = end
+    if twins.get(added) is some(twin) {
+      proof trial.adds_a_twin(added, changes)
+      ledger.reopen(
+        twin.section,
+        added + 1,
+        twin.places,
+        proof_only(trial.stage(added, turn)),
+        proof_only(trial.stage(added + 1, turn)),
+      )
     }
-
-    if twins.get(added) is some(twin) { ledger.reopen(twin.section, added + 1, twin.places) }
   }
 
+  proof trial.ends(changes)
   (displaced, rescued) = (changes[0].finish(), changes[1].finish())
   List.filled_by(twins.size, i => Effect {
     section: twins[i].section,
     rescued: rescued[i + 1],
     displaced: displaced[i + 1],
   })
+}
+
+// Serves the students from `first` to `end`, and counts those who fare differently than in lane 0.
+inline fn serve_turns<n>(
+  options: Options,
+  order: [OptionId],
+  first: Size,
+  end: Size,
+  edit ledger: Ledger,
+  edit changes: [Total; 2],
+  trial: ProofOnly<Trial>,
+  stage: ProofOnly<Stage>,
+) {
+  proved require options.layout.suits(n)
+    and identical(stage.options, options)
+    and stage.order == order
+  proved require stage.turn == first and first <= end <= order.size
+  proved require ledger.follows(stage) and trial.has_counted(stage, changes)
+  claim ledger.follows(stage.at(end)) and trial.has_counted(stage.at(end), changes)
+
+  var turn = first
+  loop {
+    invariant turn <= end
+      and ledger.follows(stage.at(turn))
+      and trial.has_counted(stage.at(turn), changes)
+
+    spec from = turn
+    turn = ledger.serve_alike<n>(options, order, turn, end, proof_only(stage.at(turn)))
+    proof trial.counts_nobody_alike(stage.at(from), changes, turn)
+    if turn == end { return }
+
+    if turn + look_ahead < order.size { options.prefetch_fallbacks<n>(order[turn + look_ahead]) }
+    missing = ledger.serve<n>(options, order[turn], proof_only(stage.at(turn)))
+    missed_before = counters.has(missing, 0)
+    spec counted = changes
+    changes[Int(missed_before)].add(differing(missing, all_if(missed_before)))
+    proof trial.counts_one_more(stage.at(turn), counted, changes)
+    turn += 1
+  }
 }

@@ -13,6 +13,10 @@ pub spec fn Run.new(options: Options, places: [u16], order: [OptionId]) -> Run {
   Run { model: Model { places, wishes }, order }
 }
 
+pub spec fn Run.with_twin(self, section: SectionId, extra: u16) -> Run {
+  Run { ..self, model: @model.with_twin(section, extra) }
+}
+
 pub spec fn Run.is_of(self, options: Options) -> Bool {
   opaque
 
@@ -90,6 +94,8 @@ pub proof fn Run.reaches_a_whole_row(self, options: Options, turn: Int, option: 
 
 pub proof fn Run.stops_at_the_first_open_row(self, options: Options, turn: Int, option: Int) {
   require @reaches(options, turn, option)
+  claim option <= @chosen(options, turn)
+  claim if option != @chosen(options, turn) { options.next(option) <= @chosen(options, turn) }
   claim if @is_open(options, turn, option) {
     option == @chosen(options, turn)
       and @sections(options, turn, option) == @model.given(turn)

@@ -46,18 +46,22 @@ pub data Tally {
 
 // One thread's counts and scratch space.
 type Worker {
+  roster: Frozen<Roster>,
   times_chosen: List<u16>,  // For each option. A favorite's stays at 0.
   sections: List<SectionTally>,
   twins: List<TwinTally>,
   reruns: Reruns?,
   orders: Orders = [],
 }
+  claim if @reruns is some(reruns) {
+    reruns.is_for(@roster.options) and reruns.places == @roster.places()
+  }
 
 // The batches that are still to start, and the workers that aren't running one.
 type Agenda { next: Int, end: Int, idle: List<Worker> = [] }
 type Job { index: Int, worker: Worker? }
 
-pub fn run(roster: Roster, plan: Plan) -> Tally {
+pub fn run(roster: Frozen<Roster>, plan: Plan) -> Tally {
   var tally = Tally { lotteries: plan.count, chances: Chances.new(roster), sections: [], twins: [] }
   batches = plan.count.ceil_div(lanes)
   for first in 0..batches by plan.round_batches {
@@ -77,7 +81,7 @@ pub fn run(roster: Roster, plan: Plan) -> Tally {
 }
 
 // A thread takes the next batch whenever it's free, along with an idle worker if there is one.
-fn run_round(roster: Roster, plan: Plan, take agenda: Agenda) -> List<Worker> {
+fn run_round(roster: Frozen<Roster>, plan: Plan, take agenda: Agenda) -> List<Worker> {
   parallel.work_through(
     agenda,
     at_once: plan.threads,
@@ -89,15 +93,16 @@ fn run_round(roster: Roster, plan: Plan, take agenda: Agenda) -> List<Worker> {
     run: (take job: Job) => {
       Job { index, worker: idle } = take job
       var worker = idle else Worker.new(roster, plan.try_twins)
-      worker.run_batch(roster, plan.seed, batch.numbers(index, plan.count))
+      worker.run_batch(plan.seed, batch.numbers(index, plan.count))
       worker
     },
     finish: (edit rest, take worker) => rest.idle.push(worker),
   ).idle
 }
 
-fn Worker.new(roster: Roster, try_twins: Bool) -> Worker {
+fn Worker.new(roster: Frozen<Roster>, try_twins: Bool) -> Worker {
   Worker {
+    roster,
     times_chosen: List.filled(roster.options.count(), u16(0)),
     sections: List.filled(roster.sections.size, SectionTally {}),
     twins: List.filled(if try_twins { roster.sections.size } else { 0 }, TwinTally {}),
@@ -132,40 +137,11 @@ proof fn draws_a_run(options: Options, places: [u16], stream: Rng, groups: Int) 
   draws.higher_groups_choose_first(options, run.order)
 }
 
-fn Worker.run_batch(edit self, roster: Roster, seed: Int, numbers: [Int]) {
-  (options, places, groups) = (roster.options, roster.places(), roster.groups.size)
-  var draws = Draws.new(options, seed, numbers), weeks = Batch.new(places), block = Block.new()
-  spec streams = draws.streams
-  runs: ProofOnly<List<Run>> = proof_only(streams.map(stream => run_of(options, places, stream)))
-  prove every stream in streams { run_of(options, places, stream).is_of(options) } by {
-    draws_a_run(options, places, stream, 0)
-  }
-
+fn Worker.run_batch(edit self, seed: Int, numbers: [Int]) {
   // Only the reruns need a whole week's order at once. Otherwise it's drawn in up to 16 parts.
+  groups = @roster.groups.size
   step = if @reruns is none { groups.ceil_div(16) } else { groups }
-  while draws.groups_drawn < groups {
-    invariant draws.streams == streams and draws.group_starts == options.group_starts
-    invariant weeks.follows(options, runs)
-      and weeks.turns_taken == options.group_starts[draws.groups_drawn]
-
-    spec (drawn, first_turn) = (draws.groups_drawn, weeks.turns_taken)
-    draws.next_groups(min(step, groups - draws.groups_drawn), edit @orders)
-    prove every k, order in @orders { batch.is_part_of(order, runs[k].order, first_turn) } by {
-      draws_a_run(options, places, streams[k], drawn)
-      draws_a_run(options, places, streams[k], draws.groups_drawn)
-    }
-
-    var start: Size = 0
-    while start < @orders[0].size {
-      invariant weeks.follows(options, runs)
-        and weeks.turns_taken == first_turn + start
-        and start <= @orders[0].size
-
-      start = weeks.take_turns(options, @orders, start, edit block, runs)
-      count_fallbacks(block, numbers.size, edit @times_chosen)
-    }
-  }
-
+  weeks = run_weeks(@roster, seed, numbers, step, edit @orders, edit @times_chosen)
   for k, fills in weeks.fills[..numbers.size] {
     for fill in fills {
       @sections[fill.section].times_filled += 1
@@ -173,11 +149,72 @@ fn Worker.run_batch(edit self, roster: Roster, seed: Int, numbers: [Int]) {
     }
 
     if edit @reruns is some(reruns) {
-      for effect in reruns.effects(roster.options, @orders[k], fills) {
+      proof draws_a_run(@roster.options, @roster.places(), random.stream(seed, numbers[k]), 0)
+      for effect in reruns.effects(@roster.options, @orders[k], fills) {
         @twins[effect.section].add(effect)
       }
     }
   }
+}
+
+// Draws the lotteries `step` groups at a time, runs them, and counts the fallbacks that were
+// chosen.
+fn run_weeks(
+  roster: Roster,
+  seed: Int,
+  numbers: [Int],
+  step: Size,
+  edit orders: Orders,
+  edit times_chosen: [u16],
+) -> Batch {
+  require step >= 1, 1 <= numbers.size <= lanes
+  claim every k, number in numbers {
+    run = run_of(roster.options, roster.places(), random.stream(seed, number))
+    result.fills.get(k) == batch.fills_before(run.model, roster.options.students.size)
+      and if step >= roster.groups.size > 0 { orders.get(k) == run.order }
+  }
+
+  (options, places, groups) = (roster.options, roster.places(), roster.groups.size)
+  var draws = Draws.new(options, seed, numbers), weeks = Batch.new(places), block = Block.new()
+  proof options.group_starts_rise()
+  spec streams = draws.streams
+  runs: ProofOnly<List<Run>> = proof_only(streams.map(stream => run_of(options, places, stream)))
+  prove every stream in streams { run_of(options, places, stream).is_of(options) } by {
+    draws_a_run(options, places, stream, 0)
+  }
+
+  while draws.groups_drawn < groups {
+    invariant draws.streams == streams and draws.group_starts == options.group_starts
+    invariant weeks.follows(options, runs)
+      and weeks.turns_taken == options.group_starts[draws.groups_drawn]
+    invariant if step >= groups and draws.groups_drawn > 0 {
+      draws.groups_drawn == groups
+        and orders.size == lanes
+        and every k, order in orders { order == runs[k].order }
+    }
+
+    spec (drawn, first_turn) = (draws.groups_drawn, weeks.turns_taken)
+    draws.next_groups(min(step, groups - draws.groups_drawn), edit orders)
+    prove every k, order in orders {
+      batch.is_part_of(order, runs[k].order, first_turn)
+        and runs[k].order.size == options.students.size
+    } by {
+      draws_a_run(options, places, streams[k], drawn)
+      draws_a_run(options, places, streams[k], draws.groups_drawn)
+    }
+
+    var start: Size = 0
+    while start < orders[0].size {
+      invariant weeks.follows(options, runs)
+        and weeks.turns_taken == first_turn + start
+        and start <= orders[0].size
+
+      start = weeks.take_turns(options, orders, start, edit block, runs)
+      count_fallbacks(block, numbers.size, edit times_chosen)
+    }
+  }
+
+  weeks
 }
 
 // The lanes from `lanes_used` on only repeat the last lottery.

@@ -9,7 +9,7 @@ type LotteryCount = Int where 1 <= it <= 35
 
 test "the totals are those of plain runs, one after another" (seed: Int, count: LotteryCount) {
   term = made_up.crowded(seed)
-  (roster, lotteries) = (made_up.packed(term), Lotteries.new(term, seed))
+  (roster, lotteries) = (Frozen.of(made_up.packed(term)), Lotteries.new(term, seed))
   var students = List.filled(term.students.size, Outcomes {})
   var sections = List.filled(term.sections.size, SectionTally {})
   var times_missed = List.filled(term.courses.size, 0)
@@ -52,7 +52,8 @@ test "there may be many groups, and more lotteries than 16 bits can count" {
     term.add_student(Student { name: "P{id}", group: u32(id), required: [], timetables })
   }
 
-  students = run(made_up.packed(term), Plan { seed: 1, count, threads: 3 }).chances.students
+  students =
+    run(Frozen.of(made_up.packed(term)), Plan { seed: 1, count, threads: 3 }).chances.students
   expect students[0] == Outcomes { turns: count, first_choice: count }
   expect students[1..].all(theirs => theirs == Outcomes { turns: count, no_timetable: count })
 }
@@ -65,7 +66,7 @@ test "five students who want two places each miss out three times in five" {
       "senior,High,ART,A",
     ],
   )
-  roster = made_up.packed(term)
+  roster = Frozen.of(made_up.packed(term))
   found = run(roster, Plan { seed: 1, count: 5000 }).chances
 
   // Four standard deviations either side of 3,000.
@@ -81,7 +82,7 @@ test "a twin's gain is the drop in students who miss a required course" {
     ["A,ART,1,,1", "B,BIO,2,,2"],
     ["a,Low,ART,A B", "b,Low,ART,A B | A", "c,Low,BIO,B", "d,Low,BIO,A B | B", "e,Low,ART,A"],
   )
-  (roster, lotteries) = (made_up.packed(term), Lotteries.new(term, 1))
+  (roster, lotteries) = (Frozen.of(made_up.packed(term)), Lotteries.new(term, 1))
   count = 32 * lanes + 7
   plan = Plan { seed: 1, count, try_twins: true, round_batches: 20 }
   for id, twin in run(roster, plan).twins {

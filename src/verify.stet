@@ -3,7 +3,7 @@ import parallel
 import ./batch { Week }
 import ./draws { Draws, Orders, lanes }
 import ./lottery { Lotteries }
-import ./options { Options }
+import ./options { OptionId, Options }
 import ./plain { Turn }
 import ./rescue { Effect, Reruns }
 import ./roster { Roster }
@@ -73,24 +73,38 @@ fn is_packed_whole(term: Term, roster: Roster, id: StudentId) -> Bool {
 }
 
 fn check_lotteries(lotteries: Lotteries, roster: Roster, count: Int) {
-  (term, options) = (lotteries.term, roster.options)
-  _ = parallel.filled_by(count.ceil_div(lanes), index => {
-    numbers = batch.numbers(index, count)
-    var draws = Draws.new(options, lotteries.seed, numbers), drawn = Orders()
-    draws.next_groups(term.groups.size, edit drawn)
-    orders = drawn[..numbers.size].map(order => order.map(favorite => options.students[favorite]))
-    var reruns = Reruns.new(roster.sections, options)
-    for k, week in batch.enroll(options, roster.places(), orders) {
-      turns = plain.enroll(term, term.places(), lotteries.draw(numbers[k]))
-      if not matches_plain_run(term, options, turns, week) { fail Mismatch.lottery(numbers[k]) }
-      if k < reruns_per_batch {
-        effects = reruns.effects(options, drawn[k], week.fills)
-        for section in twins_to_check(term, effects, index * reruns_per_batch + k) {
-          check_twin(term, turns, effects, section, numbers[k])
-        }
+  _ = parallel.filled_by(
+    count.ceil_div(lanes),
+    index => check_batch(lotteries, roster, index, count),
+  )
+}
+
+fn check_batch(lotteries: Lotteries, roster: Roster, index: Int, count: Int) {
+  (term, options, numbers) = (lotteries.term, roster.options, batch.numbers(index, count))
+  var draws = Draws.new(options, lotteries.seed, numbers), drawn = Orders()
+  draws.next_groups(roster.groups.size, edit drawn)
+  proof options.group_starts_rise()
+  orders = drawn[..numbers.size].map(order => students_in(options, order))
+  var reruns = Reruns.new(roster.sections, options)
+  for k, week in batch.enroll(options, roster.places(), orders) {
+    invariant reruns.is_for(options) and reruns.places == roster.places()
+
+    turns = plain.enroll(term, term.places(), lotteries.draw(numbers[k]))
+    if not matches_plain_run(term, options, turns, week) { fail Mismatch.lottery(numbers[k]) }
+    if k < reruns_per_batch {
+      effects = reruns.effects(options, drawn[k], week.fills)
+      for section in twins_to_check(term, effects, index * reruns_per_batch + k) {
+        check_twin(term, turns, effects, section, numbers[k])
       }
     }
-  })
+  }
+}
+
+fn students_in(options: Options, order: [OptionId]) -> List<StudentId> {
+  claim batch.favorites_of(options, result) == order
+
+  proof options.numbers_every_student()
+  order.map(favorite => options.students[favorite])
 }
 
 fn matches_plain_run(term: Term, options: Options, turns: [Turn], week: Week) -> Bool {

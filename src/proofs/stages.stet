@@ -321,3 +321,42 @@ pub proof fn Stage.ends(self, done: [OptionId]) {
     @stays_within_the_listings(done, section)
   }
 }
+
+// The student misses a required course in every lane, or in none.
+pub spec fn Stage.is_alike(self) -> Bool {
+  opaque
+
+  every lane in 0..lanes { @misses(lane) == @misses(0) }
+}
+
+// `after` has the same places, except for some more in a lane in which the section was full.
+pub spec fn Stage.gains(self, after: Stage, section: Int, lane: Int, places: Int) -> Bool {
+  after.is_valid()
+    and identical(after, Stage { ..self, runs: after.runs })
+    and 0 <= section < @options.layout.padding
+    and places > 0
+    and @left(lane, section) == 0
+    and every each in 0..lanes {
+      every id in 0..@options.layout.padding {
+        after.left(each, id)
+          == if each == lane and id == section { places } else { @left(each, id) }
+      }
+    }
+}
+
+proof fn Stage.serves_the_same_students(self, runs: [Run], section: Int, end: Int) {
+  claim Stage { ..self, runs }.times_served(section, end) == @times_served(section, end)
+
+  if end > 0 { @serves_the_same_students(runs, section, end - 1) }
+}
+
+pub proof fn Stage.gain_one_stock(self, after: Stage, section: Int, lane: Int, places: Int) {
+  require @gains(after, section, lane, places)
+  claim follow_on(@stocks([]).with_item_at(section, after.stock([], section)), after.stocks([]))
+
+  prove every id in 0..@options.layout.padding {
+    id == section or after.stock([], id).follows_on(@stock([], id))
+  } by {
+    @serves_the_same_students(after.runs, id, option_count(@options))
+  }
+}
