@@ -1,8 +1,10 @@
 // Runs many lotteries on all cores, and counts what happened. Every count is a whole number, so the
 // totals don't depend on how the work was shared out.
+part proofs/tally
+
 import parallel
 import random { Rng }
-import ./batch { Batch, Block }
+import ./batch { Batch, Block, Fallback, are_the_fallbacks }
 import ./chances { Chances }
 import ./draws { Draws, Orders, lanes, plain_draw }
 import ./options { Options }
@@ -121,20 +123,9 @@ spec fn run_of(options: Options, places: [u16], stream: Rng) -> Run {
   )
 }
 
-proof fn draws_a_run(options: Options, places: [u16], stream: Rng, groups: Int) {
-  spec run = run_of(options, places, stream)
-  spec starts = options.group_starts
-
-  require places.size == options.layout.padding, 0 <= groups < starts.size
-
-  claim run.is_of(options) and run.model.places == places and draws.is_fair(run.order, 0, starts)
-  claim starts[groups] <= run.order.size and run.order.size == options.students.size
-  claim run.order[..starts[groups]] == plain_draw(stream, starts, groups).order
-
-  options.group_starts_rise()
-  draws.plain_draws_are_fair(stream, starts, 0, starts.size - 1)
-  draws.plain_draws_are_fair(stream, starts, groups, starts.size - 1)
-  draws.higher_groups_choose_first(options, run.order)
+// How many of the runs' first turns get this option.
+spec fn times_given(options: Options, runs: [Run], turns: Int, option: Int) -> Int {
+  runs.sum(run => range_list(0, turns).count(turn => run.chosen(options, turn) == option))
 }
 
 fn Worker.run_batch(edit self, seed: Int, numbers: [Int]) {
@@ -167,9 +158,19 @@ fn run_weeks(
   edit orders: Orders,
   edit times_chosen: [u16],
 ) -> Batch {
-  require step >= 1, 1 <= numbers.size <= lanes
-  claim every k, number in numbers {
-    run = run_of(roster.options, roster.places(), random.stream(seed, number))
+  spec drawn_runs =
+    numbers.map(number => run_of(roster.options, roster.places(), random.stream(seed, number)))
+  require step >= 1, 1 <= numbers.size <= lanes, times_chosen.size <= u32.max_value()
+  claim every option, times in times_chosen {
+    times - (old times_chosen)[option]
+      == if option < roster.options.students.size {
+        0
+      } else {
+        times_given(roster.options, drawn_runs, roster.options.students.size, option)
+      }
+  }
+
+  claim every k, run in drawn_runs {
     result.fills.get(k) == batch.fills_before(run.model, roster.options.students.size)
       and if step >= roster.groups.size > 0 { orders.get(k) == run.order }
   }
@@ -183,7 +184,10 @@ fn run_weeks(
     draws_a_run(options, places, stream, 0)
   }
 
+  spec var counted = List<Fallback>()
   while draws.groups_drawn < groups {
+    invariant are_the_fallbacks(counted, options, runs, 0, weeks.turns_taken)
+      and has_counted(old times_chosen, times_chosen, counted, numbers.size)
     invariant draws.streams == streams and draws.group_starts == options.group_starts
     invariant weeks.follows(options, runs)
       and weeks.turns_taken == options.group_starts[draws.groups_drawn]
@@ -205,13 +209,28 @@ fn run_weeks(
 
     var start: Size = 0
     while start < orders[0].size {
+      invariant are_the_fallbacks(counted, options, runs, 0, weeks.turns_taken)
+        and has_counted(old times_chosen, times_chosen, counted, numbers.size)
       invariant weeks.follows(options, runs)
         and weeks.turns_taken == first_turn + start
         and start <= orders[0].size
 
       start = weeks.take_turns(options, orders, start, edit block, runs)
       count_fallbacks(block, numbers.size, edit times_chosen)
+      spec counted = counted + block.fallbacks()
     }
+  }
+
+  prove runs[..numbers.size] == drawn_runs
+  prove every option in 0..times_chosen.size {
+    times_listed(counted, numbers.size, option)
+      == if option < options.students.size {
+        0
+      } else {
+        times_given(options, drawn_runs, options.students.size, option)
+      }
+  } by {
+    lanes_add_up(counted, options, runs, options.students.size, numbers.size, option)
   }
 
   weeks
@@ -219,7 +238,12 @@ fn run_weeks(
 
 // The lanes from `lanes_used` on only repeat the last lottery.
 inline fn count_fallbacks(block: Block, lanes_used: Size, edit times_chosen: [u16]) {
+  proved require block.fallbacks().size == block.fallback_count
+  claim has_counted(old times_chosen, times_chosen, block.fallbacks(), lanes_used)
+
   for i in 0..block.fallback_count {
+    invariant has_counted(old times_chosen, times_chosen, block.fallbacks()[..i], lanes_used)
+
     fallback = block.fallback(i)
     if fallback.lane < lanes_used { times_chosen[fallback.option] += 1 }
   }
