@@ -94,3 +94,22 @@ test "there may be more candidates than lanes" {
   expect in_lanes(term, Lotteries.new(term, 1).draw(1))
     == List.filled_by(count, id => Effect { section: u32(id), rescued: min(1 + id % 3, 2) })
 }
+
+// The proofs leave open whether the ledger's scratch lists are long enough, and this fills them.
+test "one student may take a different option in every lane, all with the same section" {
+  (hall, width) = (each(1, 2, 64), each(2, 7, 9))
+  halls = List.filled_by(width - 1, id => "H{id}")
+  sections =
+    List.filled_by(lanes - 1, id => "S{id},ART,0,,1") + halls.map(name => "{name},BIO,{hall},,0")
+  list = List.filled_by(lanes - 1, id => "S{id} {halls.join(" ")}") + [halls.join(" ")]
+  term = made_up.written([sections.join("\n")], ["ann,High,ART,{list.join("|")}", "bo,Low,BIO,H0"])
+  expect in_lanes(term, [0, 1])
+    == List.filled_by(lanes - 1, id => Effect { section: u32(id), rescued: 1 })
+}
+
+test "a section and its twin may both have the most places allowed" {
+  rows = List.filled_by(max_places + 3, id => "s{id},Low,ART,A")
+  term = made_up.written(["A,ART,{max_places},,{max_places}"], [rows.join("\n")])
+  expect in_lanes(term, List.filled_by(rows.size, id => u32(id)))
+    == [Effect { section: 0, rescued: 3 }]
+}

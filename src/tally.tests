@@ -100,3 +100,31 @@ fn count_missing(term: Term, places: [u16], order: [StudentId]) -> Int {
   plain.enroll(term, places, order)
     .count(turn => not term.missing(term.students[turn.student], turn.choice).is_empty())
 }
+
+// With more than one batch for each thread, so that workers are handed from one to another.
+test "the totals don't depend on the threads or the rounds" (seed: Int) {
+  roster = Frozen.of(made_up.packed(made_up.crowded(seed)))
+  alone = Plan { seed, count: 3 * lanes + 1, try_twins: true }
+  expect run(roster, Plan { ..alone, threads: 2, round_batches: 3 }) == run(roster, alone)
+}
+
+test "the rescued and the displaced are each added up over the lotteries" {
+  term = made_up.written(
+    ["A,ART,0,,1", "B,BIO,2,,0"],
+    ["a,Low,ART,A B", "b,Low,BIO,B", "c,Low,,B", "d,Low,BIO,B"],
+  )
+  lotteries = Lotteries.new(term, 1)
+  var expected = TwinTally {}
+  for number in 1..=40 {
+    // With the twin, `a` gets in if they're one of the first two, and then the third student
+    // doesn't.
+    order = lotteries.draw(number)
+    if not order[..2].has(0) { continue }
+    expected.rescued += 1
+    if order[2] == 2 { expected.gain_squares += 1 } else { expected.displaced += 1 }
+  }
+
+  expect expected.rescued > expected.displaced > 0
+  plan = Plan { seed: 1, count: 40, try_twins: true, threads: each(1, 3), round_batches: 2 }
+  expect run(Frozen.of(made_up.packed(term)), plan).twins == [expected, TwinTally {}]
+}

@@ -67,6 +67,21 @@ def check_added_sections():
         assert float(displaced) == len(after - before), row
 
 
+def check_chances(count):
+    """`students` counts what the lanes hand out, so it has to agree with the lotteries' own lists."""
+    totals = {name: [0, 0, 0] for name in students}
+    for number in range(1, count + 1):
+        for turn in csv.DictReader(odds("lottery", "term", str(number)).splitlines()):
+            outcomes = [turn["rank"] == "1", turn["sections"] == "", turn["missing"] != ""]
+            for column, happened in enumerate(outcomes):
+                totals[turn["student"]][column] += happened
+
+    _, *rows = csv.reader(odds("students", "term", "-n", str(count)).splitlines())
+    assert [row[0] for row in rows] == list(students)
+    for name, _, *chances in rows:
+        assert chances == [f"{times / count:.4f}" for times in totals[name]], name
+
+
 def use_one_core():
     os.sched_setaffinity(0, [min(os.sched_getaffinity(0))])
 
@@ -79,6 +94,7 @@ students = read("students", "student")
 
 check_lottery(2000)
 check_added_sections()
+check_chances(17)  # A whole batch, and one with spare lanes.
 assert odds("verify", "term", "-n", "200") == "The lanes matched a plain run in 200 lotteries.\n"
 assert len(odds("students", "term").splitlines()) == STUDENTS + 1
 if hasattr(os, "sched_setaffinity"):
