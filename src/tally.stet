@@ -7,7 +7,9 @@ import random { Rng }
 import ./batch { Batch, Block, Fallback, are_the_fallbacks }
 import ./chances { Chances }
 import ./draws { Draws, Orders, lanes, plain_draw }
-import ./options { Options }
+import ./lottery { Lotteries }
+import ./options { OptionId, Options }
+import ./plain
 import ./rescue { Effect, Reruns }
 import ./roster { Roster }
 import ./search { Run }
@@ -123,6 +125,30 @@ spec fn run_of(options: Options, places: [u16], stream: Rng) -> Run {
   )
 }
 
+// If the table was made from the term, that week is the one that a plain run of the lottery
+// follows.
+pub proof fn runs_the_plain_week(
+  lotteries: Lotteries,
+  options: Options,
+  places: [u16],
+  number: Int,
+) {
+  spec term = lotteries.term
+
+  require options.group_starts.size == term.groups.size + 1, places.size == options.layout.padding
+  require options.groups == term.students.map(student => student.group)
+  require every id, student in term.students {
+    options.listings[id].timetables == student.timetables
+  }
+
+  claim run_of(options, places, random.stream(lotteries.seed, number)).model
+    == plain.model_of(term, places, lotteries.draw(number))
+
+  draws_a_run(options, places, random.stream(lotteries.seed, number), 0)
+  draws.names_the_plain_order(lotteries, options, number)
+  options.numbers_every_student()
+}
+
 // How many of the runs' first turns get this option.
 spec fn times_given(options: Options, runs: [Run], turns: Int, option: Int) -> Int {
   runs.sum(run => range_list(0, turns).count(turn => run.chosen(options, turn) == option))
@@ -221,7 +247,9 @@ fn run_weeks(
     }
   }
 
-  prove runs[..numbers.size] == drawn_runs
+  // These two steps keep the search for the claims' proofs short.
+  prove runs[..numbers.size] == drawn_runs and weeks.turns_taken == options.students.size
+  proof weeks.has_the_fills(options, runs)
   prove every option in 0..times_chosen.size {
     times_listed(counted, numbers.size, option)
       == if option < options.students.size {

@@ -489,3 +489,8 @@ spec fn stands_for(turn: Turn, term: Term, options: Options, option: OptionId) -
     and choice == position
     and turn.sections == model.sections_at(student.timetables, position)
 }
+
+pub proof fn Batch.has_the_fills(self, options: Options, runs: [Run]) {
+  require @follows(options, runs)
+  claim every k, run in runs { @fills.get(k) == fills_before(run.model, @turns_taken) }
+}

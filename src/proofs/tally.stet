@@ -38,7 +38,7 @@ proof fn turns_add_up(
   end: Size,
   lane: Size,
   turns: Size,
-  option: options.OptionId,
+  option: OptionId,
 ) {
   require are_the_fallbacks(listed, options, runs, 0, end),
     lane < runs.size,
