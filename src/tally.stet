@@ -50,7 +50,7 @@ pub data Tally {
 
 // One thread's counts and scratch space.
 type Worker {
-  roster: Frozen<Roster>,
+  roster: Frozen<Roster>,   // Kept here so that the claim below can tie the reruns to it.
   times_chosen: List<u16>,  // For each option. A favorite's stays at 0.
   sections: List<SectionTally>,
   twins: List<TwinTally>,
