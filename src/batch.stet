@@ -124,7 +124,6 @@ pub proof fn fills_are_the_last_places(week: Model, turn: u32) {
 
   if turn == 0 { return }
   fills_are_the_last_places(week, turn - 1)
-  model.a_turn_takes_its_places(week, turn - 1)
   each_taken_section_fills_once(week, turn - 1, week.given(turn - 1))
   prove every fill in fills_before(week, turn - 1) {
     fills_before(week, turn - 1).count_of(fill) > 0
@@ -229,10 +228,6 @@ inline fn load_block(orders: Orders, start: Size, turns: TurnCount, edit block: 
   }
 
   for k in 0..lanes {
-    invariant every at in 0..k * block_turns {
-      at % block_turns >= turns or block[at] == orders[at / block_turns][start + at % block_turns]
-    }
-
     block[k * block_turns..][..turns].copy_from(orders[k][start..start + turns])
   }
 }
@@ -256,7 +251,6 @@ fn Batch.take_block<n>(
   edit searching = block.searching
   edit found = block.found
   var count: Size = 0
-  prove span.has_masks(options, @full)
   if not @is_quiet {
     count = test_favorites<n>(options, @full, choices, turns, edit searching, span)
   }
@@ -264,8 +258,6 @@ fn Batch.take_block<n>(
   search_fallbacks<n>(options, @full, count, edit searching, edit found, span)
   proof span.starts_unchanged(options, choices, found.positions)
   for i in 0..count {
-    invariant span.lists_changes(options, choices, found.positions, i)
-
     proof span.notes_a_search(options, choices, found.positions, i, count, found.options[i])
     choices[found.positions[i]] = found.options[i]
   }
@@ -311,17 +303,7 @@ inline fn mark_full(edit full: [u32], lane: Lane, fills: [Fill]) {
     }
   }
 
-  for done, fill in fills {
-    invariant every section, mask in full {
-      every k in 0..lanes {
-        has_bit(mask, k)
-          == (has_bit((old full)[section], k)
-            or (k == lane and fills[..done].any(each => each.section == section)))
-      }
-    }
-
-    full[fill.section] |= u32(1) << lane
-  }
+  for fill in fills { full[fill.section] |= u32(1) << lane }
 }
 
 // The lotteries in batch `index`, when those numbered 1 to `count` are shared out among batches.

@@ -60,7 +60,6 @@ pub inline fn all_if(condition: Bool) -> Mask {
 pub inline fn has_any(mask: Mask) -> Bool {
   claim result == any lane in 0..lanes { is_on(mask, lane) }
 
-  prove every i, word in mask { word == 0 or is_on(mask, 32 * i + word.trailing_zeros()) }
   masks.bitmask_x16(i => mask[i] != 0) != 0
 }
 
@@ -147,7 +146,6 @@ pub inline fn increment(edit counter: [Digit], selected: Mask) {
 
   var carry = selected, at: Size = 0
   while has_any(carry) {
-    invariant at <= counter.size and counter[at..] == (old counter)[at..]
     invariant every lane in 0..lanes {
       topped_by(counter[..at], lane, count_in((old counter)[at..], lane) + Int(is_on(carry, lane)))
         == count_in(old counter, lane) + Int(is_on(selected, lane))
@@ -201,9 +199,7 @@ pub inline fn decrement(edit counter: [Digit], selected: Mask) -> Mask {
   claim every lane in 0..lanes { is_on(result, lane) == (count_in(counter, lane) > 0) }
 
   var borrow = copy selected, above_zero = no_lanes
-  proof constant_masks()
   for at in 0..counter.size {
-    invariant counter[at..] == (old counter)[at..]
     invariant every lane in 0..lanes {
       topped_by(counter[..at], lane, count_in((old counter)[at..], lane) - Int(is_on(borrow, lane)))
         == count_in(old counter, lane) - Int(is_on(selected, lane))
@@ -232,7 +228,6 @@ pub inline fn count_absences(edit digit: Digit, all: [Mask], listed: [u32]) -> M
 
   var total = [[u32(0); words]; digit_bits], above_zero = no_lanes
   proof constant_masks()
-  prove every mask in total { mask == no_lanes }
   for done, at in listed {
     invariant every lane in 0..lanes {
       digit_in(total, lane) == absences(all, listed[..done], lane) % 64
@@ -243,7 +238,6 @@ pub inline fn count_absences(edit digit: Digit, all: [Mask], listed: [u32]) -> M
 
   for bit in 0..digit_bits {
     invariant every lower in 0..bit { digit[lower] == total[lower] }
-    invariant every lane in 0..lanes { is_on(above_zero, lane) == (low_bits(total, lane, bit) > 0) }
 
     for i in 0..words { digit[bit][i] = total[bit][i] }
     above_zero = either(above_zero, total[bit])
@@ -294,11 +288,7 @@ inline fn set_count_bit(edit counter: [Digit], lane: Lane, bit: Size, value: u32
   }
 
   edit mask = counter[bit / digit_bits][bit % digit_bits]
-  spec before = mask
   mask[lane / 32] |= value << (lane % 32)
-  prove every each in 0..lanes {
-    is_on(mask, each) == (is_on(before, each) or (each == lane and value == 1))
-  }
 }
 
 // Every lane's count. Each has to fit in 32 bits.
@@ -334,17 +324,8 @@ inline fn set_in_lanes(edit totals: [u32; lanes], mask: Mask, bit: Size) {
 
   value = u32(1) << bit
   for i in 0..words {
-    invariant every lane, total in totals {
-      total == (old totals)[lane] | if lane < i * 32 and is_on(mask, lane) { value } else { 0 }
-    }
-
     word = mask[i]
     for k in 0..32 {
-      invariant every lane, total in totals {
-        total
-          == (old totals)[lane] | if lane < i * 32 + k and is_on(mask, lane) { value } else { 0 }
-      }
-
       totals[i * 32 + k] |= if ((word >> k) & 1) != 0 { value } else { 0 }
     }
   }
@@ -367,13 +348,7 @@ pub spec fn Total.in_lane(self, lane: Int) -> Int {
 pub fn Total.new(most_masks: Size) -> Total {
   claim every lane in 0..lanes { result.in_lane(lane) == 0 }
 
-  counter = List.filled(digits_for(most_masks), zero)
-  proof constant_masks()
-  prove every lane in 0..lanes { count_in(counter, lane) == 0 } by {
-    bits_give_the_count(counter, lane, 0)
-  }
-
-  Total { counter }
+  Total { counter: List.filled(digits_for(most_masks), zero) }
 }
 
 pub inline fn Total.add(edit self, mask: Mask) {

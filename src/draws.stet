@@ -47,7 +47,6 @@ pub proof fn higher_groups_choose_first(options: Options, order: [OptionId]) {
     }
   }
 
-  prove every favorite in order { order.count_of(favorite) > 0 }
   prove every later in 0..order.size {
     every earlier in 0..later {
       options.group_of(order[earlier]) <= options.group_of(order[later])
@@ -161,17 +160,6 @@ pub fn Draws.next_groups(edit self, count: Size, edit orders: Orders) {
   var pool = List<OptionId>()
   for group in from..to {
     invariant orders.size == lanes and first_turn <= @group_starts[group] <= @group_starts[to]
-    invariant every order in orders { order.size == turns }
-    invariant every k in 0..lanes {
-      @generators.follow(k, plain_draw(@streams[k], @group_starts, group).rng)
-    }
-
-    invariant every k, order in orders {
-      @generators.has_dropped(k)
-        or plain_draw(@streams[k], @group_starts, from).order
-            + order[..@group_starts[group] - first_turn]
-          == plain_draw(@streams[k], @group_starts, group).order
-    }
 
     (start, end) = (@group_starts[group] - first_turn, @group_starts[group + 1] - first_turn)
     spec plain = plain_generators(@streams, @group_starts, group)
@@ -190,25 +178,13 @@ pub fn Draws.next_groups(edit self, count: Size, edit orders: Orders) {
             == plain_draw(@streams[k], @group_starts, group + 1).order)
     } by {
       one_more_group(@streams[k], @group_starts, group)
-      prove order[..end] == order[..start] + order[start..end]
     }
   }
 
   @groups_drawn = to
   for k in 0..lanes {
-    invariant orders.size == lanes
-    invariant every lane, order in orders {
-      order.size == turns
-        and ((lane >= k and @generators.has_dropped(lane))
-          or plain_draw(@streams[lane], @group_starts, from).order + order
-            == plain_draw(@streams[lane], @group_starts, to).order)
-    }
-
-    invariant every lane in 0..k { is_fair(orders[lane], first_turn, @group_starts) }
-
     proof plain_draws_are_fair(@streams[k], @group_starts, from, to)
     if @generators.least_fraction[k] == 0 { orders[k].copy_from(@drawn_singly(k)[first_turn..]) }
-    prove orders[k] == plain_draw(@streams[k], @group_starts, to).order[first_turn..]
   }
 }
 
@@ -240,7 +216,6 @@ fn Generators.shuffle(
   pool.grow_to(end - start, 0)
   spec picked = orders
   for k in 0..lanes {
-    invariant orders.size == lanes and every lane in k..lanes { orders[lane] == picked[lane] }
     invariant every lane in 0..k {
       orders[lane].size == picked[lane].size
         and orders[lane][..start] == picked[lane][..start]
@@ -292,11 +267,6 @@ simd fn Generators.pick_swaps(
       least_fraction[k] == 0
         or (@least_fraction[k] > 0
           and lane_of(state, k) == rng_at(plain[k], size, end - 1).stand_in())
-    }
-
-    invariant orders.size == lanes and every k, order in orders {
-      starts_alike(order, (old orders)[k], start)
-        and (least_fraction[k] == 0 or has_picks(order, start, end, plain[k], size))
     }
 
     rows = min(end - 1, tile_rows)
@@ -388,11 +358,9 @@ simd fn deal(first: OptionId, edit pool: [OptionId], edit order: [u32]) {
 
   for i in 0..pool.size { pool[i] = first + u32(i) }
   spec group = pool
-  prove group == favorites_between(first, first + order.size)
   if pool.is_empty() { return }
 
   for i in reverse 1..pool.size {
-    invariant every earlier in 1..i { order[earlier] == (old order)[earlier] }
     invariant i >= 1 and dealt_below(pool, old order, i) + order[i..] == dealt(group, old order)
 
     pick = order[i]

@@ -119,8 +119,6 @@ pub fn parse<E>(
   var parsed = header_size(unparsed) else unparsed.size
   var intake = Intake { header: copy unparsed[..parsed] }
   loop {
-    invariant intake.students.suit(catalog.sections)
-
     unparsed = copy unparsed[parsed..]
     has_more = has_more and read_more(edit unparsed, pieces_at_once * piece_size, next_students)
     var cuts: List<Size> = [0] + split.split_offsets(unparsed, piece_size)
@@ -203,8 +201,6 @@ fn Piece.parse(catalog: Catalog, header: Str, rows: Str, lines_skipped: Size) ->
 
   var piece = Piece { lines: rows.bytes.count(byte => byte == '\n') }
   each_row(students_file, header + rows, lines_skipped, (row: StudentRow, line: Size) => {
-    invariant piece.students.suit(catalog.sections)
-
     piece.names.push((row.student, line))
     piece.students.add(catalog.sections, catalog.parse_student(row))
   }) catch e {

@@ -90,7 +90,6 @@ pub fn Ledger.new(sections: [Section], options: Options) -> Ledger {
   var takers = List<Mask>(), digits = List<Digit>()
   takers.reserve(options.students.size)
   digits.reserve(log_starts[0])
-  proof counters.constant_masks()
   Ledger {
     takers,
     digits,
@@ -269,8 +268,8 @@ pub inline fn Ledger.serve_alike<n>(
   (layout, words) = (options.layout, options.words[..])
   edit entries = @entries[..Int(layout.padding) + 1]
   for turn in first..end {
+    // Changing the entries alone keeps every lane's places right.
     invariant Books { ..books, entries, stocks: stage.at(turn).stocks([]) }.are_sound()
-    invariant every done in first..turn { stage.at(done).is_alike() }
 
     if turn + look_ahead < order.size { options.prefetch_favorite<n>(order[turn + look_ahead]) }
     row = layout.row<n>(words, order[turn])
@@ -327,8 +326,6 @@ inline fn take_alike<n>(
     stocks: with_taken(books.stocks, sections, all_lanes),
   }.are_sound()
 
-  proof counters.constant_masks()
-  prove with_taken(books.stocks, [], all_lanes) == books.stocks
   for slot in 0..layout.slots<n>() {
     spec done = min(slot, sections.size)
     spec now = Books {
@@ -396,8 +393,6 @@ pub inline fn Ledger.serve<n>(
 
   spec takers = Takers { masks: @takers, logged: due.logged, is_logged }
   proof books.carry_over(books.stocks, takers)
-  prove @takers[@takers_used..@takers_used + @taken.size][..count]
-    == @takers[@takers_used..@takers_used + count]
   pending_count = @take_shared<n>(options, count, is_logged, stage)
   for i in 0..pending_count {
     invariant @digits_used <= @digits.size and @books(due, @pending[i..pending_count]).are_sound()
@@ -439,13 +434,11 @@ inline fn choose<n>(
   (layout, words) = (options.layout, options.words[..])
   var option = favorite, next = options.fallbacks[favorite], count: Size = 0
   var waiting = all_lanes, missing = no_lanes
-  proof counters.constant_masks()
   proof everyone_starts_at_the_favorite(stage)
   loop {
     invariant next == options.next(option)
       and count <= min(taken.size, takers.size)
       and is_waiting_at(stage, option, waiting)
-    invariant are_choices_before(stage, option, taken[..count], takers[..count])
     invariant every lane in 0..lanes {
       is_on(missing, lane) == (not is_on(waiting, lane) and stage.misses(lane))
     }
@@ -479,13 +472,7 @@ inline fn open_lanes<n>(layout: Layout, row: [u32], open: [Mask], waiting: Mask)
   }
 
   var taking = waiting
-  for slot in 0..layout.slots<n>() {
-    invariant every lane in 0..lanes {
-      is_on(taking, lane) == (is_on(waiting, lane) and is_open_in(layout, row, open, slot, lane))
-    }
-
-    taking = both(taking, open[layout.section<n>(row, slot)])
-  }
+  for slot in 0..layout.slots<n>() { taking = both(taking, open[layout.section<n>(row, slot)]) }
 
   taking
 }
@@ -548,8 +535,6 @@ inline fn Ledger.take_shared<n>(
       @takers[@takers_used..@takers_used + count],
       done,
     )
-    prove @taken[..count][..done] == @taken[..done]
-      and @taken[..count][..done + 1] == @taken[..done + 1]
     taker = Taker { at, in_lane_0: Int(counters.has(@takers[at], 0)), is_logged }
     row = layout.row<n>(words, option)
     log_row<n>(
@@ -609,7 +594,6 @@ inline fn log_row<n>(
   claim fields_of(entries[layout.padding]).shared
     >= fields_of(books.entries[layout.padding]).shared - 7
 
-  prove with_taken(books.stocks, [], mask) == books.stocks
   for slot in 0..layout.slots<n>() {
     spec stocks = with_taken(books.stocks, sections[..min(slot, sections.size)], mask)
     spec now = Books { ..books, entries, logs, pending: pending.first_items(pending_count), stocks }
@@ -792,15 +776,9 @@ inline fn count_many_absences(edit counter: [Digit], takers: [Mask], log: [u32])
       and is_on(result, lane) == (count_in(counter, lane) > 0)
   }
 
-  proof counters.constant_masks()
   counters.clear(edit counter)
   var above_zero = no_lanes
-  for done, at in log {
-    invariant every lane in 0..lanes {
-      count_in(counter, lane) == absences(takers, log[..done], lane)
-        and is_on(above_zero, lane) == (count_in(counter, lane) > 0)
-    }
-
+  for at in log {
     spared = differing(takers[at], all_lanes)
     above_zero = either(above_zero, spared)
     counters.increment(edit counter, spared)

@@ -75,7 +75,6 @@ pub proof fn places_only_fall(model: Model, section: Int, earlier: Int, later: I
 
   if later > 0 {
     places_only_fall(model, section, min(earlier, later - 1), later - 1)
-    if later <= model.wishes.size { gets_the_best_that_is_open(model, later - 1) }
   }
 }
 
@@ -113,15 +112,11 @@ pub proof fn a_twin_waits_until_full(model: Model, section: SectionId, extra: u1
   }
 
   if turn == 0 { return }
-  if turn > 1 { places_only_fall(model, section, turn - 2, turn - 1) }
   a_twin_waits_until_full(model, section, extra, turn - 1)
+
+  // The section had a place with or without its twin, so the last turn saw the same open
+  // timetables.
   prove every timetable in model.wishes[turn - 1] {
     twinned.is_open(turn - 1, timetable.sections) == model.is_open(turn - 1, timetable.sections)
   }
-
-  gets_the_best_that_is_open(model, turn - 1)
-  gets_the_best_that_is_open(twinned, turn - 1)
-  prove twinned.choice(turn - 1) == model.choice(turn - 1)
-  a_turn_takes_its_places(model, turn - 1)
-  a_turn_takes_its_places(twinned, turn - 1)
 }

@@ -1,4 +1,4 @@
-// One enrollment week, a student at a time. This is the definition that the vector code must match.
+// One enrollment week, a student at a time. The vector code has to match this.
 import ./model { Model }
 import ./term { Choice, SectionId, StudentId, Term, Timetable, can_attend }
 
@@ -51,15 +51,8 @@ pub fn enroll(term: Term, places: [u16], order: [StudentId]) -> List<Turn> {
   for done, student in order {
     invariant turns.size == done and left.size == places.size
     invariant every id, limit in places { left[id] + taken(turns, id) == limit }
-    invariant every at, turn in turns {
-      turn.student == order[at]
-        and is_best(turn, term.students[order[at]].timetables, places, turns[..at])
-    }
 
     invariant every id, count in left { count == week.left(done, id) }
-    invariant every at, turn in turns {
-      turn.sections == week.given(at) and (turn.choice else week.wishes[at].size) == week.choice(at)
-    }
 
     listed = term.students[student].timetables
     var turn = Turn { student, choice: none, sections: [] }
@@ -69,14 +62,11 @@ pub fn enroll(term: Term, places: [u16], order: [StudentId]) -> List<Turn> {
     }
 
     proof model.gets_the_best_that_is_open(week, done)
-    proof model.a_turn_takes_its_places(week, done)
-    prove week.wishes[done] == listed
     prove every timetable in listed {
       week.is_open(done, timetable.sections) == timetable.sections.all(id => left[id] > 0)
     }
 
     prove (turn.choice else listed.size) == week.choice(done)
-    prove turn.sections == week.given(done)
     take_places(edit left, turn.sections)
     turns.push(turn)
   }

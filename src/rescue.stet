@@ -89,8 +89,6 @@ pub fn Reruns.new(sections: [Section], options: Options) -> Reruns {
   places = sections.map(section => u16(section.capacity))
   var full_from_start = List<SectionId>()
   for id, count in places {
-    invariant are_the_empty_ones(full_from_start, places[..id])
-
     if count == 0 { full_from_start.push(u32(id)) }
   }
 
@@ -126,7 +124,6 @@ pub fn Reruns.effects(
   while found.size < twins.size {
     invariant @ledger.is_for(options, @places) and start.is_of(run) and found.size <= twins.size
     invariant found.size == twins.size or start.turn <= twins[found.size].turn
-    invariant every at, effect in found { whole.has_effect(at, effect) }
 
     chunk = twins[found.size..].first_items(@twins_at_once)
     trial: ProofOnly<Trial> = proof_only(Trial { options, run, twins: chunk })
@@ -203,7 +200,6 @@ simd fn rerun<n>(
     spec stage = trial.stage(min(added, twins.size), turn)
 
     invariant ledger.follows(stage) and trial.has_counted(stage, changes)
-    invariant turn <= trial.turn_of(added) and if added > twins.size { turn == order.size }
     invariant if added == twins.size { turn == twins[twins.size - 1].turn }
     invariant if added > twins.size {
       start.is_of(trial.run) and start.turn == twins[twins.size - 1].turn
@@ -270,6 +266,7 @@ inline fn serve_turns<n>(
 
   var turn = first
   loop {
+    // Every lane's places, and its rescued and displaced so far, are those of its own whole week.
     invariant turn <= end
       and ledger.follows(stage.at(turn))
       and trial.has_counted(stage.at(turn), changes)

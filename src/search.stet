@@ -89,7 +89,6 @@ pub proof fn Run.reaches_a_whole_row(self, options: Options, turn: Int, option: 
   claim @is_open(options, turn, option) == @model.is_open(turn, sections)
 
   options.holds(@order[turn], options.position_of(@order[turn], option))
-  prove every slot, id in sections { options.slot(option, slot) == id }
 }
 
 pub proof fn Run.stops_at_the_first_open_row(self, options: Options, turn: Int, option: Int) {
@@ -108,14 +107,11 @@ pub proof fn Run.stops_at_the_first_open_row(self, options: Options, turn: Int, 
 
   @reaches_a_whole_row(options, turn, option)
   options.holds(@order[turn], options.position_of(@order[turn], option))
-  model.gets_the_best_that_is_open(@model, turn)
 }
 
 pub proof fn Run.reaches_its_choice(self, options: Options, turn: Int) {
   require @is_of(options), 0 <= turn < @order.size
   claim @reaches(options, turn, @chosen(options, turn))
-
-  options.holds(@order[turn], 0)
 }
 
 // The packed row that a lane hands out has just the model's sections, and none of them clash.
@@ -128,6 +124,5 @@ pub proof fn Run.hands_out_no_clash(self, roster: Roster, turn: Int) {
   claim options.layout.lists(row, @model.given(turn))
   claim can_attend(roster.sections, @model.given(turn))
 
-  model.gets_the_best_that_is_open(@model, turn)
   options.holds(@order[turn], @model.choice(turn))
 }

@@ -214,7 +214,6 @@ fn run_weeks(
   while draws.groups_drawn < groups {
     invariant are_the_fallbacks(counted, options, runs, 0, weeks.turns_taken)
       and has_counted(old times_chosen, times_chosen, counted, numbers.size)
-    invariant draws.streams == streams and draws.group_starts == options.group_starts
     invariant weeks.follows(options, runs)
       and weeks.turns_taken == options.group_starts[draws.groups_drawn]
     invariant if step >= groups and draws.groups_drawn > 0 {
@@ -229,14 +228,11 @@ fn run_weeks(
       batch.is_part_of(order, runs[k].order, first_turn)
         and runs[k].order.size == options.students.size
     } by {
-      draws_a_run(options, places, streams[k], drawn)
       draws_a_run(options, places, streams[k], draws.groups_drawn)
     }
 
     var start: Size = 0
     while start < orders[0].size {
-      invariant are_the_fallbacks(counted, options, runs, 0, weeks.turns_taken)
-        and has_counted(old times_chosen, times_chosen, counted, numbers.size)
       invariant weeks.follows(options, runs)
         and weeks.turns_taken == first_turn + start
         and start <= orders[0].size
@@ -270,8 +266,6 @@ inline fn count_fallbacks(block: Block, lanes_used: Size, edit times_chosen: [u1
   claim has_counted(old times_chosen, times_chosen, block.fallbacks(), lanes_used)
 
   for i in 0..block.fallback_count {
-    invariant has_counted(old times_chosen, times_chosen, block.fallbacks()[..i], lanes_used)
-
     fallback = block.fallback(i)
     if fallback.lane < lanes_used { times_chosen[fallback.option] += 1 }
   }

@@ -103,7 +103,6 @@ fn check_batch(lotteries: Lotteries, roster: Roster, index: Int, count: Int) {
 fn students_in(options: Options, order: [OptionId]) -> List<StudentId> {
   claim batch.favorites_of(options, result) == order
 
-  proof options.numbers_every_student()
   order.map(favorite => options.students[favorite])
 }
 

@@ -81,10 +81,6 @@ inline fn closed_lanes<n>(layout: Layout, words: [u32], full: [u32], option: Row
     }
   } else {
     for slot in 0..layout.width {
-      invariant every k in 0..lanes {
-        closed[k] == full_in_any(layout, layout.row_in(words, option[k]), full, slot)
-      }
-
       offset = u32(layout.word_of<n>(slot))
       for k in 0..lanes {
         loaded[0][k] = load_word(layout, words, option[k], row_words, offset)
@@ -169,14 +165,12 @@ simd fn test_favorites<n>(
     count = searching.add(count, position, favorite, is_closed)
   }
 
-  spec favorites = searching.options
   for edit option in searching.options[..count] {
     option = fallbacks[option]
     words.prefetch(Int(option) * layout.row_words<n>())
     words.prefetch(Int(option) * layout.row_words<n>() + 16)
   }
 
-  prove every at in 0..count { searching.options[at] == options.next(favorites[at]) }
   count
 }
 

@@ -32,11 +32,11 @@ inline fn settle_lane<n>(
   run: ProofOnly<Run> = proof_only(span.runs[k])
   var first: Size = 0, count = changes
   loop {
+    // The turns before `first` have taken their places, and no later one has taken any.
     invariant first <= turns and is_at(run.model, turns_before + first, left, fills)
     invariant span.is_settled(options, block, start + first)
       and span.lists_changes(options, block, changed, count)
 
-    proof span.lane_is_reached(options, block, changed, count, k)
     stop = take_places<n>(
       options,
       turns_before,
@@ -46,7 +46,6 @@ inline fn settle_lane<n>(
       edit fills,
       run,
     )
-    proof span.settles_more(options, block, k, first, stop else turns)
     turn = stop else return count
     option = next_open<n>(options, block[start + turn], left, run, proof_only(turns_before + turn))
     spec (block_before, changed_before, count_before) = (block, changed, count)
@@ -86,10 +85,7 @@ inline fn next_open<n>(
   proof run.stops_at_the_first_open_row(options, turn, closed)
   var option = options.after(closed)
   loop {
-    invariant run.reaches(options, turn, option) and option >= options.students.size
-
     proof run.reaches_a_whole_row(options, turn, option)
-    proof run.stops_at_the_first_open_row(options, turn, option)
     row = layout.row<n>(options.words, option)
     var least = u16.max_value()
     for slot in 0..layout.slots<n>() {
@@ -131,9 +127,6 @@ fn take_places<n>(
 
   (layout, words) = (options.layout, options.words[..])
   for turn in first..chosen.size {
-    invariant is_at(run.model, turns_before + turn, left, fills)
-    invariant every done in first..turn { chosen[done] == run.chosen(options, turns_before + done) }
-
     taking: ProofOnly<Taking> = proof_only(
       Taking {
         model: run.model,
@@ -174,7 +167,6 @@ inline fn take_row<n>(
     invariant taking.has_taken(min(slot, taking.sections.size), left, fills)
 
     section = layout.section<n>(row, slot)
-    proof if slot < taking.sections.size { taking.one_more(slot) }
     count = left[section]
     if count > 1 {
       left[section] = count - 1
@@ -187,11 +179,6 @@ inline fn take_row<n>(
       give_back(layout, row, slot, edit left, edit fills, taking)
       return false
     }
-  }
-
-  proof model.a_turn_takes_its_places(taking.model, taking.turn)
-  prove every id in taking.sections {
-    includes(taking.sections, id) and left[id] == taking.model.left(taking.turn, id) - 1
   }
 
   true
@@ -212,7 +199,6 @@ fn give_back(
   for slot in reverse 0..slots {
     invariant taking.has_taken(slot, left, fills)
 
-    proof taking.one_more(slot)
     section = layout.section<0>(row, slot)
     if left[section] == 0 { _ = fills.pop() }
     left[section] += 1

@@ -68,7 +68,6 @@ fn find_favorites(options: Options, order: [StudentId]) -> List<OptionId> {
   claim result == favorites_of(options, order)
     and every favorite in result { favorite < options.students.size }
 
-  proof options.numbers_every_student()
   order.map(id => options.favorites[id])
 }
 
@@ -96,7 +95,6 @@ fn Batch.take_all_turns(
   var chosen = copy orders, block = Block.new(), start: Size = 0
   spec var noted = List<Fallback>()
   while start < orders[0].size {
-    invariant @follows(options, runs) and @turns_taken == start and start <= orders[0].size
     invariant are_the_fallbacks(noted, options, runs, 0, start)
       and has_noted(chosen, noted, options, runs)
 
@@ -106,7 +104,6 @@ fn Batch.take_all_turns(
 
       fallback = block.fallback(i)
       prove block.fallbacks().count_of(fallback) > 0
-      prove noted + block.fallbacks()[..i + 1] == noted + block.fallbacks()[..i] + [fallback]
       chosen[fallback.lane][fallback.turn] = fallback.option
     }
 
@@ -135,7 +132,6 @@ pub fn Week.turns(self, term: Term, options: Options) -> List<Turn> {
   turns.reserve(@order.size)
   for at, student in @order {
     choice = options.choice(student, @chosen[at])
-    proof options.numbers_every_student()
     proof options.holds(options.favorites[student], 0)
     turns.push(Turn { student, choice, sections: term.students[student].sections(choice) })
   }
@@ -154,17 +150,8 @@ pub proof fn Week.matches_a_plain_run(self, term: Term, options: Options, places
   }
 
   spec run = Run.new(options, places, favorites_of(options, @order))
-  options.numbers_every_student()
-  prove every id, student in term.students {
-    options.listing(options.favorites[id]).timetables == student.timetables
-  }
 
   prove run.model == plain.model_of(term, places, @order)
-  prove every at, id in @order {
-    options.position_of(options.favorites[id], run.chosen(options, at)) == run.model.choice(at)
-  } by {
-    options.holds(options.favorites[id], 0)
-  }
 }
 
 // For each section, the turn that took its last place.

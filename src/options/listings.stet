@@ -129,7 +129,6 @@ inline fn Reader.read_number(edit self) -> u32 {
 
   proof if @unread.size > 0 {
     prove encoded(@unread) == leb128.encoding(Int(@unread[0])) + encoded(@unread[1..])
-    leb128.reads_back(@varints[@at..], @unread[0])
   }
 
   number = leb128.read(@varints, edit @at) else panic("every option was written whole")

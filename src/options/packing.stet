@@ -19,7 +19,6 @@ pub fn Options.new(
   favorites = inverse(students)
   fallbacks = find_fallbacks(parts, students)
   layout = Layout.new(most_sections(parts), u32(section_count))
-  proof lists_are_apart(fallbacks, students, favorites, listings)
   Options {
     words: pack_all(parts, layout, favorites, fallbacks),
     group_starts: find_group_starts(students, groups, group_count),
@@ -37,9 +36,7 @@ fn by_group(groups: [GroupId]) -> List<StudentId> {
   claim keeps_file_order(result, groups)
 
   var students = List.filled_by(groups.size, id => u32(id))
-  spec unsorted = students
   students.sort_by_int(id => groups[id])
-  prove every id in 0..groups.size { unsorted[id] == id and students.has(unsorted[id]) }
   students
 }
 
@@ -48,11 +45,7 @@ fn inverse(students: [StudentId]) -> List<OptionId> {
   claim result.size == students.size and are_inverses(students, result)
 
   var favorites = List.filled(students.size, u32(0))
-  for favorite, id in students {
-    invariant every done in 0..favorite { favorites[students[done]] == done }
-
-    favorites[id] = u32(favorite)
-  }
+  for favorite, id in students { favorites[id] = u32(favorite) }
 
   favorites
 }
@@ -81,10 +74,6 @@ fn find_fallbacks(parts: [Listings], students: [StudentId]) -> List<OptionId> {
     invariant fallbacks.size == favorite + 1
       and fallbacks[0] == students.size
       and is_rising(fallbacks)
-    invariant every done in 0..favorite {
-      listings.get(students[done]) is some(listing)
-        and fallbacks[done + 1] == fallbacks[done] + listing.timetables.size
-    }
 
     fallbacks.push(fallbacks[favorite] + timetable_counts[id])
   }
@@ -120,22 +109,14 @@ fn pack_all(
   var id: Size = 0, sections = List<SectionId>()
   for parts_done, part in parts {
     invariant id == joined(parts[..parts_done]).size and id <= listings.size
-    invariant every done in 0..id {
-      has_rows(layout, words, fallbacks, favorites[done], listings[done])
-    }
 
     proof part_is_joined(parts, parts_done)
     spec first = id
     var reader = Reader { varints: part.varints, unread: proof_only(numbers_from(part.added, 0)) }
     for at, count in part.timetable_counts {
       invariant id == first + at and reader.unread == numbers_from(part.added, at)
-      invariant every done in 0..id {
-        has_rows(layout, words, fallbacks, favorites[done], listings[done])
-      }
 
       spec before = words
-      prove listings[id] == part.added[at]
-      prove reader.unread == listings[id].numbers(0) + numbers_from(part.added, at + 1)
       rows = Rows {
         favorite: favorites[id],
         first_fallback: fallbacks[favorites[id]],
@@ -176,15 +157,6 @@ inline fn Reader.pack_student(
   spec rest = @unread[listing.numbers(0).size..]
   for position in 0..rows.count + 1 {
     invariant @unread == listing.numbers(position) + rest
-    invariant packs_first(layout, words, rows.favorite, rows.first_fallback, listing, position)
-    invariant keeps_other_rows(
-      layout,
-      old words,
-      words,
-      rows.favorite,
-      rows.first_fallback,
-      rows.count,
-    )
 
     spec listed = sections_at(listing.timetables, position)
     option = if position == 0 { rows.favorite } else { rows.first_fallback + position - 1 }
@@ -215,11 +187,4 @@ inline fn Layout.pack_option(
   }
 
   @pack(edit words.chunk(option, @row_words<0>()), sections, misses_required)
-  prove @row_in(words, option) == words[option * @row_size()..option * @row_size() + @row_size()]
-  prove every other: Int {
-    other == option or @row_in(words, other) == @row_in(old words, other)
-  } by {
-    prove if other < option { other * @row_size() + @row_size() <= option * @row_size() }
-    prove if other > option { option * @row_size() + @row_size() <= other * @row_size() }
-  }
 }

@@ -69,11 +69,6 @@ proof fn masks_split_a_row(row: Row, mask: u64, used: u32) {
       == row[..used].count_of(item)
   }
 
-  prove every k in 0..lanes {
-    has_bit(inside, k) == (k < used and has_bit(mask, k))
-      and has_bit(outside, k) == (k < used and not has_bit(mask, k))
-  } by bits
-
   picks_add_up(row, inside, outside, used, lanes)
 }
 
@@ -102,12 +97,6 @@ spec fn marks_only_full(full: [u32], lane: Int, model: Model, turn: Int) -> Bool
 proof fn marks_stay_true(full: [u32], lane: Int, week: Model, earlier: Int, later: Int) {
   require 0 <= earlier <= later, marks_only_full(full, lane, week, earlier)
   claim marks_only_full(full, lane, week, later)
-
-  prove every section in 0..full.size {
-    0 <= week.left(later, section) <= week.left(earlier, section)
-  } by {
-    model.places_only_fall(week, section, earlier, later)
-  }
 }
 
 proof fn fills_are_full(week: Model, turn: Int) {
@@ -118,7 +107,6 @@ proof fn fills_are_full(week: Model, turn: Int) {
 
   if turn == 0 { return }
   fills_are_full(week, turn - 1)
-  model.a_turn_takes_its_places(week, turn - 1)
   prove every fill in fills_before(week, turn) {
     fill.section < week.places.size and week.left(turn, fill.section) == 0
   } by {
@@ -137,7 +125,6 @@ proof fn each_taken_section_fills_once(week: Model, turn: u32, taken: [SectionId
 
   if taken.is_empty() { return }
   each_taken_section_fills_once(week, turn, taken[..taken.size - 1])
-  Taking { model: week, turn: Int(turn), sections: taken }.one_more(taken.size - 1)
 }
 
 // One turn's attempt to take some sections.
@@ -158,28 +145,6 @@ spec fn Taking.has_taken(self, count: Int, left: [u16], fills: [Fill]) -> Bool {
     and every section in 0..@model.places.size {
       left[section] == @model.left(@turn, section) - Int(includes(@sections[..count], section))
     }
-}
-
-proof fn Taking.one_more(self, count: Int) {
-  spec next = @sections[count]
-
-  require 0 <= count < @sections.size, options.are_distinct_sections(@sections, @model.places.size)
-
-  claim not includes(@sections[..count], next)
-  claim every section: Int {
-    includes(@sections[..count + 1], section)
-      == (section == next or includes(@sections[..count], section))
-  }
-
-  claim fills_at(@model, @turn, @sections[..count + 1])
-    == fills_at(@model, @turn, @sections[..count])
-      + if @model.left(@turn, next) == 1 {
-        [Fill { turn: u32.wrap(@turn), section: next }]
-      } else {
-        []
-      }
-
-  prove @sections[..count + 1] == @sections[..count] + [next]
 }
 
 // The turns that a block covers, in each lane's run. `at` is always a position in the block.
@@ -278,8 +243,6 @@ proof fn some_section_is_full(layout: Layout, row: [u32], full: [u32], slots: In
 proof fn Span.reaches_a_row(self, options: Options, at: Int, option: Int) {
   require @reaches(options, at, option)
   claim has_row(options, option) and has_row(options, 0)
-
-  @runs[at / block_turns].reaches_a_whole_row(options, @turn(at), option)
 }
 
 proof fn Span.starts_at_the_favorite(self, options: Options, block: Choices, at: Int) {
@@ -289,7 +252,6 @@ proof fn Span.starts_at_the_favorite(self, options: Options, block: Choices, at:
     and has_row(options, block[at])
 
   @runs[at / block_turns].starts_at_the_favorite(options, @turn(at))
-  @reaches_a_row(options, at, block[at])
 }
 
 proof fn Span.moves_past_a_full_section(self, options: Options, full: [u32], at: Int, option: Int) {
@@ -308,14 +270,6 @@ proof fn Span.moves_past_a_full_section(self, options: Options, full: [u32], at:
 proof fn Span.starts_unchanged(self, options: Options, block: Choices, changed: [u32]) {
   require @has_favorites(options, block)
   claim @lists_changes(options, block, changed, 0)
-
-  prove every at, option in block {
-    if @has(at) {
-      @reaches(options, at, option) and option < options.students.size
-    }
-  } by {
-    @starts_at_the_favorite(options, block, at)
-  }
 }
 
 proof fn Span.notes_a_search(
@@ -331,8 +285,6 @@ proof fn Span.notes_a_search(
   require @lists_changes(options, block, found, i), @is_fallback(options, found[i], option)
   claim found[i] < block.size
     and @lists_changes(options, block.with_item_at(found[i], option), found, i + 1)
-
-  prove found[..count] == found[..i] + [found[i]] + found[i + 1..count]
 }
 
 proof fn Span.notes_a_move(
@@ -357,62 +309,11 @@ proof fn Span.notes_a_move(
   claim @lists_changes(options, block, changed, count) and @is_settled(options, block, at)
 }
 
-proof fn Span.lane_is_reached(
-  self,
-  options: Options,
-  block: Choices,
-  changed: [u32],
-  count: Size,
-  k: Lane,
-) {
-  require @runs.size == lanes, @lists_changes(options, block, changed, count)
-  claim count <= changed.size
-  claim every turn, option in block[k * block_turns..k * block_turns + @turns] {
-    @runs[k].reaches(options, @first_turn + turn, option)
-  }
-
-  prove every turn in 0..@turns {
-    @reaches(options, k * block_turns + turn, block[k * block_turns + turn])
-  }
-}
-
-proof fn Span.settles_more(self, options: Options, block: Choices, k: Lane, from: Int, to: Int) {
-  require @runs.size == lanes,
-    0 <= from <= to <= @turns,
-    @is_settled(options, block, k * block_turns + from)
-  require every turn, option in block[k * block_turns..k * block_turns + @turns] {
-    if from <= turn < to { option == @runs[k].chosen(options, @first_turn + turn) }
-  }
-
-  claim @is_settled(options, block, k * block_turns + to)
-  claim if to == @turns { @is_settled(options, block, (k + 1) * block_turns) }
-
-  prove every at in k * block_turns + from..k * block_turns + to {
-    block[k * block_turns..k * block_turns + @turns][at - k * block_turns] == block[at]
-      and block[at] == @runs[k].chosen(options, @turn(at))
-  }
-}
-
 spec fn fallback_at(block: Choices, first_turn: u32, at: u32) -> Fallback {
   Fallback {
     lane: at / block_turns,
     turn: first_turn + at % block_turns,
     option: block.get(at) else 0,
-  }
-}
-
-proof fn each_position_is_one_fallback(
-  block: Choices,
-  first_turn: u32,
-  changed: [u32],
-  one: Fallback,
-) {
-  spec at = u32.wrap(one.lane * block_turns + one.turn - first_turn)
-  claim changed.map(each => fallback_at(block, first_turn, each)).count_of(one)
-    == if one == fallback_at(block, first_turn, at) { changed.count_of(at) } else { 0 }
-
-  if changed.size > 0 {
-    each_position_is_one_fallback(block, first_turn, changed[..changed.size - 1], one)
   }
 }
 
@@ -430,8 +331,6 @@ proof fn Span.lists_the_fallbacks(self, options: Options, block: Choices, change
     at = u32.wrap(one.lane * block_turns + one.turn - @first_turn)
     listed.count_of(one)
       == if one == fallback_at(block, @first_turn, at) { changed.count_of(at) } else { 0 }
-  } by {
-    each_position_is_one_fallback(block, @first_turn, changed, one)
   }
 }
 
@@ -468,11 +367,8 @@ proof fn every_turn_is_noted(
   claim chosen[lane][turn] == runs[lane].chosen(options, turn)
 
   spec option = runs[lane].chosen(options, turn)
-  runs[lane].reaches_its_choice(options, turn)
-  runs[lane].reaches_a_whole_row(options, turn, option)
   if option >= options.students.size {
     prove noted.count_of(Fallback { lane, turn, option: u32(option) }) == 1
-    prove noted.has(Fallback { lane, turn, option: u32(option) })
   }
 }
 

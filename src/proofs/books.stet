@@ -240,16 +240,6 @@ pub proof fn Shape.has_room(self, section: Int) {
   claim @log_starts[section] <= @log_starts[section + 1]
 }
 
-proof fn counters_fit(extents: [Extent], digit_counts: [u8]) {
-  require extents.size == digit_counts.size,
-    every id, extent in extents { extent.size <= digit_counts[id] }
-  claim extents.sum(extent => extent.size) <= digit_counts.sum(digits => Int(digits))
-
-  if extents.size > 0 {
-    counters_fit(extents[..extents.size - 1], digit_counts[..extents.size - 1])
-  }
-}
-
 // Spells out an account.
 pub proof fn Books.look_up(self, section: Int) {
   spec account = @account(section)
@@ -275,9 +265,6 @@ pub proof fn Books.look_up(self, section: Int) {
       debts: debts_of(@pending, section),
       takers: @takers,
     }
-
-  @shape.has_room(section)
-  counters_fit(@extents, @shape.digit_counts)
 }
 
 // What the masks and the entries say between turns.
@@ -307,9 +294,7 @@ pub proof fn Books.carry_over(self, stocks: [Stock], takers: Takers) {
   claim after.are_sound()
 
   prove every section in 0..@padding() { after.account(section).is_sound() } by {
-    @look_up(section)
     @account(section).carries_over(stocks[section], takers)
-    prove after.account(section) == Account { ..@account(section), stock: stocks[section], takers }
   }
 }
 
@@ -362,7 +347,6 @@ pub proof fn Books.have_room_to_log(self, section: Int, mask: Mask) {
   claim fields_of(@entries[section]).in_lane_0 >= Int(is_on(mask, 0))
 
   @look_up(section)
-  @shape.has_room(section)
 }
 
 // `at` takes a place from the section's entry, and owes it if that was negative.
@@ -391,10 +375,7 @@ pub proof fn Books.log_a_take(self, section: Int, debt: u64, entry: Entry) {
   prove every other in 0..@padding() {
     other == section or after.account(other) == @account(other)
   } by {
-    @look_up(other)
     prove other == section or debts_of(after.pending, other) == debts_of(@pending, other)
-    prove other == section
-      or after.logs[@shape.log_starts[other]..@shape.log_starts[other + 1]] == @account(other).room
   }
 
   spec room = after.logs[@shape.log_starts[section]..@shape.log_starts[section + 1]]
@@ -469,11 +450,7 @@ pub proof fn Books.ignore_the_padding(self, entry: Entry, logs: [u32]) {
 
   claim after.are_sound()
 
-  prove every section in 0..@padding() { after.account(section) == @account(section) } by {
-    @look_up(section)
-    @shape.has_room(section)
-    prove logs[@shape.log_starts[section]..@shape.log_starts[section + 1]] == @account(section).room
-  }
+  prove every section in 0..@padding() { after.account(section) == @account(section) }
 }
 
 // The section has this counter now, in place of its old one or else after all the others.

@@ -58,13 +58,7 @@ proof fn bits_give_the_count(counter: [Digit], lane: Int, count: u64) {
 
   if counter.is_empty() {
     prove count == 0 or has_bit(count, count.trailing_zeros())
-    prove not has_count_bit(counter, lane, count.trailing_zeros())
     return
-  }
-
-  bits_go_by_digits(counter, lane)
-  prove every bit in 0..64 {
-    has_bit(count >> digit_bits, bit) == has_bit(count, bit + digit_bits)
   }
 
   bits_give_the_count(counter[1..], lane, count >> digit_bits)
@@ -97,6 +91,5 @@ proof fn same_bits_give_the_same_count(a: [Digit], b: [Digit], lane: Int) {
 
   if a.is_empty() { return }
   bits_go_by_digits(a, lane)
-  bits_go_by_digits(b, lane)
   same_bits_give_the_same_count(a[1..], b[1..], lane)
 }

@@ -1,20 +1,6 @@
 // Why the lanes draw the plain orders, and why those are fair.
 part of draws
 
-proof fn fair_turns_join(a: [OptionId], b: [OptionId], first: Int, group_starts: [Size]) {
-  require is_fair(a, first, group_starts), is_fair(b, first + a.size, group_starts)
-  claim is_fair(a + b, first, group_starts)
-}
-
-proof fn one_group_is_fair(order: [OptionId], group: Int, group_starts: [Size]) {
-  require 0 <= group < group_starts.size - 1, is_rising(group_starts)
-  require order.size == group_starts[group + 1] - group_starts[group]
-  require has_each_once(order, group_starts[group])
-  claim is_fair(order, group_starts[group], group_starts)
-
-  prove every favorite in order { order.count_of(favorite) > 0 }
-}
-
 proof fn a_range_has_each_once(order: [OptionId], first: Int) {
   require every at, favorite in order { favorite == first + at }
   claim has_each_once(order, first)
@@ -54,17 +40,10 @@ pub proof fn plain_draws_are_fair(stream: Rng, starts: [Size], from: Int, to: In
 
   if to == 0 { return }
   plain_draws_are_fair(stream, starts, min(from, to - 1), to - 1)
-  one_more_group(stream, starts, to - 1)
   if from == to { return }
 
-  spec before = plain_draw(stream, starts, to - 1)
   spec pool = favorites_between(starts[to - 1], starts[to])
-  spec last = shuffled(before.rng, pool).order
   a_range_has_each_once(pool, starts[to - 1])
-  prove is_permutation(last, pool)
-  one_group_is_fair(last, to - 1, starts)
-  fair_turns_join(before.order[starts[from]..], last, starts[from], starts)
-  prove order[starts[from]..] == before.order[starts[from]..] + last
 }
 
 spec fn plain_generators(streams: [Rng], starts: [Size], groups: Int) -> [Rng] {
@@ -243,10 +222,8 @@ proof fn dealing_some_is_shuffling(rng: Rng, pool: [u32], picks: [u32], count: I
 
   if count == 1 { return }
   spec pick = picks[count - 1]
-  prove pick == pick_below(rng_at(rng, pool.size, count - 1), count).value
   spec next = pool.with_item_at(pick, pool[count - 1])
   a_shuffle_starts_at_the_end(rng_at(rng, pool.size, count - 1), pool[..count])
-  prove pool[..count].swapped(count - 1, pick)[..count - 1] == next[..count - 1]
   dealing_some_is_shuffling(rng, next, picks, count - 1)
 }
 
@@ -267,8 +244,6 @@ proof fn swaps_ignore_names(items: [u32], students: [u32], picks: [Int]) {
     == named(random.apply_swaps(items, picks), students)
 
   if picks.last() is some(pick) and 0 <= pick <= picks.size < items.size {
-    prove named(items, students).swapped(picks.size, pick)
-      == named(items.swapped(picks.size, pick), students)
     swaps_ignore_names(items.swapped(picks.size, pick), students, picks[..picks.size - 1])
   }
 }
@@ -294,14 +269,8 @@ proof fn names_a_pool(lotteries: Lotteries, options: Options, group: Int) {
   claim named(favorites_between(starts[group], starts[group + 1]), options.students)
     == lotteries.pools[group]
 
-  options.group_starts_rise()
   options.has_group_start(group)
-  options.has_group_start(group + 1)
-  options.numbers_every_student()
   spec (ours, theirs) = (options.students[starts[group]..starts[group + 1]], lotteries.pools[group])
-  prove every id in ours { options.groups[id] == group }
-  prove lottery.is_ascending(ours)
-  prove every id in ours { theirs.count(each => each == id) == 1 and theirs.has(id) }
   prove every id in theirs { ours.get(options.favorites[id] - starts[group]) == id }
   same_members_sorted(ours, theirs, (a, b) => a < b)
 }

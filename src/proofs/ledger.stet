@@ -124,7 +124,6 @@ proof fn everyone_gets_the_favorite(books: Books, stage: Stage) {
   claim with_taken(books.stocks, stage.sections(favorite), all_lanes) == stage.stocks([favorite])
   claim follow_on(stage.stocks([favorite]), stage.at(stage.turn + 1).stocks([]))
 
-  counters.constant_masks()
   everyone_starts_at_the_favorite(stage)
   prove every section in 0..books.padding() {
     if books.entries[section] >= 0 {
@@ -138,13 +137,9 @@ proof fn everyone_gets_the_favorite(books: Books, stage: Stage) {
     stage.chosen(lane) == favorite
       and stage.misses(lane) == (layout.slot_in(row, layout.width) != 0)
   } by {
-    stage.runs[lane].reaches_a_whole_row(stage.options, stage.turn, favorite)
-    prove stage.runs[lane].is_open(stage.options, stage.turn, favorite)
     stage.runs[lane].stops_at_the_first_open_row(stage.options, stage.turn, favorite)
   }
 
-  prove is_on(all_lanes, 0)
-  stage.reaches_a_new_option(0, favorite)
   stage.one_more_option(books.shape, [], favorite, all_lanes, 0)
   stage.ends([favorite])
 }
@@ -213,14 +208,6 @@ proof fn everyone_starts_at_the_favorite(stage: Stage) {
   claim are_choices_before(stage, favorite, [], [])
 
   counters.constant_masks()
-  prove is_on(all_lanes, 0)
-  stage.runs[0].starts_at_the_favorite(stage.options, stage.turn)
-  prove every lane in 0..lanes {
-    stage.reaches(lane, favorite) and stage.chosen(lane) >= favorite
-  } by {
-    stage.runs[lane].starts_at_the_favorite(stage.options, stage.turn)
-    stage.runs[lane].stops_at_the_first_open_row(stage.options, stage.turn, favorite)
-  }
 }
 
 // What each waiting lane does at this option.
@@ -322,7 +309,6 @@ proof fn a_choice_can_be_taken(
     shape.allows(section, stage.stocks(taken[..at])[section], takers[at], Int(taken.size > 1))
   }
 
-  prove taken[..at + 1] == taken[..at] + [taken[at]] and taken == taken[..at + 1] + taken[at + 1..]
   stage.one_more_option(shape, taken[..at], taken[at], takers[at], Int(taken.size > 1))
 }
 
@@ -342,10 +328,6 @@ proof fn a_log_gives_the_counts(account: Account) {
   claim 0 <= end <= min(account.room.size, account.capacity)
   claim every lane in 0..lanes {
     absences(account.takers.masks, account.room[..end], lane) == held_after_paying(account, lane)
-  }
-
-  if account.takers.is_logged == 1 {
-    prove account.room[..end] == account.room[..end - 1] + [account.debts[0]]
   }
 }
 
@@ -372,8 +354,6 @@ proof fn the_first_debt_can_be_paid(books: Books) {
   }
 
   books.look_up(section)
-  prove books.pending == [books.pending[0]] + books.pending[1..]
-  prove account.debts == [taker_of(books.pending[0])] + debts_of(books.pending[1..], section)
   if account.extent.size <= 0 {
     a_log_gives_the_counts(account)
     prove books.logs[account.log_start..position] == account.room[..position - account.log_start]

@@ -47,11 +47,6 @@ proof fn reads_one_way(
   require a.size <= 1 << 56, b.size <= 1 << 56
   require option_numbers(a, a_misses) + after_a == option_numbers(b, b_misses) + after_b
   claim a == b and a_misses == b_misses and after_a == after_b
-
-  spec all = option_numbers(a, a_misses) + after_a
-  prove all[0] == 2 * a.size + Int(a_misses) and all[0] == 2 * b.size + Int(b_misses)
-  prove every i in 0..a.size { all[i + 1] == a[i] and all[i + 1] == b[i] }
-  prove all[a.size + 1..] == after_a and all[a.size + 1..] == after_b
 }
 
 proof fn part_is_joined(parts: [Listings], at: Int) {
@@ -62,8 +57,6 @@ proof fn part_is_joined(parts: [Listings], at: Int) {
   claim joined(parts[..at + 1]).size == first + parts[at].added.size
   claim first + parts[at].added.size <= joined(parts).size
   claim every i, listing in parts[at].added { joined(parts)[first + i] == listing }
-
-  prove joined(parts) == joined(parts[..at]) + parts[at].added + joined(parts[at + 1..])
 }
 
 proof fn counts_are_joined(parts: [Listings]) {
@@ -155,22 +148,6 @@ spec fn are_apart(fallbacks: [OptionId], favorites: [OptionId], listings: [Listi
             or fallbacks[favorites[b]] + listings[b].timetables.size <= fallbacks[favorites[a]])
       }
     }
-}
-
-proof fn lists_are_apart(
-  fallbacks: [OptionId],
-  students: [StudentId],
-  favorites: [OptionId],
-  listings: [Listing],
-) {
-  require favorites.size == students.size, listings.size == students.size
-  require are_inverses(students, favorites), are_spaced(fallbacks, students, listings)
-  claim are_apart(fallbacks, favorites, listings)
-
-  prove every id, favorite in favorites {
-    favorite < students.size
-      and fallbacks[favorite + 1] == fallbacks[favorite] + listings[id].timetables.size
-  }
 }
 
 spec fn option_at(favorite: Int, first_fallback: Int, position: Int) -> Int {
@@ -266,15 +243,9 @@ pub proof fn Options.group_starts_rise(self) {
     every i in 0..j { @group_starts[i] <= @group_starts[j] }
   }
 
-  @has_group_start(0)
-  prove @group_of(0) >= 0
-  @has_group_start(@group_starts.size - 1)
-  prove @students.is_empty() or @group_of(@students.size - 1) < @group_starts.size - 1
   prove every j in 0..@group_starts.size {
     every i in 0..j { @group_starts[i] <= @group_starts[j] }
   } by {
-    @has_group_start(i)
-    @has_group_start(j)
     prove @group_starts[j] == @students.size or @group_of(@group_starts[j]) >= j
   }
 }
@@ -299,9 +270,6 @@ pub proof fn Options.holds(self, favorite: Int, position: Int) {
     sections,
     listing.misses(position),
   )
-
-  prove @favorites[@students[favorite]] == favorite
-  prove has_rows(@layout, @words, @fallbacks, favorite, listing)
 }
 
 pub proof fn Options.fallbacks_rise(self) {

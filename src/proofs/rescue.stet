@@ -84,7 +84,6 @@ proof fn Trial.has_valid_runs(self, added: Int) {
   require @is_valid()
   claim are_runs_of(@runs(added), @options, @run.order)
 
-  prove [@run][0].is_of(@options)
   prove every lane in 0..lanes { @run_in(lane, added).is_of(@options) }
 }
 
@@ -97,19 +96,6 @@ proof fn Trial.starts_alike(self, turn: Size, changes: [Total; 2]) {
   claim @stage(0, turn).is_valid() and @has_counted(@stage(0, turn), changes)
   claim every run in @runs(0) { run == @run }
   claim every section, count in @run.model.places { @run.model.left(turn, section) <= count }
-
-  @has_valid_runs(0)
-  prove better_off(@options, @run, @run, turn) == 0
-  prove every section, count in @run.model.places { @run.model.left(turn, section) <= count } by {
-    model.places_only_fall(@run.model, section, 0, turn)
-  }
-}
-
-proof fn one_more_turn(options: Options, first: Run, second: Run, turn: Int) {
-  require turn >= 0
-  claim better_off(options, first, second, turn + 1)
-    == better_off(options, first, second, turn)
-      + Int(first.misses_required(options, turn) and not second.misses_required(options, turn))
 }
 
 proof fn Trial.counts_one_more(self, stage: Stage, before: [Total; 2], after: [Total; 2]) {
@@ -126,9 +112,6 @@ proof fn Trial.counts_one_more(self, stage: Stage, before: [Total; 2], after: [T
   prove every lane, run in stage.runs {
     after[0].in_lane(lane) == better_off(stage.options, run, @run, stage.turn + 1)
       and after[1].in_lane(lane) == better_off(stage.options, @run, run, stage.turn + 1)
-  } by {
-    one_more_turn(stage.options, run, @run, stage.turn)
-    one_more_turn(stage.options, @run, run, stage.turn)
   }
 }
 
@@ -191,10 +174,6 @@ proof fn Trial.ends(self, changes: [Total; 2]) {
     changes[0].in_lane(at + 1) == better_off(@options, twinned, @run, @run.order.size)
       and changes[1].in_lane(at + 1) == better_off(@options, @run, twinned, @run.order.size)
   }
-
-  prove every at, twin in @twins {
-    @runs(@twins.size)[at + 1] == @run.with_twin(twin.section, twin.places)
-  }
 }
 
 spec fn are_places(places: [u16], extras: [u16]) -> Bool {
@@ -231,13 +210,9 @@ proof fn a_fair_order_makes_a_run(options: Options, places: [u16], order: [Optio
     has_each_once(order, 0)
   claim Trial { options, run: Run.new(options, places, order), twins: [] }.is_valid()
 
-  options.group_starts_rise()
   prove every favorite in order { order.count_of(favorite) > 0 }
   prove every later in 0..order.size {
     every earlier in 0..later { order[earlier] != order[later] }
-  } by {
-    prove order == order[..later] + order[later..]
-    prove order[..later].count_of(order[earlier]) > 0 and order[later..].count_of(order[later]) > 0
   }
 }
 
@@ -267,11 +242,9 @@ proof fn Trial.finds_every_full_section(self, full_from_start: [SectionId], extr
 
   claim are_in_filling_order(twins, @run) and are_all_the_twins(twins, @run, extras)
 
-  prove [@run][0].is_of(@options)
   prove every turn in 0..@run.order.size {
     options.are_distinct_sections(week.given(turn), week.places.size)
   } by {
-    model.gets_the_best_that_is_open(week, turn)
     @options.holds(@run.order[turn], week.choice(turn))
   }
 
@@ -286,15 +259,11 @@ proof fn Trial.finds_every_full_section(self, full_from_start: [SectionId], extr
   prove every later in 0..fills.size {
     every earlier in 0..later { fills[earlier].section != fills[later].section }
   } by {
-    prove fills == fills[..later] + fills[later..]
-    prove fills[..later].count_of(fills[earlier]) > 0 and fills[later..].count_of(fills[later]) > 0
     if fills[earlier].turn < fills[later].turn {
       model.places_only_fall(week, fills[later].section, fills[earlier].turn + 1, fills[later].turn)
     }
   }
 
-  prove every at, fill in fills { twins[full_from_start.size + at].section == fill.section }
-  prove every at, section in full_from_start { twins[at].section == section }
   prove every section in 0..extras.size {
     week.left(@run.order.size, section) > 0 or twins.any(twin => twin.section == section)
   } by {
@@ -320,8 +289,6 @@ proof fn Trial.has_all_the_effects(self, effects: [Effect], extras: [u16]) {
 
   claim are_the_effects(effects, @options, @run, extras)
 
-  prove [@run][0].is_of(@options)
-  prove every at, twin in @twins { effects[at].section == twin.section }
   prove every section: SectionId {
     if section < extras.size and (extras[section] == 0 or @run.model.left(end, section) > 0) {
       Effect { section }.is_right(@options, @run, extras[section])
@@ -330,7 +297,6 @@ proof fn Trial.has_all_the_effects(self, effects: [Effect], extras: [u16]) {
     if extras[section] == 0 {
       prove @run.with_twin(section, 0) == @run
     } else {
-      model.places_only_fall(@run.model, section, max(end - 1, 0), end)
       nobody_gains_before_it_fills(@options, @run, section, extras[section], end)
     }
   }

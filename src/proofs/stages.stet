@@ -153,11 +153,6 @@ pub proof fn one_more_section(stocks: [Stock], sections: [SectionId], mask: Mask
   claim before[next] == stocks[next]
   claim with_taken(stocks, sections[..slot + 1], mask)
     == before.with_item_at(next, stocks[next].less(mask))
-
-  prove every section in 0..stocks.size {
-    includes(sections[..slot + 1], section)
-      == (section == next or includes(sections[..slot], section))
-  }
 }
 
 // They're this turn's student's, and none is there twice.
@@ -176,15 +171,6 @@ pub proof fn Stage.reaches_a_new_option(self, lane: Int, option: Int) {
   claim option < option_count(@options)
     and not @has_served(option)
     and @at(@turn + 1).has_served(option)
-
-  @runs[lane].reaches_a_whole_row(@options, @turn, option)
-  @options.fallbacks_rise()
-  prove every favorite in @order { favorite < @options.students.size }
-  prove every earlier in 0..@turn {
-    @order[earlier] != @order[@turn] and not owns(@options, @order[earlier], option)
-  }
-
-  prove owns(@options, @order[@turn], option)
 }
 
 proof fn Stage.new_options_add_up(self, done: [OptionId], section: Int, end: u32) {
@@ -256,11 +242,8 @@ pub proof fn Stage.one_more_option(
   prove every section in sections {
     shape.allows(section, @stocks(done)[section], mask, is_logged)
   } by {
-    prove includes(sections, section)
     @stays_within_the_listings(done + [option], section)
     spec stock = @stock(done, section)
-    prove @stock(done + [option], section) == stock.less(mask)
-    prove stock.earlier + stock.recent < shape.listings[section]
     prove every lane in 0..lanes { stock.in_lane(lane) >= Int(is_on(mask, lane)) } by {
       model.places_only_fall(@runs[lane].model, section, @turn, @turn + 1)
     }
@@ -278,7 +261,6 @@ proof fn Stage.stays_within_the_listings(self, done: [OptionId], section: Int) {
 
   spec end = @options.fallbacks.last() else 0
   @new_options_add_up(done, section, end)
-  prove done.count(each => each < end and names(@options, each, section)) == stock.recent
 }
 
 pub spec fn has_listings(shape: Shape, options: Options) -> Bool {
@@ -304,11 +286,8 @@ proof fn Stage.takes_its_choice(self, lane: Int) {
   claim @takes(lane, @chosen(lane))
 
   spec run = @runs[lane]
-  run.reaches_its_choice(@options, @turn)
   run.reaches_a_whole_row(@options, @turn, @chosen(lane))
   run.stops_at_the_first_open_row(@options, @turn, @chosen(lane))
-  model.a_turn_takes_its_places(run.model, @turn)
-  prove @sections(@chosen(lane)) == run.sections(@options, @turn, @chosen(lane))
 }
 
 pub proof fn Stage.ends(self, done: [OptionId]) {
@@ -344,19 +323,7 @@ pub spec fn Stage.gains(self, after: Stage, section: Int, lane: Int, places: Int
     }
 }
 
-proof fn Stage.serves_the_same_students(self, runs: [Run], section: Int, end: Int) {
-  claim Stage { ..self, runs }.times_served(section, end) == @times_served(section, end)
-
-  if end > 0 { @serves_the_same_students(runs, section, end - 1) }
-}
-
 pub proof fn Stage.gain_one_stock(self, after: Stage, section: Int, lane: Int, places: Int) {
   require @gains(after, section, lane, places)
   claim follow_on(@stocks([]).with_item_at(section, after.stock([], section)), after.stocks([]))
-
-  prove every id in 0..@options.layout.padding {
-    id == section or after.stock([], id).follows_on(@stock([], id))
-  } by {
-    @serves_the_same_students(after.runs, id, option_count(@options))
-  }
 }

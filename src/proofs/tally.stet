@@ -12,9 +12,7 @@ proof fn draws_a_run(options: Options, places: [u16], stream: Rng, groups: Int) 
   claim run.order[..starts[groups]] == plain_draw(stream, starts, groups).order
 
   options.group_starts_rise()
-  draws.plain_draws_are_fair(stream, starts, 0, starts.size - 1)
   draws.plain_draws_are_fair(stream, starts, groups, starts.size - 1)
-  draws.higher_groups_choose_first(options, run.order)
 }
 
 spec fn times_listed(listed: [Fallback], lanes_used: Int, option: Int) -> Int {
@@ -79,7 +77,4 @@ proof fn lanes_add_up(
   if lanes_used == 0 or option < options.students.size { return }
   lanes_add_up(listed, options, runs, turns, lanes_used - 1, option)
   turns_add_up(listed, options, runs, turns, lanes_used - 1, turns, u32(option))
-  prove times_listed(listed, lanes_used, option)
-    == times_listed(listed, lanes_used - 1, option)
-      + times_in_lane(listed, lanes_used - 1, turns, option)
 }
