@@ -75,13 +75,15 @@ To try a section at a new time, give it a `capacity` of 0 and some `extra` place
 timetables of the students who would want it.
 
 ## How it works, and how fast
-- src/plain.stet runs one lottery, a student at a time. It defines the right answer.
+- src/model.stet defines the right answer, and src/plain.stet works it out a student at a time.
 - src/draws.stet and src/batch.stet draw and run 16 different lotteries at once, one in each SIMD
   lane. Each lane has its own remaining places, and each section has a bit mask of the lanes in which
   it is full.
 - src/rescue.stet runs one lottery again in 512 one-bit lanes, all but one with a different twin.
   src/ledger.stet only counts a section's places lane by lane once it might be full in one of them.
 - src/input.stet parses students.csv on all cores, into the packed table of src/options.stet.
+- src/search.stet and src/proofs/ only hold proofs. `stet doc FILE --code` prints any other file
+  without its own.
 
 These times are for four cores with AVX-512. With only AVX2 they are 10 to 20% longer.
 `python3 test/make_term.py tmp/large 30000` makes the larger term.
@@ -96,21 +98,36 @@ Most of a report's time goes to the twins, about 1,800 in each lottery of the la
 slower if any timetable has more than five sections, and again if one has more than seven.
 
 ## What is proved, and what is tested
-**Proved,** for every term and every plain run that finishes:
+**Proved** of the lanes that `report` and `students` run, for every term and every lottery:
 - Every student has exactly one turn, and none comes before a student of a higher group.
-- No timetable that can be handed out has two classes at once, and only those that clash are skipped.
-  The lanes' timetables pass through the same proved check before they are packed.
+- The packed table has each student's timetables in order and unchanged, less just those that clash.
+  So no row that a lane hands out has two classes at once.
 - No section is overfilled, and each student gets their best timetable that is still open, or nothing
-  if none is.
+  if none is. The turn that's noted as filling a section is the one that took its last place.
+- A plain run keeps these rules too. Given the same students, it draws the same order as a lane, and
+  assigns the same timetables.
+- In each lottery, a twin's rescued and displaced are those of running the whole week again with it. A
+  twin changes nothing until its section is full, and one that's left out changes nobody's outcome.
+- The arithmetic that finds a row in `closed_lanes` never wraps, the fields of a ledger's entry never
+  carry into each other, and one section's log never runs into another's.
+
+**Where the proofs stop.** They start from each student as parsed from their row. They end at each
+lottery's fills and twins' effects, and at each batch's counts of who fell back on what. They're about
+runs that finish, so they don't rule out a panic or a hang. Indexes and overflow are checked at run time
+wherever they aren't proved, and a failed check stops the program. The claims of Stet's own libraries
+are assumed.
 
 **Only tested:**
-- That the lanes draw the same order as a plain run, and assign exactly what it does. All the results
-  come from the lanes, so the proofs above reach them only through this comparison. It's made on
-  generated terms and on one of 30,000 students, which a separate Python script also replays from its
-  files. `verify` makes it on your own.
-- That the rescues are those of plain runs with each twin added. `verify` checks two twins in one
-  lottery out of eight.
-- Reading the files and packing the timetables. `verify` reads the files again without packing them,
-  and compares every timetable.
-- That orders within a group are equally likely, the totals and margins, and that the report is the
-  same on one core as on several.
+- Reading the files: that each row becomes the right section or student, once and in order.
+- Sharing the lotteries out and adding them up, and that the totals are the same on any number of cores.
+- Turning the totals into chances, missed courses, margins and rankings, and printing them.
+- The names, ranks and sections that `lottery` prints for the choices that the lanes made.
+- That orders within a group are equally likely.
+- That runs finish. This is tried on generated terms, on extreme ones, and on one of 30,000 students,
+  which a separate Python script also replays from its files.
+
+**`verify` checks the built program on your own term.** It reads the files a second time, in order and
+without packing, and compares every student and timetable with the packed table. Plain runs on that
+reading then check each lottery's order, assignments and fills. In two lotteries out of each 16 they
+also check up to two twins: the one with the greatest gain, and each section's in rotation. Both readings
+parse a row with the same code, and `verify` doesn't check the totals.
