@@ -107,7 +107,8 @@ slower if any timetable has more than five sections, and again if one has more t
 - A plain run keeps these rules too. Given the same students, it draws the same order as a lane, and
   assigns the same timetables.
 - In each lottery, a twin's rescued and displaced are those of running the whole week again with it. A
-  twin changes nothing until its section is full, and one that's left out changes nobody's outcome.
+  twin changes nothing until its section is full, and one that's left out rescues and displaces
+  nobody.
 - The arithmetic that finds a row in `closed_lanes` never wraps, the fields of a ledger's entry never
   carry into each other, and one section's log never runs into another's.
 

@@ -110,7 +110,12 @@ pub fn Roster.new(
 }
 
 // Each section's places as the week begins.
-pub fn Roster.places(self) -> List<u16> { @sections.map(section => u16(section.capacity)) }
+pub fn Roster.places(self) -> List<u16> {
+  claim result.size == @sections.size
+  claim every id, section in @sections { result[id] == section.capacity }
+
+  @sections.map(section => u16(section.capacity))
+}
 
 // Calls `visit` with each required course that the student goes without after taking this option.
 pub fn Roster.each_missing(self, student: StudentId, option: OptionId, visit: fn(CourseId)) {
