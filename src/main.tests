@@ -59,6 +59,15 @@ test "a timetable that clashes is skipped, with a warning" with scenarios {
   })
 }
 
+test "a warning is one line, whatever is in the names" with scenarios {
+  with_term(() => {
+    row = "\"Bo\n\u{1b}[8m\",Juniors,,ART-2 BIO-1"
+    write_file("t/students.csv", "student,group,required,timetables\n{row}")
+    expect run_command("lottery t 1").stderr
+      == `odds: skipping timetable 1 of Bo\x0a\x1b[8m: ART-2 clashes with BIO-1` + "\n"
+  })
+}
+
 test "mistakes have a message and an exit code" with scenarios {
   with_term(() => {
     expect run_command("lottery t 0").exit_code == 2
