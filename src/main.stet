@@ -80,7 +80,7 @@ fn load(folder: cli.File) -> Frozen<Roster> {
 
   for (_, clash) in roster.students.clashes {
     (a, b) = (roster.sections[clash.sections.0].name, roster.sections[clash.sections.1].name)
-    io.print_error("odds: skipping timetable {clash.rank} of {clash.student}: {a} clashes with {b}")
+    warn("skipping timetable {clash.rank} of {clash.student}: {a} clashes with {b}")
   }
 
   Frozen.of(roster)
@@ -130,6 +130,8 @@ fn run(command: Command, seed: Int) -> Text {
     :verify(folder, series) => check_lanes(folder, seed, series)
   }
 }
+
+fn warn(message: Str) { io.print_error("odds: {system.unquoted_line(message)}") }
 
 fn complain(exit_code: u8, message: Str) -> u8 {
   io.report(exit_code, "odds: {system.unquoted_line(message)}")
