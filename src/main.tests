@@ -144,6 +144,21 @@ test "the report" with scenarios {
   })
 }
 
+// The sections, with a column that rules out every twin.
+fn with_last_column(heading: Str) -> Text {
+  var lines = sections.lines().map(line => "{line},0")
+  lines[0] = "section,course,capacity,meets,{heading}"
+  lines.join("\n")
+}
+
+test "a twin is ruled out even if the heading has a capital" with scenarios {
+  with_term(() => {
+    write_file("t/sections.csv", with_last_column("Extra"))
+    done = run_command("report t -n 5")
+    expect done.stdout.ends_with("rescue the most students: none\n") and done.stderr == ""
+  })
+}
+
 test "the lanes are checked against plain runs" with scenarios {
   with_term(() => {
     expect run_command("verify t -n 40") == prints("The lanes matched a plain run in 40 lotteries.")
