@@ -159,6 +159,15 @@ test "a twin is ruled out even if the heading has a capital" with scenarios {
   })
 }
 
+test "the twins' sizes are never ignored in silence" (heading: Text) with scenarios {
+  with_term(() => {
+    write_file("t/sections.csv", with_last_column(`"` + heading.replace(`"`, `""`) + `"`))
+    done = run_command("report t -n 5")
+    is_obeyed = done.stdout.ends_with("rescue the most students: none\n")
+    expect is_obeyed == done.stderr.is_empty()
+  })
+}
+
 test "the lanes are checked against plain runs" with scenarios {
   with_term(() => {
     expect run_command("verify t -n 40") == prints("The lanes matched a plain run in 40 lotteries.")
