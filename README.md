@@ -58,7 +58,9 @@ The exit code is 1 for a mistake in a file, 2 for a wrong argument or a file tha
 output was lost, and 4 if `verify` finds a difference.
 
 ## A term's files
-A term is a folder of three CSV files, like example/. Each begins with its column names.
+A term is a folder of three CSV files, like example/. Each begins with its column names, in
+capitals or not. Other columns are ignored. If sections.csv has no `extra`, each of its other columns
+gets a warning, in case it was meant for that.
 
 | File | Column | Holds |
 |-|-|-|

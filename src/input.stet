@@ -210,6 +210,21 @@ fn Piece.parse(catalog: Catalog, header: Str, rows: Str, lines_skipped: Size) ->
   piece
 }
 
+fn read_header(text: Str) -> csv.Reader {
+  var reader = csv.named_reader(text, ',')
+  reader.rename_columns(name => name.trim().lower_ascii())
+  reader
+}
+
+// `extra` is optional, so if it's absent, any column that isn't read may have been meant for it.
+// `sections` has to be a file that `parse` accepted.
+pub fn columns_in_place_of_extra(sections: Str) -> List<Text> {
+  reader = read_header(sections) catch _ { panic("the header was read before") }
+  if reader.names.has("extra") { return [] }
+  known = csv.column_names<SectionRow>()
+  reader.names.filter(name => not known.has(name))
+}
+
 // Passes `handle` each row and its line. The file has `lines_skipped` more lines before those rows.
 fn each_row<Row: csv.Csv + Owned>(
   file: Str,
@@ -219,7 +234,7 @@ fn each_row<Row: csv.Csv + Owned>(
 ) {
   var line: Size = 0
   {
-    var reader = csv.named_reader(text, ',')
+    var reader = read_header(text)
     while reader.next() {
       line = lines_skipped + reader.line
       handle(

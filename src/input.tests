@@ -53,6 +53,20 @@ test "the extra column, a student's requirements and their timetables are option
   expect term.students == [Student { name: "Bo", group: 0, required: [], timetables: [] }]
 }
 
+test "a column's name may be in any case, and other columns are ignored" {
+  sections = "Section, COURSE ,room,Capacity,Meets,Extra\nA1,ART,101,2,,7\n"
+  term = in_pieces(Files {
+    groups: "Group\nSeniors\n",
+    sections,
+    students: "Student,Group,Required,Timetables\nBo,Seniors,ART,A1\n",
+  }).unpack()
+
+  expect term.sections == [Section { name: "A1", course: 0, capacity: 2, extra: 7, meetings: [] }]
+  expect columns_in_place_of_extra(sections) == []
+  expect refusal(Files { ..valid, sections: sections.replace("room", "extra") })
+    == "sections.csv: two columns have the same name, on line 1"
+}
+
 fn refusal(files: Files) -> Text {
   _ = in_pieces(files) catch e { return "{e.file}: {e.message}" }
   "accepted"

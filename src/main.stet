@@ -78,6 +78,10 @@ fn load(folder: cli.File) -> Frozen<Roster> {
     fail problem
   }
 
+  for column in input.columns_in_place_of_extra(sections) {
+    warn("sections.csv: ignoring column \"{column}\". A twin's places go in a column \"extra\".")
+  }
+
   for (_, clash) in roster.students.clashes {
     (a, b) = (roster.sections[clash.sections.0].name, roster.sections[clash.sections.1].name)
     warn("skipping timetable {clash.rank} of {clash.student}: {a} clashes with {b}")

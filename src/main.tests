@@ -159,6 +159,18 @@ test "a twin is ruled out even if the heading has a capital" with scenarios {
   })
 }
 
+test "a column that might have been meant for `extra` gets a warning" with scenarios {
+  with_term(() => {
+    plain_report = run_command("report t -n 5")
+    write_file("t/sections.csv", with_last_column("extras"))
+    expect run_command("report t -n 5") == CommandResult {
+      ..plain_report,
+      stderr: `odds: sections.csv: ignoring column "extras". A twin's places go in a column "extra".`
+        + "\n",
+    }
+  })
+}
+
 test "the twins' sizes are never ignored in silence" (heading: Text) with scenarios {
   with_term(() => {
     write_file("t/sections.csv", with_last_column(`"` + heading.replace(`"`, `""`) + `"`))
