@@ -180,6 +180,16 @@ test "the twins' sizes are never ignored in silence" (heading: Text) with scenar
   })
 }
 
+test "a twin with no places can't be added" with scenarios {
+  with_term(() => {
+    write_file("t/sections.csv", with_last_column("extra"))
+    expect run_command("lottery t 5 --add ART-1") == CommandResult {
+      exit_code: 2,
+      stderr: "odds: a twin of \"ART-1\" would have no places. Give it some in the column \"extra\".\n",
+    }
+  })
+}
+
 test "the lanes are checked against plain runs" with scenarios {
   with_term(() => {
     expect run_command("verify t -n 40") == prints("The lanes matched a plain run in 40 lotteries.")
