@@ -113,6 +113,9 @@ fn list_students(roster: Frozen<Roster>, seed: Int, series: Series) -> Text {
 }
 
 fn list_lottery(roster: Roster, seed: Int, number: Count, flags: LotteryFlags) -> Text {
+  // A week that was asked for with a twin is never run on the term's own places, nor the reverse.
+  claim before batch.enroll(_, places, _) { (places == roster.places()) == (flags.add is none) }
+
   term = roster.unpack()
   added: SectionId? = if flags.add is some(name) { find_section(term, name) } else { none }
   weeks = batch.enroll(roster.options, term.places(added), [Lotteries.new(term, seed).draw(number)])

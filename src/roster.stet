@@ -127,6 +127,8 @@ pub fn Roster.each_missing(self, student: StudentId, option: OptionId, visit: fn
 }
 
 pub fn Roster.unpack(self) -> Term {
+  claim result.sections == @sections
+
   var unpacked = Term.new(@groups, @courses, @sections)
   for id in 0..u32(@students.count()) {
     timetables = List.filled_by(@options.timetable_count(id), position => {
