@@ -30,5 +30,6 @@
 - "Sections that fill first" are ranked by how many turns they spend full, over all the lotteries.
   "Around turn" is the average over the lotteries in which it filled. One with no places isn't listed.
 - A twin with no net gain isn't listed. Ties in a ranking stay in the order of the files.
+- `lottery --add` refuses a twin that would have no places, as a wrong argument.
 - The seed is 1 unless it's given. Lottery N has the same order however many lotteries are run.
 - In CSV output, a name that a spreadsheet would run as a formula gets a ' in front.

@@ -52,7 +52,15 @@ ReportFlags is cli.Cli { lotteries as "-n --lotteries" }
 Series is cli.Cli { lotteries as "-n --lotteries" }
 LotteryFlags is cli.Cli { add as "--add SECTION" }
 
-type UnknownSection { name: Text }
+type NoTwin = unknown_section(Text) | no_places(Text)
+
+fn NoTwin.message(self) -> Text {
+  match self {
+    :unknown_section(name) => "there is no section \"{name}\""
+    :no_places(name) =>
+      "a twin of \"{name}\" would have no places. Give it some in the column \"extra\"."
+  }
+}
 
 type TextFile { file: io.File, at: Size = 0, cut_char: List<u8> = [] }
 
@@ -98,8 +106,15 @@ fn load_plainly(folder: cli.File) -> Term {
   )
 }
 
-fn find_section(term: Term, name: Str) -> SectionId {
-  u32(term.sections.find_where(section => section.name == name) else fail UnknownSection { name })
+// The section of this name, if it can be given a twin.
+fn find_twin(term: Term, name: Str) -> SectionId {
+  claim if succeeds {
+    result < term.sections.size and term.sections[result].extra > 0
+  }
+
+  id = term.sections.find_where(each => each.name == name) else fail NoTwin.unknown_section(name)
+  if term.sections[id].extra == 0 { fail NoTwin.no_places(name) }
+  u32(id)
 }
 
 fn write_report(roster: Frozen<Roster>, seed: Int, flags: ReportFlags) -> Text {
@@ -117,7 +132,7 @@ fn list_lottery(roster: Roster, seed: Int, number: Count, flags: LotteryFlags) -
   claim before batch.enroll(_, places, _) { (places == roster.places()) == (flags.add is none) }
 
   term = roster.unpack()
-  added: SectionId? = if flags.add is some(name) { find_section(term, name) } else { none }
+  added: SectionId? = if flags.add is some(name) { find_twin(term, name) } else { none }
   weeks = batch.enroll(roster.options, term.places(added), [Lotteries.new(term, seed).draw(number)])
   sheets.assignments(term, weeks[0].turns(term, roster.options))
 }
@@ -150,7 +165,7 @@ fn main() -> u8 {
     return match e {
       input.InvalidFile(problem) => complain(1, "{problem.file}: {problem.message}")
       io.Error(problem) => complain(2, "{problem}")
-      UnknownSection(section) => complain(2, "there is no section \"{section.name}\"")
+      NoTwin(reason) => complain(2, reason.message())
       verify.Mismatch(found) => complain(4, found.message())
     }
   }
