@@ -55,3 +55,7 @@ test "added sections are ranked by those rescued less those displaced" {
 // Gains of 1 and 3 have a standard error of 1.
 expect margin_of_gain(TwinTally { rescued: 4, gain_squares: 10 }, 2) == "±1.96"
 expect margin_of_gain(TwinTally { rescued: 3, gain_squares: 9 }, 1) == "unknown"
+
+test "two lotteries that happen to agree don't make a gain certain" {
+  expect margin_of_gain(TwinTally { rescued: 2, gain_squares: 2 }, 2) == "unknown"
+}
