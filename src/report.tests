@@ -59,3 +59,24 @@ expect margin_of_gain(TwinTally { rescued: 3, gain_squares: 9 }, 1) == "unknown"
 test "two lotteries that happen to agree don't make a gain certain" {
   expect margin_of_gain(TwinTally { rescued: 2, gain_squares: 2 }, 2) == "unknown"
 }
+
+// How often the margin leaves out the true gain, if a twin rescues one student with this chance.
+fn chance_of_missing(chance: F64, lotteries: Int) -> F64 {
+  var missing = 0.0, likelihood = (1.0 - chance).powi(lotteries)
+  for rescued in 0..=lotteries {
+    shown = margin_of_gain(TwinTally { rescued, gain_squares: rescued }, lotteries)
+    if shown.trim_prefix("±").to_float() is some(margin)
+        and (F64(rescued) / F64(lotteries) - chance).abs() > margin {
+      missing += likelihood
+    }
+
+    likelihood *= F64(lotteries - rescued) / F64(rescued + 1) * chance / (1.0 - chance)
+  }
+
+  missing
+}
+
+// Counts are whole and margins are rounded, so it can't be exactly 1 in 20.
+test "a margin that is shown holds the true gain about 19 times in 20" {
+  expect chance_of_missing(each(0.2, 0.5, 0.8), each(1..=200)) < 0.1
+}
