@@ -46,8 +46,9 @@ CS302-2      +11     3.07       0.44      2.63   ±0.06
 An added section is a *twin* of a listed one, with the same course and times. Every lottery is run
 again with each twin that could change it. *Rescued* students then get all their required courses.
 *Displaced* ones lose one, because the students before them now take other places. Both are averages
-per lottery, and *Margin* is the net gain's 95% margin of error. Each row is for that twin alone, so
-gains don't add up.
+per lottery. Each row is for that twin alone, so gains don't add up. *Margin* is the net gain's 95%
+margin of error. It's "unknown" with fewer than 100 lotteries, and can be too narrow if the gain
+differs in only a handful of them.
 
     tmp/odds students example                  # every student's chances, as CSV
     tmp/odds lottery example 7                 # who got what in lottery 7, as CSV

@@ -137,8 +137,8 @@ test "the report" with scenarios {
       ART-2         1  80.0%            3
 
       Added sections that would rescue the most students:
-      Twin of  Places  Rescued  Displaced  Net gain  Margin
-      ART-1        +2     0.20       0.00      0.20   ±0.39
+      Twin of  Places  Rescued  Displaced  Net gain   Margin
+      ART-1        +2     0.20       0.00      0.20  unknown
       """)
     expect run_command("report t --seed 2").stdout != run_command("report t").stdout
   })

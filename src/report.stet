@@ -6,6 +6,9 @@ import ./tally { SectionTally, Tally, TwinTally }
 // An estimate is within this many standard errors of the truth 19 times in 20.
 const z_95 = 1.96
 
+// With fewer lotteries, their own spread is too poor a guide to a gain's standard error.
+const fewest_for_margin = 100
+
 type Report { roster: read Roster, tally: read Tally, top: Int }
 type Rows = List<List<Text>>
 
@@ -111,7 +114,7 @@ fn Report.best_to_add(self) -> Text {
 }
 
 fn margin_of_gain(twin: TwinTally, lotteries: Int) -> Text {
-  if lotteries == 1 { return "unknown" }
+  if lotteries < fewest_for_margin { return "unknown" }
   spread = i128(lotteries) * i128(twin.gain_squares) - i128(twin.gain()) * i128(twin.gain())
   standard_error = (F64(spread) / F64(lotteries - 1)).sqrt() / F64(lotteries)
   "±{(z_95 * standard_error).to_fixed(2)}"

@@ -52,8 +52,8 @@ test "added sections are ranked by those rescued less those displaced" {
     """)
 }
 
-// Gains of 1 and 3 have a standard error of 1.
-expect margin_of_gain(TwinTally { rescued: 4, gain_squares: 10 }, 2) == "±1.96"
+// Fifty gains of 0 and fifty of 200 have a standard error of 100 / √99.
+expect margin_of_gain(TwinTally { rescued: 10_000, gain_squares: 2_000_000 }, 100) == "±19.70"
 expect margin_of_gain(TwinTally { rescued: 3, gain_squares: 9 }, 1) == "unknown"
 
 test "two lotteries that happen to agree don't make a gain certain" {
