@@ -5,9 +5,10 @@ import pathlib
 import subprocess
 
 SECONDS = 30  # Each run takes a few at most.
+COMMANDS = [["report", "-n", "2"], ["students", "-n", "2"], ["lottery", "1"], ["verify", "-n", "2"]]
 
 
-def check(name, commands, groups, sections, students):
+def check(name, groups, sections, students):
     folder = pathlib.Path(name)
     folder.mkdir()
     for file, rows in [
@@ -16,10 +17,15 @@ def check(name, commands, groups, sections, students):
         ("students", ["student,group,required,timetables", *students]),
     ]:
         (folder / f"{file}.csv").write_text("\n".join(rows))
-    for command, *flags in commands:
+    for command, *flags in COMMANDS:
         arguments = [os.environ["PROGRAM"], command, name, *flags]
         subprocess.run(arguments, check=True, capture_output=True, timeout=SECONDS)
 
 
 AT_ONCE = ["A,ART,1,Mon 09:00-10:00", "B,BIO,1,Mon 09:00-10:00"]
-check("clashes", [["lottery", "1"]], ["G"], AT_ONCE, ["s,G,ART," + "|".join(["A B", "A"] * 500_000)])
+MANY = range(500_000)
+check("students", ["G"], AT_ONCE, (f"s{i},G,ART,A B|A" for i in MANY))
+check("groups", (f"G{i}" for i in MANY), AT_ONCE, (f"s{i},G{i},ART,A" for i in MANY))
+check("sections", ["G"], (f"S{i},C{i},1," for i in MANY), [f"s,G,C0,S{MANY[-1]}"])
+check("timetables", ["G"], AT_ONCE, (f"{s},G,ART," + "|".join("A" for _ in MANY) for s in "st"))
+check("clashes", ["G"], AT_ONCE, ["s,G,ART," + "|".join("A B|A" for _ in MANY)])
