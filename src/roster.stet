@@ -73,18 +73,6 @@ fn Students.add_details(edit self, name: Str, group: GroupId, required: [CourseI
   @groups.push(group)
 }
 
-// The place in the student's own list, from 1, of the timetable that's at `position` once those
-// that clash are left out.
-pub fn Students.rank(self, id: StudentId, position: Size) -> Int {
-  var rank = position + 1
-  for (owner, clash) in @clashes[@clashes.partition_point(each => each.0 < id)..] {
-    if owner > id or clash.rank > rank { break }
-    rank += 1
-  }
-
-  rank
-}
-
 pub type Roster {
   pub readonly groups: List<Text>,  // The highest priority comes first.
   pub readonly courses: List<Text>,
@@ -117,6 +105,23 @@ pub fn Roster.places(self) -> List<u16> {
   @sections.map(section => u16(section.capacity))
 }
 
+// For each of the student's timetables that don't clash, its place in their own list, from 1.
+pub fn Roster.ranks(self, student: StudentId) -> List<Int> {
+  (clashes, count) = (@students.clashes[..], @options.timetable_count(student))
+  var next_clash = clashes.partition_point(each => each.0 < student), ranks = List<Int>(), rank = 1
+  while ranks.size < count {
+    if clashes.get(next_clash) is some((owner, clash)) and owner == student and clash.rank == rank {
+      next_clash += 1
+    } else {
+      ranks.push(rank)
+    }
+
+    rank += 1
+  }
+
+  ranks
+}
+
 // Calls `visit` with each required course that the student goes without after taking this option.
 pub fn Roster.each_missing(self, student: StudentId, option: OptionId, visit: fn(CourseId)) {
   for course in @students.required_of(student) {
@@ -131,10 +136,11 @@ pub fn Roster.unpack(self) -> Term {
 
   var unpacked = Term.new(@groups, @courses, @sections)
   for id in 0..u32(@students.count()) {
-    timetables = List.filled_by(@options.timetable_count(id), position => {
+    ranks = @ranks(id)
+    timetables = List.filled_by(ranks.size, position => {
       var sections = List<SectionId>()
       @options.each_section(@options.listed(id, position), section => sections.push(section))
-      Timetable { rank: @students.rank(id, position), sections }
+      Timetable { rank: ranks[position], sections }
     })
 
     unpacked.add_student(Student {

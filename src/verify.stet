@@ -48,12 +48,9 @@ fn is_packed_whole(term: Term, roster: Roster, id: StudentId) -> Bool {
   (student, options) = (term.students[id], roster.options)
   if roster.students.name(id) != student.name
       or roster.students.groups[id] != student.group
-      or options.timetable_count(id) != student.timetables.size {
+      or options.timetable_count(id) != student.timetables.size
+      or roster.ranks(id) != student.timetables.map(timetable => timetable.rank) {
     return false
-  }
-
-  for position, timetable in student.timetables {
-    if roster.students.rank(id, position) != timetable.rank { return false }
   }
 
   for position in 0..=student.timetables.size {
