@@ -1,0 +1,153 @@
+#!/usr/bin/env python3
+"""Checks every figure of `report` and `students` on small random terms, by README.md and NOTES.md.
+
+It takes only each lottery's order from the program, so it shares no parser or total with it.
+"""
+import collections
+import csv
+import itertools
+import math
+import os
+import random
+import statistics
+import subprocess
+
+GROUPS = ["High", "Middle", "Low"]
+DAYS = ["Mon", "Tue", "Wed", "Thu", "Fri", "Sat", "Sun"]
+Section = collections.namedtuple("Section", "course capacity extra days start end")
+Student = collections.namedtuple("Student", "group required timetables")
+Week = collections.namedtuple("Week", "ranks missing filled_at")
+
+
+def odds(*arguments):
+    command = [os.environ["PROGRAM"], *map(str, arguments)]
+    return subprocess.run(command, check=True, capture_output=True, encoding="utf-8").stdout
+
+
+def write(name, *rows):
+    with open(f"{name}.csv", "w", newline="") as file:
+        csv.writer(file).writerows(rows)
+
+
+def make_term(rng):
+    sections, students = {}, {}
+    for number in range(rng.randint(3, 12)):
+        start = 30 * rng.randrange(22, 28)
+        end = start + rng.choice([30, 31, 60])
+        places = rng.randrange(6), rng.randrange(4)
+        sections[f"S{number}"] = Section(f"C{number % 3}", *places, rng.sample(DAYS, 2), start, end)
+    for number in range(rng.randint(1, 30)):
+        timetables = [rng.sample(list(sections), rng.randint(1, 3)) for _ in range(rng.randrange(6))]
+        required = rng.sample(["C0", "C1", "C2"], rng.randrange(3))
+        students[f"p{number}"] = Student(rng.choice(GROUPS), required, timetables)
+
+    clock = lambda minute: f"{minute // 60}:{minute % 60:02}"
+    write("groups", ["group"], *([group] for group in GROUPS))
+    write("sections", ["section", "course", "capacity", "extra", "meets"], *(
+        [name, s.course, s.capacity, "" if s.extra == s.capacity else s.extra,
+         f"{' '.join(s.days)} {clock(s.start)}-{clock(s.end)}"]
+        for name, s in sections.items()
+    ))
+    write("students", ["student", "group", "required", "timetables"], *(
+        [name, s.group, " ".join(s.required), " | ".join(map(" ".join, s.timetables))]
+        for name, s in students.items()
+    ))
+    return sections, students
+
+
+def run_week(sections, students, order, twin=None):
+    left = {name: s.capacity + s.extra * (name == twin) for name, s in sections.items()}
+
+    def is_open(timetable):
+        pairs = itertools.combinations((sections[name] for name in timetable), 2)
+        return all(left[name] > 0 for name in timetable) and not any(
+            set(a.days) & set(b.days) and a.start < b.end and b.start < a.end for a, b in pairs
+        )
+
+    week = Week({}, {}, {})
+    for turn, name in enumerate(order, 1):
+        listed = enumerate(students[name].timetables, 1)
+        week.ranks[name], given = next((each for each in listed if is_open(each[1])), (None, []))
+        week.missing[name] = set(students[name].required) - {sections[s].course for s in given}
+        for section in given:
+            left[section] -= 1
+            if left[section] == 0:
+                week.filled_at[section] = turn
+    return week
+
+
+def percent(part, whole):
+    if part in (0, whole):
+        return f"{100 * part // whole}%"
+    share = 100 * part / whole
+    return "<0.1%" if share < 0.1 else ">99.9%" if share > 99.9 else f"{share:.1f}%"
+
+
+def ranked(scores, top):
+    return sorted((name for name in scores if scores[name] > 0), key=lambda name: -scores[name])[:top]
+
+
+def twin_row(name, section, weeks, twinned):
+    count = len(weeks)
+    missed = lambda week: {student for student, courses in week.missing.items() if courses}
+    rescued = [len(missed(before) - missed(after)) for before, after in zip(weeks, twinned)]
+    displaced = [len(missed(after) - missed(before)) for before, after in zip(weeks, twinned)]
+    gains = [won - lost for won, lost in zip(rescued, displaced)]
+    margin = f"±{1.96 * statistics.stdev(gains) / math.sqrt(count):.2f}" if count >= 100 else "unknown"
+    averages = [f"{sum(each) / count:.2f}" for each in (rescued, displaced, gains)]
+    return sum(gains), [name, f"+{section.extra}", *averages, margin]
+
+
+def check(seed, count, top):
+    sections, students = make_term(random.Random(seed))
+    lotteries = (odds("--seed", seed, "lottery", ".", number) for number in range(1, count + 1))
+    orders = [[turn["student"] for turn in csv.DictReader(text.splitlines())] for text in lotteries]
+    weeks = [run_week(sections, students, order) for order in orders]
+
+    totals = {
+        name: [
+            sum(week.ranks[name] == 1 for week in weeks),
+            sum(week.ranks[name] is None for week in weeks),
+            sum(bool(week.missing[name]) for week in weeks),
+        ]
+        for name in students
+    }
+    _, *rows = csv.reader(odds("--seed", seed, "students", ".", "-n", count).splitlines())
+    assert rows == [
+        [name, students[name].group, *(f"{times / count:.4f}" for times in totals[name])]
+        for name in students
+    ], seed
+
+    members = {group: [totals[n] for n in students if students[n].group == group] for group in GROUPS}
+    at_risk = {name: theirs[2] for name, theirs in totals.items()}
+    left_out = {
+        course: sum(course in missing for week in weeks for missing in week.missing.values())
+        for course in ["C0", "C1", "C2"]
+    }
+    fills = {name: [w.filled_at[name] for w in weeks if name in w.filled_at] for name in sections}
+    turns_full = {name: sum(len(students) + 1 - turn for turn in fills[name]) for name in sections}
+    twins = {
+        name: twin_row(name, section, weeks, [run_week(sections, students, o, name) for o in orders])
+        for name, section in sections.items()
+    }
+
+    summary, *tables = odds("--seed", seed, "report", ".", "-n", count, "--top", top).split("\n\n")
+    assert f"on average: {sum(at_risk.values()) / count:.2f}\n" in summary, seed
+    assert [[row.split() for row in table.splitlines()[2:]] for table in tables] == [
+        [
+            [group, str(len(theirs)), *(percent(sum(c), count * len(theirs)) for c in zip(*theirs))]
+            for group, theirs in members.items() if theirs
+        ],
+        [[name, students[name].group, percent(at_risk[name], count)] for name in ranked(at_risk, top)],
+        [[course, f"{left_out[course] / count:.2f}"] for course in ranked(left_out, top)],
+        [
+            [name, str(sections[name].capacity), percent(len(fills[name]), count),
+             str(math.floor(statistics.mean(fills[name]) + 0.5))]
+            for name in ranked(turns_full, top)
+        ],
+        [twins[name][1] for name in ranked({name: twins[name][0] for name in twins}, top)],
+    ], seed
+
+
+for seed in range(60):
+    check(seed, count=[1, 17, 101][seed % 3], top=[2, 99][seed % 2])
