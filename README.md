@@ -68,14 +68,15 @@ gets a warning, in case it was meant for that.
 | groups.csv | `group` | A priority group. The first row chooses first. |
 | sections.csv | `section`, `course` | Names with no spaces, such as `BIO101-1` and `BIO101` |
 | | `capacity` | Its places, from 0 to 32,767 |
-| | `meets` | Times such as `Mon Wed 09:00-09:50; Thu 14:00-17:00`, or blank for none |
+| | `meets` | 24-hour times such as `Mon Wed 09:00-09:50; Thu 14:00-17:00`, or blank for none |
 | | `extra` (optional) | The places that its twin would have. Blank means `capacity`, and 0 rules a twin out. |
 | students.csv | `student`, `group` | A name, and one of the groups |
 | | `required` | Courses, such as `BIO101 CS101` |
 | | `timetables` | Lists of sections, best first, such as `BIO101-1 CS101-2 \| BIO101-2 CS101-1 \| CS101-1` |
 
 To try a section at a new time, give it a `capacity` of 0 and some `extra` places, and put it in the
-timetables of the students who would want it.
+timetables of the students who would want it. It's closed except as a twin, so a student who lists it
+first never counts as getting a first choice.
 
 ## How it works, and how fast
 - src/model.stet defines the right answer, and src/plain.stet works it out a student at a time.
@@ -115,6 +116,8 @@ slower if any timetable has more than five sections, and again if one has more t
 - The arithmetic that finds a row in `closed_lanes` never wraps, the fields of a ledger's entry never
   carry into each other, and one section's log never runs into another's.
 
+It's also proved that `lottery --add` never runs the week with no places added.
+
 **Where the proofs stop.** They start from each student as parsed from their row. They end at each
 lottery's fills and twins' effects, and at each batch's counts of who fell back on what. They're about
 runs that finish, so they don't rule out a panic or a hang. Indexes and overflow are checked at run time
@@ -124,11 +127,12 @@ are assumed.
 **Only tested:**
 - Reading the files: that each row becomes the right section or student, once and in order.
 - Sharing the lotteries out and adding them up, and that the totals are the same on any number of cores.
-- Turning the totals into chances, missed courses, margins and rankings, and printing them.
+- Turning the totals into chances, missed courses, margins and rankings, and printing them. A separate
+  Python script works out every table again, on small random terms.
 - The names, ranks and sections that `lottery` prints for the choices that the lanes made.
 - That orders within a group are equally likely.
-- That runs finish. This is tried on generated terms, on extreme ones, and on one of 30,000 students,
-  which a separate Python script also replays from its files.
+- That runs finish. This is tried on generated terms, on extreme and lopsided ones, and on one of
+  30,000 students, which a separate Python script also replays from its files.
 
 **`verify` checks the built program on your own term.** It reads the files a second time, in order and
 without packing, and compares every student and timetable with the packed table. Plain runs on that
