@@ -195,3 +195,60 @@ test "the lanes are checked against plain runs" with scenarios {
     expect run_command("verify t -n 40") == prints("The lanes matched a plain run in 40 lotteries.")
   })
 }
+
+// Replaces the term's sections and students with these rows.
+fn write_rows(section_rows: [Str], student_rows: [Str]) {
+  write_file("t/sections.csv", "section,course,capacity,meets,extra\n" + section_rows.join("\n"))
+  write_file("t/students.csv", "student,group,required,timetables\n" + student_rows.join("\n"))
+}
+
+test "every command refuses an afternoon class on the 12-hour clock" with scenarios {
+  (meets, advice) = each(
+    ("Tue Thu 1:00-2:15", "01:00 or 13:00"),
+    ("Tue Thu 12:30-1:45", "01:45 or 13:45"),
+    ("Mon 09:00-09:50; Wed 7:30-8:45", "07:30 or 19:30"),
+  )
+  with_term(() => {
+    write_rows(
+      ["A-1,A,5,Tue Thu 12:30-13:45,", "B-1,B,5,{meets},"],
+      ["s1,Seniors,A B,A-1 B-1 | A-1"],
+    )
+    for command in ["report t", "students t", "lottery t 1", "lottery t 1 --add A-1", "verify t"] {
+      expect run_command(command) == CommandResult {
+        exit_code: 1,
+        stderr: "odds: sections.csv: line 3: times are 24-hour, so write {advice} in \"{meets}\"\n",
+      }
+    }
+  })
+}
+
+test "morning and night classes still run, and still clash" with scenarios {
+  with_term(() => {
+    write_file("t/groups.csv", "group\nSeniors\nJuniors\nSophomores\n")
+    write_rows(
+      [
+        "A-1,A,5,Mon 8:00-9:15,",
+        "B-1,B,5,Mon 07:30-08:20,",
+        "C-1,C,5,Tue 01:00-02:15,",
+        "D-1,D,5,Tue 13:00-14:15,",
+        "E-1,E,5,Tue 0:30-01:30,",
+      ],
+      [
+        "s1,Seniors,A B,A-1 B-1 | A-1",
+        "s2,Juniors,C D,C-1 D-1 | C-1",
+        "s3,Sophomores,C E,C-1 E-1 | E-1",
+      ],
+    )
+    week = prints("""
+      turn,student,group,rank,sections,missing
+      1,s1,Seniors,2,A-1,B
+      2,s2,Juniors,1,C-1 D-1,
+      3,s3,Sophomores,2,E-1,C
+      """)
+    expect run_command("lottery t 1") == CommandResult {
+      ..week,
+      stderr: "odds: skipping timetable 1 of s1: A-1 clashes with B-1\n"
+        + "odds: skipping timetable 1 of s3: C-1 clashes with E-1\n",
+    }
+  })
+}
