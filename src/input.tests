@@ -87,6 +87,42 @@ test "a bad section is refused, with its line" {
     == "sections.csv: line 5: {message}"
 }
 
+// Every hour and one too many, in each number of digits, with the minute that it names.
+fn written_times(minute: Int) -> List<(Text, Int)> {
+  var times = List<(Text, Int)>()
+  for hour in 0..=25 {
+    for digits in 1..=3 {
+      times.push_unique(("{hour.zero_pad(digits)}:{minute.zero_pad(2)}", 60 * hour + minute))
+    }
+  }
+
+  times
+}
+
+test "a class is read as written, unless a time is impossible or might mean the afternoon" {
+  (before, after) = each(("", ""), ("Tue 09:00-10:00; ", ""), ("", "; Tue 09:00-10:00"))
+  (start_minute, end_minute) = each((0, 0), (0, 59), (59, 5))
+  afternoon: List<Text> = ["1:", "2:", "3:", "4:", "5:", "6:", "7:"]
+  for (from, start) in written_times(start_minute) {
+    for (to, end) in written_times(end_minute) {
+      meets = "{before}Mon {from}-{to}{after}"
+      files = Files { ..valid, sections: valid.sections + "C1,CS,1,{meets}," }
+      unclear = [(from, start), (to, end)].filter(time => afternoon.has(time.0[..2]))
+      if unclear.is_empty() and start < end <= 24 * 60 {
+        expect in_pieces(files, 1000).sections[3].meetings.has(meetings.Meeting { start, end })
+        continue
+      }
+
+      message = refusal(files)
+      expect message.starts_with("sections.csv: line 5: ") and message.contains("\"{meets}\"")
+      expect message.contains("24-hour")
+      if unclear.first() is some((time, minute)) and start <= 24 * 60 {
+        expect message.contains("0{time} or {minute / 60 + 12}{time[1..]}")
+      }
+    }
+  }
+}
+
 test "a bad student is refused, with their line" {
   (row, message) = each(
     (`"Lee, Ann",Seniors,,A1`, `student "Lee, Ann" is defined twice`),

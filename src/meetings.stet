@@ -44,6 +44,9 @@ pub fn parse(text: Str) -> List<Meeting>? {
 }
 
 fn parse_time(text: Str) -> TimeOfDay? {
+  // Only a leading zero puts a class before 8 in the morning.
+  claim if result is some(time) and time < 8 * 60 { text.starts_with("0") }
+
   (hour_digits, some(minute_digits)) = text.cut(':') else return none
   if minute_digits.size != 2 { return none }
   hour = try hour_digits.parse_digits(10)
