@@ -12,6 +12,7 @@
 5. In any lottery, the vector lanes assign exactly what a plain run does.
 6. The rescues reported for an added section are those that running each lottery again with it gives.
 7. The same files, seed and number of lotteries give the same report, on any number of cores.
+8. No term is run that has a time with a single-digit hour from 1 to 7.
 
 ## Other rules
 - A timetable is taken whole or not at all. A student with none open gets no classes, and so misses
@@ -19,6 +20,8 @@
 - A timetable that clashes is skipped with a warning on standard error, and the others keep their
   ranks. If it was the first, that student never counts as getting a first choice.
 - One class may start in the minute that another ends. A meeting can't run past midnight.
+- A refusal of a meeting time gives the file, the line and the text found, and says that times are
+  "24-hour". For a single-digit hour from 1 to 7, it shows both meanings, as in `01:00 or 13:00`.
 - A timetable may have two sections of one course, but naming a section twice is a mistake in the
   file. So are an unknown or repeated name, a required course with no section, and a file with no rows.
 - "Sections that fill first" are ranked by how many turns they spend full, over all the lotteries.

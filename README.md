@@ -74,6 +74,10 @@ gets a warning, in case it was meant for that.
 | | `required` | Courses, such as `BIO101 CS101` |
 | | `timetables` | Lists of sections, best first, such as `BIO101-1 CS101-2 \| BIO101-2 CS101-1 \| CS101-1` |
 
+A time whose hour is a single digit from 1 to 7 is a mistake in the file, since it may mean the
+afternoon. For `1:00`, write `01:00` or `13:00`. `8:00`, `9:15` and `0:30` are read as they stand, so an
+evening class written `8:00-9:15` is still read as a morning one.
+
 To try a section at a new time, give it a `capacity` of 0 and some `extra` places, and put it in the
 timetables of the students who would want it. It's closed except as a twin, so a student who lists it
 first never counts as getting a first choice.
@@ -116,16 +120,19 @@ slower if any timetable has more than five sections, and again if one has more t
 - The arithmetic that finds a row in `closed_lanes` never wraps, the fields of a ledger's entry never
   carry into each other, and one section's log never runs into another's.
 
-It's also proved that `lottery --add` never runs the week with no places added.
+It's also proved that:
+- `lottery --add` never runs the week with no places added.
+- A start or an end is never read as earlier than 8:00 unless it's written with a leading zero.
 
-**Where the proofs stop.** They start from each student as parsed from their row. They end at each
+**Where the proofs stop.** Those of the lanes start from each student as parsed. They end at each
 lottery's fills and twins' effects, and at each batch's counts of who fell back on what. They're about
 runs that finish, so they don't rule out a panic or a hang. Indexes and overflow are checked at run time
 wherever they aren't proved, and a failed check stops the program. The claims of Stet's own libraries
 are assumed.
 
 **Only tested:**
-- Reading the files: that each row becomes the right section or student, once and in order.
+- Reading the files: that each row becomes the right section or student, once and in order, and that
+  a term with a mistake, such as a time written `1:00`, is refused.
 - Sharing the lotteries out and adding them up, and that the totals are the same on any number of cores.
 - Turning the totals into chances, missed courses, margins and rankings, and printing them. A separate
   Python script works out every table again, on small random terms.

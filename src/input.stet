@@ -270,10 +270,7 @@ fn parse_section(row: SectionRow, course: CourseId) -> Section {
     }
   }
 
-  times = meetings.parse(row.meets) else fail InvalidRow {
-    message: "expected times such as \"Mon Wed 09:00-09:50\", but found \"{row.meets}\"",
-  }
-
+  times = meetings.parse(row.meets) catch e { fail InvalidRow { message: e.message(row.meets) } }
   Section {
     name: row.section,
     course,

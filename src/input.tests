@@ -81,7 +81,7 @@ test "a bad section is refused, with its line" {
     ("C1,C|S,1,,", `"C|S" has a space or a |, so no student could list it`),
     ("C1,CS,-1,,", "capacity has to be from 0 to 32767"),
     ("C1,CS,1,,32768", "extra has to be from 0 to 32767"),
-    ("C1,CS,1,noon,", `expected times such as "Mon Wed 09:00-09:50", but found "noon"`),
+    ("C1,CS,1,noon,", `expected 24-hour times such as "Mon Wed 09:00-09:50", but found "noon"`),
   )
   expect refusal(Files { ..valid, sections: valid.sections + row })
     == "sections.csv: line 5: {message}"

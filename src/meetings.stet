@@ -20,21 +20,40 @@ pub fn Meeting.overlaps(self, other: Meeting) -> Bool {
   first < min(@end, other.end)
 }
 
+pub type InvalidTimes =
+  | malformed
+  // An hour from 1 to 7 with no leading zero, which is how the 12-hour clock writes the afternoon.
+  | unclear(hour: Int, minute: Int)
+
+// `found` is the text that was refused.
+pub fn InvalidTimes.message(self, found: Str) -> Text {
+  match self {
+    :malformed => "expected 24-hour times such as \"Mon Wed 09:00-09:50\", but found \"{found}\""
+    :unclear(hour, minute) => {
+      (early, late) = (clock_text(hour, minute), clock_text(hour + 12, minute))
+      "times are 24-hour, so write {early} or {late} in \"{found}\""
+    }
+  }
+}
+
+fn clock_text(hour: Int, minute: Int) -> Text { "{hour.zero_pad(2)}:{minute.zero_pad(2)}" }
+
 // Reads times such as "Mon Wed 09:00-09:50; Thu 14:00-17:00". A blank text is a section with no
 // fixed meetings.
-pub fn parse(text: Str) -> List<Meeting>? {
+pub fn parse(text: Str) -> List<Meeting> {
   var meetings = List<Meeting>()
   if text.is_blank() { return meetings }
 
   for pattern in text.split(';') {
-    (days, some(hours)) = pattern.trim().cut_last(' ') else return none
-    (from, some(to)) = hours.cut('-') else return none
-    start = try parse_time(from)
-    end = try parse_time(to)
-    if start >= end { return none }
+    (days, some(hours)) = pattern.trim().cut_last(' ') else fail InvalidTimes.malformed
+    (from, some(to)) = hours.cut('-') else fail InvalidTimes.malformed
+    start = parse_time(from)
+    end = parse_time(to)
+    if start >= end { fail InvalidTimes.malformed }
 
     for day in days.words() {
-      weekday = try day_names.find_where(name => name.equals_no_case_ascii(day))
+      weekday = day_names.find_where(name => name.equals_no_case_ascii(day))
+        else fail InvalidTimes.malformed
       midnight = weekday * minutes_per_day
       meetings.push(Meeting { start: midnight + start, end: midnight + end })
     }
@@ -43,14 +62,16 @@ pub fn parse(text: Str) -> List<Meeting>? {
   meetings
 }
 
-fn parse_time(text: Str) -> TimeOfDay? {
+fn parse_time(text: Str) -> TimeOfDay {
   // Only a leading zero puts a class before 8 in the morning.
-  claim if result is some(time) and time < 8 * 60 { text.starts_with("0") }
+  claim if succeeds and result < 8 * 60 { text.starts_with("0") }
 
-  (hour_digits, some(minute_digits)) = text.cut(':') else return none
-  if minute_digits.size != 2 { return none }
-  hour = try hour_digits.parse_digits(10)
-  minute = try minute_digits.parse_digits(10)
-  if hour > 24 or minute > 59 { return none }
-  TimeOfDay.of(hour * 60 + minute)
+  (hour_digits, some(minute_digits)) = text.cut(':') else fail InvalidTimes.malformed
+  if minute_digits.size != 2 { fail InvalidTimes.malformed }
+  hour = hour_digits.parse_digits(10) else fail InvalidTimes.malformed
+  minute = minute_digits.parse_digits(10) else fail InvalidTimes.malformed
+  if hour > 24 or minute > 59 { fail InvalidTimes.malformed }
+  if hour_digits.size == 1 and 1 <= hour <= 7 { fail InvalidTimes.unclear(hour, minute) }
+  proof one_decimal(hour_digits)
+  TimeOfDay.of(hour * 60 + minute) else fail InvalidTimes.malformed
 }

@@ -26,7 +26,7 @@ test "malformed times are refused" {
       "Mon 09:00-10:00 Tue 09:00-10:00",
       "Mon 00:00-999999999999999999:00",
     )
-  ) is none
+  ) fails :malformed
 }
 
 test "classes overlap if they share a minute, but not if they only touch" {

@@ -1,11 +1,5 @@
 fn section(course: CourseId, times: Str) -> Section {
-  Section {
-    name: times,
-    course,
-    capacity: 2,
-    extra: 3,
-    meetings: meetings.parse(times) else panic("bad times"),
-  }
+  Section { name: times, course, capacity: 2, extra: 3, meetings: meetings.parse(times) }
 }
 
 fn small_term() -> Term {
