@@ -252,3 +252,91 @@ test "morning and night classes still run, and still clash" with scenarios {
     }
   })
 }
+
+test "a trial section costs no first choice, but keeps its rank and its twin" with scenarios {
+  with_term(() => {
+    write_rows(
+      ["A-1,A,1,Mon 09:00-09:50,0", "A-T,A,0,Tue 09:00-09:50,1"],
+      ["s1,Seniors,A,A-T | A-1", "s2,Juniors,A,A-T | A-1"],
+    )
+    expect run_command("report t -n 100") == prints("""
+      2 students, 2 sections, 100 lotteries
+      Students who miss a required course, on average: 1.00
+      Each chance is good to about 9.8 points, 19 times in 20.
+
+      Each group's chances:
+      Group    Students  First choice  No timetable  Miss required
+      Seniors         1          100%            0%             0%
+      Juniors         1            0%          100%           100%
+
+      Students most at risk:
+      Student  Group    Miss required
+      s2       Juniors           100%
+
+      Required courses missed most:
+      Course  Students left out
+      A                    1.00
+
+      Sections that fill first:
+      Section  Places  Fills  Around turn
+      A-1           1   100%            1
+
+      Added sections that would rescue the most students:
+      Twin of  Places  Rescued  Displaced  Net gain  Margin
+      A-T          +1     1.00       0.00      1.00   ±0.00
+      """)
+    expect run_command("lottery t 1") == prints("""
+      turn,student,group,rank,sections,missing
+      1,s1,Seniors,2,A-1,
+      2,s2,Juniors,,,A
+      """)
+    expect run_command("lottery t 1 --add A-T") == prints("""
+      turn,student,group,rank,sections,missing
+      1,s1,Seniors,1,A-T,
+      2,s2,Juniors,2,A-1,
+      """)
+  })
+}
+
+test "a clash or a cancelled section costs the first choice, unless it's in a trial"
+    with scenarios {
+  with_term(() => {
+    write_rows(
+      [
+        "A-1,A,20,Mon 09:00-09:50,",
+        "A-T,A,0,Tue 09:00-09:50,5",
+        "A-U,A,0,Wed 09:00-09:50,5",
+        "A-X,A,0,Thu 09:00-09:50,",
+        "A-Y,A,0,Fri 09:00-09:50,0",
+        "B-1,B,20,Mon Tue 09:30-10:20,",
+      ],
+      [
+        "s1,Seniors,A,A-T | B-1 A-U | A-1",
+        "s2,Seniors,A,A-X | A-1",
+        "s3,Seniors,A,A-T | A-Y | A-1",
+        "s4,Seniors,A,A-T B-1 | A-1",
+        "s5,Seniors,A,A-T | A-1 B-1 | A-1",
+        "s6,Seniors,A,A-T | A-U",
+        "s7,Seniors,A,A-1 B-1 A-U | A-1",
+        "s8,Seniors,A,A-1 | A-T",
+      ],
+    )
+    sheet = prints("""
+      student,group,first_choice,no_timetable,misses_required
+      s1,Seniors,1.0000,0.0000,0.0000
+      s2,Seniors,0.0000,0.0000,0.0000
+      s3,Seniors,0.0000,0.0000,0.0000
+      s4,Seniors,1.0000,0.0000,0.0000
+      s5,Seniors,0.0000,0.0000,0.0000
+      s6,Seniors,0.0000,1.0000,1.0000
+      s7,Seniors,1.0000,0.0000,0.0000
+      s8,Seniors,1.0000,0.0000,0.0000
+      """)
+    expect run_command("students t -n 20") == CommandResult {
+      ..sheet,
+      stderr: "odds: skipping timetable 1 of s4: A-T clashes with B-1\n"
+        + "odds: skipping timetable 2 of s5: A-1 clashes with B-1\n"
+        + "odds: skipping timetable 1 of s7: A-1 clashes with B-1\n",
+    }
+  })
+}
