@@ -14,17 +14,22 @@ pub fn written(sections: [Str], students: [Str]) -> Term {
   )
 }
 
-// The term in packed form. Each gap in a student's ranks is filled with a timetable that clashes.
+// The student's timetables, with one that clashes in each gap in their ranks.
+pub fn whole_list(student: Student) -> List<Timetable> {
+  var timetables = List.filled_by(student.timetables.last()?.rank else 0, i => Timetable {
+    rank: i + 1,
+    sections: [0, 0],
+  })
+
+  for timetable in student.timetables { timetables[timetable.rank - 1] = timetable }
+  timetables
+}
+
+// The term in packed form.
 pub fn packed(term: Term) -> Roster {
   var students = Students.new()
   for student in term.students {
-    var timetables = List.filled_by(student.timetables.last()?.rank else 0, i => Timetable {
-      rank: i + 1,
-      sections: [0, 0],
-    })
-
-    for timetable in student.timetables { timetables[timetable.rank - 1] = timetable }
-    students.add(term.sections, Student { ..student, timetables })
+    students.add(term.sections, Student { ..student, timetables: whole_list(student) })
   }
 
   Roster.new(term.groups, term.courses, term.sections, students)

@@ -13,6 +13,11 @@ test "the totals are those of plain runs, one after another" (seed: Int, count: 
   var students = List.filled(term.students.size, Outcomes {})
   var sections = List.filled(term.sections.size, SectionTally {})
   var times_missed = List.filled(term.courses.size, 0)
+  is_trial = term.sections.map(section => section.capacity == 0 and section.extra > 0)
+  first_choices = term.students.map(student => {
+    made_up.whole_list(student).first_where(each => not each.sections.any(id => is_trial[id]))?.rank
+  })
+
   for number in 1..=count {
     var left = term.places()
     for at, turn in plain.enroll(term, term.places(), lotteries.draw(number)) {
@@ -23,7 +28,11 @@ test "the totals are those of plain runs, one after another" (seed: Int, count: 
 
       edit outcomes = students[turn.student]
       outcomes.turns += 1
-      if turn.choice == 0 and student.timetables[0].rank == 1 { outcomes.first_choice += 1 }
+      if turn.choice is some(position)
+          and first_choices[turn.student] == student.timetables[position].rank {
+        outcomes.first_choice += 1
+      }
+
       if turn.sections.is_empty() { outcomes.no_timetable += 1 }
       if not missing.is_empty() { outcomes.missed_required += 1 }
 

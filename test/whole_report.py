@@ -76,6 +76,12 @@ def run_week(sections, students, order, twin=None):
     return week
 
 
+def first_choice(sections, student):
+    """The rank of the first timetable that names no trial section, or 0 if there is none."""
+    trials = {name for name, s in sections.items() if s.capacity == 0 and s.extra > 0}
+    return next((rank for rank, each in enumerate(student.timetables, 1) if trials.isdisjoint(each)), 0)
+
+
 def percent(part, whole):
     if part in (0, whole):
         return f"{100 * part // whole}%"
@@ -106,7 +112,7 @@ def check(seed, count, top):
 
     totals = {
         name: [
-            sum(week.ranks[name] == 1 for week in weeks),
+            sum(week.ranks[name] == first_choice(sections, students[name]) for week in weeks),
             sum(week.ranks[name] is None for week in weeks),
             sum(bool(week.missing[name]) for week in weeks),
         ]

@@ -1,0 +1,52 @@
+import random { Rng }
+import ./input
+import ./tally { Plan }
+
+// The rows of a term's files, with each student's timetables still apart.
+data Draft { sections: List<Text>, lists: List<List<Text>> }
+
+// Its hours are few, so that many timetables clash.
+fn section_row(edit rng: Rng, name: Str, course: Int, capacity: Int, extra: Int) -> Text {
+  hour = rng.between(9, 13)
+  "{name},C{course},{capacity},Mon {hour}:00-{hour}:50,{extra}"
+}
+
+fn Draft.chances(self, seed: Int) -> Chances {
+  var rows = "student,group,required,timetables\n"
+  for id, list in @lists { rows.add("P{id},G{id % 2},C{id % 3},{list.join("|")}\n") }
+  var unread: Text? = rows
+  sections = "section,course,capacity,meets,extra\n" + @sections.join("\n")
+  roster = input.parse("group\nG0\nG1\n", sections, () => unread.take())
+  tally.run(Frozen.of(roster), Plan { seed, count: 20 }).chances
+}
+
+test "trial sections change nobody's chances, wherever they're listed" (seed: Int) {
+  var rng = random.new(seed)
+  names = List.filled_by(rng.between(3, 8), id => "S{id}")
+  var draft = Draft {
+    sections: List.filled_by(names.size, id => {
+      (capacity, extra) = (rng.below(4), rng.below(2))
+      section_row(edit rng, names[id], id % 3, capacity, extra)
+    }),
+    lists: List.filled_by(rng.between(1, 12), _ => {
+      List.filled_by(rng.below(4), _ => rng.sample(names, rng.between(1, 3)).join(" "))
+    }),
+  }
+
+  before = draft.chances(seed)
+  for id in 0..rng.between(1, 3) {
+    (trial, course, extra) = ("T{id}", rng.below(4), rng.between(1, 3))
+    row = section_row(edit rng, trial, course, 0, extra)
+    draft.sections.insert(rng.below(draft.sections.size + 1), row)
+    for edit list in draft.lists {
+      for _ in 0..rng.below(3) {
+        var timetable = rng.sample(names, rng.below(3))
+        timetable.insert(rng.below(timetable.size + 1), trial)
+        list.insert(rng.below(list.size + 1), timetable.join(" "))
+      }
+    }
+  }
+
+  after = draft.chances(seed)
+  expect after.students == before.students and after.groups == before.groups
+}
