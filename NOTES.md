@@ -1,8 +1,7 @@
 # Notes
 
 ## Open questions
-- **Should a section that is only being tried cost a first choice?** It does. A timetable that names a
-  section with no places keeps its rank, so listing it first lowers the group's "First choice".
+None.
 
 ## Rules that must always hold
 1. No section is given more students than it has places.
@@ -13,12 +12,14 @@
 6. The rescues reported for an added section are those that running each lottery again with it gives.
 7. The same files, seed and number of lotteries give the same report, on any number of cores.
 8. No term is run that has a time with a single-digit hour from 1 to 7.
+9. Adding trial sections to a term, and timetables that name them anywhere in students' lists, changes
+   no student's and no group's chances, for the same seed and number of lotteries.
 
 ## Other rules
 - A timetable is taken whole or not at all. A student with none open gets no classes, and so misses
   every required course. Any section of a course meets a requirement for it.
 - A timetable that clashes is skipped with a warning on standard error, and the others keep their
-  ranks. If it was the first, that student never counts as getting a first choice.
+  ranks. One that also names a trial section still gets its warning, but never costs a first choice.
 - One class may start in the minute that another ends. A meeting can't run past midnight.
 - A refusal of a meeting time gives the file, the line and the text found, and says that times are
   "24-hour". For a single-digit hour from 1 to 7, it shows both meanings, as in `01:00 or 13:00`.

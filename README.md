@@ -79,8 +79,13 @@ afternoon. For `1:00`, write `01:00` or `13:00`. `8:00`, `9:15` and `0:30` are r
 evening class written `8:00-9:15` is still read as a morning one.
 
 To try a section at a new time, give it a `capacity` of 0 and some `extra` places, and put it in the
-timetables of the students who would want it. It's closed except as a twin, so a student who lists it
-first never counts as getting a first choice.
+timetables of the students who would want it. This *trial section* is closed except as a twin, so add
+those timetables beside the ones that they have. No student's and no group's chances then change.
+
+In `report` and `students`, a student's *first choice* is the first timetable on their list that names
+no trial section. They never get it if there is none, if it clashes, or if it has a cancelled section
+(`capacity` 0, and `extra` blank or 0). The ranks in `lottery` and in warnings count every timetable
+as it was written.
 
 ## How it works, and how fast
 - src/model.stet defines the right answer, and src/plain.stet works it out a student at a time.

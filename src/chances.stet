@@ -35,7 +35,7 @@ pub fn Chances.add(edit self, roster: Roster, lotteries: Int, times_chosen: [u16
       unaccounted -= times
       if position == timetables {
         outcomes.no_timetable = times
-      } else if position == 0 and roster.ranks(id)[0] == 1 {
+      } else if roster.students.first_choices[id] == position {
         outcomes.first_choice = times
       }
 

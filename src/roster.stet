@@ -2,7 +2,8 @@
 // takes five times the memory, and is only made to list or verify lotteries.
 import ./options { Listing, Listings, OptionId, Options }
 import ./term {
-  Clash, CourseId, GroupId, Section, SectionId, Student, StudentId, Term, Timetable, can_attend,
+  Choice, Clash, CourseId, GroupId, Section, SectionId, Student, StudentId, Term, Timetable,
+  can_attend,
 }
 
 // Some students, in the order of their file, with a list for each field.
@@ -12,6 +13,7 @@ pub type Students {
   required: List<CourseId> = [],
   required_starts: List<u32> = [0],
   pub readonly groups: List<GroupId> = [],
+  pub readonly first_choices: List<Choice> = [],
   pub readonly clashes: List<(StudentId, Clash)> = [],
   listings: List<Listings> = [Listings.new()],  // Until they're packed in a Roster's options.
 }
@@ -54,6 +56,7 @@ pub fn Students.add(edit self, sections: [Section], student: Student) {
   (kept, clashes) = term.sort_out_clashes(sections, student)
   for clash in take clashes { @clashes.push((u32(@count()), clash)) }
   @listings[@listings.size - 1].add(sections, student.required, kept)
+  @first_choices.push(term.find_first_choice(sections, student.timetables, kept))
   @add_details(student.name, student.group, student.required)
 }
 
@@ -62,6 +65,7 @@ pub fn Students.append(edit self, later: Students) {
 
   for (id, clash) in later.clashes { @clashes.push((u32(@count() + id), clash)) }
   for id, group in later.groups { @add_details(later.name(id), group, later.required_of(id)) }
+  @first_choices.extend(later.first_choices)
   @listings.extend(later.listings)  // A copy has no spare capacity.
 }
 

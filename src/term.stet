@@ -117,6 +117,17 @@ pub fn Term.add_student(edit self, take student: Student) {
 // A position in a student's `timetables`, or none if all of them were closed.
 pub type Choice = Size?
 
+// It's only being tried, so it's closed except as a twin.
+fn Section.is_trial(self) -> Bool { @capacity == 0 and @extra > 0 }
+
+// A student's first choice is the first timetable on their list that names no trial section.
+// Returns its position in `kept`, which has those that don't clash, or none if they can never get
+// one.
+pub fn find_first_choice(sections: [Section], listed: [Timetable], kept: [Timetable]) -> Choice {
+  first = try listed.first_where(each => not each.sections.any(id => sections[id].is_trial()))
+  kept.find(first)
+}
+
 // The sections that the student attends after this choice.
 pub fn Student.sections(self, choice: Choice) -> [SectionId] {
   if choice is some(position) { @timetables[position].sections } else { [] }
