@@ -122,12 +122,16 @@ slower if any timetable has more than five sections, and again if one has more t
 - In each lottery, a twin's rescued and displaced are those of running the whole week again with it. A
   twin changes nothing until its section is full, and one that's left out rescues and displaces
   nobody.
+- Listing timetables that name a section with no places, such as a trial section, changes nobody's
+  classes in a week that's run in the same order.
 - The arithmetic that finds a row in `closed_lanes` never wraps, the fields of a ledger's entry never
   carry into each other, and one section's log never runs into another's.
 
 It's also proved that:
 - `lottery --add` never runs the week with no places added.
 - A start or an end is never read as earlier than 8:00 unless it's written with a leading zero.
+- The first choice that's found in a student's list is the timetable that would head it without those
+  that name a trial section. None is found just when that one clashes, or nothing would be left.
 
 **Where the proofs stop.** Those of the lanes start from each student as parsed. They end at each
 lottery's fills and twins' effects, and at each batch's counts of who fell back on what. They're about
@@ -141,7 +145,9 @@ are assumed.
 - Sharing the lotteries out and adding them up, and that the totals are the same on any number of cores.
 - Turning the totals into chances, missed courses, margins and rankings, and printing them. A separate
   Python script works out every table again, on small random terms.
-- The names, ranks and sections that `lottery` prints for the choices that the lanes made.
+- Keeping each student's first choice and counting how often they get it, and so that trial sections
+  change nobody's chances. Generated terms are run with and without them.
+ sections that `lottery` prints for the choices that the lanes made.
 - That orders within a group are equally likely.
 - That runs finish. This is tried on generated terms, on extreme and lopsided ones, and on one of
   30,000 students, which a separate Python script also replays from its files.
@@ -150,4 +156,5 @@ are assumed.
 without packing, and compares every student and timetable with the packed table. Plain runs on that
 reading then check each lottery's order, assignments and fills. In two lotteries out of each 16 they
 also check up to two twins: the one with the greatest gain, and each section's in rotation. Both readings
-parse a row with the same code, and `verify` doesn't check the totals.
+parse a row with the same code, and `verify` doesn't check the totals, or which timetable counts as a
+first choice in them.

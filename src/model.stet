@@ -120,3 +120,26 @@ pub proof fn a_twin_waits_until_full(model: Model, section: SectionId, extra: u1
     twinned.is_open(turn - 1, timetable.sections) == model.is_open(turn - 1, timetable.sections)
   }
 }
+
+// The same week, without the timetables that name a section with no places.
+spec fn Model.without_closed(self) -> Model {
+  Model { ..self, wishes: @wishes.map(listed => listed.filter(each => @is_open(0, each.sections))) }
+}
+
+// A trial section has no places, so listing it changes nobody's classes.
+pub proof fn closed_timetables_change_nothing(model: Model, turn: Int) {
+  spec shorter = model.without_closed()
+
+  require 0 <= turn <= model.wishes.size
+
+  claim every earlier in 0..turn { shorter.given(earlier) == model.given(earlier) }
+  claim every id: Int { shorter.left(turn, id) == model.left(turn, id) }
+
+  if turn == 0 { return }
+  closed_timetables_change_nothing(model, turn - 1)
+  prove every id: Int { model.left(turn - 1, id) <= model.left(0, id) } by {
+    places_only_fall(model, id, 0, turn - 1)
+  }
+
+  prove shorter.given(turn - 1) == model.given(turn - 1)
+}

@@ -120,10 +120,22 @@ pub type Choice = Size?
 // It's only being tried, so it's closed except as a twin.
 fn Section.is_trial(self) -> Bool { @capacity == 0 and @extra > 0 }
 
+// What the student would have listed if no section were being tried.
+spec fn without_trials(sections: [Section], listed: [Timetable]) -> [Timetable] {
+  listed.filter(each => every id in each.sections {
+    id < sections.size and (sections[id].capacity > 0 or sections[id].extra == 0)
+  })
+}
+
 // A student's first choice is the first timetable on their list that names no trial section.
 // Returns its position in `kept`, which has those that don't clash, or none if they can never get
 // one.
 pub fn find_first_choice(sections: [Section], listed: [Timetable], kept: [Timetable]) -> Choice {
+  spec wanted = without_trials(sections, listed).first()
+  proved require kept == listed.filter(each => can_attend(sections, each.sections))
+  claim (result is not none) == (wanted is some(best) and can_attend(sections, best.sections))
+  claim if result is some(position) { position < kept.size and wanted == kept[position] }
+
   first = try listed.first_where(each => not each.sections.any(id => sections[id].is_trial()))
   kept.find(first)
 }
