@@ -78,9 +78,9 @@ A time whose hour is a single digit from 1 to 7 is a mistake in the file, since 
 afternoon. For `1:00`, write `01:00` or `13:00`. `8:00`, `9:15` and `0:30` are read as they stand, so an
 evening class written `8:00-9:15` is still read as a morning one.
 
-To try a section at a new time, give it a `capacity` of 0 and some `extra` places, and put it in the
-timetables of the students who would want it. This *trial section* is closed except as a twin, so add
-those timetables beside the ones that they have. No student's and no group's chances then change.
+To try a section at a new time, give it a `capacity` of 0 and some `extra` places, and add timetables
+that name it to the lists of the students who would want it. Such a *trial section* is closed except as
+a twin, and changes no student's and no group's chances.
 
 In `report` and `students`, a student's *first choice* is the first timetable on their list that names
 no trial section. They never get it if there is none, if it clashes, or if it has a cancelled section
@@ -147,7 +147,7 @@ are assumed.
   Python script works out every table again, on small random terms.
 - Keeping each student's first choice and counting how often they get it, and so that trial sections
   change nobody's chances. Generated terms are run with and without them.
- sections that `lottery` prints for the choices that the lanes made.
+- The names, ranks and sections that `lottery` prints for the choices that the lanes made.
 - That orders within a group are equally likely.
 - That runs finish. This is tried on generated terms, on extreme and lopsided ones, and on one of
   30,000 students, which a separate Python script also replays from its files.
