@@ -13,7 +13,16 @@ None.
 7. The same files, seed and number of lotteries give the same report, on any number of cores.
 8. No term is run that has a time with a single-digit hour from 1 to 7.
 9. Adding trial sections to a term, and timetables that name them anywhere in students' lists, changes
-   no student's and no group's chances, for the same seed and number of lotteries.
+   no student's and no group's chances, for the same seed and number of lotteries. A trial section
+   that has been given a twin is no longer a trial.
+10. Adding twins, in any order, gives the same assignments and figures as raising those sections'
+    capacities by the twins' places, with each twin's size unchanged.
+11. With its twins, no section has more than 65,534 places. A twin that would go over, or that has no
+    places, is never opened or offered.
+12. Each step of a plan has the figures of running every lottery again with it. So `report`, with all
+    of a plan's twins added, shows its last "Still miss" and its "After" chances.
+13. A plan never exceeds COUNT, every step gains, and no allowed step would have gained more per twin.
+14. Partners never change who gets what.
 
 ## Other rules
 - A timetable is taken whole or not at all. A student with none open gets no classes, and so misses
@@ -33,7 +42,10 @@ None.
   reverse. Students count alike, whatever their group and however many courses they miss.
 - Twins are ranked by net gain, which is the rescued less the displaced. One with no net gain isn't
   listed. Ties in any ranking stay in the order of the files.
-- `lottery --add` refuses a twin that would have no places, as a wrong argument.
+- A mistake in a file is reported before a wrong `--add`, and of several wrong ones, the first is.
+- Twins don't count among the sections in a report's first line.
+- A partner may come later in the file, and may be named twice in one row.
+- A pair is only tried while both of its sections can have a twin.
 - The seed is 1 unless it's given. Lottery N has the same order however many lotteries are run.
 - `verify` needn't check the totals, or parse rows a second way, so long as README.md says so.
 - A term's file can't be a link that leads out of its folder.
