@@ -1,20 +1,24 @@
 // Three numbers about a section in a ledger, packed so that one addition changes them all.
-import ./term { max_places }
+import ./term { max_capacity }
 
 // From the top:
 // - The shared count, less 2. So an Entry is negative if taking a place needs the lanes' counters.
-// - In 15 bits, the places that lane 0 has left.
-// - In 32 bits, where the section's log ends. Once it's split, this is where its counter starts.
+// - In 16 bits, the places that lane 0 has left.
+// - In 31 bits, where the section's log ends. Once it's split, this is where its counter starts.
 pub type Entry = Int
 const shared_shift = 47
 const one_shared = 1 << shared_shift
-const one_in_lane_0 = 1 << 32
+const lane_0_shift = 31
+const one_in_lane_0 = 1 << lane_0_shift
+
+pub const max_position = one_in_lane_0 - 1
+pub type Position = u32 where it <= max_position
 
 pub spec data Fields { shared: Int, in_lane_0: Int, position: Int }
 
 // No field carries into the one above it, or borrows from it.
 pub spec fn Fields.fit(self) -> Bool {
-  0 <= @in_lane_0 <= max_places and 0 <= @position <= u32.max_value()
+  0 <= @in_lane_0 <= max_capacity and 0 <= @position <= max_position
 }
 
 pub spec fn Fields.plus(self, shared: Int, in_lane_0: Int, position: Int) -> Fields {
@@ -54,13 +58,13 @@ pub inline fn shared_in(entry: Entry) -> Int {
 pub inline fn lane_0_in(entry: Entry) -> u16 {
   claim result == fields_of(entry).in_lane_0
 
-  u16((entry >> 32) & 0x7fff)
+  u16((entry >> lane_0_shift) & 0xffff)
 }
 
 pub inline fn position_in(entry: Entry) -> Size {
   claim result == fields_of(entry).position
 
-  entry & 0xffff_ffff
+  entry & max_position
 }
 
 // Adds to each field. Every caller has to prove that none of them carries into another.

@@ -13,7 +13,10 @@ import ./counters {
   Digit, Lane, Mask, absences, all_if, all_lanes, both, count_in, differing, either, has_any, is_on,
   lanes, no_lanes,
 }
-import ./entries { Entry, Fields, changed, fields_of, lane_0_in, new_entry, position_in, shared_in }
+import ./entries {
+  Entry, Fields, Position, changed, fields_of, lane_0_in, max_position, new_entry, position_in,
+  shared_in,
+}
 import ./model { includes }
 import ./options { Layout, OptionId, Options, are_distinct_sections }
 import ./proofs/books {
@@ -21,7 +24,7 @@ import ./proofs/books {
   taker_of,
 }
 import ./proofs/stages { Stage, has_listings, names, option_count, times_listed, with_taken }
-import ./term { SectionId, Section, max_places }
+import ./term { SectionId, Section, max_capacity }
 
 // Students come in a random order, so their favorites are fetched this many turns early.
 const look_ahead = 8
@@ -96,10 +99,10 @@ pub fn Ledger.new(sections: [Section], options: Options) -> Ledger {
     digit_counts,
     entries: List.filled(sections.size + 1, 0),
     open: List.filled(sections.size + 1, all_lanes),
-    logs: List.filled(u32(log_starts[sections.size] + most_slots), u32(0)),
+    logs: List.filled(Position(log_starts[sections.size] + most_slots), u32(0)),
     taken: List.filled(most_taken, u32(0)),
     pending: List.filled(most_slots, u64(0)),
-    padding_entry: new_entry(padding_places, max_places, log_starts[sections.size]),
+    padding_entry: new_entry(padding_places, max_capacity, log_starts[sections.size]),
     log_starts,
     capacities: proof_only(places),
     listings: proof_only(listings),

@@ -14,7 +14,7 @@ import ./model
 import ./options { OptionId, Options }
 import ./proofs/stages { Stage, are_runs_of }
 import ./search { Run }
-import ./term { Section, SectionId, max_places }
+import ./term { Section, SectionId, max_capacity }
 
 // Turns that need fallbacks come in runs, so each fetches those of the student this far ahead.
 const look_ahead = 3
@@ -84,7 +84,7 @@ pub spec fn Reruns.is_for(self, options: Options) -> Bool {
 
 pub fn Reruns.new(sections: [Section], options: Options) -> Reruns {
   claim result.is_for(options) and result.places == sections.map(section => u16(section.capacity))
-  claim result.extras == sections.map(section => u16(section.extra))
+  claim result.extras == sections.map(section => section.twin_places())
 
   places = sections.map(section => u16(section.capacity))
   var full_from_start = List<SectionId>()
@@ -94,7 +94,7 @@ pub fn Reruns.new(sections: [Section], options: Options) -> Reruns {
 
   Reruns {
     places,
-    extras: sections.map(section => u16(section.extra)),
+    extras: sections.map(section => section.twin_places()),
     full_from_start,
     ledger: Ledger.new(sections, options),
   }

@@ -1,7 +1,7 @@
 import ./lottery { Lotteries }
 import ./made_up
 import ./plain
-import ./term { StudentId, Term }
+import ./term { Capacity, Student, StudentId, Term, Timetable, max_places }
 
 fn in_lanes(term: Term, order: List<StudentId>, twins_at_once: Int = lanes - 1) -> List<Effect> {
   options = made_up.packed(term).options
@@ -112,4 +112,19 @@ test "a section and its twin may both have the most places allowed" {
   term = made_up.written(["A,ART,{max_places},,{max_places}"], [rows.join("\n")])
   expect in_lanes(term, List.filled_by(rows.size, id => u32(id)))
     == [Effect { section: 0, rescued: 3 }]
+}
+
+test "a section that has grown gets one more twin, unless that would take it past the limit" {
+  (capacity, rescued) = each((32_768, 4), (65_530, 4), (65_531, 0), (65_534, 0))
+  hall = Section { name: "A", course: 0, capacity: Capacity(capacity), extra: 4, meetings: [] }
+  trial = Section { ..hall, name: "T", capacity: 0 }
+  var term = Term.new(["All"], ["ART"], [hall, trial])
+  timetables: List<Timetable> = [Timetable { rank: 1, sections: [0] }]
+  for id in 0..capacity + 5 {
+    term.add_student(Student { name: "s{id}", group: 0, required: [0], timetables })
+  }
+
+  // The trial has the first pass, so the hall's starts from the places that lane 0 had left.
+  effects = in_lanes(term, List.filled_by(capacity + 5, id => u32(id)), twins_at_once: 1)
+  expect effects.sum(effect => effect.rescued) == rescued
 }

@@ -2,9 +2,13 @@
 // no timetable that clashes, so nothing that hands out timetables has to look at the clock.
 import ./meetings { Meeting }
 
-// A vector lane counts places in 16 bits, which have to hold a section's own and those added to it.
+// The most that sections.csv may give a section, or its twin.
 pub const max_places = 32_767
 pub type Places = u16 where it <= max_places
+
+// A vector lane counts places in 16 bits, which have to hold a section's own and those added to it.
+pub const max_capacity = 65_534
+pub type Capacity = u16 where it <= max_capacity
 
 // Each of these is a position in one of a Term's lists.
 pub type GroupId = u32
@@ -15,9 +19,18 @@ pub type StudentId = u32
 pub data Section {
   name: Text,
   course: CourseId,
-  capacity: Places,
-  extra: Places,  // The size of the twin that could be added, or 0 if none can.
+  capacity: Capacity,  // With the twins that have been added.
+  extra: Places,       // The size of each twin, or 0 if it can't have any.
   meetings: List<Meeting>,
+}
+
+pub fn Section.can_have_twin(self) -> Bool { 0 < @extra <= max_capacity - @capacity }
+
+// The size of the next twin, or 0 if there can't be one.
+pub fn Section.twin_places(self) -> u16 {
+  claim result == if @capacity + @extra <= 65_534 { @extra } else { 0 }
+
+  if @can_have_twin() { @extra } else { 0 }
 }
 
 pub data Timetable {
@@ -151,15 +164,16 @@ pub fn Term.missing(self, student: Student, choice: Choice) -> List<CourseId> {
   student.required.filter(course => not attended.any(id => @sections[id].course == course))
 }
 
-// Each section's places as the week begins. `added` is a section that has been given a twin.
+// Each section's places as the week begins. `added` gets one more twin, if it can have one.
 pub fn Term.places(self, added: SectionId? = none) -> List<u16> {
   claim result.size == @sections.size
   claim every id, section in @sections {
     result[id]
-      == section.capacity + if added is some(twin) and twin == id { section.extra } else { 0 }
+      == section.capacity
+        + if added is some(twin) and twin == id { section.twin_places() } else { 0 }
   }
 
   var places: List<u16> = @sections.map(section => u16(section.capacity))
-  if added is some(id) { places[id] += @sections[id].extra }
+  if added is some(id) { places[id] += @sections[id].twin_places() }
   places
 }

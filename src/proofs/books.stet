@@ -1,7 +1,7 @@
 // What a ledger's lists mean, and why each kind of change to them keeps that meaning.
 import ../counters { Digit, Mask, absences, count_in, is_on, lanes, no_lanes }
-import ../entries { Entry, Fields, fields_of }
-import ../term { max_places }
+import ../entries { Entry, Fields, fields_of, max_position }
+import ../term { max_capacity }
 
 // What a ledger should say about one section.
 pub spec data Stock {
@@ -44,7 +44,9 @@ pub spec fn Shape.is_valid(self) -> Bool {
     and 1 <= @most_taken <= lanes
     and @log_starts[0] == @digit_counts.sum(digits => Int(digits)) + @most_taken
     and (every id, capacity in @capacities {
-      capacity <= max_places and @digit_counts[id] >= 1 and (@digit_counts[id] > 1 or capacity < 64)
+      capacity <= max_capacity
+        and @digit_counts[id] >= 1
+        and (@digit_counts[id] > 1 or capacity < 64)
     })
     and @has_rooms()
 }
@@ -165,7 +167,7 @@ pub spec fn Books.has_sizes(self) -> Bool {
     and @extents.size == @padding()
     and @entries.size == @padding() + 1
     and @open.size == @padding() + 1
-    and @shape.log_starts[@padding()] <= @logs.size <= u32.max_value()
+    and @shape.log_starts[@padding()] <= @logs.size <= max_position
     and 0 <= @takers.is_logged <= 1
     and 0 <= @takers.logged <= @takers.masks.size
 }

@@ -19,10 +19,10 @@ spec fn Ledger.has_room_for(self, options: Options) -> Bool {
     and @entries.size == count + 1
     and @open.size == count + 1
     and is_everyone(@open[count])
-    and @log_starts[count] <= @logs.size <= u32.max_value()
+    and @log_starts[count] <= @logs.size <= max_position
     and @digits_used <= @digits.size
     and fields_of(@padding_entry)
-      == Fields { shared: padding_places, in_lane_0: max_places, position: @log_starts[count] }
+      == Fields { shared: padding_places, in_lane_0: max_capacity, position: @log_starts[count] }
 }
 
 // What the books need, beyond the ledger's own lists.
