@@ -11,12 +11,13 @@ fn section_row(edit rng: Rng, name: Str, course: Int, capacity: Int, extra: Int)
   "{name},C{course},{capacity},Mon {hour}:00-{hour}:50,{extra}"
 }
 
-fn Draft.chances(self, seed: Int) -> Chances {
+fn Draft.chances(self, seed: Int, added: [u32] = []) -> Chances {
   var rows = "student,group,required,timetables\n"
   for id, list in @lists { rows.add("P{id},G{id % 2},C{id % 3},{list.join("|")}\n") }
   var unread: Text? = rows
   sections = "section,course,capacity,meets,extra\n" + @sections.join("\n")
-  roster = input.parse("group\nG0\nG1\n", sections, () => unread.take())
+  var roster = input.parse("group\nG0\nG1\n", sections, () => unread.take())
+  for id in added { roster.add_twins([id]) }
   tally.run(Frozen.of(roster), Plan { seed, count: 20 }).chances
 }
 
@@ -49,4 +50,27 @@ test "trial sections change nobody's chances, wherever they're listed" (seed: In
 
   after = draft.chances(seed)
   expect after.students == before.students and after.groups == before.groups
+}
+
+test "twins, in any order, give the chances of a file with higher capacities" (seed: Int) {
+  var rng = random.new(seed)
+  names = List.filled_by(rng.between(3, 8), id => "S{id}")
+  lists = List.filled_by(rng.between(1, 12), _ => {
+    List.filled_by(rng.below(5), _ => rng.sample(names, rng.between(1, 3)).join(" "))
+  })
+
+  var written = Draft { sections: [], lists }, raised = Draft { sections: [], lists }
+  var added = List<u32>()
+  for id, name in names {
+    (capacity, extra) = (rng.below(2), rng.below(3))
+    twins = if extra > 0 { rng.below(3) } else { 0 }
+    added.grow_by(twins, u32(id))
+
+    var same_hour = copy rng
+    written.sections.push(section_row(edit rng, name, id % 3, capacity, extra))
+    raised.sections.push(section_row(edit same_hour, name, id % 3, capacity + twins * extra, extra))
+  }
+
+  rng.shuffle(edit added)
+  expect written.chances(seed, added) == raised.chances(seed)
 }

@@ -92,7 +92,7 @@ fn load(folder: cli.File) -> Frozen<Roster> {
 
   for (_, clash) in roster.students.clashes {
     (a, b) = (roster.sections[clash.sections.0].name, roster.sections[clash.sections.1].name)
-    warn("skipping timetable {clash.rank} of {clash.student}: {a} clashes with {b}")
+    warn("skipping timetable {clash.timetable.rank} of {clash.student}: {a} clashes with {b}")
   }
 
   Frozen.of(roster)

@@ -46,6 +46,12 @@ fn Students.required_of(self, id: Size) -> [CourseId] {
   @required[@required_starts[id]..@required_starts[id + 1]]
 }
 
+fn Students.clashes_of(self, id: StudentId) -> [(StudentId, Clash)] {
+  start = @clashes.partition_point(each => each.0 < id)
+  end = @clashes.partition_point(each => each.0 <= id)
+  @clashes[start..end]
+}
+
 // Adds the student, without the timetables that clash. Those are noted in `clashes`.
 pub fn Students.add(edit self, sections: [Section], student: Student) {
   spec attendable = student.timetables.filter(each => can_attend(sections, each.sections))
@@ -109,12 +115,31 @@ pub fn Roster.places(self) -> List<u16> {
   @sections.map(section => u16(section.capacity))
 }
 
+// Opens a twin of each of these sections. One that was a trial can then be in a first choice.
+pub fn Roster.add_twins(edit self, added: [SectionId]) {
+  claim term.have_twins(@sections, old @sections, added) and identical(@options, old @options)
+
+  ends_a_trial = added.any(id => @sections[id].is_trial())
+  term.add_twins(edit @sections, added)
+  if ends_a_trial {
+    @students.first_choices = List.filled_by(@students.count(), id => @find_first_choice(u32(id)))
+  }
+}
+
+fn Roster.find_first_choice(self, student: StudentId) -> Choice {
+  var written = @unpack_student(student)
+  for (_, clash) in @students.clashes_of(student) { written.timetables.push(clash.timetable) }
+  written.timetables.sort_by(timetable => timetable.rank)
+  (kept, _) = term.sort_out_clashes(@sections, written)
+  term.find_first_choice(@sections, written.timetables, kept)
+}
+
 // For each of the student's timetables that don't clash, its place in their own list, from 1.
 pub fn Roster.ranks(self, student: StudentId) -> List<Int> {
-  (clashes, count) = (@students.clashes[..], @options.timetable_count(student))
-  var next_clash = clashes.partition_point(each => each.0 < student), ranks = List<Int>(), rank = 1
+  (clashes, count) = (@students.clashes_of(student), @options.timetable_count(student))
+  var next_clash = 0, ranks = List<Int>(), rank = 1
   while ranks.size < count {
-    if clashes.get(next_clash) is some((owner, clash)) and owner == student and clash.rank == rank {
+    if clashes.get(next_clash) is some((_, clash)) and clash.timetable.rank == rank {
       next_clash += 1
     } else {
       ranks.push(rank)
@@ -139,21 +164,23 @@ pub fn Roster.unpack(self) -> Term {
   claim result.sections == @sections
 
   var unpacked = Term.new(@groups, @courses, @sections)
-  for id in 0..u32(@students.count()) {
-    ranks = @ranks(id)
-    timetables = List.filled_by(ranks.size, position => {
-      var sections = List<SectionId>()
-      @options.each_section(@options.listed(id, position), section => sections.push(section))
-      Timetable { rank: ranks[position], sections }
-    })
-
-    unpacked.add_student(Student {
-      name: @students.name(id),
-      group: @students.groups[id],
-      required: @students.required_of(id),
-      timetables,
-    })
-  }
-
+  for id in 0..u32(@students.count()) { unpacked.add_student(@unpack_student(id)) }
   unpacked
+}
+
+// The student, without the timetables that clash.
+fn Roster.unpack_student(self, id: StudentId) -> Student {
+  ranks = @ranks(id)
+  timetables = List.filled_by(ranks.size, position => {
+    var sections = List<SectionId>()
+    @options.each_section(@options.listed(id, position), section => sections.push(section))
+    Timetable { rank: ranks[position], sections }
+  })
+
+  Student {
+    name: @students.name(id),
+    group: @students.groups[id],
+    required: @students.required_of(id),
+    timetables,
+  }
 }

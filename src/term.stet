@@ -33,6 +33,31 @@ pub fn Section.twin_places(self) -> u16 {
   if @can_have_twin() { @extra } else { 0 }
 }
 
+// The section with this many more twins. Nothing changes but its capacity.
+pub spec fn Section.is_grown_from(self, before: Section, twins: Int) -> Bool {
+  @capacity == before.capacity + twins * before.extra
+    and self == Section { ..before, capacity: @capacity }
+}
+
+// Each section has a twin for each time that it's in `added`, wherever that is in the list.
+pub spec fn have_twins(after: [Section], before: [Section], added: [SectionId]) -> Bool {
+  after.size == before.size and every id, section in after {
+    section.is_grown_from(before[id], added.count(each => each == id))
+  }
+}
+
+pub fn add_twins(edit sections: [Section], added: [SectionId]) {
+  claim have_twins(sections, old sections, added)
+
+  for id in added { sections[id].add_twin() }
+}
+
+pub fn Section.add_twin(edit self) {
+  require @can_have_twin()
+
+  @capacity += @extra
+}
+
 pub data Timetable {
   rank: Int,  // Its place in the list as the student wrote it, from 1.
   sections: List<SectionId>,
@@ -46,7 +71,7 @@ pub data Student {
 }
 
 // A timetable that was left out, and two of its sections that meet at once.
-pub data Clash { student: Text, rank: Int, sections: (SectionId, SectionId) }
+pub data Clash { student: Text, timetable: Timetable, sections: (SectionId, SectionId) }
 
 pub type Term {
   pub readonly groups: List<Text>,  // The highest priority comes first.
@@ -109,7 +134,7 @@ pub fn sort_out_clashes(sections: [Section], student: Student) -> (List<Timetabl
   var kept = List<Timetable>(), clashes = List<Clash>()
   for timetable in student.timetables {
     if find_clash(sections, timetable.sections) is some(pair) {
-      clashes.push(Clash { student: student.name, rank: timetable.rank, sections: pair })
+      clashes.push(Clash { student: student.name, timetable, sections: pair })
     } else {
       kept.push(timetable)
     }
@@ -127,11 +152,13 @@ pub fn Term.add_student(edit self, take student: Student) {
   @students.push(Student { ..student, timetables: kept })
 }
 
+pub fn Term.add_twins(edit self, added: [SectionId]) { add_twins(edit @sections, added) }
+
 // A position in a student's `timetables`, or none if all of them were closed.
 pub type Choice = Size?
 
 // It's only being tried, so it's closed except as a twin.
-fn Section.is_trial(self) -> Bool { @capacity == 0 and @extra > 0 }
+pub fn Section.is_trial(self) -> Bool { @capacity == 0 and @extra > 0 }
 
 // What the student would have listed if no section were being tried.
 spec fn without_trials(sections: [Section], listed: [Timetable]) -> [Timetable] {

@@ -26,8 +26,8 @@ test "a timetable that clashes is left out, and the others keep their ranks" {
   term.add_student(ann)
   expect term.students[0].timetables.map(timetable => timetable.rank) == [2, 4]
   expect sort_out_clashes(term.sections, ann).1 == [
-    Clash { student: "Ann", rank: 1, sections: (0, 2) },
-    Clash { student: "Ann", rank: 3, sections: (3, 3) },
+    Clash { student: "Ann", timetable: ann.timetables[0], sections: (0, 2) },
+    Clash { student: "Ann", timetable: ann.timetables[2], sections: (3, 3) },
   ]
 }
 
