@@ -10,13 +10,15 @@ import ./report
 import ./roster { Roster }
 import ./sheets
 import ./tally
-import ./term { SectionId, Term }
+import ./term { Term }
+import ./twins { NoTwin }
 import ./verify
 
 // Runs enrollment week under many lottery orders. TERM is a folder that holds groups.csv,
 // sections.csv and students.csv.
 data Arguments {
-  seed: Int = 1,  // which series of lotteries to draw
+  seed: Int = 1,    // which series of lotteries to draw
+  add: List<Text>,  // open a twin of this section, each time it's given
   command: Command,
 }
 
@@ -26,7 +28,7 @@ type Command =
   // list every student's chances, as CSV
   | students(term: cli.File, Series)
   // list one lottery's assignments, as CSV
-  | lottery(term: cli.File, number: Count, LotteryFlags)
+  | lottery(term: cli.File, number: Count)
   // check every lottery against a plain run
   | verify(term: cli.File, Series)
 
@@ -41,26 +43,11 @@ data Series {
   lotteries: Count = default_lotteries,  // how many lotteries to run
 }
 
-data LotteryFlags {
-  add: Text?,  // run it with a twin of this section added
-}
-
 type Count = Int where it >= 1, "has to be at least 1"
 
-Arguments is cli.Cli { command as "COMMAND" }
+Arguments is cli.Cli { add as "--add SECTION", command as "COMMAND" }
 ReportFlags is cli.Cli { lotteries as "-n --lotteries" }
 Series is cli.Cli { lotteries as "-n --lotteries" }
-LotteryFlags is cli.Cli { add as "--add SECTION" }
-
-type NoTwin = unknown_section(Text) | no_places(Text)
-
-fn NoTwin.message(self) -> Text {
-  match self {
-    :unknown_section(name) => "there is no section \"{name}\""
-    :no_places(name) =>
-      "a twin of \"{name}\" would have no places. Give it some in the column \"extra\"."
-  }
-}
 
 type TextFile { file: io.File, at: Size = 0, cut_char: List<u8> = [] }
 
@@ -76,7 +63,7 @@ fn TextFile.next(edit self) -> Text? {
   bytes.into_text() else fail @file.error(:not_utf8)
 }
 
-fn load(folder: cli.File) -> Frozen<Roster> {
+fn read_roster(folder: cli.File) -> Roster {
   groups = io.read_text("{folder.path()}/groups.csv")
   sections = io.read_text("{folder.path()}/sections.csv")
   var students = TextFile { file: io.open("{folder.path()}/students.csv") }
@@ -95,26 +82,34 @@ fn load(folder: cli.File) -> Frozen<Roster> {
     warn("skipping timetable {clash.timetable.rank} of {clash.student}: {a} clashes with {b}")
   }
 
+  roster
+}
+
+fn open_twins(edit roster: Roster, names: [Text]) {
+  // A term that was asked for with twins is never run on its own places, nor the reverse.
+  claim if succeeds {
+    (roster.places() == (old roster).places()) == names.is_empty()
+  }
+
+  roster.add_twins(twins.find(roster.sections, names))
+}
+
+fn load(folder: cli.File, added: [Text]) -> Frozen<Roster> {
+  claim if succeeds { open_twins(names: added) returned _ }
+
+  var roster = read_roster(folder)
+  open_twins(edit roster, added)
   Frozen.of(roster)
 }
 
-fn load_plainly(folder: cli.File) -> Term {
-  input.parse_plainly(
+fn load_plainly(folder: cli.File, added: [Text]) -> Term {
+  var parsed = input.parse_plainly(
     io.read_text("{folder.path()}/groups.csv"),
     io.read_text("{folder.path()}/sections.csv"),
     io.read_text("{folder.path()}/students.csv"),
   )
-}
-
-// The section of this name, if it can be given a twin.
-fn find_twin(term: Term, name: Str) -> SectionId {
-  claim if succeeds {
-    result < term.sections.size and term.sections[result].extra > 0
-  }
-
-  id = term.sections.find_where(each => each.name == name) else fail NoTwin.unknown_section(name)
-  if term.sections[id].extra == 0 { fail NoTwin.no_places(name) }
-  u32(id)
+  parsed.add_twins(twins.find(parsed.sections, added))
+  parsed
 }
 
 fn write_report(roster: Frozen<Roster>, seed: Int, flags: ReportFlags) -> Text {
@@ -127,29 +122,28 @@ fn list_students(roster: Frozen<Roster>, seed: Int, series: Series) -> Text {
   sheets.students(roster, tally.run(roster, plan).chances.students)
 }
 
-fn list_lottery(roster: Roster, seed: Int, number: Count, flags: LotteryFlags) -> Text {
-  // A week that was asked for with a twin is never run on the term's own places, nor the reverse.
-  claim before batch.enroll(_, places, _) { (places == roster.places()) == (flags.add is none) }
+fn list_lottery(roster: Roster, seed: Int, number: Count) -> Text {
+  claim before batch.enroll(_, places, _) { places == roster.places() }
 
   term = roster.unpack()
-  added: SectionId? = if flags.add is some(name) { find_twin(term, name) } else { none }
-  weeks = batch.enroll(roster.options, term.places(added), [Lotteries.new(term, seed).draw(number)])
+  weeks = batch.enroll(roster.options, roster.places(), [Lotteries.new(term, seed).draw(number)])
   sheets.assignments(term, weeks[0].turns(term, roster.options))
 }
 
 // The files are read twice. If the plain runs unpacked the roster, they'd share its mistakes.
-fn check_lanes(folder: cli.File, seed: Int, series: Series) -> Text {
-  (roster, term) = (load(folder), load_plainly(folder))
+fn check_lanes(folder: cli.File, added: [Text], seed: Int, series: Series) -> Text {
+  (roster, term) = (load(folder, added), load_plainly(folder, added))
   verify.run(Lotteries.new(term, seed), roster, series.lotteries)
   "The lanes matched a plain run in {series.lotteries.with_noun("lottery", "lotteries")}.\n"
 }
 
-fn run(command: Command, seed: Int) -> Text {
-  match command {
-    :report(folder, flags) => write_report(load(folder), seed, flags)
-    :students(folder, series) => list_students(load(folder), seed, series)
-    :lottery(folder, number, flags) => list_lottery(load(folder), seed, number, flags)
-    :verify(folder, series) => check_lanes(folder, seed, series)
+fn run(arguments: Arguments) -> Text {
+  (seed, added) = (arguments.seed, arguments.add[..])
+  match arguments.command {
+    :report(folder, flags) => write_report(load(folder, added), seed, flags)
+    :students(folder, series) => list_students(load(folder, added), seed, series)
+    :lottery(folder, number) => list_lottery(load(folder, added), seed, number)
+    :verify(folder, series) => check_lanes(folder, added, seed, series)
   }
 }
 
@@ -161,7 +155,7 @@ fn complain(exit_code: u8, message: Str) -> u8 {
 
 fn main() -> u8 {
   arguments = cli.read<Arguments>("odds") catch e { return cli.report(e) }
-  output = run(arguments.command, arguments.seed) catch e {
+  output = run(arguments) catch e {
     return match e {
       input.InvalidFile(problem) => complain(1, "{problem.file}: {problem.message}")
       io.Error(problem) => complain(2, "{problem}")

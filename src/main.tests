@@ -340,3 +340,116 @@ test "a clash or a cancelled section costs the first choice, unless it's in a tr
     }
   })
 }
+
+test "each --add opens a twin, and the report prices one more" with scenarios {
+  with_term(() => {
+    write_file("t/groups.csv", "group\nG1\nG2\nG3\nG4\nG5\nG6\n")
+    write_rows(
+      ["A-1,A,1,Mon 09:00-10:00,5", "B-1,B,1,Tue 09:00-10:00,"],
+      [
+        "s1,G1,A B,A-1 B-1", "s2,G2,A,A-1", "s3,G3,B,B-1", "s4,G4,B,B-1", "s5,G5,B,B-1",
+        "s6,G6,B,B-1",
+      ],
+    )
+    expect run_command("report t --add B-1 --add A-1 --add B-1") == prints("""
+      6 students, 2 sections, 2,000 lotteries
+      With twins of: B-1 A-1 B-1
+      Students who miss a required course, on average: 2.00
+      Each chance is good to about 2.2 points, 19 times in 20.
+
+      Each group's chances:
+      Group  Students  First choice  No timetable  Miss required
+      G1            1          100%            0%             0%
+      G2            1          100%            0%             0%
+      G3            1          100%            0%             0%
+      G4            1          100%            0%             0%
+      G5            1            0%          100%           100%
+      G6            1            0%          100%           100%
+
+      Students most at risk:
+      Student  Group  Miss required
+      s5       G5              100%
+      s6       G6              100%
+
+      Required courses missed most:
+      Course  Students left out
+      B                    2.00
+
+      Sections that fill first:
+      Section  Places  Fills  Around turn
+      B-1           3   100%            4
+
+      Added sections that would rescue the most students:
+      Twin of  Places  Rescued  Displaced  Net gain  Margin
+      B-1          +1     1.00       0.00      1.00   ±0.00
+      """)
+    expect run_command("lottery t 1 --add B-1 --add A-1 --add B-1") == prints("""
+      turn,student,group,rank,sections,missing
+      1,s1,G1,1,A-1 B-1,
+      2,s2,G2,1,A-1,
+      3,s3,G3,1,B-1,
+      4,s4,G4,1,B-1,
+      5,s5,G5,,,B
+      6,s6,G6,,,B
+      """)
+    expect run_command("verify t -n 20 --add B-1 --add A-1 --add B-1")
+      == prints("The lanes matched a plain run in 20 lotteries.")
+  })
+}
+
+test "a trial section that has been added can be a first choice" with scenarios {
+  with_term(() => {
+    write_file("t/groups.csv", "group\nG1\nG2\nG3\nG4\n")
+    write_rows(
+      ["A-1,A,1,Mon 09:00-10:00,", "A-T,A,0,Sat 09:00-10:00,1", "A-U,A,0,Sun 09:00-10:00,1"],
+      [
+        "s1,G1,A,A-U | A-T | A-1",
+        "s2,G2,A,A-U | A-T | A-1",
+        "s3,G3,A,A-U | A-T | A-1",
+        "s4,G4,A,A-U | A-T | A-1",
+      ],
+    )
+    expect run_command("students t --add A-T --add A-T") == prints("""
+      student,group,first_choice,no_timetable,misses_required
+      s1,G1,1.0000,0.0000,0.0000
+      s2,G2,1.0000,0.0000,0.0000
+      s3,G3,0.0000,0.0000,0.0000
+      s4,G4,0.0000,1.0000,1.0000
+      """)
+  })
+}
+
+test "every command refuses a twin that can't be opened, and names its section" with scenarios {
+  command = each("report t", "students t", "lottery t 1", "verify t")
+  (flags, message) = each(
+    ("--add B-1 --add X", `there is no section "X"`),
+    (
+      "--add C-1 --add B-1",
+      `a twin of "C-1" would have no places. Give it some in the column "extra".`,
+    ),
+    (
+      "--add BIG-1 --add BIG-1 --add B-1",
+      `with its twins, "BIG-1" would have more than 65,534 places`,
+    ),
+  )
+  with_term(() => {
+    write_rows(
+      ["BIG-1,BIG,1,Mon 09:00-10:00,32767", "B-1,B,1,Tue 09:00-10:00,", "C-1,C,0,,"],
+      ["s1,Seniors,BIG,BIG-1"],
+    )
+    expect run_command("{command} {flags}")
+      == CommandResult { exit_code: 2, stderr: "odds: {message}\n" }
+
+    // A mistake in a file comes first.
+    write_file("t/groups.csv", "group\nJuniors\n")
+    expect run_command("{command} {flags}").exit_code == 1
+  })
+}
+
+test "twins may bring a section to exactly 65,534 places" with scenarios {
+  command = each("report t -n 2", "students t -n 2", "lottery t 1", "verify t -n 2")
+  with_term(() => {
+    write_rows(["A-1,A,32767,,", "B-1,B,0,,32767"], ["s1,Seniors,A B,A-1 B-1"])
+    expect run_command("{command} --add A-1 --add B-1 --add B-1").exit_code == 0
+  })
+}

@@ -2,6 +2,7 @@
 import unicode { Align }
 import ./roster { Roster }
 import ./tally { SectionTally, Tally, TwinTally }
+import ./term { SectionId }
 
 // An estimate is within this many standard errors of the truth 19 times in 20.
 const z_95 = 1.96
@@ -29,11 +30,12 @@ fn Report.summary(self) -> Text {
   students = @roster.students.count().with_noun("student", "students")
   sections = @roster.sections.size.with_noun("section", "sections")
   lotteries = @tally.lotteries.with_noun("lottery", "lotteries")
+  twins = if @roster.twins.is_empty() { "" } else { "With twins of: {@names(@roster.twins)}\n" }
   missing = @average(@tally.chances.groups.sum(group => group.missed_required))
 
   // This is the margin of an even chance, which is the widest.
   margin = (100.0 * z_95 * 0.5 / F64(@tally.lotteries).sqrt()).to_fixed(1)
-  "{students}, {sections}, {lotteries}\n"
+  "{students}, {sections}, {lotteries}\n{twins}"
     + "Students who miss a required course, on average: {missing}\n"
     + "Each chance is good to about {margin} points, 19 times in 20.\n"
 }
@@ -126,6 +128,10 @@ fn Report.highest(self, scores: [Int]) -> List<Int> {
   ids.sort_by(id => -scores[id])
   ids.truncate(min(@top, ids.size))
   ids
+}
+
+fn Report.names(self, ids: [SectionId]) -> Text {
+  ids.map(id => @roster.sections[id].name).join(" ")
 }
 
 fn Report.average(self, total: Int) -> Text { (F64(total) / F64(@tally.lotteries)).to_fixed(2) }

@@ -89,6 +89,7 @@ pub type Roster {
   pub readonly sections: List<Section>,
   pub readonly students: Students,
   pub readonly options: Options,
+  pub readonly twins: List<SectionId> = [],  // Those that have been added, in order.
 }
   claim have_no_clash(@options.listings, @sections) and @options.layout.padding == @sections.size
   claim @options.groups == @students.groups and @options.group_starts.size == @groups.size + 1
@@ -118,9 +119,11 @@ pub fn Roster.places(self) -> List<u16> {
 // Opens a twin of each of these sections. One that was a trial can then be in a first choice.
 pub fn Roster.add_twins(edit self, added: [SectionId]) {
   claim term.have_twins(@sections, old @sections, added) and identical(@options, old @options)
+  claim @twins == old @twins + added
 
   ends_a_trial = added.any(id => @sections[id].is_trial())
   term.add_twins(edit @sections, added)
+  @twins.extend(added)
   if ends_a_trial {
     @students.first_choices = List.filled_by(@students.count(), id => @find_first_choice(u32(id)))
   }

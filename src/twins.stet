@@ -1,0 +1,40 @@
+// The twins that the command line asks for.
+import ./term { Section, SectionId, max_capacity }
+
+pub type NoTwin = unknown_section(Text) | no_places(Text) | too_many_places(Text)
+
+pub fn NoTwin.message(self) -> Text {
+  match self {
+    :unknown_section(name) => "there is no section \"{name}\""
+    :no_places(name) =>
+      "a twin of \"{name}\" would have no places. Give it some in the column \"extra\"."
+    :too_many_places(name) =>
+      "with its twins, \"{name}\" would have more than {max_capacity.with_commas()} places"
+  }
+}
+
+// The sections of these names, if each can have a twin for every time that it's named.
+pub fn find(sections: [Section], names: [Text]) -> List<SectionId> {
+  claim if succeeds {
+    result.size == names.size and every at, id in result {
+      sections.get(id) is some(section) and section.name == names[at] and section.extra > 0
+    }
+  }
+
+  claim if succeeds {
+    every id, section in sections {
+      section.capacity + result.count(each => each == id) * section.extra <= 65_534
+    }
+  }
+
+  var found = List<SectionId>(), places = sections.map(section => Int(section.capacity))
+  for name in names {
+    id = sections.find_where(each => each.name == name) else fail NoTwin.unknown_section(name)
+    if sections[id].extra == 0 { fail NoTwin.no_places(name) }
+    places[id] += sections[id].extra
+    if places[id] > max_capacity { fail NoTwin.too_many_places(name) }
+    found.push(u32(id))
+  }
+
+  found
+}
