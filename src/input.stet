@@ -4,7 +4,7 @@ import parallel
 import csv/split
 import ./meetings
 import ./roster { Roster, Students }
-import ./term { CourseId, Places, Section, Student, Term, Timetable, max_places }
+import ./term { CourseId, Places, Section, SectionId, Student, Term, Timetable, max_places }
 
 const students_file = "students.csv"
 const line_breaks = ascii_set("\r\n")
@@ -14,7 +14,16 @@ type PieceSize = Size where it > 0
 pub data InvalidFile { file: Text, message: Text }
 
 data GroupRow { group: Text }
-data SectionRow { section: Text, course: Text, capacity: Int, meets: Text, extra: Int? }
+
+data SectionRow {
+  section: Text,
+  course: Text,
+  capacity: Int,
+  meets: Text,
+  extra: Int?,
+  partners: Text?,
+}
+
 data StudentRow { student: Text, group: Text, required: Text, timetables: Text }
 
 GroupRow is csv.Csv
@@ -69,14 +78,38 @@ fn Catalog.parse(group_rows: Str, section_rows: Str) -> Catalog {
   if groups.ids.is_empty() { fail no_rows("groups.csv") }
 
   var courses = Names { kind: "course" }, section_names = Names { kind: "section" }
-  var sections = List<Section>()
-  each_row("sections.csv", section_rows, (row: SectionRow, _line: Size) => {
+  var sections = List<Section>(), partner_cells = List<PartnerCell>()
+  each_row("sections.csv", section_rows, (row: SectionRow, line: Size) => {
     section_names.define(row.section)
+    if row.partners is some(names) {
+      partner_cells.push(PartnerCell { line, section: u32(sections.size), names })
+    }
+
     sections.push(parse_section(row, courses.id_or_new(row.course)))
   })
 
   if sections.is_empty() { fail no_rows("sections.csv") }
+  for cell in partner_cells {
+    sections[cell.section].partners = cell.look_up(section_names) catch e {
+      fail invalid_row("sections.csv", cell.line, e)
+    }
+  }
+
   Catalog { groups, courses, section_names, sections }
+}
+
+// A partner may come later in the file, so these wait until every row has been read.
+type PartnerCell { line: Size, section: SectionId, names: Text }
+
+fn PartnerCell.look_up(self, sections: Names) -> List<SectionId> {
+  @names.words().map(name => {
+    id = sections.id(name)
+    if id == @section {
+      fail InvalidRow { message: "section \"{name}\" can't be its own partner" }
+    }
+
+    id
+  })
 }
 
 fn Catalog.parse_student(self, row: StudentRow) -> Student {
@@ -238,7 +271,10 @@ fn each_row<Row: csv.Csv + Owned>(
     while reader.next() {
       line = lines_skipped + reader.line
       handle(
-        reader.decode<Row>(csv.RecordOptions { allow_missing: ["extra"], trim_cells: true }),
+        reader.decode<Row>(csv.RecordOptions {
+          allow_missing: ["extra", "partners"],
+          trim_cells: true,
+        }),
         line,
       )
     }

@@ -1,4 +1,5 @@
 import random
+import ./term { Pair }
 
 data Files { groups: Text, sections: Text, students: Text }
 
@@ -85,6 +86,29 @@ test "a bad section is refused, with its line" {
   )
   expect refusal(Files { ..valid, sections: valid.sections + row })
     == "sections.csv: line 5: {message}"
+}
+
+fn with_partners(a1: Str, a2: Str, b1: Str) -> Files {
+  sections =
+    "section,course,capacity,meets, Partners\nA1,ART,2,,{a1}\nA2,ART,1,,{a2}\nB1,BIO,1,,{b1}\n"
+  Files { ..valid, sections }
+}
+
+test "each pair comes once, in the file's order, however it's named" {
+  files = each(
+    with_partners("A2 B1", "B1", ""),
+    with_partners(" ", "A1", "A2  A1"),
+    with_partners("B1 B1 A2", "B1 A1", "A2 A1 A2"),
+  )
+  expect term.pairs(in_pieces(files).sections) == [Pair(0, 1), Pair(0, 2), Pair(1, 2)]
+  expect columns_in_place_of_extra(files.sections) == []
+}
+
+test "a partner has to be another section" {
+  expect refusal(with_partners("B1", "A1 B9", ""))
+    == `sections.csv: line 3: there is no section "B9"`
+  expect refusal(with_partners("", "A1 A2", ""))
+    == `sections.csv: line 3: section "A2" can't be its own partner`
 }
 
 // Every hour and one too many, in each number of digits, with the minute that it names.

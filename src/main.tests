@@ -453,3 +453,38 @@ test "twins may bring a section to exactly 65,534 places" with scenarios {
     expect run_command("{command} --add A-1 --add B-1 --add B-1").exit_code == 0
   })
 }
+
+fn write_lecture_and_lab(partners_of_lab: Str) {
+  write_file(
+    "t/sections.csv",
+    """
+      section,course,capacity,meets,extra,partners
+      LEC-1,LEC,1,Mon 09:00-10:00,,LAB-1
+      LAB-1,LAB,1,Tue 14:00-17:00,,{partners_of_lab}
+      """,
+  )
+  write_file("t/students.csv", "student,group,required,timetables\ns1,Seniors,LEC LAB,LEC-1 LAB-1")
+}
+
+test "every command refuses a partner that isn't another section" with scenarios {
+  command = each("report t", "students t", "lottery t 1", "verify t")
+  (partners, message) = each(
+    ("LEC-1 LEC-9", `there is no section "LEC-9"`),
+    ("LAB-1", `section "LAB-1" can't be its own partner`),
+  )
+  with_term(() => {
+    write_lecture_and_lab(partners)
+    expect run_command(command)
+      == CommandResult { exit_code: 1, stderr: "odds: sections.csv: line 3: {message}\n" }
+  })
+}
+
+test "partners change nobody's classes, and get no warning" with scenarios {
+  command = each("report t -n 20", "students t -n 20", "lottery t 5 --add ART-2", "verify t -n 20")
+  with_term(() => {
+    without = run_command(command)
+    rows = sections.lines()
+    write_file("t/sections.csv", "{rows[0]},partners\n{rows[1]},BIO-1\n{rows[2]},ART-1\n{rows[3]},")
+    expect run_command(command) == without
+  })
+}

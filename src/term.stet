@@ -22,6 +22,7 @@ pub data Section {
   capacity: Capacity,  // With the twins that have been added.
   extra: Places,       // The size of each twin, or 0 if it can't have any.
   meetings: List<Meeting>,
+  partners: List<SectionId> = [],  // As its own row names them.
 }
 
 pub fn Section.can_have_twin(self) -> Bool { 0 < @extra <= max_capacity - @capacity }
@@ -56,6 +57,27 @@ pub fn Section.add_twin(edit self) {
   require @can_have_twin()
 
   @capacity += @extra
+}
+
+// Two sections whose twins a plan tries together.
+pub data Pair { earlier: SectionId, later: SectionId } where earlier < later
+
+Pair is Ordered
+
+pub fn Pair.new(a: SectionId, b: SectionId) -> Pair {
+  Pair { earlier: min(a, b), later: max(a, b) }
+}
+
+// Each pair comes once, by its earlier section and then its later one.
+pub fn pairs(sections: [Section]) -> List<Pair> {
+  var found = List<Pair>()
+  for id, section in sections {
+    for partner in section.partners { found.push(Pair(u32(id), partner)) }
+  }
+
+  found.sort()
+  found.dedup()
+  found
 }
 
 pub data Timetable {
