@@ -1,6 +1,6 @@
 import random { Rng }
 import ./input
-import ./tally { Plan }
+import ./tally { Request }
 
 // The rows of a term's files, with each student's timetables still apart.
 data Draft { sections: List<Text>, lists: List<List<Text>> }
@@ -18,7 +18,7 @@ fn Draft.chances(self, seed: Int, added: [u32] = []) -> Chances {
   sections = "section,course,capacity,meets,extra\n" + @sections.join("\n")
   var roster = input.parse("group\nG0\nG1\n", sections, () => unread.take())
   for id in added { roster.add_twins([id]) }
-  tally.run(Frozen.of(roster), Plan { seed, count: 20 }).chances
+  tally.run(Frozen.of(roster), Request { seed, count: 20 }).chances
 }
 
 test "trial sections change nobody's chances, wherever they're listed" (seed: Int) {

@@ -113,13 +113,13 @@ fn load_plainly(folder: cli.File, added: [Text]) -> Term {
 }
 
 fn write_report(roster: Frozen<Roster>, seed: Int, flags: ReportFlags) -> Text {
-  plan = tally.Plan { seed, count: flags.lotteries, try_twins: true, threads: cores.count() }
-  report.write(roster, tally.run(roster, plan), flags.top)
+  request = tally.Request { seed, count: flags.lotteries, try_twins: true, threads: cores.count() }
+  report.write(roster, tally.run(roster, request), flags.top)
 }
 
 fn list_students(roster: Frozen<Roster>, seed: Int, series: Series) -> Text {
-  plan = tally.Plan { seed, count: series.lotteries, threads: cores.count() }
-  sheets.students(roster, tally.run(roster, plan).chances.students)
+  request = tally.Request { seed, count: series.lotteries, threads: cores.count() }
+  sheets.students(roster, tally.run(roster, request).chances.students)
 }
 
 fn list_lottery(roster: Roster, seed: Int, number: Count) -> Text {

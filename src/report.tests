@@ -5,7 +5,7 @@ fn report_on(term: Term, top: Int = 10) -> Text {
   roster = made_up.packed(term)
   write(
     roster,
-    tally.run(Frozen.of(roster), tally.Plan { seed: 1, count: 100, try_twins: true }),
+    tally.run(Frozen.of(roster), tally.Request { seed: 1, count: 100, try_twins: true }),
     top,
   )
 }

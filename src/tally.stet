@@ -18,7 +18,7 @@ import ./search { Run }
 const most_batches = 65_535 / lanes
 
 // The lotteries numbered 1 to `count`.
-pub data Plan {
+pub data Request {
   seed: Int,
   count: Int,
   try_twins: Bool = false,  // This takes several times as long as the rest.
@@ -65,12 +65,18 @@ type Worker {
 type Agenda { next: Int, end: Int, idle: List<Worker> = [] }
 type Job { index: Int, worker: Worker? }
 
-pub fn run(roster: Frozen<Roster>, plan: Plan) -> Tally {
-  var tally = Tally { lotteries: plan.count, chances: Chances.new(roster), sections: [], twins: [] }
-  batches = plan.count.ceil_div(lanes)
-  for first in 0..batches by plan.round_batches {
-    end = min(first + plan.round_batches, batches)
-    var workers = run_round(roster, plan, Agenda { next: first, end })
+pub fn run(roster: Frozen<Roster>, request: Request) -> Tally {
+  var tally = Tally {
+    lotteries: request.count,
+    chances: Chances.new(roster),
+    sections: [],
+    twins: [],
+  }
+
+  batches = request.count.ceil_div(lanes)
+  for first in 0..batches by request.round_batches {
+    end = min(first + request.round_batches, batches)
+    var workers = run_round(roster, request, Agenda { next: first, end })
     for worker in workers { tally.add(worker) }
 
     var times_chosen = (workers.pop() else panic("a round has a batch")).times_chosen
@@ -78,17 +84,21 @@ pub fn run(roster: Frozen<Roster>, plan: Plan) -> Tally {
       for option, times in worker.times_chosen { times_chosen[option] += times }
     }
 
-    tally.chances.add(roster, min((end - first) * lanes, plan.count - first * lanes), times_chosen)
+    tally.chances.add(
+      roster,
+      min((end - first) * lanes, request.count - first * lanes),
+      times_chosen,
+    )
   }
 
   tally
 }
 
 // A thread takes the next batch whenever it's free, along with an idle worker if there is one.
-fn run_round(roster: Frozen<Roster>, plan: Plan, take agenda: Agenda) -> List<Worker> {
+fn run_round(roster: Frozen<Roster>, request: Request, take agenda: Agenda) -> List<Worker> {
   parallel.work_through(
     agenda,
-    at_once: plan.threads,
+    at_once: request.threads,
     next: (edit rest) => {
       if rest.next == rest.end { return none }
       rest.next += 1
@@ -96,8 +106,8 @@ fn run_round(roster: Frozen<Roster>, plan: Plan, take agenda: Agenda) -> List<Wo
     },
     run: (take job: Job) => {
       Job { index, worker: idle } = take job
-      var worker = idle else Worker.new(roster, plan.try_twins)
-      worker.run_batch(plan.seed, batch.numbers(index, plan.count))
+      var worker = idle else Worker.new(roster, request.try_twins)
+      worker.run_batch(request.seed, batch.numbers(index, request.count))
       worker
     },
     finish: (edit rest, take worker) => rest.idle.push(worker),

@@ -46,7 +46,7 @@ test "the totals are those of plain runs, one after another" (seed: Int, count: 
     }
   }
 
-  tally = run(roster, Plan { seed, count, round_batches: 2 })
+  tally = run(roster, Request { seed, count, round_batches: 2 })
   found = tally.chances
   expect tally.lotteries == count and tally.sections == sections
   expect found.students == students and found.times_missed == times_missed
@@ -62,7 +62,7 @@ test "there may be many groups, and more lotteries than 16 bits can count" {
   }
 
   students =
-    run(Frozen.of(made_up.packed(term)), Plan { seed: 1, count, threads: 3 }).chances.students
+    run(Frozen.of(made_up.packed(term)), Request { seed: 1, count, threads: 3 }).chances.students
   expect students[0] == Outcomes { turns: count, first_choice: count }
   expect students[1..].all(theirs => theirs == Outcomes { turns: count, no_timetable: count })
 }
@@ -76,7 +76,7 @@ test "five students who want two places each miss out three times in five" {
     ],
   )
   roster = Frozen.of(made_up.packed(term))
-  found = run(roster, Plan { seed: 1, count: 5000 }).chances
+  found = run(roster, Request { seed: 1, count: 5000 }).chances
 
   // Four standard deviations either side of 3,000.
   expect found.students[..5].all(student => 2860 < student.missed_required < 3140)
@@ -93,8 +93,8 @@ test "a twin's gain is the drop in students who miss a required course" {
   )
   (roster, lotteries) = (Frozen.of(made_up.packed(term)), Lotteries.new(term, 1))
   count = 32 * lanes + 7
-  plan = Plan { seed: 1, count, try_twins: true, round_batches: 20 }
-  for id, twin in run(roster, plan).twins {
+  request = Request { seed: 1, count, try_twins: true, round_batches: 20 }
+  for id, twin in run(roster, request).twins {
     gains = List.filled_by(count, done => {
       order = lotteries.draw(done + 1)
       count_missing(term, term.places(), order) - count_missing(term, term.places(u32(id)), order)
@@ -113,8 +113,8 @@ fn count_missing(term: Term, places: [u16], order: [StudentId]) -> Int {
 // With more than one batch for each thread, so that workers are handed from one to another.
 test "the totals don't depend on the threads or the rounds" (seed: Int) {
   roster = Frozen.of(made_up.packed(made_up.crowded(seed)))
-  alone = Plan { seed, count: 3 * lanes + 1, try_twins: true }
-  expect run(roster, Plan { ..alone, threads: 2, round_batches: 3 }) == run(roster, alone)
+  alone = Request { seed, count: 3 * lanes + 1, try_twins: true }
+  expect run(roster, Request { ..alone, threads: 2, round_batches: 3 }) == run(roster, alone)
 }
 
 test "the rescued and the displaced are each added up over the lotteries" {
@@ -134,6 +134,6 @@ test "the rescued and the displaced are each added up over the lotteries" {
   }
 
   expect expected.rescued > expected.displaced > 0
-  plan = Plan { seed: 1, count: 40, try_twins: true, threads: each(1, 3), round_batches: 2 }
-  expect run(Frozen.of(made_up.packed(term)), plan).twins == [expected, TwinTally {}]
+  request = Request { seed: 1, count: 40, try_twins: true, threads: each(1, 3), round_batches: 2 }
+  expect run(Frozen.of(made_up.packed(term)), request).twins == [expected, TwinTally {}]
 }
