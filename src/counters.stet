@@ -246,6 +246,45 @@ pub inline fn count_absences(edit digit: Digit, all: [Mask], listed: [u32]) -> M
   above_zero
 }
 
+// Sets the selected lanes to `inside` and the others to `outside`, which both have to fit. Returns
+// the lanes that are then above 0.
+pub inline fn set(edit counter: [Digit], selected: Mask, inside: u16, outside: u16) -> Mask {
+  claim every lane in 0..lanes {
+    count_in(counter, lane) == if is_on(selected, lane) { inside } else { outside }
+  }
+
+  claim every lane in 0..lanes { is_on(result, lane) == (count_in(counter, lane) > 0) }
+
+  var rest_inside = inside, rest_outside = outside
+  for at in 0..counter.size {
+    set_digit(edit counter[at], selected, rest_inside % 64, rest_outside % 64)
+    rest_inside /= 64
+    rest_outside /= 64
+  }
+
+  if rest_inside > 0 or rest_outside > 0 { panic("the counter is too short") }
+  select(selected, inside > 0, outside > 0)
+}
+
+inline fn set_digit(edit digit: Digit, selected: Mask, inside: u16, outside: u16) {
+  proved require inside < 64 and outside < 64
+  claim every lane in 0..lanes {
+    digit_in(digit, lane) == if is_on(selected, lane) { inside } else { outside }
+  }
+
+  for bit in 0..digit_bits {
+    digit[bit] = select(selected, ((inside >> bit) & 1) != 0, ((outside >> bit) & 1) != 0)
+  }
+}
+
+inline fn select(selected: Mask, inside: Bool, outside: Bool) -> Mask {
+  claim every lane in 0..lanes {
+    is_on(result, lane) == if is_on(selected, lane) { inside } else { outside }
+  }
+
+  differing(all_if(outside), both(selected, all_if(inside != outside)))
+}
+
 // Gives a count to a lane that is at 0.
 pub fn start_lane(edit counter: [Digit], lane: Lane, count: u16) {
   claim if count_in(old counter, lane) == 0 { count_in(counter, lane) == count }

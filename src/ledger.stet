@@ -61,17 +61,18 @@ pub spec fn Ledger.follows(self, stage: Stage) -> Bool {
   stage.is_valid() and @has_room_for(stage.options) and @books(@due_at(stage), []).are_sound()
 }
 
-pub fn Ledger.new(sections: [Section], options: Options) -> Ledger {
+// `most_left` has the most places that any lane will have at once, in each section.
+pub fn Ledger.new(sections: [Section], options: Options, most_left: [u16]) -> Ledger {
   spec places = sections.map(section => u16(section.capacity))
-  require sections.size == options.layout.padding
+  require sections.size == options.layout.padding, most_left.size == sections.size
+  require every id, section in sections { section.capacity <= most_left[id] }
   claim result.is_for(options, places)
 
   listings = count_listings(options)
 
   // During a turn, a log may run past the section's last place.
   most_taken = min(options.longest_list(), lanes)
-  digit_counts =
-    sections.map(section => u8(counters.digits_for(max(section.capacity, section.extra))))
+  digit_counts = most_left.map(count => u8(counters.digits_for(count)))
   var log_starts: List<u32> = [u32(digit_counts.sum(count => Int(count)) + most_taken)]
   for id, section in sections {
     invariant log_starts.size == id + 1
@@ -247,6 +248,32 @@ inline fn Ledger.start_lane(
   proof books.recount(section, @counter_of(section), @open[section], @entries[section], stock, [])
   prove @digits[..@digits_used]
     == books.with_counter(section, @counter_of(section), @open[section]).digits
+}
+
+// Raises a section to `raised` places in the selected lanes. It can't have been split, and every
+// lane has to have `own` places in it.
+pub simd fn Ledger.raise(
+  edit self,
+  section: SectionId,
+  own: u16,
+  selected: Mask,
+  raised: u16,
+  before: ProofOnly<Stage>,
+  after: ProofOnly<Stage>,
+) {
+  proved require @follows(before) and before.differs_only_in(after, section)
+  proved require own <= max_capacity and not is_on(selected, 0) and every lane in 0..lanes {
+    after.left(lane, section) == if is_on(selected, lane) { raised } else { own }
+  }
+
+  claim @follows(after)
+
+  simd512.enable()
+  if position_in(@entries[section]) < @log_starts[0] { panic("the section has been split") }
+  start = @digits_used
+  @entries[section] = new_entry(1, own, start)
+  @split(section, @log_starts[section])
+  @open[section] = counters.set(edit @digits[start..@digits_used], selected, raised, own)
 }
 
 // Gives the students from `first` on their favorites in every lane, as long as those have shared

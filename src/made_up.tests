@@ -3,7 +3,7 @@ import random
 import ./input
 import ./meetings { Meeting }
 import ./roster { Roster, Students }
-import ./term { Places, Section, Student, Term, Timetable }
+import ./term { Pair, Places, Section, Student, Term, Timetable }
 
 // A term with the groups High and Low, from the rows of sections.csv and students.csv.
 pub fn written(sections: [Str], students: [Str]) -> Term {
@@ -116,4 +116,15 @@ pub fn with_lectures(seed: Int) -> Term {
   }
 
   term
+}
+
+// Up to eight pairs of the term's sections, in order.
+pub fn some_pairs(term: Term, seed: Int) -> List<Pair> {
+  var rng = random.new(seed), pairs = List<Pair>()
+  for _ in 0..8 {
+    (a, b) = (rng.below(term.sections.size), rng.below(term.sections.size))
+    if a != b { pairs.push_unique(Pair(u32(a), u32(b))) }
+  }
+
+  pairs.sorted()
 }

@@ -3,18 +3,18 @@
 // Every lane has the same order and its own added section, but for lane 0, which has none. So all
 // the lanes serve the same student at each turn, and one AND of masks says in which of them a
 // timetable is open.
-part proofs/rescue
+part rescue/pairs, proofs/pairs, proofs/rescue
 
 import cpu/simd512
 import ./batch { Fill, fills_before }
-import ./counters { Total, all_if, differing, lanes }
+import ./counters { Mask, Total, all_if, differing, is_on, lanes }
 import ./draws { has_each_once }
 import ./ledger { Ledger }
 import ./model
 import ./options { OptionId, Options }
 import ./proofs/stages { Stage, are_runs_of }
 import ./search { Run }
-import ./term { Section, SectionId, max_capacity }
+import ./term { Pair, Section, SectionId, max_capacity }
 
 // Turns that need fallbacks come in runs, so each fetches those of the student this far ahead.
 const look_ahead = 3
@@ -69,6 +69,7 @@ type Twin { section: SectionId, places: u16, turn: Size }
 pub type Reruns {
   pub readonly places: List<u16>,
   pub readonly extras: List<u16>,
+  pub readonly pairs: List<Pair>,
   full_from_start: List<SectionId>,
   ledger: Ledger,
   twins_at_once: Int where 1 <= it < lanes = lanes - 1,  // Tests lower this, to get many passes.
@@ -82,9 +83,9 @@ pub spec fn Reruns.is_for(self, options: Options) -> Bool {
     and are_the_empty_ones(@full_from_start, @places)
 }
 
-pub fn Reruns.new(sections: [Section], options: Options) -> Reruns {
+pub fn Reruns.new(sections: [Section], options: Options, pairs: [Pair] = []) -> Reruns {
   claim result.is_for(options) and result.places == sections.map(section => u16(section.capacity))
-  claim result.extras == sections.map(section => section.twin_places())
+  claim result.extras == sections.map(section => section.twin_places()) and result.pairs == pairs
 
   places = sections.map(section => u16(section.capacity))
   var full_from_start = List<SectionId>()
@@ -92,11 +93,19 @@ pub fn Reruns.new(sections: [Section], options: Options) -> Reruns {
     if count == 0 { full_from_start.push(u32(id)) }
   }
 
+  // A single twin only opens once its section is full, but a pair's are open from the start.
+  extras = sections.map(section => section.twin_places())
+  var most_left = List.filled_by(places.size, id => max(places[id], extras[id]))
+  for pair in pairs {
+    for id in [pair.earlier, pair.later] { most_left[id] = places[id] + extras[id] }
+  }
+
   Reruns {
     places,
-    extras: sections.map(section => section.twin_places()),
+    extras,
+    pairs,
     full_from_start,
-    ledger: Ledger.new(sections, options),
+    ledger: Ledger.new(sections, options, most_left),
   }
 }
 

@@ -128,3 +128,53 @@ test "a section that has grown gets one more twin, unless that would take it pas
   effects = in_lanes(term, List.filled_by(capacity + 5, id => u32(id)), twins_at_once: 1)
   expect effects.sum(effect => effect.rescued) == rescued
 }
+
+fn pairs_in_lanes(
+  term: Term,
+  order: [StudentId],
+  pairs: [Pair],
+  at_once: Int = lanes - 1,
+) -> List<PairEffect> {
+  options = made_up.packed(term).options
+  var reruns = Reruns.new(term.sections, options, pairs)
+  reruns.twins_at_once = at_once
+  reruns.pair_effects(options, order.map(id => options.favorites[id]))
+}
+
+test "the lanes match a plain run with each pair added" (seed: Int, has_lectures: Bool) {
+  term = if has_lectures { made_up.with_lectures(seed) } else { made_up.crowded(seed) }
+  (order, pairs) = (Lotteries.new(term, seed).draw(1), made_up.some_pairs(term, seed))
+  before = who_misses(term, order, none)
+  expected = pairs.map(pair => {
+    var with_one = copy term
+    if term.sections[pair.earlier].extra > 0 { with_one.add_twins([pair.earlier]) }
+    var effect = PairEffect {}
+    for turn, misses in who_misses(with_one, order, pair.later) {
+      if before[turn] and not misses { effect.rescued += 1 }
+      if misses and not before[turn] { effect.displaced += 1 }
+    }
+
+    effect
+  })
+
+  expect pairs_in_lanes(term, order, pairs) == expected
+  expect pairs_in_lanes(term, order, pairs, at_once: 3) == expected
+}
+
+test "a pair opens a timetable that has two full sections, in every lane and beyond" {
+  count = each(lanes - 1, lanes, 2 * lanes + 5)
+  labs = List.filled_by(count, id => "S{id},LAB,0,,{1 + id % 3}")
+  students = List.filled_by(3 * count, id => "p{id},Low,ART LAB,HALL S{id / 3}")
+  term = made_up.written(["HALL,ART,0,,2", labs.join("\n")], [students.join("\n")])
+  pairs = List.filled_by(count, id => Pair(0, u32(id + 1)))
+  expect pairs_in_lanes(term, Lotteries.new(term, 1).draw(1), pairs)
+    == List.filled_by(count, id => PairEffect { rescued: min(1 + id % 3, 2) })
+}
+
+test "a pair's section may need one more digit with its twin than without it" {
+  places = each(32, 2048, max_places)
+  rows = List.filled_by(2 * places + 1, id => "s{id},Low,ART,A B")
+  term = made_up.written(["A,ART,{places},,", "B,BIO,{places},,"], [rows.join("\n")])
+  expect pairs_in_lanes(term, List.filled_by(rows.size, id => u32(id)), [Pair(0, 1)])
+    == [PairEffect { rescued: places }]
+}

@@ -3,7 +3,7 @@
 import ./model { Model, sections_at }
 import ./options { OptionId, Options, are_distinct_sections }
 import ./roster { Roster }
-import ./term { SectionId, can_attend }
+import ./term { Pair, SectionId, can_attend }
 
 // One lane's week. `order` has each turn's favorite.
 pub spec data Run { model: Model, order: List<OptionId> }
@@ -15,6 +15,12 @@ pub spec fn Run.new(options: Options, places: [u16], order: [OptionId]) -> Run {
 
 pub spec fn Run.with_twin(self, section: SectionId, extra: u16) -> Run {
   Run { ..self, model: @model.with_twin(section, extra) }
+}
+
+// `extras` has the size of each section's twin.
+pub spec fn Run.with_pair(self, pair: Pair, extras: [u16]) -> Run {
+  @with_twin(pair.earlier, extras.get(pair.earlier) else 0)
+    .with_twin(pair.later, extras.get(pair.later) else 0)
 }
 
 pub spec fn Run.is_of(self, options: Options) -> Bool {

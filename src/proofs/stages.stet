@@ -327,3 +327,14 @@ pub proof fn Stage.gain_one_stock(self, after: Stage, section: Int, lane: Int, p
   require @gains(after, section, lane, places)
   claim follow_on(@stocks([]).with_item_at(section, after.stock([], section)), after.stocks([]))
 }
+
+pub spec fn Stage.differs_only_in(self, after: Stage, section: Int) -> Bool {
+  after.is_valid()
+    and identical(after, Stage { ..self, runs: after.runs })
+    and 0 <= section < @options.layout.padding
+    and every lane in 0..lanes {
+      every id in 0..@options.layout.padding {
+        id == section or after.left(lane, id) == @left(lane, id)
+      }
+    }
+}

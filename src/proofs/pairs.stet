@@ -1,0 +1,30 @@
+// Why raising one section at a time, in all its lanes at once, leaves each lane with its own pair.
+part of rescue
+
+spec fn has_twin(pairs: [Pair], lane: Int, section: Int) -> Bool {
+  pairs.get(lane - 1) is some(pair) and (pair.earlier == section or pair.later == section)
+}
+
+// The lane's run, once the sections before `end` have their twins.
+spec fn Trial.run_with(self, pairs: [Pair], extras: [u16], end: Int, lane: Int) -> Run {
+  own = @run.model.places
+  places = range_list(0, own.size).map(section => {
+    extra = if section < end and has_twin(pairs, lane, section) {
+      extras.get(section) else 0
+    } else {
+      0
+    }
+
+    (own.get(section) else 0).saturating_add(extra)
+  })
+
+  Run { ..@run, model: model.Model { ..@run.model, places } }
+}
+
+spec fn Trial.runs_with(self, pairs: [Pair], extras: [u16], end: Int) -> [Run] {
+  range_list(0, lanes).map(lane => @run_with(pairs, extras, end, lane))
+}
+
+spec fn Trial.stage_with(self, pairs: [Pair], extras: [u16], end: Int) -> Stage {
+  Stage { options: @options, runs: @runs_with(pairs, extras, end), order: @run.order, turn: 0 }
+}

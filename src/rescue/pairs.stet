@@ -1,0 +1,133 @@
+// The same, with a twin of each section of a pair in each lane.
+//
+// One twin can change when the other's section fills, so both are there from the week's first turn.
+part of rescue
+
+pub data PairEffect { rescued: Int = 0, displaced: Int = 0 }
+
+// This is what running the whole week again gives, with a twin of each of the pair's sections.
+pub spec fn PairEffect.is_right(
+  self,
+  options: Options,
+  run: Run,
+  pair: Pair,
+  extras: [u16],
+) -> Bool {
+  opaque
+
+  twinned = run.with_pair(pair, extras)
+  @rescued == better_off(options, run, twinned, run.order.size)
+    and @displaced == better_off(options, twinned, run, run.order.size)
+}
+
+// Returns the effect of each pair. `order` has each turn's favorite.
+pub fn Reruns.pair_effects(edit self, options: Options, order: [OptionId]) -> List<PairEffect> {
+  spec run = Run.new(options, old @places, order)
+  proved require @is_for(options)
+    and order.size == options.students.size
+    and has_each_once(order, 0)
+  claim result.size == @pairs.size
+    and every at, effect in result { effect.is_right(options, run, @pairs[at], @extras) }
+  claim @is_for(options)
+    and @places == old @places
+    and @extras == old @extras
+    and @pairs == old @pairs
+
+  proof a_fair_order_makes_a_run(options, @places, order)
+  trial: ProofOnly<Trial> = proof_only(Trial { options, run, twins: [] })
+  var found = List<PairEffect>()
+  while found.size < @pairs.size {
+    invariant @ledger.is_for(options, @places) and found.size <= @pairs.size
+    invariant every at, effect in found { effect.is_right(options, run, @pairs[at], @extras) }
+
+    chunk = @pairs[found.size..].first_items(@twins_at_once)
+    start_with_pairs(edit @ledger, @places, @extras, chunk, trial)
+    stage: ProofOnly<Stage> = proof_only(trial.stage_with(chunk, @extras, @places.size))
+    effects = match options.layout.fixed_width() {
+      5 => rerun_week<5>(options, order, chunk.size, edit @ledger, trial, stage)
+      7 => rerun_week<7>(options, order, chunk.size, edit @ledger, trial, stage)
+      else => rerun_week<0>(options, order, chunk.size, edit @ledger, trial, stage)
+    }
+
+    found.append(effects)
+  }
+
+  found
+}
+
+// Begins the week with no twins in lane 0, and those of one pair in each lane after it.
+fn start_with_pairs(
+  edit ledger: Ledger,
+  places: [u16],
+  extras: [u16],
+  pairs: [Pair],
+  trial: ProofOnly<Trial>,
+) {
+  proved require trial.is_valid() and trial.run.model.places == places and pairs.size < lanes
+  proved require ledger.is_for(trial.options, places) and are_places(places, extras)
+  claim ledger.follows(trial.stage_with(pairs, extras, places.size))
+    and ledger.is_for(trial.options, places)
+
+  twinned = lanes_with_twins(pairs, places.size)
+  ledger.reset(places, proof_only(trial.stage_with(pairs, extras, 0)))
+  for section, mask in twinned {
+    invariant ledger.follows(trial.stage_with(pairs, extras, section))
+      and ledger.is_for(trial.options, places)
+
+    if not counters.has_any(mask) { continue }
+    ledger.raise(
+      u32(section),
+      places[section],
+      mask,
+      places[section] + extras[section],
+      proof_only(trial.stage_with(pairs, extras, section)),
+      proof_only(trial.stage_with(pairs, extras, section + 1)),
+    )
+  }
+}
+
+// For each section, the lanes in which it has a twin.
+fn lanes_with_twins(pairs: [Pair], section_count: Size) -> List<Mask> {
+  claim result.size == section_count and every section, mask in result {
+    every lane in 0..lanes { is_on(mask, lane) == has_twin(pairs, lane, section) }
+  }
+
+  var twinned = List.filled(section_count, counters.no_lanes)
+  for at, pair in pairs {
+    counters.include(edit twinned[pair.earlier], at + 1)
+    counters.include(edit twinned[pair.later], at + 1)
+  }
+
+  twinned
+}
+
+// Serves every student, and returns the effects in the `count` lanes after lane 0.
+simd fn rerun_week<n>(
+  options: Options,
+  order: [OptionId],
+  count: Size,
+  edit ledger: Ledger,
+  trial: ProofOnly<Trial>,
+  stage: ProofOnly<Stage>,
+) -> List<PairEffect> {
+  proved require options.layout.suits(n)
+    and identical(stage.options, options)
+    and stage.order == order
+  proved require ledger.follows(stage)
+    and stage.turn == 0
+    and stage.runs[0] == trial.run
+    and count < lanes
+  proved require ledger.is_for(options, trial.run.model.places)
+  claim result.size == count and every at, effect in result {
+    effect.rescued == better_off(options, trial.run, stage.runs[at + 1], order.size)
+      and effect.displaced == better_off(options, stage.runs[at + 1], trial.run, order.size)
+  }
+
+  claim ledger.is_for(options, trial.run.model.places)
+
+  simd512.enable()
+  var changes = [Total.new(order.size), Total.new(order.size)]
+  serve_turns<n>(options, order, 0, order.size, edit ledger, edit changes, trial, stage)
+  (displaced, rescued) = (changes[0].finish(), changes[1].finish())
+  List.filled_by(count, i => PairEffect { rescued: rescued[i + 1], displaced: displaced[i + 1] })
+}
