@@ -10,9 +10,10 @@ import ./draws { Draws, Orders, lanes, plain_draw }
 import ./lottery { Lotteries }
 import ./options { OptionId, Options }
 import ./plain
-import ./rescue { Effect, Reruns }
+import ./rescue { Reruns }
 import ./roster { Roster }
 import ./search { Run }
+import ./term { Pair }
 
 // A thread counts choices in 16 bits, so the threads' counts are added up after this many batches.
 const most_batches = 65_535 / lanes
@@ -22,6 +23,7 @@ pub data Request {
   seed: Int,
   count: Int,
   try_twins: Bool = false,  // This takes several times as long as the rest.
+  pairs: List<Pair> = [],   // To try as well, if twins are tried.
   threads: Int where it >= 1 = 1,
   round_batches: Int where 1 <= it <= most_batches = most_batches,
 }
@@ -32,7 +34,7 @@ pub data SectionTally {
   turns_to_fill: Int = 0,  // In the lotteries in which it filled.
 }
 
-// What adding a section's twin did, over all the lotteries.
+// What adding a section's twin did, or a pair's twins, over all the lotteries.
 pub data TwinTally {
   rescued: Int = 0,
   displaced: Int = 0,
@@ -46,6 +48,7 @@ pub data Tally {
   chances: Chances,
   sections: List<SectionTally>,
   twins: List<TwinTally>,  // For each section, if twins are tried.
+  pairs: List<TwinTally>,  // For each of the request's pairs.
 }
 
 // One thread's counts and scratch space.
@@ -54,6 +57,7 @@ type Worker {
   times_chosen: List<u16>,  // For each option. A favorite's stays at 0.
   sections: List<SectionTally>,
   twins: List<TwinTally>,
+  pairs: List<TwinTally>,
   reruns: Reruns?,
   orders: Orders = [],
 }
@@ -71,6 +75,7 @@ pub fn run(roster: Frozen<Roster>, request: Request) -> Tally {
     chances: Chances.new(roster),
     sections: [],
     twins: [],
+    pairs: [],
   }
 
   batches = request.count.ceil_div(lanes)
@@ -106,7 +111,7 @@ fn run_round(roster: Frozen<Roster>, request: Request, take agenda: Agenda) -> L
     },
     run: (take job: Job) => {
       Job { index, worker: idle } = take job
-      var worker = idle else Worker.new(roster, request.try_twins)
+      var worker = idle else Worker.new(roster, request)
       worker.run_batch(request.seed, batch.numbers(index, request.count))
       worker
     },
@@ -114,13 +119,15 @@ fn run_round(roster: Frozen<Roster>, request: Request, take agenda: Agenda) -> L
   ).idle
 }
 
-fn Worker.new(roster: Frozen<Roster>, try_twins: Bool) -> Worker {
+fn Worker.new(roster: Frozen<Roster>, request: Request) -> Worker {
+  (try_twins, pairs) = (request.try_twins, request.pairs[..])
   Worker {
     roster,
     times_chosen: List.filled(roster.options.count(), u16(0)),
     sections: List.filled(roster.sections.size, SectionTally {}),
     twins: List.filled(if try_twins { roster.sections.size } else { 0 }, TwinTally {}),
-    reruns: if try_twins { Reruns.new(roster.sections, roster.options) } else { none },
+    pairs: List.filled(if try_twins { pairs.size } else { 0 }, TwinTally {}),
+    reruns: if try_twins { Reruns.new(roster.sections, roster.options, pairs) } else { none },
   }
 }
 
@@ -178,7 +185,11 @@ fn Worker.run_batch(edit self, seed: Int, numbers: [Int]) {
     if edit @reruns is some(reruns) {
       proof draws_a_run(@roster.options, @roster.places(), random.stream(seed, numbers[k]), 0)
       for effect in reruns.effects(@roster.options, @orders[k], fills) {
-        @twins[effect.section].add(effect)
+        @twins[effect.section].add_lottery(effect.rescued, effect.displaced)
+      }
+
+      for at, effect in reruns.pair_effects(@roster.options, @orders[k]) {
+        @pairs[at].add_lottery(effect.rescued, effect.displaced)
       }
     }
   }
@@ -281,10 +292,10 @@ inline fn count_fallbacks(block: Block, lanes_used: Size, edit times_chosen: [u1
   }
 }
 
-fn TwinTally.add(edit self, effect: Effect) {
-  gain = effect.rescued - effect.displaced
-  @rescued += effect.rescued
-  @displaced += effect.displaced
+fn TwinTally.add_lottery(edit self, rescued: Int, displaced: Int) {
+  gain = rescued - displaced
+  @rescued += rescued
+  @displaced += displaced
   @gain_squares += gain * gain
 }
 
@@ -296,9 +307,14 @@ fn Tally.add(edit self, worker: Worker) {
     ours.turns_to_fill += theirs.turns_to_fill
   }
 
-  @twins.grow_to(worker.twins.size, TwinTally {})
-  for id, theirs in worker.twins {
-    edit ours = @twins[id]
+  add_twin_tallies(edit @twins, worker.twins)
+  add_twin_tallies(edit @pairs, worker.pairs)
+}
+
+fn add_twin_tallies(edit totals: List<TwinTally>, more: [TwinTally]) {
+  totals.grow_to(more.size, TwinTally {})
+  for at, theirs in more {
+    edit ours = totals[at]
     ours.rescued += theirs.rescued
     ours.displaced += theirs.displaced
     ours.gain_squares += theirs.gain_squares

@@ -2,7 +2,7 @@ import ./chances { Outcomes }
 import ./lottery { Lotteries }
 import ./made_up
 import ./plain
-import ./term { Student, StudentId, Term, Timetable }
+import ./term { Pair, Student, StudentId, Term, Timetable }
 
 // Up to two whole batches and part of a third.
 type LotteryCount = Int where 1 <= it <= 35
@@ -105,6 +105,33 @@ test "a twin's gain is the drop in students who miss a required course" {
   }
 }
 
+test "so is a pair's" {
+  term = made_up.written(
+    ["A,ART,1,,1", "B,BIO,1,,2", "C,CS,0,,1"],
+    ["a,Low,ART,A B", "b,Low,ART,A C | A", "c,Low,BIO,B", "d,Low,BIO,A B | B", "e,Low,CS,A C"],
+  )
+  (roster, lotteries) = (Frozen.of(made_up.packed(term)), Lotteries.new(term, 1))
+  request = Request {
+    seed: 1,
+    count: 40,
+    try_twins: true,
+    pairs: [Pair(0, 1), Pair(0, 2)],
+    round_batches: 2,
+  }
+
+  raised: List<List<u16>> = [[2, 3, 0], [2, 1, 1]]
+  pairs = run(roster, request).pairs
+  for at, places in raised {
+    gains = List.filled_by(40, done => {
+      order = lotteries.draw(done + 1)
+      count_missing(term, term.places(), order) - count_missing(term, places, order)
+    })
+
+    expect pairs[at].gain() > 0 and pairs[at].gain() == gains.sum()
+    expect pairs[at].gain_squares == gains.sum(gain => gain * gain)
+  }
+}
+
 fn count_missing(term: Term, places: [u16], order: [StudentId]) -> Int {
   plain.enroll(term, places, order)
     .count(turn => not term.missing(term.students[turn.student], turn.choice).is_empty())
@@ -112,8 +139,9 @@ fn count_missing(term: Term, places: [u16], order: [StudentId]) -> Int {
 
 // With more than one batch for each thread, so that workers are handed from one to another.
 test "the totals don't depend on the threads or the rounds" (seed: Int) {
-  roster = Frozen.of(made_up.packed(made_up.crowded(seed)))
-  alone = Request { seed, count: 3 * lanes + 1, try_twins: true }
+  term = made_up.crowded(seed)
+  (roster, pairs) = (Frozen.of(made_up.packed(term)), made_up.some_pairs(term, seed))
+  alone = Request { seed, count: 3 * lanes + 1, try_twins: true, pairs }
   expect run(roster, Request { ..alone, threads: 2, round_batches: 3 }) == run(roster, alone)
 }
 
