@@ -1,0 +1,84 @@
+// Chooses several twins, a step at a time. Each step is priced with all the earlier ones open.
+import ./roster { Roster }
+import ./tally { Request, Tally, TwinTally }
+import ./term { Pair, Section, SectionId }
+
+// One twin, or one of each section of a pair.
+pub data Step { sections: List<SectionId>, effect: TwinTally }
+
+pub data Plan {
+  steps: List<Step>,
+  before: Tally,  // With none of the steps.
+  after: Tally,   // With all of them.
+}
+
+// Chooses at most `count` twins. Every step is priced on the request's lotteries.
+pub fn plan(take roster: Frozen<Roster>, request: Request, count: Int) -> Plan {
+  require count >= 1
+  claim result.steps.sum(step => step.sections.size) <= count
+  claim every step in result.steps { step.effect.rescued > step.effect.displaced }
+
+  var survey = Survey.new(roster, request, count), steps = List<Step>(), left = count
+  before = copy survey.tally
+  while best_step(survey.steps) is some(step) {
+    left -= step.sections.size
+    roster.edit_value(grown => grown.add_twins(step.sections))
+    steps.push(step)
+    survey = Survey.new(roster, request, left)
+  }
+
+  Plan { steps, before, after: survey.tally }
+}
+
+// A term's lotteries as it stands, and every step that's allowed next.
+type Survey { tally: Tally, steps: List<Step> }
+
+// `left` is how many more twins the plan may have.
+fn Survey.new(roster: Frozen<Roster>, request: Request, left: Int) -> Survey {
+  claim every step in result.steps { 1 <= step.sections.size <= min(left, 2) }
+
+  pairs: List<Pair> = if left >= 2 { allowed_pairs(roster.sections) } else { [] }
+  totals = tally.run(roster, Request { ..request, try_twins: left >= 1, pairs })
+
+  // This order settles ties.
+  var steps = List<Step>()
+  for id, section in roster.sections {
+    if left >= 1 and section.can_have_twin() {
+      steps.push(Step { sections: [u32(id)], effect: totals.twins[id] })
+    }
+  }
+
+  for at, pair in pairs {
+    steps.push(Step { sections: [pair.earlier, pair.later], effect: totals.pairs[at] })
+  }
+
+  Survey { tally: totals, steps }
+}
+
+fn allowed_pairs(sections: [Section]) -> List<Pair> {
+  term.pairs(sections)
+    .filter(pair => sections[pair.earlier].can_have_twin() and sections[pair.later].can_have_twin())
+}
+
+// Whether it has the greater net gain per twin.
+spec fn Step.beats(self, other: Step) -> Bool {
+  (@effect.rescued - @effect.displaced) * other.sections.size
+    > (other.effect.rescued - other.effect.displaced) * @sections.size
+}
+
+// The first of the steps that gain the most per twin, or none if no step gains.
+fn best_step(steps: [Step]) -> Step? {
+  proved require every step in steps { 1 <= step.sections.size <= 2 }
+  claim (result is none) == every step in steps { step.effect.rescued <= step.effect.displaced }
+  claim if result is some(best) {
+    best.effect.rescued > best.effect.displaced
+      and (every step in steps { not step.beats(best) })
+      and any at, step in steps {
+        step == best and every earlier in 0..at { best.beats(steps[earlier]) }
+      }
+  }
+
+  // The gain for two twins is a whole number.
+  best = try steps.max_by(step => step.effect.gain() * (2 / step.sections.size))
+  if best.effect.gain() > 0 { best } else { none }
+}
