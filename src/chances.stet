@@ -23,6 +23,9 @@ pub fn Chances.new(roster: Roster) -> Chances {
   }
 }
 
+// How many turns left their student without a required course.
+pub fn Chances.missed_required(self) -> Int { @groups.sum(group => group.missed_required) }
+
 // Adds some lotteries, given how often each fallback was chosen in them.
 pub fn Chances.add(edit self, roster: Roster, lotteries: Int, times_chosen: [u16]) {
   options = roster.options

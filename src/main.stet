@@ -6,6 +6,7 @@ import system
 import ./batch
 import ./input
 import ./lottery { Lotteries }
+import ./planner
 import ./report
 import ./roster { Roster }
 import ./sheets
@@ -25,6 +26,8 @@ data Arguments {
 type Command =
   // show who is at risk, and which section to add
   | report(term: cli.File, ReportFlags)
+  // choose up to COUNT sections to add together
+  | plan(term: cli.File, count: Count, Series)
   // list every student's chances, as CSV
   | students(term: cli.File, Series)
   // list one lottery's assignments, as CSV
@@ -117,6 +120,11 @@ fn write_report(roster: Frozen<Roster>, seed: Int, flags: ReportFlags) -> Text {
   report.write(roster, tally.run(roster, request), flags.top)
 }
 
+fn write_plan(roster: Frozen<Roster>, seed: Int, count: Count, series: Series) -> Text {
+  request = tally.Request { seed, count: series.lotteries, threads: cores.count() }
+  report.write_plan(roster, planner.plan(roster, request, count))
+}
+
 fn list_students(roster: Frozen<Roster>, seed: Int, series: Series) -> Text {
   request = tally.Request { seed, count: series.lotteries, threads: cores.count() }
   sheets.students(roster, tally.run(roster, request).chances.students)
@@ -141,6 +149,7 @@ fn run(arguments: Arguments) -> Text {
   (seed, added) = (arguments.seed, arguments.add[..])
   match arguments.command {
     :report(folder, flags) => write_report(load(folder, added), seed, flags)
+    :plan(folder, count, series) => write_plan(load(folder, added), seed, count, series)
     :students(folder, series) => list_students(load(folder, added), seed, series)
     :lottery(folder, number) => list_lottery(load(folder, added), seed, number)
     :verify(folder, series) => check_lanes(folder, added, seed, series)

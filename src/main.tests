@@ -213,7 +213,14 @@ test "every command refuses an afternoon class on the 12-hour clock" with scenar
       ["A-1,A,5,Tue Thu 12:30-13:45,", "B-1,B,5,{meets},"],
       ["s1,Seniors,A B,A-1 B-1 | A-1"],
     )
-    for command in ["report t", "students t", "lottery t 1", "lottery t 1 --add A-1", "verify t"] {
+    for command in [
+      "report t",
+      "plan t 2",
+      "students t",
+      "lottery t 1",
+      "lottery t 1 --add A-1",
+      "verify t",
+    ] {
       expect run_command(command) == CommandResult {
         exit_code: 1,
         stderr: "odds: sections.csv: line 3: times are 24-hour, so write {advice} in \"{meets}\"\n",
@@ -420,7 +427,7 @@ test "a trial section that has been added can be a first choice" with scenarios 
 }
 
 test "every command refuses a twin that can't be opened, and names its section" with scenarios {
-  command = each("report t", "students t", "lottery t 1", "verify t")
+  command = each("report t", "plan t 2", "students t", "lottery t 1", "verify t")
   (flags, message) = each(
     ("--add B-1 --add X", `there is no section "X"`),
     (
@@ -447,7 +454,8 @@ test "every command refuses a twin that can't be opened, and names its section" 
 }
 
 test "twins may bring a section to exactly 65,534 places" with scenarios {
-  command = each("report t -n 2", "students t -n 2", "lottery t 1", "verify t -n 2")
+  command =
+    each("report t -n 2", "plan t 2 -n 2", "students t -n 2", "lottery t 1", "verify t -n 2")
   with_term(() => {
     write_rows(["A-1,A,32767,,", "B-1,B,0,,32767"], ["s1,Seniors,A B,A-1 B-1"])
     expect run_command("{command} --add A-1 --add B-1 --add B-1").exit_code == 0
@@ -467,7 +475,7 @@ fn write_lecture_and_lab(partners_of_lab: Str) {
 }
 
 test "every command refuses a partner that isn't another section" with scenarios {
-  command = each("report t", "students t", "lottery t 1", "verify t")
+  command = each("report t", "plan t 2", "students t", "lottery t 1", "verify t")
   (partners, message) = each(
     ("LEC-1 LEC-9", `there is no section "LEC-9"`),
     ("LAB-1", `section "LAB-1" can't be its own partner`),
@@ -486,5 +494,139 @@ test "partners change nobody's classes, and get no warning" with scenarios {
     rows = sections.lines()
     write_file("t/sections.csv", "{rows[0]},partners\n{rows[1]},BIO-1\n{rows[2]},ART-1\n{rows[3]},")
     expect run_command(command) == without
+  })
+}
+
+test "a plan may repeat a section, and ends when nothing gains" with scenarios {
+  with_term(() => {
+    write_file("t/groups.csv", "group\nSeniors\nVisitors\nJuniors\n")
+    write_rows(
+      ["A-1,A,1,Mon 09:00-10:00,3", "A-2,A,1,Tue 09:00-10:00,3", "B-1,B,2,Wed 09:00-10:00,"],
+      [
+        "s1,Seniors,A,A-1 | A-2",
+        "s2,Seniors,A,A-1 | A-2",
+        "s3,Seniors,A,A-1 | A-2",
+        "s4,Seniors,A,A-1 | A-2",
+        "s5,Seniors,A,A-1 | A-2",
+        "s6,Juniors,B,B-1",
+        "s7,Juniors,B,B-1",
+        "s8,Juniors,B,B-1",
+        "s9,Juniors,B,B-1",
+        "s10,Juniors,B,B-1",
+      ],
+    )
+    expect run_command("plan t 5") == prints("""
+      10 students, 3 sections, 2,000 lotteries
+      Students who miss a required course, on average: 6.00
+      Each chance is good to about 2.2 points, 19 times in 20.
+
+      Sections to add:
+      Twin of  Places  Rescued  Displaced  Net gain  Margin  Still miss
+      A-1          +3     3.00       0.00      3.00   ±0.00        3.00
+      B-1          +2     2.00       0.00      2.00   ±0.00        1.00
+      B-1          +2     1.00       0.00      1.00   ±0.00        0.00
+
+      Each group's chance of missing a required course:
+      Group    Students  Before  After
+      Seniors         5   60.0%     0%
+      Juniors         5   60.0%     0%
+      """)
+  })
+}
+
+test "a plan tries pairs, and starts from the twins of --add" with scenarios {
+  with_term(() => {
+    write_file(
+      "t/sections.csv",
+      """
+        section,course,capacity,meets,extra,partners
+        LEC-1,LEC,1,Mon 09:00-10:00,10,
+        LAB-1,LAB,1,Tue 14:00-17:00,4,LEC-1
+        C-1,C,2,Wed 09:00-10:00,,
+        D-1,D,1,Thu 09:00-10:00,,
+        """,
+    )
+    write_file(
+      "t/students.csv",
+      """
+        student,group,required,timetables
+        s1,Seniors,LEC LAB,LEC-1 LAB-1
+        s2,Seniors,LEC LAB,LEC-1 LAB-1
+        s3,Seniors,LEC LAB,LEC-1 LAB-1
+        s4,Seniors,LEC LAB,LEC-1 LAB-1
+        s5,Seniors,LEC LAB,LEC-1 LAB-1
+        s6,Juniors,C,C-1
+        s7,Juniors,C,C-1
+        s8,Juniors,C,C-1
+        s9,Juniors,C,C-1
+        s10,Juniors,D,D-1
+        s11,Juniors,D,D-1
+        """,
+    )
+    expect run_command("plan t 3") == prints("""
+      11 students, 4 sections, 2,000 lotteries
+      Students who miss a required course, on average: 7.00
+      Each chance is good to about 2.2 points, 19 times in 20.
+
+      Sections to add:
+      Twin of      Places  Rescued  Displaced  Net gain  Margin  Still miss
+      C-1              +2     2.00       0.00      2.00   ±0.00        5.00
+      LEC-1 LAB-1  +10 +4     4.00       0.00      4.00   ±0.00        1.00
+
+      Each group's chance of missing a required course:
+      Group    Students  Before  After
+      Seniors         5   80.0%     0%
+      Juniors         6   50.0%  16.7%
+      """)
+    expect run_command("plan t 1 --add C-1 -n 20") == prints("""
+      11 students, 4 sections, 20 lotteries
+      With twins of: C-1
+      Students who miss a required course, on average: 5.00
+      Each chance is good to about 21.9 points, 19 times in 20.
+
+      Sections to add:
+      Twin of  Places  Rescued  Displaced  Net gain   Margin  Still miss
+      D-1          +1     1.00       0.00      1.00  unknown        4.00
+
+      Each group's chance of missing a required course:
+      Group    Students  Before  After
+      Seniors         5   80.0%  80.0%
+      Juniors         6   16.7%     0%
+      """)
+  })
+}
+
+test "one step may rescue a student whom another displaced" with scenarios {
+  with_term(() => {
+    write_file("t/groups.csv", "group\nG1\nG2\nG3\nG4\n")
+    write_rows(
+      ["A-1,A,1,Mon 09:00-10:00,2", "B-1,B,1,Tue 09:00-10:00,"],
+      ["s1,G1,A,A-1", "s2,G2,A,A-1 B-1", "s3,G3,A,A-1", "s4,G4,B,B-1"],
+    )
+    expect run_command("plan t 2 -n 100") == prints("""
+      4 students, 2 sections, 100 lotteries
+      Students who miss a required course, on average: 2.00
+      Each chance is good to about 9.8 points, 19 times in 20.
+
+      Sections to add:
+      Twin of  Places  Rescued  Displaced  Net gain  Margin  Still miss
+      A-1          +2     2.00       1.00      1.00   ±0.00        1.00
+      B-1          +1     1.00       0.00      1.00   ±0.00        0.00
+
+      Each group's chance of missing a required course:
+      Group  Students  Before  After
+      G1            1      0%     0%
+      G2            1    100%     0%
+      G3            1    100%     0%
+      G4            1      0%     0%
+      """)
+  })
+}
+
+test "a plan may have no steps, but has to be allowed one" with scenarios {
+  with_term(() => {
+    expect run_command("plan t 3 --add ART-1").stdout
+      .contains("\n\nSections to add: none\n\nEach group's")
+    expect run_command("plan t 0").exit_code == 2
   })
 }

@@ -1,5 +1,6 @@
-// The report for the registrar.
+// The report and the plan for the registrar.
 import unicode { Align }
+import ./planner { Plan }
 import ./roster { Roster }
 import ./tally { SectionTally, Tally, TwinTally }
 import ./term { SectionId }
@@ -9,6 +10,8 @@ const z_95 = 1.96
 
 // With fewer lotteries, their own spread is too poor a guide to a gain's standard error.
 const fewest_for_margin = 100
+
+const twin_figures: List<Text> = ["Places", "Rescued", "Displaced", "Net gain", "Margin"]
 
 type Report { roster: read Roster, tally: read Tally, top: Int }
 type Rows = List<List<Text>>
@@ -26,12 +29,18 @@ pub fn write(roster: Roster, tally: Tally, top: Int) -> Text {
   ].join("\n")
 }
 
+// `roster` is the term before the plan's steps.
+pub fn write_plan(roster: Roster, plan: Plan) -> Text {
+  report = Report { roster, tally: plan.before, top: 0 }  // A plan has no rankings.
+  [report.summary(), report.steps(plan), report.groups_before_and_after(plan.after)].join("\n")
+}
+
 fn Report.summary(self) -> Text {
   students = @roster.students.count().with_noun("student", "students")
   sections = @roster.sections.size.with_noun("section", "sections")
   lotteries = @tally.lotteries.with_noun("lottery", "lotteries")
   twins = if @roster.twins.is_empty() { "" } else { "With twins of: {@names(@roster.twins)}\n" }
-  missing = @average(@tally.chances.groups.sum(group => group.missed_required))
+  missing = @average(@tally.chances.missed_required())
 
   // This is the margin of an even chance, which is the widest.
   margin = (100.0 * z_95 * 0.5 / F64(@tally.lotteries).sqrt()).to_fixed(1)
@@ -98,21 +107,47 @@ fn Report.turns_spent_full(self, counts: SectionTally) -> Int {
 }
 
 fn Report.best_to_add(self) -> Text {
+  rows = @highest(@tally.twins.map(twin => twin.gain()))
+    .map(id => @twin_row([u32(id)], @tally.twins[id]))
+  titled("Added sections that would rescue the most students", ["Twin of"], twin_figures, rows)
+}
+
+fn Report.steps(self, plan: Plan) -> Text {
+  var rows = Rows(), missing = @tally.chances.missed_required()
+  for step in plan.steps {
+    missing -= step.effect.gain()
+    rows.push(@twin_row(step.sections, step.effect) + [@average(missing)])
+  }
+
+  titled("Sections to add", ["Twin of"], twin_figures + ["Still miss"], rows)
+}
+
+fn Report.groups_before_and_after(self, after: Tally) -> Text {
   var rows = Rows()
-  for id in @highest(@tally.twins.map(twin => twin.gain())) {
-    twin = @tally.twins[id]
+  for id, group in @tally.chances.groups {
+    if group.turns == 0 { continue }
     rows.push([
-      @roster.sections[id].name,
-      "+{@roster.sections[id].extra}",
-      @average(twin.rescued),
-      @average(twin.displaced),
-      @average(twin.gain()),
-      margin_of_gain(twin, @tally.lotteries),
+      @roster.groups[id],
+      (group.turns / @tally.lotteries).with_commas(),
+      percent(group.missed_required, group.turns),
+      percent(after.chances.groups[id].missed_required, group.turns),
     ])
   }
 
-  figures: List<Text> = ["Places", "Rescued", "Displaced", "Net gain", "Margin"]
-  titled("Added sections that would rescue the most students", ["Twin of"], figures, rows)
+  figures: List<Text> = ["Students", "Before", "After"]
+  titled("Each group's chance of missing a required course", ["Group"], figures, rows)
+}
+
+// What a twin of each of these sections does.
+fn Report.twin_row(self, sections: [SectionId], effect: TwinTally) -> List<Text> {
+  [
+    @names(sections),
+    sections.map(id => "+{@roster.sections[id].extra}").join(" "),
+    @average(effect.rescued),
+    @average(effect.displaced),
+    @average(effect.gain()),
+    margin_of_gain(effect, @tally.lotteries),
+  ]
 }
 
 fn margin_of_gain(twin: TwinTally, lotteries: Int) -> Text {
