@@ -5,11 +5,11 @@ spec fn has_twin(pairs: [Pair], lane: Int, section: Int) -> Bool {
   pairs.get(lane - 1) is some(pair) and (pair.earlier == section or pair.later == section)
 }
 
-// The lane's run, once the sections before `end` have their twins.
-spec fn Trial.run_with(self, pairs: [Pair], extras: [u16], end: Int, lane: Int) -> Run {
+// The lane's run, once the sections in `done` have their twins.
+spec fn Trial.run_with(self, pairs: [Pair], extras: [u16], done: [SectionId], lane: Int) -> Run {
   own = @run.model.places
   places = range_list(0, own.size).map(section => {
-    extra = if section < end and has_twin(pairs, lane, section) {
+    extra = if model.includes(done, section) and has_twin(pairs, lane, section) {
       extras.get(section) else 0
     } else {
       0
@@ -21,10 +21,21 @@ spec fn Trial.run_with(self, pairs: [Pair], extras: [u16], end: Int, lane: Int) 
   Run { ..@run, model: model.Model { ..@run.model, places } }
 }
 
-spec fn Trial.runs_with(self, pairs: [Pair], extras: [u16], end: Int) -> [Run] {
-  range_list(0, lanes).map(lane => @run_with(pairs, extras, end, lane))
+spec fn Trial.runs_with(self, pairs: [Pair], extras: [u16], done: [SectionId]) -> [Run] {
+  range_list(0, lanes).map(lane => @run_with(pairs, extras, done, lane))
 }
 
-spec fn Trial.stage_with(self, pairs: [Pair], extras: [u16], end: Int) -> Stage {
-  Stage { options: @options, runs: @runs_with(pairs, extras, end), order: @run.order, turn: 0 }
+spec fn Trial.stage_with(self, pairs: [Pair], extras: [u16], done: [SectionId]) -> Stage {
+  Stage { options: @options, runs: @runs_with(pairs, extras, done), order: @run.order, turn: 0 }
+}
+
+// The week's first turn, with each pair in its own lane.
+spec fn Trial.stage_of(self, pairs: [Pair], extras: [u16]) -> Stage {
+  runs = range_list(0, lanes).map(lane => if pairs.get(lane - 1) is some(pair) {
+    @run.with_pair(pair, extras)
+  } else {
+    @run
+  })
+
+  Stage { options: @options, runs, order: @run.order, turn: 0 }
 }

@@ -42,7 +42,7 @@ pub fn Reruns.pair_effects(edit self, options: Options, order: [OptionId]) -> Li
 
     chunk = @pairs[found.size..].first_items(@twins_at_once)
     start_with_pairs(edit @ledger, @places, @extras, chunk, trial)
-    stage: ProofOnly<Stage> = proof_only(trial.stage_with(chunk, @extras, @places.size))
+    stage: ProofOnly<Stage> = proof_only(trial.stage_of(chunk, @extras))
     effects = match options.layout.fixed_width() {
       5 => rerun_week<5>(options, order, chunk.size, edit @ledger, trial, stage)
       7 => rerun_week<7>(options, order, chunk.size, edit @ledger, trial, stage)
@@ -65,37 +65,38 @@ fn start_with_pairs(
 ) {
   proved require trial.is_valid() and trial.run.model.places == places and pairs.size < lanes
   proved require ledger.is_for(trial.options, places) and are_places(places, extras)
-  claim ledger.follows(trial.stage_with(pairs, extras, places.size))
-    and ledger.is_for(trial.options, places)
+  claim ledger.follows(trial.stage_of(pairs, extras)) and ledger.is_for(trial.options, places)
 
-  twinned = lanes_with_twins(pairs, places.size)
-  ledger.reset(places, proof_only(trial.stage_with(pairs, extras, 0)))
-  for section, mask in twinned {
-    invariant ledger.follows(trial.stage_with(pairs, extras, section))
+  twinned = lanes_with_twins(pairs)
+  sections = twinned.keys()
+  ledger.reset(places, proof_only(trial.stage_with(pairs, extras, [])))
+  for done, section in sections {
+    invariant ledger.follows(trial.stage_with(pairs, extras, sections[..done]))
       and ledger.is_for(trial.options, places)
 
-    if not counters.has_any(mask) { continue }
     ledger.raise(
-      u32(section),
+      section,
       places[section],
-      mask,
+      twinned[section],
       places[section] + extras[section],
-      proof_only(trial.stage_with(pairs, extras, section)),
-      proof_only(trial.stage_with(pairs, extras, section + 1)),
+      proof_only(trial.stage_with(pairs, extras, sections[..done])),
+      proof_only(trial.stage_with(pairs, extras, sections[..done + 1])),
     )
   }
 }
 
-// For each section, the lanes in which it has a twin.
-fn lanes_with_twins(pairs: [Pair], section_count: Size) -> List<Mask> {
-  claim result.size == section_count and every section, mask in result {
-    every lane in 0..lanes { is_on(mask, lane) == has_twin(pairs, lane, section) }
+// For each section of these pairs, the lanes in which it has a twin.
+fn lanes_with_twins(pairs: [Pair]) -> Map<SectionId, Mask> {
+  claim every section: SectionId {
+    every lane in 0..lanes {
+      (result.get(section) is some(mask) and is_on(mask, lane)) == has_twin(pairs, lane, section)
+    }
   }
 
-  var twinned = List.filled(section_count, counters.no_lanes)
+  var twinned = Map<SectionId, Mask>()
   for at, pair in pairs {
-    counters.include(edit twinned[pair.earlier], at + 1)
-    counters.include(edit twinned[pair.later], at + 1)
+    counters.include(edit twinned.get_or_insert(pair.earlier, counters.no_lanes), at + 1)
+    counters.include(edit twinned.get_or_insert(pair.later, counters.no_lanes), at + 1)
   }
 
   twinned
