@@ -19,7 +19,7 @@ import ./verify
 // sections.csv and students.csv.
 data Arguments {
   seed: Int = 1,    // which series of lotteries to draw
-  add: List<Text>,  // open a twin of this section, each time it's given
+  add: List<Text>,  // open a twin of this section
   command: Command,
 }
 
