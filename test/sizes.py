@@ -5,20 +5,23 @@ import pathlib
 import subprocess
 
 SECONDS = 30  # Each run takes a few at most.
-COMMANDS = [["report", "-n", "2"], ["students", "-n", "2"], ["lottery", "1"], ["verify", "-n", "2"]]
+COMMANDS = [
+    ["report", "-n", "2"], ["plan", "3", "-n", "2"], ["students", "-n", "2"], ["lottery", "1"],
+    ["verify", "-n", "2"],
+]
 
 
-def check(name, groups, sections, students):
+def check(name, groups, sections, students, more_columns="", added=()):
     folder = pathlib.Path(name)
     folder.mkdir()
     for file, rows in [
         ("groups", ["group", *groups]),
-        ("sections", ["section,course,capacity,meets,extra", *sections]),
+        ("sections", ["section,course,capacity,meets,extra" + more_columns, *sections]),
         ("students", ["student,group,required,timetables", *students]),
     ]:
         (folder / f"{file}.csv").write_text("\n".join(rows))
     for command, *flags in COMMANDS:
-        arguments = [os.environ["PROGRAM"], command, name, *flags]
+        arguments = [os.environ["PROGRAM"], command, name, *flags, *(f"--add={s}" for s in added)]
         subprocess.run(arguments, check=True, capture_output=True, timeout=SECONDS)
 
 
@@ -31,3 +34,11 @@ check("sections", ["G"], (f"S{i},C{i},1,," for i in MANY), [f"s,G,C0,S{MANY[-1]}
 check("timetables", ["G"], AT_ONCE, (f"{s},G,ART," + "|".join("A" for _ in MANY) for s in "st"))
 check("clashes", ["G"], AT_ONCE, ["s,G,ART," + "|".join("A B|A" for _ in MANY)])
 check("trials", ["G"], [*AT_ONCE, TRIAL], ["s,G,ART," + "T B|T|" * len(MANY) + "A"])
+check("twins", ["G"], [*AT_ONCE, TRIAL], (f"s{i},G,ART,T B|T|A" for i in MANY), added=["T"] * 65_533)
+check("pairs", ["G"], (f"S{i},ART,0,,1," + " ".join(f"S{j}" for j in range(i)) for i in range(1000)),
+      (f"s{i},G,ART,S{i} S{i + 1}" for i in range(999)), ",partners")
+
+# Each pass of 511 pairs resets every section, so this one does grow as a square.
+LABS = [f"S{i}" for i in range(100_000)]
+check("partners", ["G"], ["A,ART,0,,1," + " ".join(LABS), *(f"{lab},LAB,1,,," for lab in LABS)],
+      [f"s,G,ART,A {LABS[-1]}"], ",partners")

@@ -26,17 +26,21 @@ def meetings(section):
     return [(day, *hours.split("-")) for day in days]
 
 
-def check_lottery(number, added=None):
+def add_flags(added):
+    return [f"--add={name}" for name in added]
+
+
+def check_lottery(number, added=()):
     """Replays one lottery by the spec's rules, and returns who missed a required course."""
-    output = odds("lottery", "term", str(number), *(["--add", added] if added else []))
+    output = odds("lottery", "term", str(number), *add_flags(added))
     turns = list(csv.DictReader(output.splitlines()))
     assert sorted(turn["student"] for turn in turns) == sorted(students)
     priorities = [groups.index(students[turn["student"]]["group"]) for turn in turns]
     assert priorities == sorted(priorities)
 
     left = {name: int(section["capacity"]) for name, section in sections.items()}
-    if added:
-        left[added] *= 2
+    for name in added:
+        left[name] += int(sections[name]["capacity"])
     missed = set()
     for turn in turns:
         student = students[turn["student"]]
@@ -62,9 +66,23 @@ def check_added_sections():
     assert len(rows) > 600  # More than one pass's lanes.
     for row in rows[:3] + rows[3 :: len(rows) // 6]:
         section, _, rescued, displaced, *_ = row.split()
-        after = check_lottery(1, added=section)
+        after = check_lottery(1, added=[section])
         assert float(rescued) == len(before - after), row
         assert float(displaced) == len(after - before), row
+
+
+def check_plan():
+    before, added = check_lottery(1), []
+    rows = odds("plan", "term", "3", "-n", "1").split("\n\n")[1].splitlines()[2:]
+    assert len(rows) == 3
+    for row in rows:
+        section, _, rescued, displaced, _, _, still_miss = row.split()
+        added.append(section)
+        after = check_lottery(1, added)
+        assert float(rescued) == len(before - after), row
+        assert float(displaced) == len(after - before), row
+        assert float(still_miss) == len(after), row
+        before = after
 
 
 def check_chances(count):
@@ -94,6 +112,7 @@ students = read("students", "student")
 
 check_lottery(2000)
 check_added_sections()
+check_plan()
 check_chances(17)  # A whole batch, and one with spare lanes.
 assert odds("verify", "term", "-n", "200") == "The lanes matched a plain run in 200 lotteries.\n"
 assert len(odds("students", "term").splitlines()) == STUDENTS + 1

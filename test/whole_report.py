@@ -1,5 +1,6 @@
 #!/usr/bin/env python3
-"""Checks every figure of `report` and `students` on small random terms, by README.md and NOTES.md.
+"""Checks every figure of `report`, `students` and `plan` on small random terms, by README.md and
+NOTES.md.
 
 It takes only each lottery's order from the program, so it shares no parser or total with it.
 """
@@ -40,19 +41,26 @@ def make_term(rng):
         timetables = [rng.sample(list(sections), rng.randint(1, 3)) for _ in range(rng.randrange(6))]
         required = rng.sample(["C0", "C1", "C2"], rng.randrange(3))
         students[f"p{number}"] = Student(rng.choice(GROUPS), required, timetables)
+    partners = {name: rng.choices([s for s in sections if s != name], k=rng.randrange(4)) for name in sections}
 
     clock = lambda minute: f"{minute // 60}:{minute % 60:02}"
     write("groups", ["group"], *([group] for group in GROUPS))
-    write("sections", ["section", "course", "capacity", "extra", "meets"], *(
+    write("sections", ["section", "course", "capacity", "extra", "meets", "partners"], *(
         [name, s.course, s.capacity, "" if s.extra == s.capacity else s.extra,
-         f"{' '.join(s.days)} {clock(s.start)}-{clock(s.end)}"]
+         f"{' '.join(s.days)} {clock(s.start)}-{clock(s.end)}", " ".join(partners[name])]
         for name, s in sections.items()
     ))
     write("students", ["student", "group", "required", "timetables"], *(
         [name, s.group, " ".join(s.required), " | ".join(map(" ".join, s.timetables))]
         for name, s in students.items()
     ))
-    return sections, students
+    return sections, students, partners
+
+
+def with_twins(sections, added):
+    return {
+        name: s._replace(capacity=s.capacity + s.extra * added.count(name)) for name, s in sections.items()
+    }
 
 
 def run_week(sections, students, order, twin=None):
@@ -93,7 +101,7 @@ def ranked(scores, top):
     return sorted((name for name in scores if scores[name] > 0), key=lambda name: -scores[name])[:top]
 
 
-def twin_row(name, section, weeks, twinned):
+def twin_row(names, sections, weeks, twinned):
     count = len(weeks)
     missed = lambda week: {student for student, courses in week.missing.items() if courses}
     rescued = [len(missed(before) - missed(after)) for before, after in zip(weeks, twinned)]
@@ -101,13 +109,11 @@ def twin_row(name, section, weeks, twinned):
     gains = [won - lost for won, lost in zip(rescued, displaced)]
     margin = f"±{1.96 * statistics.stdev(gains) / math.sqrt(count):.2f}" if count >= 100 else "unknown"
     averages = [f"{sum(each) / count:.2f}" for each in (rescued, displaced, gains)]
-    return sum(gains), [name, f"+{section.extra}", *averages, margin]
+    return sum(gains), [*names, *(f"+{sections[name].extra}" for name in names), *averages, margin]
 
 
-def check(seed, count, top):
-    sections, students = make_term(random.Random(seed))
-    lotteries = (odds("--seed", seed, "lottery", ".", number) for number in range(1, count + 1))
-    orders = [[turn["student"] for turn in csv.DictReader(text.splitlines())] for text in lotteries]
+def check_report(flags, sections, students, orders, top):
+    count = len(orders)
     weeks = [run_week(sections, students, order) for order in orders]
 
     totals = {
@@ -118,11 +124,11 @@ def check(seed, count, top):
         ]
         for name in students
     }
-    _, *rows = csv.reader(odds("--seed", seed, "students", ".", "-n", count).splitlines())
+    _, *rows = csv.reader(odds("students", ".", *flags).splitlines())
     assert rows == [
         [name, students[name].group, *(f"{times / count:.4f}" for times in totals[name])]
         for name in students
-    ], seed
+    ], flags
 
     members = {group: [totals[n] for n in students if students[n].group == group] for group in GROUPS}
     at_risk = {name: theirs[2] for name, theirs in totals.items()}
@@ -133,12 +139,12 @@ def check(seed, count, top):
     fills = {name: [w.filled_at[name] for w in weeks if name in w.filled_at] for name in sections}
     turns_full = {name: sum(len(students) + 1 - turn for turn in fills[name]) for name in sections}
     twins = {
-        name: twin_row(name, section, weeks, [run_week(sections, students, o, name) for o in orders])
-        for name, section in sections.items()
+        name: twin_row([name], sections, weeks, [run_week(sections, students, o, name) for o in orders])
+        for name in sections
     }
 
-    summary, *tables = odds("--seed", seed, "report", ".", "-n", count, "--top", top).split("\n\n")
-    assert f"on average: {sum(at_risk.values()) / count:.2f}\n" in summary, seed
+    summary, *tables = odds("report", ".", *flags, "--top", top).split("\n\n")
+    assert f"on average: {sum(at_risk.values()) / count:.2f}\n" in summary, flags
     assert [[row.split() for row in table.splitlines()[2:]] for table in tables] == [
         [
             [group, str(len(theirs)), *(percent(sum(c), count * len(theirs)) for c in zip(*theirs))]
@@ -152,8 +158,56 @@ def check(seed, count, top):
             for name in ranked(turns_full, top)
         ],
         [twins[name][1] for name in ranked({name: twins[name][0] for name in twins}, top)],
-    ], seed
+    ], flags
 
 
+def check_plan(flags, sections, students, orders, partners, most):
+    pairs = [(a, b) for a, b in itertools.combinations(sections, 2) if a in partners[b] or b in partners[a]]
+    run = lambda sections: [run_week(sections, students, order) for order in orders]
+    missed = lambda weeks, names=students: sum(bool(week.missing[n]) for week in weeks for n in names)
+
+    before = weeks = run(sections)
+    rows, left = [], most
+    while True:
+        outcomes = {
+            step: run(with_twins(sections, step))
+            for step in [(name,) for name in sections] + pairs
+            if len(step) <= left and all(sections[name].extra for name in step)
+        }
+        best = ranked({step: (missed(weeks) - missed(after)) / len(step) for step, after in outcomes.items()}, 1)
+        if not best:
+            break
+        [step] = best
+        _, row = twin_row(step, sections, weeks, outcomes[step])
+        sections, weeks, left = with_twins(sections, step), outcomes[step], left - len(step)
+        rows.append([*row, f"{missed(weeks) / len(orders):.2f}"])
+        steps_checked[len(step)] += 1
+
+    members = {group: [n for n in students if students[n].group == group] for group in GROUPS}
+    summary, *tables = odds("plan", ".", most, *flags).split("\n\n")
+    assert odds("report", ".", *flags).startswith(summary + "\n\n"), flags
+    assert [[row.split() for row in table.splitlines()[2:]] for table in tables] == [
+        rows,
+        [
+            [group, str(len(names)),
+             *(percent(missed(each, names), len(orders) * len(names)) for each in (before, weeks))]
+            for group, names in members.items() if names
+        ],
+    ], flags
+
+
+def check(seed, count, top):
+    rng = random.Random(seed)
+    sections, students, partners = make_term(rng)
+    lotteries = (odds("--seed", seed, "lottery", ".", number) for number in range(1, count + 1))
+    orders = [[turn["student"] for turn in csv.DictReader(text.splitlines())] for text in lotteries]
+    for added in [], [name for name in rng.choices(list(sections), k=4) if sections[name].extra]:
+        flags = ["--seed", seed, "-n", count, *(f"--add={name}" for name in added)]
+        check_report(flags, with_twins(sections, added), students, orders, top)
+        check_plan(flags, with_twins(sections, added), students, orders, partners, rng.randint(1, 7))
+
+
+steps_checked = collections.Counter()
 for seed in range(60):
     check(seed, count=[1, 17, 101][seed % 3], top=[2, 99][seed % 2])
+assert steps_checked[1] and steps_checked[2], steps_checked
