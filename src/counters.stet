@@ -257,12 +257,21 @@ pub inline fn set(edit counter: [Digit], selected: Mask, inside: u16, outside: u
 
   var rest_inside = inside, rest_outside = outside
   for at in 0..counter.size {
+    invariant every lane in 0..lanes {
+      if is_on(selected, lane) {
+        topped_by(counter[..at], lane, rest_inside) == inside
+      } else {
+        topped_by(counter[..at], lane, rest_outside) == outside
+      }
+    }
+
     set_digit(edit counter[at], selected, rest_inside % 64, rest_outside % 64)
     rest_inside /= 64
     rest_outside /= 64
   }
 
   if rest_inside > 0 or rest_outside > 0 { panic("the counter is too short") }
+  proof digits_join(counter, counter.size)
   select(selected, inside > 0, outside > 0)
 }
 
@@ -273,8 +282,18 @@ inline fn set_digit(edit digit: Digit, selected: Mask, inside: u16, outside: u16
   }
 
   for bit in 0..digit_bits {
+    invariant every lower in 0..bit {
+      every lane in 0..lanes {
+        is_on(digit[lower], lane)
+          == has_bit(if is_on(selected, lane) { inside } else { outside }, lower)
+      }
+    }
+
     digit[bit] = select(selected, ((inside >> bit) & 1) != 0, ((outside >> bit) & 1) != 0)
   }
+
+  proof six_bits_make_a_digit(inside)
+  proof six_bits_make_a_digit(outside)
 }
 
 inline fn select(selected: Mask, inside: Bool, outside: Bool) -> Mask {

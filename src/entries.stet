@@ -1,5 +1,4 @@
 // Three numbers about a section in a ledger, packed so that one addition changes them all.
-import ./term { max_capacity }
 
 // From the top:
 // - The shared count, less 2. So an Entry is negative if taking a place needs the lanes' counters.
@@ -18,7 +17,7 @@ pub spec data Fields { shared: Int, in_lane_0: Int, position: Int }
 
 // No field carries into the one above it, or borrows from it.
 pub spec fn Fields.fit(self) -> Bool {
-  0 <= @in_lane_0 <= max_capacity and 0 <= @position <= max_position
+  0 <= @in_lane_0 <= u16.max_value() and 0 <= @position <= max_position
 }
 
 pub spec fn Fields.plus(self, shared: Int, in_lane_0: Int, position: Int) -> Fields {

@@ -269,11 +269,20 @@ pub simd fn Ledger.raise(
   claim @follows(after)
 
   simd512.enable()
+  spec due = @due_at(before)
+  spec books = @books(due, [])
+  spec stock = after.stock([], section)
+  proof books.look_up(section)
   if position_in(@entries[section]) < @log_starts[0] { panic("the section has been split") }
   start = @digits_used
   @entries[section] = new_entry(1, own, start)
   @split(section, @log_starts[section])
   @open[section] = counters.set(edit @digits[start..@digits_used], selected, raised, own)
+  prove @digits[..@digits_used]
+    == books.with_counter(section, @counter_of(section), @open[section]).digits
+  proof books.recount(section, @counter_of(section), @open[section], @entries[section], stock, [])
+  proof before.change_one_stock(after, section)
+  proof @books(due.with_stock(section, stock), []).carry_over(after.stocks([]), books.takers)
 }
 
 // Gives the students from `first` on their favorites in every lane, as long as those have shared

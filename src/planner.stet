@@ -33,9 +33,34 @@ pub fn plan(take roster: Frozen<Roster>, request: Request, count: Int) -> Plan {
 // A term's lotteries as it stands, and every step that's allowed next.
 type Survey { tally: Tally, steps: List<Step> }
 
+spec fn has_room(sections: [Section], id: SectionId) -> Bool {
+  sections.get(id) is some(section)
+    and section.extra > 0
+    and section.capacity + section.extra <= 65_534
+}
+
+spec fn is_allowed(sections: [Section], pair: Pair) -> Bool {
+  pair.is_named_in(sections) and has_room(sections, pair.earlier) and has_room(sections, pair.later)
+}
+
 // `left` is how many more twins the plan may have.
 fn Survey.new(roster: Frozen<Roster>, request: Request, left: Int) -> Survey {
   claim every step in result.steps { 1 <= step.sections.size <= min(left, 2) }
+  claim every step in result.steps {
+    every id in step.sections { has_room(roster.sections, id) }
+  }
+
+  claim every id: SectionId {
+    if left >= 1 and has_room(roster.sections, id) {
+      result.steps.any(step => step.sections == [id] and result.tally.twins.get(id) == step.effect)
+    }
+  }
+
+  claim every pair: Pair {
+    if left >= 2 and is_allowed(roster.sections, pair) {
+      result.steps.any(step => step.sections == [pair.earlier, pair.later])
+    }
+  }
 
   pairs: List<Pair> = if left >= 2 { allowed_pairs(roster.sections) } else { [] }
   totals = tally.run(roster, Request { ..request, try_twins: left >= 1, pairs })
@@ -56,6 +81,8 @@ fn Survey.new(roster: Frozen<Roster>, request: Request, left: Int) -> Survey {
 }
 
 fn allowed_pairs(sections: [Section]) -> List<Pair> {
+  claim every pair: Pair { result.has(pair) == is_allowed(sections, pair) }
+
   term.pairs(sections)
     .filter(pair => sections[pair.earlier].can_have_twin() and sections[pair.later].can_have_twin())
 }

@@ -68,11 +68,20 @@ pub fn Pair.new(a: SectionId, b: SectionId) -> Pair {
   Pair { earlier: min(a, b), later: max(a, b) }
 }
 
+pub spec fn Pair.is_named_in(self, sections: [Section]) -> Bool {
+  (sections.get(@earlier) is some(first) and first.partners.has(@later))
+    or (sections.get(@later) is some(second) and second.partners.has(@earlier))
+}
+
 // Each pair comes once, by its earlier section and then its later one.
 pub fn pairs(sections: [Section]) -> List<Pair> {
+  claim every pair: Pair { result.has(pair) == pair.is_named_in(sections) }
+
   var found = List<Pair>()
   for id, section in sections {
-    for partner in section.partners { found.push(Pair(u32(id), partner)) }
+    invariant every pair: Pair { found.has(pair) == pair.is_named_in(sections[..id]) }
+
+    found.append(section.partners.map(partner => Pair(u32(id), partner)))
   }
 
   found.sort()

@@ -29,6 +29,11 @@ pub fn find(sections: [Section], names: [Text]) -> List<SectionId> {
 
   var found = List<SectionId>(), places = sections.map(section => Int(section.capacity))
   for name in names {
+    invariant places.size == sections.size and every at, section in sections {
+      places[at] == section.capacity + found.count(each => each == at) * section.extra
+        and places[at] <= max_capacity
+    }
+
     id = sections.find_where(each => each.name == name) else fail NoTwin.unknown_section(name)
     if sections[id].extra == 0 { fail NoTwin.no_places(name) }
     places[id] += sections[id].extra

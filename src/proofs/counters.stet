@@ -49,6 +49,16 @@ proof fn bits_go_by_digits(counter: [Digit], lane: Int) {
   }
 }
 
+proof fn six_bits_make_a_digit(count: u64) {
+  claim count % 64
+    == Int(has_bit(count, 0))
+      + 2 * Int(has_bit(count, 1))
+      + 4 * Int(has_bit(count, 2))
+      + 8 * Int(has_bit(count, 3))
+      + 16 * Int(has_bit(count, 4))
+      + 32 * Int(has_bit(count, 5))
+}
+
 proof fn bits_give_the_count(counter: [Digit], lane: Int, count: u64) {
   require every bit in 0..counter.size * digit_bits + 64 {
     has_count_bit(counter, lane, bit) == has_bit(count, bit)
@@ -62,13 +72,7 @@ proof fn bits_give_the_count(counter: [Digit], lane: Int, count: u64) {
   }
 
   bits_give_the_count(counter[1..], lane, count >> digit_bits)
-  prove count % 64
-    == Int(has_bit(count, 0))
-      + 2 * Int(has_bit(count, 1))
-      + 4 * Int(has_bit(count, 2))
-      + 8 * Int(has_bit(count, 3))
-      + 16 * Int(has_bit(count, 4))
-      + 32 * Int(has_bit(count, 5))
+  six_bits_make_a_digit(count)
   prove digit_in(counter[0], lane) == count % 64
 }
 

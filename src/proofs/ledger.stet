@@ -88,7 +88,7 @@ proof fn a_full_section_is_split_or_unused(books: Books, section: Int, lane: Lan
 
   claim is_split == (fields_of(books.entries[section]).position < books.shape.log_starts[0])
   claim is_split or every each in 0..lanes { books.stocks[section].in_lane(each) == 0 }
-  claim books.shape.log_starts[section] <= books.logs.size
+  claim books.digits.size <= books.shape.log_starts[section] <= books.logs.size
 
   books.look_up(section)
 }

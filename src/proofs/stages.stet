@@ -338,3 +338,8 @@ pub spec fn Stage.differs_only_in(self, after: Stage, section: Int) -> Bool {
       }
     }
 }
+
+pub proof fn Stage.change_one_stock(self, after: Stage, section: Int) {
+  require @differs_only_in(after, section)
+  claim follow_on(@stocks([]).with_item_at(section, after.stock([], section)), after.stocks([]))
+}
