@@ -125,9 +125,6 @@ pub proof fn fills_are_the_last_places(week: Model, turn: u32) {
   if turn == 0 { return }
   fills_are_the_last_places(week, turn - 1)
   each_taken_section_fills_once(week, turn - 1, week.given(turn - 1))
-  prove every fill in fills_before(week, turn - 1) {
-    fills_before(week, turn - 1).count_of(fill) > 0
-  }
 
   prove every section: SectionId {
     if week.left(turn - 1, section) > 0 and week.left(turn, section) == 0 {

@@ -177,6 +177,7 @@ pub fn Draws.next_groups(edit self, count: Size, edit orders: Orders) {
           or plain_draw(@streams[k], @group_starts, from).order + order[..end]
             == plain_draw(@streams[k], @group_starts, group + 1).order)
     } by {
+      // A plain draw grows by one shuffled group too.
       one_more_group(@streams[k], @group_starts, group)
     }
   }
@@ -263,6 +264,8 @@ simd fn Generators.pick_swaps(
   var tile = [u32(0); tile_rows * lanes], end: Int = size
   while end > 1 {
     invariant min(size, 1) <= end <= size
+
+    // Unless a lane has dropped out, its generator keeps pace with a plain shuffle's.
     invariant every k in 0..lanes {
       least_fraction[k] == 0
         or (@least_fraction[k] > 0

@@ -643,7 +643,6 @@ inline fn log_row<n>(
 
     section = layout.section<n>(row, slot)
     if n == 0 and section == layout.padding { break }
-    proof if slot < sections.size { stages.one_more_section(books.stocks, sections, mask, slot) }
     log_take(
       section,
       taker,

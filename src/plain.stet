@@ -66,6 +66,7 @@ pub fn enroll(term: Term, places: [u16], order: [StudentId]) -> List<Turn> {
       week.is_open(done, timetable.sections) == timetable.sections.all(id => left[id] > 0)
     }
 
+    // The same timetables are open, so the first of them is the model's choice.
     prove (turn.choice else listed.size) == week.choice(done)
     take_places(edit left, turn.sections)
     turns.push(turn)

@@ -95,6 +95,7 @@ fn Batch.take_all_turns(
   var chosen = copy orders, block = Block.new(), start: Size = 0
   spec var noted = List<Fallback>()
   while start < orders[0].size {
+    // Every fallback so far has been written over its student's favorite.
     invariant are_the_fallbacks(noted, options, runs, 0, start)
       and has_noted(chosen, noted, options, runs)
 

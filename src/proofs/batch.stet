@@ -107,12 +107,6 @@ proof fn fills_are_full(week: Model, turn: Int) {
 
   if turn == 0 { return }
   fills_are_full(week, turn - 1)
-  prove every fill in fills_before(week, turn) {
-    fill.section < week.places.size and week.left(turn, fill.section) == 0
-  } by {
-    model.places_only_fall(week, fill.section, turn - 1, turn)
-    model.places_only_fall(week, fill.section, 0, turn - 1)
-  }
 }
 
 proof fn each_taken_section_fills_once(week: Model, turn: u32, taken: [SectionId]) {

@@ -286,7 +286,6 @@ proof fn Stage.takes_its_choice(self, lane: Int) {
   claim @takes(lane, @chosen(lane))
 
   spec run = @runs[lane]
-  run.reaches_a_whole_row(@options, @turn, @chosen(lane))
   run.stops_at_the_first_open_row(@options, @turn, @chosen(lane))
 }
 

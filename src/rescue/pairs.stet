@@ -37,7 +37,7 @@ pub fn Reruns.pair_effects(edit self, options: Options, order: [OptionId]) -> Li
   trial: ProofOnly<Trial> = proof_only(Trial { options, run, twins: [] })
   var found = List<PairEffect>()
   while found.size < @pairs.size {
-    invariant @ledger.is_for(options, @places) and found.size <= @pairs.size
+    // The effects stay in step with the pairs from one pass to the next.
     invariant every at, effect in found { effect.is_right(options, run, @pairs[at], @extras) }
 
     chunk = @pairs[found.size..].first_items(@twins_at_once)
