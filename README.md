@@ -1,7 +1,7 @@
 # Enrollment Lottery Odds
 
 `odds` runs enrollment week under thousands of lottery orders. It estimates who will miss required
-courses, which sections fill first, and which added section would rescue the most students.
+courses, which sections fill first, and which added sections would rescue the most students.
 
     stet build -o tmp/odds
     tmp/odds report example --top 3
@@ -58,10 +58,47 @@ differs in only a handful of them.
 The exit code is 1 for a mistake in a file, 2 for a wrong argument or a file that can't be read, 3 if
 output was lost, and 4 if `verify` finds a difference.
 
+## Adding several sections
+On every command, each `--add SECTION` opens one twin, so naming a section twice opens two. That's the
+same as raising its capacity by its `extra` places each time. With its twins, a section may have at
+most 65,534 places. `report` then prices one further twin.
+
+`plan` chooses the twins for you, up to a count that leaves out those from `--add`:
+
+    tmp/odds plan example 3
+
+```
+160 students, 44 sections, 2,000 lotteries
+Students who miss a required course, on average: 28.38
+Each chance is good to about 2.2 points, 19 times in 20.
+
+Sections to add:
+Twin of   Places  Rescued  Displaced  Net gain  Margin  Still miss
+BIO102-1     +13     8.70       0.39      8.32   ±0.05       20.06
+BIO401-1     +13     6.44       1.65      4.80   ±0.05       15.26
+CS302-2      +11     3.09       0.97      2.12   ±0.06       13.14
+
+Each group's chance of missing a required course:
+Group        Students  Before  After
+Seniors            39   21.3%   5.9%
+Juniors            37    8.6%   1.8%
+Sophomores         48    4.4%   4.5%
+First years        36   41.1%  22.3%
+```
+
+Each step adds one twin, or one of each section in a *pair*, which counts as two. Name pairs in the
+column `partners`: if a lecture and its lab are both full, neither's twin helps alone. The step with the
+greatest net gain per twin wins, on the same lotteries and with all the earlier steps open. On a tie, a
+single twin beats a pair, and then the file's order decides. Each row compares with just before its
+step, and the plan ends early if no step gains.
+
+**A plan may not be the best one.** Choosing step by step can miss the best set, and only the pairs
+that are named are tried.
+
 ## A term's files
 A term is a folder of three CSV files, like example/. Each begins with its column names, in
-capitals or not. Other columns are ignored. If sections.csv has no `extra`, each of its other columns
-gets a warning, in case it was meant for that.
+capitals or not. Other columns are ignored. If sections.csv has no `extra`, each column that's ignored
+there gets a warning, in case it was meant for that.
 
 | File | Column | Holds |
 |-|-|-|
@@ -69,7 +106,8 @@ gets a warning, in case it was meant for that.
 | sections.csv | `section`, `course` | Names with no spaces, such as `BIO101-1` and `BIO101` |
 | | `capacity` | Its places, from 0 to 32,767 |
 | | `meets` | 24-hour times such as `Mon Wed 09:00-09:50; Thu 14:00-17:00`, or blank for none |
-| | `extra` (optional) | The places that its twin would have. Blank means `capacity`, and 0 rules a twin out. |
+| | `extra` (optional) | The places that each twin would have. Blank means `capacity`, and 0 rules a twin out. |
+| | `partners` (optional) | Other sections, such as `BIO101-1 BIO101-2`. `plan` tries each as a pair with this one. |
 | students.csv | `student`, `group` | A name, and one of the groups |
 | | `required` | Courses, such as `BIO101 CS101` |
 | | `timetables` | Lists of sections, best first, such as `BIO101-1 CS101-2 \| BIO101-2 CS101-1 \| CS101-1` |
@@ -80,7 +118,7 @@ evening class written `8:00-9:15` is still read as a morning one.
 
 To try a section at a new time, give it a `capacity` of 0 and some `extra` places, and add timetables
 that name it to the lists of the students who would want it. Such a *trial section* is closed except as
-a twin, and changes no student's and no group's chances.
+a twin, and changes no student's and no group's chances. Once it's added, it's no longer a trial.
 
 In `report` and `students`, a student's *first choice* is the first timetable on their list that names
 no trial section. They never get it if there is none, if it clashes, or if it has a cancelled section
@@ -94,6 +132,8 @@ as it was written.
   it is full.
 - src/rescue.stet runs one lottery again in 512 one-bit lanes, all but one with a different twin.
   src/ledger.stet only counts a section's places lane by lane once it might be full in one of them.
+  src/rescue/pairs.stet does the same with a pair in each lane.
+- src/planner.stet prices every twin and pair that way, opens the best, and starts again.
 - src/input.stet parses students.csv on all cores, into the packed table of src/options.stet.
 - src/search.stet and src/proofs/ only hold proofs. `stet doc FILE --code` prints any other file
   without its own.
@@ -106,12 +146,14 @@ These times are for four cores with AVX-512. With only AVX2 they are 10 to 20% l
 | `students` | 30,000 | 5,739 | 10,000 | 1.8 s | 21 MB |
 | `report` | 30,000 | 5,739 | 2,000 | 3.3 s | 40 MB |
 | `report` | 5,000 | 979 | 20,000 | 2.7 s | 11 MB |
+| `plan` of 5, with 100 pairs | 5,000 | 979 | 2,000 | 1.8 s | 16 MB |
+| `plan` of 5, with 600 pairs | 30,000 | 5,739 | 2,000 | 20 s | 62 MB |
 
 Most of a report's time goes to the twins, about 1,800 in each lottery of the larger term. Runs are
 slower if any timetable has more than five sections, and again if one has more than seven.
 
 ## What is proved, and what is tested
-**Proved** of the lanes that `report` and `students` run, for every term and every lottery:
+**Proved** of the lanes that `report`, `plan` and `students` run, for every term and every lottery:
 - Every student has exactly one turn, and none comes before a student of a higher group.
 - The packed table has each student's timetables in order and unchanged, less just those that clash.
   So no row that a lane hands out has two classes at once.
@@ -121,14 +163,19 @@ slower if any timetable has more than five sections, and again if one has more t
   assigns the same timetables.
 - In each lottery, a twin's rescued and displaced are those of running the whole week again with it. A
   twin changes nothing until its section is full, and one that's left out rescues and displaces
-  nobody.
+  nobody. A pair's rescued and displaced are those of running the week again with both its twins.
 - Listing timetables that name a section with no places, such as a trial section, changes nobody's
   classes in a week that's run in the same order.
 - The arithmetic that finds a row in `closed_lanes` never wraps, the fields of a ledger's entry never
   carry into each other, and one section's log never runs into another's.
 
 It's also proved that:
-- `lottery --add` never runs the week with no places added.
+- Opening twins, in any order, raises each section's capacity by its twins' places and changes nothing
+  else about it. `--add` never opens a twin with no places, or takes a section past 65,534.
+- A plan never has more twins than its count, and each step rescues more students than it displaces.
+- The steps that a plan weighs include every allowed twin and named pair, and no twin that's empty or
+  would pass the limit. By their totals, none gains more per twin than the one that's picked, and none
+  is picked only if none gains.
 - A start or an end is never read as earlier than 8:00 unless it's written with a leading zero.
 - The first choice that's found in a student's list is the timetable that would head it without those
   that name a trial section. None is found just when that one clashes, or nothing would be left.
@@ -142,11 +189,15 @@ are assumed.
 **Only tested:**
 - Reading the files: that each row becomes the right section or student, once and in order, and that
   a term with a mistake, such as a time written `1:00`, is refused.
+- That every valid `--add` is accepted, and that partners change nothing but a plan.
+- That a plan opens each step before it weighs the next, settles ties as above, and prints the "Still
+  miss" and "After" that `report` gives. A separate Python script makes whole plans again.
 - Sharing the lotteries out and adding them up, and that the totals are the same on any number of cores.
 - Turning the totals into chances, missed courses, margins and rankings, and printing them. A separate
   Python script works out every table again, on small random terms.
 - Keeping each student's first choice and counting how often they get it, and so that trial sections
-  change nobody's chances. Generated terms are run with and without them.
+  change nobody's chances. Generated terms are run with and without them, and with twins in place of
+  higher capacities.
 - The names, ranks and sections that `lottery` prints for the choices that the lanes made.
 - That orders within a group are equally likely.
 - That runs finish. This is tried on generated terms, on extreme and lopsided ones, and on one of
@@ -156,5 +207,5 @@ are assumed.
 without packing, and compares every student and timetable with the packed table. Plain runs on that
 reading then check each lottery's order, assignments and fills. In two lotteries out of each 16 they
 also check up to two twins: the one with the greatest gain, and each section's in rotation. Both readings
-parse a row with the same code, and `verify` doesn't check the totals, or which timetable counts as a
-first choice in them.
+parse a row and open the twins of `--add` with the same code. `verify` doesn't check pairs, the totals,
+or which timetable counts as a first choice in them.
