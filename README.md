@@ -174,8 +174,8 @@ It's also proved that:
   else about it. `--add` never opens a twin with no places, or takes a section past 65,534.
 - A plan never has more twins than its count, and each step rescues more students than it displaces.
 - The steps that a plan weighs include every allowed twin and named pair, and no twin that's empty or
-  would pass the limit. By their totals, none gains more per twin than the one that's picked, and none
-  is picked only if none gains.
+  would pass the limit. By their totals, none gains more per twin than the one that's picked, and one
+  is picked whenever any gains.
 - A start or an end is never read as earlier than 8:00 unless it's written with a leading zero.
 - The first choice that's found in a student's list is the timetable that would head it without those
   that name a trial section. None is found just when that one clashes, or nothing would be left.
