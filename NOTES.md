@@ -1,7 +1,9 @@
 # Notes
 
 ## Open questions
-None.
+- Should `--raise` open trial sections? Its ticket raises every section but a cancelled one, and doesn't
+  mention trials. Opening one would break rule 9, so a trial stays closed, and gets its N places with
+  its first twin. To have a raise open it, rule 9 needs an exception.
 
 ## Rules that must always hold
 1. No section is given more students than it has places.
@@ -13,16 +15,19 @@ None.
 7. The same files, seed and number of lotteries give the same report, on any number of cores.
 8. No term is run that has a time with a single-digit hour from 1 to 7.
 9. Adding trial sections to a term, and timetables that name them anywhere in students' lists, changes
-   no student's and no group's chances, for the same seed and number of lotteries. A trial section
-   that has been given a twin is no longer a trial.
+   no student's and no group's chances, for the same seed, number of lotteries and raise. A trial
+   section that has been given a twin is no longer a trial.
 10. Adding twins, in any order, gives the same assignments and figures as raising those sections'
     capacities by the twins' places, with each twin's size unchanged.
-11. With its twins, no section has more than 65,534 places. A twin that would go over, or that has no
-    places, is never opened or offered.
+11. With its twins and any raise, no section has more than 65,534 places. A twin that would go over, or
+    that has no places, is never opened or offered.
 12. Each step of a plan has the figures of running every lottery again with it. So `report`, with all
     of a plan's twins added, shows its last "Still miss" and its "After" chances.
 13. A plan never exceeds COUNT, every step gains, and no allowed step would have gained more per twin.
 14. Partners never change who gets what.
+15. Without `--raise`, or with `--raise 0`, every answer is that of the files as written, and no slower.
+16. A raise never changes a lottery's order.
+17. Nobody is ever placed in a cancelled section.
 
 ## Other rules
 - A timetable is taken whole or not at all. A student with none open gets no classes, and so misses
@@ -43,6 +48,7 @@ None.
 - Twins are ranked by net gain, which is the rescued less the displaced. One with no net gain isn't
   listed. Ties in any ranking stay in the order of the files.
 - A mistake in a file is reported before a wrong `--add`, and of several wrong ones, the first is.
+- A raise is counted before the twins of `--add`, so it's a twin that's refused at the limit of rule 11.
 - Twins don't count among the sections in a report's first line.
 - A partner may come later in the file, and may be named twice in one row.
 - A pair is only tried while both of its sections can have a twin.
