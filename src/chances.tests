@@ -1,6 +1,7 @@
 import random { Rng }
 import ./input
 import ./tally { Request }
+import ./term { Raise }
 
 // The rows of a term's files, with each student's timetables still apart.
 data Draft { sections: List<Text>, lists: List<List<Text>> }
@@ -11,12 +12,13 @@ fn section_row(edit rng: Rng, name: Str, course: Int, capacity: Int, extra: Int)
   "{name},C{course},{capacity},Mon {hour}:00-{hour}:50,{extra}"
 }
 
-fn Draft.chances(self, seed: Int, added: [u32] = []) -> Chances {
+fn Draft.chances(self, seed: Int, added: [u32] = [], raise: Raise = 0) -> Chances {
   var rows = "student,group,required,timetables\n"
   for id, list in @lists { rows.add("P{id},G{id % 2},C{id % 3},{list.join("|")}\n") }
   var unread: Text? = rows
   sections = "section,course,capacity,meets,extra\n" + @sections.join("\n")
   var roster = input.parse("group\nG0\nG1\n", sections, () => unread.take())
+  roster.raise(raise)
   for id in added { roster.add_twins([id]) }
   tally.run(Frozen.of(roster), Request { seed, count: 20 }).chances
 }
@@ -34,7 +36,8 @@ test "trial sections change nobody's chances, wherever they're listed" (seed: In
     }),
   }
 
-  before = draft.chances(seed)
+  raise = Raise(each(0, 2))
+  before = draft.chances(seed, raise: raise)
   for id in 0..rng.between(1, 3) {
     (trial, course, extra) = ("T{id}", rng.below(4), rng.between(1, 3))
     row = section_row(edit rng, trial, course, 0, extra)
@@ -48,7 +51,7 @@ test "trial sections change nobody's chances, wherever they're listed" (seed: In
     }
   }
 
-  after = draft.chances(seed)
+  after = draft.chances(seed, raise: raise)
   expect after.students == before.students and after.groups == before.groups
 }
 
@@ -72,5 +75,6 @@ test "twins, in any order, give the chances of a file with higher capacities" (s
   }
 
   rng.shuffle(edit added)
-  expect written.chances(seed, added) == raised.chances(seed)
+  raise = Raise(each(0, 2))
+  expect written.chances(seed, added, raise) == raised.chances(seed, raise: raise)
 }

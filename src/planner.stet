@@ -34,9 +34,7 @@ pub fn plan(take roster: Frozen<Roster>, request: Request, count: Int) -> Plan {
 type Survey { tally: Tally, steps: List<Step> }
 
 spec fn has_room(sections: [Section], id: SectionId) -> Bool {
-  sections.get(id) is some(section)
-    and section.extra > 0
-    and section.capacity + section.extra <= 65_534
+  sections.get(id) is some(section) and section.extra > 0 and section.capacity_with(1) <= 65_534
 }
 
 spec fn is_allowed(sections: [Section], pair: Pair) -> Bool {

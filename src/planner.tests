@@ -1,5 +1,5 @@
 import ./made_up
-import ./term { Term }
+import ./term { Raise, Term }
 
 // Each step's sections and net gain, in one lottery. Every pair of sections is named.
 fn steps_for(written: Term, count: Int) -> List<(Text, Int)> {
@@ -55,4 +55,19 @@ test "a section is chosen again, until its next twin would take it past the limi
   expect steps_for(made_up.written(["A,ART,0,,32767", "B,ART,0,,1"], [rows]), 9)
     == [("A", 32_767), ("A", 32_767)]
   expect steps_for(made_up.written(["A,ART,1,,32767", "B,ART,0,,1"], [rows]), 9) == [("A", 32_767)]
+}
+
+test "a trial's raise comes with its first twin, and counts toward the limit" {
+  rows = List.filled_by(65_536, id => "s{id},Low,ART,A").join("\n")
+  var raised = made_up.written(["A,ART,0,,32767", "B,ART,0,,1"], [rows])
+  places = Raise(each(1, 999))
+  raised.raise(places)
+  expect steps_for(raised, 9) == [("A", 32_767 + places)]
+}
+
+test "each trial of a pair gets its raise" {
+  rows = List.filled_by(5, id => "s{id},Low,ART,A B").join("\n")
+  var raised = made_up.written(["A,ART,0,,1", "B,ART,0,,1"], [rows])
+  raised.raise(2)
+  expect steps_for(raised, 4) == [("A B", 3), ("A B", 1)]
 }

@@ -2,7 +2,7 @@
 // takes five times the memory, and is only made to list or verify lotteries.
 import ./options { Listing, Listings, OptionId, Options }
 import ./term {
-  Choice, Clash, CourseId, GroupId, Section, SectionId, Student, StudentId, Term, Timetable,
+  Choice, Clash, CourseId, GroupId, Raise, Section, SectionId, Student, StudentId, Term, Timetable,
   can_attend,
 }
 
@@ -89,6 +89,7 @@ pub type Roster {
   pub readonly sections: List<Section>,
   pub readonly students: Students,
   pub readonly options: Options,
+  pub readonly raised_by: Raise = 0,
   pub readonly twins: List<SectionId> = [],  // Those that have been added, in order.
 }
   claim have_no_clash(@options.listings, @sections) and @options.layout.padding == @sections.size
@@ -114,6 +115,12 @@ pub fn Roster.places(self) -> List<u16> {
   claim every id, section in @sections { result[id] == section.capacity }
 
   @sections.map(section => u16(section.capacity))
+}
+
+// Gives more places to every section that has some. Trials stay trials, so first choices stand.
+pub fn Roster.raise(edit self, places: Raise) {
+  term.raise(edit @sections, places)
+  @raised_by += places
 }
 
 // Opens a twin of each of these sections. One that was a trial can then be in a first choice.

@@ -10,6 +10,9 @@ pub type Places = u16 where it <= max_places
 pub const max_capacity = 65_534
 pub type Capacity = u16 where it <= max_capacity
 
+// The places that a run may add to every section.
+pub type Raise = u16 where it <= 999, "has to be from 0 to 999"
+
 // Each of these is a position in one of a Term's lists.
 pub type GroupId = u32
 pub type CourseId = u32
@@ -19,25 +22,44 @@ pub type StudentId = u32
 pub data Section {
   name: Text,
   course: CourseId,
-  capacity: Capacity,  // With the twins that have been added.
-  extra: Places,       // The size of each twin, or 0 if it can't have any.
+  capacity: Capacity,    // With any raise, and the twins that have been added.
+  extra: Places,         // The size of each twin, or 0 if it can't have any.
+  held_back: Raise = 0,  // A trial section's raise, which it only gets with its first twin.
   meetings: List<Meeting>,
   partners: List<SectionId> = [],  // As its own row names them.
 }
 
-pub fn Section.can_have_twin(self) -> Bool { 0 < @extra <= max_capacity - @capacity }
-
-// The size of the next twin, or 0 if there can't be one.
-pub fn Section.twin_places(self) -> u16 {
-  claim result == if @capacity + @extra <= 65_534 { @extra } else { 0 }
-
-  if @can_have_twin() { @extra } else { 0 }
+// A section with no places stays closed, whether it's cancelled or a trial.
+fn Section.raise(edit self, places: Raise) {
+  if @is_trial() { @held_back += places } else if @capacity > 0 { @capacity += places }
 }
 
-// The section with this many more twins. Nothing changes but its capacity.
+pub fn raise(edit sections: [Section], places: Raise) {
+  for edit section in sections { section.raise(places) }
+}
+
+pub fn Section.can_have_twin(self) -> Bool {
+  @extra > 0 and @extra + @held_back <= max_capacity - @capacity
+}
+
+// The places that the next twin would bring, or 0 if there can't be one.
+pub fn Section.twin_places(self) -> u16 {
+  claim result
+    == if @extra > 0 and @capacity_with(1) <= 65_534 { @capacity_with(1) - @capacity } else { 0 }
+
+  if @can_have_twin() { @extra + @held_back } else { 0 }
+}
+
+// Its capacity with this many more twins.
+pub spec fn Section.capacity_with(self, twins: Int) -> Int {
+  @capacity + twins * @extra + if twins > 0 { @held_back } else { 0 }
+}
+
+// The section with this many more twins. Nothing changes but its places.
 pub spec fn Section.is_grown_from(self, before: Section, twins: Int) -> Bool {
-  @capacity == before.capacity + twins * before.extra
-    and self == Section { ..before, capacity: @capacity }
+  @capacity == before.capacity_with(twins)
+    and @held_back == (if twins > 0 { 0 } else { before.held_back })
+    and self == Section { ..before, capacity: @capacity, held_back: @held_back }
 }
 
 // Each section has a twin for each time that it's in `added`, wherever that is in the list.
@@ -56,7 +78,8 @@ pub fn add_twins(edit sections: [Section], added: [SectionId]) {
 pub fn Section.add_twin(edit self) {
   require @can_have_twin()
 
-  @capacity += @extra
+  @capacity += @extra + @held_back
+  @held_back = 0
 }
 
 // Two sections whose twins a plan tries together.
@@ -183,6 +206,7 @@ pub fn Term.add_student(edit self, take student: Student) {
   @students.push(Student { ..student, timetables: kept })
 }
 
+pub fn Term.raise(edit self, places: Raise) { raise(edit @sections, places) }
 pub fn Term.add_twins(edit self, added: [SectionId]) { add_twins(edit @sections, added) }
 
 // A position in a student's `timetables`, or none if all of them were closed.

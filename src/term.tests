@@ -41,3 +41,17 @@ test "any section of a required course meets the requirement" {
 
 expect small_term().places() == [2, 2, 2, 2]
 expect small_term().places(1) == [2, 5, 2, 2]
+
+test "a raise opens neither a cancelled section nor a trial, and is only given once" {
+  var sections = [(2, 3), (2, 0), (0, 0), (0, 3)].map(((capacity, extra)) => {
+    Section { ..section(0, ""), capacity: Capacity(capacity), extra: Places(extra) }
+  })
+
+  raise(edit sections, 10)
+  expect sections.map(each => each.capacity) == [12, 12, 0, 0]
+  expect sections.map(each => each.twin_places()) == [3, 0, 0, 13]
+
+  add_twins(edit sections, [0, 3, 0, 3])
+  expect sections.map(each => each.capacity) == [18, 12, 0, 16]
+  expect sections.map(each => each.twin_places()) == [3, 0, 0, 3]
+}

@@ -23,15 +23,17 @@ pub fn find(sections: [Section], names: [Text]) -> List<SectionId> {
 
   claim if succeeds {
     every id, section in sections {
-      section.capacity + result.count(each => each == id) * section.extra <= 65_534
+      section.capacity_with(result.count(each => each == id)) <= 65_534
     }
   }
 
-  var found = List<SectionId>(), places = sections.map(section => Int(section.capacity))
+  var found = List<SectionId>()
+  var places = sections.map(section => Int(section.capacity) + section.held_back)
   for name in names {
     invariant places.size == sections.size and every at, section in sections {
-      places[at] == section.capacity + found.count(each => each == at) * section.extra
-        and places[at] <= max_capacity
+      twins = found.count(each => each == at)
+      places[at] == section.capacity + section.held_back + twins * section.extra
+        and section.capacity_with(twins) <= max_capacity
     }
 
     id = sections.find_where(each => each.name == name) else fail NoTwin.unknown_section(name)
