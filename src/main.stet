@@ -11,15 +11,16 @@ import ./report
 import ./roster { Roster }
 import ./sheets
 import ./tally
-import ./term { Term }
+import ./term { Raise, Term }
 import ./twins { NoTwin }
 import ./verify
 
 // Runs enrollment week under many lottery orders. TERM is a folder that holds groups.csv,
 // sections.csv and students.csv.
 data Arguments {
-  seed: Int = 1,    // which series of lotteries to draw
-  add: List<Text>,  // open a twin of this section
+  seed: Int = 1,     // which series of lotteries to draw
+  raise: Raise = 0,  // give each open section N more places
+  add: List<Text>,   // open a twin of this section
   command: Command,
 }
 
@@ -97,20 +98,22 @@ fn open_twins(edit roster: Roster, names: [Text]) {
   roster.add_twins(twins.find(roster.sections, names))
 }
 
-fn load(folder: cli.File, added: [Text]) -> Frozen<Roster> {
+fn load(folder: cli.File, raise: Raise, added: [Text]) -> Frozen<Roster> {
   claim if succeeds { open_twins(names: added) returned _ }
 
   var roster = read_roster(folder)
+  roster.raise(raise)
   open_twins(edit roster, added)
   Frozen.of(roster)
 }
 
-fn load_plainly(folder: cli.File, added: [Text]) -> Term {
+fn load_plainly(folder: cli.File, raise: Raise, added: [Text]) -> Term {
   var parsed = input.parse_plainly(
     io.read_text("{folder.path()}/groups.csv"),
     io.read_text("{folder.path()}/sections.csv"),
     io.read_text("{folder.path()}/students.csv"),
   )
+  parsed.raise(raise)
   parsed.add_twins(twins.find(parsed.sections, added))
   parsed
 }
@@ -139,20 +142,20 @@ fn list_lottery(roster: Roster, seed: Int, number: Count) -> Text {
 }
 
 // The files are read twice. If the plain runs unpacked the roster, they'd share its mistakes.
-fn check_lanes(folder: cli.File, added: [Text], seed: Int, series: Series) -> Text {
-  (roster, term) = (load(folder, added), load_plainly(folder, added))
+fn check_lanes(folder: cli.File, raise: Raise, added: [Text], seed: Int, series: Series) -> Text {
+  (roster, term) = (load(folder, raise, added), load_plainly(folder, raise, added))
   verify.run(Lotteries.new(term, seed), roster, series.lotteries)
   "The lanes matched a plain run in {series.lotteries.with_noun("lottery", "lotteries")}.\n"
 }
 
 fn run(arguments: Arguments) -> Text {
-  (seed, added) = (arguments.seed, arguments.add[..])
+  (seed, raise, added) = (arguments.seed, arguments.raise, arguments.add[..])
   match arguments.command {
-    :report(folder, flags) => write_report(load(folder, added), seed, flags)
-    :plan(folder, count, series) => write_plan(load(folder, added), seed, count, series)
-    :students(folder, series) => list_students(load(folder, added), seed, series)
-    :lottery(folder, number) => list_lottery(load(folder, added), seed, number)
-    :verify(folder, series) => check_lanes(folder, added, seed, series)
+    :report(folder, flags) => write_report(load(folder, raise, added), seed, flags)
+    :plan(folder, count, series) => write_plan(load(folder, raise, added), seed, count, series)
+    :students(folder, series) => list_students(load(folder, raise, added), seed, series)
+    :lottery(folder, number) => list_lottery(load(folder, raise, added), seed, number)
+    :verify(folder, series) => check_lanes(folder, raise, added, seed, series)
   }
 }
 

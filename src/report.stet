@@ -39,12 +39,13 @@ fn Report.summary(self) -> Text {
   students = @roster.students.count().with_noun("student", "students")
   sections = @roster.sections.size.with_noun("section", "sections")
   lotteries = @tally.lotteries.with_noun("lottery", "lotteries")
+  raise = if @roster.raised_by == 0 { "" } else { "Capacities raised by: {@roster.raised_by}\n" }
   twins = if @roster.twins.is_empty() { "" } else { "With twins of: {@names(@roster.twins)}\n" }
   missing = @average(@tally.chances.missed_required())
 
   // This is the margin of an even chance, which is the widest.
   margin = (100.0 * z_95 * 0.5 / F64(@tally.lotteries).sqrt()).to_fixed(1)
-  "{students}, {sections}, {lotteries}\n{twins}"
+  "{students}, {sections}, {lotteries}\n{raise}{twins}"
     + "Students who miss a required course, on average: {missing}\n"
     + "Each chance is good to about {margin} points, 19 times in 20.\n"
 }

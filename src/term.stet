@@ -11,7 +11,7 @@ pub const max_capacity = 65_534
 pub type Capacity = u16 where it <= max_capacity
 
 // The places that a run may add to every section.
-pub type Raise = u16 where it <= 999, "has to be from 0 to 999"
+pub type Raise = Int where 0 <= it <= 999, "has to be from 0 to 999"
 
 // Each of these is a position in one of a Term's lists.
 pub type GroupId = u32
@@ -31,7 +31,7 @@ pub data Section {
 
 // A section with no places stays closed, whether it's cancelled or a trial.
 fn Section.raise(edit self, places: Raise) {
-  if @is_trial() { @held_back += places } else if @capacity > 0 { @capacity += places }
+  if @is_trial() { @held_back += places } else if @capacity > 0 { @capacity += u16(places) }
 }
 
 pub fn raise(edit sections: [Section], places: Raise) {
@@ -47,7 +47,7 @@ pub fn Section.twin_places(self) -> u16 {
   claim result
     == if @extra > 0 and @capacity_with(1) <= 65_534 { @capacity_with(1) - @capacity } else { 0 }
 
-  if @can_have_twin() { @extra + @held_back } else { 0 }
+  if @can_have_twin() { @extra + u16(@held_back) } else { 0 }
 }
 
 // Its capacity with this many more twins.
@@ -78,7 +78,7 @@ pub fn add_twins(edit sections: [Section], added: [SectionId]) {
 pub fn Section.add_twin(edit self) {
   require @can_have_twin()
 
-  @capacity += @extra + @held_back
+  @capacity += @extra + u16(@held_back)
   @held_back = 0
 }
 
