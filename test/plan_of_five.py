@@ -20,6 +20,9 @@ def last_column(table):
 maker = pathlib.Path(__file__).with_name("make_term.py")
 subprocess.run([sys.executable, maker, "term", "5000"], check=True)
 
+# Two more places in each section cut those who miss a required course from 326.46.
+assert odds("report", "term", "--raise", "2")[0][2].endswith("on average: 180.62")
+
 # The sections that fill first are paired off.
 full = [row.split()[0] for row in odds("report", "term", "--top", "200")[4][2:]]
 partners = dict(zip(full[::2], full[1::2]))

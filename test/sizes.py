@@ -11,7 +11,7 @@ COMMANDS = [
 ]
 
 
-def check(name, groups, sections, students, more_columns="", added=()):
+def check(name, groups, sections, students, more_columns="", added=(), options=()):
     folder = pathlib.Path(name)
     folder.mkdir()
     for file, rows in [
@@ -22,6 +22,7 @@ def check(name, groups, sections, students, more_columns="", added=()):
         (folder / f"{file}.csv").write_text("\n".join(rows))
     for command, *flags in COMMANDS:
         arguments = [os.environ["PROGRAM"], command, name, *flags, *(f"--add={s}" for s in added)]
+        arguments += options
         subprocess.run(arguments, check=True, capture_output=True, timeout=SECONDS)
 
 
@@ -35,6 +36,8 @@ check("timetables", ["G"], AT_ONCE, (f"{s},G,ART," + "|".join("A" for _ in MANY)
 check("clashes", ["G"], AT_ONCE, ["s,G,ART," + "|".join("A B|A" for _ in MANY)])
 check("trials", ["G"], [*AT_ONCE, TRIAL], ["s,G,ART," + "T B|T|" * len(MANY) + "A"])
 check("twins", ["G"], [*AT_ONCE, TRIAL], (f"s{i},G,ART,T B|T|A" for i in MANY), added=["T"] * 65_533)
+check("raised", ["G"], ["A,ART,32767,,31768", "T,ART,0,,32767"], (f"s{i},G,ART,T|A" for i in MANY),
+      added=["A"], options=["--raise=999"])
 check("pairs", ["G"], (f"S{i},ART,0,,1," + " ".join(f"S{j}" for j in range(i)) for i in range(1000)),
       (f"s{i},G,ART,S{i} S{i + 1}" for i in range(999)), ",partners")
 

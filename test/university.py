@@ -30,15 +30,15 @@ def add_flags(added):
     return [f"--add={name}" for name in added]
 
 
-def check_lottery(number, added=()):
+def check_lottery(number, added=(), raised_by=0):
     """Replays one lottery by the spec's rules, and returns who missed a required course."""
-    output = odds("lottery", "term", str(number), *add_flags(added))
+    output = odds("lottery", "term", str(number), *add_flags(added), f"--raise={raised_by}")
     turns = list(csv.DictReader(output.splitlines()))
     assert sorted(turn["student"] for turn in turns) == sorted(students)
     priorities = [groups.index(students[turn["student"]]["group"]) for turn in turns]
     assert priorities == sorted(priorities)
 
-    left = {name: int(section["capacity"]) for name, section in sections.items()}
+    left = {name: int(section["capacity"]) + raised_by for name, section in sections.items()}
     for name in added:
         left[name] += int(sections[name]["capacity"])
     missed = set()
@@ -111,6 +111,7 @@ sections = read("sections", "section")
 students = read("students", "student")
 
 check_lottery(2000)
+check_lottery(2000, added=[next(iter(sections))], raised_by=2)
 check_added_sections()
 check_plan()
 check_chances(17)  # A whole batch, and one with spare lanes.

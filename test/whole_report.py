@@ -2,7 +2,8 @@
 """Checks every figure of `report`, `students` and `plan` on small random terms, by README.md and
 NOTES.md.
 
-It takes only each lottery's order from the program, so it shares no parser or total with it.
+It takes only each lottery's order from the program, with no twins and no raise, so it shares no parser
+or total with it.
 """
 import collections
 import csv
@@ -15,7 +16,7 @@ import subprocess
 
 GROUPS = ["High", "Middle", "Low"]
 DAYS = ["Mon", "Tue", "Wed", "Thu", "Fri", "Sat", "Sun"]
-Section = collections.namedtuple("Section", "course capacity extra days start end")
+Section = collections.namedtuple("Section", "course capacity extra days start end raised_by", defaults=[0])
 Student = collections.namedtuple("Student", "group required timetables")
 Week = collections.namedtuple("Week", "ranks missing filled_at")
 
@@ -63,8 +64,14 @@ def with_twins(sections, added):
     }
 
 
+def places(section, twins=0):
+    """A raise comes on top of the twins, in each section that's open by then."""
+    count = section.capacity + section.extra * twins
+    return count + section.raised_by if count else 0
+
+
 def run_week(sections, students, order, twin=None):
-    left = {name: s.capacity + s.extra * (name == twin) for name, s in sections.items()}
+    left = {name: places(s, twins=name == twin) for name, s in sections.items()}
 
     def is_open(timetable):
         pairs = itertools.combinations((sections[name] for name in timetable), 2)
@@ -153,7 +160,7 @@ def check_report(flags, sections, students, orders, top):
         [[name, students[name].group, percent(at_risk[name], count)] for name in ranked(at_risk, top)],
         [[course, f"{left_out[course] / count:.2f}"] for course in ranked(left_out, top)],
         [
-            [name, str(sections[name].capacity), percent(len(fills[name]), count),
+            [name, str(places(sections[name])), percent(len(fills[name]), count),
              str(math.floor(statistics.mean(fills[name]) + 0.5))]
             for name in ranked(turns_full, top)
         ],
@@ -179,6 +186,9 @@ def check_plan(flags, sections, students, orders, partners, most):
             break
         [step] = best
         _, row = twin_row(step, sections, weeks, outcomes[step])
+        raised_trials_checked[len(step)] += any(
+            sections[name].raised_by and not sections[name].capacity for name in step
+        )
         sections, weeks, left = with_twins(sections, step), outcomes[step], left - len(step)
         rows.append([*row, f"{missed(weeks) / len(orders):.2f}"])
         steps_checked[len(step)] += 1
@@ -201,13 +211,17 @@ def check(seed, count, top):
     sections, students, partners = make_term(rng)
     lotteries = (odds("--seed", seed, "lottery", ".", number) for number in range(1, count + 1))
     orders = [[turn["student"] for turn in csv.DictReader(text.splitlines())] for text in lotteries]
-    for added in [], [name for name in rng.choices(list(sections), k=4) if sections[name].extra]:
+    twins = [name for name in rng.choices(list(sections), k=4) if sections[name].extra]
+    for raised_by, added in itertools.product([0, 1 + seed // 30], [[], twins]):
         flags = ["--seed", seed, "-n", count, *(f"--add={name}" for name in added)]
-        check_report(flags, with_twins(sections, added), students, orders, top)
-        check_plan(flags, with_twins(sections, added), students, orders, partners, rng.randint(1, 7))
+        flags += ["--raise", raised_by] if raised_by else []
+        term = {name: s._replace(raised_by=raised_by) for name, s in with_twins(sections, added).items()}
+        check_report(flags, term, students, orders, top)
+        check_plan(flags, term, students, orders, partners, rng.randint(1, 7))
 
 
-steps_checked = collections.Counter()
+steps_checked, raised_trials_checked = collections.Counter(), collections.Counter()
 for seed in range(60):
     check(seed, count=[1, 17, 101][seed % 3], top=[2, 99][seed % 2])
 assert steps_checked[1] and steps_checked[2], steps_checked
+assert raised_trials_checked[1] and raised_trials_checked[2], raised_trials_checked
