@@ -101,6 +101,9 @@ fn open_twins(edit roster: Roster, names: [Text]) {
 fn load(folder: cli.File, raise: Raise, added: [Text]) -> Frozen<Roster> {
   claim if succeeds { open_twins(names: added) returned _ }
 
+  // The limit on twins counts the raise.
+  claim before open_twins(_, _) { Roster.raise(places: raise) returned _ }
+
   var roster = read_roster(folder)
   roster.raise(raise)
   open_twins(edit roster, added)

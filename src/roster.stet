@@ -119,6 +119,15 @@ pub fn Roster.places(self) -> List<u16> {
 
 // Gives more places to every section that has some. Trials stay trials, so first choices stand.
 pub fn Roster.raise(edit self, places: Raise) {
+  claim term.are_raised(@sections, old @sections, places)
+
+  // The students and their groups, from which a lottery's order is drawn, are left alone.
+  claim identical(self, Roster {
+    ..old self,
+    sections: @sections,
+    raised_by: old @raised_by + places,
+  })
+
   term.raise(edit @sections, places)
   @raised_by += places
 }

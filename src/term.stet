@@ -27,14 +27,41 @@ pub data Section {
   held_back: Raise = 0,  // A trial section's raise, which it only gets with its first twin.
   meetings: List<Meeting>,
   partners: List<SectionId> = [],  // As its own row names them.
-}
+} where held_back == 0 or (capacity == 0 and extra > 0)
 
 // A section with no places stays closed, whether it's cancelled or a trial.
 fn Section.raise(edit self, places: Raise) {
   if @is_trial() { @held_back += places } else if @capacity > 0 { @capacity += u16(places) }
 }
 
+// However many twins it's then given, the section has `places` more than it would have had, unless
+// it would have had none. Nothing else about it changes, including the size of its twins.
+pub spec fn Section.is_raised_from(self, before: Section, places: Raise) -> Bool {
+  self == Section { ..before, capacity: @capacity, held_back: @held_back } and every twins: Size {
+    unraised = before.capacity_with(twins)
+    @capacity_with(twins) == if unraised > 0 { unraised + places } else { 0 }
+  }
+}
+
+pub spec fn are_raised(after: [Section], before: [Section], places: Raise) -> Bool {
+  after.size == before.size
+    and every id, section in after { section.is_raised_from(before[id], places) }
+}
+
+// No section that was cancelled has a place for anybody, or can get one from a twin.
+pub spec fn stay_cancelled(after: [Section], before: [Section]) -> Bool {
+  after.size == before.size and every id, section in before {
+    if section.capacity == 0 and section.extra == 0 {
+      after[id].capacity == 0 and after[id].extra == 0
+    }
+  }
+}
+
 pub fn raise(edit sections: [Section], places: Raise) {
+  claim are_raised(sections, old sections, places) and stay_cancelled(sections, old sections)
+  claim every id, section in sections { section.is_trial() == (old sections)[id].is_trial() }
+  claim if places == 0 { sections == old sections }
+
   for edit section in sections { section.raise(places) }
 }
 
@@ -70,7 +97,7 @@ pub spec fn have_twins(after: [Section], before: [Section], added: [SectionId]) 
 }
 
 pub fn add_twins(edit sections: [Section], added: [SectionId]) {
-  claim have_twins(sections, old sections, added)
+  claim have_twins(sections, old sections, added) and stay_cancelled(sections, old sections)
 
   for id in added { sections[id].add_twin() }
 }
@@ -78,8 +105,9 @@ pub fn add_twins(edit sections: [Section], added: [SectionId]) {
 pub fn Section.add_twin(edit self) {
   require @can_have_twin()
 
-  @capacity += @extra + u16(@held_back)
+  places = @twin_places()
   @held_back = 0
+  @capacity += places
 }
 
 // Two sections whose twins a plan tries together.
@@ -206,7 +234,15 @@ pub fn Term.add_student(edit self, take student: Student) {
   @students.push(Student { ..student, timetables: kept })
 }
 
-pub fn Term.raise(edit self, places: Raise) { raise(edit @sections, places) }
+pub fn Term.raise(edit self, places: Raise) {
+  claim are_raised(@sections, old @sections, places)
+
+  // A lottery's order is drawn from these alone.
+  claim @groups == old @groups and @students == old @students
+
+  raise(edit @sections, places)
+}
+
 pub fn Term.add_twins(edit self, added: [SectionId]) { add_twins(edit @sections, added) }
 
 // A position in a student's `timetables`, or none if all of them were closed.
