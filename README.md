@@ -58,10 +58,28 @@ differs in only a handful of them.
 The exit code is 1 for a mistake in a file, 2 for a wrong argument or a file that can't be read, 3 if
 output was lost, and 4 if `verify` finds a difference.
 
+## A few more places in every section
+On every command, `--raise N` gives each section N more places for that run, where N is from 0 to 999:
+
+    tmp/odds report example --raise 2
+
+```
+160 students, 44 sections, 2,000 lotteries
+Capacities raised by: 2
+Students who miss a required course, on average: 20.28
+...
+```
+
+All the figures are then for the raised term, on the same lotteries, and twins and plans are priced on
+top of it. A section gets its N places once, even past 32,767, and its twins keep their size.
+
+A section with a `capacity` of 0 stays closed. If it's a trial section (see below), it gets its N places
+along with its first twin. That twin's figures count them, though "Places" shows just the twin's own.
+
 ## Adding several sections
 On every command, each `--add SECTION` opens one twin, so naming a section twice opens two. That's the
-same as raising its capacity by its `extra` places each time. With its twins, a section may have at
-most 65,534 places. `report` then prices one further twin.
+same as raising its capacity by its `extra` places each time. With its twins and any raise, a
+section may have at most 65,534 places. `report` then prices one further twin.
 
 `plan` chooses the twins for you, up to a count that leaves out those from `--add`:
 
@@ -106,7 +124,7 @@ there gets a warning, in case it was meant for that.
 | sections.csv | `section`, `course` | Names with no spaces, such as `BIO101-1` and `BIO101` |
 | | `capacity` | Its places, from 0 to 32,767 |
 | | `meets` | 24-hour times such as `Mon Wed 09:00-09:50; Thu 14:00-17:00`, or blank for none |
-| | `extra` (optional) | The places that each twin would have. Blank means `capacity`, and 0 rules a twin out. |
+| | `extra` (optional) | The places that each twin would have. Blank means the `capacity` in the file, and 0 rules a twin out. |
 | | `partners` (optional) | Other sections, such as `BIO101-1 BIO101-2`. `plan` tries each as a pair with this one. |
 | students.csv | `student`, `group` | A name, and one of the groups |
 | | `required` | Courses, such as `BIO101 CS101` |
@@ -170,8 +188,13 @@ slower if any timetable has more than five sections, and again if one has more t
   carry into each other, and one section's log never runs into another's.
 
 It's also proved that:
-- Opening twins, in any order, raises each section's capacity by its twins' places and changes nothing
-  else about it. `--add` never opens a twin with no places, or takes a section past 65,534.
+- Opening twins, in any order, raises each section's capacity by its twins' places, and by a trial's
+  raise, and changes nothing else about it. `--add` never opens a twin with no places, or takes a
+  section past 65,534.
+- With any number of twins, a raised section has exactly N more places than it would have had, unless
+  it would have had none. A raise of 0 changes no section.
+- Neither a raise nor a twin gives a cancelled section a place.
+- A raise leaves alone the students and groups, from which each lottery's order is drawn.
 - A plan never has more twins than its count, and each step rescues more students than it displaces.
 - The steps that a plan weighs include every allowed twin and named pair, and no twin that's empty or
   would pass the limit. By their totals, none gains more per twin than the one that's picked, and one
@@ -190,6 +213,7 @@ are assumed.
 - Reading the files: that each row becomes the right section or student, once and in order, and that
   a term with a mistake, such as a time written `1:00`, is refused.
 - That every valid `--add` is accepted, and that partners change nothing but a plan.
+- That each command is given the N of `--raise`, and that a wrong one is refused.
 - That a plan opens each step before it weighs the next, settles ties as above, and prints the "Still
   miss" and "After" that `report` gives. A separate Python script makes whole plans again.
 - Sharing the lotteries out and adding them up, and that the totals are the same on any number of cores.
@@ -197,7 +221,7 @@ are assumed.
   Python script works out every table again, on small random terms.
 - Keeping each student's first choice and counting how often they get it, and so that trial sections
   change nobody's chances. Generated terms are run with and without them, and with twins in place of
-  higher capacities.
+  higher capacities, both with a raise and without.
 - The names, ranks and sections that `lottery` prints for the choices that the lanes made.
 - That orders within a group are equally likely.
 - That runs finish. This is tried on generated terms, on extreme and lopsided ones, and on one of
@@ -207,5 +231,5 @@ are assumed.
 without packing, and compares every student and timetable with the packed table. Plain runs on that
 reading then check each lottery's order, assignments and fills. In two lotteries out of each 16 they
 also check up to two twins: the one with the greatest gain, and each section's in rotation. Both readings
-parse a row and open the twins of `--add` with the same code. `verify` doesn't check pairs, the totals,
-or which timetable counts as a first choice in them.
+parse a row, apply `--raise` and open the twins of `--add` with the same code. `verify` doesn't check
+pairs, the totals, or which timetable counts as a first choice in them.
