@@ -153,6 +153,8 @@ as it was written.
   src/rescue/pairs.stet does the same with a pair in each lane.
 - src/planner.stet prices every twin and pair that way, opens the best, and starts again.
 - src/input.stet parses students.csv on all cores, into the packed table of src/options.stet.
+- It's proved that the arithmetic that finds a row in `closed_lanes` never wraps, that the fields of a
+  ledger's entry never carry into each other, and that one section's log never runs into another's.
 - src/search.stet and src/proofs/ only hold proofs. `stet doc FILE --code` prints any other file
   without its own.
 
@@ -173,49 +175,50 @@ slower if any timetable has more than five sections, and again if one has more t
 ## What is proved, and what is tested
 **Proved** of the lanes that `report`, `plan` and `students` run, for every term and every lottery:
 - Every student has exactly one turn, and none comes before a student of a higher group.
-- The packed table has each student's timetables in order and unchanged, less just those that clash.
-  So no row that a lane hands out has two classes at once.
+- Each student's timetables are kept in order and unchanged, and only those that clash are dropped. So
+  nobody gets two classes at once.
 - No section is overfilled, and each student gets their best timetable that is still open, or nothing
   if none is. The turn that's noted as filling a section is the one that took its last place.
-- A plain run keeps these rules too. Given the same students, it draws the same order as a lane, and
-  assigns the same timetables.
-- In each lottery, a twin's rescued and displaced are those of running the whole week again with it. A
-  twin changes nothing until its section is full, and one that's left out rescues and displaces
-  nobody. A pair's rescued and displaced are those of running the week again with both its twins.
+- A plain run, a student at a time, keeps these rules too. Given the same students, it draws the same
+  order as a lane, and assigns the same timetables.
+- In each lottery, the students rescued and displaced by a twin, or by a pair, are counted just as if
+  the whole week were run again with it. A twin that's skipped, because its section never filled, would
+  have rescued and displaced nobody.
 - Listing timetables that name a section with no places, such as a trial section, changes nobody's
   classes in a week that's run in the same order.
-- The arithmetic that finds a row in `closed_lanes` never wraps, the fields of a ledger's entry never
-  carry into each other, and one section's log never runs into another's.
 
 It's also proved that:
-- Opening twins, in any order, raises each section's capacity by its twins' places, and by a trial's
-  raise, and changes nothing else about it. `--add` never opens a twin with no places, or takes a
-  section past 65,534.
-- With any number of twins, a raised section has exactly N more places than it would have had, unless
-  it would have had none. A raise of 0 changes no section.
+- Opening twins, in any order, adds their places to each section and changes nothing else about it. A
+  trial section also gets any raise with its first twin.
+- `--add` never opens a twin with no places, or takes a section past 65,534.
+- A raise of N gives each open section exactly N more places, however many twins it has, and the twins
+  keep their size. A raise opens no closed section, and a raise of 0 changes nothing.
 - Neither a raise nor a twin gives a cancelled section a place.
-- A raise leaves alone the students and groups, from which each lottery's order is drawn.
+- A raise doesn't change the students or groups, from which each lottery's order is drawn.
 - A plan never has more twins than its count, and each step rescues more students than it displaces.
-- The steps that a plan weighs include every allowed twin and named pair, and no twin that's empty or
-  would pass the limit. By their totals, none gains more per twin than the one that's picked, and one
-  is picked whenever any gains.
-- A start or an end is never read as earlier than 8:00 unless it's written with a leading zero.
-- The first choice that's found in a student's list is the timetable that would head it without those
-  that name a trial section. None is found just when that one clashes, or nothing would be left.
+- The choices for a plan's step include every allowed twin and named pair, and no twin that has no
+  places or would pass the limit. The one that's picked has the greatest net gain per twin, and one is
+  picked whenever any gains. Adding up those gains, and going from step to step, are only tested.
+- A time is never read as earlier than 8:00 unless it's written with a leading zero.
+- The timetable that's found as a student's first choice is their first that names no trial section.
+  None is found only if that one clashes, or there is no such timetable.
 
-**Where the proofs stop.** Those of the lanes start from each student as parsed. They end at each
-lottery's fills and twins' effects, and at each batch's counts of who fell back on what. They're about
-runs that finish, so they don't rule out a panic or a hang. Indexes and overflow are checked at run time
-wherever they aren't proved, and a failed check stops the program. The claims of Stet's own libraries
-are assumed.
+**Where the proofs stop.** They start from the sections, students and arguments as they were read. Those
+of the lanes end at who gets what, when sections fill and what each twin changes, before the lotteries
+are added up into the figures that you see. The proofs are about runs that finish, so they don't rule
+out a crash or a hang. Indexes and overflow are checked at run time wherever they aren't proved, and a
+failed check stops the program. The claims of Stet's own libraries are assumed.
 
 **Only tested:**
 - Reading the files: that each row becomes the right section or student, once and in order, and that
   a term with a mistake, such as a time written `1:00`, is refused.
-- That every valid `--add` is accepted, and that partners change nothing but a plan.
-- That each command is given the N of `--raise`, and that a wrong one is refused.
-- That a plan opens each step before it weighs the next, settles ties as above, and prints the "Still
-  miss" and "After" that `report` gives. A separate Python script makes whole plans again.
+- Reading the arguments: that every command applies the raise and each valid `--add` exactly once, and
+  refuses a wrong `--raise`.
+- That partners change nothing but a plan.
+- Making a whole plan: that each pair is judged by its own figures, ties are settled as above, each step
+  is opened before the next is chosen, and the plan goes on until its count is used or nothing gains.
+  Also that its "Still miss" and "After" are what `report` gives. A separate Python script makes whole
+  plans again.
 - Sharing the lotteries out and adding them up, and that the totals are the same on any number of cores.
 - Turning the totals into chances, missed courses, margins and rankings, and printing them. A separate
   Python script works out every table again, on small random terms.
