@@ -856,3 +856,18 @@ test "a trial section is only raised once it has a twin, which is priced that wa
       == prints("The lanes matched a plain run in 20 lotteries.")
   })
 }
+
+const commands: List<Text> = ["report t", "plan t 2", "students t", "lottery t 1", "verify t"]
+
+test "every command refuses an invisible character in a section's or course's name" with scenarios {
+  (row, code) = each(("A2,ART\u{a0},1,,", "U+00A0"), ("A\u{200b}2,ART,1,,", "U+200B"))
+  with_term(() => {
+    write_rows(["A1,ART,1,,", row], ["s1,Seniors,ART,A1", "s2,Juniors,ART,A1"])
+    for command in commands {
+      refused = run_command(command)
+      expect refused.exit_code == 1 and refused.stdout == ""
+      expect refused.stderr.starts_with("odds: sections.csv: line 3: ")
+      expect refused.stderr.contains(code)
+    }
+  })
+}
