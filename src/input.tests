@@ -1,4 +1,5 @@
 import random
+import unicode
 import ./term { Pair }
 
 data Files { groups: Text, sections: Text, students: Text }
@@ -86,6 +87,68 @@ test "a bad section is refused, with its line" {
   )
   expect refusal(Files { ..valid, sections: valid.sections + row })
     == "sections.csv: line 5: {message}"
+}
+
+// Every character in these of Unicode's categories.
+fn chars_in(categories: [Str]) -> List<Char> {
+  var chars = List<Char>()
+  for category in categories {
+    ranges = unicode.category_ranges(category) else panic("it's a category")
+    for range in ranges.chunks(2) {
+      for code in range[0]..=range[1] { chars.push(Char.of(u32(code)) else panic("it's valid")) }
+    }
+  }
+
+  chars
+}
+
+fn quoted(cell: Str) -> Text { `"` + cell.replace(`"`, `""`) + `"` }
+
+// A fourth section, on line 5.
+fn with_names(section: Str, course: Str) -> Files {
+  Files { ..valid, sections: valid.sections + "{quoted(section)},{quoted(course)},1,," }
+}
+
+test "no space, control or formatting character gets into a section's or course's name" {
+  is_course = each(false, true)
+  (before, after) = each(("", "CS"), ("CS", ""), ("C", "S"), ("é|", "\u{2060}S"))
+  for char in chars_in(["Z", "Cc", "Cf"]) {
+    name = "{before}{char}{after}"
+    files = if is_course { with_names("CS", name) } else { with_names(name, "CS") }
+    if char is ' ' | '\t' and (before == "" or after == "") {
+      trimmed = in_pieces(files)
+      expect trimmed.sections[3].name == "CS" and trimmed.courses[2] == "CS"
+      continue
+    }
+
+    message = refusal(files)
+    expect message.starts_with("sections.csv: line 5: ")
+    expect message.contains("U+{Int(char).hex(4).upper_ascii()}") and message.count("U+") == 1
+  }
+}
+
+test "any other character but a | may be in a name, and is kept" {
+  allowed = chars_in(["L", "M", "N", "P", "S", "Co", "Cn"]).filter(char => char != '|')
+  for chars in allowed.chunks(10_000) {
+    name = chars.map(char => "{char}").join("")
+    roster = in_pieces(with_names(name, name))
+    expect roster.sections[3].name == name and roster.courses[2] == name
+  }
+}
+
+test "names are compared exactly" {
+  expect in_pieces(with_names("a1", "Art")).courses == ["ART", "BIO", "Art"]
+}
+
+test "a student's or a group's name may have any character" {
+  name = "a" + chars_in(["Z", "Cc", "Cf"]).map(char => "{char}").join("") + "z"
+  roster = in_pieces(Files {
+    ..valid,
+    groups: "group\n{quoted(name)}",
+    students: "student,group,required,timetables\n{quoted(name)},{quoted(name)},,",
+  })
+
+  expect roster.groups == [name] and roster.students.name(0) == name
 }
 
 fn with_partners(a1: Str, a2: Str, b1: Str) -> Files {
