@@ -130,6 +130,12 @@ there gets a warning, in case it was meant for that.
 | | `required` | Courses, such as `BIO101 CS101` |
 | | `timetables` | Lists of sections, best first, such as `BIO101-1 CS101-2 \| BIO101-2 CS101-1 \| CS101-1` |
 
+Spaces and tabs are trimmed from the ends of each cell. After that, a section's or course's name that has
+a space, control or formatting character (Unicode's categories Z, Cc and Cf) is a mistake in the file.
+The message gives the first one's code, such as `U+00A0` for a no-break space. Accents and other scripts
+are fine. **Names are otherwise compared exactly,** so `Art` and `ART` are two courses, and so are two
+names that only look alike.
+
 A time whose hour is a single digit from 1 to 7 is a mistake in the file, since it may mean the
 afternoon. For `1:00`, write `01:00` or `13:00`. `8:00`, `9:15` and `0:30` are read as they stand, so an
 evening class written `8:00-9:15` is still read as a morning one.

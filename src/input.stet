@@ -1,6 +1,7 @@
 // Turns the registrar's three CSV files into a Roster, or into a plain Term.
 import csv
 import parallel
+import unicode
 import csv/split
 import ./meetings
 import ./roster { Roster, Students }
@@ -299,13 +300,27 @@ fn invalid_row(file: Str, line: Size, problem: InvalidRow) -> InvalidFile {
 
 fn no_rows(file: Str) -> InvalidFile { InvalidFile { file, message: "there are no rows" } }
 
-fn parse_section(row: SectionRow, course: CourseId) -> Section {
-  for name in [row.section, row.course] {
-    if name.bytes.any(byte => byte.is_space() or byte == '|') {
-      fail InvalidRow { message: "\"{name}\" has a space or a |, so no student could list it" }
-    }
+fn is_invisible(char: Char) -> Bool {
+  unicode.category(char) is :space_separator | :line_separator | :paragraph_separator | :control
+    | :format
+}
+
+// Names are compared exactly, so an invisible character would make two of what looks like one.
+fn check_name(name: Str) {
+  for char in name.chars {
+    if not is_invisible(char) { continue }
+    code = "U+{Int(char).hex(4).upper_ascii()}"
+    fail InvalidRow { message: "\"{name}\" has a space, control or formatting character, {code}" }
   }
 
+  if name.has('|') {
+    fail InvalidRow { message: "\"{name}\" has a space or a |, so no student could list it" }
+  }
+}
+
+fn parse_section(row: SectionRow, course: CourseId) -> Section {
+  check_name(row.section)
+  check_name(row.course)
   times = meetings.parse(row.meets) catch e { fail InvalidRow { message: e.message(row.meets) } }
   Section {
     name: row.section,

@@ -79,7 +79,7 @@ test "a bad section is refused, with its line" {
     ("A1,ART,1,,", `section "A1" is defined twice`),
     (",ART,1,,", "the section has no name"),
     ("C1,,1,,", "the course has no name"),
-    ("C 1,CS,1,,", `"C 1" has a space or a |, so no student could list it`),
+    ("C 1,CS,1,,", `"C 1" has a space, control or formatting character, U+0020`),
     ("C1,C|S,1,,", `"C|S" has a space or a |, so no student could list it`),
     ("C1,CS,-1,,", "capacity has to be from 0 to 32767"),
     ("C1,CS,1,,32768", "extra has to be from 0 to 32767"),
