@@ -871,3 +871,19 @@ test "every command refuses an invisible character in a section's or course's na
     }
   })
 }
+
+test "a column of priorities gets a warning, and the rows' order decides" with scenarios {
+  with_term(() => {
+    write_file("t/groups.csv", "priority,group\n2,Juniors\n1,Seniors\n")
+    write_rows(["A1,ART,1,,"], ["j,Juniors,ART,A1", "s,Seniors,ART,A1"])
+    sheet = prints("""
+      student,group,first_choice,no_timetable,misses_required
+      j,Juniors,1.0000,0.0000,0.0000
+      s,Seniors,0.0000,1.0000,1.0000
+      """)
+    expect run_command("students t") == CommandResult {
+      ..sheet,
+      stderr: "odds: groups.csv: ignoring column \"priority\". The first row chooses first.\n",
+    }
+  })
+}
