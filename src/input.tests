@@ -1,5 +1,6 @@
 import random
 import unicode
+import ./made_up { quoted }
 import ./term { Pair }
 
 data Files { groups: Text, sections: Text, students: Text }
@@ -101,8 +102,6 @@ fn chars_in(categories: [Str]) -> List<Char> {
 
   chars
 }
-
-fn quoted(cell: Str) -> Text { `"` + cell.replace(`"`, `""`) + `"` }
 
 // A fourth section, on line 5.
 fn with_names(section: Str, course: Str) -> Files {

@@ -14,6 +14,8 @@ pub fn written(sections: [Str], students: [Str]) -> Term {
   )
 }
 
+pub fn quoted(cell: Str) -> Text { `"` + cell.replace(`"`, `""`) + `"` }
+
 // The student's timetables, with one that clashes in each gap in their ranks.
 pub fn whole_list(student: Student) -> List<Timetable> {
   var timetables = List.filled_by(student.timetables.last()?.rank else 0, i => Timetable {

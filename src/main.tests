@@ -1,4 +1,5 @@
-import server/scenarios { CommandResult, run_command, write_file }
+import server/scenarios { CommandResult, read_file, run_command, write_file }
+import ./made_up { quoted }
 
 // Sam always takes one of ART-1's two places. If Ann is next she takes the other, and Bo falls back
 // on BIO-1 alone. If Bo is next, Ann falls back on ART-2.
@@ -173,7 +174,7 @@ test "a column that might have been meant for `extra` gets a warning" with scena
 
 test "the twins' sizes are never ignored in silence" (heading: Text) with scenarios {
   with_term(() => {
-    write_file("t/sections.csv", with_last_column(`"` + heading.replace(`"`, `""`) + `"`))
+    write_file("t/sections.csv", with_last_column(quoted(heading)))
     done = run_command("report t -n 5")
     is_obeyed = done.stdout.ends_with("rescue the most students: none\n")
     expect is_obeyed == done.stderr.is_empty()
@@ -857,7 +858,9 @@ test "a trial section is only raised once it has a twin, which is priced that wa
   })
 }
 
-const commands: List<Text> = ["report t", "plan t 2", "students t", "lottery t 1", "verify t"]
+const commands: List<Text> = [
+  "report t -n 2", "plan t 2 -n 2", "students t -n 2", "lottery t 1", "verify t -n 2",
+]
 
 test "every command refuses an invisible character in a section's or course's name" with scenarios {
   (row, code) = each(("A2,ART\u{a0},1,,", "U+00A0"), ("A\u{200b}2,ART,1,,", "U+200B"))
@@ -884,6 +887,44 @@ test "a column of priorities gets a warning, and the rows' order decides" with s
     expect run_command("students t") == CommandResult {
       ..sheet,
       stderr: "odds: groups.csv: ignoring column \"priority\". The first row chooses first.\n",
+    }
+  })
+}
+
+data Column { heading: Text, cell: Text, goes_first: Bool }
+
+// Adds to the file those of the columns that it doesn't read. Returns their names, from the left.
+fn add_ignored(file: Str, known: [Str], columns: [Column]) -> List<Text> {
+  var lines = (read_file(file) else panic("it was written")).lines().map(line => "{line}")
+  var names = List<Text>()
+  for column in columns {
+    name = column.heading.trim().lower_ascii()
+    if known.has(name) or names.has(name) { continue }
+    names.insert(if column.goes_first { 0 } else { names.size }, name)
+    for at in 0..lines.size {
+      cell = quoted(if at == 0 { column.heading } else { column.cell })
+      lines[at] = if column.goes_first { "{cell},{lines[at]}" } else { "{lines[at]},{cell}" }
+    }
+  }
+
+  write_file(file, lines.join("\n"))
+  names
+}
+
+fn warnings(file: Str, columns: [Text], advice: Str) -> Text {
+  columns
+    .map(name => "odds: {file}: ignoring column \"{system.unquoted_line(name)}\". {advice}\n")
+    .join("")
+}
+
+test "each other column of groups.csv gets one warning, and changes nothing" (columns: List<Column>)
+    with scenarios {
+  with_term(() => {
+    without = commands.map(command => run_command(command))
+    ignored = add_ignored("t/groups.csv", ["group"], columns)
+    stderr = warnings("groups.csv", ignored, "The first row chooses first.")
+    for at, command in commands {
+      expect run_command(command) == CommandResult { ..without[at], stderr }
     }
   })
 }
