@@ -115,8 +115,9 @@ that are named are tried.
 
 ## A term's files
 A term is a folder of three CSV files, like example/. Each begins with its column names, in
-capitals or not. Other columns are ignored. If sections.csv has no `extra`, each column that's ignored
-there gets a warning, in case it was meant for that.
+capitals or not. Other columns are ignored. Each one in groups.csv gets a warning on standard error,
+since only the order of its rows sets priority. If sections.csv has no `extra`, each column that's
+ignored there gets a warning, in case it was meant for that.
 
 | File | Column | Holds |
 |-|-|-|

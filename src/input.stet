@@ -250,13 +250,30 @@ fn read_header(text: Str) -> csv.Reader {
   reader
 }
 
-// `extra` is optional, so if it's absent, any column that isn't read may have been meant for it.
-// `sections` has to be a file that `parse` accepted.
-pub fn columns_in_place_of_extra(sections: Str) -> List<Text> {
-  reader = read_header(sections) catch _ { panic("the header was read before") }
-  if reader.names.has("extra") { return [] }
-  known = csv.column_names<SectionRow>()
-  reader.names.filter(name => not known.has(name))
+// A warning for each ignored column that may have been meant to count. The files have to be ones
+// that `parse` accepted.
+pub fn column_warnings(groups: Str, sections: Str) -> List<Text> {
+  {
+    var warnings = ignoring<GroupRow>("groups.csv", groups, "The first row chooses first.")
+
+    // `extra` is optional, so if it's absent, any column that isn't read may have been meant for
+    // it.
+    if not read_header(sections).names.has("extra") {
+      advice = `A twin's places go in a column "extra".`
+      warnings.append(ignoring<SectionRow>("sections.csv", sections, advice))
+    }
+
+    warnings
+  } catch _ {
+    panic("the headers were read before")
+  }
+}
+
+fn ignoring<Row: csv.Csv>(file: Str, text: Str, advice: Str) -> List<Text> {
+  known = csv.column_names<Row>()
+  read_header(text).names
+    .filter(name => not known.has(name))
+    .map(name => "{file}: ignoring column \"{name}\". {advice}")
 }
 
 // Passes `handle` each row and its line. The file has `lines_skipped` more lines before those rows.

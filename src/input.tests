@@ -65,7 +65,7 @@ test "a column's name may be in any case, and other columns are ignored" {
   }).unpack()
 
   expect term.sections == [Section { name: "A1", course: 0, capacity: 2, extra: 7, meetings: [] }]
-  expect columns_in_place_of_extra(sections) == []
+  expect column_warnings(valid.groups, sections) == []
   expect refusal(Files { ..valid, sections: sections.replace("room", "extra") })
     == "sections.csv: two columns have the same name, on line 1"
 }
@@ -163,7 +163,7 @@ test "each pair comes once, in the file's order, however it's named" {
     with_partners("B1 B1 A2", "B1 A1", "A2 A1 A2"),
   )
   expect term.pairs(in_pieces(files).sections) == [Pair(0, 1), Pair(0, 2), Pair(1, 2)]
-  expect columns_in_place_of_extra(files.sections) == []
+  expect column_warnings(files.groups, files.sections) == []
 }
 
 test "a partner has to be another section" {

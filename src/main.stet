@@ -77,9 +77,7 @@ fn read_roster(folder: cli.File) -> Roster {
     fail problem
   }
 
-  for column in input.columns_in_place_of_extra(sections) {
-    warn("sections.csv: ignoring column \"{column}\". A twin's places go in a column \"extra\".")
-  }
+  for warning in input.column_warnings(groups, sections) { warn(warning) }
 
   for (_, clash) in roster.students.clashes {
     (a, b) = (roster.sections[clash.sections.0].name, roster.sections[clash.sections.1].name)
