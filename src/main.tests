@@ -928,3 +928,40 @@ test "each other column of groups.csv gets one warning, and changes nothing" (co
     }
   })
 }
+
+test "every command refuses timetables on separate lines with no | between them" with scenarios {
+  with_term(() => {
+    write_rows(
+      ["A1,ART,1,,", "A2,ART,1,,"],
+      ["s1,Seniors,ART,\"A1\nA2\"", "s2,Juniors,ART,\"A1\nA2\""],
+    )
+    for command in commands {
+      expect run_command(command) == CommandResult {
+        exit_code: 1,
+        stderr: "odds: students.csv: line 2: timetable 1 has a line break in it. "
+          + "Put | between timetables.\n",
+      }
+    }
+  })
+}
+
+test "other line breaks are fine, and so are accents, other scripts and padded names"
+    with scenarios {
+  with_term(() => {
+    write_file("t/groups.csv", "group\nG1\nG2\nG3\n")
+    write_rows(
+      ["É1,ÉCO,1,,", " É2 ,ÉCO\t,1,,", "数学1,数学,3,,"],
+      [
+        "s1,G1,\"ÉCO\n数学\",\"É1 数学1 |\nÉ2 数学1\"",
+        "s2,G2,ÉCO 数学,\"\nÉ1 数学1\r\n| É2 数学1\n\"",
+        "s3,G3,ÉCO,\"É1 |\n\nÉ2 |\n数学1\"",
+      ],
+    )
+    expect run_command("students t") == prints("""
+      student,group,first_choice,no_timetable,misses_required
+      s1,G1,1.0000,0.0000,0.0000
+      s2,G2,0.0000,0.0000,0.0000
+      s3,G3,0.0000,0.0000,1.0000
+      """)
+  })
+}
