@@ -222,6 +222,53 @@ test "a bad student is refused, with their line" {
     == "students.csv: line 3: {message}"
 }
 
+table Space       | chars: Str | breaks_line: Bool {
+  plain           | " "        | false
+  tab             | "\t"       | false
+  form_feed       | "\u{c}"    | false
+  line_feed       | "\n"       | true
+  carriage_return | "\r"       | true
+}
+
+fn spaced(spaces: [Space]) -> Text { spaces.map(space => space.chars).join("") }
+
+// What's written between two sections.
+type Gap = within_timetable(Space, List<Space>) | around_bar(List<Space>, List<Space>)
+
+test "a timetable is read as written, unless it runs over a line break" (
+  start: List<Space>,
+  gaps: [Gap; 2],
+  end: List<Space>,
+) {
+  var cell = spaced(start) + "A1", meant: List<List<SectionId>> = [[0]], broken: Int? = none
+  for at, gap in gaps {
+    match gap {
+      :within_timetable(first, rest) => {
+        spaces = [first] + rest
+        if spaces.any(space => space.breaks_line) { broken = broken else meant.size }
+        cell += spaced(spaces)
+      }
+      :around_bar(before, after) => {
+        meant.push([])
+        cell += "{spaced(before)}|{spaced(after)}"
+      }
+    }
+
+    cell += ["A2", "B1"][at]
+    meant[meant.size - 1].push(u32(at + 1))
+  }
+
+  // The row begins on line 5, and its timetables on a later one.
+  rows = "Bo,Seniors,,\"A1 |\nA2\"\nCy,Seniors,\"ART\r\nBIO\",{quoted(cell + spaced(end))}"
+  files = Files { ..valid, students: valid.students + rows }
+  if broken is some(rank) {
+    expect refusal(files)
+      == "students.csv: line 5: timetable {rank} has a line break in it. Put | between timetables."
+  } else {
+    expect in_pieces(files).unpack().students[2].timetables.map(each => each.sections) == meant
+  }
+}
+
 test "a file that isn't the right table is refused" {
   expect refusal(Files { ..valid, groups: each("", "group\n") }) == "groups.csv: there are no rows"
   expect refusal(Files { ..valid, groups: "name\nSeniors\n" })
