@@ -28,7 +28,8 @@
 15. Without `--raise`, or with `--raise 0`, every answer is that of the files as written, and no slower.
 16. A raise never changes a lottery's order.
 17. Nobody is ever placed in a cancelled section.
-18. No term is run that has a space, control or formatting character in a section's or course's name.
+18. No term is run that has a space, control or formatting character in a section's or course's name,
+    or a line break between two sections of one timetable.
 
 ## Other rules
 - A timetable is taken whole or not at all. A student with none open gets no classes, and so misses

@@ -137,6 +137,9 @@ The message gives the first one's code, such as `U+00A0` for a no-break space. A
 are fine. **Names are otherwise compared exactly,** so `Art` and `ART` are two courses, and so are two
 names that only look alike.
 
+Only `|` separates timetables, so a line break between two sections of one timetable is a mistake in the
+file. A break is fine beside a `|`, at either end of the cell, and in `required`.
+
 A time whose hour is a single digit from 1 to 7 is a mistake in the file, since it may mean the
 afternoon. For `1:00`, write `01:00` or `13:00`. `8:00`, `9:15` and `0:30` are read as they stand, so an
 evening class written `8:00-9:15` is still read as a morning one.

@@ -362,6 +362,12 @@ fn parse_timetables(text: Str, sections: Names) -> List<Timetable> {
       fail InvalidRow { message: "timetable {rank} has no sections" }
     }
 
+    if names.trim().bytes.find_in(line_breaks) is not none {
+      fail InvalidRow {
+        message: "timetable {rank} has a line break in it. Put | between timetables.",
+      }
+    }
+
     timetables.push(Timetable { rank, sections: sections.id_list(names) })
   }
 

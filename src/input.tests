@@ -282,11 +282,12 @@ fn odd_students(seed: Int) -> Text {
   starts: List<Text> = ["", "", "\u{feff}", "\n\r\n", "\u{feff}\n"]
   ends: List<Text> = ["\n", "\r\n", "\n\n"]
   names: List<Text> = ["s#", "é#", "\u{feff}#", "\"a\n#\"", "\"#, \"\"Jr\"\"\""]
-  lists: List<Text> = ["A1 B1 | A2", "", "\"A1\nB1\"", "A1 C1 | C1"]
+  lists: List<Text> = ["A1 B1 | A2", "", "\"A1 |\nB1\"", "A1 C1 | C1"]
   var text = starts[rng.below(starts.size)] + "student,group,required,timetables,\"a\nnote\""
   for _ in 0..rng.below(12) {
     name = names[rng.below(names.size)].replace("#", "{rng.below(30)}")
-    text += "{ends[rng.below(ends.size)]}{name},Seniors,ART,{lists[rng.below(lists.size)]},"
+    list = if rng.chance(0.03) { "\"A1\nB1\"" } else { lists[rng.below(lists.size)] }
+    text += "{ends[rng.below(ends.size)]}{name},Seniors,ART,{list},"
   }
 
   damage: List<Text> = ["\"", "\n", "\r", ",", "|", "x", " "]
