@@ -847,10 +847,10 @@ test "a trial section is only raised once it has a twin, which is priced that wa
       5,s5,G5,,,A
       """)
     expect run_command("report t --raise 1").stdout
-      .ends_with("A-T          +1     2.00       0.00      2.00   ±0.00\n")
+      .ends_with("A-T          +2     2.00       0.00      2.00   ±0.00\n")
     expect run_command("plan t 3 --raise 1").stdout.contains("""
       Twin of  Places  Rescued  Displaced  Net gain  Margin  Still miss
-      A-T          +1     2.00       0.00      2.00   ±0.00        1.00
+      A-T          +2     2.00       0.00      2.00   ±0.00        1.00
       A-T          +1     1.00       0.00      1.00   ±0.00        0.00
       """)
     expect run_command("verify t -n 20 --raise 1")
@@ -962,6 +962,95 @@ test "other line breaks are fine, and so are accents, other scripts and padded n
       s1,G1,1.0000,0.0000,0.0000
       s2,G2,0.0000,0.0000,0.0000
       s3,G3,0.0000,0.0000,1.0000
+      """)
+  })
+}
+
+test "the places of a trial's first twin include the raise" with scenarios {
+  with_term(() => {
+    write_file("t/groups.csv", "group\nG1\nG2\nG3\nG4\nG5\nG6\nG7\nG8\nG9\nG10\n")
+    write_rows(
+      ["A,A,1,,2", "T,T,0,,1"],
+      [
+        "s1,G1,A,A", "s2,G2,A,A", "s3,G3,A,A", "s4,G4,A,A", "s5,G5,A,A", "s6,G6,A,A", "s7,G7,T,T",
+        "s8,G8,T,T", "s9,G9,T,T", "s10,G10,T,T",
+      ],
+    )
+    expect run_command("report t --raise 2 --top 2") == prints("""
+      10 students, 2 sections, 2,000 lotteries
+      Capacities raised by: 2
+      Students who miss a required course, on average: 7.00
+      Each chance is good to about 2.2 points, 19 times in 20.
+
+      Each group's chances:
+      Group  Students  First choice  No timetable  Miss required
+      G1            1          100%            0%             0%
+      G2            1          100%            0%             0%
+      G3            1          100%            0%             0%
+      G4            1            0%          100%           100%
+      G5            1            0%          100%           100%
+      G6            1            0%          100%           100%
+      G7            1            0%          100%           100%
+      G8            1            0%          100%           100%
+      G9            1            0%          100%           100%
+      G10           1            0%          100%           100%
+
+      Students most at risk:
+      Student  Group  Miss required
+      s4       G4              100%
+      s5       G5              100%
+
+      Required courses missed most:
+      Course  Students left out
+      T                    4.00
+      A                    3.00
+
+      Sections that fill first:
+      Section  Places  Fills  Around turn
+      A             3   100%            3
+
+      Added sections that would rescue the most students:
+      Twin of  Places  Rescued  Displaced  Net gain  Margin
+      T            +3     3.00       0.00      3.00   ±0.00
+      A            +2     2.00       0.00      2.00   ±0.00
+      """)
+  })
+}
+
+test "a plan shows a trial's raise in a pair too, and only with its first twin" with scenarios {
+  with_term(() => {
+    write_file("t/groups.csv", "group\nG1\nG2\nG3\nG4\nG5\nG6\nG7\n")
+    write_rows(
+      [],
+      [
+        "s1,G1,L,L", "s2,G2,L,L", "s3,G3,L,L", "s4,G4,L T,L T", "s5,G5,L T,L T", "s6,G6,L T,L T",
+        "s7,G7,L T,L T",
+      ],
+    )
+    write_file(
+      "t/sections.csv",
+      "section,course,capacity,meets,extra,partners\nL,L,1,,4,T\nT,T,0,,1,",
+    )
+    expect run_command("plan t 4 --raise 2") == prints("""
+      7 students, 2 sections, 2,000 lotteries
+      Capacities raised by: 2
+      Students who miss a required course, on average: 4.00
+      Each chance is good to about 2.2 points, 19 times in 20.
+
+      Sections to add:
+      Twin of  Places  Rescued  Displaced  Net gain  Margin  Still miss
+      L T       +4 +3     3.00       0.00      3.00   ±0.00        1.00
+      T            +1     1.00       0.00      1.00   ±0.00        0.00
+
+      Each group's chance of missing a required course:
+      Group  Students  Before  After
+      G1            1      0%     0%
+      G2            1      0%     0%
+      G3            1      0%     0%
+      G4            1    100%     0%
+      G5            1    100%     0%
+      G6            1    100%     0%
+      G7            1    100%     0%
       """)
   })
 }
