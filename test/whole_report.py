@@ -116,7 +116,8 @@ def twin_row(names, sections, weeks, twinned):
     gains = [won - lost for won, lost in zip(rescued, displaced)]
     margin = f"±{1.96 * statistics.stdev(gains) / math.sqrt(count):.2f}" if count >= 100 else "unknown"
     averages = [f"{sum(each) / count:.2f}" for each in (rescued, displaced, gains)]
-    return sum(gains), [*names, *(f"+{sections[name].extra}" for name in names), *averages, margin]
+    opened = [places(sections[name], twins=1) - places(sections[name]) for name in names]
+    return sum(gains), [*names, *(f"+{more}" for more in opened), *averages, margin]
 
 
 def check_report(flags, sections, students, orders, top):
