@@ -1,10 +1,5 @@
 # Notes
 
-## Open questions
-- Should `--raise` open trial sections? Its ticket raises every section but a cancelled one, and doesn't
-  mention trials. Opening one would break rule 9, so a trial stays closed, and gets its N places with
-  its first twin. To have a raise open it, rule 9 needs an exception.
-
 ## Rules that must always hold
 1. No section is given more students than it has places.
 2. No student is given two classes that meet at the same time.
@@ -30,6 +25,7 @@
 17. Nobody is ever placed in a cancelled section.
 18. No term is run that has a space, control or formatting character in a section's or course's name,
     or a line break between two sections of one timetable.
+19. The "Places" shown for a twin are exactly how many more its section has once that twin is open.
 
 ## Other rules
 - A timetable is taken whole or not at all. A student with none open gets no classes, and so misses

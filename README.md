@@ -74,7 +74,8 @@ All the figures are then for the raised term, on the same lotteries, and twins a
 top of it. A section gets its N places once, even past 32,767, and its twins keep their size.
 
 A section with a `capacity` of 0 stays closed. If it's a trial section (see below), it gets its N places
-along with its first twin. That twin's figures count them, though "Places" shows just the twin's own.
+along with its first twin. "Places" shows all that a twin opens, so with `extra` 1 and `--raise 5`, a
+trial's first twin reads `+6`, alone or in a pair, and later ones `+1`.
 
 ## Adding several sections
 On every command, each `--add SECTION` opens one twin, so naming a section twice opens two. That's the
