@@ -1054,3 +1054,31 @@ test "a plan shows a trial's raise in a pair too, and only with its first twin" 
       """)
   })
 }
+
+test "a misspelled `partners` gets a warning, even if the file has `extra`" with scenarios {
+  with_term(() => {
+    write_file("t/groups.csv", "group\nG1\nG2\n")
+    write_rows([], ["s1,G1,LEC LAB,LEC LAB", "s2,G2,LEC LAB,LEC LAB"])
+    write_file(
+      "t/sections.csv",
+      "section,course,capacity,meets,extra,partner\nLEC,LEC,1,,,LAB\nLAB,LAB,1,,,\n",
+    )
+    no_steps = prints("""
+      2 students, 2 sections, 2,000 lotteries
+      Students who miss a required course, on average: 1.00
+      Each chance is good to about 2.2 points, 19 times in 20.
+
+      Sections to add: none
+
+      Each group's chance of missing a required course:
+      Group  Students  Before  After
+      G1            1      0%     0%
+      G2            1    100%   100%
+      """)
+    expect run_command("plan t 2") == CommandResult {
+      ..no_steps,
+      stderr: `odds: sections.csv: ignoring column "partner". `
+        + "Sections to pair go in a column \"partners\".\n",
+    }
+  })
+}
