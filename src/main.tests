@@ -1082,3 +1082,30 @@ test "a misspelled `partners` gets a warning, even if the file has `extra`" with
     }
   })
 }
+
+test "each column that's ignored in sections.csv gets one warning, if an optional one is absent" (
+  columns: List<Column>,
+) with scenarios {
+  (extra, partners) =
+    (`A twin's places go in a column "extra".`, `Sections to pair go in a column "partners".`)
+  (headings, cells, advice) = each(
+    ("", "", "{extra} {partners}"),
+    (",Extra", ",1", partners),
+    (",Partners", ",", extra),
+    (",partners,extra", ",,1", ""),
+  )
+  with_term(() => {
+    rows = sections.lines()
+    write_file(
+      "t/sections.csv",
+      rows[0] + headings + rows[1..].map(row => "\n{row}{cells}").join(""),
+    )
+    without = commands.map(command => run_command(command))
+    known = ["section", "course", "capacity", "meets", "extra", "partners"]
+    ignored = add_ignored("t/sections.csv", known, columns)
+    stderr = if advice == "" { "" } else { warnings("sections.csv", ignored, advice) }
+    for at, command in commands {
+      expect run_command(command) == CommandResult { ..without[at], stderr }
+    }
+  })
+}
