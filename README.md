@@ -117,8 +117,8 @@ that are named are tried.
 ## A term's files
 A term is a folder of three CSV files, like example/. Each begins with its column names, in
 capitals or not. Other columns are ignored. Each one in groups.csv gets a warning on standard error,
-since only the order of its rows sets priority. If sections.csv has no `extra`, each column that's
-ignored there gets a warning, in case it was meant for that.
+since only the order of its rows sets priority. Unless sections.csv has both `extra` and `partners`,
+each one there gets a warning too, in case it was meant for whichever is absent.
 
 | File | Column | Holds |
 |-|-|-|

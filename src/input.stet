@@ -25,6 +25,12 @@ data SectionRow {
   partners: Text?,
 }
 
+// The columns that sections.csv may leave out.
+table OptionalColumn | advice: Str {
+  extra              | `A twin's places go in a column "extra".`
+  partners           | `Sections to pair go in a column "partners".`
+}
+
 data StudentRow { student: Text, group: Text, required: Text, timetables: Text }
 
 GroupRow is csv.Csv
@@ -256,10 +262,11 @@ pub fn column_warnings(groups: Str, sections: Str) -> List<Text> {
   {
     var warnings = ignoring<GroupRow>("groups.csv", groups, "The first row chooses first.")
 
-    // `extra` is optional, so if it's absent, any column that isn't read may have been meant for
-    // it.
-    if not read_header(sections).names.has("extra") {
-      advice = `A twin's places go in a column "extra".`
+    // If an optional column is absent, any column that isn't read may have been meant for it.
+    present = read_header(sections).names
+    absent = OptionalColumn.all.filter(column => not present.has(column.name))
+    if not absent.is_empty() {
+      advice = absent.map(column => column.advice).join(" ")
       warnings.append(ignoring<SectionRow>("sections.csv", sections, advice))
     }
 
@@ -283,16 +290,14 @@ fn each_row<Row: csv.Csv + Owned>(
   lines_skipped: Size = 0,
   handle: fn(Row, Size) fails InvalidRow,
 ) {
+  optional = OptionalColumn.all.map(column => column.name)
   var line: Size = 0
   {
     var reader = read_header(text)
     while reader.next() {
       line = lines_skipped + reader.line
       handle(
-        reader.decode<Row>(csv.RecordOptions {
-          allow_missing: ["extra", "partners"],
-          trim_cells: true,
-        }),
+        reader.decode<Row>(csv.RecordOptions { allow_missing: optional, trim_cells: true }),
         line,
       )
     }

@@ -65,7 +65,8 @@ test "a column's name may be in any case, and other columns are ignored" {
   }).unpack()
 
   expect term.sections == [Section { name: "A1", course: 0, capacity: 2, extra: 7, meetings: [] }]
-  expect column_warnings(valid.groups, sections) == []
+  expect column_warnings(valid.groups, sections)
+    == [`sections.csv: ignoring column "room". Sections to pair go in a column "partners".`]
   expect refusal(Files { ..valid, sections: sections.replace("room", "extra") })
     == "sections.csv: two columns have the same name, on line 1"
 }

@@ -167,7 +167,7 @@ test "a column that might have been meant for `extra` gets a warning" with scena
     expect run_command("report t -n 5") == CommandResult {
       ..plain_report,
       stderr: `odds: sections.csv: ignoring column "extras". A twin's places go in a column "extra".`
-        + "\n",
+        + " Sections to pair go in a column \"partners\".\n",
     }
   })
 }
