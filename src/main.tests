@@ -1109,3 +1109,12 @@ test "each column that's ignored in sections.csv gets one warning, if an optiona
     }
   })
 }
+
+test "two ignored columns may have the same name" with scenarios {
+  with_term(() => {
+    without = run_command("lottery t 1")
+    write_file("t/groups.csv", "group,note,Note\nSeniors,,\nJuniors,,\n")
+    stderr = warnings("groups.csv", ["note", "note"], "The first row chooses first.")
+    expect run_command("lottery t 1") == CommandResult { ..without, stderr }
+  })
+}
