@@ -270,6 +270,14 @@ test "a timetable is read as written, unless it runs over a line break" (
   }
 }
 
+test "repeating an ignored column moves no mistake's line, and hides no repeat of one that's read" {
+  header = "\u{feff}\n\"a\nb\",student,group,required,timetables,\"a\nb\""
+  expect refusal(Files { ..valid, students: "{header}\n,Bo,Seniors,,,\n,Cy,Staff,,," })
+    == `students.csv: line 6: there is no group "Staff"`
+  expect refusal(Files { ..valid, groups: "a,a,group,Group\n,,Seniors,Juniors" })
+    == "groups.csv: two columns have the same name, on line 1"
+}
+
 test "a file that isn't the right table is refused" {
   expect refusal(Files { ..valid, groups: each("", "group\n") }) == "groups.csv: there are no rows"
   expect refusal(Files { ..valid, groups: "name\nSeniors\n" })

@@ -899,7 +899,7 @@ fn add_ignored(file: Str, known: [Str], columns: [Column]) -> List<Text> {
   var names = List<Text>()
   for column in columns {
     name = column.heading.trim().lower_ascii()
-    if known.has(name) or names.has(name) { continue }
+    if known.has(name) { continue }
     names.insert(if column.goes_first { 0 } else { names.size }, name)
     for at in 0..lines.size {
       cell = quoted(if at == 0 { column.heading } else { column.cell })
@@ -1116,5 +1116,24 @@ test "two ignored columns may have the same name" with scenarios {
     write_file("t/groups.csv", "group,note,Note\nSeniors,,\nJuniors,,\n")
     stderr = warnings("groups.csv", ["note", "note"], "The first row chooses first.")
     expect run_command("lottery t 1") == CommandResult { ..without, stderr }
+  })
+}
+
+test "an ignored column never changes the output or the exit code, even if it's repeated" (
+  columns: List<Column>,
+) with scenarios {
+  (file, known) = each(
+    ("t/groups.csv", "group"),
+    ("t/sections.csv", "section course capacity meets extra partners"),
+    ("t/students.csv", "student group required timetables"),
+  )
+  with_term(() => {
+    without = commands.map(command => run_command(command))
+    again = columns.map(column => Column { ..column, heading: column.heading.upper_ascii() })
+    _ = add_ignored(file, known.words().list(), columns + again)
+    for at, command in commands {
+      done = run_command(command)
+      expect done.exit_code == 0 and done.stdout == without[at].stdout
+    }
   })
 }
