@@ -26,6 +26,7 @@
 18. No term is run that has a space, control or formatting character in a section's or course's name,
     or a line break between two sections of one timetable.
 19. The "Places" shown for a twin are exactly how many more its section has once that twin is open.
+20. A column that's ignored never changes standard output or the exit code.
 
 ## Other rules
 - A timetable is taken whole or not at all. A student with none open gets no classes, and so misses
@@ -37,6 +38,9 @@
   "24-hour". For a single-digit hour from 1 to 7, it shows both meanings, as in `01:00 or 13:00`.
 - A timetable may have two sections of one course, but naming a section twice is a mistake in the
   file. So are an unknown or repeated name, a required course with no section, and a file with no rows.
+- Ignored columns may share a name or have none, and each gets its own warning, which names it in lower
+  case. Repeating a column that's read is a mistake in the file. A term that's refused for a mistake in
+  a file gets no warnings.
 - "Sections that fill first" are ranked by how many turns they spend full, over all the lotteries.
   "Around turn" is the average over the lotteries in which it filled. One with no places isn't listed.
 - An added section is a twin of a listed one, with the same course and times. It serves every

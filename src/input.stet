@@ -250,10 +250,34 @@ fn Piece.parse(catalog: Catalog, header: Str, rows: Str, lines_skipped: Size) ->
   piece
 }
 
+fn column_name(heading: Str) -> Text { heading.trim().lower_ascii() }
+
+// A reader whose `row` has the headings as they were written.
 fn read_header(text: Str) -> csv.Reader {
-  var reader = csv.named_reader(text, ',')
-  reader.rename_columns(name => name.trim().lower_ascii())
+  var reader = csv.reader(text, ',')
+  _ = reader.next()
   reader
+}
+
+// A named reader refuses a repeated heading, even if nothing reads its columns. So if ignored
+// columns share a name, this returns the text with each ignored column's number after its heading.
+fn number_ignored_columns<Row: csv.Csv>(text: Str) -> Text? {
+  (header, known) = (read_header(text), csv.column_names<Row>())
+  var ignored = Set<Text>(), changes = List<csv.Change>()
+  for at, heading in header.row {
+    name = column_name(heading)
+    if heading.is_empty() or known.has(name) { continue }
+    ignored.add(name)
+    changes.push(:set(header.row_number, at, "{heading} ({at + 1})"))
+  }
+
+  if ignored.size == changes.size { return none }
+  end = header_size(text) else text.size
+  numbered = csv.with_changes(text[..end], csv.Writer.for_programs(','), changes) catch _ {
+    panic("the header was just read")
+  }
+
+  numbered + text[end..]
 }
 
 // A warning for each ignored column that may have been meant to count. The files have to be ones
@@ -263,7 +287,7 @@ pub fn column_warnings(groups: Str, sections: Str) -> List<Text> {
     var warnings = ignoring<GroupRow>("groups.csv", groups, "The first row chooses first.")
 
     // If an optional column is absent, any column that isn't read may have been meant for it.
-    present = read_header(sections).names
+    present = read_header(sections).row.map(column_name)
     absent = OptionalColumn.all.filter(column => not present.has(column.name))
     if not absent.is_empty() {
       advice = absent.map(column => column.advice).join(" ")
@@ -278,7 +302,8 @@ pub fn column_warnings(groups: Str, sections: Str) -> List<Text> {
 
 fn ignoring<Row: csv.Csv>(file: Str, text: Str, advice: Str) -> List<Text> {
   known = csv.column_names<Row>()
-  read_header(text).names
+  read_header(text).row
+    .map(column_name)
     .filter(name => not known.has(name))
     .map(name => "{file}: ignoring column \"{name}\". {advice}")
 }
@@ -293,7 +318,9 @@ fn each_row<Row: csv.Csv + Owned>(
   optional = OptionalColumn.all.map(column => column.name)
   var line: Size = 0
   {
-    var reader = read_header(text)
+    numbered = number_ignored_columns<Row>(text)
+    var reader = csv.named_reader(numbered else text, ',')
+    reader.rename_columns(column_name)
     while reader.next() {
       line = lines_skipped + reader.line
       handle(
