@@ -388,13 +388,15 @@ fn parse_timetables(text: Str, sections: Names) -> List<Timetable> {
   var timetables = List<Timetable>()
   if text.is_blank() { return timetables }
 
+  // Few cells have one, and it's quicker to search the whole cell than each timetable.
+  has_break = text.has('\n') or text.has('\r')
   for names in text.split('|') {
     rank = timetables.size + 1
     if names.is_blank() {
       fail InvalidRow { message: "timetable {rank} has no sections" }
     }
 
-    if names.trim().bytes.find_in(line_breaks) is not none {
+    if has_break and names.trim().bytes.find_in(line_breaks) is not none {
       fail InvalidRow {
         message: "timetable {rank} has a line break in it. Put | between timetables.",
       }
