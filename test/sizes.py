@@ -32,6 +32,7 @@ MANY = range(500_000)
 check("students", ["G"], AT_ONCE, (f"s{i},G,ART,A B|A" for i in MANY))
 check("groups", (f"G{i}" for i in MANY), AT_ONCE, (f"s{i},G{i},ART,A" for i in MANY))
 check("sections", ["G"], (f"S{i},C{i},1,," for i in MANY), [f"s,G,C0,S{MANY[-1]}"])
+check("columns", ["G"], ["A,ART,1,," + "," * 100_000], ["s,G,ART,A"], ",note" * 100_000)
 check("timetables", ["G"], AT_ONCE, (f"{s},G,ART," + "|".join("A" for _ in MANY) for s in "st"))
 check("clashes", ["G"], AT_ONCE, ["s,G,ART," + "|".join("A B|A" for _ in MANY)])
 check("trials", ["G"], [*AT_ONCE, TRIAL], ["s,G,ART," + "T B|T|" * len(MANY) + "A"])
