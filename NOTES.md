@@ -1,5 +1,10 @@
 # Notes
 
+## Open questions
+- Should names that only look alike be refused too? Rule 18 leaves out a few invisible characters, such
+  as the variation selector U+FE0F, and an accent can be written as one character or two. For now, either
+  still makes a second course with no warning.
+
 ## Rules that must always hold
 1. No section is given more students than it has places.
 2. No student is given two classes that meet at the same time.

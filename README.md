@@ -222,7 +222,9 @@ failed check stops the program. The claims of Stet's own libraries are assumed.
 
 **Only tested:**
 - Reading the files: that each row becomes the right section or student, once and in order, and that
-  a term with a mistake, such as a time written `1:00`, is refused.
+  a term with a mistake, such as a time written `1:00` or a line break inside a timetable, is refused.
+  Every Unicode character is tried in a section's and a course's name.
+- That ignored columns get their warnings, and never change standard output or the exit code.
 - Reading the arguments: that every command applies the raise and each valid `--add` exactly once, and
   refuses a wrong `--raise`.
 - That partners change nothing but a plan.
@@ -231,8 +233,9 @@ failed check stops the program. The claims of Stet's own libraries are assumed.
   Also that its "Still miss" and "After" are what `report` gives. A separate Python script makes whole
   plans again.
 - Sharing the lotteries out and adding them up, and that the totals are the same on any number of cores.
-- Turning the totals into chances, missed courses, margins and rankings, and printing them. A separate
-  Python script works out every table again, on small random terms.
+- Turning the totals into chances, missed courses, margins and rankings, and printing them, with the
+  "Places" that each twin opens. A separate Python script works out every table again, on small random
+  terms.
 - Keeping each student's first choice and counting how often they get it, and so that trial sections
   change nobody's chances. Generated terms are run with and without them, and with twins in place of
   higher capacities, both with a raise and without.
