@@ -1,5 +1,6 @@
 #!/usr/bin/env python3
 """Runs the built program on lopsided terms, where work that grows as a square would take minutes."""
+import concurrent.futures
 import os
 import pathlib
 import subprocess
@@ -20,10 +21,15 @@ def check(name, groups, sections, students, more_columns="", added=(), options=(
         ("students", ["student,group,required,timetables", *students]),
     ]:
         (folder / f"{file}.csv").write_text("\n".join(rows))
-    for command, *flags in COMMANDS:
+
+    def run(command, *flags):
         arguments = [os.environ["PROGRAM"], command, name, *flags, *(f"--add={s}" for s in added)]
         arguments += options
         subprocess.run(arguments, check=True, capture_output=True, timeout=SECONDS)
+
+    with concurrent.futures.ThreadPoolExecutor(2) as pool:
+        for started in [pool.submit(run, *command) for command in COMMANDS]:
+            started.result()
 
 
 AT_ONCE = ["A,ART,1,Mon 09:00-10:00,", "B,BIO,1,Mon 09:00-10:00,"]

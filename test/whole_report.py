@@ -9,6 +9,7 @@ import collections
 import csv
 import itertools
 import math
+import multiprocessing
 import os
 import random
 import statistics
@@ -221,8 +222,19 @@ def check(seed, count, top):
         check_plan(flags, term, students, orders, partners, rng.randint(1, 7))
 
 
+def check_seeds(seeds):
+    """Runs in a process and a folder of its own."""
+    os.mkdir(f"from_{seeds[0]}")
+    os.chdir(f"from_{seeds[0]}")
+    for seed in seeds:
+        check(seed, count=[1, 17, 101][seed % 3], top=[2, 99][seed % 2])
+    return steps_checked, raised_trials_checked
+
+
 steps_checked, raised_trials_checked = collections.Counter(), collections.Counter()
-for seed in range(60):
-    check(seed, count=[1, 17, 101][seed % 3], top=[2, 99][seed % 2])
-assert steps_checked[1] and steps_checked[2], steps_checked
-assert raised_trials_checked[1] and raised_trials_checked[2], raised_trials_checked
+if __name__ == "__main__":
+    with multiprocessing.Pool(2, maxtasksperchild=1) as pool:
+        halves = pool.map(check_seeds, [range(30), range(30, 60)])
+    for first, second in zip(*halves):
+        checked = first + second
+        assert checked[1] and checked[2], halves
