@@ -1137,3 +1137,176 @@ test "an ignored column never changes the output or the exit code, even if it's 
     }
   })
 }
+
+test "ignored columns may come first, be repeated or have no name, in all three files"
+    with scenarios {
+  with_term(() => {
+    write_file("t/groups.csv", "\u{feff}Note,Group,note\r\nx,G1,y\r\n,G2,\r\n")
+    write_file(
+      "t/sections.csv",
+      "room,Section,Course,Capacity,Meets,ROOM,,\n1,A1,ART,1,,2,,\n3,A2,ART,1,,4,,\n",
+    )
+    write_file(
+      "t/students.csv",
+      "id,student,group,required,timetables,id\n7,s2,G2,ART,A1 | A2,7\n8,s1,G1,ART,A1 | A2,8\n",
+    )
+    week = prints("""
+      turn,student,group,rank,sections,missing
+      1,s1,G1,1,A1,
+      2,s2,G2,2,A2,
+      """)
+    advice = `A twin's places go in a column "extra". Sections to pair go in a column "partners".`
+    expect run_command("lottery t 1") == CommandResult {
+      ..week,
+      stderr: warnings("groups.csv", ["note", "note"], "The first row chooses first.")
+        + warnings("sections.csv", ["room", "room", "", ""], advice),
+    }
+  })
+}
+
+test "a repeated column that's read is refused, with no warnings and before a wrong --add"
+    with scenarios {
+  with_term(() => {
+    write_rows([], ["s1,Seniors,ART,A1"])
+    write_file(
+      "t/sections.csv",
+      "section,course,capacity,meets,note,note,extra,Extra\nA1,ART,1,,,,1,2",
+    )
+    expect run_command("students t --add X") == CommandResult {
+      exit_code: 1,
+      stderr: "odds: sections.csv: two columns have the same name, on line 1\n",
+    }
+  })
+}
+
+test "a student's name is kept safe from a spreadsheet, and courses differ by their capitals"
+    with scenarios {
+  with_term(() => {
+    write_file("t/groups.csv", "group\nG1\nG2\nG3\n")
+    write_rows(
+      ["A1,ART,1,Mon 09:00-10:00,", "A2,Art,2,Mon 10:00-11:00,", "A3,Art,1,Mon 11:00-24:00,"],
+      ["=1+1,G1,ART Art,A1 A2", `"Lee, Ann",G2,ART Art,A1 A2 | A2 A3`, "s3,G3,,"],
+    )
+    expect run_command("lottery t 1") == prints("""
+      turn,student,group,rank,sections,missing
+      "1","'=1+1","G1","1","A1 A2",""
+      2,"Lee, Ann",G2,2,A2 A3,ART
+      3,s3,G3,,,
+      """)
+  })
+}
+
+test "a report may have one lottery, an empty group and nothing to rank" with scenarios {
+  with_term(() => {
+    write_file("t/groups.csv", "group\nG1\nG2\n")
+    write_rows(["A1,ART,2,,"], ["s1,G2,ART,A1"])
+    expect run_command("report t -n 1") == prints("""
+      1 student, 1 section, 1 lottery
+      Students who miss a required course, on average: 0.00
+      Each chance is good to about 98.0 points, 19 times in 20.
+
+      Each group's chances:
+      Group  Students  First choice  No timetable  Miss required
+      G2            1          100%            0%             0%
+
+      Students most at risk: none
+
+      Required courses missed most: none
+
+      Sections that fill first: none
+
+      Added sections that would rescue the most students: none
+      """)
+  })
+}
+
+test "on a tie, a plan takes single twins in the file's order, and then a pair" with scenarios {
+  with_term(() => {
+    write_file("t/groups.csv", "group\nG1\nG2\nG3\nG4\nG5\nG6\nG7\nG8\n")
+    write_rows(
+      [],
+      [
+        "s1,G1,LEC LAB,LEC LAB",
+        "s2,G2,LEC LAB,LEC LAB",
+        "s3,G3,LEC LAB,LEC LAB",
+        "s4,G4,C,C",
+        "s5,G5,C,C",
+        "s6,G6,D,D",
+        "s7,G7,D,D",
+        "s8,G8,,",
+      ],
+    )
+    write_file(
+      "t/sections.csv",
+      """
+        section,course,capacity,meets,extra,partners
+        LEC,LEC,1,,2,LAB LAB
+        LAB,LAB,1,,2,LEC
+        D,D,1,,,
+        C,C,1,,,
+        """,
+    )
+    expect run_command("plan t 4 -n 100") == prints("""
+      8 students, 4 sections, 100 lotteries
+      Students who miss a required course, on average: 4.00
+      Each chance is good to about 9.8 points, 19 times in 20.
+
+      Sections to add:
+      Twin of  Places  Rescued  Displaced  Net gain  Margin  Still miss
+      D            +1     1.00       0.00      1.00   ±0.00        3.00
+      C            +1     1.00       0.00      1.00   ±0.00        2.00
+      LEC LAB   +2 +2     2.00       0.00      2.00   ±0.00        0.00
+
+      Each group's chance of missing a required course:
+      Group  Students  Before  After
+      G1            1      0%     0%
+      G2            1    100%     0%
+      G3            1    100%     0%
+      G4            1      0%     0%
+      G5            1    100%     0%
+      G6            1      0%     0%
+      G7            1    100%     0%
+      G8            1      0%     0%
+      """)
+  })
+}
+
+test "with a raise, a trial's twin may pass 32,767 places, and leave no room for another"
+    with scenarios {
+  with_term(() => {
+    write_file("t/groups.csv", "group\nG1\nG2\n")
+    write_rows(["A,A,32766,,32767", "T,T,0,,32767"], ["s1,G1,A,A", "s2,G2,A T,A T | A"])
+    expect run_command("lottery t 1 --add T --add T --raise 1") == CommandResult {
+      exit_code: 2,
+      stderr: "odds: with its twins, \"T\" would have more than 65,534 places\n",
+    }
+
+    expect run_command("plan t 2 --add A --raise 1 -n 100") == prints("""
+      2 students, 2 sections, 100 lotteries
+      Capacities raised by: 1
+      With twins of: A
+      Students who miss a required course, on average: 1.00
+      Each chance is good to about 9.8 points, 19 times in 20.
+
+      Sections to add:
+      Twin of  Places  Rescued  Displaced  Net gain  Margin  Still miss
+      T        +32768     1.00       0.00      1.00   ±0.00        0.00
+
+      Each group's chance of missing a required course:
+      Group  Students  Before  After
+      G1            1      0%     0%
+      G2            1    100%     0%
+      """)
+  })
+}
+
+test "a missing file is reported before a mistake in another" with scenarios {
+  with_term(() => {
+    write_file("u/groups.csv", "group\n")
+    write_file("u/sections.csv", "section,course,capacity,meets\nA1,ART,1,\n")
+    expect run_command("verify u") == CommandResult {
+      exit_code: 2,
+      stderr: "odds: \"u/students.csv\": no such file or folder\n",
+    }
+  })
+}
