@@ -17,7 +17,7 @@ fn Draft.chances(self, seed: Int, added: [u32] = [], raise: Raise = 0) -> Chance
   for id, list in @lists { rows.add("P{id},G{id % 2},C{id % 3},{list.join("|")}\n") }
   var unread: Text? = rows
   sections = "section,course,capacity,meets,extra\n" + @sections.join("\n")
-  var roster = input.parse("group\nG0\nG1\n", sections, () => unread.take())
+  var roster = input.parse("group\nG0\nG1\n", sections, () => unread.take()).roster
   roster.raise(raise)
   for id in added { roster.add_twins([id]) }
   tally.run(Frozen.of(roster), Request { seed, count: 20 }).chances

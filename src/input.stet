@@ -28,6 +28,9 @@ fn invalid_row(file: Str, line: Size, problem: InvalidRow) -> InvalidFile {
 
 fn no_rows(file: Str) -> InvalidFile { InvalidFile { file, message: "there are no rows" } }
 
+// There's a warning for each ignored column that may have been meant to count.
+pub data Parsed { roster: Roster, warnings: List<Text> }
+
 // students.csv is by far the largest file, so it's never held whole. `next_students` returns it a
 // part at a time, and then none.
 pub fn parse<E>(
@@ -35,11 +38,13 @@ pub fn parse<E>(
   sections: Str,
   piece_size: PieceSize = 32_768,
   next_students: fn() -> Text? fails E,
-) -> Roster {
+) -> Parsed {
   catalog = Catalog.parse(groups, sections)
   students = parse_in_pieces(catalog, piece_size, next_students)
   if students.count() == 0 { fail no_rows(students_file) }
-  Roster.new(catalog.groups.ids.keys(), catalog.courses.ids.keys(), catalog.sections, students)
+  roster =
+    Roster.new(catalog.groups.ids.keys(), catalog.courses.ids.keys(), catalog.sections, students)
+  Parsed { roster, warnings: catalog.warnings }
 }
 
 // Reads the rows in order, and packs nothing, so that `verify` has something to check `parse` by.
@@ -47,7 +52,7 @@ pub fn parse_plainly(groups: Str, sections: Str, students: Str) -> Term {
   catalog = Catalog.parse(groups, sections)
   var parsed = Term.new(catalog.groups.ids.keys(), catalog.courses.ids.keys(), catalog.sections)
   var names = Names { kind: "student" }
-  each_row(students_file, students, (row: StudentRow, _line: Size) => {
+  each_student_row(students, (row, _) => {
     names.define(row.student)
     parsed.add_student(catalog.parse_student(row))
   })

@@ -6,16 +6,20 @@ import ./term { Pair }
 data Files { groups: Text, sections: Text, students: Text }
 
 // students.csv arrives a character at a time.
-fn in_pieces(files: Files, piece_size: PieceSize = 1) -> Roster {
+fn parse_files(files: Files, piece_size: PieceSize = 1) -> Parsed {
   var rest = files.students.char_list().reversed()
   parse(files.groups, files.sections, piece_size, () => rest.pop().map(next => "{next}"))
+}
+
+fn in_pieces(files: Files, piece_size: PieceSize = 1) -> Roster {
+  parse_files(files, piece_size).roster
 }
 
 // The plain way, which reads the whole file in order.
 fn whole(files: Files) -> Roster {
   catalog = Catalog.parse(files.groups, files.sections)
   var students = Students.new(), names = Names { kind: "student" }
-  each_row(students_file, files.students, (row: StudentRow, _line: Size) => {
+  each_student_row(files.students, (row, _) => {
     names.define(row.student)
     students.add(catalog.sections, catalog.parse_student(row))
   })
@@ -58,14 +62,15 @@ test "the extra column, a student's requirements and their timetables are option
 
 test "a column's name may be in any case, and other columns are ignored" {
   sections = "Section, COURSE ,room,Capacity,Meets,Extra\nA1,ART,101,2,,7\n"
-  term = in_pieces(Files {
+  parsed = parse_files(Files {
     groups: "Group\nSeniors\n",
     sections,
     students: "Student,Group,Required,Timetables\nBo,Seniors,ART,A1\n",
-  }).unpack()
+  })
 
-  expect term.sections == [Section { name: "A1", course: 0, capacity: 2, extra: 7, meetings: [] }]
-  expect column_warnings(valid.groups, sections)
+  expect parsed.roster.unpack().sections
+    == [Section { name: "A1", course: 0, capacity: 2, extra: 7, meetings: [] }]
+  expect parsed.warnings
     == [`sections.csv: ignoring column "room". Sections to pair go in a column "partners".`]
   expect refusal(Files { ..valid, sections: sections.replace("room", "extra") })
     == "sections.csv: two columns have the same name, on line 1"
@@ -164,7 +169,7 @@ test "each pair comes once, in the file's order, however it's named" {
     with_partners("B1 B1 A2", "B1 A1", "A2 A1 A2"),
   )
   expect term.pairs(in_pieces(files).sections) == [Pair(0, 1), Pair(0, 2), Pair(1, 2)]
-  expect column_warnings(files.groups, files.sections) == []
+  expect parse_files(files).warnings == []
 }
 
 test "a partner has to be another section" {
@@ -282,6 +287,8 @@ test "a file that isn't the right table is refused" {
   expect refusal(Files { ..valid, groups: each("", "group\n") }) == "groups.csv: there are no rows"
   expect refusal(Files { ..valid, groups: "name\nSeniors\n" })
     == "groups.csv: group: there's no column with this name (no field matches 'name'), on line 2"
+  expect refusal(Files { ..valid, groups: "name,,\nSeniors,,\n" })
+    .contains("matches 'name' or '' or '')")
   expect refusal(Files { ..valid, groups: "group\n\"Seniors\n" })
     == "groups.csv: a quote isn't closed, on line 2"
 }

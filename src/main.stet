@@ -71,13 +71,14 @@ fn read_roster(folder: cli.File) -> Roster {
   groups = io.read_text("{folder.path()}/groups.csv")
   sections = io.read_text("{folder.path()}/sections.csv")
   var students = TextFile { file: io.open("{folder.path()}/students.csv") }
-  roster = input.parse(groups, sections, () => students.next()) catch input.InvalidFile(problem) {
+  parsed = input.parse(groups, sections, () => students.next()) catch input.InvalidFile(problem) {
     // A file that can't be read is reported before any mistake in one.
     while students.next() is not none {}
     fail problem
   }
 
-  for warning in input.column_warnings(groups, sections) { warn(warning) }
+  input.Parsed { roster, warnings } = take parsed
+  for warning in warnings { warn(warning) }
 
   for (_, clash) in roster.students.clashes {
     (a, b) = (roster.sections[clash.sections.0].name, roster.sections[clash.sections.1].name)

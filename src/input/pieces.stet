@@ -81,7 +81,7 @@ fn Piece.parse(catalog: Catalog, header: Str, rows: Str, lines_skipped: Size) ->
   claim result.students.suit(catalog.sections)
 
   var piece = Piece { lines: rows.bytes.count(byte => byte == '\n') }
-  each_row(students_file, header + rows, lines_skipped, (row: StudentRow, line: Size) => {
+  each_student_row(header + rows, lines_skipped, (row, line) => {
     piece.names.push((row.student, line))
     piece.students.add(catalog.sections, catalog.parse_student(row))
   }) catch e {

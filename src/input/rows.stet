@@ -39,16 +39,22 @@ fn Names.id_list(self, names: Str) -> List<u32> {
 }
 
 // What the rows of students.csv refer to.
-type Catalog { groups: Names, courses: Names, section_names: Names, sections: List<Section> }
+type Catalog {
+  groups: Names,
+  courses: Names,
+  section_names: Names,
+  sections: List<Section>,
+  warnings: List<Text>,  // About the columns that were ignored.
+}
 
 fn Catalog.parse(group_rows: Str, section_rows: Str) -> Catalog {
   var groups = Names { kind: "group" }
-  each_row(groups_file, group_rows, (row: GroupRow, _line: Size) => groups.define(row.group))
+  group_warnings = each_group_row(group_rows, (row, _) => groups.define(row.group))
   if groups.ids.is_empty() { fail no_rows(groups_file) }
 
   var courses = Names { kind: "course" }, section_names = Names { kind: "section" }
   var sections = List<Section>(), partner_cells = List<PartnerCell>()
-  each_row(sections_file, section_rows, (row: SectionRow, line: Size) => {
+  section_warnings = each_section_row(section_rows, (row, line) => {
     section_names.define(row.section)
     if row.partners is some(names) {
       partner_cells.push(PartnerCell { line, section: u32(sections.size), names })
@@ -64,7 +70,7 @@ fn Catalog.parse(group_rows: Str, section_rows: Str) -> Catalog {
     }
   }
 
-  Catalog { groups, courses, section_names, sections }
+  Catalog { groups, courses, section_names, sections, warnings: group_warnings + section_warnings }
 }
 
 // A partner may come later in the file, so these wait until every row has been read.
