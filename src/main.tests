@@ -3,32 +3,54 @@ import ./made_up { quoted }
 
 // Sam always takes one of ART-1's two places. If Ann is next she takes the other, and Bo falls back
 // on BIO-1 alone. If Bo is next, Ann falls back on ART-2.
-const sections = """
-  section,course,capacity,meets
-  ART-1,ART,2,Mon 09:00-10:00
-  ART-2,ART,1,Tue 09:00-10:00
-  BIO-1,BIO,5,Tue 09:30-10:30
-  """
+const sample_sections: List<Text> = [
+  "ART-1,ART,2,Mon 09:00-10:00",
+  "ART-2,ART,1,Tue 09:00-10:00",
+  "BIO-1,BIO,5,Tue 09:30-10:30",
+]
 
-const students = """
-  student,group,required,timetables
-  Ann,Juniors,ART,ART-1 | ART-2
-  Bo,Juniors,ART BIO,ART-1 BIO-1 | BIO-1
-  Sam,Seniors,ART,ART-1
-  """
+const sample_students: List<Text> = [
+  "Ann,Juniors,ART,ART-1 | ART-2",
+  "Bo,Juniors,ART BIO,ART-1 BIO-1 | BIO-1",
+  "Sam,Seniors,ART,ART-1",
+]
 
+// Each of the five commands, on the term in t.
+const commands: List<Text> = [
+  "report t -n 20", "plan t 2 -n 20", "students t -n 20", "lottery t 5", "verify t -n 20",
+]
+
+// Runs the scene with the sample term in the folder t.
 fn with_term(scene: fn()) {
   scenarios.run(
     main,
     autostart: false,
     files: [
       ("t/groups.csv", "group\nSeniors\nJuniors\n"),
-      ("t/sections.csv", sections),
-      ("t/students.csv", students),
+      ("t/sections.csv", sections_csv(sample_sections, after_meets: "")),
+      ("t/students.csv", students_csv(sample_students)),
     ],
     scene,
   )
 }
+
+// The groups are G1, G2 and so on.
+fn write_numbered_groups(count: Size) {
+  write_file("t/groups.csv", "group\n" + List.filled_by(count, at => "G{at + 1}\n").join(""))
+}
+
+// `after_meets` is the rest of the header.
+fn write_sections(rows: [Text], after_meets: Str = ",extra") {
+  write_file("t/sections.csv", sections_csv(rows, after_meets))
+}
+
+fn write_students(rows: [Text]) { write_file("t/students.csv", students_csv(rows)) }
+
+fn sections_csv(rows: [Text], after_meets: Str) -> Text {
+  "section,course,capacity,meets{after_meets}\n" + rows.join("\n")
+}
+
+fn students_csv(rows: [Text]) -> Text { "student,group,required,timetables\n" + rows.join("\n") }
 
 fn prints(lines: Str) -> CommandResult { CommandResult { stdout: "{lines}\n" } }
 
@@ -52,7 +74,7 @@ test "one lottery, with and without an added section" with scenarios {
 
 test "a timetable that clashes is skipped, with a warning" with scenarios {
   with_term(() => {
-    write_file("t/students.csv", "student,group,required,timetables\nBo,Juniors,,ART-2 BIO-1|BIO-1")
+    write_students(["Bo,Juniors,,ART-2 BIO-1|BIO-1"])
     expect run_command("lottery t 1") == CommandResult {
       stdout: "turn,student,group,rank,sections,missing\n1,Bo,Juniors,2,BIO-1,\n",
       stderr: "odds: skipping timetable 1 of Bo: ART-2 clashes with BIO-1\n",
@@ -63,7 +85,7 @@ test "a timetable that clashes is skipped, with a warning" with scenarios {
 test "a warning is one line, whatever is in the names" with scenarios {
   with_term(() => {
     row = "\"Bo\n\u{1b}[8m\",Juniors,,ART-2 BIO-1"
-    write_file("t/students.csv", "student,group,required,timetables\n{row}")
+    write_students([row])
     expect run_command("lottery t 1").stderr
       == `odds: skipping timetable 1 of Bo\x0a\x1b[8m: ART-2 clashes with BIO-1` + "\n"
   })
@@ -145,16 +167,14 @@ test "the report" with scenarios {
   })
 }
 
-// The sections, with a column that rules out every twin.
-fn with_last_column(heading: Str) -> Text {
-  var lines = sections.lines().map(line => "{line},0")
-  lines[0] = "section,course,capacity,meets,{heading}"
-  lines.join("\n")
+// The sample's sections, with a column that would rule out every twin.
+fn write_zeros_under(heading: Str) {
+  write_sections(sample_sections.map(row => "{row},0"), after_meets: ",{heading}")
 }
 
 test "a twin is ruled out even if the heading has a capital" with scenarios {
   with_term(() => {
-    write_file("t/sections.csv", with_last_column("Extra"))
+    write_zeros_under("Extra")
     done = run_command("report t -n 5")
     expect done.stdout.ends_with("rescue the most students: none\n") and done.stderr == ""
   })
@@ -163,7 +183,7 @@ test "a twin is ruled out even if the heading has a capital" with scenarios {
 test "a column that might have been meant for `extra` gets a warning" with scenarios {
   with_term(() => {
     plain_report = run_command("report t -n 5")
-    write_file("t/sections.csv", with_last_column("extras"))
+    write_zeros_under("extras")
     expect run_command("report t -n 5") == CommandResult {
       ..plain_report,
       stderr: `odds: sections.csv: ignoring column "extras". A twin's places go in a column "extra".`
@@ -174,7 +194,7 @@ test "a column that might have been meant for `extra` gets a warning" with scena
 
 test "the twins' sizes are never ignored in silence" (heading: Text) with scenarios {
   with_term(() => {
-    write_file("t/sections.csv", with_last_column(quoted(heading)))
+    write_zeros_under(quoted(heading))
     done = run_command("report t -n 5")
     is_obeyed = done.stdout.ends_with("rescue the most students: none\n")
     expect is_obeyed == done.stderr.is_empty()
@@ -183,7 +203,7 @@ test "the twins' sizes are never ignored in silence" (heading: Text) with scenar
 
 test "a twin with no places can't be added" with scenarios {
   with_term(() => {
-    write_file("t/sections.csv", with_last_column("extra"))
+    write_zeros_under("extra")
     expect run_command("lottery t 5 --add ART-1") == CommandResult {
       exit_code: 2,
       stderr: "odds: a twin of \"ART-1\" would have no places. Give it some in the column \"extra\".\n",
@@ -197,12 +217,6 @@ test "the lanes are checked against plain runs" with scenarios {
   })
 }
 
-// Replaces the term's sections and students with these rows.
-fn write_rows(section_rows: [Str], student_rows: [Str]) {
-  write_file("t/sections.csv", "section,course,capacity,meets,extra\n" + section_rows.join("\n"))
-  write_file("t/students.csv", "student,group,required,timetables\n" + student_rows.join("\n"))
-}
-
 test "every command refuses an afternoon class on the 12-hour clock" with scenarios {
   (meets, advice) = each(
     ("Tue Thu 1:00-2:15", "01:00 or 13:00"),
@@ -210,18 +224,9 @@ test "every command refuses an afternoon class on the 12-hour clock" with scenar
     ("Mon 09:00-09:50; Wed 7:30-8:45", "07:30 or 19:30"),
   )
   with_term(() => {
-    write_rows(
-      ["A-1,A,5,Tue Thu 12:30-13:45,", "B-1,B,5,{meets},"],
-      ["s1,Seniors,A B,A-1 B-1 | A-1"],
-    )
-    for command in [
-      "report t",
-      "plan t 2",
-      "students t",
-      "lottery t 1",
-      "lottery t 1 --add A-1",
-      "verify t",
-    ] {
+    write_sections(["A-1,A,5,Tue Thu 12:30-13:45,", "B-1,B,5,{meets},"])
+    write_students(["s1,Seniors,A B,A-1 B-1 | A-1"])
+    for command in commands + ["lottery t 1 --add A-1"] {
       expect run_command(command) == CommandResult {
         exit_code: 1,
         stderr: "odds: sections.csv: line 3: times are 24-hour, so write {advice} in \"{meets}\"\n",
@@ -233,20 +238,18 @@ test "every command refuses an afternoon class on the 12-hour clock" with scenar
 test "morning and night classes still run, and still clash" with scenarios {
   with_term(() => {
     write_file("t/groups.csv", "group\nSeniors\nJuniors\nSophomores\n")
-    write_rows(
-      [
-        "A-1,A,5,Mon 8:00-9:15,",
-        "B-1,B,5,Mon 07:30-08:20,",
-        "C-1,C,5,Tue 01:00-02:15,",
-        "D-1,D,5,Tue 13:00-14:15,",
-        "E-1,E,5,Tue 0:30-01:30,",
-      ],
-      [
-        "s1,Seniors,A B,A-1 B-1 | A-1",
-        "s2,Juniors,C D,C-1 D-1 | C-1",
-        "s3,Sophomores,C E,C-1 E-1 | E-1",
-      ],
-    )
+    write_sections([
+      "A-1,A,5,Mon 8:00-9:15,",
+      "B-1,B,5,Mon 07:30-08:20,",
+      "C-1,C,5,Tue 01:00-02:15,",
+      "D-1,D,5,Tue 13:00-14:15,",
+      "E-1,E,5,Tue 0:30-01:30,",
+    ])
+    write_students([
+      "s1,Seniors,A B,A-1 B-1 | A-1",
+      "s2,Juniors,C D,C-1 D-1 | C-1",
+      "s3,Sophomores,C E,C-1 E-1 | E-1",
+    ])
     week = prints("""
       turn,student,group,rank,sections,missing
       1,s1,Seniors,2,A-1,B
@@ -263,10 +266,8 @@ test "morning and night classes still run, and still clash" with scenarios {
 
 test "a trial section costs no first choice, but keeps its rank and its twin" with scenarios {
   with_term(() => {
-    write_rows(
-      ["A-1,A,1,Mon 09:00-09:50,0", "A-T,A,0,Tue 09:00-09:50,1"],
-      ["s1,Seniors,A,A-T | A-1", "s2,Juniors,A,A-T | A-1"],
-    )
+    write_sections(["A-1,A,1,Mon 09:00-09:50,0", "A-T,A,0,Tue 09:00-09:50,1"])
+    write_students(["s1,Seniors,A,A-T | A-1", "s2,Juniors,A,A-T | A-1"])
     expect run_command("report t -n 100") == prints("""
       2 students, 2 sections, 100 lotteries
       Students who miss a required course, on average: 1.00
@@ -309,26 +310,24 @@ test "a trial section costs no first choice, but keeps its rank and its twin" wi
 test "a clash or a cancelled section costs the first choice, unless it's in a trial"
     with scenarios {
   with_term(() => {
-    write_rows(
-      [
-        "A-1,A,20,Mon 09:00-09:50,",
-        "A-T,A,0,Tue 09:00-09:50,5",
-        "A-U,A,0,Wed 09:00-09:50,5",
-        "A-X,A,0,Thu 09:00-09:50,",
-        "A-Y,A,0,Fri 09:00-09:50,0",
-        "B-1,B,20,Mon Tue 09:30-10:20,",
-      ],
-      [
-        "s1,Seniors,A,A-T | B-1 A-U | A-1",
-        "s2,Seniors,A,A-X | A-1",
-        "s3,Seniors,A,A-T | A-Y | A-1",
-        "s4,Seniors,A,A-T B-1 | A-1",
-        "s5,Seniors,A,A-T | A-1 B-1 | A-1",
-        "s6,Seniors,A,A-T | A-U",
-        "s7,Seniors,A,A-1 B-1 A-U | A-1",
-        "s8,Seniors,A,A-1 | A-T",
-      ],
-    )
+    write_sections([
+      "A-1,A,20,Mon 09:00-09:50,",
+      "A-T,A,0,Tue 09:00-09:50,5",
+      "A-U,A,0,Wed 09:00-09:50,5",
+      "A-X,A,0,Thu 09:00-09:50,",
+      "A-Y,A,0,Fri 09:00-09:50,0",
+      "B-1,B,20,Mon Tue 09:30-10:20,",
+    ])
+    write_students([
+      "s1,Seniors,A,A-T | B-1 A-U | A-1",
+      "s2,Seniors,A,A-X | A-1",
+      "s3,Seniors,A,A-T | A-Y | A-1",
+      "s4,Seniors,A,A-T B-1 | A-1",
+      "s5,Seniors,A,A-T | A-1 B-1 | A-1",
+      "s6,Seniors,A,A-T | A-U",
+      "s7,Seniors,A,A-1 B-1 A-U | A-1",
+      "s8,Seniors,A,A-1 | A-T",
+    ])
     sheet = prints("""
       student,group,first_choice,no_timetable,misses_required
       s1,Seniors,1.0000,0.0000,0.0000
@@ -351,14 +350,12 @@ test "a clash or a cancelled section costs the first choice, unless it's in a tr
 
 test "each --add opens a twin, and the report prices one more" with scenarios {
   with_term(() => {
-    write_file("t/groups.csv", "group\nG1\nG2\nG3\nG4\nG5\nG6\n")
-    write_rows(
-      ["A-1,A,1,Mon 09:00-10:00,5", "B-1,B,1,Tue 09:00-10:00,"],
-      [
-        "s1,G1,A B,A-1 B-1", "s2,G2,A,A-1", "s3,G3,B,B-1", "s4,G4,B,B-1", "s5,G5,B,B-1",
-        "s6,G6,B,B-1",
-      ],
-    )
+    write_numbered_groups(6)
+    write_sections(["A-1,A,1,Mon 09:00-10:00,5", "B-1,B,1,Tue 09:00-10:00,"])
+    write_students([
+      "s1,G1,A B,A-1 B-1", "s2,G2,A,A-1", "s3,G3,B,B-1", "s4,G4,B,B-1", "s5,G5,B,B-1",
+      "s6,G6,B,B-1",
+    ])
     expect run_command("report t --add B-1 --add A-1 --add B-1") == prints("""
       6 students, 2 sections, 2,000 lotteries
       With twins of: B-1 A-1 B-1
@@ -407,16 +404,18 @@ test "each --add opens a twin, and the report prices one more" with scenarios {
 
 test "a trial section that has been added can be a first choice" with scenarios {
   with_term(() => {
-    write_file("t/groups.csv", "group\nG1\nG2\nG3\nG4\n")
-    write_rows(
-      ["A-1,A,1,Mon 09:00-10:00,", "A-T,A,0,Sat 09:00-10:00,1", "A-U,A,0,Sun 09:00-10:00,1"],
-      [
-        "s1,G1,A,A-U | A-T | A-1",
-        "s2,G2,A,A-U | A-T | A-1",
-        "s3,G3,A,A-U | A-T | A-1",
-        "s4,G4,A,A-U | A-T | A-1",
-      ],
-    )
+    write_numbered_groups(4)
+    write_sections([
+      "A-1,A,1,Mon 09:00-10:00,",
+      "A-T,A,0,Sat 09:00-10:00,1",
+      "A-U,A,0,Sun 09:00-10:00,1",
+    ])
+    write_students([
+      "s1,G1,A,A-U | A-T | A-1",
+      "s2,G2,A,A-U | A-T | A-1",
+      "s3,G3,A,A-U | A-T | A-1",
+      "s4,G4,A,A-U | A-T | A-1",
+    ])
     expect run_command("students t --add A-T --add A-T") == prints("""
       student,group,first_choice,no_timetable,misses_required
       s1,G1,1.0000,0.0000,0.0000
@@ -428,7 +427,7 @@ test "a trial section that has been added can be a first choice" with scenarios 
 }
 
 test "every command refuses a twin that can't be opened, and names its section" with scenarios {
-  command = each("report t", "plan t 2", "students t", "lottery t 1", "verify t")
+  command = each(commands)
   (flags, message) = each(
     ("--add B-1 --add X", `there is no section "X"`),
     (
@@ -441,10 +440,8 @@ test "every command refuses a twin that can't be opened, and names its section" 
     ),
   )
   with_term(() => {
-    write_rows(
-      ["BIG-1,BIG,1,Mon 09:00-10:00,32767", "B-1,B,1,Tue 09:00-10:00,", "C-1,C,0,,"],
-      ["s1,Seniors,BIG,BIG-1"],
-    )
+    write_sections(["BIG-1,BIG,1,Mon 09:00-10:00,32767", "B-1,B,1,Tue 09:00-10:00,", "C-1,C,0,,"])
+    write_students(["s1,Seniors,BIG,BIG-1"])
     expect run_command("{command} {flags}")
       == CommandResult { exit_code: 2, stderr: "odds: {message}\n" }
 
@@ -455,67 +452,62 @@ test "every command refuses a twin that can't be opened, and names its section" 
 }
 
 test "twins may bring a section to exactly 65,534 places" with scenarios {
-  command =
-    each("report t -n 2", "plan t 2 -n 2", "students t -n 2", "lottery t 1", "verify t -n 2")
+  command = each(commands)
   with_term(() => {
-    write_rows(["A-1,A,32767,,", "B-1,B,0,,32767"], ["s1,Seniors,A B,A-1 B-1"])
+    write_sections(["A-1,A,32767,,", "B-1,B,0,,32767"])
+    write_students(["s1,Seniors,A B,A-1 B-1"])
     expect run_command("{command} --add A-1 --add B-1 --add B-1").exit_code == 0
   })
 }
 
-fn write_lecture_and_lab(partners_of_lab: Str) {
-  write_file(
-    "t/sections.csv",
-    """
-      section,course,capacity,meets,extra,partners
-      LEC-1,LEC,1,Mon 09:00-10:00,,LAB-1
-      LAB-1,LAB,1,Tue 14:00-17:00,,{partners_of_lab}
-      """,
-  )
-  write_file("t/students.csv", "student,group,required,timetables\ns1,Seniors,LEC LAB,LEC-1 LAB-1")
-}
-
 test "every command refuses a partner that isn't another section" with scenarios {
-  command = each("report t", "plan t 2", "students t", "lottery t 1", "verify t")
+  command = each(commands)
   (partners, message) = each(
     ("LEC-1 LEC-9", `there is no section "LEC-9"`),
     ("LAB-1", `section "LAB-1" can't be its own partner`),
   )
   with_term(() => {
-    write_lecture_and_lab(partners)
+    write_sections(
+      ["LEC-1,LEC,1,Mon 09:00-10:00,,LAB-1", "LAB-1,LAB,1,Tue 14:00-17:00,,{partners}"],
+      after_meets: ",extra,partners",
+    )
+    write_students(["s1,Seniors,LEC LAB,LEC-1 LAB-1"])
     expect run_command(command)
       == CommandResult { exit_code: 1, stderr: "odds: sections.csv: line 3: {message}\n" }
   })
 }
 
 test "partners change nobody's classes, and get no warning" with scenarios {
-  command = each("report t -n 20", "students t -n 20", "lottery t 5 --add ART-2", "verify t -n 20")
+  command = each(commands.filter(command => not command.starts_with("plan")))
+  flags = each("", " --add ART-2")
   with_term(() => {
-    without = run_command(command)
-    rows = sections.lines()
-    write_file("t/sections.csv", "{rows[0]},partners\n{rows[1]},BIO-1\n{rows[2]},ART-1\n{rows[3]},")
-    expect run_command(command) == without
+    without = run_command(command + flags)
+    rows = sample_sections
+    write_sections(["{rows[0]},BIO-1", "{rows[1]},ART-1", "{rows[2]},"], after_meets: ",partners")
+    expect run_command(command + flags) == without
   })
 }
 
 test "a plan may repeat a section, and ends when nothing gains" with scenarios {
   with_term(() => {
     write_file("t/groups.csv", "group\nSeniors\nVisitors\nJuniors\n")
-    write_rows(
-      ["A-1,A,1,Mon 09:00-10:00,3", "A-2,A,1,Tue 09:00-10:00,3", "B-1,B,2,Wed 09:00-10:00,"],
-      [
-        "s1,Seniors,A,A-1 | A-2",
-        "s2,Seniors,A,A-1 | A-2",
-        "s3,Seniors,A,A-1 | A-2",
-        "s4,Seniors,A,A-1 | A-2",
-        "s5,Seniors,A,A-1 | A-2",
-        "s6,Juniors,B,B-1",
-        "s7,Juniors,B,B-1",
-        "s8,Juniors,B,B-1",
-        "s9,Juniors,B,B-1",
-        "s10,Juniors,B,B-1",
-      ],
-    )
+    write_sections([
+      "A-1,A,1,Mon 09:00-10:00,3",
+      "A-2,A,1,Tue 09:00-10:00,3",
+      "B-1,B,2,Wed 09:00-10:00,",
+    ])
+    write_students([
+      "s1,Seniors,A,A-1 | A-2",
+      "s2,Seniors,A,A-1 | A-2",
+      "s3,Seniors,A,A-1 | A-2",
+      "s4,Seniors,A,A-1 | A-2",
+      "s5,Seniors,A,A-1 | A-2",
+      "s6,Juniors,B,B-1",
+      "s7,Juniors,B,B-1",
+      "s8,Juniors,B,B-1",
+      "s9,Juniors,B,B-1",
+      "s10,Juniors,B,B-1",
+    ])
     expect run_command("plan t 5") == prints("""
       10 students, 3 sections, 2,000 lotteries
       Students who miss a required course, on average: 6.00
@@ -537,33 +529,28 @@ test "a plan may repeat a section, and ends when nothing gains" with scenarios {
 
 test "a plan tries pairs, and starts from the twins of --add" with scenarios {
   with_term(() => {
-    write_file(
-      "t/sections.csv",
-      """
-        section,course,capacity,meets,extra,partners
-        LEC-1,LEC,1,Mon 09:00-10:00,10,
-        LAB-1,LAB,1,Tue 14:00-17:00,4,LEC-1
-        C-1,C,2,Wed 09:00-10:00,,
-        D-1,D,1,Thu 09:00-10:00,,
-        """,
+    write_sections(
+      [
+        "LEC-1,LEC,1,Mon 09:00-10:00,10,",
+        "LAB-1,LAB,1,Tue 14:00-17:00,4,LEC-1",
+        "C-1,C,2,Wed 09:00-10:00,,",
+        "D-1,D,1,Thu 09:00-10:00,,",
+      ],
+      after_meets: ",extra,partners",
     )
-    write_file(
-      "t/students.csv",
-      """
-        student,group,required,timetables
-        s1,Seniors,LEC LAB,LEC-1 LAB-1
-        s2,Seniors,LEC LAB,LEC-1 LAB-1
-        s3,Seniors,LEC LAB,LEC-1 LAB-1
-        s4,Seniors,LEC LAB,LEC-1 LAB-1
-        s5,Seniors,LEC LAB,LEC-1 LAB-1
-        s6,Juniors,C,C-1
-        s7,Juniors,C,C-1
-        s8,Juniors,C,C-1
-        s9,Juniors,C,C-1
-        s10,Juniors,D,D-1
-        s11,Juniors,D,D-1
-        """,
-    )
+    write_students([
+      "s1,Seniors,LEC LAB,LEC-1 LAB-1",
+      "s2,Seniors,LEC LAB,LEC-1 LAB-1",
+      "s3,Seniors,LEC LAB,LEC-1 LAB-1",
+      "s4,Seniors,LEC LAB,LEC-1 LAB-1",
+      "s5,Seniors,LEC LAB,LEC-1 LAB-1",
+      "s6,Juniors,C,C-1",
+      "s7,Juniors,C,C-1",
+      "s8,Juniors,C,C-1",
+      "s9,Juniors,C,C-1",
+      "s10,Juniors,D,D-1",
+      "s11,Juniors,D,D-1",
+    ])
     expect run_command("plan t 3") == prints("""
       11 students, 4 sections, 2,000 lotteries
       Students who miss a required course, on average: 7.00
@@ -599,11 +586,9 @@ test "a plan tries pairs, and starts from the twins of --add" with scenarios {
 
 test "one step may rescue a student whom another displaced" with scenarios {
   with_term(() => {
-    write_file("t/groups.csv", "group\nG1\nG2\nG3\nG4\n")
-    write_rows(
-      ["A-1,A,1,Mon 09:00-10:00,2", "B-1,B,1,Tue 09:00-10:00,"],
-      ["s1,G1,A,A-1", "s2,G2,A,A-1 B-1", "s3,G3,A,A-1", "s4,G4,B,B-1"],
-    )
+    write_numbered_groups(4)
+    write_sections(["A-1,A,1,Mon 09:00-10:00,2", "B-1,B,1,Tue 09:00-10:00,"])
+    write_students(["s1,G1,A,A-1", "s2,G2,A,A-1 B-1", "s3,G3,A,A-1", "s4,G4,B,B-1"])
     expect run_command("plan t 2 -n 100") == prints("""
       4 students, 2 sections, 100 lotteries
       Students who miss a required course, on average: 2.00
@@ -634,14 +619,12 @@ test "a plan may have no steps, but has to be allowed one" with scenarios {
 
 test "a raise adds places to each section, but not to its twins" with scenarios {
   with_term(() => {
-    write_file("t/groups.csv", "group\nG1\nG2\nG3\nG4\nG5\nG6\n")
-    write_rows(
-      ["A-1,A,1,Mon 09:00-10:00,", "B-1,B,1,Tue 09:00-10:00,0"],
-      [
-        "s1,G1,A B,A-1 B-1", "s2,G2,A,A-1", "s3,G3,A,A-1", "s4,G4,A,A-1", "s5,G5,B,B-1",
-        "s6,G6,B,B-1",
-      ],
-    )
+    write_numbered_groups(6)
+    write_sections(["A-1,A,1,Mon 09:00-10:00,", "B-1,B,1,Tue 09:00-10:00,0"])
+    write_students([
+      "s1,G1,A B,A-1 B-1", "s2,G2,A,A-1", "s3,G3,A,A-1", "s4,G4,A,A-1", "s5,G5,B,B-1",
+      "s6,G6,B,B-1",
+    ])
     expect run_command("report t --raise 2") == prints("""
       6 students, 2 sections, 2,000 lotteries
       Capacities raised by: 2
@@ -681,11 +664,18 @@ test "a raise adds places to each section, but not to its twins" with scenarios 
 
 test "a cancelled section stays closed in a raise" with scenarios {
   with_term(() => {
-    write_file("t/groups.csv", "group\nG1\nG2\nG3\nG4\n")
-    write_rows(
-      ["A-1,A,1,Mon 09:00-10:00,", "A-2,A,0,Tue 09:00-10:00,", "A-3,A,0,Wed 09:00-10:00,0"],
-      ["s1,G1,A,A-1", "s2,G2,A,A-2 | A-1", "s3,G3,A,A-3 | A-1", "s4,G4,A,A-2 | A-3 | A-1"],
-    )
+    write_numbered_groups(4)
+    write_sections([
+      "A-1,A,1,Mon 09:00-10:00,",
+      "A-2,A,0,Tue 09:00-10:00,",
+      "A-3,A,0,Wed 09:00-10:00,0",
+    ])
+    write_students([
+      "s1,G1,A,A-1",
+      "s2,G2,A,A-2 | A-1",
+      "s3,G3,A,A-3 | A-1",
+      "s4,G4,A,A-2 | A-3 | A-1",
+    ])
     expect run_command("students t --raise 2") == prints("""
       student,group,first_choice,no_timetable,misses_required
       s1,G1,1.0000,0.0000,0.0000
@@ -698,11 +688,11 @@ test "a cancelled section stays closed in a raise" with scenarios {
 
 test "a section is raised once, and the last --raise counts" with scenarios {
   with_term(() => {
-    write_file("t/groups.csv", "group\nG1\nG2\nG3\nG4\nG5\nG6\n")
-    write_rows(
-      ["A-1,A,1,Mon 09:00-10:00,"],
-      ["s1,G1,A,A-1", "s2,G2,A,A-1", "s3,G3,A,A-1", "s4,G4,A,A-1", "s5,G5,A,A-1", "s6,G6,A,A-1"],
-    )
+    write_numbered_groups(6)
+    write_sections(["A-1,A,1,Mon 09:00-10:00,"])
+    write_students([
+      "s1,G1,A,A-1", "s2,G2,A,A-1", "s3,G3,A,A-1", "s4,G4,A,A-1", "s5,G5,A,A-1", "s6,G6,A,A-1",
+    ])
     expect run_command("lottery t 1 --add A-1 --raise 2 --add A-1") == prints("""
       turn,student,group,rank,sections,missing
       1,s1,G1,1,A-1,
@@ -735,14 +725,12 @@ test "a section is raised once, and the last --raise counts" with scenarios {
 
 test "a plan is priced on top of a raise" with scenarios {
   with_term(() => {
-    write_rows(
-      ["A-1,A,2,Mon 09:00-10:00,", "B-1,B,1,Tue 09:00-10:00,3"],
-      [
-        "s1,Seniors,A,A-1", "s2,Seniors,A,A-1", "s3,Seniors,A,A-1", "s4,Seniors,A,A-1",
-        "s5,Seniors,A,A-1", "s6,Seniors,A,A-1", "s7,Seniors,A,A-1", "s8,Seniors,A,A-1",
-        "s9,Juniors,B,B-1", "s10,Juniors,B,B-1", "s11,Juniors,B,B-1", "s12,Juniors,B,B-1",
-      ],
-    )
+    write_sections(["A-1,A,2,Mon 09:00-10:00,", "B-1,B,1,Tue 09:00-10:00,3"])
+    write_students([
+      "s1,Seniors,A,A-1", "s2,Seniors,A,A-1", "s3,Seniors,A,A-1", "s4,Seniors,A,A-1",
+      "s5,Seniors,A,A-1", "s6,Seniors,A,A-1", "s7,Seniors,A,A-1", "s8,Seniors,A,A-1",
+      "s9,Juniors,B,B-1", "s10,Juniors,B,B-1", "s11,Juniors,B,B-1", "s12,Juniors,B,B-1",
+    ])
     expect run_command("plan t 4 --add A-1 --raise 1") == prints("""
       12 students, 2 sections, 2,000 lotteries
       Capacities raised by: 1
@@ -766,11 +754,9 @@ test "a plan is priced on top of a raise" with scenarios {
 
 test "a raise may take a section past what the file allows" with scenarios {
   with_term(() => {
-    write_file("t/groups.csv", "group\nG1\nG2\nG3\n")
-    write_rows(
-      ["BIG-1,BIG,32767,Mon 09:00-10:00,", "B-1,B,1,Tue 09:00-10:00,"],
-      ["s1,G1,BIG B,BIG-1 B-1", "s2,G2,BIG B,BIG-1 B-1", "s3,G3,BIG B,BIG-1 B-1"],
-    )
+    write_numbered_groups(3)
+    write_sections(["BIG-1,BIG,32767,Mon 09:00-10:00,", "B-1,B,1,Tue 09:00-10:00,"])
+    write_students(["s1,G1,BIG B,BIG-1 B-1", "s2,G2,BIG B,BIG-1 B-1", "s3,G3,BIG B,BIG-1 B-1"])
     expect run_command("lottery t 3 --raise 999") == prints("""
       turn,student,group,rank,sections,missing
       1,s1,G1,1,BIG-1 B-1,
@@ -781,7 +767,7 @@ test "a raise may take a section past what the file allows" with scenarios {
 }
 
 test "every command refuses a raise that isn't from 0 to 999" with scenarios {
-  command = each("report t", "plan t 2", "students t", "lottery t 1", "verify t")
+  command = each(commands)
   (value, message) = each(
     ("1000", "--raise: has to be from 0 to 999"),
     ("-1", "--raise: has to be from 0 to 999"),
@@ -796,17 +782,17 @@ test "every command refuses a raise that isn't from 0 to 999" with scenarios {
 }
 
 test "a raise of 0 changes nothing" with scenarios {
-  command = each("report t -n 20", "plan t 2 -n 20", "students t -n 20", "lottery t 5")
+  command = each(commands)
   with_term(() => {
     expect run_command("{command} --raise 0") == run_command(command)
   })
 }
 
 test "a twin is refused if the raise leaves it no room" with scenarios {
-  command =
-    each("report t -n 2", "plan t 2 -n 2", "students t -n 2", "lottery t 1", "verify t -n 2")
+  command = each(commands)
   with_term(() => {
-    write_rows(["A-1,A,32766,,32767", "B-1,B,0,,32767"], ["s1,Seniors,A B,A-1 B-1"])
+    write_sections(["A-1,A,32766,,32767", "B-1,B,0,,32767"])
+    write_students(["s1,Seniors,A B,A-1 B-1"])
     expect run_command("{command} --add A-1 --add B-1 --raise 1").exit_code == 0
     expect run_command("{command} --add A-1 --raise 2") == CommandResult {
       exit_code: 2,
@@ -822,14 +808,12 @@ test "a twin is refused if the raise leaves it no room" with scenarios {
 
 test "a trial section is only raised once it has a twin, which is priced that way" with scenarios {
   with_term(() => {
-    write_file("t/groups.csv", "group\nG1\nG2\nG3\nG4\nG5\n")
-    write_rows(
-      ["A-1,A,1,Mon 09:00-10:00,0", "A-T,A,0,Sat 09:00-10:00,1"],
-      [
-        "s1,G1,A,A-T | A-1", "s2,G2,A,A-T | A-1", "s3,G3,A,A-T | A-1", "s4,G4,A,A-T | A-1",
-        "s5,G5,A,A-T | A-1",
-      ],
-    )
+    write_numbered_groups(5)
+    write_sections(["A-1,A,1,Mon 09:00-10:00,0", "A-T,A,0,Sat 09:00-10:00,1"])
+    write_students([
+      "s1,G1,A,A-T | A-1", "s2,G2,A,A-T | A-1", "s3,G3,A,A-T | A-1", "s4,G4,A,A-T | A-1",
+      "s5,G5,A,A-T | A-1",
+    ])
     expect run_command("students t --raise 1") == prints("""
       student,group,first_choice,no_timetable,misses_required
       s1,G1,1.0000,0.0000,0.0000
@@ -858,14 +842,11 @@ test "a trial section is only raised once it has a twin, which is priced that wa
   })
 }
 
-const commands: List<Text> = [
-  "report t -n 2", "plan t 2 -n 2", "students t -n 2", "lottery t 1", "verify t -n 2",
-]
-
 test "every command refuses an invisible character in a section's or course's name" with scenarios {
   (row, code) = each(("A2,ART\u{a0},1,,", "U+00A0"), ("A\u{200b}2,ART,1,,", "U+200B"))
   with_term(() => {
-    write_rows(["A1,ART,1,,", row], ["s1,Seniors,ART,A1", "s2,Juniors,ART,A1"])
+    write_sections(["A1,ART,1,,", row])
+    write_students(["s1,Seniors,ART,A1", "s2,Juniors,ART,A1"])
     for command in commands {
       refused = run_command(command)
       expect refused.exit_code == 1 and refused.stdout == ""
@@ -878,7 +859,8 @@ test "every command refuses an invisible character in a section's or course's na
 test "a column of priorities gets a warning, and the rows' order decides" with scenarios {
   with_term(() => {
     write_file("t/groups.csv", "priority,group\n2,Juniors\n1,Seniors\n")
-    write_rows(["A1,ART,1,,"], ["j,Juniors,ART,A1", "s,Seniors,ART,A1"])
+    write_sections(["A1,ART,1,,"])
+    write_students(["j,Juniors,ART,A1", "s,Seniors,ART,A1"])
     sheet = prints("""
       student,group,first_choice,no_timetable,misses_required
       j,Juniors,1.0000,0.0000,0.0000
@@ -931,10 +913,8 @@ test "each other column of groups.csv gets one warning, and changes nothing" (co
 
 test "every command refuses timetables on separate lines with no | between them" with scenarios {
   with_term(() => {
-    write_rows(
-      ["A1,ART,1,,", "A2,ART,1,,"],
-      ["s1,Seniors,ART,\"A1\nA2\"", "s2,Juniors,ART,\"A1\nA2\""],
-    )
+    write_sections(["A1,ART,1,,", "A2,ART,1,,"])
+    write_students(["s1,Seniors,ART,\"A1\nA2\"", "s2,Juniors,ART,\"A1\nA2\""])
     for command in commands {
       expect run_command(command) == CommandResult {
         exit_code: 1,
@@ -948,15 +928,13 @@ test "every command refuses timetables on separate lines with no | between them"
 test "other line breaks are fine, and so are accents, other scripts and padded names"
     with scenarios {
   with_term(() => {
-    write_file("t/groups.csv", "group\nG1\nG2\nG3\n")
-    write_rows(
-      ["É1,ÉCO,1,,", " É2 ,ÉCO\t,1,,", "数学1,数学,3,,"],
-      [
-        "s1,G1,\"ÉCO\n数学\",\"É1 数学1 |\nÉ2 数学1\"",
-        "s2,G2,ÉCO 数学,\"\nÉ1 数学1\r\n| É2 数学1\n\"",
-        "s3,G3,ÉCO,\"É1 |\n\nÉ2 |\n数学1\"",
-      ],
-    )
+    write_numbered_groups(3)
+    write_sections(["É1,ÉCO,1,,", " É2 ,ÉCO\t,1,,", "数学1,数学,3,,"])
+    write_students([
+      "s1,G1,\"ÉCO\n数学\",\"É1 数学1 |\nÉ2 数学1\"",
+      "s2,G2,ÉCO 数学,\"\nÉ1 数学1\r\n| É2 数学1\n\"",
+      "s3,G3,ÉCO,\"É1 |\n\nÉ2 |\n数学1\"",
+    ])
     expect run_command("students t") == prints("""
       student,group,first_choice,no_timetable,misses_required
       s1,G1,1.0000,0.0000,0.0000
@@ -968,14 +946,12 @@ test "other line breaks are fine, and so are accents, other scripts and padded n
 
 test "the places of a trial's first twin include the raise" with scenarios {
   with_term(() => {
-    write_file("t/groups.csv", "group\nG1\nG2\nG3\nG4\nG5\nG6\nG7\nG8\nG9\nG10\n")
-    write_rows(
-      ["A,A,1,,2", "T,T,0,,1"],
-      [
-        "s1,G1,A,A", "s2,G2,A,A", "s3,G3,A,A", "s4,G4,A,A", "s5,G5,A,A", "s6,G6,A,A", "s7,G7,T,T",
-        "s8,G8,T,T", "s9,G9,T,T", "s10,G10,T,T",
-      ],
-    )
+    write_numbered_groups(10)
+    write_sections(["A,A,1,,2", "T,T,0,,1"])
+    write_students([
+      "s1,G1,A,A", "s2,G2,A,A", "s3,G3,A,A", "s4,G4,A,A", "s5,G5,A,A", "s6,G6,A,A", "s7,G7,T,T",
+      "s8,G8,T,T", "s9,G9,T,T", "s10,G10,T,T",
+    ])
     expect run_command("report t --raise 2 --top 2") == prints("""
       10 students, 2 sections, 2,000 lotteries
       Capacities raised by: 2
@@ -1019,18 +995,12 @@ test "the places of a trial's first twin include the raise" with scenarios {
 
 test "a plan shows a trial's raise in a pair too, and only with its first twin" with scenarios {
   with_term(() => {
-    write_file("t/groups.csv", "group\nG1\nG2\nG3\nG4\nG5\nG6\nG7\n")
-    write_rows(
-      [],
-      [
-        "s1,G1,L,L", "s2,G2,L,L", "s3,G3,L,L", "s4,G4,L T,L T", "s5,G5,L T,L T", "s6,G6,L T,L T",
-        "s7,G7,L T,L T",
-      ],
-    )
-    write_file(
-      "t/sections.csv",
-      "section,course,capacity,meets,extra,partners\nL,L,1,,4,T\nT,T,0,,1,",
-    )
+    write_numbered_groups(7)
+    write_students([
+      "s1,G1,L,L", "s2,G2,L,L", "s3,G3,L,L", "s4,G4,L T,L T", "s5,G5,L T,L T", "s6,G6,L T,L T",
+      "s7,G7,L T,L T",
+    ])
+    write_sections(["L,L,1,,4,T", "T,T,0,,1,"], after_meets: ",extra,partners")
     expect run_command("plan t 4 --raise 2") == prints("""
       7 students, 2 sections, 2,000 lotteries
       Capacities raised by: 2
@@ -1057,12 +1027,9 @@ test "a plan shows a trial's raise in a pair too, and only with its first twin" 
 
 test "a misspelled `partners` gets a warning, even if the file has `extra`" with scenarios {
   with_term(() => {
-    write_file("t/groups.csv", "group\nG1\nG2\n")
-    write_rows([], ["s1,G1,LEC LAB,LEC LAB", "s2,G2,LEC LAB,LEC LAB"])
-    write_file(
-      "t/sections.csv",
-      "section,course,capacity,meets,extra,partner\nLEC,LEC,1,,,LAB\nLAB,LAB,1,,,\n",
-    )
+    write_numbered_groups(2)
+    write_students(["s1,G1,LEC LAB,LEC LAB", "s2,G2,LEC LAB,LEC LAB"])
+    write_sections(["LEC,LEC,1,,,LAB", "LAB,LAB,1,,,"], after_meets: ",extra,partner")
     no_steps = prints("""
       2 students, 2 sections, 2,000 lotteries
       Students who miss a required course, on average: 1.00
@@ -1095,11 +1062,7 @@ test "each column that's ignored in sections.csv gets one warning, if an optiona
     (",partners,extra", ",,1", ""),
   )
   with_term(() => {
-    rows = sections.lines()
-    write_file(
-      "t/sections.csv",
-      rows[0] + headings + rows[1..].map(row => "\n{row}{cells}").join(""),
-    )
+    write_sections(sample_sections.map(row => row + cells), after_meets: headings)
     without = commands.map(command => run_command(command))
     known = ["section", "course", "capacity", "meets", "extra", "partners"]
     ignored = add_ignored("t/sections.csv", known, columns)
@@ -1167,11 +1130,8 @@ test "ignored columns may come first, be repeated or have no name, in all three 
 test "a repeated column that's read is refused, with no warnings and before a wrong --add"
     with scenarios {
   with_term(() => {
-    write_rows([], ["s1,Seniors,ART,A1"])
-    write_file(
-      "t/sections.csv",
-      "section,course,capacity,meets,note,note,extra,Extra\nA1,ART,1,,,,1,2",
-    )
+    write_students(["s1,Seniors,ART,A1"])
+    write_sections(["A1,ART,1,,,,1,2"], after_meets: ",note,note,extra,Extra")
     expect run_command("students t --add X") == CommandResult {
       exit_code: 1,
       stderr: "odds: sections.csv: two columns have the same name, on line 1\n",
@@ -1182,11 +1142,13 @@ test "a repeated column that's read is refused, with no warnings and before a wr
 test "a student's name is kept safe from a spreadsheet, and courses differ by their capitals"
     with scenarios {
   with_term(() => {
-    write_file("t/groups.csv", "group\nG1\nG2\nG3\n")
-    write_rows(
-      ["A1,ART,1,Mon 09:00-10:00,", "A2,Art,2,Mon 10:00-11:00,", "A3,Art,1,Mon 11:00-24:00,"],
-      ["=1+1,G1,ART Art,A1 A2", `"Lee, Ann",G2,ART Art,A1 A2 | A2 A3`, "s3,G3,,"],
-    )
+    write_numbered_groups(3)
+    write_sections([
+      "A1,ART,1,Mon 09:00-10:00,",
+      "A2,Art,2,Mon 10:00-11:00,",
+      "A3,Art,1,Mon 11:00-24:00,",
+    ])
+    write_students(["=1+1,G1,ART Art,A1 A2", `"Lee, Ann",G2,ART Art,A1 A2 | A2 A3`, "s3,G3,,"])
     expect run_command("lottery t 1") == prints("""
       turn,student,group,rank,sections,missing
       "1","'=1+1","G1","1","A1 A2",""
@@ -1198,8 +1160,9 @@ test "a student's name is kept safe from a spreadsheet, and courses differ by th
 
 test "a report may have one lottery, an empty group and nothing to rank" with scenarios {
   with_term(() => {
-    write_file("t/groups.csv", "group\nG1\nG2\n")
-    write_rows(["A1,ART,2,,"], ["s1,G2,ART,A1"])
+    write_numbered_groups(2)
+    write_sections(["A1,ART,2,,"])
+    write_students(["s1,G2,ART,A1"])
     expect run_command("report t -n 1") == prints("""
       1 student, 1 section, 1 lottery
       Students who miss a required course, on average: 0.00
@@ -1222,29 +1185,20 @@ test "a report may have one lottery, an empty group and nothing to rank" with sc
 
 test "on a tie, a plan takes single twins in the file's order, and then a pair" with scenarios {
   with_term(() => {
-    write_file("t/groups.csv", "group\nG1\nG2\nG3\nG4\nG5\nG6\nG7\nG8\n")
-    write_rows(
-      [],
-      [
-        "s1,G1,LEC LAB,LEC LAB",
-        "s2,G2,LEC LAB,LEC LAB",
-        "s3,G3,LEC LAB,LEC LAB",
-        "s4,G4,C,C",
-        "s5,G5,C,C",
-        "s6,G6,D,D",
-        "s7,G7,D,D",
-        "s8,G8,,",
-      ],
-    )
-    write_file(
-      "t/sections.csv",
-      """
-        section,course,capacity,meets,extra,partners
-        LEC,LEC,1,,2,LAB LAB
-        LAB,LAB,1,,2,LEC
-        D,D,1,,,
-        C,C,1,,,
-        """,
+    write_numbered_groups(8)
+    write_students([
+      "s1,G1,LEC LAB,LEC LAB",
+      "s2,G2,LEC LAB,LEC LAB",
+      "s3,G3,LEC LAB,LEC LAB",
+      "s4,G4,C,C",
+      "s5,G5,C,C",
+      "s6,G6,D,D",
+      "s7,G7,D,D",
+      "s8,G8,,",
+    ])
+    write_sections(
+      ["LEC,LEC,1,,2,LAB LAB", "LAB,LAB,1,,2,LEC", "D,D,1,,,", "C,C,1,,,"],
+      after_meets: ",extra,partners",
     )
     expect run_command("plan t 4 -n 100") == prints("""
       8 students, 4 sections, 100 lotteries
@@ -1274,8 +1228,9 @@ test "on a tie, a plan takes single twins in the file's order, and then a pair" 
 test "with a raise, a trial's twin may pass 32,767 places, and leave no room for another"
     with scenarios {
   with_term(() => {
-    write_file("t/groups.csv", "group\nG1\nG2\n")
-    write_rows(["A,A,32766,,32767", "T,T,0,,32767"], ["s1,G1,A,A", "s2,G2,A T,A T | A"])
+    write_numbered_groups(2)
+    write_sections(["A,A,32766,,32767", "T,T,0,,32767"])
+    write_students(["s1,G1,A,A", "s2,G2,A T,A T | A"])
     expect run_command("lottery t 1 --add T --add T --raise 1") == CommandResult {
       exit_code: 2,
       stderr: "odds: with its twins, \"T\" would have more than 65,534 places\n",
