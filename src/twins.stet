@@ -27,19 +27,18 @@ pub fn find(sections: [Section], names: [Text]) -> List<SectionId> {
     }
   }
 
-  var found = List<SectionId>()
-  var places = sections.map(section => Int(section.capacity) + section.held_back)
+  // The twins are opened on copies, and only the sections that are named get copied.
+  var found = List<SectionId>(), copies = Map<Size, Section>()
   for name in names {
-    invariant places.size == sections.size and every at, section in sections {
-      twins = found.count(each => each == at)
-      places[at] == section.capacity + section.held_back + twins * section.extra
-        and section.capacity_with(twins) <= max_capacity
+    invariant every at, section in sections {
+      (copies.get(at) else section).is_grown_from(section, found.count(each => each == at))
     }
 
     id = sections.find_where(each => each.name == name) else fail NoTwin.unknown_section(name)
-    if sections[id].extra == 0 { fail NoTwin.no_places(name) }
-    places[id] += sections[id].extra
-    if places[id] > max_capacity { fail NoTwin.too_many_places(name) }
+    edit grown = copies.get_or_insert_by(id, () => sections[id])
+    if grown.extra == 0 { fail NoTwin.no_places(name) }
+    if not grown.can_have_twin() { fail NoTwin.too_many_places(name) }
+    grown.add_twin()
     found.push(u32(id))
   }
 
