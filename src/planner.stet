@@ -4,7 +4,11 @@ import ./tally { Request, Tally, TwinTally }
 import ./term { Pair, Section, SectionId }
 
 // One twin, or one of each section of a pair.
-pub data Step { sections: List<SectionId>, effect: TwinTally }
+pub data Step {
+  sections: List<SectionId>,
+  places: List<u16>,  // What each section's twin opens, after the earlier steps.
+  effect: TwinTally,
+}
 
 pub data Plan {
   steps: List<Step>,
@@ -20,18 +24,22 @@ pub fn plan(take roster: Frozen<Roster>, request: Request, count: Int) -> Plan {
 
   var survey = Survey.new(roster, request, count), steps = List<Step>(), left = count
   before = copy survey.tally
-  while best_step(survey.steps) is some(step) {
-    left -= step.sections.size
-    roster.edit_value(grown => grown.add_twins(step.sections))
-    steps.push(step)
+  while best_candidate(survey.candidates) is some(best) {
+    left -= best.sections.size
+    places = best.sections.map(id => roster.sections[id].twin_places())
+    roster.edit_value(grown => grown.add_twins(best.sections))
+    steps.push(Step { sections: best.sections, places, effect: best.effect })
     survey = Survey.new(roster, request, left)
   }
 
   Plan { steps, before, after: survey.tally }
 }
 
+// A step that a plan could take next.
+data Candidate { sections: List<SectionId>, effect: TwinTally }
+
 // A term's lotteries as it stands, and every step that's allowed next.
-type Survey { tally: Tally, steps: List<Step> }
+type Survey { tally: Tally, candidates: List<Candidate> }
 
 spec fn has_room(sections: [Section], id: SectionId) -> Bool {
   sections.get(id) is some(section) and section.extra > 0 and section.capacity_with(1) <= 65_534
@@ -43,20 +51,22 @@ spec fn is_allowed(sections: [Section], pair: Pair) -> Bool {
 
 // `left` is how many more twins the plan may have.
 fn Survey.new(roster: Frozen<Roster>, request: Request, left: Int) -> Survey {
-  claim every step in result.steps { 1 <= step.sections.size <= min(left, 2) }
-  claim every step in result.steps {
-    every id in step.sections { has_room(roster.sections, id) }
+  claim every candidate in result.candidates { 1 <= candidate.sections.size <= min(left, 2) }
+  claim every candidate in result.candidates {
+    every id in candidate.sections { has_room(roster.sections, id) }
   }
 
   claim every id: SectionId {
     if left >= 1 and has_room(roster.sections, id) {
-      result.steps.any(step => step.sections == [id] and result.tally.twins.get(id) == step.effect)
+      result.candidates.any(
+        candidate => candidate.sections == [id] and result.tally.twins.get(id) == candidate.effect
+      )
     }
   }
 
   claim every pair: Pair {
     if left >= 2 and is_allowed(roster.sections, pair) {
-      result.steps.any(step => step.sections == [pair.earlier, pair.later])
+      result.candidates.any(candidate => candidate.sections == [pair.earlier, pair.later])
     }
   }
 
@@ -64,18 +74,18 @@ fn Survey.new(roster: Frozen<Roster>, request: Request, left: Int) -> Survey {
   totals = tally.run(roster, Request { ..request, try_twins: left >= 1, pairs })
 
   // This order settles ties.
-  var steps = List<Step>()
+  var candidates = List<Candidate>()
   for id, section in roster.sections {
     if left >= 1 and section.can_have_twin() {
-      steps.push(Step { sections: [u32(id)], effect: totals.twins[id] })
+      candidates.push(Candidate { sections: [u32(id)], effect: totals.twins[id] })
     }
   }
 
   for at, pair in pairs {
-    steps.push(Step { sections: [pair.earlier, pair.later], effect: totals.pairs[at] })
+    candidates.push(Candidate { sections: [pair.earlier, pair.later], effect: totals.pairs[at] })
   }
 
-  Survey { tally: totals, steps }
+  Survey { tally: totals, candidates }
 }
 
 fn allowed_pairs(sections: [Section]) -> List<Pair> {
@@ -86,24 +96,25 @@ fn allowed_pairs(sections: [Section]) -> List<Pair> {
 }
 
 // Whether it has the greater net gain per twin.
-spec fn Step.beats(self, other: Step) -> Bool {
+spec fn Candidate.beats(self, other: Candidate) -> Bool {
   (@effect.rescued - @effect.displaced) * other.sections.size
     > (other.effect.rescued - other.effect.displaced) * @sections.size
 }
 
-// The first of the steps that gain the most per twin, or none if no step gains.
-fn best_step(steps: [Step]) -> Step? {
-  proved require every step in steps { 1 <= step.sections.size <= 2 }
-  claim (result is none) == every step in steps { step.effect.rescued <= step.effect.displaced }
+// The first of those that gain the most per twin, or none if none gains.
+fn best_candidate(candidates: [Candidate]) -> Candidate? {
+  proved require every candidate in candidates { 1 <= candidate.sections.size <= 2 }
+  claim (result is none)
+    == every candidate in candidates { candidate.effect.rescued <= candidate.effect.displaced }
   claim if result is some(best) {
     best.effect.rescued > best.effect.displaced
-      and (every step in steps { not step.beats(best) })
-      and any at, step in steps {
-        step == best and every earlier in 0..at { best.beats(steps[earlier]) }
+      and (every candidate in candidates { not candidate.beats(best) })
+      and any at, candidate in candidates {
+        candidate == best and every earlier in 0..at { best.beats(candidates[earlier]) }
       }
   }
 
   // The gain for two twins is a whole number.
-  best = try steps.max_by(step => step.effect.gain() * (2 / step.sections.size))
+  best = try candidates.max_by(candidate => candidate.effect.gain() * (2 / candidate.sections.size))
   if best.effect.gain() > 0 { best } else { none }
 }

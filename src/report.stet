@@ -3,7 +3,7 @@ import unicode { Align }
 import ./planner { Plan }
 import ./roster { Roster }
 import ./tally { SectionTally, Tally, TwinTally }
-import ./term { Section, SectionId }
+import ./term { SectionId }
 
 // An estimate is within this many standard errors of the truth 19 times in 20.
 const z_95 = 1.96
@@ -109,17 +109,15 @@ fn Report.turns_spent_full(self, counts: SectionTally) -> Int {
 
 fn Report.best_to_add(self) -> Text {
   rows = @highest(@tally.twins.map(twin => twin.gain()))
-    .map(id => @twin_row(@roster.sections, [u32(id)], @tally.twins[id]))
+    .map(id => @twin_row([u32(id)], [@roster.sections[id].twin_places()], @tally.twins[id]))
   titled("Added sections that would rescue the most students", ["Twin of"], twin_figures, rows)
 }
 
 fn Report.steps(self, plan: Plan) -> Text {
   var rows = Rows(), missing = @tally.chances.missed_required()
-  var sections = copy @roster.sections
   for step in plan.steps {
     missing -= step.effect.gain()
-    rows.push(@twin_row(sections, step.sections, step.effect) + [@average(missing)])
-    term.add_twins(edit sections, step.sections)
+    rows.push(@twin_row(step.sections, step.places, step.effect) + [@average(missing)])
   }
 
   titled("Sections to add", ["Twin of"], twin_figures + ["Still miss"], rows)
@@ -141,11 +139,11 @@ fn Report.groups_before_and_after(self, after: Tally) -> Text {
   titled("Each group's chance of missing a required course", ["Group"], figures, rows)
 }
 
-// What a twin of each of `ids` does, where `before` has the sections just before those are opened.
-fn Report.twin_row(self, before: [Section], ids: [SectionId], effect: TwinTally) -> List<Text> {
+// What a twin of each of `ids` does, where `places` has what each of them opens.
+fn Report.twin_row(self, ids: [SectionId], places: [u16], effect: TwinTally) -> List<Text> {
   [
     @names(ids),
-    ids.map(id => "+{before[id].twin_places()}").join(" "),
+    places.map(count => "+{count}").join(" "),
     @average(effect.rescued),
     @average(effect.displaced),
     @average(effect.gain()),
