@@ -127,19 +127,19 @@ pub fn Reruns.effects(
 
   proof a_fair_order_makes_a_run(options, @places, order)
   twins =
-    find_twins(@full_from_start, fills, @extras, proof_only(Trial { options, run, twins: [] }))
-  spec whole = Trial { options, run, twins }
+    find_twins(@full_from_start, fills, @extras, proof_only(Experiment { options, run, twins: [] }))
+  spec whole = Experiment { options, run, twins }
   var found = List<Effect>(), start = Checkpoint { turn: 0, places: copy @places }
   while found.size < twins.size {
     invariant @ledger.is_for(options, @places) and start.is_of(run) and found.size <= twins.size
     invariant found.size == twins.size or start.turn <= twins[found.size].turn
 
     chunk = twins[found.size..].first_items(@twins_at_once)
-    trial: ProofOnly<Trial> = proof_only(Trial { options, run, twins: chunk })
+    experiment: ProofOnly<Experiment> = proof_only(Experiment { options, run, twins: chunk })
     found.append(match options.layout.fixed_width() {
-      5 => rerun<5>(options, order, chunk, edit start, edit @ledger, trial)
-      7 => rerun<7>(options, order, chunk, edit start, edit @ledger, trial)
-      else => rerun<0>(options, order, chunk, edit start, edit @ledger, trial)
+      5 => rerun<5>(options, order, chunk, edit start, edit @ledger, experiment)
+      7 => rerun<7>(options, order, chunk, edit start, edit @ledger, experiment)
+      else => rerun<0>(options, order, chunk, edit start, edit @ledger, experiment)
     })
   }
 
@@ -152,13 +152,14 @@ fn find_twins(
   full_from_start: [SectionId],
   fills: [Fill],
   extras: [u16],
-  trial: ProofOnly<Trial>,
+  experiment: ProofOnly<Experiment>,
 ) -> List<Twin> {
-  spec run = trial.run
-  proved require trial.is_valid() and fills == fills_before(run.model, run.order.size)
+  spec run = experiment.run
+  proved require experiment.is_valid() and fills == fills_before(run.model, run.order.size)
   proved require are_places(run.model.places, extras)
     and are_the_empty_ones(full_from_start, run.model.places)
-  claim Trial { ..trial, twins: result }.is_valid() and are_all_the_twins(result, run, extras)
+  claim Experiment { ..experiment, twins: result }.is_valid()
+    and are_all_the_twins(result, run, extras)
 
   var candidates = List<Twin>()
   candidates.reserve(full_from_start.size + fills.size)
@@ -175,8 +176,8 @@ fn find_twins(
   }
 
   prove candidates == twins_of(full_from_start, fills, extras)
-  proof trial.finds_every_full_section(full_from_start, extras)
-  proof trial.needs_no_empty_twins(candidates, extras)
+  proof experiment.finds_every_full_section(full_from_start, extras)
+  proof experiment.needs_no_empty_twins(candidates, extras)
   candidates.retain(twin => twin.places > 0)
   candidates
 }
@@ -191,34 +192,39 @@ simd fn rerun<n>(
   twins: [Twin],
   edit start: Checkpoint,
   edit ledger: Ledger,
-  trial: ProofOnly<Trial>,
+  experiment: ProofOnly<Experiment>,
 ) -> List<Effect> {
-  proved require options.layout.suits(n) and trial.is_about(options, order) and trial.twins == twins
-  proved require 0 < twins.size < lanes and start.is_of(trial.run) and start.turn <= twins[0].turn
-  proved require ledger.is_for(options, trial.run.model.places)
-  claim result.size == twins.size and every at, effect in result { trial.has_effect(at, effect) }
-  claim start.is_of(trial.run) and start.turn == twins[twins.size - 1].turn
-  claim ledger.is_for(options, trial.run.model.places)
+  proved require options.layout.suits(n)
+    and experiment.is_about(options, order)
+    and experiment.twins == twins
+  proved require 0 < twins.size < lanes
+    and start.is_of(experiment.run)
+    and start.turn <= twins[0].turn
+  proved require ledger.is_for(options, experiment.run.model.places)
+  claim result.size == twins.size
+    and every at, effect in result { experiment.has_effect(at, effect) }
+  claim start.is_of(experiment.run) and start.turn == twins[twins.size - 1].turn
+  claim ledger.is_for(options, experiment.run.model.places)
 
   simd512.enable()
   var changes = [Total.new(order.size), Total.new(order.size)]  // The displaced, and the rescued.
   var turn = start.turn
-  proof trial.starts_alike(turn, changes)
-  ledger.reset(start.places, proof_only(trial.stage(0, turn)))
+  proof experiment.starts_alike(turn, changes)
+  ledger.reset(start.places, proof_only(experiment.stage(0, turn)))
   for added in 0..twins.size + 1 {
-    spec stage = trial.stage(min(added, twins.size), turn)
+    spec stage = experiment.stage(min(added, twins.size), turn)
 
-    invariant ledger.follows(stage) and trial.has_counted(stage, changes)
+    invariant ledger.follows(stage) and experiment.has_counted(stage, changes)
     invariant if added == twins.size { turn == twins[twins.size - 1].turn }
     invariant if added > twins.size {
-      start.is_of(trial.run) and start.turn == twins[twins.size - 1].turn
+      start.is_of(experiment.run) and start.turn == twins[twins.size - 1].turn
     }
 
-    proof trial.turns_rise(added)
+    proof experiment.turns_rise(added)
     if added == twins.size {
       start = Checkpoint {
         turn,
-        places: ledger.places_in_lane_0(proof_only(trial.stage(added, turn))),
+        places: ledger.places_in_lane_0(proof_only(experiment.stage(added, turn))),
       }
     }
 
@@ -230,23 +236,23 @@ simd fn rerun<n>(
       end,
       edit ledger,
       edit changes,
-      trial,
-      proof_only(trial.stage(added, turn)),
+      experiment,
+      proof_only(experiment.stage(added, turn)),
     )
     turn = end
     if twins.get(added) is some(twin) {
-      proof trial.adds_a_twin(added, changes)
+      proof experiment.adds_a_twin(added, changes)
       ledger.reopen(
         twin.section,
         added + 1,
         twin.places,
-        proof_only(trial.stage(added, turn)),
-        proof_only(trial.stage(added + 1, turn)),
+        proof_only(experiment.stage(added, turn)),
+        proof_only(experiment.stage(added + 1, turn)),
       )
     }
   }
 
-  proof trial.ends(changes)
+  proof experiment.ends(changes)
   (displaced, rescued) = (changes[0].finish(), changes[1].finish())
   List.filled_by(twins.size, i => Effect {
     section: twins[i].section,
@@ -263,26 +269,26 @@ inline fn serve_turns<n>(
   end: Size,
   edit ledger: Ledger,
   edit changes: [Total; 2],
-  trial: ProofOnly<Trial>,
+  experiment: ProofOnly<Experiment>,
   stage: ProofOnly<Stage>,
 ) {
   proved require options.layout.suits(n)
     and identical(stage.options, options)
     and stage.order == order
   proved require stage.turn == first and first <= end <= order.size
-  proved require ledger.follows(stage) and trial.has_counted(stage, changes)
-  claim ledger.follows(stage.at(end)) and trial.has_counted(stage.at(end), changes)
+  proved require ledger.follows(stage) and experiment.has_counted(stage, changes)
+  claim ledger.follows(stage.at(end)) and experiment.has_counted(stage.at(end), changes)
 
   var turn = first
   loop {
     // Every lane's places, and its rescued and displaced so far, are those of its own whole week.
     invariant turn <= end
       and ledger.follows(stage.at(turn))
-      and trial.has_counted(stage.at(turn), changes)
+      and experiment.has_counted(stage.at(turn), changes)
 
     spec from = turn
     turn = ledger.serve_alike<n>(options, order, turn, end, proof_only(stage.at(turn)))
-    proof trial.counts_nobody_alike(stage.at(from), changes, turn)
+    proof experiment.counts_nobody_alike(stage.at(from), changes, turn)
     if turn == end { return }
 
     if turn + look_ahead < order.size { options.prefetch_fallbacks<n>(order[turn + look_ahead]) }
@@ -290,7 +296,7 @@ inline fn serve_turns<n>(
     missed_before = counters.has(missing, 0)
     spec counted = changes
     changes[Int(missed_before)].add(differing(missing, all_if(missed_before)))
-    proof trial.counts_one_more(stage.at(turn), counted, changes)
+    proof experiment.counts_one_more(stage.at(turn), counted, changes)
     turn += 1
   }
 }

@@ -6,7 +6,13 @@ spec fn has_twin(pairs: [Pair], lane: Int, section: Int) -> Bool {
 }
 
 // The lane's run, once the sections in `done` have their twins.
-spec fn Trial.run_with(self, pairs: [Pair], extras: [u16], done: [SectionId], lane: Int) -> Run {
+spec fn Experiment.run_with(
+  self,
+  pairs: [Pair],
+  extras: [u16],
+  done: [SectionId],
+  lane: Int,
+) -> Run {
   own = @run.model.places
   places = range_list(0, own.size).map(section => {
     extra = if model.includes(done, section) and has_twin(pairs, lane, section) {
@@ -21,16 +27,16 @@ spec fn Trial.run_with(self, pairs: [Pair], extras: [u16], done: [SectionId], la
   Run { ..@run, model: model.Model { ..@run.model, places } }
 }
 
-spec fn Trial.runs_with(self, pairs: [Pair], extras: [u16], done: [SectionId]) -> [Run] {
+spec fn Experiment.runs_with(self, pairs: [Pair], extras: [u16], done: [SectionId]) -> [Run] {
   range_list(0, lanes).map(lane => @run_with(pairs, extras, done, lane))
 }
 
-spec fn Trial.stage_with(self, pairs: [Pair], extras: [u16], done: [SectionId]) -> Stage {
+spec fn Experiment.stage_with(self, pairs: [Pair], extras: [u16], done: [SectionId]) -> Stage {
   Stage { options: @options, runs: @runs_with(pairs, extras, done), order: @run.order, turn: 0 }
 }
 
 // The week's first turn, with each pair in its own lane.
-spec fn Trial.stage_of(self, pairs: [Pair], extras: [u16]) -> Stage {
+spec fn Experiment.stage_of(self, pairs: [Pair], extras: [u16]) -> Stage {
   runs = range_list(0, lanes).map(lane => if pairs.get(lane - 1) is some(pair) {
     @run.with_pair(pair, extras)
   } else {

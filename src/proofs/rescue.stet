@@ -2,7 +2,7 @@
 part of rescue
 
 // A week with no section added, and some twins to try in it.
-spec data Trial { options: Options, run: Run, twins: List<Twin> }
+spec data Experiment { options: Options, run: Run, twins: List<Twin> }
 
 spec fn Twin.starts_when_full(self, run: Run) -> Bool {
   opaque
@@ -15,7 +15,7 @@ spec fn Twin.starts_when_full(self, run: Run) -> Bool {
     and (@turn == 0 or week.left(@turn - 1, @section) > 0)
 }
 
-spec fn Trial.is_valid(self) -> Bool {
+spec fn Experiment.is_valid(self) -> Bool {
   are_runs_of([@run], @options, @run.order)
     and @run.order.size <= u32.max_value()
     and (every twin in @twins { twin.starts_when_full(@run) and twin.places > 0 })
@@ -24,19 +24,19 @@ spec fn Trial.is_valid(self) -> Bool {
     }
 }
 
-spec fn Trial.is_about(self, options: Options, order: [OptionId]) -> Bool {
+spec fn Experiment.is_about(self, options: Options, order: [OptionId]) -> Bool {
   @is_valid() and identical(@options, options) and @run.order == order
 }
 
-spec fn Trial.has_effect(self, at: Int, effect: Effect) -> Bool {
+spec fn Experiment.has_effect(self, at: Int, effect: Effect) -> Bool {
   @twins.get(at) is some(twin)
     and effect.section == twin.section
     and effect.is_right(@options, @run, twin.places)
 }
 
-spec fn Trial.turn_of(self, at: Int) -> Int { @twins.get(at)?.turn else @run.order.size }
+spec fn Experiment.turn_of(self, at: Int) -> Int { @twins.get(at)?.turn else @run.order.size }
 
-spec fn Trial.run_in(self, lane: Int, added: Int) -> Run {
+spec fn Experiment.run_in(self, lane: Int, added: Int) -> Run {
   if lane <= added and @twins.get(lane - 1) is some(twin) {
     @run.with_twin(twin.section, twin.places)
   } else {
@@ -45,7 +45,7 @@ spec fn Trial.run_in(self, lane: Int, added: Int) -> Run {
 }
 
 // Each lane's run, once this many twins have been added.
-spec fn Trial.runs(self, added: Int) -> [Run] {
+spec fn Experiment.runs(self, added: Int) -> [Run] {
   opaque
 
   claim result.size == lanes and result[0] == @run
@@ -53,11 +53,11 @@ spec fn Trial.runs(self, added: Int) -> [Run] {
   range_list(0, lanes).map(lane => @run_in(lane, added))
 }
 
-spec fn Trial.stage(self, added: Int, turn: Int) -> Stage {
+spec fn Experiment.stage(self, added: Int, turn: Int) -> Stage {
   Stage { options: @options, runs: @runs(added), order: @run.order, turn }
 }
 
-spec fn Trial.has_counted(self, stage: Stage, changes: [Total; 2]) -> Bool {
+spec fn Experiment.has_counted(self, stage: Stage, changes: [Total; 2]) -> Bool {
   opaque
 
   stage.runs.first() == @run
@@ -75,19 +75,19 @@ spec fn Checkpoint.is_of(self, run: Run) -> Bool {
     and every section, count in @places { count == run.model.left(@turn, section) }
 }
 
-proof fn Trial.turns_rise(self, at: Int) {
+proof fn Experiment.turns_rise(self, at: Int) {
   require @is_valid(), at >= 0
   claim @turn_of(at) <= @turn_of(at + 1) <= @run.order.size
 }
 
-proof fn Trial.has_valid_runs(self, added: Int) {
+proof fn Experiment.has_valid_runs(self, added: Int) {
   require @is_valid()
   claim are_runs_of(@runs(added), @options, @run.order)
 
   prove every lane in 0..lanes { @run_in(lane, added).is_of(@options) }
 }
 
-proof fn Trial.starts_alike(self, turn: Size, changes: [Total; 2]) {
+proof fn Experiment.starts_alike(self, turn: Size, changes: [Total; 2]) {
   require @is_valid(), turn <= @run.order.size
   require every lane in 0..lanes {
     changes[0].in_lane(lane) == 0 and changes[1].in_lane(lane) == 0
@@ -98,7 +98,7 @@ proof fn Trial.starts_alike(self, turn: Size, changes: [Total; 2]) {
   claim every section, count in @run.model.places { @run.model.left(turn, section) <= count }
 }
 
-proof fn Trial.counts_one_more(self, stage: Stage, before: [Total; 2], after: [Total; 2]) {
+proof fn Experiment.counts_one_more(self, stage: Stage, before: [Total; 2], after: [Total; 2]) {
   require @has_counted(stage, before)
   require every lane in 0..lanes {
     after[0].in_lane(lane)
@@ -115,7 +115,7 @@ proof fn Trial.counts_one_more(self, stage: Stage, before: [Total; 2], after: [T
   }
 }
 
-proof fn Trial.counts_nobody_alike(self, stage: Stage, changes: [Total; 2], end: Int) {
+proof fn Experiment.counts_nobody_alike(self, stage: Stage, changes: [Total; 2], end: Int) {
   require @has_counted(stage, changes),
     stage.turn <= end,
     every turn in stage.turn..end { stage.at(turn).is_alike() }
@@ -150,7 +150,7 @@ proof fn nobody_gains_before_it_fills(
   }
 }
 
-proof fn Trial.adds_a_twin(self, at: Size, changes: [Total; 2]) {
+proof fn Experiment.adds_a_twin(self, at: Size, changes: [Total; 2]) {
   spec twin = @twins[at]
 
   require @is_valid(), at < @twins.size < lanes, @has_counted(@stage(at, twin.turn), changes)
@@ -167,7 +167,7 @@ proof fn Trial.adds_a_twin(self, at: Size, changes: [Total; 2]) {
   prove every lane in 0..lanes { lane == at + 1 or @runs(at + 1)[lane] == @runs(at)[lane] }
 }
 
-proof fn Trial.ends(self, changes: [Total; 2]) {
+proof fn Experiment.ends(self, changes: [Total; 2]) {
   require @twins.size < lanes, @has_counted(@stage(@twins.size, @run.order.size), changes)
   claim every at, twin in @twins {
     twinned = @run.with_twin(twin.section, twin.places)
@@ -208,7 +208,7 @@ proof fn a_fair_order_makes_a_run(options: Options, places: [u16], order: [Optio
   require places.size == options.layout.padding,
     order.size == options.students.size,
     has_each_once(order, 0)
-  claim Trial { options, run: Run.new(options, places, order), twins: [] }.is_valid()
+  claim Experiment { options, run: Run.new(options, places, order), twins: [] }.is_valid()
 
   prove every favorite in order { order.count_of(favorite) > 0 }
   prove every later in 0..order.size {
@@ -231,7 +231,7 @@ spec fn are_in_filling_order(twins: [Twin], run: Run) -> Bool {
   }
 }
 
-proof fn Trial.finds_every_full_section(self, full_from_start: [SectionId], extras: [u16]) {
+proof fn Experiment.finds_every_full_section(self, full_from_start: [SectionId], extras: [u16]) {
   spec week = @run.model
   spec fills = fills_before(week, @run.order.size)
   spec twins = twins_of(full_from_start, fills, extras)
@@ -271,15 +271,15 @@ proof fn Trial.finds_every_full_section(self, full_from_start: [SectionId], extr
   }
 }
 
-proof fn Trial.needs_no_empty_twins(self, twins: [Twin], extras: [u16]) {
+proof fn Experiment.needs_no_empty_twins(self, twins: [Twin], extras: [u16]) {
   spec kept = twins.filter(twin => twin.places > 0)
 
   require @is_valid(), are_in_filling_order(twins, @run), are_all_the_twins(twins, @run, extras)
 
-  claim Trial { ..self, twins: kept }.is_valid() and are_all_the_twins(kept, @run, extras)
+  claim Experiment { ..self, twins: kept }.is_valid() and are_all_the_twins(kept, @run, extras)
 }
 
-proof fn Trial.has_all_the_effects(self, effects: [Effect], extras: [u16]) {
+proof fn Experiment.has_all_the_effects(self, effects: [Effect], extras: [u16]) {
   spec end = @run.order.size
 
   require @is_valid(),

@@ -34,19 +34,19 @@ pub fn Reruns.pair_effects(edit self, options: Options, order: [OptionId]) -> Li
     and @pairs == old @pairs
 
   proof a_fair_order_makes_a_run(options, @places, order)
-  trial: ProofOnly<Trial> = proof_only(Trial { options, run, twins: [] })
+  experiment: ProofOnly<Experiment> = proof_only(Experiment { options, run, twins: [] })
   var found = List<PairEffect>()
   while found.size < @pairs.size {
     // The effects stay in step with the pairs from one pass to the next.
     invariant every at, effect in found { effect.is_right(options, run, @pairs[at], @extras) }
 
     chunk = @pairs[found.size..].first_items(@twins_at_once)
-    start_with_pairs(edit @ledger, @places, @extras, chunk, trial)
-    stage: ProofOnly<Stage> = proof_only(trial.stage_of(chunk, @extras))
+    start_with_pairs(edit @ledger, @places, @extras, chunk, experiment)
+    stage: ProofOnly<Stage> = proof_only(experiment.stage_of(chunk, @extras))
     effects = match options.layout.fixed_width() {
-      5 => rerun_week<5>(options, order, chunk.size, edit @ledger, trial, stage)
-      7 => rerun_week<7>(options, order, chunk.size, edit @ledger, trial, stage)
-      else => rerun_week<0>(options, order, chunk.size, edit @ledger, trial, stage)
+      5 => rerun_week<5>(options, order, chunk.size, edit @ledger, experiment, stage)
+      7 => rerun_week<7>(options, order, chunk.size, edit @ledger, experiment, stage)
+      else => rerun_week<0>(options, order, chunk.size, edit @ledger, experiment, stage)
     }
 
     found.append(effects)
@@ -61,26 +61,29 @@ fn start_with_pairs(
   places: [u16],
   extras: [u16],
   pairs: [Pair],
-  trial: ProofOnly<Trial>,
+  experiment: ProofOnly<Experiment>,
 ) {
-  proved require trial.is_valid() and trial.run.model.places == places and pairs.size < lanes
-  proved require ledger.is_for(trial.options, places) and are_places(places, extras)
-  claim ledger.follows(trial.stage_of(pairs, extras)) and ledger.is_for(trial.options, places)
+  proved require experiment.is_valid()
+    and experiment.run.model.places == places
+    and pairs.size < lanes
+  proved require ledger.is_for(experiment.options, places) and are_places(places, extras)
+  claim ledger.follows(experiment.stage_of(pairs, extras))
+    and ledger.is_for(experiment.options, places)
 
   twinned = lanes_with_twins(pairs)
   sections = twinned.keys()
-  ledger.reset(places, proof_only(trial.stage_with(pairs, extras, [])))
+  ledger.reset(places, proof_only(experiment.stage_with(pairs, extras, [])))
   for done, section in sections {
-    invariant ledger.follows(trial.stage_with(pairs, extras, sections[..done]))
-      and ledger.is_for(trial.options, places)
+    invariant ledger.follows(experiment.stage_with(pairs, extras, sections[..done]))
+      and ledger.is_for(experiment.options, places)
 
     ledger.raise(
       section,
       places[section],
       twinned[section],
       places[section] + extras[section],
-      proof_only(trial.stage_with(pairs, extras, sections[..done])),
-      proof_only(trial.stage_with(pairs, extras, sections[..done + 1])),
+      proof_only(experiment.stage_with(pairs, extras, sections[..done])),
+      proof_only(experiment.stage_with(pairs, extras, sections[..done + 1])),
     )
   }
 }
@@ -108,7 +111,7 @@ simd fn rerun_week<n>(
   order: [OptionId],
   count: Size,
   edit ledger: Ledger,
-  trial: ProofOnly<Trial>,
+  experiment: ProofOnly<Experiment>,
   stage: ProofOnly<Stage>,
 ) -> List<PairEffect> {
   proved require options.layout.suits(n)
@@ -116,19 +119,19 @@ simd fn rerun_week<n>(
     and stage.order == order
   proved require ledger.follows(stage)
     and stage.turn == 0
-    and stage.runs[0] == trial.run
+    and stage.runs[0] == experiment.run
     and count < lanes
-  proved require ledger.is_for(options, trial.run.model.places)
+  proved require ledger.is_for(options, experiment.run.model.places)
   claim result.size == count and every at, effect in result {
-    effect.rescued == better_off(options, trial.run, stage.runs[at + 1], order.size)
-      and effect.displaced == better_off(options, stage.runs[at + 1], trial.run, order.size)
+    effect.rescued == better_off(options, experiment.run, stage.runs[at + 1], order.size)
+      and effect.displaced == better_off(options, stage.runs[at + 1], experiment.run, order.size)
   }
 
-  claim ledger.is_for(options, trial.run.model.places)
+  claim ledger.is_for(options, experiment.run.model.places)
 
   simd512.enable()
   var changes = [Total.new(order.size), Total.new(order.size)]
-  serve_turns<n>(options, order, 0, order.size, edit ledger, edit changes, trial, stage)
+  serve_turns<n>(options, order, 0, order.size, edit ledger, edit changes, experiment, stage)
   (displaced, rescued) = (changes[0].finish(), changes[1].finish())
   List.filled_by(count, i => PairEffect { rescued: rescued[i + 1], displaced: displaced[i + 1] })
 }
