@@ -62,7 +62,7 @@ test "twins, in any order, give the chances of a file with higher capacities" (s
     List.filled_by(rng.below(5), _ => rng.sample(names, rng.between(1, 3)).join(" "))
   })
 
-  var written = Draft { sections: [], lists }, raised = Draft { sections: [], lists }
+  var written = Draft { sections: [], lists }, enlarged = Draft { sections: [], lists }
   var added = List<u32>()
   for id, name in names {
     (capacity, extra) = (rng.below(2), rng.below(3))
@@ -71,10 +71,12 @@ test "twins, in any order, give the chances of a file with higher capacities" (s
 
     var same_hour = copy rng
     written.sections.push(section_row(edit rng, name, id % 3, capacity, extra))
-    raised.sections.push(section_row(edit same_hour, name, id % 3, capacity + twins * extra, extra))
+    enlarged.sections.push(
+      section_row(edit same_hour, name, id % 3, capacity + twins * extra, extra)
+    )
   }
 
   rng.shuffle(edit added)
   raise = Raise(each(0, 2))
-  expect written.chances(seed, added, raise) == raised.chances(seed, raise: raise)
+  expect written.chances(seed, added, raise) == enlarged.chances(seed, raise: raise)
 }

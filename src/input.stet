@@ -10,7 +10,9 @@ import unicode
 import csv/split
 import ./meetings
 import ./roster { Roster, Students }
-import ./term { CourseId, Places, Section, SectionId, Student, Term, Timetable, max_places }
+import ./term {
+  CourseId, PlacesInFile, Section, SectionId, Student, Term, Timetable, max_places_in_file,
+}
 
 const groups_file = "groups.csv"
 const sections_file = "sections.csv"

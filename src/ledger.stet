@@ -23,8 +23,8 @@ import ./proofs/books {
   Account, Books, Extent, Shape, Stock, Takers, debts_of, follow_on, is_everyone, section_of,
   taker_of,
 }
-import ./proofs/stages { Stage, has_listings, names, option_count, times_listed, with_taken }
-import ./term { SectionId, Section, max_capacity }
+import ./proofs/stages { Stage, has_mention_counts, names, option_count, times_listed, with_taken }
+import ./term { SectionId, Section, max_places_with_twins }
 
 // Students come in a random order, so their favorites are fetched this many turns early.
 const look_ahead = 8
@@ -47,7 +47,7 @@ pub type Ledger {
   taken: List<OptionId>,  // The options that this turn's student takes in any lane.
   pending: List<u64>,  // A section that needs its counters, with a position in `takers` above it.
   capacities: ProofOnly<List<u16>>,
-  listings: ProofOnly<List<Int>>,
+  mention_counts: ProofOnly<List<Int>>,  // For each section, how many options have it.
   extents: ProofOnly<List<Extent>> = proof_only([]),
 }
 
@@ -68,7 +68,7 @@ pub fn Ledger.new(sections: [Section], options: Options, most_left: [u16]) -> Le
   require every id, section in sections { section.capacity <= most_left[id] }
   claim result.is_for(options, places)
 
-  listings = count_listings(options)
+  mention_counts = count_mentions(options)
 
   // During a turn, a log may run past the section's last place.
   most_taken = min(options.longest_list(), lanes)
@@ -79,13 +79,13 @@ pub fn Ledger.new(sections: [Section], options: Options, most_left: [u16]) -> Le
       and log_starts[0] == digit_counts.sum(count => Int(count)) + most_taken
     invariant Shape {
       capacities: places,
-      listings,
+      mention_counts,
       log_starts,
       digit_counts,
       most_taken,
     }.has_rooms()
 
-    log_starts.push(log_starts[id] + u32(min(section.capacity + most_taken, listings[id])))
+    log_starts.push(log_starts[id] + u32(min(section.capacity + most_taken, mention_counts[id])))
   }
 
   most_slots = most_taken * options.layout.width
@@ -103,36 +103,38 @@ pub fn Ledger.new(sections: [Section], options: Options, most_left: [u16]) -> Le
     logs: List.filled(Position(log_starts[sections.size] + most_slots), u32(0)),
     taken: List.filled(most_taken, u32(0)),
     pending: List.filled(most_slots, u64(0)),
-    padding_entry: new_entry(padding_places, max_capacity, log_starts[sections.size]),
+    padding_entry: new_entry(padding_places, max_places_with_twins, log_starts[sections.size]),
     log_starts,
     capacities: proof_only(places),
-    listings: proof_only(listings),
+    mention_counts: proof_only(mention_counts),
   }
 }
 
 // For each section, how many options have it.
-fn count_listings(options: Options) -> List<Int> {
+fn count_mentions(options: Options) -> List<Int> {
   claim result.size == options.layout.padding
   claim every section, count in result {
     count >= times_listed(options, section, option_count(options))
   }
 
-  var listings = List.filled(options.layout.padding, 0)
+  var mention_counts = List.filled(options.layout.padding, 0)
   for option in 0..u32(options.count()) {
-    invariant every section, count in listings { count >= times_listed(options, section, option) }
+    invariant every section, count in mention_counts {
+      count >= times_listed(options, section, option)
+    }
 
-    count_row(options, option, edit listings)
+    count_row(options, option, edit mention_counts)
   }
 
-  listings
+  mention_counts
 }
 
-inline fn count_row(options: Options, option: OptionId, edit listings: [Int]) {
-  claim every section, count in listings {
-    count >= (old listings)[section] + Int(names(options, option, section))
+inline fn count_row(options: Options, option: OptionId, edit mention_counts: [Int]) {
+  claim every section, count in mention_counts {
+    count >= (old mention_counts)[section] + Int(names(options, option, section))
   }
 
-  options.each_section(option, id => { listings[id] += 1 })
+  options.each_section(option, id => { mention_counts[id] += 1 })
 }
 
 // Gives every lane these places.
@@ -250,21 +252,23 @@ inline fn Ledger.start_lane(
     == books.with_counter(section, @counter_of(section), @open[section]).digits
 }
 
-// Raises a section to `raised` places in the selected lanes. It can't have been split, and every
-// lane has to have `own` places in it.
-pub simd fn Ledger.raise(
+// Opens a section's twin in the selected lanes, which then have `with_twin` places in it. It can't
+// have been split, and every lane has to have `own` places in it.
+pub simd fn Ledger.open_twin_in_lanes(
   edit self,
   section: SectionId,
   own: u16,
   selected: Mask,
-  raised: u16,
+  with_twin: u16,
   before: ProofOnly<Stage>,
   after: ProofOnly<Stage>,
 ) {
   proved require @follows(before) and before.differs_only_in(after, section)
-  proved require own <= max_capacity and not is_on(selected, 0) and every lane in 0..lanes {
-    after.left(lane, section) == if is_on(selected, lane) { raised } else { own }
-  }
+  proved require own <= max_places_with_twins
+    and not is_on(selected, 0)
+    and every lane in 0..lanes {
+      after.left(lane, section) == if is_on(selected, lane) { with_twin } else { own }
+    }
 
   claim @follows(after)
 
@@ -277,7 +281,7 @@ pub simd fn Ledger.raise(
   start = @digits_used
   @entries[section] = new_entry(1, own, start)
   @split(section, @log_starts[section])
-  @open[section] = counters.set(edit @digits[start..@digits_used], selected, raised, own)
+  @open[section] = counters.set(edit @digits[start..@digits_used], selected, with_twin, own)
   prove @digits[..@digits_used]
     == books.with_counter(section, @counter_of(section), @open[section]).digits
   proof books.recount(section, @counter_of(section), @open[section], @entries[section], stock, [])

@@ -3,7 +3,7 @@ import random
 import ./input
 import ./meetings { Meeting }
 import ./roster { Roster, Students }
-import ./term { Pair, Places, Section, Student, Term, Timetable }
+import ./term { Pair, PlacesInFile, Section, Student, Term, Timetable }
 
 // A term with the groups High and Low, from the rows of sections.csv and students.csv.
 pub fn written(sections: [Str], students: [Str]) -> Term {
@@ -48,8 +48,8 @@ pub fn crowded(seed: Int) -> Term {
     Section {
       name: "S{id}",
       course: u32(rng.below(3)),
-      capacity: Places(rng.below(5)),
-      extra: Places(rng.below(4)),
+      capacity: PlacesInFile(rng.below(5)),
+      extra: PlacesInFile(rng.below(4)),
       meetings: [Meeting { start, end: start + 60 }],
     }
   })
@@ -97,8 +97,8 @@ pub fn with_lectures(seed: Int) -> Term {
   sections = List.filled_by(8, id => Section {
     name: "S{id}",
     course: u32(id % 3),
-    capacity: Places(sizes[rng.below(sizes.size)]),
-    extra: Places(sizes[rng.below(sizes.size)]),
+    capacity: PlacesInFile(sizes[rng.below(sizes.size)]),
+    extra: PlacesInFile(sizes[rng.below(sizes.size)]),
     meetings: [],
   })
 

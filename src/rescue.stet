@@ -14,7 +14,7 @@ import ./model
 import ./options { OptionId, Options }
 import ./proofs/stages { Stage, are_runs_of }
 import ./search { Run }
-import ./term { Pair, Section, SectionId, max_capacity }
+import ./term { Pair, Section, SectionId, max_places_with_twins }
 
 // Turns that need fallbacks come in runs, so each fetches those of the student this far ahead.
 const look_ahead = 3
@@ -72,7 +72,9 @@ pub type Reruns {
   pub readonly pairs: List<Pair>,
   full_from_start: List<SectionId>,
   ledger: Ledger,
-  twins_at_once: Int where 1 <= it < lanes = lanes - 1,  // Tests lower this, to get many passes.
+
+  // The lanes after lane 0, each with a twin or a pair. Tests lower this, to get many passes.
+  lanes_per_pass: Int where 1 <= it < lanes = lanes - 1,
 }
 
 pub spec fn Reruns.is_for(self, options: Options) -> Bool {
@@ -134,7 +136,7 @@ pub fn Reruns.effects(
     invariant @ledger.is_for(options, @places) and start.is_of(run) and found.size <= twins.size
     invariant found.size == twins.size or start.turn <= twins[found.size].turn
 
-    chunk = twins[found.size..].first_items(@twins_at_once)
+    chunk = twins[found.size..].first_items(@lanes_per_pass)
     experiment: ProofOnly<Experiment> = proof_only(Experiment { options, run, twins: chunk })
     found.append(match options.layout.fixed_width() {
       5 => rerun<5>(options, order, chunk, edit start, edit @ledger, experiment)

@@ -1,14 +1,14 @@
 import ./lottery { Lotteries }
 import ./made_up
 import ./plain
-import ./term { Capacity, Student, StudentId, Term, Timetable, max_places }
+import ./term { Capacity, Student, StudentId, Term, Timetable, max_places_in_file }
 
-fn in_lanes(term: Term, order: List<StudentId>, twins_at_once: Int = lanes - 1) -> List<Effect> {
+fn in_lanes(term: Term, order: List<StudentId>, lanes_per_pass: Int = lanes - 1) -> List<Effect> {
   options = made_up.packed(term).options
   favorites = order.map(id => options.favorites[id])
   weeks = batch.enroll(options, term.places(), [order])
   var reruns = Reruns.new(term.sections, options)
-  reruns.twins_at_once = twins_at_once
+  reruns.lanes_per_pass = lanes_per_pass
   reruns.effects(options, favorites, weeks[0].fills)
     .filter(effect => effect.rescued + effect.displaced > 0)
     .sorted_by(effect => effect.section)
@@ -47,7 +47,7 @@ test "the lanes match a plain run with each section added" (seed: Int) {
   order = Lotteries.new(term, seed).draw(1)
   expected = plainly(term, order)
   expect in_lanes(term, order) == expected
-  expect in_lanes(term, order, twins_at_once: 3) == expected
+  expect in_lanes(term, order, lanes_per_pass: 3) == expected
 }
 
 test "the same, with classes whose counts take several digits" (seed: Int) {
@@ -55,7 +55,7 @@ test "the same, with classes whose counts take several digits" (seed: Int) {
   order = Lotteries.new(term, seed).draw(1)
   expected = plainly(term, order)
   expect in_lanes(term, order) == expected
-  expect in_lanes(term, order, twins_at_once: 3) == expected
+  expect in_lanes(term, order, lanes_per_pass: 3) == expected
 }
 
 test "there may be more sections than 16 bits can number" {
@@ -108,8 +108,8 @@ test "one student may take a different option in every lane, all with the same s
 }
 
 test "a section and its twin may both have the most places allowed" {
-  rows = List.filled_by(max_places + 3, id => "s{id},Low,ART,A")
-  term = made_up.written(["A,ART,{max_places},,{max_places}"], [rows.join("\n")])
+  rows = List.filled_by(max_places_in_file + 3, id => "s{id},Low,ART,A")
+  term = made_up.written(["A,ART,{max_places_in_file},,{max_places_in_file}"], [rows.join("\n")])
   expect in_lanes(term, List.filled_by(rows.size, id => u32(id)))
     == [Effect { section: 0, rescued: 3 }]
 }
@@ -125,7 +125,7 @@ test "a section that has grown gets one more twin, unless that would take it pas
   }
 
   // The trial has the first pass, so the hall's starts from the places that lane 0 had left.
-  effects = in_lanes(term, List.filled_by(capacity + 5, id => u32(id)), twins_at_once: 1)
+  effects = in_lanes(term, List.filled_by(capacity + 5, id => u32(id)), lanes_per_pass: 1)
   expect effects.sum(effect => effect.rescued) == rescued
 }
 
@@ -133,11 +133,11 @@ fn pairs_in_lanes(
   term: Term,
   order: [StudentId],
   pairs: [Pair],
-  at_once: Int = lanes - 1,
+  lanes_per_pass: Int = lanes - 1,
 ) -> List<PairEffect> {
   options = made_up.packed(term).options
   var reruns = Reruns.new(term.sections, options, pairs)
-  reruns.twins_at_once = at_once
+  reruns.lanes_per_pass = lanes_per_pass
   reruns.pair_effects(options, order.map(id => options.favorites[id]))
 }
 
@@ -158,7 +158,7 @@ test "the lanes match a plain run with each pair added" (seed: Int, has_lectures
   })
 
   expect pairs_in_lanes(term, order, pairs) == expected
-  expect pairs_in_lanes(term, order, pairs, at_once: 3) == expected
+  expect pairs_in_lanes(term, order, pairs, lanes_per_pass: 3) == expected
 }
 
 test "a pair opens a timetable that has two full sections, in every lane and beyond" {
@@ -172,7 +172,7 @@ test "a pair opens a timetable that has two full sections, in every lane and bey
 }
 
 test "a pair's section may need one more digit with its twin than without it" {
-  places = each(32, 2048, max_places)
+  places = each(32, 2048, max_places_in_file)
   rows = List.filled_by(2 * places + 1, id => "s{id},Low,ART,A B")
   term = made_up.written(["A,ART,{places},,", "B,BIO,{places},,"], [rows.join("\n")])
   expect pairs_in_lanes(term, List.filled_by(rows.size, id => u32(id)), [Pair(0, 1)])

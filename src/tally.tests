@@ -119,9 +119,9 @@ test "so is a pair's" {
     round_batches: 2,
   }
 
-  raised: List<List<u16>> = [[2, 3, 0], [2, 1, 1]]
+  with_pairs: List<List<u16>> = [[2, 3, 0], [2, 1, 1]]
   pairs = run(roster, request).pairs
-  for at, places in raised {
+  for at, places in with_pairs {
     gains = List.filled_by(40, done => {
       order = lotteries.draw(done + 1)
       count_missing(term, term.places(), order) - count_missing(term, places, order)

@@ -3,12 +3,12 @@
 import ./meetings { Meeting }
 
 // The most that sections.csv may give a section, or its twin.
-pub const max_places = 32_767
-pub type Places = u16 where it <= max_places
+pub const max_places_in_file = 32_767
+pub type PlacesInFile = u16 where it <= max_places_in_file
 
 // A vector lane counts places in 16 bits, which have to hold a section's own and those added to it.
-pub const max_capacity = 65_534
-pub type Capacity = u16 where it <= max_capacity
+pub const max_places_with_twins = 65_534
+pub type Capacity = u16 where it <= max_places_with_twins
 
 // The places that a run may add to every section.
 pub type Raise = Int where 0 <= it <= 999, "has to be from 0 to 999"
@@ -23,7 +23,7 @@ pub data Section {
   name: Text,
   course: CourseId,
   capacity: Capacity,    // With any raise, and the twins that have been added.
-  extra: Places,         // The size of each twin, or 0 if it can't have any.
+  extra: PlacesInFile,   // The size of each twin, or 0 if it can't have any.
   held_back: Raise = 0,  // A trial section's raise, which it only gets with its first twin.
   meetings: List<Meeting>,
   partners: List<SectionId> = [],  // As its own row names them.
@@ -66,7 +66,7 @@ pub fn raise(edit sections: [Section], places: Raise) {
 }
 
 pub fn Section.can_have_twin(self) -> Bool {
-  @extra > 0 and @extra + @held_back <= max_capacity - @capacity
+  @extra > 0 and @extra + @held_back <= max_places_with_twins - @capacity
 }
 
 // The places that the next twin would bring, or 0 if there can't be one.

@@ -44,7 +44,7 @@ expect small_term().places(1) == [2, 5, 2, 2]
 
 test "a raise opens neither a cancelled section nor a trial, and is only given once" {
   var sections = [(2, 3), (2, 0), (0, 0), (0, 3)].map(((capacity, extra)) => {
-    Section { ..section(0, ""), capacity: Capacity(capacity), extra: Places(extra) }
+    Section { ..section(0, ""), capacity: Capacity(capacity), extra: PlacesInFile(extra) }
   })
 
   raise(edit sections, 10)

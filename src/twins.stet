@@ -1,5 +1,5 @@
 // The twins that the command line asks for.
-import ./term { Section, SectionId, max_capacity }
+import ./term { Section, SectionId, max_places_with_twins }
 
 pub type NoTwin = unknown_section(Text) | no_places(Text) | too_many_places(Text)
 
@@ -9,7 +9,7 @@ pub fn NoTwin.message(self) -> Text {
     :no_places(name) =>
       "a twin of \"{name}\" would have no places. Give it some in the column \"extra\"."
     :too_many_places(name) =>
-      "with its twins, \"{name}\" would have more than {max_capacity.with_commas()} places"
+      "with its twins, \"{name}\" would have more than {max_places_with_twins.with_commas()} places"
   }
 }
 

@@ -100,8 +100,9 @@ fn parse_section(row: SectionRow, course: CourseId) -> Section {
   }
 }
 
-fn parse_places(column: Str, count: Int) -> Places {
-  Places.of(count) else fail InvalidRow { message: "{column} has to be from 0 to {max_places}" }
+fn parse_places(column: Str, count: Int) -> PlacesInFile {
+  PlacesInFile.of(count)
+    else fail InvalidRow { message: "{column} has to be from 0 to {max_places_in_file}" }
 }
 
 // Names are compared exactly, so an invisible character would make two of what looks like one.

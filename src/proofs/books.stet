@@ -1,7 +1,7 @@
 // What a ledger's lists mean, and why each kind of change to them keeps that meaning.
 import ../counters { Digit, Mask, absences, count_in, is_on, lanes, no_lanes }
 import ../entries { Entry, Fields, fields_of, max_position }
-import ../term { max_capacity }
+import ../term { max_places_with_twins }
 
 // What a ledger should say about one section.
 pub spec data Stock {
@@ -30,7 +30,7 @@ pub spec data Extent { start: Int = 0, size: Int = 0 }
 // What's fixed when a ledger is made.
 pub spec data Shape {
   capacities: List<u16>,
-  listings: List<Int>,  // For each section, at least as many as the options that have it.
+  mention_counts: List<Int>,  // For each section, at least as many as the options that have it.
   log_starts: List<u32>,
   digit_counts: List<u8>,
   most_taken: Int,  // The most options that one student takes, over all the lanes.
@@ -38,13 +38,13 @@ pub spec data Shape {
 
 pub spec fn Shape.is_valid(self) -> Bool {
   count = @capacities.size
-  @listings.size == count
+  @mention_counts.size == count
     and @digit_counts.size == count
     and @log_starts.size == count + 1
     and 1 <= @most_taken <= lanes
     and @log_starts[0] == @digit_counts.sum(digits => Int(digits)) + @most_taken
     and (every id, capacity in @capacities {
-      capacity <= max_capacity
+      capacity <= max_places_with_twins
         and @digit_counts[id] >= 1
         and (@digit_counts[id] > 1 or capacity < 64)
     })
@@ -59,7 +59,7 @@ pub spec fn Shape.has_rooms(self) -> Bool {
   })
     and every id in 0..@log_starts.size - 1 {
       @log_starts[id + 1] - @log_starts[id]
-        == min((@capacities.get(id) else 0) + @most_taken, @listings.get(id) else 0)
+        == min((@capacities.get(id) else 0) + @most_taken, @mention_counts.get(id) else 0)
     }
 }
 
@@ -234,7 +234,7 @@ pub spec fn Books.are_sound(self) -> Bool { @has_sizes() and @has_padding() and 
 pub proof fn Shape.has_room(self, section: Int) {
   require @is_valid(), 0 <= section < @capacities.size
   claim @log_starts[section + 1] - @log_starts[section]
-    == min(@capacities[section] + @most_taken, @listings[section])
+    == min(@capacities[section] + @most_taken, @mention_counts[section])
   claim every id, start in @log_starts {
     if id <= section { start <= @log_starts[section] } else { start >= @log_starts[section + 1] }
   }
@@ -325,7 +325,7 @@ proof fn Account.carries_over(self, stock: Stock, takers: Takers) {
 
 // The lanes of this mask all have a place, and there's room to log that they took it.
 pub spec fn Shape.allows(self, section: Int, stock: Stock, mask: Mask, is_logged: Int) -> Bool {
-  stock.earlier + stock.recent < (@listings.get(section) else 0)
+  stock.earlier + stock.recent < (@mention_counts.get(section) else 0)
     and stock.recent < @most_taken
     and (is_logged == 1 or (stock.recent == 0 and is_everyone(mask)))
     and (any lane in 0..lanes { is_on(mask, lane) })

@@ -4,7 +4,7 @@ part of ledger
 spec fn Ledger.shape(self) -> Shape {
   Shape {
     capacities: @capacities,
-    listings: @listings,
+    mention_counts: @mention_counts,
     log_starts: @log_starts,
     digit_counts: @digit_counts,
     most_taken: @taken.size,
@@ -14,15 +14,18 @@ spec fn Ledger.shape(self) -> Shape {
 spec fn Ledger.has_room_for(self, options: Options) -> Bool {
   count = @capacities.size
   @shape().is_valid()
-    and has_listings(@shape(), options)
+    and has_mention_counts(@shape(), options)
     and count == options.layout.padding
     and @entries.size == count + 1
     and @open.size == count + 1
     and is_everyone(@open[count])
     and @log_starts[count] <= @logs.size <= max_position
     and @digits_used <= @digits.size
-    and fields_of(@padding_entry)
-      == Fields { shared: padding_places, in_lane_0: max_capacity, position: @log_starts[count] }
+    and fields_of(@padding_entry) == Fields {
+      shared: padding_places,
+      in_lane_0: max_places_with_twins,
+      position: @log_starts[count],
+    }
 }
 
 // What the books need, beyond the ledger's own lists.
@@ -118,7 +121,7 @@ proof fn everyone_gets_the_favorite(books: Books, stage: Stage) {
     books.are_sound(),
     books.pending.is_empty(),
     books.stocks == stage.stocks([])
-  require has_listings(books.shape, stage.options), can_spare(layout, row, books.entries)
+  require has_mention_counts(books.shape, stage.options), can_spare(layout, row, books.entries)
 
   claim stage.is_alike() and is_row_of(layout, row, stage.sections(favorite), books)
   claim with_taken(books.stocks, stage.sections(favorite), all_lanes) == stage.stocks([favorite])
@@ -298,7 +301,7 @@ proof fn a_choice_can_be_taken(
   spec layout = stage.options.layout
 
   require stage.has_student(),
-    has_listings(shape, stage.options),
+    has_mention_counts(shape, stage.options),
     are_the_choices(stage, taken, takers)
   require 0 <= at < taken.size <= shape.most_taken
 

@@ -1,4 +1,4 @@
-// Why raising one section at a time, in all its lanes at once, leaves each lane with its own pair.
+// Why opening one twin at a time, in all its lanes at once, leaves each lane with its own pair.
 part of rescue
 
 spec fn has_twin(pairs: [Pair], lane: Int, section: Int) -> Bool {

@@ -178,7 +178,7 @@ proof fn Experiment.ends(self, changes: [Total; 2]) {
 
 spec fn are_places(places: [u16], extras: [u16]) -> Bool {
   places.size == extras.size
-    and every section, count in places { count + extras[section] <= max_capacity }
+    and every section, count in places { count + extras[section] <= max_places_with_twins }
 }
 
 spec fn are_the_empty_ones(ids: [SectionId], places: [u16]) -> Bool {

@@ -201,7 +201,7 @@ pub proof fn Stage.one_more_option(
   require @has_student(),
     @gives(option, mask),
     @are_new(done + [option]),
-    has_listings(shape, @options)
+    has_mention_counts(shape, @options)
   require done.size < shape.most_taken, is_logged == 1 or (done.is_empty() and is_everyone(mask))
 
   claim are_distinct_sections(sections, @options.layout.padding)
@@ -242,7 +242,7 @@ pub proof fn Stage.one_more_option(
   prove every section in sections {
     shape.allows(section, @stocks(done)[section], mask, is_logged)
   } by {
-    @stays_within_the_listings(done + [option], section)
+    @stays_within_its_mentions(done + [option], section)
     spec stock = @stock(done, section)
     prove every lane in 0..lanes { stock.in_lane(lane) >= Int(is_on(mask, lane)) } by {
       model.places_only_fall(@runs[lane].model, section, @turn, @turn + 1)
@@ -250,7 +250,7 @@ pub proof fn Stage.one_more_option(
   }
 }
 
-proof fn Stage.stays_within_the_listings(self, done: [OptionId], section: Int) {
+proof fn Stage.stays_within_its_mentions(self, done: [OptionId], section: Int) {
   spec stock = @stock(done, section)
 
   require @are_new(done)
@@ -263,12 +263,13 @@ proof fn Stage.stays_within_the_listings(self, done: [OptionId], section: Int) {
   @new_options_add_up(done, section, end)
 }
 
-pub spec fn has_listings(shape: Shape, options: Options) -> Bool {
+pub spec fn has_mention_counts(shape: Shape, options: Options) -> Bool {
   opaque
 
-  shape.listings.size == options.layout.padding and every section, count in shape.listings {
-    count >= times_listed(options, section, option_count(options))
-  }
+  shape.mention_counts.size == options.layout.padding
+    and every section, count in shape.mention_counts {
+      count >= times_listed(options, section, option_count(options))
+    }
 }
 
 spec fn Stage.takes(self, lane: Int, option: Int) -> Bool {
@@ -296,7 +297,7 @@ pub proof fn Stage.ends(self, done: [OptionId]) {
   prove every section in 0..@options.layout.padding {
     @at(@turn + 1).stock([], section).follows_on(@stock(done, section))
   } by {
-    @stays_within_the_listings(done, section)
+    @stays_within_its_mentions(done, section)
   }
 }
 

@@ -40,7 +40,7 @@ pub fn Reruns.pair_effects(edit self, options: Options, order: [OptionId]) -> Li
     // The effects stay in step with the pairs from one pass to the next.
     invariant every at, effect in found { effect.is_right(options, run, @pairs[at], @extras) }
 
-    chunk = @pairs[found.size..].first_items(@twins_at_once)
+    chunk = @pairs[found.size..].first_items(@lanes_per_pass)
     start_with_pairs(edit @ledger, @places, @extras, chunk, experiment)
     stage: ProofOnly<Stage> = proof_only(experiment.stage_of(chunk, @extras))
     effects = match options.layout.fixed_width() {
@@ -77,7 +77,7 @@ fn start_with_pairs(
     invariant ledger.follows(experiment.stage_with(pairs, extras, sections[..done]))
       and ledger.is_for(experiment.options, places)
 
-    ledger.raise(
+    ledger.open_twin_in_lanes(
       section,
       places[section],
       twinned[section],
