@@ -19,11 +19,15 @@ import ./term { Pair, Section, SectionId, max_places_with_twins }
 // Turns that need fallbacks come in runs, so each fetches those of the student this far ahead.
 const look_ahead = 3
 
+// What a twin, or a pair's twins, did in one lottery.
 pub data Effect {
-  section: SectionId,
-  rescued: Int = 0,    // Students who miss a required course without the twin, and none with it.
+  rescued: Int = 0,    // Students who miss a required course without it, and none with it.
   displaced: Int = 0,  // The reverse.
 }
+
+pub fn Effect.gain(self) -> Int { @rescued - @displaced }
+
+pub data TwinEffect { section: SectionId, effect: Effect = Effect {} }
 
 // How many of the students before `end` miss a required course in the first run, and not the
 // second.
@@ -35,18 +39,27 @@ pub spec fn better_off(options: Options, first: Run, second: Run, end: Int) -> I
   )
 }
 
-// This is what running the whole week again gives, with `extra` more places in the section.
-pub spec fn Effect.is_right(self, options: Options, run: Run, extra: u16) -> Bool {
+// This is what running the whole week again gives, where `twinned` is `run` with the twins open.
+pub spec fn Effect.is_right(self, options: Options, run: Run, twinned: Run) -> Bool {
   opaque
 
-  twinned = run.with_twin(@section, extra)
   @rescued == better_off(options, run, twinned, run.order.size)
     and @displaced == better_off(options, twinned, run, run.order.size)
 }
 
+// The same, with `extra` more places in the section.
+pub spec fn TwinEffect.is_right(self, options: Options, run: Run, extra: u16) -> Bool {
+  @effect.is_right(options, run, run.with_twin(@section, extra))
+}
+
 // Each effect is right and comes just once, and a twin that's left out rescues and displaces
 // nobody.
-pub spec fn are_the_effects(effects: [Effect], options: Options, run: Run, extras: [u16]) -> Bool {
+pub spec fn are_the_effects(
+  effects: [TwinEffect],
+  options: Options,
+  run: Run,
+  extras: [u16],
+) -> Bool {
   opaque
 
   (every effect in effects {
@@ -58,7 +71,7 @@ pub spec fn are_the_effects(effects: [Effect], options: Options, run: Run, extra
     and every section: SectionId {
       section >= extras.size
         or effects.any(effect => effect.section == section)
-        or Effect { section }.is_right(options, run, extras[section])
+        or TwinEffect { section }.is_right(options, run, extras[section])
     }
 }
 
@@ -118,7 +131,7 @@ pub fn Reruns.effects(
   options: Options,
   order: [OptionId],
   fills: [Fill],
-) -> List<Effect> {
+) -> List<TwinEffect> {
   spec run = Run.new(options, old @places, order)
   proved require @is_for(options)
     and order.size == options.students.size
@@ -131,7 +144,7 @@ pub fn Reruns.effects(
   twins =
     find_twins(@full_from_start, fills, @extras, proof_only(Experiment { options, run, twins: [] }))
   spec whole = Experiment { options, run, twins }
-  var found = List<Effect>(), start = Checkpoint { turn: 0, places: copy @places }
+  var found = List<TwinEffect>(), start = Checkpoint { turn: 0, places: copy @places }
   while found.size < twins.size {
     invariant @ledger.is_for(options, @places) and start.is_of(run) and found.size <= twins.size
     invariant found.size == twins.size or start.turn <= twins[found.size].turn
@@ -195,7 +208,7 @@ simd fn rerun<n>(
   edit start: Checkpoint,
   edit ledger: Ledger,
   experiment: ProofOnly<Experiment>,
-) -> List<Effect> {
+) -> List<TwinEffect> {
   proved require options.layout.suits(n)
     and experiment.is_about(options, order)
     and experiment.twins == twins
@@ -256,10 +269,9 @@ simd fn rerun<n>(
 
   proof experiment.ends(changes)
   (displaced, rescued) = (changes[0].finish(), changes[1].finish())
-  List.filled_by(twins.size, i => Effect {
+  List.filled_by(twins.size, i => TwinEffect {
     section: twins[i].section,
-    rescued: rescued[i + 1],
-    displaced: displaced[i + 1],
+    effect: Effect { rescued: rescued[i + 1], displaced: displaced[i + 1] },
   })
 }
 

@@ -10,7 +10,7 @@ import ./draws { Draws, Orders, lanes, plain_draw }
 import ./lottery { Lotteries }
 import ./options { OptionId, Options }
 import ./plain
-import ./rescue { Reruns }
+import ./rescue { Effect, Reruns }
 import ./roster { Roster }
 import ./search { Run }
 import ./term { Pair }
@@ -184,12 +184,12 @@ fn Worker.run_batch(edit self, seed: Int, numbers: [Int]) {
 
     if edit @reruns is some(reruns) {
       proof draws_a_run(@roster.options, @roster.places(), random.stream(seed, numbers[k]), 0)
-      for effect in reruns.effects(@roster.options, @orders[k], fills) {
-        @twins[effect.section].add_lottery(effect.rescued, effect.displaced)
+      for twin in reruns.effects(@roster.options, @orders[k], fills) {
+        @twins[twin.section].add_lottery(twin.effect)
       }
 
       for at, effect in reruns.pair_effects(@roster.options, @orders[k]) {
-        @pairs[at].add_lottery(effect.rescued, effect.displaced)
+        @pairs[at].add_lottery(effect)
       }
     }
   }
@@ -292,11 +292,10 @@ inline fn count_fallbacks(block: Block, lanes_used: Size, edit times_chosen: [u1
   }
 }
 
-fn TwinTally.add_lottery(edit self, rescued: Int, displaced: Int) {
-  gain = rescued - displaced
-  @rescued += rescued
-  @displaced += displaced
-  @gain_squares += gain * gain
+fn TwinTally.add_lottery(edit self, effect: Effect) {
+  @rescued += effect.rescued
+  @displaced += effect.displaced
+  @gain_squares += effect.gain() * effect.gain()
 }
 
 fn Tally.add(edit self, worker: Worker) {

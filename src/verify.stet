@@ -5,7 +5,7 @@ import ./draws { Draws, Orders, lanes }
 import ./lottery { Lotteries }
 import ./options { OptionId, Options }
 import ./plain { Turn }
-import ./rescue { Effect, Reruns }
+import ./rescue { Effect, Reruns, TwinEffect }
 import ./roster { Roster }
 import ./term { Choice, CourseId, SectionId, StudentId, Term }
 
@@ -110,18 +110,16 @@ fn matches_plain_run(term: Term, options: Options, turns: [Turn], week: Week) ->
 
 // Each section comes up in rotation, whether or not the reruns tried its twin. The twin with the
 // greatest gain is always checked.
-fn twins_to_check(term: Term, effects: [Effect], earlier_checks: Int) -> List<SectionId> {
+fn twins_to_check(term: Term, effects: [TwinEffect], earlier_checks: Int) -> List<SectionId> {
   var sections: List<SectionId> = [u32(earlier_checks % term.sections.size)]
-  if effects.max_by(effect => effect.rescued - effect.displaced) is some(best) {
-    sections.push_unique(best.section)
-  }
+  if effects.max_by(twin => twin.effect.gain()) is some(best) { sections.push_unique(best.section) }
 
   sections
 }
 
 // `turns` are from a plain run of the lottery with no section added.
-fn check_twin(term: Term, turns: [Turn], effects: [Effect], section: SectionId, lottery: Int) {
-  var expected = Effect { section }
+fn check_twin(term: Term, turns: [Turn], effects: [TwinEffect], section: SectionId, lottery: Int) {
+  var expected = Effect {}
   for at, turn in plain.enroll(term, term.places(section), turns.map(each => each.student)) {
     if turn.choice == turns[at].choice { continue }
     student = term.students[turn.student]
@@ -131,6 +129,6 @@ fn check_twin(term: Term, turns: [Turn], effects: [Effect], section: SectionId, 
     expected.displaced += Int(misses and not missed)
   }
 
-  found = effects.first_where(effect => effect.section == section) else Effect { section }
+  found = effects.first_where(twin => twin.section == section)?.effect else Effect {}
   if found != expected { fail Mismatch.twin(term.sections[section].name, lottery) }
 }

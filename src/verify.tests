@@ -53,13 +53,13 @@ test "a term that's packed rightly passes" (seed: Int) {
 test "a wrong or a missing effect is noticed" {
   term = made_up.written(["A,ART,0,,1", "B,BIO,1,,0"], ["ann,High,ART,A B", "bo,Low,BIO,B"])
   turns = plain.enroll(term, term.places(), [0, 1])
-  right = Effect { section: 0, rescued: 1, displaced: 1 }
+  right = TwinEffect { section: 0, effect: Effect { rescued: 1, displaced: 1 } }
   expect check_twin(term, turns, [right], 0, 7) succeeds
 
   wrong = each(
-    Effect { ..right, rescued: 2 },
-    Effect { ..right, displaced: 0 },
-    Effect { ..right, section: 1 },
+    TwinEffect { ..right, effect: Effect { ..right.effect, rescued: 2 } },
+    TwinEffect { ..right, effect: Effect { ..right.effect, displaced: 0 } },
+    TwinEffect { ..right, section: 1 },
   )
   expect check_twin(term, turns, [wrong], 0, 7) fails :twin("A", 7)
 }

@@ -28,7 +28,7 @@ spec fn Experiment.is_about(self, options: Options, order: [OptionId]) -> Bool {
   @is_valid() and identical(@options, options) and @run.order == order
 }
 
-spec fn Experiment.has_effect(self, at: Int, effect: Effect) -> Bool {
+spec fn Experiment.has_effect(self, at: Int, effect: TwinEffect) -> Bool {
   @twins.get(at) is some(twin)
     and effect.section == twin.section
     and effect.is_right(@options, @run, twin.places)
@@ -279,7 +279,7 @@ proof fn Experiment.needs_no_empty_twins(self, twins: [Twin], extras: [u16]) {
   claim Experiment { ..self, twins: kept }.is_valid() and are_all_the_twins(kept, @run, extras)
 }
 
-proof fn Experiment.has_all_the_effects(self, effects: [Effect], extras: [u16]) {
+proof fn Experiment.has_all_the_effects(self, effects: [TwinEffect], extras: [u16]) {
   spec end = @run.order.size
 
   require @is_valid(),
@@ -291,7 +291,7 @@ proof fn Experiment.has_all_the_effects(self, effects: [Effect], extras: [u16]) 
 
   prove every section: SectionId {
     if section < extras.size and (extras[section] == 0 or @run.model.left(end, section) > 0) {
-      Effect { section }.is_right(@options, @run, extras[section])
+      TwinEffect { section }.is_right(@options, @run, extras[section])
     }
   } by {
     if extras[section] == 0 {

@@ -3,31 +3,16 @@
 // One twin can change when the other's section fills, so both are there from the week's first turn.
 part of rescue
 
-pub data PairEffect { rescued: Int = 0, displaced: Int = 0 }
-
-// This is what running the whole week again gives, with a twin of each of the pair's sections.
-pub spec fn PairEffect.is_right(
-  self,
-  options: Options,
-  run: Run,
-  pair: Pair,
-  extras: [u16],
-) -> Bool {
-  opaque
-
-  twinned = run.with_pair(pair, extras)
-  @rescued == better_off(options, run, twinned, run.order.size)
-    and @displaced == better_off(options, twinned, run, run.order.size)
-}
-
 // Returns the effect of each pair. `order` has each turn's favorite.
-pub fn Reruns.pair_effects(edit self, options: Options, order: [OptionId]) -> List<PairEffect> {
+pub fn Reruns.pair_effects(edit self, options: Options, order: [OptionId]) -> List<Effect> {
   spec run = Run.new(options, old @places, order)
   proved require @is_for(options)
     and order.size == options.students.size
     and has_each_once(order, 0)
-  claim result.size == @pairs.size
-    and every at, effect in result { effect.is_right(options, run, @pairs[at], @extras) }
+  claim result.size == @pairs.size and every at, effect in result {
+    effect.is_right(options, run, run.with_pair(@pairs[at], @extras))
+  }
+
   claim @is_for(options)
     and @places == old @places
     and @extras == old @extras
@@ -35,10 +20,12 @@ pub fn Reruns.pair_effects(edit self, options: Options, order: [OptionId]) -> Li
 
   proof a_fair_order_makes_a_run(options, @places, order)
   experiment: ProofOnly<Experiment> = proof_only(Experiment { options, run, twins: [] })
-  var found = List<PairEffect>()
+  var found = List<Effect>()
   while found.size < @pairs.size {
     // The effects stay in step with the pairs from one pass to the next.
-    invariant every at, effect in found { effect.is_right(options, run, @pairs[at], @extras) }
+    invariant every at, effect in found {
+      effect.is_right(options, run, run.with_pair(@pairs[at], @extras))
+    }
 
     chunk = @pairs[found.size..].first_items(@lanes_per_pass)
     start_with_pairs(edit @ledger, @places, @extras, chunk, experiment)
@@ -113,7 +100,7 @@ simd fn rerun_week<n>(
   edit ledger: Ledger,
   experiment: ProofOnly<Experiment>,
   stage: ProofOnly<Stage>,
-) -> List<PairEffect> {
+) -> List<Effect> {
   proved require options.layout.suits(n)
     and identical(stage.options, options)
     and stage.order == order
@@ -122,10 +109,8 @@ simd fn rerun_week<n>(
     and stage.runs[0] == experiment.run
     and count < lanes
   proved require ledger.is_for(options, experiment.run.model.places)
-  claim result.size == count and every at, effect in result {
-    effect.rescued == better_off(options, experiment.run, stage.runs[at + 1], order.size)
-      and effect.displaced == better_off(options, stage.runs[at + 1], experiment.run, order.size)
-  }
+  claim result.size == count
+    and every at, effect in result { effect.is_right(options, experiment.run, stage.runs[at + 1]) }
 
   claim ledger.is_for(options, experiment.run.model.places)
 
@@ -133,5 +118,5 @@ simd fn rerun_week<n>(
   var changes = [Total.new(order.size), Total.new(order.size)]
   serve_turns<n>(options, order, 0, order.size, edit ledger, edit changes, experiment, stage)
   (displaced, rescued) = (changes[0].finish(), changes[1].finish())
-  List.filled_by(count, i => PairEffect { rescued: rescued[i + 1], displaced: displaced[i + 1] })
+  List.filled_by(count, i => Effect { rescued: rescued[i + 1], displaced: displaced[i + 1] })
 }
