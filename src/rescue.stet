@@ -200,6 +200,47 @@ fn find_twins(
 // The places that are left before a turn, with no section added.
 type Checkpoint { turn: Size, places: List<u16> }
 
+// In each lane, the students so far who have fared differently than in lane 0.
+// Picking a total by its index is faster than picking between two fields.
+type Changes { totals: [Total; 2] }
+type Change = displaced | rescued
+
+spec fn Changes.count(self, change: Change, lane: Int) -> Int { @totals[Int(change)].in_lane(lane) }
+
+fn Changes.new(turns: Size) -> Changes {
+  claim every lane in 0..lanes {
+    result.count(:rescued, lane) == 0 and result.count(:displaced, lane) == 0
+  }
+
+  Changes { totals: [Total.new(turns), Total.new(turns)] }
+}
+
+// Counts a student who misses a required course in these lanes.
+inline fn Changes.add(edit self, missing: Mask) {
+  claim every lane in 0..lanes {
+    (before, after) = (is_on(missing, 0), is_on(missing, lane))
+    @count(:rescued, lane) == (old self).count(:rescued, lane) + Int(before and not after)
+      and @count(:displaced, lane) == (old self).count(:displaced, lane) + Int(after and not before)
+  }
+
+  missed_before = counters.has(missing, 0)
+  change: Change = if missed_before { :rescued } else { :displaced }
+  @totals[Int(change)].add(differing(missing, all_if(missed_before)))
+}
+
+// Returns the effects in the `count` lanes after lane 0.
+fn Changes.finish(edit self, count: Size) -> List<Effect> {
+  proved require count < lanes
+  claim result.size == count and every at, effect in result {
+    effect.rescued == (old self).count(:rescued, at + 1)
+      and effect.displaced == (old self).count(:displaced, at + 1)
+  }
+
+  rescued = @totals[Int(Change.rescued)].finish()
+  displaced = @totals[Int(Change.displaced)].finish()
+  List.filled_by(count, i => Effect { rescued: rescued[i + 1], displaced: displaced[i + 1] })
+}
+
 // Runs the rest of the week from `start`, and moves that up to the last twin's turn.
 simd fn rerun<n>(
   options: Options,
@@ -222,7 +263,7 @@ simd fn rerun<n>(
   claim ledger.is_for(options, experiment.run.model.places)
 
   simd512.enable()
-  var changes = [Total.new(order.size), Total.new(order.size)]  // The displaced, and the rescued.
+  var changes = Changes.new(order.size)
   var turn = start.turn
   proof experiment.starts_alike(turn, changes)
   ledger.reset(start.places, proof_only(experiment.stage(0, turn)))
@@ -268,11 +309,8 @@ simd fn rerun<n>(
   }
 
   proof experiment.ends(changes)
-  (displaced, rescued) = (changes[0].finish(), changes[1].finish())
-  List.filled_by(twins.size, i => TwinEffect {
-    section: twins[i].section,
-    effect: Effect { rescued: rescued[i + 1], displaced: displaced[i + 1] },
-  })
+  effects = changes.finish(twins.size)
+  List.filled_by(twins.size, i => TwinEffect { section: twins[i].section, effect: effects[i] })
 }
 
 // Serves the students from `first` to `end`, and counts those who fare differently than in lane 0.
@@ -282,7 +320,7 @@ inline fn serve_turns<n>(
   first: Size,
   end: Size,
   edit ledger: Ledger,
-  edit changes: [Total; 2],
+  edit changes: Changes,
   experiment: ProofOnly<Experiment>,
   stage: ProofOnly<Stage>,
 ) {
@@ -307,9 +345,8 @@ inline fn serve_turns<n>(
 
     if turn + look_ahead < order.size { options.prefetch_fallbacks<n>(order[turn + look_ahead]) }
     missing = ledger.serve<n>(options, order[turn], proof_only(stage.at(turn)))
-    missed_before = counters.has(missing, 0)
     spec counted = changes
-    changes[Int(missed_before)].add(differing(missing, all_if(missed_before)))
+    changes.add(missing)
     proof experiment.counts_one_more(stage.at(turn), counted, changes)
     turn += 1
   }

@@ -57,15 +57,15 @@ spec fn Experiment.stage(self, added: Int, turn: Int) -> Stage {
   Stage { options: @options, runs: @runs(added), order: @run.order, turn }
 }
 
-spec fn Experiment.has_counted(self, stage: Stage, changes: [Total; 2]) -> Bool {
+spec fn Experiment.has_counted(self, stage: Stage, changes: Changes) -> Bool {
   opaque
 
   stage.runs.first() == @run
     and stage.runs.size == lanes
     and stage.turn >= 0
     and every lane, run in stage.runs {
-      changes[0].in_lane(lane) == better_off(stage.options, run, @run, stage.turn)
-        and changes[1].in_lane(lane) == better_off(stage.options, @run, run, stage.turn)
+      changes.count(:displaced, lane) == better_off(stage.options, run, @run, stage.turn)
+        and changes.count(:rescued, lane) == better_off(stage.options, @run, run, stage.turn)
     }
 }
 
@@ -87,10 +87,10 @@ proof fn Experiment.has_valid_runs(self, added: Int) {
   prove every lane in 0..lanes { @run_in(lane, added).is_of(@options) }
 }
 
-proof fn Experiment.starts_alike(self, turn: Size, changes: [Total; 2]) {
+proof fn Experiment.starts_alike(self, turn: Size, changes: Changes) {
   require @is_valid(), turn <= @run.order.size
   require every lane in 0..lanes {
-    changes[0].in_lane(lane) == 0 and changes[1].in_lane(lane) == 0
+    changes.count(:displaced, lane) == 0 and changes.count(:rescued, lane) == 0
   }
 
   claim @stage(0, turn).is_valid() and @has_counted(@stage(0, turn), changes)
@@ -98,24 +98,24 @@ proof fn Experiment.starts_alike(self, turn: Size, changes: [Total; 2]) {
   claim every section, count in @run.model.places { @run.model.left(turn, section) <= count }
 }
 
-proof fn Experiment.counts_one_more(self, stage: Stage, before: [Total; 2], after: [Total; 2]) {
+proof fn Experiment.counts_one_more(self, stage: Stage, before: Changes, after: Changes) {
   require @has_counted(stage, before)
   require every lane in 0..lanes {
-    after[0].in_lane(lane)
-        == before[0].in_lane(lane) + Int(stage.misses(lane) and not stage.misses(0))
-      and after[1].in_lane(lane)
-        == before[1].in_lane(lane) + Int(stage.misses(0) and not stage.misses(lane))
+    after.count(:displaced, lane)
+        == before.count(:displaced, lane) + Int(stage.misses(lane) and not stage.misses(0))
+      and after.count(:rescued, lane)
+        == before.count(:rescued, lane) + Int(stage.misses(0) and not stage.misses(lane))
   }
 
   claim @has_counted(stage.at(stage.turn + 1), after)
 
   prove every lane, run in stage.runs {
-    after[0].in_lane(lane) == better_off(stage.options, run, @run, stage.turn + 1)
-      and after[1].in_lane(lane) == better_off(stage.options, @run, run, stage.turn + 1)
+    after.count(:displaced, lane) == better_off(stage.options, run, @run, stage.turn + 1)
+      and after.count(:rescued, lane) == better_off(stage.options, @run, run, stage.turn + 1)
   }
 }
 
-proof fn Experiment.counts_nobody_alike(self, stage: Stage, changes: [Total; 2], end: Int) {
+proof fn Experiment.counts_nobody_alike(self, stage: Stage, changes: Changes, end: Int) {
   require @has_counted(stage, changes),
     stage.turn <= end,
     every turn in stage.turn..end { stage.at(turn).is_alike() }
@@ -150,7 +150,7 @@ proof fn nobody_gains_before_it_fills(
   }
 }
 
-proof fn Experiment.adds_a_twin(self, at: Size, changes: [Total; 2]) {
+proof fn Experiment.adds_a_twin(self, at: Size, changes: Changes) {
   spec twin = @twins[at]
 
   require @is_valid(), at < @twins.size < lanes, @has_counted(@stage(at, twin.turn), changes)
@@ -167,12 +167,12 @@ proof fn Experiment.adds_a_twin(self, at: Size, changes: [Total; 2]) {
   prove every lane in 0..lanes { lane == at + 1 or @runs(at + 1)[lane] == @runs(at)[lane] }
 }
 
-proof fn Experiment.ends(self, changes: [Total; 2]) {
+proof fn Experiment.ends(self, changes: Changes) {
   require @twins.size < lanes, @has_counted(@stage(@twins.size, @run.order.size), changes)
   claim every at, twin in @twins {
     twinned = @run.with_twin(twin.section, twin.places)
-    changes[0].in_lane(at + 1) == better_off(@options, twinned, @run, @run.order.size)
-      and changes[1].in_lane(at + 1) == better_off(@options, @run, twinned, @run.order.size)
+    changes.count(:displaced, at + 1) == better_off(@options, twinned, @run, @run.order.size)
+      and changes.count(:rescued, at + 1) == better_off(@options, @run, twinned, @run.order.size)
   }
 }
 

@@ -115,8 +115,7 @@ simd fn rerun_week<n>(
   claim ledger.is_for(options, experiment.run.model.places)
 
   simd512.enable()
-  var changes = [Total.new(order.size), Total.new(order.size)]
+  var changes = Changes.new(order.size)
   serve_turns<n>(options, order, 0, order.size, edit ledger, edit changes, experiment, stage)
-  (displaced, rescued) = (changes[0].finish(), changes[1].finish())
-  List.filled_by(count, i => Effect { rescued: rescued[i + 1], displaced: displaced[i + 1] })
+  changes.finish(count)
 }
