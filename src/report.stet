@@ -51,20 +51,39 @@ fn Report.summary(self) -> Text {
 }
 
 fn Report.groups(self) -> Text {
+  figures: List<Text> = ["First choice", "No timetable", "Miss required"]
+  @group_table("Each group's chances", figures, id => {
+    group = @tally.chances.groups[id]
+    [group.first_choice, group.no_timetable, group.missed_required]
+  })
+}
+
+fn Report.groups_before_and_after(self, after: Tally) -> Text {
+  @group_table("Each group's chance of missing a required course", ["Before", "After"], id => {
+    [@tally.chances.groups[id].missed_required, after.chances.groups[id].missed_required]
+  })
+}
+
+// A row for each group that has students. `counts` gives a group's count for each of the figures,
+// and those are shown as shares of its turns.
+fn Report.group_table<n>(
+  self,
+  title: Str,
+  figures: List<Text>,
+  counts: fn(Size) -> [Int; n],
+) -> Text {
   var rows = Rows()
   for id, group in @tally.chances.groups {
     if group.turns == 0 { continue }
-    rows.push([
-      @roster.groups[id],
-      (group.turns / @tally.lotteries).with_commas(),
-      percent(group.first_choice, group.turns),
-      percent(group.no_timetable, group.turns),
-      percent(group.missed_required, group.turns),
-    ])
+    var row = List<Text>()
+    row.reserve(2 + n)
+    row.push(@roster.groups[id])
+    row.push((group.turns / @tally.lotteries).with_commas())
+    for count in counts(id) { row.push(percent(count, group.turns)) }
+    rows.push(row)
   }
 
-  figures: List<Text> = ["Students", "First choice", "No timetable", "Miss required"]
-  titled("Each group's chances", ["Group"], figures, rows)
+  titled(title, ["Group"], ["Students"] + figures, rows)
 }
 
 fn Report.students_at_risk(self) -> Text {
@@ -121,22 +140,6 @@ fn Report.steps(self, plan: Plan) -> Text {
   }
 
   titled("Sections to add", ["Twin of"], twin_figures + ["Still miss"], rows)
-}
-
-fn Report.groups_before_and_after(self, after: Tally) -> Text {
-  var rows = Rows()
-  for id, group in @tally.chances.groups {
-    if group.turns == 0 { continue }
-    rows.push([
-      @roster.groups[id],
-      (group.turns / @tally.lotteries).with_commas(),
-      percent(group.missed_required, group.turns),
-      percent(after.chances.groups[id].missed_required, group.turns),
-    ])
-  }
-
-  figures: List<Text> = ["Students", "Before", "After"]
-  titled("Each group's chance of missing a required course", ["Group"], figures, rows)
 }
 
 // What a twin of each of `ids` does, where `places` has what each of them opens.
