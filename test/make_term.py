@@ -1,9 +1,9 @@
 """Makes up a term: python3 make_term.py FOLDER STUDENTS"""
 import collections
-import csv
-import pathlib
 import random
 import sys
+
+from harness import write_term
 
 GROUPS = ["Seniors", "Juniors", "Sophomores", "First years"]
 SUBJECTS = ["BIO", "CS", "ECON", "HIST", "MATH", "CHEM", "PSY", "ART"]
@@ -55,12 +55,8 @@ def make_timetables(rng, sections_of, required, electives, count):
     return " | ".join(timetables)
 
 
-def write(path, header, rows):
-    with open(path, "w", newline="") as file:
-        csv.writer(file, lineterminator="\n").writerows([header, *rows])
-
-
-def main(folder, count):
+def make_term(count):
+    """Returns the rows of groups.csv, sections.csv and students.csv."""
     rng = random.Random(1)
     students = list(make_students(rng, count))
     demand = collections.Counter(
@@ -71,15 +67,13 @@ def main(folder, count):
     for name, course, _, hours in sections:
         sections_of[course].append((name, hours))
 
-    rows = [
-        (name, group, " ".join(required),
-         make_timetables(rng, sections_of, required, electives, rng.randint(5, 9)))
+    student_rows = [
+        f"{name},{group},{' '.join(required)},"
+        + make_timetables(rng, sections_of, required, electives, rng.randint(5, 9))
         for name, group, required, electives in students
     ]
-    folder.mkdir(exist_ok=True)
-    write(folder / "groups.csv", ["group"], [[group] for group in GROUPS])
-    write(folder / "sections.csv", ["section", "course", "capacity", "meets"], sections)
-    write(folder / "students.csv", ["student", "group", "required", "timetables"], rows)
+    return GROUPS, [",".join(map(str, section)) for section in sections], student_rows
 
 
-main(pathlib.Path(sys.argv[1]), int(sys.argv[2]))
+if __name__ == "__main__":
+    write_term(sys.argv[1], *make_term(int(sys.argv[2])))

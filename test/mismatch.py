@@ -4,19 +4,21 @@ import os
 import pathlib
 import subprocess
 
-term = pathlib.Path("term")
-term.mkdir()
-(term / "groups.csv").write_text("group\nAll\n")
-(term / "students.csv").write_text("student,group,required,timetables\nAnn,All,,A\n")
-(term / "later.csv").write_text("section,course,capacity,meets\nA,ART,2,\n")
-os.mkfifo(term / "sections.csv")
+from harness import command_line, write_term
 
-command = [os.environ["PROGRAM"], "verify", "term"]
+write_term("term", ["All"], ["A,ART,1,"], ["Ann,All,,A"])
+write_term("later", ["All"], ["A,ART,2,"], ["Ann,All,,A"])
+sections = pathlib.Path("term/sections.csv")
+first_version = sections.read_text()
+sections.unlink()
+os.mkfifo(sections)
+
+command = command_line("verify", "term")
 with subprocess.Popen(command, stdout=subprocess.PIPE, stderr=subprocess.PIPE, text=True) as odds:
     # Opening the pipe waits until the first reading has begun.
-    with open(term / "sections.csv", "w") as pipe:
-        (term / "later.csv").replace(term / "sections.csv")
-        pipe.write("section,course,capacity,meets\nA,ART,1,\n")
+    with open(sections, "w") as pipe:
+        os.replace("later/sections.csv", sections)
+        pipe.write(first_version)
     output = odds.communicate(timeout=60)
 
 assert output == ("", "odds: the packed term differs from the files\n"), output

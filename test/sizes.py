@@ -1,9 +1,8 @@
 #!/usr/bin/env python3
 """Runs the built program on lopsided terms, where work that grows as a square would take minutes."""
 import concurrent.futures
-import os
-import pathlib
-import subprocess
+
+from harness import SECTION_COLUMNS, add_flags, odds, write_term
 
 SECONDS = 30  # Each run takes a few at most.
 COMMANDS = [
@@ -13,19 +12,11 @@ COMMANDS = [
 
 
 def check(name, groups, sections, students, more_columns="", added=(), options=()):
-    folder = pathlib.Path(name)
-    folder.mkdir()
-    for file, rows in [
-        ("groups", ["group", *groups]),
-        ("sections", ["section,course,capacity,meets,extra" + more_columns, *sections]),
-        ("students", ["student,group,required,timetables", *students]),
-    ]:
-        (folder / f"{file}.csv").write_text("\n".join(rows))
+    columns = f"{SECTION_COLUMNS},extra{more_columns}"
+    write_term(name, groups, sections, students, columns, ends_in_newline=False)
 
     def run(command, *flags):
-        arguments = [os.environ["PROGRAM"], command, name, *flags, *(f"--add={s}" for s in added)]
-        arguments += options
-        subprocess.run(arguments, check=True, capture_output=True, timeout=SECONDS)
+        odds(command, name, *flags, *add_flags(added), *options, may_warn=True, timeout=SECONDS)
 
     with concurrent.futures.ThreadPoolExecutor(2) as pool:
         for started in [pool.submit(run, *command) for command in COMMANDS]:

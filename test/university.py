@@ -2,18 +2,11 @@
 """Runs the built program on a large university, and checks its answers against the files alone."""
 import csv
 import os
-import pathlib
-import subprocess
-import sys
+
+from harness import add_flags, odds, write_term
+from make_term import make_term
 
 STUDENTS = 30_000
-
-
-def odds(*arguments, **settings):
-    command = [os.environ["PROGRAM"], *arguments]
-    done = subprocess.run(command, check=True, capture_output=True, encoding="utf-8", **settings)
-    assert done.stderr == "", done.stderr
-    return done.stdout
 
 
 def read(name, key):
@@ -26,13 +19,9 @@ def meetings(section):
     return [(day, *hours.split("-")) for day in days]
 
 
-def add_flags(added):
-    return [f"--add={name}" for name in added]
-
-
 def check_lottery(number, added=(), raised_by=0):
     """Replays one lottery by the spec's rules, and returns who missed a required course."""
-    output = odds("lottery", "term", str(number), *add_flags(added), f"--raise={raised_by}")
+    output = odds("lottery", "term", number, *add_flags(added), f"--raise={raised_by}")
     turns = list(csv.DictReader(output.splitlines()))
     assert sorted(turn["student"] for turn in turns) == sorted(students)
     priorities = [groups.index(students[turn["student"]]["group"]) for turn in turns]
@@ -61,7 +50,7 @@ def check_lottery(number, added=(), raised_by=0):
 
 def check_added_sections():
     before = check_lottery(1)
-    report = odds("report", "term", "-n", "1", "--top", str(len(sections)))
+    report = odds("report", "term", "-n", "1", "--top", len(sections))
     rows = report.partition("Twin of")[2].splitlines()[1:]
     assert len(rows) > 600  # More than one pass's lanes.
     for row in rows[:3] + rows[3 :: len(rows) // 6]:
@@ -89,12 +78,12 @@ def check_chances(count):
     """`students` counts what the lanes hand out, so it has to agree with the lotteries' own lists."""
     totals = {name: [0, 0, 0] for name in students}
     for number in range(1, count + 1):
-        for turn in csv.DictReader(odds("lottery", "term", str(number)).splitlines()):
+        for turn in csv.DictReader(odds("lottery", "term", number).splitlines()):
             outcomes = [turn["rank"] == "1", turn["sections"] == "", turn["missing"] != ""]
             for column, happened in enumerate(outcomes):
                 totals[turn["student"]][column] += happened
 
-    _, *rows = csv.reader(odds("students", "term", "-n", str(count)).splitlines())
+    _, *rows = csv.reader(odds("students", "term", "-n", count).splitlines())
     assert [row[0] for row in rows] == list(students)
     for name, _, *chances in rows:
         assert chances == [f"{times / count:.4f}" for times in totals[name]], name
@@ -104,8 +93,7 @@ def use_one_core():
     os.sched_setaffinity(0, [min(os.sched_getaffinity(0))])
 
 
-maker = pathlib.Path(__file__).with_name("make_term.py")
-subprocess.run([sys.executable, maker, "term", str(STUDENTS)], check=True)
+write_term("term", *make_term(STUDENTS))
 groups = list(read("groups", "group"))
 sections = read("sections", "section")
 students = read("students", "student")

@@ -7,13 +7,15 @@ or total with it.
 """
 import collections
 import csv
+import functools
 import itertools
 import math
 import multiprocessing
 import os
 import random
 import statistics
-import subprocess
+
+import harness
 
 GROUPS = ["High", "Middle", "Low"]
 DAYS = ["Mon", "Tue", "Wed", "Thu", "Fri", "Sat", "Sun"]
@@ -21,15 +23,8 @@ Section = collections.namedtuple("Section", "course capacity extra days start en
 Student = collections.namedtuple("Student", "group required timetables")
 Week = collections.namedtuple("Week", "ranks missing filled_at")
 
-
-def odds(*arguments):
-    command = [os.environ["PROGRAM"], *map(str, arguments)]
-    return subprocess.run(command, check=True, capture_output=True, encoding="utf-8").stdout
-
-
-def write(name, *rows):
-    with open(f"{name}.csv", "w", newline="") as file:
-        csv.writer(file).writerows(rows)
+# Many of the random timetables clash.
+odds = functools.partial(harness.odds, may_warn=True)
 
 
 def make_term(rng):
@@ -46,16 +41,17 @@ def make_term(rng):
     partners = {name: rng.choices([s for s in sections if s != name], k=rng.randrange(4)) for name in sections}
 
     clock = lambda minute: f"{minute // 60}:{minute % 60:02}"
-    write("groups", ["group"], *([group] for group in GROUPS))
-    write("sections", ["section", "course", "capacity", "extra", "meets", "partners"], *(
-        [name, s.course, s.capacity, "" if s.extra == s.capacity else s.extra,
-         f"{' '.join(s.days)} {clock(s.start)}-{clock(s.end)}", " ".join(partners[name])]
+    section_rows = [
+        f"{name},{s.course},{s.capacity},{'' if s.extra == s.capacity else s.extra},"
+        f"{' '.join(s.days)} {clock(s.start)}-{clock(s.end)},{' '.join(partners[name])}"
         for name, s in sections.items()
-    ))
-    write("students", ["student", "group", "required", "timetables"], *(
-        [name, s.group, " ".join(s.required), " | ".join(map(" ".join, s.timetables))]
+    ]
+    student_rows = [
+        f"{name},{s.group},{' '.join(s.required)},{' | '.join(map(' '.join, s.timetables))}"
         for name, s in students.items()
-    ))
+    ]
+    columns = "section,course,capacity,extra,meets,partners"
+    harness.write_term(".", GROUPS, section_rows, student_rows, columns, newline="\r\n")
     return sections, students, partners
 
 
@@ -215,7 +211,7 @@ def check(seed, count, top):
     orders = [[turn["student"] for turn in csv.DictReader(text.splitlines())] for text in lotteries]
     twins = [name for name in rng.choices(list(sections), k=4) if sections[name].extra]
     for raised_by, added in itertools.product([0, 1 + seed // 30], [[], twins]):
-        flags = ["--seed", seed, "-n", count, *(f"--add={name}" for name in added)]
+        flags = ["--seed", seed, "-n", count, *harness.add_flags(added)]
         flags += ["--raise", raised_by] if raised_by else []
         term = {name: s._replace(raised_by=raised_by) for name, s in with_twins(sections, added).items()}
         check_report(flags, term, students, orders, top)
