@@ -22,6 +22,7 @@ DAYS = ["Mon", "Tue", "Wed", "Thu", "Fri", "Sat", "Sun"]
 Section = collections.namedtuple("Section", "course capacity extra days start end raised_by", defaults=[0])
 Student = collections.namedtuple("Student", "group required timetables")
 Week = collections.namedtuple("Week", "ranks missing filled_at")
+Step = collections.namedtuple("Step", "twins opens_raised_trial")
 
 # Many of the random timetables clash.
 odds = functools.partial(harness.odds, may_warn=True)
@@ -167,12 +168,13 @@ def check_report(flags, sections, students, orders, top):
 
 
 def check_plan(flags, sections, students, orders, partners, most):
+    """Returns the steps that it checked."""
     pairs = [(a, b) for a, b in itertools.combinations(sections, 2) if a in partners[b] or b in partners[a]]
     run = lambda sections: [run_week(sections, students, order) for order in orders]
     missed = lambda weeks, names=students: sum(bool(week.missing[n]) for week in weeks for n in names)
 
     before = weeks = run(sections)
-    rows, left = [], most
+    rows, steps, left = [], [], most
     while True:
         outcomes = {
             step: run(with_twins(sections, step))
@@ -184,12 +186,10 @@ def check_plan(flags, sections, students, orders, partners, most):
             break
         [step] = best
         _, row = twin_row(step, sections, weeks, outcomes[step])
-        raised_trials_checked[len(step)] += any(
-            sections[name].raised_by and not sections[name].capacity for name in step
-        )
+        opens_raised_trial = any(sections[name].raised_by and not sections[name].capacity for name in step)
+        steps.append(Step(len(step), opens_raised_trial))
         sections, weeks, left = with_twins(sections, step), outcomes[step], left - len(step)
         rows.append([*row, f"{missed(weeks) / len(orders):.2f}"])
-        steps_checked[len(step)] += 1
 
     members = {group: [n for n in students if students[n].group == group] for group in GROUPS}
     summary, *tables = odds("plan", ".", most, *flags).split("\n\n")
@@ -202,35 +202,45 @@ def check_plan(flags, sections, students, orders, partners, most):
             for group, names in members.items() if names
         ],
     ], flags
+    return steps
 
 
 def check(seed, count, top):
+    """Returns the steps of all the plans that it checked."""
     rng = random.Random(seed)
     sections, students, partners = make_term(rng)
     lotteries = (odds("--seed", seed, "lottery", ".", number) for number in range(1, count + 1))
     orders = [[turn["student"] for turn in csv.DictReader(text.splitlines())] for text in lotteries]
     twins = [name for name in rng.choices(list(sections), k=4) if sections[name].extra]
+    steps = []
     for raised_by, added in itertools.product([0, 1 + seed // 30], [[], twins]):
         flags = ["--seed", seed, "-n", count, *harness.add_flags(added)]
         flags += ["--raise", raised_by] if raised_by else []
         term = {name: s._replace(raised_by=raised_by) for name, s in with_twins(sections, added).items()}
         check_report(flags, term, students, orders, top)
-        check_plan(flags, term, students, orders, partners, rng.randint(1, 7))
+        steps += check_plan(flags, term, students, orders, partners, rng.randint(1, 7))
+    return steps
 
 
 def check_seeds(seeds):
     """Runs in a process and a folder of its own."""
     os.mkdir(f"from_{seeds[0]}")
     os.chdir(f"from_{seeds[0]}")
+    steps = []
     for seed in seeds:
-        check(seed, count=[1, 17, 101][seed % 3], top=[2, 99][seed % 2])
-    return steps_checked, raised_trials_checked
+        steps += check(seed, count=[1, 17, 101][seed % 3], top=[2, 99][seed % 2])
+    return steps
 
 
-steps_checked, raised_trials_checked = collections.Counter(), collections.Counter()
+def check_every_kind_came_up(steps):
+    """Random terms could leave out a kind of step, and the checks would still pass."""
+    for twins, kind in [(1, "a single twin"), (2, "a pair")]:
+        taken = [step for step in steps if step.twins == twins]
+        assert taken, f"no plan took {kind}"
+        assert any(step.opens_raised_trial for step in taken), f"{kind} never opened a raised trial"
+
+
 if __name__ == "__main__":
     with multiprocessing.Pool(2, maxtasksperchild=1) as pool:
-        halves = pool.map(check_seeds, [range(30), range(30, 60)])
-    for first, second in zip(*halves):
-        checked = first + second
-        assert checked[1] and checked[2], halves
+        first_half, second_half = pool.map(check_seeds, [range(30), range(30, 60)])
+    check_every_kind_came_up(first_half + second_half)
