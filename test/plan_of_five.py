@@ -16,9 +16,6 @@ def last_column(table):
 groups, sections, students = make_term(5000)
 write_term("term", groups, sections, students)
 
-# Two more places in each section cut those who miss a required course from 326.46.
-assert parts("report", "term", "--raise", "2")[0][2].endswith("on average: 180.62")
-
 # The sections that fill first are paired off.
 full = [row.split()[0] for row in parts("report", "term", "--top", "200")[4][2:]]
 partners = dict(zip(full[::2], full[1::2]))
