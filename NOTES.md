@@ -25,9 +25,7 @@
 15. A column that's ignored never changes standard output or the exit code.
 
 ## Other rules
-- A timetable is taken whole or not at all. A student with none open gets no classes, and so misses
-  every required course. Any section of a course meets a requirement for it.
-- A timetable that clashes is skipped with a warning on standard error, even if it names a trial section.
+- A timetable that clashes gets its warning even if it names a trial section.
 - One class may start in the minute that another ends. A meeting can't run past midnight.
 - A refusal of a meeting time gives the file, the line and the text found, and says that times are
   "24-hour". For a single-digit hour from 1 to 7, it shows both meanings, as in `01:00 or 13:00`.
@@ -39,13 +37,13 @@
 - A term that's refused for a mistake in a file gets no warnings.
 - A mistake in a file is reported before a wrong `--add`, and of several wrong ones, the first is.
 - A term's file can't be a link that leads out of its folder.
-- The seed is 1 unless it's given. Lottery N has the same order however many lotteries are run.
+- Lottery N has the same order however many lotteries are run.
 - A raise is counted before the twins of `--add`, so it's a twin that's refused at the limit of rule 9.
 - Twins don't count among the sections in a report's first line.
 - "Sections that fill first" are ranked by how many turns they spend full, over all the lotteries.
   "Around turn" is the average over the lotteries in which it filled. One with no places isn't listed.
 - Rescued and displaced students count alike, whatever their group and however many courses they miss.
-- Twins are ranked by net gain, which is the rescued less the displaced. One with no net gain isn't
-  listed. Ties in any ranking stay in the order of the files.
+- Twins are ranked by net gain, and one with no net gain isn't listed. Ties in any ranking stay in the
+  order of the files.
 - A pair is only tried while both of its sections can have a twin.
 - In CSV output, a name that a spreadsheet would run as a formula gets a ' in front.
